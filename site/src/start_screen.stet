@@ -1,0 +1,14 @@
+// The first address sends each person on to the screen that they work in.
+import router
+import ../../src/account
+import ./layout { Shell }
+
+view StartScreen() at "/" in Shell {
+  live powers = await Server.account.my_powers()
+
+  task go_on {
+    router.replace(if @powers.is_coordinator { "/buildings" } else { "/account" })
+  }
+
+  <p class="muted">"One moment…"</p>
+}

@@ -1,0 +1,52 @@
+// The buildings that the coordinator lists, each with its own limits.
+import calls { Edit, Seen }
+import server/backend { Staff, Tx }
+import ./access
+import ./model { Address, Building, Limits, Name }
+import ./spelling
+import ./state { State }
+
+pub data Details { name: Name, address: Address, limits: Limits = Limits {} }
+pub data ListedBuilding { key id: Text, building: Details }
+
+fn Details.new(saved: Building) -> Details {
+  Details { name: saved.name, address: saved.address, limits: saved.limits }
+}
+
+fn Details.to_save(self) -> Building {
+  Building { name: @name, address: @address, limits: @limits }
+}
+
+export query list(_: Staff, db: State) -> List<ListedBuilding> {
+  listed =
+    db.buildings.all().map(row => ListedBuilding { id: row.key(), building: Details(row.value()) })
+  listed.sorted_by(it => spelling.key_of(it.building.name))
+}
+
+export mutation add(_: Staff, edit db: State, edit tx: Tx, building: Details) -> Text {
+  id = tx.new_id()
+  check_name_is_free(db, id, building.name)
+  db.buildings.insert(id, building.to_save())
+  id
+}
+
+export mutation update(staff: Staff, edit db: State, id: Text, change: Edit<Details>) -> Details {
+  building = change.over(Details(access.building(db, staff, id)))
+  check_name_is_free(db, id, building.name)
+  db.buildings.put(id, building.to_save())
+  building
+}
+
+export mutation remove(staff: Staff, edit db: State, id: Text, seen: Seen<Details>) {
+  seen.check_unchanged(Details(access.building(db, staff, id)))
+  db.buildings.remove(id)
+}
+
+// Residents pick their building by its name, so two with one name would split their neighbors.
+fn check_name_is_free(db: State, id: Str, name: Str) {
+  for row in db.buildings.all() {
+    if row.key() != id and spelling.key_of(row.value().name) == spelling.key_of(name) {
+      fail calls.invalid("Another building already has that name.", field: "name")
+    }
+  }
+}

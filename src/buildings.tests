@@ -1,0 +1,49 @@
+import test_tabs { css }
+import server/scenarios
+import ./account { signed_in }
+import ./main { play }
+
+with scenarios
+
+test "a coordinator adds, edits and removes a building" with test_tabs {
+  play(() => {
+    tab = signed_in("admin").open_tab("/buildings")
+    tab.click("Add a building")
+    tab.type("Name", "Elm Court")
+    tab.type("Fewest homes worth a trip", "3")
+    tab.click("Add building")
+    expect tab.texts(css(".facts dd")) == ["3", "8", "45 days"]
+
+    tab.click("Edit Elm Court")
+    tab.type("Most homes in a day", "5")
+    tab.type("Maximum wait, in days", "20")
+    tab.click("Save")
+    expect tab.texts(css(".facts dd")) == ["3", "5", "20 days"]
+
+    tab.click("Remove Elm Court")
+    tab.click("Remove")
+    expect tab.count(css(".building")) == 0
+  })
+}
+
+test "a minimum above the maximum is explained, and isn't saved" with test_tabs {
+  play(() => {
+    admin = signed_in("admin")
+    tab = admin.open_tab("/buildings")
+    tab.click("Add a building")
+    tab.type("Name", "Elm Court")
+    tab.type("Fewest homes worth a trip", "9")
+    tab.click("Add building")
+    expect tab.is_visible("The fewest homes can't be more than the most.")
+    expect admin.send(Server.buildings.list()).is_empty()
+  })
+}
+
+test "two buildings can't have one name, however it's spelled" {
+  play(() => {
+    admin = signed_in("admin")
+    _ = admin.send(Server.buildings.add(Details { name: "Elm Court", address: "" }))
+    expect admin.send(Server.buildings.add(Details { name: " elm  COURT", address: "" })) fails e
+      and e.message == "Another building already has that name."
+  })
+}
