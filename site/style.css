@@ -24,3 +24,4 @@ fieldset[name=code] { display: contents }
 .facts { display: flex; flex-wrap: wrap; gap: 0.75rem 1.5rem; margin: 0 }
 .facts dt { color: var(--muted-foreground); font-size: 0.8rem }
 .facts dd { margin: 0; font-weight: 600; overflow-wrap: anywhere }
+.weekdays { display: flex; flex-flow: row wrap; gap: 0.5rem 1rem }

@@ -1,4 +1,5 @@
 // The records that the server saves. A form shows the message that follows each `where`.
+import json { Json }
 
 pub type Name = Text
   where not it.is_blank() and it.char_count() <= 100, "Enter a name of up to 100 characters."
@@ -13,3 +14,21 @@ pub data Limits { min_homes: HomeCount = 4, max_homes: HomeCount = 8, max_wait_d
   where min_homes <= max_homes, "The fewest homes can't be more than the most."
 
 pub data Building { name: Name, address: Address, limits: Limits = Limits {} }
+
+// ## The crews' schedule
+
+pub type Weekday = monday | tuesday | wednesday | thursday | friday | saturday | sunday
+pub type Weekdays = List<Weekday> where 1 <= it.size <= 7, "Tick at least one working day."
+pub type NoticeDays = Int where 1 <= it <= 14, "Choose from 1 to 14 days."
+pub type WeeksAhead = Int where 3 <= it <= 12, "Choose from 3 to 12 weeks."
+pub type CrewCount = Int where 1 <= it <= 50, "Choose from 1 to 50 crews."
+
+pub data Schedule {
+  weekdays: Weekdays = [:monday, :tuesday, :wednesday, :thursday, :friday],
+  notice_days: NoticeDays = 2,
+  weeks_ahead: WeeksAhead = 4,
+  crews: CrewCount = 1,
+  time_zone: Text = "UTC",
+}
+
+pub Schedule is Json

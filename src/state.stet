@@ -1,15 +1,18 @@
 // What the server saves, and the rules that every change has to follow. Rows are held in memory,
 // and each change is synced to a log on disk before the reply is sent.
+import time { Date }
 import server/members
 import server/saved_state
 import server/store
-import ./model { Building, Name }
+import ./model { Building, Name, Schedule }
 import ./roles
 import ./roles { Role }
 
 pub type State {
   pub names: store.Table<Text, Name> = store.Table(),  // by account id
   pub buildings: store.Table<Text, Building> = store.Table(),
+  pub schedule: Schedule = Schedule {},
+  pub days_off: store.Table<Date, Name> = store.Table(),
 }
 
 pub State is store.Tables
@@ -33,13 +36,15 @@ pub State is saved_state.Stored {
   // This runs after every change, and nothing is saved if a rule is broken. Each `proved require`
   // also has `stet prove` show that no mutation can break its rule.
   fn rules(before: State, after: State, edit tx: saved_state.Tx) {
-    State { names, buildings } = after
+    State { names, buildings, schedule, days_off } = after
     is_coordinator = roles.is_at_least(tx.role, :coordinator)
 
     only_own_name = names.all_changes(before.names, (id, _, _) => id == tx.user_id)
     tx.guard_rule("only a coordinator sets someone else's name", is_coordinator or only_own_name)
 
     same_setup = buildings.all_changes(before.buildings, (_, _, _) => false)
+      and days_off.all_changes(before.days_off, (_, _, _) => false)
+      and schedule == before.schedule
     kept_setup = tx.keeps_rule("only a coordinator changes the setup", is_coordinator or same_setup)
     proved require kept_setup
   }

@@ -1,11 +1,12 @@
 // The page. Each screen is a view with an address.
 import calls { CallError }
 import site
-import ./layout { Layout }
 import ./account_screen
 import ./buildings_screen
+import ./layout { Layout }
 import ./people_screen
 import ./reset_screens
+import ./schedule_screen
 import ./sign_in { SignInForm }
 import ./start_screen
 

@@ -37,6 +37,7 @@ pub view Shell(children: view()) in Layout {
       <nav>
         if @powers.is_coordinator {
           <NavLink section="buildings"><Icon name={icons.building_2}/>"Buildings"</NavLink>
+          <NavLink section="schedule"><Icon name={icons.calendar_cog}/>"Schedule"</NavLink>
         }
       </nav>
       <div class="row">

@@ -1,0 +1,51 @@
+import test_tabs { css }
+import server/scenarios
+import ./account { signed_in }
+import ./calendar { march }
+import ./main { play }
+
+with scenarios
+
+test "a coordinator changes the schedule" with test_tabs {
+  play(() => {
+    admin = signed_in("admin")
+    tab = admin.open_tab("/schedule")
+    for weekday in ["Mon", "Wed", "Sat"] { tab.click(weekday) }
+    tab.type("Days of notice", "3")
+    tab.type("Weeks to plan ahead", "6")
+    tab.type("Crews", "2")
+    tab.type("Time zone", "Asia/Kolkata")
+    tab.click("Save")
+    expect admin.send(Server.schedule.get()) == Schedule {
+      weekdays: [:tuesday, :thursday, :friday, :saturday],
+      notice_days: 3,
+      weeks_ahead: 6,
+      crews: 2,
+      time_zone: "Asia/Kolkata",
+    }
+  })
+}
+
+test "an unknown time zone is refused" {
+  play(() => {
+    change = Edit.of(Schedule {}, Schedule { time_zone: "Mars/Olympus" })
+    expect signed_in("admin").send(Server.schedule.update(change)) fails e
+      and e.message == "Choose a time zone from the list."
+  })
+}
+
+test "a day off is added and reopened, but not in the past" with test_tabs {
+  play(() => {
+    tab = signed_in("admin").open_tab("/schedule")
+    tab.type("Occasion", "Training")
+    tab.type("Date", "2027-02-28")
+    tab.click("Add a day off")
+    expect tab.is_visible("That date has passed.")
+
+    tab.type("Date", "{march(10)}")
+    tab.click("Add a day off")
+    expect tab.has_text(css(".days-off li"), "Wednesday, March 10, 2027")
+    tab.click("Reopen Mar 10, 2027")
+    expect tab.count(css(".days-off li")) == 0
+  })
+}
