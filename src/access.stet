@@ -1,10 +1,55 @@
 // Who may see and do what. Queries and mutations get their rows from these functions, and don't
 // test the user themselves. A `Staff` is a caller who is a coordinator or an admin.
 import calls
-import server/backend { Staff }
-import ./model { Building }
+import server/backend { Staff, User }
+import server/private_rows
+import ./model { Building, Home, Household }
+import ./roles
 import ./state { State }
+
+fn is_coordinator(user: User) -> Bool { roles.is_at_least(user.role, :coordinator) }
 
 pub fn building(db: State, _staff: Staff, id: Str) -> Building {
   db.buildings.get(id) else fail calls.not_found("That building is no longer listed.")
+}
+
+// ## Homes
+
+pub fn own_home_id(db: State, user: User) -> Text? {
+  (id, _) = try db.homes.find(it => it.resident, user.id)
+  id
+}
+
+// A stranger can't tell someone else's home from one that doesn't exist.
+pub fn home(db: State, user: User, id: Str) -> Home {
+  if db.homes.get(id) is some(saved) and (saved.resident_id == user.id or is_coordinator(user)) {
+    return saved
+  }
+
+  fail calls.not_found("That home isn't listed.")
+}
+
+// This is the only way for a query to learn who lives in a home.
+pub fn household(db: State, user: User, home_id: Str) -> Household {
+  claim if succeeds {
+    db.homes.row(home_id)?.resident_id == user.id or user.role >= roles.Role.coordinator.rank()
+  }
+
+  _ = home(db, user, home_id)
+  stored = db.households.get(home_id) else panic("every home has a household")
+  stored.read(private_rows.read_as(home_id)) else panic("a household's owner is its home")
+}
+
+// An approval is for one apartment, so its resident can't swap that for another.
+pub fn may_change_apartment(user: User, saved: Home) -> Bool {
+  saved.status is :pending or is_coordinator(user)
+}
+
+// Returns why a home can't be removed, or none if it can.
+pub fn removal_refusal(user: User, saved: Home) -> Str? {
+  match saved.status {
+    :booked(_) => "This home is booked. Withdraw its date first."
+    :connected(_) if not is_coordinator(user) => "Only a coordinator can remove a connected home."
+    else => none
+  }
 }

@@ -39,6 +39,10 @@ export mutation update(staff: Staff, edit db: State, id: Text, change: Edit<Deta
 
 export mutation remove(staff: Staff, edit db: State, id: Text, seen: Seen<Details>) {
   seen.check_unchanged(Details(access.building(db, staff, id)))
+  if db.homes.count_by(it => it.building, id) > 0 {
+    fail calls.invalid("This building still has homes. Remove those first.")
+  }
+
   db.buildings.remove(id)
 }
 

@@ -1,5 +1,6 @@
 // The records that the server saves. A form shows the message that follows each `where`.
 import json { Json }
+import time { Date }
 
 pub type Name = Text
   where not it.is_blank() and it.char_count() <= 100, "Enter a name of up to 100 characters."
@@ -14,6 +15,32 @@ pub data Limits { min_homes: HomeCount = 4, max_homes: HomeCount = 8, max_wait_d
   where min_homes <= max_homes, "The fewest homes can't be more than the most."
 
 pub data Building { name: Name, address: Address, limits: Limits = Limits {} }
+
+// ## Homes
+
+// A home is pending until a coordinator approves it.
+pub type Status = pending | waiting | booked(Date) | connected(Date)
+
+// What planning needs to know of a home. Who lives there is in its Household.
+pub data Home {
+  building_id: Text,
+  resident_id: Text?,  // This is none if the household has no account.
+  waiting_since: Date,
+  status: Status,
+  dates: List<Date> = [],  // when someone can be home
+}
+
+pub type Apartment = Text
+  where not it.is_blank() and it.char_count() <= 20, "Enter an apartment of up to 20 characters."
+
+pub type Phone = Text
+  where not it.is_blank() and it.char_count() <= 40, "Enter a phone number of up to 40 characters."
+
+pub type Note = Text where it.char_count() <= 300, "Keep the note to 300 characters."
+
+pub data Household { apartment: Apartment, contact_name: Name, phone: Phone, note: Note }
+
+pub Household is Json
 
 // ## The crews' schedule
 

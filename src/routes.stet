@@ -4,6 +4,7 @@ import server/http
 import ./account
 import ./account_mail
 import ./buildings
+import ./homes
 import ./people
 import ./reset
 import ./schedule
@@ -20,6 +21,7 @@ pub fn config() -> http.Config {
 pub fn add(edit router: backend.Router) {
   account.add_routes(edit router)
   buildings.add_routes(edit router)
+  homes.add_routes(edit router)
   people.add_routes(edit router)
   reset.add_routes(edit router)
   schedule.add_routes(edit router)

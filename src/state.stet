@@ -2,20 +2,49 @@
 // and each change is synced to a log on disk before the reply is sent.
 import time { Date }
 import server/members
+import server/private_rows { Private }
 import server/saved_state
 import server/store
-import ./model { Building, Name, Schedule }
+import ./calendar
+import ./model { Building, Home, Household, Name, Schedule }
 import ./roles
 import ./roles { Role }
+import ./rules
 
 pub type State {
   pub names: store.Table<Text, Name> = store.Table(),  // by account id
   pub buildings: store.Table<Text, Building> = store.Table(),
   pub schedule: Schedule = Schedule {},
   pub days_off: store.Table<Date, Name> = store.Table(),
+  pub homes: store.Table<Text, Home, store.InMemory, HomeIndexes> = store.Table(),
+
+  // Each of these has its home's id as its key and as its owner.
+  pub households: store.Table<Text, Private<Household>> = store.Table(),
 }
 
 pub State is store.Tables
+
+pub data HomeIndexes { building: store.Index<Text>, resident: store.Index<Text> }
+
+pub HomeIndexes is store.Indexes<Text, Home> {
+  fn add_keys(edit self, _id: Text, home: Home) {
+    @building.add(home.building_id)
+    if home.resident_id is some(id) { @resident.add_unique(id) }
+  }
+}
+
+pub fn State.building_of(self, home: Home) -> Building {
+  @buildings.get(home.building_id) else panic("every home has a building")
+}
+
+pub fn State.put_household(edit self, home_id: Str, take household: Household) {
+  @households.put(home_id, Private(home_id, household))
+}
+
+pub fn State.remove_home(edit self, id: Str) {
+  @homes.remove(id)
+  @households.remove(id)
+}
 
 pub const database = saved_state.Database<State>.new()
 
@@ -36,7 +65,8 @@ pub State is saved_state.Stored {
   // This runs after every change, and nothing is saved if a rule is broken. Each `proved require`
   // also has `stet prove` show that no mutation can break its rule.
   fn rules(before: State, after: State, edit tx: saved_state.Tx) {
-    State { names, buildings, schedule, days_off } = after
+    State { names, buildings, schedule, days_off, homes: _, households: _ } = after
+    today = calendar.today(before, tx.now)
     is_coordinator = roles.is_at_least(tx.role, :coordinator)
 
     only_own_name = names.all_changes(before.names, (id, _, _) => id == tx.user_id)
@@ -47,5 +77,21 @@ pub State is saved_state.Stored {
       and schedule == before.schedule
     kept_setup = tx.keeps_rule("only a coordinator changes the setup", is_coordinator or same_setup)
     proved require kept_setup
+
+    only_own_home = is_coordinator or rules.changes_only_own_home(before, after, tx.user_id)
+    kept_own_home = tx.keeps_rule("nobody changes a neighbor's home", only_own_home)
+    proved require kept_own_home
+
+    same_line = is_coordinator or rules.leaves_the_line_alone(before, after, today)
+    kept_line = tx.keeps_rule("only a coordinator approves a home or moves it in line", same_line)
+    proved require kept_line
+  }
+
+  // These hold of all the rows, so a new release tests them on the data that it starts with too.
+  fn invariants(before: State, after: State, edit checks: saved_state.Checks) {
+    checks.guard_rule(
+      "every home has a building and a household",
+      rules.homes_are_whole(before, after),
+    )
   }
 }

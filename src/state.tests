@@ -1,25 +1,99 @@
 // These tests break each rule on purpose. The mutations never do, so nothing else would notice if
 // a rule were weakened or removed.
+import ./calendar { march }
+import ./model { Limits, Status }
+import ./neighborhood { family_in }
 
-const elm = Building { name: "Elm Court", address: "" }
+const elm = Building {
+  name: "Elm Court",
+  address: "",
+  limits: Limits { min_homes: 2, max_homes: 3, max_wait_days: 10 },
+}
 
-// Returns whether the rules let someone make this edit.
-fn is_allowed(user_id: Str, role: Role, make_edit: fn(edit State)) -> Bool {
-  var before = State {}
-  before.buildings.insert("elm", elm)
-  var after = copy before, tx = saved_state.fake_tx(user_id, Moment.epoch(), role.rank())
+// Ann, Bo, Cy and Di have waited since March 5, 6, 7 and 8, and can all be home on the 17th.
+fn sample() -> State {
+  var db = State {}
+  db.buildings.insert("elm", elm)
+  for i, id in ["ann", "bo", "cy", "di"] { add_home(edit db, id, :waiting, since: 5 + i) }
+  db
+}
+
+fn add_home(edit db: State, id: Str, status: Status, since: Int, building_id: Str = "elm") {
+  dates: List<Date> = [march(17)]
+  db.homes.put(id, Home {
+    building_id,
+    resident_id: id,
+    waiting_since: march(since),
+    status,
+    dates,
+  })
+
+  db.put_household(id, family_in(id))
+}
+
+fn change_home(edit db: State, id: Str, make_edit: fn(edit Home)) {
+  expect db.homes.update(id, make_edit)
+}
+
+// Returns the rule that this edit breaks, or "" if it's allowed.
+fn broken_by(
+  user_id: Str,
+  role: Role,
+  make_edit: fn(edit State),
+  before: State = sample(),
+  today: Int = 10,
+) -> Text {
+  var after = copy before
+  var tx = saved_state.fake_tx(user_id, march(today).start_of_day(), role.rank())
   make_edit(edit after)
   saved_state.run_rules(before, after, edit tx)
-  tx.broken_rule is none
+  tx.broken_rule.map(rule => "{rule.text()}") else ""
+}
+
+// Checks that a coordinator may make an edit, and that `rule` stops Ann, even if she's on the crew.
+fn expect_only_coordinator(rule: Str, make_edit: fn(edit State)) {
+  expect broken_by("office", :coordinator, make_edit) == ""
+  expect broken_by("ann", :resident, make_edit) == rule
+  expect broken_by("ann", :crew, make_edit) == rule
 }
 
 test "only a coordinator sets someone else's name" {
-  expect is_allowed("ann", :resident, db => db.names.put("ann", "Ann"))
-  expect not is_allowed("bo", each(Role.resident, Role.crew), db => db.names.put("ann", "Ann"))
-  expect is_allowed("bo", :coordinator, db => db.names.put("ann", "Ann"))
+  expect broken_by("ann", :resident, db => db.names.put("ann", "Ann")) == ""
+  rule = "only a coordinator sets someone else's name"
+  expect_only_coordinator(rule, db => db.names.put("bo", "Bo"))
 }
 
 test "only a coordinator changes the setup" {
-  role = each(Role.resident, Role.crew, Role.coordinator)
-  expect is_allowed("bo", role, db => db.buildings.put("oak", elm)) == (role is :coordinator)
+  rule = "only a coordinator changes the setup"
+  expect_only_coordinator(rule, db => db.buildings.put("oak", elm))
+  expect_only_coordinator(rule, db => db.days_off.put(march(20), "Holiday"))
+  expect_only_coordinator(rule, db => { db.schedule.crews = 2 })
+}
+
+test "nobody changes a neighbor's home" {
+  expect broken_by("ann", :resident, db => db.remove_home("ann")) == ""
+  rule = "nobody changes a neighbor's home"
+  expect_only_coordinator(rule, db => db.remove_home("bo"))
+  expect_only_coordinator(rule, db => change_home(edit db, "bo", home => home.dates.clear()))
+  expect_only_coordinator(rule, db => db.put_household("bo", family_in("9")))
+  expect_only_coordinator(rule, db => add_home(edit db, "ed", :pending, since: 10))
+}
+
+test "only a coordinator approves a home or moves it in line" {
+  rule = "only a coordinator approves a home or moves it in line"
+  expect broken_by("ed", :resident, db => add_home(edit db, "ed", :pending, since: 10)) == ""
+  expect broken_by("ed", :resident, db => add_home(edit db, "ed", :pending, since: 9)) == rule
+  expect broken_by("ed", :resident, db => add_home(edit db, "ed", :waiting, since: 10)) == rule
+  expect_only_coordinator(rule, db => {
+    change_home(edit db, "ann", home => { home.waiting_since = march(1) })
+  })
+}
+
+test "every home has a building and a household" {
+  rule = "every home has a building and a household"
+  expect broken_by("office", :coordinator, db => db.buildings.remove("elm")) == rule
+  expect broken_by("office", :coordinator, db => db.households.remove("ann")) == rule
+  expect broken_by("office", :coordinator, db => db.homes.remove("ann")) == rule
+  expect broken_by("office", :coordinator, db => add_home(edit db, "ed", :waiting, 1, "oak"))
+    == rule
 }

@@ -39,6 +39,7 @@ pub view Shell(children: view()) in Layout {
           <NavLink section="buildings"><Icon name={icons.building_2}/>"Buildings"</NavLink>
           <NavLink section="schedule"><Icon name={icons.calendar_cog}/>"Schedule"</NavLink>
         }
+        <NavLink section="home"><Icon name={icons.house}/>"My home"</NavLink>
       </nav>
       <div class="row">
         <a class="account-link" href="/account" aria-label="Your account">

@@ -1,0 +1,62 @@
+// A resident's own home.
+import calls
+import widgets/dialog
+import ../../src/homes { HomePage }
+import ./household_forms { HouseholdEditor, RegisterForm }
+import ./layout { Shell }
+
+view MyHomeScreen() at "/home" in Shell {
+  live mine = await Server.homes.mine()
+  live buildings = await Server.homes.building_choices()
+
+  <title>"My home"</title>
+  if @mine is some(home) {
+    <HomeView home={home} key={home.id}/>
+  } else {
+    <RegisterForm buildings={@buildings}/>
+  }
+}
+
+view HomeView(home: HomePage) {
+  <header>
+    <hgroup>
+      <h1>"Apartment {home.household.apartment}"</h1>
+      <p>{home.building}</p>
+    </hgroup>
+  </header>
+  <HomeDetails home={home}/>
+}
+
+view HomeDetails(home: HomePage) {
+  live decision = calls.deciding_on(home.status)
+  var is_editing = false
+
+  action remove() {
+    skip if running
+
+    detail = "Its dates and its place in line will be lost."
+    if await dialog.confirm("Remove this home?", detail, accept: "Remove", is_destructive: true) {
+      await Server.homes.remove(home.id, @decision.seen)
+    }
+  }
+
+  <section class="home-details">
+    <h2>"Details for the crew"</h2>
+    <dl class="facts">
+      <div><dt>"Who to ask for"</dt><dd>{home.household.contact_name}</dd></div>
+      <div><dt>"Phone"</dt><dd>{home.household.phone}</dd></div>
+      if not home.household.note.is_blank() {
+        <div><dt>"Note"</dt><dd>{home.household.note}</dd></div>
+      }
+    </dl>
+    <div class="row">
+      <button on.click={@is_editing = true}>"Edit details"</button>
+      if home.may_remove {
+        <button class="ghost" on.click={remove()}>"Remove this home"</button>
+      }
+    </div>
+    if @is_editing {
+      <HouseholdEditor home={home} on.close={@is_editing = false}/>
+    }
+  </section>
+}

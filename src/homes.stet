@@ -1,0 +1,97 @@
+// One home, as its resident or a coordinator sees and changes it.
+import calls { Edit, Seen }
+import time { Date }
+import server/backend { Now, Tx, User }
+import ./access
+import ./calendar
+import ./model { Home, Household, Limits, Status }
+import ./queue
+import ./spelling
+import ./state { State }
+
+pub data BuildingChoice { key id: Text, name: Text, address: Text }
+
+pub data HomePage {
+  id: Text,
+  building: Text,
+  limits: Limits,
+  household: Household,
+  status: Status,
+  waiting_since: Date,
+  days_waited: Int,
+  is_overdue: Bool,
+  may_change_apartment: Bool,
+  may_remove: Bool,
+}
+
+export query building_choices(_: User, db: State) -> List<BuildingChoice> {
+  choices = db.buildings.all().map(row => {
+    BuildingChoice { id: row.key(), name: row.value().name, address: row.value().address }
+  })
+
+  choices.sorted_by(it => spelling.key_of(it.name))
+}
+
+export query mine(user: User, now: Now, db: State) -> HomePage? {
+  page_of(db, user, try access.own_home_id(db, user), calendar.today(db, now))
+}
+
+fn page_of(db: State, user: User, id: Str, today: Date) -> HomePage {
+  home = access.home(db, user, id)
+  building = db.building_of(home)
+  HomePage {
+    id,
+    building: building.name,
+    limits: building.limits,
+    household: access.household(db, user, id),
+    status: home.status,
+    waiting_since: home.waiting_since,
+    days_waited: time.days_between(home.waiting_since, today),
+    is_overdue: queue.is_overdue(home.waiting_since, building.limits, today),
+    may_change_apartment: access.may_change_apartment(user, home),
+    may_remove: access.removal_refusal(user, home) is none,
+  }
+}
+
+// This doesn't refuse an apartment that's taken, which would tell a stranger who has signed up.
+// allow(mass-assignment): a resident may set every part of their household.
+export mutation register(
+  user: User,
+  edit db: State,
+  edit tx: Tx,
+  household: Household,
+  building_id: Text,
+) {
+  if access.own_home_id(db, user) is not none {
+    fail calls.invalid("You've already registered a home.")
+  }
+
+  if not db.buildings.has(building_id) {
+    fail calls.invalid("Choose a building from the list.", field: "building_id")
+  }
+
+  waiting_since = calendar.today(db, tx.now)
+  home = Home { building_id, resident_id: user.id, waiting_since, status: :pending }
+  id = tx.new_id()
+  db.homes.insert(id, home)
+  db.put_household(id, household)
+}
+
+// allow(mass-assignment): only the apartment is limited, and that's checked here.
+export mutation update(user: User, edit db: State, id: Text, change: Edit<Household>) -> Household {
+  (home, saved) = (access.home(db, user, id), access.household(db, user, id))
+  household = change.over(saved)
+  if household.apartment != saved.apartment and not access.may_change_apartment(user, home) {
+    fail calls.forbidden("Ask the coordinator to change the apartment of an approved home.")
+  }
+
+  db.put_household(id, household)
+  household
+}
+
+export mutation remove(user: User, edit db: State, id: Text, seen: Seen<Status>) {
+  home = access.home(db, user, id)
+  seen.check_unchanged(home.status)
+  if access.removal_refusal(user, home) is some(reason) { fail calls.forbidden(reason) }
+  db.remove_home(id)
+}

@@ -1,0 +1,28 @@
+// Helpers that fill a scene with buildings and homes.
+import calls { Seen }
+import server/scenarios { TestClient }
+import ./account { joined }
+import ./buildings { Details }
+import ./homes { HomePage }
+import ./model { Household, Limits }
+
+// A day here needs two homes and holds three, and a home is overdue after ten days.
+pub fn add_building(admin: TestClient, name: Str = "Elm Court") -> Text {
+  limits = Limits { min_homes: 2, max_homes: 3, max_wait_days: 10 }
+  admin.send(Server.buildings.add(Details { name, address: "", limits }))
+}
+
+pub fn family_in(apartment: Str) -> Household {
+  Household { apartment, contact_name: "Family {apartment}", phone: "555-{apartment}", note: "" }
+}
+
+// Returns a new resident, whose home hasn't been approved.
+pub fn registered(name: Str, building_id: Str, apartment: Str) -> TestClient {
+  resident = joined(name)
+  resident.send(Server.homes.register(family_in(apartment), building_id))
+  resident
+}
+
+pub fn home_of(resident: TestClient) -> HomePage {
+  resident.send(Server.homes.mine()) else panic("they have no home")
+}

@@ -1,0 +1,36 @@
+// The tests that `State.rules` makes of each change. Each compares the data from before a change
+// with the data after it. None calls the code that it checks, so one slip can't change both.
+import time { Date }
+import ./state { State }
+
+// ## Homes
+
+pub fn changes_only_own_home(before: State, after: State, user_id: Str) -> Bool {
+  after.homes.all_changes(before.homes, (_, old_home, new_home) => {
+    (old_home is none or old_home?.resident_id == user_id)
+      and (new_home is none or new_home?.resident_id == user_id)
+  })
+    and after.households.all_changes(before.households, (id, _, _) => {
+      before.homes.get(id)?.resident_id == user_id or after.homes.get(id)?.resident_id == user_id
+    })
+}
+
+pub fn leaves_the_line_alone(before: State, after: State, today: Date) -> Bool {
+  after.homes.all_changes(before.homes, (_, old_home, new_home) => {
+    home = new_home else return true
+    previous = old_home else return home.status is :pending and home.waiting_since == today
+    home.waiting_since == previous.waiting_since
+      and home.building_id == previous.building_id
+      and (home.status is :pending) == (previous.status is :pending)
+  })
+}
+
+pub fn homes_are_whole(before: State, after: State) -> Bool {
+  State { buildings, homes, households, .. } = after
+  homes.all_new_values(before.homes, home => home.building_id, id => buildings.has(id))
+    and buildings.all_changes(before.buildings, (id, _, building) => {
+      building is not none or homes.count_by(it => it.building, id) == 0
+    })
+    and homes.all_changes(before.homes, (id, _, _) => homes.has(id) == households.has(id))
+    and households.all_changes(before.households, (id, _, _) => homes.has(id) == households.has(id))
+}
