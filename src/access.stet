@@ -7,7 +7,7 @@ import ./model { Building, Home, Household }
 import ./roles
 import ./state { State }
 
-fn is_coordinator(user: User) -> Bool { roles.is_at_least(user.role, :coordinator) }
+pub fn is_coordinator(user: User) -> Bool { roles.is_at_least(user.role, :coordinator) }
 
 pub fn building(db: State, _staff: Staff, id: Str) -> Building {
   db.buildings.get(id) else fail calls.not_found("That building is no longer listed.")

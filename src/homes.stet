@@ -3,6 +3,7 @@ import calls { Edit, Seen }
 import time { Date }
 import server/backend { Now, Tx, User }
 import ./access
+import ./apartments
 import ./calendar
 import ./model { Home, Household, Limits, Status }
 import ./queue
@@ -22,6 +23,7 @@ pub data HomePage {
   is_overdue: Bool,
   may_change_apartment: Bool,
   may_remove: Bool,
+  may_move_in_line: Bool,
 }
 
 export query building_choices(_: User, db: State) -> List<BuildingChoice> {
@@ -34,6 +36,10 @@ export query building_choices(_: User, db: State) -> List<BuildingChoice> {
 
 export query mine(user: User, now: Now, db: State) -> HomePage? {
   page_of(db, user, try access.own_home_id(db, user), calendar.today(db, now))
+}
+
+export query get(user: User, now: Now, db: State, id: Text) -> HomePage {
+  page_of(db, user, id, calendar.today(db, now))
 }
 
 fn page_of(db: State, user: User, id: Str, today: Date) -> HomePage {
@@ -50,6 +56,7 @@ fn page_of(db: State, user: User, id: Str, today: Date) -> HomePage {
     is_overdue: queue.is_overdue(home.waiting_since, building.limits, today),
     may_change_apartment: access.may_change_apartment(user, home),
     may_remove: access.removal_refusal(user, home) is none,
+    may_move_in_line: access.is_coordinator(user),
   }
 }
 
@@ -81,12 +88,22 @@ export mutation register(
 export mutation update(user: User, edit db: State, id: Text, change: Edit<Household>) -> Household {
   (home, saved) = (access.home(db, user, id), access.household(db, user, id))
   household = change.over(saved)
-  if household.apartment != saved.apartment and not access.may_change_apartment(user, home) {
-    fail calls.forbidden("Ask the coordinator to change the apartment of an approved home.")
+  if spelling.key_of(household.apartment) != spelling.key_of(saved.apartment) {
+    check_may_move(db, user, home, household.apartment)
   }
 
   db.put_household(id, household)
   household
+}
+
+fn check_may_move(db: State, user: User, home: Home, apartment: Str) {
+  if not access.may_change_apartment(user, home) {
+    fail calls.forbidden("Ask the coordinator to change the apartment of an approved home.")
+  }
+
+  if home.status is not :pending {
+    apartments.check_is_free(db, user, home.building_id, apartment)
+  }
 }
 
 export mutation remove(user: User, edit db: State, id: Text, seen: Seen<Status>) {

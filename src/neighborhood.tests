@@ -3,8 +3,10 @@ import calls { Seen }
 import server/scenarios { TestClient }
 import ./account { joined }
 import ./buildings { Details }
+import ./calendar { march }
 import ./homes { HomePage }
 import ./model { Household, Limits }
+import ./roster
 
 // A day here needs two homes and holds three, and a home is overdue after ten days.
 pub fn add_building(admin: TestClient, name: Str = "Elm Court") -> Text {
@@ -25,4 +27,10 @@ pub fn registered(name: Str, building_id: Str, apartment: Str) -> TestClient {
 
 pub fn home_of(resident: TestClient) -> HomePage {
   resident.send(Server.homes.mine()) else panic("they have no home")
+}
+
+// Adds an approved home that has no account, and returns its id.
+pub fn add_home(admin: TestClient, building_id: Str, apartment: Str, days_waited: Int = 0) -> Text {
+  since = march(1).plus_days(-days_waited)
+  admin.send(Server.roster.add(family_in(apartment), building_id, since))
 }

@@ -1,6 +1,8 @@
 // The tests that `State.rules` makes of each change. Each compares the data from before a change
 // with the data after it. None calls the code that it checks, so one slip can't change both.
 import time { Date }
+import server/private_rows
+import ./spelling
 import ./state { State }
 
 // ## Homes
@@ -33,4 +35,27 @@ pub fn homes_are_whole(before: State, after: State) -> Bool {
     })
     and homes.all_changes(before.homes, (id, _, _) => homes.has(id) == households.has(id))
     and households.all_changes(before.households, (id, _, _) => homes.has(id) == households.has(id))
+}
+
+pub fn apartments_are_distinct(before: State, after: State) -> Bool {
+  after.homes.all_changes(before.homes, (id, _, _) => has_own_apartment(before, after, id))
+    and after.households.all_changes(before.households, (id, _, _) => {
+      has_own_apartment(before, after, id)
+    })
+}
+
+fn has_own_apartment(before: State, after: State, home_id: Str) -> Bool {
+  address = address_in_line(after, home_id) else return true
+  if address_in_line(before, home_id) == address { return true }
+  neighbors = after.homes.all_with_key(it => it.building, address.0).keys()
+  neighbors.count(id => address_in_line(after, id) == address) == 1
+}
+
+// Returns an approved home's building and apartment.
+fn address_in_line(db: State, home_id: Str) -> (Text, Text)? {
+  home = try db.homes.get(home_id)
+  if home.status is :pending { return none }
+  stored = try db.households.get(home_id)
+  household = try stored.read(private_rows.read_as(home_id))
+  (home.building_id, spelling.key_of(household.apartment))
 }

@@ -85,6 +85,8 @@ pub State is saved_state.Stored {
     same_line = is_coordinator or rules.leaves_the_line_alone(before, after, today)
     kept_line = tx.keeps_rule("only a coordinator approves a home or moves it in line", same_line)
     proved require kept_line
+
+    tx.guard_rule("no apartment is in line twice", rules.apartments_are_distinct(before, after))
   }
 
   // These hold of all the rows, so a new release tests them on the data that it starts with too.

@@ -35,6 +35,12 @@ fn change_home(edit db: State, id: Str, make_edit: fn(edit Home)) {
   expect db.homes.update(id, make_edit)
 }
 
+fn set_status(edit db: State, ids: [Str], status: Status) {
+  for id in ids {
+    change_home(edit db, id, home => { home.status = status })
+  }
+}
+
 // Returns the rule that this edit breaks, or "" if it's allowed.
 fn broken_by(
   user_id: Str,
@@ -95,5 +101,16 @@ test "every home has a building and a household" {
   expect broken_by("office", :coordinator, db => db.households.remove("ann")) == rule
   expect broken_by("office", :coordinator, db => db.homes.remove("ann")) == rule
   expect broken_by("office", :coordinator, db => add_home(edit db, "ed", :waiting, 1, "oak"))
+    == rule
+}
+
+test "no apartment is in line twice" {
+  rule = "no apartment is in line twice"
+  expect broken_by("office", :coordinator, db => db.put_household("bo", family_in("A nn"))) == rule
+
+  var before = sample()
+  add_home(edit before, "ed", :pending, since: 10)
+  before.put_household("ed", family_in("ann"))
+  expect broken_by("office", :coordinator, db => set_status(edit db, ["ed"], :waiting), before)
     == rule
 }

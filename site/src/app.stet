@@ -7,6 +7,7 @@ import ./home_screens
 import ./layout { Layout }
 import ./people_screen
 import ./reset_screens
+import ./roster_screen
 import ./schedule_screen
 import ./sign_in { SignInForm }
 import ./start_screen

@@ -1,8 +1,8 @@
-// A resident's own home.
+// One home, for its resident or for a coordinator.
 import calls
 import widgets/dialog
 import ../../src/homes { HomePage }
-import ./household_forms { HouseholdEditor, RegisterForm }
+import ./household_forms { HouseholdEditor, RegisterForm, WaitEditor }
 import ./layout { Shell }
 
 view MyHomeScreen() at "/home" in Shell {
@@ -15,6 +15,13 @@ view MyHomeScreen() at "/home" in Shell {
   } else {
     <RegisterForm buildings={@buildings}/>
   }
+}
+
+view HomeScreen(id: Text) at "/homes/{id}" in Shell {
+  live home = await Server.homes.get(id)
+
+  <title>"Apartment {@home.household.apartment}"</title>
+  <HomeView home={@home}/>
 }
 
 view HomeView(home: HomePage) {
@@ -30,6 +37,7 @@ view HomeView(home: HomePage) {
 view HomeDetails(home: HomePage) {
   live decision = calls.deciding_on(home.status)
   var is_editing = false
+  var is_correcting = false
 
   action remove() {
     skip if running
@@ -51,12 +59,18 @@ view HomeDetails(home: HomePage) {
     </dl>
     <div class="row">
       <button on.click={@is_editing = true}>"Edit details"</button>
+      if home.may_move_in_line {
+        <button on.click={@is_correcting = true}>"Correct the wait"</button>
+      }
       if home.may_remove {
         <button class="ghost" on.click={remove()}>"Remove this home"</button>
       }
     </div>
     if @is_editing {
       <HouseholdEditor home={home} on.close={@is_editing = false}/>
+    }
+    if @is_correcting {
+      <WaitEditor home={home} on.close={@is_correcting = false}/>
     }
   </section>
 }

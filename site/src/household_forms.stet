@@ -1,8 +1,10 @@
 // The forms that register a home and edit its details.
 import editing { Draft }
+import router
 import widgets/dialog
 import ../../src/homes { BuildingChoice, HomePage }
 import ../../src/model { Household }
+import ../../src/roster
 import ./layout { Field, FormButtons }
 
 pub view RegisterForm(buildings: List<BuildingChoice>) {
@@ -47,6 +49,57 @@ pub view HouseholdEditor(home: HomePage, on.close) {
     >
       <h2>"Household details"</h2>
       <HouseholdFields household={edit @draft} is_apartment_fixed={not home.may_change_apartment}/>
+      <FormButtons label="Save" on.cancel={on.close()}/>
+    </form>
+  </dialog.Dialog>
+}
+
+pub view NewHomeDialog(buildings: List<BuildingChoice>, on.close) {
+  var draft = Draft<Household>.blank()
+
+  <dialog.Dialog aria-label="New home" on.close={on.close()}>
+    <form
+      edits={edit @draft}
+      key={1}
+      on.submit={
+        id = await Server.roster.add(form)
+        router.push("/homes/{id}")
+      }
+    >
+      <h2>"New home"</h2>
+      <BuildingField buildings={buildings}/>
+      <HouseholdFields household={edit @draft}/>
+      <Field
+        label="Waiting since"
+        hint="Leave this blank for today."
+        name="waiting_since"
+        type="date"
+      />
+      <FormButtons label="Add home" on.cancel={on.close()}/>
+    </form>
+  </dialog.Dialog>
+}
+
+pub view WaitEditor(home: HomePage, on.close) {
+  var draft = Draft.of(home.waiting_since)
+
+  <dialog.Dialog aria-label="Start of the wait" on.close={on.close()}>
+    <form
+      edits={edit @draft}
+      key={home.id}
+      on.submit={
+        await Server.roster.set_waiting_since(home.id, form)
+        on.close()
+      }
+    >
+      <h2>"Start of the wait"</h2>
+      <Field
+        label="Waiting since"
+        hint="This sets the home's place in line."
+        type="date"
+        value={edit @draft}
+        required
+      />
       <FormButtons label="Save" on.cancel={on.close()}/>
     </form>
   </dialog.Dialog>

@@ -36,6 +36,7 @@ pub view Shell(children: view()) in Layout {
       <a class="brand" href="/"><Icon name={icons.flame}/>"Gas Days"</a>
       <nav>
         if @powers.is_coordinator {
+          <NavLink section="homes"><Icon name={icons.door_open}/>"Homes"</NavLink>
           <NavLink section="buildings"><Icon name={icons.building_2}/>"Buildings"</NavLink>
           <NavLink section="schedule"><Icon name={icons.calendar_cog}/>"Schedule"</NavLink>
         }

@@ -1,0 +1,109 @@
+// The coordinator's list of approved homes.
+import calls { Edit }
+import fields
+import time { Date }
+import server/backend { Now, Staff, Tx, User }
+import ./access
+import ./apartments
+import ./calendar
+import ./model { Home, Household }
+import ./queue
+import ./state { State }
+
+pub type Stage = overdue | waiting | booked | connected
+
+pub data HomeRow {
+  id: Text,
+  building: Text,
+  apartment: Text,
+  contact_name: Text,
+  phone: Text,
+  stage: Stage,
+  days_waited: Int?,  // This is none once the home is connected.
+  dates_ticked: Int,
+}
+
+pub HomeRow is fields.Fields
+
+export query list(staff: Staff, now: Now, db: State) -> List<HomeRow> {
+  today = calendar.today(db, now)
+  var rows = List<HomeRow>()
+  for (id, home) in db.homes.all().to_list() {
+    stage = stage_of(db, home, today) else continue
+    household = access.household(db, User.of_staff(staff), id)
+    rows.push(HomeRow {
+      id,
+      building: db.building_of(home).name,
+      apartment: household.apartment,
+      contact_name: household.contact_name,
+      phone: household.phone,
+      stage,
+      days_waited: if stage is :connected {
+        none
+      } else {
+        time.days_between(home.waiting_since, today)
+      },
+      dates_ticked: home.dates.count(date => calendar.closure(db, today, date) is none),
+    })
+  }
+
+  rows
+}
+
+// Returns none for a home that hasn't been approved.
+pub fn stage_of(db: State, home: Home, today: Date) -> Stage? {
+  match home.status {
+    :pending => none
+    :waiting if queue.is_overdue(home.waiting_since, db.building_of(home).limits, today) => :overdue
+    :waiting => :waiting
+    :booked(_) => :booked
+    :connected(_) => :connected
+  }
+}
+
+// Adds a household that has no account, such as one that phoned or is on a paper list.
+// allow(mass-assignment): a coordinator may set every part of a household.
+export mutation add(
+  staff: Staff,
+  edit db: State,
+  edit tx: Tx,
+  household: Household,
+  building_id: Text,
+  waiting_since: Date?,
+) -> Text {
+  _ = access.building(db, staff, building_id)
+  apartments.check_is_free(db, User.of_staff(staff), building_id, household.apartment)
+  today = calendar.today(db, tx.now)
+  since = waiting_since else today
+  check_start_of_wait(since, today)
+  id = tx.new_id()
+  db.homes.insert(id, Home {
+    building_id,
+    resident_id: none,
+    waiting_since: since,
+    status: :waiting,
+  })
+
+  db.put_household(id, household)
+  id
+}
+
+export mutation set_waiting_since(
+  staff: Staff,
+  now: Now,
+  edit db: State,
+  id: Text,
+  change: Edit<Date>,
+) -> Date {
+  home = access.home(db, User.of_staff(staff), id)
+  waiting_since = change.over(home.waiting_since)
+  check_start_of_wait(waiting_since, calendar.today(db, now))
+  db.homes.put(id, Home { ..home, waiting_since })
+  waiting_since
+}
+
+// A year that's typed as 0027 would otherwise put a home ahead of everyone.
+fn check_start_of_wait(since: Date, today: Date) {
+  if since > today { fail calls.invalid("A wait can't begin in the future.") }
+  if since.year < 2000 { fail calls.invalid("That's too long ago. Check the year.") }
+}

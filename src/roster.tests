@@ -1,0 +1,66 @@
+import test_tabs { css, role }
+import server/scenarios
+import ./account { signed_in }
+import ./calendar { march }
+import ./homes
+import ./main { play }
+import ./neighborhood { add_building, add_home, family_in, registered }
+
+with scenarios
+
+test "the table has approved homes, longest-waiting first" with test_tabs {
+  play(() => {
+    admin = signed_in("admin")
+    (elm, oak) = (add_building(admin), add_building(admin, "Oak House"))
+    _ = add_home(admin, elm, "1", days_waited: 10)
+    _ = add_home(admin, oak, "2", days_waited: 11)
+    _ = registered("ann", elm, "3")
+    expect admin.open_tab("/homes").texts(css("tbody td")).join("|")
+      == "2|Oak House|Family 2|555-2|Overdue|11|0|1|Elm Court|Family 1|555-1|Waiting|10|0"
+  })
+}
+
+test "a coordinator adds a home from a paper list, and corrects its wait" with test_tabs {
+  play(() => {
+    admin = signed_in("admin")
+    _ = add_building(admin)
+    tab = admin.open_tab("/homes")
+    tab.click("Add a home")
+    tab.type(css("dialog select"), "Elm Court")
+    tab.type(role(:field, "Apartment"), "4B")
+    tab.type("Who to ask for", "Ann")
+    tab.type("Phone", "555-0101")
+    tab.type("Waiting since", "2027-02-20")
+    tab.click("Add home")
+    expect tab.is_visible("Apartment 4B") and admin.send(Server.roster.list())[0].days_waited == 9
+
+    tab.click("Correct the wait")
+    tab.type("Waiting since", "2027-02-01")
+    tab.click("Save")
+    expect admin.send(Server.roster.list())[0].days_waited == 28
+  })
+}
+
+test "a wait can't begin in the future, or in a mistyped year" {
+  play(() => {
+    admin = signed_in("admin")
+    elm = add_building(admin)
+    expect admin.send(Server.roster.add(family_in("1"), elm, march(2))) fails e
+      and e.message == "A wait can't begin in the future."
+    expect admin.send(Server.roster.add(family_in("1"), elm, Date.of(27, 2, 1))) fails e
+      and e.message == "That's too long ago. Check the year."
+  })
+}
+
+test "an apartment can't be listed twice in one building" {
+  play(() => {
+    admin = signed_in("admin")
+    (elm, oak) = (add_building(admin), add_building(admin, "Oak House"))
+    _ = (add_home(admin, elm, "4B"), add_home(admin, oak, "4B"))
+    refusal = "That apartment is already listed in this building."
+    expect add_home(admin, elm, "4 b") fails e and e.message == refusal
+    moving =
+      Server.homes.update(add_home(admin, elm, "5"), Edit.of(family_in("5"), family_in("4b")))
+    expect admin.send(moving) fails e and e.message == refusal
+  })
+}
