@@ -2,6 +2,7 @@
 import calls { Seen }
 import server/scenarios { TestClient }
 import ./account { joined }
+import ./approvals
 import ./buildings { Details }
 import ./calendar { march }
 import ./homes { HomePage }
@@ -22,6 +23,13 @@ pub fn family_in(apartment: Str) -> Household {
 pub fn registered(name: Str, building_id: Str, apartment: Str) -> TestClient {
   resident = joined(name)
   resident.send(Server.homes.register(family_in(apartment), building_id))
+  resident
+}
+
+pub fn approved(admin: TestClient, name: Str, building_id: Str, apartment: Str) -> TestClient {
+  resident = registered(name, building_id, apartment)
+  pending = admin.send(Server.approvals.list())
+  admin.send(Server.approvals.approve(Seen.of(pending[pending.size - 1])))
   resident
 }
 

@@ -1,8 +1,10 @@
 // The coordinator's table of homes.
 import icons { Icon }
 import extra/data_table { DataTable, FilterOption, Query }
+import ../../src/approvals
 import ../../src/homes
 import ../../src/roster { HomeRow, Stage }
+import ./applicants { Applicants }
 import ./household_forms { NewHomeDialog }
 import ./layout { Shell }
 
@@ -14,6 +16,7 @@ view RosterScreen(
   edit page_size: Int = 25,
 ) at "/homes" in Shell {
   live rows = await Server.roster.list()
+  live pending = await Server.approvals.list()
   live buildings = await Server.homes.building_choices()
   live query = Query {
     search: @search,
@@ -44,6 +47,7 @@ view RosterScreen(
       "Add a home"
     </button>
   </header>
+  if not @pending.is_empty() { <Applicants applicants={@pending}/> }
   <div>
     <DataTable table={@table} label="Approved homes" empty="No homes have been approved yet.">
       view cell(row, field) {

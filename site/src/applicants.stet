@@ -1,0 +1,52 @@
+// The homes that are waiting for a coordinator's approval.
+import calls
+import widgets/dialog
+import ../../src/approvals { Applicant }
+import ../../src/homes
+import ../../src/model { Status }
+
+pub view Applicants(applicants: List<Applicant>) {
+  <div class="card stack applicants">
+    <h2>"Waiting for your approval"</h2>
+    <ul class="list">
+      for applicant in applicants { <ApplicantRow applicant={applicant}/> }
+    </ul>
+  </div>
+}
+
+view ApplicantRow(applicant: Applicant) {
+  live household = applicant.household
+  live name = "{applicant.building} {@household.apartment}"
+  live decision = calls.deciding_on(applicant)
+
+  action decline() {
+    skip if running
+
+    if await dialog.confirm("Decline {@name}?", accept: "Decline", is_destructive: true) {
+      await Server.homes.remove(applicant.id, calls.Seen.of(Status.pending))
+    }
+  }
+
+  <li>
+    <div>
+      <a href="/homes/{applicant.id}">{@name}</a>
+      <small>"{@household.contact_name} · {@household.phone}"</small>
+      if applicant.listing is :taken {
+        <small class="danger">"Another account already has this apartment."</small>
+      } else if applicant.listing is :without_account(_) {
+        <small class="warning">
+          "You've already listed this apartment. Approving gives that home to this account."
+        </small>
+      }
+    </div>
+    if applicant.listing is not :taken {
+      <button
+        aria-label="Approve {@name}"
+        on.click={await Server.approvals.approve(@decision.seen)}
+      >
+        "Approve"
+      </button>
+    }
+    <button class="ghost" aria-label="Decline {@name}" on.click={decline()}>"Decline"</button>
+  </li>
+}

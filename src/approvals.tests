@@ -1,0 +1,63 @@
+import calls { Edit }
+import test_tabs { css }
+import server/scenarios
+import ./account { signed_in }
+import ./homes
+import ./main { play }
+import ./neighborhood { add_building, add_home, approved, family_in, home_of, registered }
+import ./roster
+
+with scenarios
+
+test "a coordinator approves one home and declines another" with test_tabs {
+  play(() => {
+    admin = signed_in("admin")
+    elm = add_building(admin)
+    (ann, mal) = (registered("ann", elm, "1"), registered("mal", elm, "99"))
+    tab = admin.open_tab("/homes")
+    tab.click("Approve Elm Court 1")
+    tab.click("Decline Elm Court 99")
+    tab.click("Decline")
+    expect tab.texts(css(".row-link")) == ["1"] and not tab.is_visible(css(".applicants"))
+    expect home_of(ann).status is :waiting and mal.send(Server.homes.mine()) is none
+  })
+}
+
+test "a household that phoned first keeps its place when it joins" {
+  play(() => {
+    admin = signed_in("admin")
+    elm = add_building(admin)
+    id = add_home(admin, elm, "4B", days_waited: 7)
+    home = home_of(approved(admin, "ann", elm, "4b"))
+    expect home.id == id and home.days_waited == 7
+    expect admin.send(Server.roster.list()).size == 1
+  })
+}
+
+test "a second account for one apartment can't be approved" with test_tabs {
+  play(() => {
+    admin = signed_in("admin")
+    elm = add_building(admin)
+    _ = (approved(admin, "ann", elm, "1"), registered("mal", elm, "1"))
+    expect not admin.open_tab("/homes").is_visible("Approve Elm Court 1")
+    seen = Seen.of(admin.send(Server.approvals.list())[0])
+    expect admin.send(Server.approvals.approve(seen)) fails e
+      and e.message == "Another account already has that apartment."
+  })
+}
+
+test "an approval is for the apartment that the coordinator saw, and only they can give it" {
+  play(() => {
+    admin = signed_in("admin")
+    ann = registered("ann", add_building(admin), "1")
+    (id, seen) = (home_of(ann).id, Seen.of(admin.send(Server.approvals.list())[0]))
+    expect ann.send(Server.approvals.approve(seen)) fails e and e.kind is :forbidden
+
+    _ = ann.send(Server.homes.update(id, Edit.of(family_in("1"), family_in("2"))))
+    expect admin.send(Server.approvals.approve(seen)) fails e and e.code == "changed_elsewhere"
+
+    admin.send(Server.approvals.approve(Seen.of(admin.send(Server.approvals.list())[0])))
+    expect ann.send(Server.homes.update(id, Edit.of(family_in("2"), family_in("3")))) fails e
+      and e.kind is :forbidden
+  })
+}
