@@ -1,6 +1,7 @@
 // Who may see and do what. Queries and mutations get their rows from these functions, and don't
 // test the user themselves. A `Staff` is a caller who is a coordinator or an admin.
 import calls
+import time { Date }
 import server/backend { Staff, User }
 import server/private_rows
 import ./model { Building, Home, Household }
@@ -38,6 +39,37 @@ pub fn household(db: State, user: User, home_id: Str) -> Household {
   _ = home(db, user, home_id)
   stored = db.households.get(home_id) else panic("every home has a household")
   stored.read(private_rows.read_as(home_id)) else panic("a household's owner is its home")
+}
+
+// All that a resident may know of their neighbors.
+pub data Neighbors { standing: Standing? = none, home_on: Map<Date, Int> = Map() }
+
+// Booked homes still count as in line. Otherwise a resident's place would move when a day is
+// confirmed, and show that the household ahead of them will be home then.
+pub data Standing { place: Int = 1, in_line: Int = 1, connected: Int = 0 }
+
+pub fn neighbors(db: State, user: User, home_id: Str) -> Neighbors {
+  own = home(db, user, home_id)
+  if own.status is :pending { return Neighbors {} }
+
+  var standing = Standing {}, home_on = Map<Date, Int>()
+  for (id, other) in db.homes_in(own.building_id) {
+    if id == home_id or other.status is :pending { continue }
+    if other.status is :connected(_) {
+      standing.connected += 1
+      continue
+    }
+
+    standing.in_line += 1
+    if (other.waiting_since, id[..]) < (own.waiting_since, home_id) { standing.place += 1 }
+    for date in other.dates {
+      if other.status is :waiting or other.status == :booked(date) {
+        home_on.get_or_insert(date, 0) += 1
+      }
+    }
+  }
+
+  Neighbors { standing, home_on }
 }
 
 // An approval is for one apartment, so its resident can't swap that for another.

@@ -9,10 +9,10 @@ import ./state { State }
 // Returns the id of the approved home that has this apartment.
 pub fn find(db: State, user: User, building_id: Str, apartment: Str) -> Text? {
   wanted = spelling.key_of(apartment)
-  for row in db.homes.all_with_key(it => it.building, building_id) {
-    if row.value().status is :pending { continue }
-    listed = access.household(db, user, row.key()).apartment
-    if spelling.key_of(listed) == wanted { return row.key() }
+  for (id, home) in db.homes_in(building_id) {
+    if home.status is :pending { continue }
+    listed = access.household(db, user, id).apartment
+    if spelling.key_of(listed) == wanted { return id }
   }
 
   none

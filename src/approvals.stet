@@ -27,6 +27,7 @@ fn applicant(db: State, user: User, id: Str, home: Home) -> Applicant {
   Applicant { id, building: db.building_of(home).name, household, listing }
 }
 
+// allow(mass-assignment): the household that was seen is only compared.
 export mutation approve(staff: Staff, edit db: State, seen: Seen<Applicant>) {
   (user, id) = (User.of_staff(staff), seen.value.id)
   home = access.home(db, user, id)

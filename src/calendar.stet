@@ -17,6 +17,10 @@ pub fn today(db: State, now: Moment) -> Date {
   zone.to_local(now).date
 }
 
+pub fn days_after(date: Date, days: Int) -> Date {
+  date.plus_days(days) else panic("the calendar never reaches the year 10000")
+}
+
 // Returns why no crew can come on a date, or none if one can.
 pub fn closure(db: State, today: Date, date: Date) -> Closure? {
   claim if result is none { date > today }

@@ -5,6 +5,7 @@ import server/backend { Now, Tx, User }
 import ./access
 import ./apartments
 import ./calendar
+import ./dates
 import ./model { Home, Household, Limits, Status }
 import ./queue
 import ./spelling
@@ -21,6 +22,8 @@ pub data HomePage {
   waiting_since: Date,
   days_waited: Int,
   is_overdue: Bool,
+  standing: access.Standing?,
+  dates: List<dates.DateChoice>,
   may_change_apartment: Bool,
   may_remove: Bool,
   may_move_in_line: Bool,
@@ -45,6 +48,7 @@ export query get(user: User, now: Now, db: State, id: Text) -> HomePage {
 fn page_of(db: State, user: User, id: Str, today: Date) -> HomePage {
   home = access.home(db, user, id)
   building = db.building_of(home)
+  neighbors = access.neighbors(db, user, id)
   HomePage {
     id,
     building: building.name,
@@ -54,6 +58,8 @@ fn page_of(db: State, user: User, id: Str, today: Date) -> HomePage {
     waiting_since: home.waiting_since,
     days_waited: time.days_between(home.waiting_since, today),
     is_overdue: queue.is_overdue(home.waiting_since, building.limits, today),
+    standing: neighbors.standing,
+    dates: dates.choices(db, home, neighbors, today),
     may_change_apartment: access.may_change_apartment(user, home),
     may_remove: access.removal_refusal(user, home) is none,
     may_move_in_line: access.is_coordinator(user),

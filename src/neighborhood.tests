@@ -5,13 +5,14 @@ import ./account { joined }
 import ./approvals
 import ./buildings { Details }
 import ./calendar { march }
+import ./dates
 import ./homes { HomePage }
 import ./model { Household, Limits }
 import ./roster
 
 // A day here needs two homes and holds three, and a home is overdue after ten days.
-pub fn add_building(admin: TestClient, name: Str = "Elm Court") -> Text {
-  limits = Limits { min_homes: 2, max_homes: 3, max_wait_days: 10 }
+pub fn add_building(admin: TestClient, name: Str = "Elm Court", min_homes: Int = 2) -> Text {
+  limits = Limits { min_homes, max_homes: 3, max_wait_days: 10 }
   admin.send(Server.buildings.add(Details { name, address: "", limits }))
 }
 
@@ -37,8 +38,21 @@ pub fn home_of(resident: TestClient) -> HomePage {
   resident.send(Server.homes.mine()) else panic("they have no home")
 }
 
-// Adds an approved home that has no account, and returns its id.
-pub fn add_home(admin: TestClient, building_id: Str, apartment: Str, days_waited: Int = 0) -> Text {
+// Adds an approved home that has no account, and returns its id. `ticks` are days of March.
+pub fn add_home(
+  admin: TestClient,
+  building_id: Str,
+  apartment: Str,
+  days_waited: Int = 0,
+  ticks: [Int] = [],
+) -> Text {
   since = march(1).plus_days(-days_waited)
-  admin.send(Server.roster.add(family_in(apartment), building_id, since))
+  id = admin.send(Server.roster.add(family_in(apartment), building_id, since))
+  for day in ticks { admin.send(Server.dates.set(id, march(day), true)) }
+  id
+}
+
+pub fn tick(resident: TestClient, days: [Int], is_ticked: Bool = true) {
+  id = home_of(resident).id
+  for day in days { resident.send(Server.dates.set(id, march(day), is_ticked)) }
 }

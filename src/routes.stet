@@ -5,6 +5,7 @@ import ./account
 import ./account_mail
 import ./approvals
 import ./buildings
+import ./dates
 import ./homes
 import ./people
 import ./reset
@@ -24,6 +25,7 @@ pub fn add(edit router: backend.Router) {
   account.add_routes(edit router)
   approvals.add_routes(edit router)
   buildings.add_routes(edit router)
+  dates.add_routes(edit router)
   homes.add_routes(edit router)
   people.add_routes(edit router)
   reset.add_routes(edit router)

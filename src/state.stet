@@ -37,6 +37,10 @@ pub fn State.building_of(self, home: Home) -> Building {
   @buildings.get(home.building_id) else panic("every home has a building")
 }
 
+pub fn State.homes_in(self, building_id: Str) -> List<(Text, Home)> {
+  @homes.all_with_key(it => it.building, building_id).to_list()
+}
+
 pub fn State.put_household(edit self, home_id: Str, take household: Household) {
   @households.put(home_id, Private(home_id, household))
 }

@@ -2,8 +2,11 @@
 import calls
 import widgets/dialog
 import ../../src/homes { HomePage }
+import ./date_grid { DateGrid }
+import ./home_status { HomeStatus }
 import ./household_forms { HouseholdEditor, RegisterForm, WaitEditor }
 import ./layout { Shell }
+import ./words { homes_text }
 
 view MyHomeScreen() at "/home" in Shell {
   live mine = await Server.homes.mine()
@@ -31,6 +34,18 @@ view HomeView(home: HomePage) {
       <p>{home.building}</p>
     </hgroup>
   </header>
+  <HomeStatus home={home}/>
+  if home.status is not :connected(_) {
+    <section>
+      <hgroup>
+        <h2>"When can someone be home?"</h2>
+        <p>
+          "Neighbors only see counts, never who ticked a date. A day holds {homes_text(home.limits.max_homes)}, and those who have waited longest go first."
+        </p>
+      </hgroup>
+      <DateGrid home_id={home.id} choices={home.dates}/>
+    </section>
+  }
   <HomeDetails home={home}/>
 }
 

@@ -1,0 +1,81 @@
+// The dates that a household ticks, and what each of those still needs.
+import calls
+import time { Date }
+import server/backend { Tx, User }
+import ./access
+import ./access { Neighbors }
+import ./calendar
+import ./calendar { Closure }
+import ./model { Home }
+import ./queue
+import ./state { State }
+
+pub type Outlook =
+  | closed(Closure)
+  | uncounted                   // This home isn't approved, or is booked for another date.
+  | needs(more_neighbors: Int)  // That's as well as this home.
+  | needs_this_home
+  | enough
+
+pub data DateChoice {
+  key date: Date,
+  is_ticked: Bool,
+  may_change: Bool,
+  neighbors: Int,
+  outlook: Outlook,
+}
+
+// Gives whole weeks, from this one to the last that has a date to tick or withdraw.
+pub fn choices(db: State, home: Home, neighbors: Neighbors, today: Date) -> List<DateChoice> {
+  horizon = calendar.days_after(today, db.schedule.weeks_ahead * 7)
+  last = max(horizon, home.dates.max() else horizon)
+  today.monday().through(calendar.days_after(last.monday(), 6)).map(date => {
+    (is_ticked, count) = (home.dates.has(date), neighbors.home_on.get(date) else 0)
+    outlook = outlook_of(db, home, count, today, date)
+    DateChoice {
+      date,
+      is_ticked,
+      may_change: refusal(db, home, today, date, not is_ticked) is none,
+      neighbors: if outlook is :closed(_) { 0 } else { count },
+      outlook,
+    }
+  })
+}
+
+// This leaves out whether a neighbor is overdue. A date that needed nobody for that reason would
+// show when the longest-waiting household is home.
+fn outlook_of(db: State, home: Home, neighbors: Int, today: Date, date: Date) -> Outlook {
+  if calendar.closure(db, today, date) is some(closure) { return :closed(closure) }
+  if home.status is not :waiting { return :uncounted }
+
+  limits = db.building_of(home).limits
+  missing = limits.min_homes - neighbors
+  if missing > 1 and not queue.is_overdue(home.waiting_since, limits, today) {
+    return :needs(missing - 1)
+  }
+
+  if missing <= 0 or home.dates.has(date) { :enough } else { :needs_this_home }
+}
+
+// Returns why a date can't be ticked or withdrawn, or none if it can.
+fn refusal(db: State, home: Home, today: Date, date: Date, is_ticked: Bool) -> Text? {
+  if home.status is :connected(_) { return "This home is already connected." }
+  if not is_ticked and date >= today { return none }
+  (try calendar.closure(db, today, date)).message
+}
+
+export mutation set(
+  user: User,
+  edit db: State,
+  edit tx: Tx,
+  home_id: Text,
+  date: Date,
+  is_ticked: Bool,
+) {
+  today = calendar.today(db, tx.now)
+  var home = access.home(db, user, home_id)
+  if refusal(db, home, today, date, is_ticked) is some(reason) { fail calls.invalid(reason) }
+  home.dates.retain(other => other != date and (other >= today or home.status == :booked(other)))
+  if is_ticked { home.dates.push(date) }
+  db.homes.put(home_id, home)
+}
