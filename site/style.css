@@ -15,13 +15,12 @@
 fieldset[name=code] { display: contents }
 
 /* Pieces that several screens use */
-.brand svg { color: var(--primary-text) }
 .account-link { display: flex; align-items: center; gap: 0.5rem; color: inherit; text-decoration: none }
 .short-form { max-width: 34rem }
 .field > small { display: block; margin-top: 0.25rem }
 .pair { display: grid; grid-template-columns: repeat(auto-fit, minmax(11rem, 1fr)); gap: 1rem }
 .cards { display: grid; grid-template-columns: repeat(auto-fill, minmax(min(20rem, 100%), 1fr)); gap: 1rem }
-.facts { display: flex; flex-wrap: wrap; gap: 0.75rem 1.5rem; margin: 0 }
+.facts { display: flex; flex-wrap: wrap; gap: 0.75rem 1.75rem }
 .facts dt { color: var(--muted-foreground); font-size: 0.8rem }
 .facts dd { margin: 0; font-weight: 600; overflow-wrap: anywhere }
 .weekdays { display: flex; flex-flow: row wrap; gap: 0.5rem 1rem }

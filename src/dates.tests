@@ -11,7 +11,7 @@ with scenarios
 // Returns what the calendar says of a day in March.
 pub fn tile(tab: BrowserTab, day: Int) -> Text {
   words = tab.texts(css("#on-{march(day)} .outlook, #on-{march(day)} .neighbors"))
-  words.filter(it => not it.is_empty()).join(", ")
+  words.filter(it => not it.is_empty()).join(", ").replace(" can be home", "")
 }
 
 test "each date says how many more neighbors it needs" with test_tabs {
@@ -27,8 +27,8 @@ test "each date says how many more neighbors it needs" with test_tabs {
     tick(registered("mal", elm, "9"), [5, 8])
 
     tab = approved(admin, "ann", elm, "4").open_tab("/home")
-    expect tile(tab, 5) == "You + 2 more"
-    expect tile(tab, 8) == "You + 1 more, 1 neighbor"
+    expect tile(tab, 5) == "Needs you + 2"
+    expect tile(tab, 8) == "Needs you + 1, 1 neighbor"
     expect tile(tab, 9) == "Just needs you, 2 neighbors"
     expect tile(tab, 10) == "Enough homes, 3 neighbors"
 
@@ -40,7 +40,7 @@ test "each date says how many more neighbors it needs" with test_tabs {
     _ = add_home(admin, elm, "5", ticks: [8])
     expect becomes_true(15s, () => tile(tab, 8) == "Enough homes, 2 neighbors")
     expect tile(tab, 9) == "Just needs you, 2 neighbors"
-    expect tab.texts(css(".stats dd")) == ["4 of 5", "0 days", "0"]
+    expect tab.texts(css(".standing dd")) == ["4 of 5", "0 days", "0"]
   })
 }
 

@@ -46,7 +46,11 @@ view DateTile(home_id: Text, choice: DateChoice) {
     </span>
     <span class="outlook" id="outlook-{choice.date}">{words_for(choice.outlook, @is_ticked)}</span>
     if choice.neighbors > 0 {
-      <span class="neighbors">{choice.neighbors.with_noun("neighbor", "neighbors")}</span>
+      <span class="neighbors">
+        {choice.neighbors.with_noun("neighbor", "neighbors")} <span class="wide-only">
+          " can be home"
+        </span>
+      </span>
     }
   </label>
 }
@@ -56,7 +60,7 @@ fn words_for(outlook: Outlook, is_ticked: Bool) -> Text {
     :closed(closure) => closed_words(closure)
     :uncounted => ""
     :needs(more) if is_ticked => "Needs {more} more"
-    :needs(more) => "You + {more} more"
+    :needs(more) => "Needs you + {more}"
     :needs_this_home => "Just needs you"
     :enough => "Enough homes"
   }

@@ -6,7 +6,7 @@ import ./date_grid { DateGrid }
 import ./home_status { HomeStatus }
 import ./household_forms { HouseholdEditor, RegisterForm, WaitEditor }
 import ./layout { Shell }
-import ./words { homes_text }
+import ./words { days_text, homes_text }
 
 view MyHomeScreen() at "/home" in Shell {
   live mine = await Server.homes.mine()
@@ -33,6 +33,13 @@ view HomeView(home: HomePage) {
       <h1>"Apartment {home.household.apartment}"</h1>
       <p>{home.building}</p>
     </hgroup>
+    if home.standing is some(standing) and home.status is not :connected(_) {
+      <dl class="facts standing">
+        <div><dt>"Place in line"</dt><dd>"{standing.place} of {standing.in_line}"</dd></div>
+        <div><dt>"Waited"</dt><dd>{days_text(home.days_waited)}</dd></div>
+        <div><dt>"Neighbors connected"</dt><dd>{standing.connected}</dd></div>
+      </dl>
+    }
   </header>
   <HomeStatus home={home}/>
   if home.status is not :connected(_) {

@@ -29,13 +29,6 @@ pub view HomeStatus(home: HomePage) {
       "Your home is on piped gas. There's nothing more to do."
     </Banner>
   }
-  if home.standing is some(standing) and home.status is not :connected(_) {
-    <dl class="stats">
-      <div><dt>"Place in line"</dt><dd>"{standing.place} of {standing.in_line}"</dd></div>
-      <div><dt>"Waited"</dt><dd>{days_text(home.days_waited)}</dd></div>
-      <div><dt>"Neighbors connected"</dt><dd>{standing.connected}</dd></div>
-    </dl>
-  }
 }
 
 view Banner(tone: Literal, icon: icons.Drawing, title: Str, children: view()) {

@@ -34,14 +34,7 @@ pub view Shell(children: view()) in Layout {
   <div class="shell">
     <header>
       <a class="brand" href="/"><Icon name={icons.flame}/>"Gas Days"</a>
-      <nav>
-        if @powers.is_coordinator {
-          <NavLink section="homes"><Icon name={icons.door_open}/>"Homes"</NavLink>
-          <NavLink section="buildings"><Icon name={icons.building_2}/>"Buildings"</NavLink>
-          <NavLink section="schedule"><Icon name={icons.calendar_cog}/>"Schedule"</NavLink>
-        }
-        <NavLink section="home"><Icon name={icons.house}/>"My home"</NavLink>
-      </nav>
+      if @powers.is_crew { <Sections powers={@powers}/> }
       <div class="row">
         <a class="account-link" href="/account" aria-label="Your account">
           <Avatar name={@name}/>
@@ -52,6 +45,18 @@ pub view Shell(children: view()) in Layout {
     </header>
     <main class="flow">children()</main>
   </div>
+}
+
+// A resident has only one screen, and so needs none of these.
+view Sections(powers: account.Powers) {
+  <nav>
+    if powers.is_coordinator {
+      <NavLink section="homes"><Icon name={icons.door_open}/>"Homes"</NavLink>
+      <NavLink section="buildings"><Icon name={icons.building_2}/>"Buildings"</NavLink>
+      <NavLink section="schedule"><Icon name={icons.calendar_cog}/>"Schedule"</NavLink>
+    }
+    <NavLink section="home"><Icon name={icons.house}/>"My home"</NavLink>
+  </nav>
 }
 
 view NavLink(section: Str, children: view()) {
