@@ -43,6 +43,10 @@ export mutation remove(staff: Staff, edit db: State, id: Text, seen: Seen<Detail
     fail calls.invalid("This building still has homes. Remove those first.")
   }
 
+  for key in db.days.all().keys() {
+    if key.1 == id { db.days.remove(key) }
+  }
+
   db.buildings.remove(id)
 }
 

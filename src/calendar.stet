@@ -1,6 +1,7 @@
 // The dates on which a crew can come.
 import time { Date }
 import tzdata
+import zone
 import ./model { Weekday }
 import ./state { State }
 
@@ -9,17 +10,21 @@ pub table Closure | message: Str {
   too_soon        | "That date is too soon for the crew."
   too_far         | "That date isn't open yet."
   not_working     | "The crew doesn't work on that date."
+  crews_busy      | "Every crew is booked elsewhere on that date."
 }
 
 // The date in the neighborhood, which may not be the server's or the browser's.
 pub fn today(db: State, now: Moment) -> Date {
-  zone = tzdata.load(db.schedule.time_zone) else panic("only a known time zone is saved")
-  zone.to_local(now).date
+  local_zone = tzdata.load(db.schedule.time_zone) else panic("only a known time zone is saved")
+  local_zone.to_local(now).date
 }
 
 pub fn days_after(date: Date, days: Int) -> Date {
   date.plus_days(days) else panic("the calendar never reaches the year 10000")
 }
+
+// Gives a date as "Monday, March 8".
+pub fn in_words(date: Date) -> Text { zone.format("%A, %B %-d", date.start_of_day()) }
 
 // Returns why no crew can come on a date, or none if one can.
 pub fn closure(db: State, today: Date, date: Date) -> Closure? {
@@ -31,6 +36,13 @@ pub fn closure(db: State, today: Date, date: Date) -> Closure? {
   if days_away > db.schedule.weeks_ahead * 7 { return :too_far }
   if not is_working(db, date) { return :not_working }
   none
+}
+
+// The same for one building, which also needs a crew that isn't somewhere else.
+pub fn closure_at(db: State, building_id: Str, today: Date, date: Date) -> Closure? {
+  if closure(db, today, date) is some(closed) { return closed }
+  has_crew = db.days.has((date, building_id)) or db.days.count_under(date) < db.schedule.crews
+  if has_crew { none } else { :crews_busy }
 }
 
 fn is_working(db: State, date: Date) -> Bool {

@@ -16,6 +16,9 @@ pub type Outlook =
   | needs(more_neighbors: Int)  // That's as well as this home.
   | needs_this_home
   | enough
+  | has_room  // A day is confirmed, and can take more homes.
+  | full
+  | booked
 
 pub data DateChoice {
   key date: Date,
@@ -45,13 +48,22 @@ pub fn choices(db: State, home: Home, neighbors: Neighbors, today: Date) -> List
 // This leaves out whether a neighbor is overdue. A date that needed nobody for that reason would
 // show when the longest-waiting household is home.
 fn outlook_of(db: State, home: Home, neighbors: Int, today: Date, date: Date) -> Outlook {
-  if calendar.closure(db, today, date) is some(closure) { return :closed(closure) }
+  if home.status == :booked(date) { return :booked }
+  if calendar.closure_at(db, home.building_id, today, date) is some(closure) {
+    return :closed(closure)
+  }
+
   if home.status is not :waiting { return :uncounted }
 
   limits = db.building_of(home).limits
   missing = limits.min_homes - neighbors
   if missing > 1 and not queue.is_overdue(home.waiting_since, limits, today) {
     return :needs(missing - 1)
+  }
+
+  if db.days.has((date, home.building_id)) {
+    booked = db.homes.count_by(it => it.booked, (date, home.building_id))
+    return if booked < limits.max_homes { :has_room } else { :full }
   }
 
   if missing <= 0 or home.dates.has(date) { :enough } else { :needs_this_home }
@@ -61,7 +73,7 @@ fn outlook_of(db: State, home: Home, neighbors: Int, today: Date, date: Date) ->
 fn refusal(db: State, home: Home, today: Date, date: Date, is_ticked: Bool) -> Text? {
   if home.status is :connected(_) { return "This home is already connected." }
   if not is_ticked and date >= today { return none }
-  (try calendar.closure(db, today, date)).message
+  (try calendar.closure_at(db, home.building_id, today, date)).message
 }
 
 export mutation set(
@@ -76,6 +88,11 @@ export mutation set(
   var home = access.home(db, user, home_id)
   if refusal(db, home, today, date, is_ticked) is some(reason) { fail calls.invalid(reason) }
   home.dates.retain(other => other != date and (other >= today or home.status == :booked(other)))
-  if is_ticked { home.dates.push(date) }
+  if is_ticked {
+    home.dates.push(date)
+  } else if home.status == :booked(date) {
+    home.status = :waiting
+  }
+
   db.homes.put(home_id, home)
 }

@@ -42,6 +42,11 @@ pub data Household { apartment: Apartment, contact_name: Name, phone: Phone, not
 
 pub Household is Json
 
+// ## Days
+
+// A crew's visit to one building on one date. Each home's status says whether it's on the list.
+pub data Day { confirmed_by: Text }
+
 // ## The crews' schedule
 
 pub type Weekday = monday | tuesday | wednesday | thursday | friday | saturday | sunday

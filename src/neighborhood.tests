@@ -1,14 +1,16 @@
 // Helpers that fill a scene with buildings and homes.
-import calls { Seen }
+import calls { Edit, ExportCall, Seen }
 import server/scenarios { TestClient }
 import ./account { joined }
 import ./approvals
+import ./booking
 import ./buildings { Details }
 import ./calendar { march }
 import ./dates
 import ./homes { HomePage }
-import ./model { Household, Limits }
+import ./model { Household, Limits, Schedule }
 import ./roster
+import ./schedule
 
 // A day here needs two homes and holds three, and a home is overdue after ten days.
 pub fn add_building(admin: TestClient, name: Str = "Elm Court", min_homes: Int = 2) -> Text {
@@ -55,4 +57,19 @@ pub fn add_home(
 pub fn tick(resident: TestClient, days: [Int], is_ticked: Bool = true) {
   id = home_of(resident).id
   for day in days { resident.send(Server.dates.set(id, march(day), is_ticked)) }
+}
+
+// Returns the call that the review screen would make if it were opened now.
+pub fn confirmation(admin: TestClient, building_id: Str, day: Int) -> ExportCall<()> {
+  proposal = admin.send(Server.booking.review(march(day), building_id))
+  Server.booking.confirm(march(day), building_id, Seen.of(proposal.chosen_ids))
+}
+
+pub fn confirm_day(admin: TestClient, building_id: Str, day: Int) {
+  admin.send(confirmation(admin, building_id, day))
+}
+
+pub fn set_crews(admin: TestClient, crews: Int) {
+  saved = admin.send(Server.schedule.get())
+  _ = admin.send(Server.schedule.update(Edit.of(saved, Schedule { ..saved, crews })))
 }

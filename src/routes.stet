@@ -4,6 +4,7 @@ import server/http
 import ./account
 import ./account_mail
 import ./approvals
+import ./booking
 import ./buildings
 import ./dates
 import ./homes
@@ -24,6 +25,7 @@ pub fn config() -> http.Config {
 pub fn add(edit router: backend.Router) {
   account.add_routes(edit router)
   approvals.add_routes(edit router)
+  booking.add_routes(edit router)
   buildings.add_routes(edit router)
   dates.add_routes(edit router)
   homes.add_routes(edit router)

@@ -14,10 +14,20 @@ export query get(_: Staff, db: State) -> Schedule { db.schedule }
 export query time_zones(_: Staff) -> List<Text> { tzdata.names() }
 
 // allow(mass-assignment): a coordinator may set every part of the schedule.
-export mutation update(_: Staff, edit db: State, change: Edit<Schedule>) -> Schedule {
+export mutation update(_: Staff, now: Now, edit db: State, change: Edit<Schedule>) -> Schedule {
   schedule = change.over(db.schedule)
   if tzdata.load(schedule.time_zone) is none {
     fail calls.invalid("Choose a time zone from the list.", field: "time_zone")
+  }
+
+  for (date, _) in db.days.all().from(calendar.today(db, now)).keys() {
+    if db.days.count_under(date) > schedule.crews {
+      day = calendar.in_words(date)
+      fail calls.invalid(
+        "More days than that are confirmed for {day}. Cancel one first.",
+        field: "crews",
+      )
+    }
   }
 
   db.schedule = schedule

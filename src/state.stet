@@ -6,16 +6,19 @@ import server/private_rows { Private }
 import server/saved_state
 import server/store
 import ./calendar
-import ./model { Building, Home, Household, Name, Schedule }
+import ./model { Building, Day, Home, Household, Name, Schedule, Status }
 import ./roles
 import ./roles { Role }
 import ./rules
+
+pub type DayKey = (Date, Text)  // The text is the building's id.
 
 pub type State {
   pub names: store.Table<Text, Name> = store.Table(),  // by account id
   pub buildings: store.Table<Text, Building> = store.Table(),
   pub schedule: Schedule = Schedule {},
   pub days_off: store.Table<Date, Name> = store.Table(),
+  pub days: store.Table<DayKey, Day> = store.Table(),
   pub homes: store.Table<Text, Home, store.InMemory, HomeIndexes> = store.Table(),
 
   // Each of these has its home's id as its key and as its owner.
@@ -24,12 +27,17 @@ pub type State {
 
 pub State is store.Tables
 
-pub data HomeIndexes { building: store.Index<Text>, resident: store.Index<Text> }
+pub data HomeIndexes {
+  building: store.Index<Text>,
+  resident: store.Index<Text>,
+  booked: store.Index<DayKey>,
+}
 
 pub HomeIndexes is store.Indexes<Text, Home> {
   fn add_keys(edit self, _id: Text, home: Home) {
     @building.add(home.building_id)
     if home.resident_id is some(id) { @resident.add_unique(id) }
+    if home.status is :booked(date) { @booked.add((date, home.building_id)) }
   }
 }
 
@@ -39,6 +47,11 @@ pub fn State.building_of(self, home: Home) -> Building {
 
 pub fn State.homes_in(self, building_id: Str) -> List<(Text, Home)> {
   @homes.all_with_key(it => it.building, building_id).to_list()
+}
+
+pub fn State.set_status(edit self, home_id: Str, status: Status) {
+  home = @homes.get(home_id) else panic("the caller has just found it")
+  @homes.put(home_id, Home { ..home, status })
 }
 
 pub fn State.put_household(edit self, home_id: Str, take household: Household) {
@@ -69,7 +82,7 @@ pub State is saved_state.Stored {
   // This runs after every change, and nothing is saved if a rule is broken. Each `proved require`
   // also has `stet prove` show that no mutation can break its rule.
   fn rules(before: State, after: State, edit tx: saved_state.Tx) {
-    State { names, buildings, schedule, days_off, homes: _, households: _ } = after
+    State { names, buildings, schedule, days_off, days: _, homes: _, households: _ } = after
     today = calendar.today(before, tx.now)
     is_coordinator = roles.is_at_least(tx.role, :coordinator)
 

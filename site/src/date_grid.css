@@ -28,6 +28,8 @@
 .is-close .outlook { color: var(--warning); font-weight: 600 }
 .is-ready { background: var(--success-soft) }
 .is-ready .outlook { color: var(--success); font-weight: 600 }
+.is-booked { border-color: transparent; background: var(--primary) }
+.is-booked, .is-booked .neighbors { color: var(--primary-foreground) }
 
 @media (max-width: 40rem) {
   .dates { gap: 0.25rem }

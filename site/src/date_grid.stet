@@ -32,6 +32,9 @@ view DateTile(home_id: Text, choice: DateChoice) {
 
   live is_ticked = @saving?.args.is_ticked else choice.is_ticked
 
+  // A stray tap mustn't give up a booking, so that has a button of its own, which asks first.
+  live is_locked = not choice.may_change or choice.outlook is :booked
+
   <label id="on-{choice.date}" class="date {tone_of(choice.outlook)}">
     <span class="date-top">
       <strong>{locale.date(choice.date, :month_and_day)}</strong>
@@ -40,7 +43,7 @@ view DateTile(home_id: Text, choice: DateChoice) {
         aria-label={day_name(choice.date)}
         aria-describedby="outlook-{choice.date}"
         checked={@is_ticked}
-        disabled={not choice.may_change}
+        disabled={@is_locked}
         on.change={Server.dates.set(home_id, choice.date, checked)}
       />
     </span>
@@ -63,6 +66,9 @@ fn words_for(outlook: Outlook, is_ticked: Bool) -> Text {
     :needs(more) => "Needs you + {more}"
     :needs_this_home => "Just needs you"
     :enough => "Enough homes"
+    :has_room => "Crew has room"
+    :full => "Full, standby only"
+    :booked => "Booked"
   }
 }
 
@@ -71,11 +77,13 @@ table closed_words(closure: Closure) -> Str {
   :too_soon    => "Too soon"
   :too_far     => "Not open yet"
   :not_working => "No crew"
+  :crews_busy  => "Crew busy"
 }
 
 table tone_of(outlook: Outlook) -> Literal {
-  :closed(_)       => "is-closed"
-  :needs_this_home => "is-close"
-  :enough          => "is-ready"
-  else             => "is-open"
+  :closed(_)           => "is-closed"
+  :needs_this_home     => "is-close"
+  :enough or :has_room => "is-ready"
+  :booked              => "is-booked"
+  else                 => "is-open"
 }

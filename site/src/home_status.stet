@@ -1,5 +1,8 @@
 // Tells a household where it stands, and what to do next.
 import icons { Icon }
+import time { Date }
+import widgets/dialog
+import ../../src/dates
 import ../../src/homes { HomePage }
 import ./words { day_name, days_text, homes_text }
 
@@ -18,9 +21,7 @@ pub view HomeStatus(home: HomePage) {
     :waiting => <Banner tone="quiet" icon={icons.users} title="Waiting for a day">
       "A crew can come once {homes_text(home.limits.min_homes)} in this building can do the same date. The more dates you tick, the likelier that is."
     </Banner>
-    :booked(date) => <Banner tone="booked" icon={icons.truck} title="Booked for {day_name(date)}">
-      "Someone has to be home that day. If that changes, untick the date, and you'll keep your place in line."
-    </Banner>
+    :booked(date) => <Booking home={home} date={date}/>
     :connected(date) => <Banner
       tone="done"
       icon={icons.flame}
@@ -29,6 +30,29 @@ pub view HomeStatus(home: HomePage) {
       "Your home is on piped gas. There's nothing more to do."
     </Banner>
   }
+}
+
+view Booking(home: HomePage, date: Date) {
+  live may_withdraw = home.dates.any(it => it.date == date and it.may_change)
+
+  action withdraw(asked_about: Date) {
+    skip if running
+
+    question = "Withdraw {day_name(asked_about)}?"
+    detail = "The crew won't come to this home that day. It keeps its place in line."
+    if await dialog.confirm(question, detail, accept: "Withdraw", is_destructive: true) {
+      await Server.dates.set(home.id, asked_about, false)
+    }
+  }
+
+  <Banner tone="booked" icon={icons.truck} title="Booked for {day_name(date)}">
+    if @may_withdraw {
+      "Someone has to be home that day. If that changes, withdraw so that a neighbor can have the place."
+      <button on.click={withdraw(date)}>"Withdraw this date"</button>
+    } else {
+      "The crew hasn't yet reported how that day went."
+    }
+  </Banner>
 }
 
 view Banner(tone: Literal, icon: icons.Drawing, title: Str, children: view()) {

@@ -1,0 +1,116 @@
+// Reviewing a possible day, and confirming it.
+import calls { Seen }
+import fields
+import time { Date }
+import server/backend { Now, Staff, Tx, User }
+import ./access
+import ./calendar
+import ./model { Day, Home, Limits }
+import ./queue
+import ./queue { Place }
+import ./state { State }
+
+pub type Verdict = already_booked | chosen | left_out
+
+pub data Candidate {
+  home_id: Text,
+  apartment: Text,
+  contact_name: Text,
+  days_waited: Int,
+  is_overdue: Bool,
+  verdict: Verdict,
+}
+
+pub Candidate is fields.Fields
+
+// `refusal` says why the day can't be confirmed, if it can't.
+pub data Proposal {
+  building: Text,
+  limits: Limits,
+  candidates: List<Candidate>,
+  chosen_ids: List<Text>,
+  refusal: Text?,
+}
+
+// The homes of one building that can be home on one date.
+pub data Turnout { available: List<Place> = [], booked: List<Place> = [] }
+
+pub fn turnout_on(homes: [(Text, Home)], date: Date) -> Turnout {
+  var turnout = Turnout {}
+  for (home_id, home) in homes {
+    if not home.dates.has(date) { continue }
+    place = Place { home_id, waiting_since: home.waiting_since }
+    if home.status is :waiting {
+      turnout.available.push(place)
+    } else if home.status == :booked(date) {
+      turnout.booked.push(place)
+    }
+  }
+
+  turnout
+}
+
+export query review(staff: Staff, now: Now, db: State, date: Date, building_id: Text) -> Proposal {
+  (building, today) = (access.building(db, staff, building_id), calendar.today(db, now))
+  turnout = turnout_on(db.homes_in(building_id), date)
+  chosen = queue.choose(turnout.available, turnout.booked, building.limits, today)
+  in_order = queue.longest_waiting_first(turnout.booked + turnout.available)
+  candidates = in_order.map(place => {
+    household = access.household(db, User.of_staff(staff), place.home_id)
+    Candidate {
+      home_id: place.home_id,
+      apartment: household.apartment,
+      contact_name: household.contact_name,
+      days_waited: time.days_between(place.waiting_since, today),
+      is_overdue: queue.is_overdue(place.waiting_since, building.limits, today),
+      verdict: verdict_for(is_booked: turnout.booked.has(place), is_chosen: chosen.has(place)),
+    }
+  })
+
+  closure = calendar.closure_at(db, building_id, today, date)
+  Proposal {
+    building: building.name,
+    limits: building.limits,
+    candidates,
+    chosen_ids: chosen.map(it => it.home_id),
+    refusal: refusal(closure, turnout, chosen, building.limits),
+  }
+}
+
+table verdict_for(is_booked: Bool, is_chosen: Bool) -> Verdict {
+  true  | _     => :already_booked
+  false | true  => :chosen
+  false | false => :left_out
+}
+
+fn refusal(closure: calendar.Closure?, turnout: Turnout, chosen: [Place], limits: Limits) -> Text? {
+  if closure is some(closed) { return closed.message }
+  if not chosen.is_empty() { return none }
+  if turnout.booked.size >= limits.max_homes { return "This day is full." }
+  if turnout.available.is_empty() { return "No waiting home has ticked this date." }
+  "This day has too few homes, and none of them has passed the maximum wait."
+}
+
+// Confirms a new day, or adds homes to one that has room. The server chooses the homes itself, and
+// `seen` only shows that they're the ones that the coordinator was looking at.
+export mutation confirm(
+  staff: Staff,
+  edit db: State,
+  edit tx: Tx,
+  date: Date,
+  building_id: Text,
+  seen: Seen<List<Text>>,
+) {
+  (limits, today) = (access.building(db, staff, building_id).limits, calendar.today(db, tx.now))
+  turnout = turnout_on(db.homes_in(building_id), date)
+  chosen = queue.choose(turnout.available, turnout.booked, limits, today)
+  closure = calendar.closure_at(db, building_id, today, date)
+  if refusal(closure, turnout, chosen, limits) is some(reason) { fail calls.invalid(reason) }
+  seen.check_unchanged(
+    chosen.map(it => it.home_id),
+    message: "The homes for this day have changed. Check the list, and confirm again.",
+  )
+
+  db.days.put((date, building_id), Day { confirmed_by: tx.user_id })
+  for place in chosen { db.set_status(place.home_id, :booked(date)) }
+}

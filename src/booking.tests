@@ -1,0 +1,103 @@
+import test_tabs
+import server/scenarios { wait }
+import ./account { signed_in }
+import ./calendar { march }
+import ./dates { tile }
+import ./main { play }
+import ./neighborhood {
+  add_building, add_home, approved, confirm_day, home_of, registered, set_crews, tick,
+}
+import ./homes
+
+with scenarios
+
+test "a day books the longest-waiting approved homes that can be there" {
+  play(() => {
+    admin = signed_in("admin")
+    elm = add_building(admin)
+    for (apartment, days_waited) in [("1", 2), ("2", 9), ("3", 1), ("4", 5)] {
+      _ = add_home(admin, elm, apartment, days_waited, ticks: [8])
+    }
+
+    _ = add_home(admin, elm, "5", days_waited: 30, ticks: [9])
+    tick(registered("mal", elm, "6"), [8])
+    confirm_day(admin, elm, 8)
+    candidates = admin.send(Server.booking.review(march(8), elm)).candidates
+    expect candidates.map(it => "{it.apartment} {it.verdict.name}")
+      == ["2 already_booked", "4 already_booked", "1 already_booked", "3 left_out"]
+    expect confirm_day(admin, elm, 8) fails e and e.message == "This day is full."
+  })
+}
+
+test "a lone home gets a day only once it has passed the maximum wait" {
+  play(() => {
+    admin = signed_in("admin")
+    elm = add_building(admin)
+    _ = add_home(admin, elm, "1", days_waited: 10, ticks: [8])
+    _ = add_home(admin, elm, "2", days_waited: 50)  // It's overdue, but won't be home.
+    expect confirm_day(admin, elm, 8) fails e
+      and e.message.starts_with("This day has too few homes")
+    wait(24h)
+    confirm_day(admin, elm, 8)
+  })
+}
+
+test "withdrawing a booked date puts the home back in line, in its old place" with test_tabs {
+  play(() => {
+    admin = signed_in("admin")
+    elm = add_building(admin)
+    ann = approved(admin, "ann", elm, "1")
+    tick(ann, [8, 9])
+    _ = add_home(admin, elm, "2", ticks: [8, 9])
+    confirm_day(admin, elm, 8)
+    expect confirm_day(admin, elm, 9) fails e
+      and e.message == "No waiting home has ticked this date."
+
+    tab = ann.open_tab("/home")
+    expect tab.is_visible("Booked for Monday, Mar 8") and tile(tab, 8) == "Booked, 1 neighbor"
+    expect tile(tab, 9) == "" and not tab.is_visible("Remove this home")
+    removing = Server.homes.remove(home_of(ann).id, Seen.of(:booked(march(8))))
+    expect ann.send(removing) fails e
+      and e.message == "This home is booked. Withdraw its date first."
+
+    tab.click("Withdraw this date")
+    tab.click("Withdraw")
+    expect tab.is_visible("Waiting for a day") and tab.is_visible("1 of 2")
+    expect not tab.is_checked("Monday, Mar 8")
+    expect confirm_day(admin, elm, 8) fails e
+      and e.message == "No waiting home has ticked this date."
+  })
+}
+
+test "a date is closed to other buildings once every crew is out" with test_tabs {
+  play(() => {
+    admin = signed_in("admin")
+    (elm, oak) = (add_building(admin), add_building(admin, "Oak House"))
+    for id in [copy elm, copy oak] { _ = add_home(admin, id, "1", days_waited: 20, ticks: [8]) }
+    confirm_day(admin, elm, 8)
+    expect confirm_day(admin, oak, 8) fails e
+      and e.message == "Every crew is booked elsewhere on that date."
+    bo = approved(admin, "bo", oak, "2")
+    expect tile(bo.open_tab("/home"), 8) == "Crew busy" and tick(bo, [8]) fails _
+
+    set_crews(admin, 2)
+    confirm_day(admin, oak, 8)
+    expect set_crews(admin, 1) fails e
+      and e.message == "More days than that are confirmed for Monday, March 8. Cancel one first."
+  })
+}
+
+test "a resident sees whether a confirmed day has room" with test_tabs {
+  play(() => {
+    admin = signed_in("admin")
+    elm = add_building(admin)
+    for apartment in ["1", "2"] { _ = add_home(admin, elm, apartment, ticks: [8]) }
+    confirm_day(admin, elm, 8)
+    ann = approved(admin, "ann", elm, "4")
+    expect tile(ann.open_tab("/home"), 8) == "Crew has room, 2 neighbors"
+
+    _ = add_home(admin, elm, "3", ticks: [8])
+    confirm_day(admin, elm, 8)
+    expect tile(ann.open_tab("/home"), 8) == "Full, standby only, 3 neighbors"
+  })
+}
