@@ -30,6 +30,14 @@ pub data Home {
   dates: List<Date> = [],  // when someone can be home
 }
 
+// The date of the work list that this home is on.
+pub fn Home.visit(self) -> Date? {
+  match @status {
+    :booked(date) | :connected(date) => date
+    :pending | :waiting => none
+  }
+}
+
 pub type Apartment = Text
   where not it.is_blank() and it.char_count() <= 20, "Enter an apartment of up to 20 characters."
 

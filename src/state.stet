@@ -5,11 +5,12 @@ import server/members
 import server/private_rows { Private }
 import server/saved_state
 import server/store
+import ./booking_rules
 import ./calendar
+import ./home_rules
 import ./model { Building, Day, Home, Household, Name, Schedule, Status }
 import ./roles
 import ./roles { Role }
-import ./rules
 
 pub type DayKey = (Date, Text)  // The text is the building's id.
 
@@ -95,22 +96,49 @@ pub State is saved_state.Stored {
     kept_setup = tx.keeps_rule("only a coordinator changes the setup", is_coordinator or same_setup)
     proved require kept_setup
 
-    only_own_home = is_coordinator or rules.changes_only_own_home(before, after, tx.user_id)
+    only_own_home = is_coordinator or home_rules.changes_only_own_home(before, after, tx.user_id)
     kept_own_home = tx.keeps_rule("nobody changes a neighbor's home", only_own_home)
     proved require kept_own_home
 
-    same_line = is_coordinator or rules.leaves_the_line_alone(before, after, today)
+    same_line = is_coordinator or home_rules.leaves_the_line_alone(before, after, today)
     kept_line = tx.keeps_rule("only a coordinator approves a home or moves it in line", same_line)
     proved require kept_line
 
-    tx.guard_rule("no apartment is in line twice", rules.apartments_are_distinct(before, after))
+    tx.guard_rule(
+      "no apartment is in line twice",
+      home_rules.apartments_are_distinct(before, after),
+    )
+
+    tx.guard_rule(
+      "only a coordinator books homes",
+      is_coordinator or booking_rules.books_nobody(before, after),
+    )
+    tx.guard_rule(
+      "only a waiting home is booked, for a later date",
+      booking_rules.books_waiting_homes_ahead(before, after, today),
+    )
+    tx.guard_rule(
+      "a day needs the minimum, or an overdue home",
+      booking_rules.meets_minimum(before, after, today),
+    )
+    tx.guard_rule("a day isn't overbooked", booking_rules.is_within_maximum(before, after))
+    tx.guard_rule("the longest-waiting go first", booking_rules.skips_nobody(before, after))
+    tx.guard_rule("a crew visits one building a day", booking_rules.has_enough_crews(before, after))
   }
 
   // These hold of all the rows, so a new release tests them on the data that it starts with too.
   fn invariants(before: State, after: State, edit checks: saved_state.Checks) {
     checks.guard_rule(
+      "nobody is booked for a withdrawn date",
+      booking_rules.bookings_are_ticked(before, after),
+    )
+    checks.guard_rule(
+      "nobody is booked for a day that's off",
+      booking_rules.bookings_have_days(before, after),
+    )
+    checks.guard_rule(
       "every home has a building and a household",
-      rules.homes_are_whole(before, after),
+      home_rules.homes_are_whole(before, after),
     )
   }
 }

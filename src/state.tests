@@ -114,3 +114,82 @@ test "no apartment is in line twice" {
   expect broken_by("office", :coordinator, db => set_status(edit db, ["ed"], :waiting), before)
     == rule
 }
+
+// ## Bookings
+
+fn book(edit db: State, ids: [Str]) {
+  db.days.put((march(17), "elm"), Day { confirmed_by: "office" })
+  set_status(edit db, ids, :booked(march(17)))
+}
+
+fn with_ann_and_bo_booked() -> State {
+  var db = sample()
+  book(edit db, ["ann", "bo"])
+  db
+}
+
+fn broken_by_booking(ids: [Str], before: State = sample(), today: Int = 10) -> Text {
+  broken_by("office", :coordinator, db => book(edit db, ids), before, today)
+}
+
+test "only a coordinator books homes" {
+  (rule, before) = ("only a coordinator books homes", with_ann_and_bo_booked())
+  expect broken_by_booking(["cy"], before) == ""
+  expect broken_by("cy", each(Role.resident, Role.crew), db => book(edit db, ["cy"]), before)
+    == rule
+  expect_only_coordinator(rule, db => book(edit db, []))
+}
+
+test "only a waiting home is booked, for a later date" {
+  rule = "only a waiting home is booked, for a later date"
+  expect broken_by_booking(["ann", "bo"], today: 16) == ""
+  expect broken_by_booking(["ann", "bo"], today: each(17, 18)) == rule
+
+  var before = sample()
+  set_status(edit before, ["ann"], each(Status.pending, :booked(march(18)), :connected(march(9))))
+  expect broken_by_booking(["ann", "bo"], before) == rule
+}
+
+test "a day needs the minimum, or an overdue home" {
+  expect broken_by_booking(["ann"], today: 15) == "a day needs the minimum, or an overdue home"
+  expect broken_by_booking(["ann"], today: 16) == ""
+}
+
+test "a day isn't overbooked" {
+  expect broken_by_booking(["ann", "bo", "cy"]) == ""
+  expect broken_by_booking(["cy", "di"], with_ann_and_bo_booked()) == "a day isn't overbooked"
+}
+
+test "the longest-waiting go first" {
+  expect broken_by_booking(["ann", "cy"]) == "the longest-waiting go first"
+
+  var before = sample()
+  change_home(edit before, "bo", home => home.dates.clear())
+  expect broken_by_booking(["ann", "cy"], before) == ""
+}
+
+test "a crew visits one building a day" {
+  var before = sample()
+  before.days.put((march(17), "oak"), Day { confirmed_by: "office" })
+  expect broken_by_booking(["ann", "bo"], before) == "a crew visits one building a day"
+}
+
+test "nobody is booked for a withdrawn date" {
+  broken = broken_by(
+    "ann",
+    :resident,
+    db => change_home(edit db, "ann", home => home.dates.clear()),
+    with_ann_and_bo_booked(),
+  )
+  expect broken == "nobody is booked for a withdrawn date"
+}
+
+test "nobody is booked for a day that's off" {
+  (rule, before) = ("nobody is booked for a day that's off", with_ann_and_bo_booked())
+  expect broken_by("office", :coordinator, db => db.days.remove((march(17), "elm")), before) == rule
+  expect broken_by(
+    "office",
+    :coordinator,
+    db => set_status(edit db, ["ann", "bo"], :booked(march(17))),
+  ) == rule
+}

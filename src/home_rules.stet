@@ -1,11 +1,9 @@
-// The tests that `State.rules` makes of each change. Each compares the data from before a change
-// with the data after it. None calls the code that it checks, so one slip can't change both.
+// The tests that `State.rules` makes of homes. Each compares the data from before a change with the
+// data after it.
 import time { Date }
 import server/private_rows
 import ./spelling
 import ./state { State }
-
-// ## Homes
 
 pub fn changes_only_own_home(before: State, after: State, user_id: Str) -> Bool {
   after.homes.all_changes(before.homes, (_, old_home, new_home) => {

@@ -1,0 +1,90 @@
+// The tests that `State.rules` makes of bookings. None calls the code that chooses a day's homes,
+// so one slip can't change both.
+import time { Date }
+import ./model { Home }
+import ./state { State }
+
+// Returns the date that a change books a home for, if it does.
+fn new_booking(old_home: Home?, home: Home) -> Date? {
+  if home.status is :booked(date) and old_home?.visit() != date { date } else { none }
+}
+
+pub fn books_nobody(before: State, after: State) -> Bool {
+  after.homes.all_changes(before.homes, (_, old_home, new_home) => {
+    home = new_home else return true
+    new_booking(old_home, home) is none
+  })
+    and after.days.all_changes(before.days, (_, old_day, new_day) => {
+      old_day is not none and new_day is not none
+    })
+}
+
+pub fn books_waiting_homes_ahead(before: State, after: State, today: Date) -> Bool {
+  after.homes.all_changes(before.homes, (_, old_home, new_home) => {
+    home = new_home else return true
+    date = new_booking(old_home, home) else return true
+    old_home?.status == :waiting and date > today
+  })
+}
+
+pub fn meets_minimum(before: State, after: State, today: Date) -> Bool {
+  after.homes.all_changes(before.homes, (_, old_home, new_home) => {
+    home = new_home else return true
+    day = (new_booking(old_home, home) else return true, home.building_id)
+    limits = after.buildings.get(home.building_id)?.limits else return false
+    booked = after.homes.all_with_key(it => it.booked, day).values()
+    booked.size >= limits.min_homes
+      or booked.any(it => time.days_between(it.waiting_since, today) > limits.max_wait_days)
+  })
+}
+
+pub fn is_within_maximum(before: State, after: State) -> Bool {
+  after.homes.all_changes(before.homes, (_, old_home, new_home) => {
+    home = new_home else return true
+    day = (new_booking(old_home, home) else return true, home.building_id)
+    limits = after.buildings.get(home.building_id)?.limits else return false
+    after.homes.count_by(it => it.booked, day) <= limits.max_homes
+  })
+}
+
+pub fn skips_nobody(before: State, after: State) -> Bool {
+  after.homes.all_changes(before.homes, (_, old_home, new_home) => {
+    home = new_home else return true
+    date = new_booking(old_home, home) else return true
+    neighbors = after.homes.all_with_key(it => it.building, home.building_id).values()
+    not neighbors.any(it => {
+      it.status is :waiting and it.dates.has(date) and it.waiting_since < home.waiting_since
+    })
+  })
+}
+
+pub fn has_enough_crews(before: State, after: State) -> Bool {
+  after.days.all_changes(before.days, (key, old_day, _) => {
+    old_day is not none or after.days.count_under(key.0) <= after.schedule.crews
+  })
+}
+
+// A proof starts from any rows at all, so this lets off a home that was already wrong. None is,
+// since a release tests every row as new.
+pub fn bookings_are_ticked(before: State, after: State) -> Bool {
+  after.homes.all_changes(before.homes, (_, old_home, new_home) => {
+    is_booked_unticked(old_home) or not is_booked_unticked(new_home)
+  })
+}
+
+fn is_booked_unticked(home: Home?) -> Bool {
+  home is some(saved) and saved.status is :booked(date) and not saved.dates.has(date)
+}
+
+pub fn bookings_have_days(before: State, after: State) -> Bool {
+  after.homes.all_changes(before.homes, (_, _, new_home) => {
+    home = new_home else return true
+    :booked(date) = home.status else return true
+    is_on(after, (date, home.building_id))
+  })
+    and after.days.all_changes(before.days, (key, _, _) => {
+      is_on(after, key) or after.homes.count_by(it => it.booked, key) == 0
+    })
+}
+
+fn is_on(db: State, key: state.DayKey) -> Bool { db.days.has(key) }
