@@ -24,3 +24,8 @@ fieldset[name=code] { display: contents }
 .facts dt { color: var(--muted-foreground); font-size: 0.8rem }
 .facts dd { margin: 0; font-weight: 600; overflow-wrap: anywhere }
 .weekdays { display: flex; flex-flow: row wrap; gap: 0.5rem 1rem }
+
+/* Lists of days */
+.day-row { flex-wrap: nowrap; gap: 1rem }
+.day-summary { display: grid; flex: 1; gap: 0.35rem; min-width: 0 }
+.notes { display: flex; flex-wrap: wrap; align-items: center; gap: 0.25rem 0.5rem; font-size: 0.875rem }

@@ -23,6 +23,10 @@ pub fn days_after(date: Date, days: Int) -> Date {
   date.plus_days(days) else panic("the calendar never reaches the year 10000")
 }
 
+pub fn last_open_date(db: State, today: Date) -> Date {
+  days_after(today, db.schedule.weeks_ahead * 7)
+}
+
 // Gives a date as "Monday, March 8".
 pub fn in_words(date: Date) -> Text { zone.format("%A, %B %-d", date.start_of_day()) }
 
@@ -31,9 +35,8 @@ pub fn closure(db: State, today: Date, date: Date) -> Closure? {
   claim if result is none { date > today }
 
   if date < today { return :past }
-  days_away = time.days_between(today, date)
-  if date == today or days_away < db.schedule.notice_days { return :too_soon }
-  if days_away > db.schedule.weeks_ahead * 7 { return :too_far }
+  if date == today or date < days_after(today, db.schedule.notice_days) { return :too_soon }
+  if date > last_open_date(db, today) { return :too_far }
   if not is_working(db, date) { return :not_working }
   none
 }

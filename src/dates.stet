@@ -30,7 +30,7 @@ pub data DateChoice {
 
 // Gives whole weeks, from this one to the last that has a date to tick or withdraw.
 pub fn choices(db: State, home: Home, neighbors: Neighbors, today: Date) -> List<DateChoice> {
-  horizon = calendar.days_after(today, db.schedule.weeks_ahead * 7)
+  horizon = calendar.last_open_date(db, today)
   last = max(horizon, home.dates.max() else horizon)
   today.monday().through(calendar.days_after(last.monday(), 6)).map(date => {
     (is_ticked, count) = (home.dates.has(date), neighbors.home_on.get(date) else 0)

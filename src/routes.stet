@@ -9,6 +9,7 @@ import ./buildings
 import ./dates
 import ./homes
 import ./people
+import ./ranking
 import ./reset
 import ./roster
 import ./schedule
@@ -30,6 +31,7 @@ pub fn add(edit router: backend.Router) {
   dates.add_routes(edit router)
   homes.add_routes(edit router)
   people.add_routes(edit router)
+  ranking.add_routes(edit router)
   reset.add_routes(edit router)
   roster.add_routes(edit router)
   schedule.add_routes(edit router)

@@ -6,6 +6,7 @@ import ./buildings_screen
 import ./home_screens
 import ./layout { Layout }
 import ./people_screen
+import ./plan_screen
 import ./reset_screens
 import ./roster_screen
 import ./schedule_screen
