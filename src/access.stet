@@ -4,11 +4,13 @@ import calls
 import time { Date }
 import server/backend { Staff, User }
 import server/private_rows
-import ./model { Building, Home, Household }
+import ./model { Building, Day, Home, Household }
 import ./roles
-import ./state { State }
+import ./state { DayKey, State }
 
 pub fn is_coordinator(user: User) -> Bool { roles.is_at_least(user.role, :coordinator) }
+
+fn is_crew(user: User) -> Bool { roles.is_at_least(user.role, :crew) }
 
 pub fn building(db: State, _staff: Staff, id: Str) -> Building {
   db.buildings.get(id) else fail calls.not_found("That building is no longer listed.")
@@ -33,10 +35,12 @@ pub fn home(db: State, user: User, id: Str) -> Home {
 // This is the only way for a query to learn who lives in a home.
 pub fn household(db: State, user: User, home_id: Str) -> Household {
   claim if succeeds {
-    db.homes.row(home_id)?.resident_id == user.id or user.role >= roles.Role.coordinator.rank()
+    db.homes.row(home_id)?.resident_id == user.id
+      or user.role >= roles.Role.coordinator.rank()
+      or (user.role >= roles.Role.crew.rank() and db.homes.row(home_id)?.visit() is not none)
   }
 
-  _ = home(db, user, home_id)
+  if not (is_crew(user) and is_on_work_list(db, home_id)) { _ = home(db, user, home_id) }
   stored = db.households.get(home_id) else panic("every home has a household")
   stored.read(private_rows.read_as(home_id)) else panic("a household's owner is its home")
 }
@@ -85,3 +89,23 @@ pub fn removal_refusal(user: User, saved: Home) -> Str? {
     else => none
   }
 }
+
+// ## Days
+
+pub fn day_keys(db: State, user: User) -> List<DayKey> {
+  check_is_crew(user)
+  db.days.all().keys()
+}
+
+pub fn day(db: State, user: User, key: DayKey) -> Day {
+  check_is_crew(user)
+  db.days.get(key) else fail calls.not_found("That day isn't confirmed. It may have been canceled.")
+}
+
+fn check_is_crew(user: User) {
+  if not is_crew(user) {
+    fail calls.forbidden("Only the coordinator and the crew can see work lists.")
+  }
+}
+
+fn is_on_work_list(db: State, home_id: Str) -> Bool { db.homes.get(home_id)?.visit() is not none }

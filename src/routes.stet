@@ -7,6 +7,7 @@ import ./approvals
 import ./booking
 import ./buildings
 import ./dates
+import ./days
 import ./homes
 import ./people
 import ./ranking
@@ -29,6 +30,7 @@ pub fn add(edit router: backend.Router) {
   booking.add_routes(edit router)
   buildings.add_routes(edit router)
   dates.add_routes(edit router)
+  days.add_routes(edit router)
   homes.add_routes(edit router)
   people.add_routes(edit router)
   ranking.add_routes(edit router)

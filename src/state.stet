@@ -50,6 +50,19 @@ pub fn State.homes_in(self, building_id: Str) -> List<(Text, Home)> {
   @homes.all_with_key(it => it.building, building_id).to_list()
 }
 
+pub fn State.building_on(self, key: DayKey) -> Building {
+  @buildings.get(key.1) else panic("a building's days are removed with it")
+}
+
+pub fn State.booked_on(self, key: DayKey) -> List<Text> {
+  @homes.all_with_key(it => it.booked, key).keys()
+}
+
+// Returns the ids of the homes on a day's work list.
+pub fn State.homes_on(self, key: DayKey) -> List<Text> {
+  @homes_in(key.1).filter(((_, home)) => home.visit() == key.0).map(((id, _)) => id)
+}
+
 pub fn State.set_status(edit self, home_id: Str, status: Status) {
   home = @homes.get(home_id) else panic("the caller has just found it")
   @homes.put(home_id, Home { ..home, status })

@@ -3,6 +3,7 @@ import calls { CallError }
 import site
 import ./account_screen
 import ./buildings_screen
+import ./days_screen
 import ./home_screens
 import ./layout { Layout }
 import ./people_screen
@@ -12,6 +13,7 @@ import ./roster_screen
 import ./schedule_screen
 import ./sign_in { SignInForm }
 import ./start_screen
+import ./work_list_screen
 
 const config = site.Config {}
 

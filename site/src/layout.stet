@@ -52,6 +52,9 @@ view Sections(powers: account.Powers) {
   <nav>
     if powers.is_coordinator {
       <NavLink section="plan"><Icon name={icons.list_ordered}/>"Plan"</NavLink>
+    }
+    <NavLink section="days"><Icon name={icons.truck}/>"Days"</NavLink>
+    if powers.is_coordinator {
       <NavLink section="homes"><Icon name={icons.door_open}/>"Homes"</NavLink>
       <NavLink section="buildings"><Icon name={icons.building_2}/>"Buildings"</NavLink>
       <NavLink section="schedule"><Icon name={icons.calendar_cog}/>"Schedule"</NavLink>

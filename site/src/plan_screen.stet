@@ -1,6 +1,8 @@
 // The coordinator's first screen, which ranks the days that they could confirm.
+import ../../src/days
 import ../../src/homes
 import ../../src/ranking { Prospect, Totals }
+import ./days_screen { DayRows }
 import ./layout { Shell }
 import ./parts { DateLeaf, Places }
 import ./words { day_name, days_text, homes_text }
@@ -8,6 +10,8 @@ import ./words { day_name, days_text, homes_text }
 view PlanScreen(edit building: Text = "", edit show: ranking.ListSize = 8) at "/plan" in Shell {
   live plan = await Server.ranking.plan(@building, @show)
   live buildings = await Server.homes.building_choices()
+  live confirmed = await Server.days.list()
+  live troubled = @confirmed.filter(day => day.is_short or day.phase is :to_report)
 
   <title>"Plan"</title>
   <header>
@@ -25,6 +29,12 @@ view PlanScreen(edit building: Text = "", edit show: ranking.ListSize = 8) at "/
     return
   }
   <Figures totals={@plan.totals}/>
+  if not @troubled.is_empty() {
+    <section>
+      <h2>"Confirmed days that need you"</h2>
+      <DayRows summaries={@troubled}/>
+    </section>
+  }
   <div class="columns">
     <section class="wide">
       <h2>"Possible days"</h2>
@@ -40,7 +50,7 @@ view PlanScreen(edit building: Text = "", edit show: ranking.ListSize = 8) at "/
         </div>
       }
     </section>
-    <NearMisses days={@plan.nearly}/>
+    <NearMisses prospects={@plan.nearly}/>
   </div>
 }
 
@@ -94,14 +104,14 @@ view PossibleDay(day: Prospect, is_best: Bool) {
   </li>
 }
 
-view NearMisses(days: List<Prospect>) {
+view NearMisses(prospects: List<Prospect>) {
   <section>
     <h2>"Nearly there"</h2>
-    if days.is_empty() {
+    if prospects.is_empty() {
       <p class="muted">"Dates that need a few more homes will show here."</p>
     }
     <ul class="list nearly">
-      for day in days key "{day.date}/{day.building_id}" {
+      for day in prospects key "{day.date}/{day.building_id}" {
         <li>
           <div>
             <a href="/plan/{day.date}/{day.building_id}">{day.building}</a>

@@ -7,7 +7,9 @@ view StartScreen() at "/" in Shell {
   live powers = await Server.account.my_powers()
 
   task go_on {
-    router.replace(if @powers.is_coordinator { "/plan" } else { "/home" })
+    router.replace(
+      if @powers.is_coordinator { "/plan" } else if @powers.is_crew { "/days" } else { "/home" }
+    )
   }
 
   <p class="muted">"One moment…"</p>

@@ -1,0 +1,92 @@
+// One day's work list, to print or to use on a phone.
+import calls
+import icons { Icon }
+import locale
+import router
+import time { Date }
+import extra/data_table
+import widgets/dialog
+import ../../src/days { Summary, Visit, WorkList }
+import ./layout { Shell }
+import ./words { homes_text }
+
+view WorkListScreen(date: Date, building_id: Text) at "/days/{date}/{building_id}" in Shell {
+  live work = await Server.days.work_list(date, building_id)
+
+  <title>"Work list for {@work.summary.building}"</title>
+  <header>
+    <hgroup>
+      <h1>"Work list for {@work.summary.building}"</h1>
+      <p>
+        {locale.date(date, :full)}
+        if not @work.address.is_blank() { " · {@work.address}" }
+      </p>
+    </hgroup>
+    <div class="row no-print">
+      if @work.may_cancel { <CancelButton work={@work}/> }
+      <button on.click={Window.print()}><Icon name={icons.printer}/>"Print"</button>
+    </div>
+  </header>
+  <Warnings day={@work.summary}/>
+  <Visits work={@work}/>
+}
+
+view Warnings(day: Summary) {
+  if day.is_short {
+    <p class="alert danger">
+      "This day has {homes_text(day.homes)}, and a trip needs {day.limits.min_homes}. It goes ahead unless the coordinator cancels it."
+    </p>
+  }
+  if day.can_add > 0 {
+    <p class="alert primary no-print">
+      <a href="/plan/{day.date}/{day.building_id}">"{homes_text(day.can_add)} can join this day"</a>
+    </p>
+  }
+}
+
+view Visits(work: WorkList) {
+  live columns = [
+    data_table.column("apartment", "Apartment"),
+    data_table.column("contact_name", "Ask for"),
+    data_table.column("phone", "Phone", sortable: false),
+    data_table.column("note", "Note", sortable: false, cell_class: "wrap"),
+  ]
+  live table = data_table.table(
+    work.visits,
+    visit => visit.home_id,
+    @columns,
+    default_sort: "apartment",
+    is_paged: false,
+  )
+
+  <data_table.Table table={@table} label="Homes to connect" empty="No homes are on this list.">
+    view cell(visit, field) {
+      match field {
+        "apartment" => <strong>{visit.apartment}</strong>
+        "phone" => <a href="tel:{visit.phone}">{visit.phone}</a>
+        else => "{@table.cell_text(visit, field)}"
+      }
+    }
+  </data_table.Table>
+}
+
+view CancelButton(work: WorkList) {
+  live decision = calls.deciding_on(work.visits.map(visit => visit.home_id))
+
+  action cancel() {
+    skip if running
+
+    is_sure = await dialog.confirm(
+      "Cancel this day?",
+      "Its homes go back in line, and keep their places.",
+      accept: "Cancel the day",
+      decline: "Keep it",
+      is_destructive: true,
+    )
+    if not is_sure { return }
+    await Server.days.cancel(work.summary.date, work.summary.building_id, @decision.seen)
+    router.replace("/days")
+  }
+
+  <button class="ghost" on.click={cancel()}>"Cancel this day"</button>
+}

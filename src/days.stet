@@ -1,0 +1,88 @@
+// The confirmed days, and their work lists.
+import calls { Seen }
+import fields
+import time { Date }
+import server/backend { Now, Staff, Tx, User }
+import ./access
+import ./booking
+import ./calendar
+import ./model { Household, Limits }
+import ./queue
+import ./state { DayKey, State }
+
+pub type Phase = today | to_report | upcoming
+
+pub data Summary {
+  date: Date,
+  building_id: Text,
+  building: Text,
+  limits: Limits,
+  phase: Phase,
+  homes: Int,
+  is_short: Bool,  // The day is no longer worth a trip, as after a withdrawal.
+  can_add: Int,    // how many waiting homes could be added to it
+}
+
+pub data Visit { home_id: Text, apartment: Text, contact_name: Text, phone: Text, note: Text }
+
+pub Visit is fields.Fields
+
+pub data WorkList { summary: Summary, address: Text, visits: List<Visit>, may_cancel: Bool }
+
+export query list(user: User, now: Now, db: State) -> List<Summary> {
+  today = calendar.today(db, now)
+  access.day_keys(db, user).map(key => summary_of(db, user, key, today))
+}
+
+fn summary_of(db: State, user: User, key: DayKey, today: Date) -> Summary {
+  (date, building_id) = key
+  building = db.building_on(key)
+  turnout = booking.turnout_on(db.homes_in(building_id), date)
+  additions = queue.choose(turnout.available, turnout.booked, building.limits, today)
+  may_add = access.is_coordinator(user) and calendar.closure(db, today, date) is none
+  Summary {
+    date,
+    building_id,
+    building: building.name,
+    limits: building.limits,
+    phase: phase_of(date, today),
+    homes: db.homes_on(key).size,
+    is_short: date >= today and not queue.is_worth_a_trip(turnout.booked, building.limits, today),
+    can_add: if may_add { additions.size } else { 0 },
+  }
+}
+
+fn phase_of(date: Date, today: Date) -> Phase {
+  if date == today { :today } else if date < today { :to_report } else { :upcoming }
+}
+
+export query work_list(user: User, now: Now, db: State, date: Date, building_id: Text) -> WorkList {
+  key = (date, building_id)
+  _ = access.day(db, user, key)
+  visits = db.homes_on(key).map(home_id => {
+    Household { apartment, contact_name, phone, note } = access.household(db, user, home_id)
+    Visit { home_id, apartment, contact_name, phone, note }
+  })
+
+  WorkList {
+    summary: summary_of(db, user, key, calendar.today(db, now)),
+    address: db.building_on(key).address,
+    visits,
+    may_cancel: access.is_coordinator(user),
+  }
+}
+
+// The homes go back in line, and keep their places and their ticks. `seen` has their ids.
+export mutation cancel(
+  staff: Staff,
+  edit db: State,
+  date: Date,
+  building_id: Text,
+  seen: Seen<List<Text>>,
+) {
+  key = (date, building_id)
+  _ = access.day(db, User.of_staff(staff), key)
+  seen.check_unchanged(db.homes_on(key))
+  for id in db.booked_on(key) { db.set_status(id, :waiting) }
+  db.days.remove(key)
+}

@@ -1,0 +1,92 @@
+import test_tabs { css }
+import server/scenarios { TestClient }
+import ./account { signed_in }
+import ./calendar { march }
+import ./homes
+import ./main { play }
+import ./neighborhood { add_building, add_home, approved, confirm_day, home_of, tick }
+import ./people { invited }
+
+with scenarios
+
+pub data Scene { admin: TestClient, ann: TestClient, elm: Text }
+
+// Books Ann's apartment 10 and a neighbor's apartment 2 for March 3.
+pub fn booked_day() -> Scene {
+  admin = signed_in("admin")
+  elm = add_building(admin)
+  ann = approved(admin, "ann", elm, "10")
+  tick(ann, [3, 9])
+  _ = add_home(admin, elm, "2", ticks: [3])
+  _ = add_home(admin, elm, "3", ticks: [9])
+  confirm_day(admin, elm, 3)
+  Scene { admin, ann, elm }
+}
+
+pub fn listed_ids(reader: TestClient, building_id: Str) -> List<Text> {
+  reader.send(Server.days.work_list(march(3), building_id)).visits.map(visit => visit.home_id)
+}
+
+test "the crew's work list has the booked homes, in the order of their doors" with test_tabs {
+  play(() => {
+    _ = booked_day()
+    tab = invited("cy", :crew).0.open_tab("/")
+    expect tab.is_visible("Coming up") and tab.is_visible("2 homes at Elm Court")
+    tab.click("Work list for Elm Court on Wednesday, Mar 3")
+    expect tab.texts(css("td:nth-child(-n+3)"))
+      == ["2", "Family 2", "555-2", "10", "Family 10", "555-10"]
+    expect not tab.is_visible("Cancel this day") and not tab.is_visible(css(".alert"))
+  })
+}
+
+test "a resident can't read a work list, and the crew can't cancel a day or open a home" {
+  play(() => {
+    Scene { admin, ann, elm } = booked_day()
+    expect ann.send(Server.days.list()) fails e and e.kind is :forbidden
+    expect listed_ids(ann, elm) fails e and e.kind is :forbidden
+
+    (crew, _) = invited("cy", :crew)
+    canceling = Server.days.cancel(march(3), elm, Seen.of(listed_ids(admin, elm)))
+    expect crew.send(canceling) fails e and e.kind is :forbidden
+    expect crew.send(Server.homes.get(home_of(ann).id)) fails e and e.kind is :not_found
+  })
+}
+
+test "a withdrawal leaves the list, and the short day is flagged until it's filled" with test_tabs {
+  play(() => {
+    Scene { admin, ann, elm } = booked_day()
+    tick(ann, [3], is_ticked: false)
+    _ = add_home(admin, elm, "4", ticks: [3])
+    tab = admin.open_tab("/plan")
+    expect tab.texts(css(".confirmed .badge")) == ["Below the minimum", "1 more can join"]
+    tab.click("Work list for Elm Court on Wednesday, Mar 3")
+    expect tab.has_text(css(".alert"), "This day has 1 home, and a trip needs 2.")
+    expect tab.texts(css("td strong")) == ["2"]
+
+    confirm_day(admin, elm, 3)
+    tab.reload()
+    expect tab.texts(css("td strong")) == ["2", "4"] and not tab.is_visible(css(".alert"))
+  })
+}
+
+test "canceling a day puts its homes back in line, with their ticks" with test_tabs {
+  play(() => {
+    Scene { admin, ann, elm } = booked_day()
+    tab = admin.open_tab("/days/{march(3)}/{elm}")
+    tab.click("Cancel this day")
+    tab.click("Cancel the day")
+    expect tab.is_visible("No days are confirmed at the moment.")
+    expect home_of(ann).status is :waiting and home_of(ann).dates.count(it => it.is_ticked) == 2
+  })
+}
+
+test "a day that has gained a home isn't canceled from a screen that's behind" {
+  play(() => {
+    Scene { admin, elm, .. } = booked_day()
+    seen = Seen.of(listed_ids(admin, elm))
+    _ = add_home(admin, elm, "4", ticks: [3])
+    confirm_day(admin, elm, 3)
+    expect admin.send(Server.days.cancel(march(3), elm, seen)) fails e
+      and e.code == "changed_elsewhere"
+  })
+}
