@@ -53,7 +53,10 @@ pub fn turnout_on(homes: [(Text, Home)], date: Date) -> Turnout {
 export query review(staff: Staff, now: Now, db: State, date: Date, building_id: Text) -> Proposal {
   (building, today) = (access.building(db, staff, building_id), calendar.today(db, now))
   turnout = turnout_on(db.homes_in(building_id), date)
-  chosen = queue.choose(turnout.available, turnout.booked, building.limits, today)
+  closure = calendar.closure_at(db, building_id, today, date)
+  var chosen = queue.choose(turnout.available, turnout.booked, building.limits, today)
+  if closure is not none { chosen.clear() }
+
   in_order = queue.longest_waiting_first(turnout.booked + turnout.available)
   candidates = in_order.map(place => {
     household = access.household(db, User.of_staff(staff), place.home_id)
@@ -67,7 +70,6 @@ export query review(staff: Staff, now: Now, db: State, date: Date, building_id: 
     }
   })
 
-  closure = calendar.closure_at(db, building_id, today, date)
   Proposal {
     building: building.name,
     limits: building.limits,

@@ -1,11 +1,13 @@
-import test_tabs
-import server/scenarios { wait }
+import tasks
+import test_tabs { css }
+import server/scenarios { becomes_true, kill, start, wait }
 import ./account { signed_in }
 import ./calendar { march }
 import ./dates { tile }
+import ./days
 import ./main { play }
 import ./neighborhood {
-  add_building, add_home, approved, confirm_day, home_of, registered, set_crews, tick,
+  add_building, add_home, approved, confirm_day, confirmation, home_of, registered, set_crews, tick,
 }
 import ./homes
 
@@ -99,5 +101,127 @@ test "a resident sees whether a confirmed day has room" with test_tabs {
     _ = add_home(admin, elm, "3", ticks: [8])
     confirm_day(admin, elm, 8)
     expect tile(ann.open_tab("/home"), 8) == "Full, standby only, 3 neighbors"
+  })
+}
+
+// ## The review screen
+
+test "a coordinator reviews the best day, confirms it and gets its work list" with test_tabs {
+  play(() => {
+    admin = signed_in("admin")
+    elm = add_building(admin)
+    for (apartment, days_waited) in [("1", 2), ("2", 12), ("3", 1), ("4", 10)] {
+      _ = add_home(admin, elm, apartment, days_waited, ticks: [8])
+    }
+
+    tab = admin.open_tab("/")
+    tab.click("Review Elm Court on Monday, Mar 8")
+    expect tab.is_visible("Confirming books 3 homes.")
+    expect tab.texts(css("td a")) == ["2", "4", "1", "3"]
+    expect tab.texts(css("td:nth-child(4)")) == ["12 days, overdue", "10 days", "2 days", "1 day"]
+    expect tab.texts(css("td .badge"))
+      == ["Will be booked", "Will be booked", "Will be booked", "Stays in line"]
+
+    tab.set_network(each(:ok, :lost_reply(1)))
+    tab.click("Confirm")
+    expect becomes_true(45s, () => tab.is_visible("Work list for Elm Court"))
+    expect tab.texts(css("td strong")) == ["1", "2", "4"]
+  })
+}
+
+test "a home that withdraws while the coordinator is looking isn't booked" with test_tabs {
+  play(() => {
+    admin = signed_in("admin")
+    elm = add_building(admin)
+    ann = approved(admin, "ann", elm, "1")
+    tick(ann, [8])
+    for apartment in ["2", "3"] { _ = add_home(admin, elm, apartment, ticks: [8]) }
+
+    // Ann's withdrawal overtakes the confirmation, which is on a slow connection.
+    tab = admin.open_tab("/plan/{march(8)}/{elm}")
+    tab.set_network(:late_request(2s))
+    tab.click("Confirm")
+    tick(ann, [8], is_ticked: false)
+    tab.set_network(:ok)
+    expect becomes_true(
+      15s,
+      () => tab.has_text(css("body"), "The homes for this day have changed."),
+    )
+    expect admin.send(Server.days.list()).is_empty()
+
+    tab.click("Confirm")
+    expect tab.texts(css("td strong")) == ["2", "3"] and home_of(ann).status is :waiting
+  })
+}
+
+// ## Time, races and crashes
+
+test "a confirmation that was prepared days ago is refused once its date is too near or past" {
+  play(() => {
+    admin = signed_in("admin")
+    elm = add_building(admin)
+    _ = add_home(admin, elm, "1", days_waited: 20, ticks: [3])
+    confirming = confirmation(admin, elm, 3)
+    wait(24h)
+    expect admin.send(confirming) fails e and e.message == "That date is too soon for the crew."
+    wait(48h)
+    expect admin.send(confirming) fails e and e.message == "That date has passed."
+  })
+}
+
+test "of two confirmations at once that want the same homes or the same crew, one succeeds" {
+  play(() => {
+    admin = signed_in("admin")
+    (elm, oak) = (add_building(admin), add_building(admin, "Oak House"))
+    for id in [copy elm, copy oak] { _ = add_home(admin, id, "1", days_waited: 20, ticks: [8, 9]) }
+    rival = if each(true, false) {
+      confirmation(admin, elm, 9)
+    } else {
+      confirmation(admin, oak, 8)
+    }
+
+    both = [confirmation(admin, elm, 8), rival]
+    simulate(only: [], () => {
+      replies = tasks.map_index(2, i => admin.post_call(both[i]))
+      expect replies.count(reply => reply.status() == 200) == 1
+    })
+
+    expect admin.send(Server.days.list()).size == 1
+  })
+}
+
+test "a withdrawal that races a confirmation always leaves the home unbooked" {
+  play(() => {
+    admin = signed_in("admin")
+    elm = add_building(admin, min_homes: 1)
+    ann = approved(admin, "ann", elm, "1")
+    tick(ann, [8])
+    confirming = confirmation(admin, elm, 8)
+    withdrawing = Server.dates.set(home_of(ann).id, march(8), false)
+    simulate(only: [], () => {
+      _ = tasks.map_index(2, i => if i == 0 {
+        admin.post_call(confirming)
+      } else {
+        ann.post_call(withdrawing)
+      })
+    })
+
+    expect home_of(ann).status is :waiting
+  })
+}
+
+test "a day is booked whole and once, even if the server crashes or its disk fails" {
+  set_time_limit(5m)
+  play(() => {
+    admin = signed_in("admin")
+    elm = add_building(admin)
+    for apartment in ["1", "2"] { _ = add_home(admin, elm, apartment, ticks: [8]) }
+    (same_call, confirming) =
+      (admin.with_header("idempotency-key", "k1"), confirmation(admin, elm, 8))
+    _ = simulate(() => same_call.post_call(confirming))
+    same_call.send(confirming)
+    kill()
+    start([])
+    expect admin.send(Server.days.list()).map(day => day.homes) == [2]
   })
 }

@@ -9,6 +9,7 @@ import ./layout { Layout }
 import ./people_screen
 import ./plan_screen
 import ./reset_screens
+import ./review_screen
 import ./roster_screen
 import ./schedule_screen
 import ./sign_in { SignInForm }

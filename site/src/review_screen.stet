@@ -1,0 +1,81 @@
+// Shows whom a possible day would serve, for the coordinator to confirm.
+import calls
+import locale
+import router
+import time { Date }
+import extra/data_table
+import ../../src/booking { Candidate, Proposal, Verdict }
+import ./layout { Shell }
+import ./words { days_text, homes_text }
+
+view ReviewScreen(date: Date, building_id: Text) at "/plan/{date}/{building_id}" in Shell {
+  live proposal = await Server.booking.review(date, building_id)
+  live limits = @proposal.limits
+  live decision = calls.deciding_on(@proposal.chosen_ids)
+
+  <title>"Review a day"</title>
+  <header>
+    <hgroup>
+      <h1>"A day at {@proposal.building}"</h1>
+      <p>{locale.date(date, :full)}</p>
+    </hgroup>
+    <div class="row">
+      <a class="button ghost" href="/plan">"Back to the plan"</a>
+      <button
+        class="primary"
+        disabled={@proposal.refusal is not none}
+        on.click={
+          await Server.booking.confirm(date, building_id, @decision.seen)
+          router.replace("/days/{date}/{building_id}")
+        }
+      >
+        "Confirm"
+      </button>
+    </div>
+  </header>
+  if @proposal.refusal is some(reason) {
+    <p class="alert warning">{reason}</p>
+  } else {
+    <p class="alert success">"Confirming books {homes_text(@proposal.chosen_ids.size)}."</p>
+  }
+  <Candidates candidates={@proposal.candidates}/>
+  <p class="muted">
+    "A day here needs {homes_text(@limits.min_homes)}, unless one has waited over {days_text(@limits.max_wait_days)}. It holds {@limits.max_homes}, and the longest-waiting go first."
+  </p>
+}
+
+view Candidates(candidates: List<Candidate>) {
+  live columns = [
+    data_table.column("apartment", "Apartment"),
+    data_table.column("contact_name", "Contact"),
+    data_table.column("verdict", "On this day", cell_class: "card-top"),
+    data_table.column("days_waited", "Waited"),
+  ]
+  live table = data_table.table(candidates, it => it.home_id, @columns, is_paged: false)
+
+  <data_table.Table
+    table={@table}
+    label="Homes that can do this date"
+    empty="Nobody has ticked it."
+  >
+    view cell(candidate, field) {
+      match field {
+        "apartment" => <a href="/homes/{candidate.home_id}">{candidate.apartment}</a>
+        "verdict" => <VerdictBadge verdict={candidate.verdict}/>
+        "days_waited" => <span class.warning={candidate.is_overdue}>
+          {days_text(candidate.days_waited)}
+          if candidate.is_overdue { ", overdue" }
+        </span>
+        else => "{@table.cell_text(candidate, field)}"
+      }
+    }
+  </data_table.Table>
+}
+
+view VerdictBadge(verdict: Verdict) {
+  match verdict {
+    :already_booked => <span class="badge primary">"Already booked"</span>
+    :chosen => <span class="badge success">"Will be booked"</span>
+    :left_out => <span class="badge">"Stays in line"</span>
+  }
+}
