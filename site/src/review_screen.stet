@@ -51,7 +51,7 @@ view Candidates(candidates: List<Candidate>) {
     data_table.column("verdict", "On this day", cell_class: "card-top"),
     data_table.column("days_waited", "Waited"),
   ]
-  live table = data_table.table(candidates, it => it.home_id, @columns, is_paged: false)
+  live table = data_table.table(candidates, it => it.home_id, @columns)
 
   <data_table.Table
     table={@table}
@@ -70,6 +70,7 @@ view Candidates(candidates: List<Candidate>) {
       }
     }
   </data_table.Table>
+  if candidates.size > 25 { <data_table.Footer table={@table}/> }
 }
 
 view VerdictBadge(verdict: Verdict) {

@@ -45,6 +45,7 @@ view Warnings(day: Summary) {
 }
 
 view Visits(work: WorkList) {
+  var query = data_table.Query { page_size: 100 }  // A day holds at most 99 homes.
   live columns = [
     data_table.column("apartment", "Apartment"),
     data_table.column("contact_name", "Ask for"),
@@ -55,8 +56,9 @@ view Visits(work: WorkList) {
     work.visits,
     visit => visit.home_id,
     @columns,
+    @query,
     default_sort: "apartment",
-    is_paged: false,
+    on.query: @query = value,
   )
 
   <data_table.Table table={@table} label="Homes to connect" empty="No homes are on this list.">
