@@ -29,3 +29,8 @@ fieldset[name=code] { display: contents }
 .day-row { flex-wrap: nowrap; gap: 1rem }
 .day-summary { display: grid; flex: 1; gap: 0.35rem; min-width: 0 }
 .notes { display: flex; flex-wrap: wrap; align-items: center; gap: 0.25rem 0.5rem; font-size: 0.875rem }
+input.large { width: 1.6rem; height: 1.6rem }
+
+@media print {
+  .no-print { display: none }
+}

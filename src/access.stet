@@ -5,7 +5,7 @@ import time { Date }
 import server/backend { Staff, User }
 import server/private_rows
 import ./model { Building, Day, Home, Household }
-import ./roles
+import ./roles { Role }
 import ./state { DayKey, State }
 
 pub fn is_coordinator(user: User) -> Bool { roles.is_at_least(user.role, :coordinator) }
@@ -35,9 +35,12 @@ pub fn home(db: State, user: User, id: Str) -> Home {
 // This is the only way for a query to learn who lives in a home.
 pub fn household(db: State, user: User, home_id: Str) -> Household {
   claim if succeeds {
-    db.homes.row(home_id)?.resident_id == user.id
-      or user.role >= roles.Role.coordinator.rank()
-      or (user.role >= roles.Role.crew.rank() and db.homes.row(home_id)?.visit() is not none)
+    db.homes.row(home_id) is some(saved)
+      and (saved.resident_id == user.id
+        or user.role >= Role.coordinator.rank()
+        or (user.role >= Role.crew.rank()
+          and saved.visit() is some(date)
+          and db.days.row((date, saved.building_id))?.is_finished == false))
   }
 
   if not (is_crew(user) and is_on_work_list(db, home_id)) { _ = home(db, user, home_id) }
@@ -91,15 +94,33 @@ pub fn removal_refusal(user: User, saved: Home) -> Str? {
 }
 
 // ## Days
+// The crew has no more use for a day once it's finished, so only coordinators can see it then.
 
 pub fn day_keys(db: State, user: User) -> List<DayKey> {
   check_is_crew(user)
-  db.days.all().keys()
+  db.days.all().keys().filter(key => is_coordinator(user) or is_unfinished(db, key))
 }
 
 pub fn day(db: State, user: User, key: DayKey) -> Day {
   check_is_crew(user)
-  db.days.get(key) else fail calls.not_found("That day isn't confirmed. It may have been canceled.")
+  saved = db.days.get(key)
+    else fail calls.not_found("That day isn't confirmed. It may have been canceled.")
+  if saved.is_finished and not is_coordinator(user) {
+    fail calls.forbidden("That day is finished. Ask the coordinator to correct it.")
+  }
+
+  saved
+}
+
+// Returns a home for the crew to report on. One that was missed may have been booked again since.
+pub fn listed_home(db: State, user: User, key: DayKey, id: Str) -> Home {
+  Day { is_finished, final_list, .. } = day(db, user, key)
+  was_listed = is_finished and final_list.has(id)
+  if db.homes.get(id) is some(saved) and saved.building_id == key.1 {
+    if saved.visit() == key.0 or (was_listed and saved.status is :waiting) { return saved }
+  }
+
+  fail calls.not_found("That home is no longer on this list.")
 }
 
 fn check_is_crew(user: User) {
@@ -108,4 +129,9 @@ fn check_is_crew(user: User) {
   }
 }
 
-fn is_on_work_list(db: State, home_id: Str) -> Bool { db.homes.get(home_id)?.visit() is not none }
+fn is_on_work_list(db: State, home_id: Str) -> Bool {
+  saved = db.homes.get(home_id) else return false
+  saved.visit() is some(date) and is_unfinished(db, (date, saved.building_id))
+}
+
+fn is_unfinished(db: State, key: DayKey) -> Bool { db.days.get(key)?.is_finished == false }

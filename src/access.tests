@@ -55,7 +55,8 @@ fn set_up_users(name: Str) -> Customer {
     staff: [copy admin, copy clerk],  // They may see every user's data.
     staff_only: [
       "/_calls/people/*", "/_calls/buildings/*", "/_calls/schedule/*", "/_calls/roster/*",
-      "/_calls/days/*", "/_calls/ranking/*", "/_calls/booking/*", "/_calls/approvals/*",
+      "/_calls/reports/*", "/_calls/days/*", "/_calls/ranking/*", "/_calls/booking/*",
+      "/_calls/approvals/*",
     ],
     refused: [(signed_out, "/_calls/account/my_name"), (clerk, only_for_admins)],
     leavers: [(leaver, admin.new_call(Server.people.set_disabled(leaver_id, true)))],

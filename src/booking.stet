@@ -113,6 +113,7 @@ export mutation confirm(
     message: "The homes for this day have changed. Check the list, and confirm again.",
   )
 
-  db.days.put((date, building_id), Day { confirmed_by: tx.user_id })
+  key = (date, building_id)
+  if not db.days.has(key) { db.days.insert(key, Day { confirmed_by: tx.user_id }) }
   for place in chosen { db.set_status(place.home_id, :booked(date)) }
 }

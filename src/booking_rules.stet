@@ -2,7 +2,7 @@
 // so one slip can't change both.
 import time { Date }
 import ./model { Home }
-import ./state { State }
+import ./state { DayKey, State }
 
 // Returns the date that a change books a home for, if it does.
 fn new_booking(old_home: Home?, home: Home) -> Date? {
@@ -64,6 +64,27 @@ pub fn has_enough_crews(before: State, after: State) -> Bool {
   })
 }
 
+pub fn reports_nothing(before: State, after: State) -> Bool {
+  after.days.all_changes(before.days, (_, _, _) => false)
+    and after.homes.all_changes(before.homes, (_, old_home, new_home) => {
+      connection_date(old_home) == connection_date(new_home)
+    })
+}
+
+pub fn connects_listed_homes(before: State, after: State, today: Date) -> Bool {
+  after.homes.all_changes(before.homes, (id, old_home, new_home) => {
+    date = connection_date(new_home) else return true
+    if connection_date(old_home) == date { return true }
+    previous = old_home else return false
+    day = before.days.get((date, previous.building_id)) else return false
+    date <= today and (previous.status == :booked(date) or day.final_list.has(id))
+  })
+}
+
+fn connection_date(home: Home?) -> Date? {
+  if home is some(saved) and saved.status is :connected(date) { date } else { none }
+}
+
 // A proof starts from any rows at all, so this lets off a home that was already wrong. None is,
 // since a release tests every row as new.
 pub fn bookings_are_ticked(before: State, after: State) -> Bool {
@@ -87,4 +108,4 @@ pub fn bookings_have_days(before: State, after: State) -> Bool {
     })
 }
 
-fn is_on(db: State, key: state.DayKey) -> Bool { db.days.has(key) }
+fn is_on(db: State, key: DayKey) -> Bool { db.days.get(key)?.is_finished == false }

@@ -44,8 +44,11 @@ pub fn closure(db: State, today: Date, date: Date) -> Closure? {
 // The same for one building, which also needs a crew that isn't somewhere else.
 pub fn closure_at(db: State, building_id: Str, today: Date, date: Date) -> Closure? {
   if closure(db, today, date) is some(closed) { return closed }
-  has_crew = db.days.has((date, building_id)) or db.days.count_under(date) < db.schedule.crews
-  if has_crew { none } else { :crews_busy }
+  match db.days.get((date, building_id)) {
+    some(day) if day.is_finished => :past  // A new time zone can make yesterday come again.
+    none if db.days.count_under(date) >= db.schedule.crews => :crews_busy
+    else => none
+  }
 }
 
 fn is_working(db: State, date: Date) -> Bool {

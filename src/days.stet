@@ -6,11 +6,11 @@ import server/backend { Now, Staff, Tx, User }
 import ./access
 import ./booking
 import ./calendar
-import ./model { Household, Limits }
+import ./model { Day, Household, Limits }
 import ./queue
 import ./state { DayKey, State }
 
-pub type Phase = today | to_report | upcoming
+pub type Phase = today | to_report | upcoming | finished
 
 pub data Summary {
   date: Date,
@@ -19,11 +19,19 @@ pub data Summary {
   limits: Limits,
   phase: Phase,
   homes: Int,
+  connected: Int,
   is_short: Bool,  // The day is no longer worth a trip, as after a withdrawal.
   can_add: Int,    // how many waiting homes could be added to it
 }
 
-pub data Visit { home_id: Text, apartment: Text, contact_name: Text, phone: Text, note: Text }
+pub data Visit {
+  home_id: Text,
+  apartment: Text,
+  contact_name: Text,
+  phone: Text,
+  note: Text,
+  is_connected: Bool,
+}
 
 pub Visit is fields.Fields
 
@@ -40,19 +48,31 @@ fn summary_of(db: State, user: User, key: DayKey, today: Date) -> Summary {
   turnout = booking.turnout_on(db.homes_in(building_id), date)
   additions = queue.choose(turnout.available, turnout.booked, building.limits, today)
   may_add = access.is_coordinator(user) and calendar.closure(db, today, date) is none
+  phase = phase_of(access.day(db, user, key), date, today)
+  is_ahead = date >= today and not has_report(db, key)
   Summary {
     date,
     building_id,
     building: building.name,
     limits: building.limits,
-    phase: phase_of(date, today),
+    phase,
     homes: db.homes_on(key).size,
-    is_short: date >= today and not queue.is_worth_a_trip(turnout.booked, building.limits, today),
+    connected: db.homes_on(key).count(id => was_connected(db, id, date)),
+    is_short: is_ahead and not queue.is_worth_a_trip(turnout.booked, building.limits, today),
     can_add: if may_add { additions.size } else { 0 },
   }
 }
 
-fn phase_of(date: Date, today: Date) -> Phase {
+fn was_connected(db: State, home_id: Str, date: Date) -> Bool {
+  db.homes.get(home_id)?.status == :connected(date)
+}
+
+fn has_report(db: State, key: DayKey) -> Bool {
+  db.days.get(key)?.is_finished == true or db.homes_on(key).any(id => was_connected(db, id, key.0))
+}
+
+fn phase_of(day: Day, date: Date, today: Date) -> Phase {
+  if day.is_finished { return :finished }
   if date == today { :today } else if date < today { :to_report } else { :upcoming }
 }
 
@@ -61,14 +81,21 @@ export query work_list(user: User, now: Now, db: State, date: Date, building_id:
   _ = access.day(db, user, key)
   visits = db.homes_on(key).map(home_id => {
     Household { apartment, contact_name, phone, note } = access.household(db, user, home_id)
-    Visit { home_id, apartment, contact_name, phone, note }
+    Visit {
+      home_id,
+      apartment,
+      contact_name,
+      phone,
+      note,
+      is_connected: was_connected(db, home_id, date),
+    }
   })
 
   WorkList {
     summary: summary_of(db, user, key, calendar.today(db, now)),
     address: db.building_on(key).address,
     visits,
-    may_cancel: access.is_coordinator(user),
+    may_cancel: access.is_coordinator(user) and not has_report(db, key),
   }
 }
 
@@ -82,6 +109,10 @@ export mutation cancel(
 ) {
   key = (date, building_id)
   _ = access.day(db, User.of_staff(staff), key)
+  if has_report(db, key) {
+    fail calls.invalid("The crew has already reported on that day.")
+  }
+
   seen.check_unchanged(db.homes_on(key))
   for id in db.booked_on(key) { db.set_status(id, :waiting) }
   db.days.remove(key)

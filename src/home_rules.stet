@@ -2,11 +2,21 @@
 // data after it.
 import time { Date }
 import server/private_rows
+import ./model { Home }
 import ./spelling
 import ./state { State }
 
-pub fn changes_only_own_home(before: State, after: State, user_id: Str) -> Bool {
+// The crew may also change the status of a home that's on a work list.
+pub fn changes_only_own_home(before: State, after: State, user_id: Str, is_crew: Bool) -> Bool {
   after.homes.all_changes(before.homes, (_, old_home, new_home) => {
+    if is_crew
+        and old_home is some(listed)
+        and listed.visit() is not none
+        and new_home is some(home)
+        and home == (Home { ..listed, status: home.status }) {
+      return true
+    }
+
     (old_home is none or old_home?.resident_id == user_id)
       and (new_home is none or new_home?.resident_id == user_id)
   })

@@ -53,7 +53,11 @@ pub Household is Json
 // ## Days
 
 // A crew's visit to one building on one date. Each home's status says whether it's on the list.
-pub data Day { confirmed_by: Text }
+pub data Day {
+  confirmed_by: Text,
+  is_finished: Bool = false,
+  final_list: List<Text> = [],  // its homes when it was finished, including any that were missed
+}
 
 // ## The crews' schedule
 

@@ -11,6 +11,7 @@ import ./days
 import ./homes
 import ./people
 import ./ranking
+import ./reports
 import ./reset
 import ./roster
 import ./schedule
@@ -34,6 +35,7 @@ pub fn add(edit router: backend.Router) {
   homes.add_routes(edit router)
   people.add_routes(edit router)
   ranking.add_routes(edit router)
+  reports.add_routes(edit router)
   reset.add_routes(edit router)
   roster.add_routes(edit router)
   schedule.add_routes(edit router)

@@ -60,6 +60,10 @@ pub fn State.booked_on(self, key: DayKey) -> List<Text> {
 
 // Returns the ids of the homes on a day's work list.
 pub fn State.homes_on(self, key: DayKey) -> List<Text> {
+  if @days.get(key) is some(day) and day.is_finished {
+    return day.final_list.filter(id => @homes.has(id))
+  }
+
   @homes_in(key.1).filter(((_, home)) => home.visit() == key.0).map(((id, _)) => id)
 }
 
@@ -99,6 +103,7 @@ pub State is saved_state.Stored {
     State { names, buildings, schedule, days_off, days: _, homes: _, households: _ } = after
     today = calendar.today(before, tx.now)
     is_coordinator = roles.is_at_least(tx.role, :coordinator)
+    is_crew = roles.is_at_least(tx.role, :crew)
 
     only_own_name = names.all_changes(before.names, (id, _, _) => id == tx.user_id)
     tx.guard_rule("only a coordinator sets someone else's name", is_coordinator or only_own_name)
@@ -109,7 +114,8 @@ pub State is saved_state.Stored {
     kept_setup = tx.keeps_rule("only a coordinator changes the setup", is_coordinator or same_setup)
     proved require kept_setup
 
-    only_own_home = is_coordinator or home_rules.changes_only_own_home(before, after, tx.user_id)
+    only_own_home =
+      is_coordinator or home_rules.changes_only_own_home(before, after, tx.user_id, is_crew)
     kept_own_home = tx.keeps_rule("nobody changes a neighbor's home", only_own_home)
     proved require kept_own_home
 
@@ -137,6 +143,14 @@ pub State is saved_state.Stored {
     tx.guard_rule("a day isn't overbooked", booking_rules.is_within_maximum(before, after))
     tx.guard_rule("the longest-waiting go first", booking_rules.skips_nobody(before, after))
     tx.guard_rule("a crew visits one building a day", booking_rules.has_enough_crews(before, after))
+    tx.guard_rule(
+      "only the crew reports on a day",
+      is_crew or booking_rules.reports_nothing(before, after),
+    )
+    tx.guard_rule(
+      "a home is only connected on its own day, once that has come",
+      booking_rules.connects_listed_homes(before, after, today),
+    )
   }
 
   // These hold of all the rows, so a new release tests them on the data that it starts with too.

@@ -193,3 +193,20 @@ test "nobody is booked for a day that's off" {
     db => set_status(edit db, ["ann", "bo"], :booked(march(17))),
   ) == rule
 }
+
+// ## Reports
+
+fn connect(edit db: State, id: Str) { set_status(edit db, [id], :connected(march(17))) }
+
+test "only the crew reports on a day" {
+  (rule, before) = ("only the crew reports on a day", with_ann_and_bo_booked())
+  expect broken_by("fitter", :crew, db => connect(edit db, "ann"), before, 17) == ""
+  expect broken_by("ann", :resident, db => connect(edit db, "ann"), before, 17) == rule
+}
+
+test "a home is only connected on its own day, once that has come" {
+  rule = "a home is only connected on its own day, once that has come"
+  before = with_ann_and_bo_booked()
+  expect broken_by("office", :coordinator, db => connect(edit db, "ann"), before, 16) == rule
+  expect broken_by("office", :coordinator, db => connect(edit db, "cy"), before, 17) == rule
+}

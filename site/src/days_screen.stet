@@ -15,7 +15,7 @@ view DaysScreen() at "/days" in Shell {
     if group.is_empty() { continue }
     <section>
       <h2>{heading_of(phase)}</h2>
-      <DayRows summaries={group}/>
+      <DayRows summaries={if phase is :finished { group.reversed() } else { group }}/>
     </section>
   }
 }
@@ -24,6 +24,7 @@ table heading_of(phase: Phase) -> Str {
   :today     => "Today"
   :to_report => "Waiting for a report"
   :upcoming  => "Coming up"
+  :finished  => "Finished"
 }
 
 pub view DayRows(summaries: List<Summary>) {
@@ -50,6 +51,10 @@ pub view DayRows(summaries: List<Summary>) {
 
 view DayNotes(day: Summary) {
   <span class="notes">
+    if day.phase is not :upcoming {
+      <span class="muted">"{day.connected} of {day.homes} connected"</span>
+    }
+    if day.phase is :to_report { <span class="badge warning">"Not finished"</span> }
     if day.is_short { <span class="badge danger">"Below the minimum"</span> }
     if day.can_add > 0 {
       <span class="badge primary">"{day.can_add} more can join"</span>

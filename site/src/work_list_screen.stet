@@ -7,6 +7,7 @@ import time { Date }
 import extra/data_table
 import widgets/dialog
 import ../../src/days { Summary, Visit, WorkList }
+import ../../src/reports
 import ./layout { Shell }
 import ./words { homes_text }
 
@@ -29,6 +30,7 @@ view WorkListScreen(date: Date, building_id: Text) at "/days/{date}/{building_id
   </header>
   <Warnings day={@work.summary}/>
   <Visits work={@work}/>
+  if @work.summary.phase is not :upcoming { <Report work={@work}/> }
 }
 
 view Warnings(day: Summary) {
@@ -51,6 +53,7 @@ view Visits(work: WorkList) {
     data_table.column("contact_name", "Ask for"),
     data_table.column("phone", "Phone", sortable: false),
     data_table.column("note", "Note", sortable: false, cell_class: "wrap"),
+    data_table.column("is_connected", "Connected", sortable: false, cell_class: "card-top"),
   ]
   live table = data_table.table(
     work.visits,
@@ -66,10 +69,53 @@ view Visits(work: WorkList) {
       match field {
         "apartment" => <strong>{visit.apartment}</strong>
         "phone" => <a href="tel:{visit.phone}">{visit.phone}</a>
+        "is_connected" => <ConnectedBox visit={visit} day={work.summary}/>
         else => "{@table.cell_text(visit, field)}"
       }
     }
   </data_table.Table>
+}
+
+view ConnectedBox(visit: Visit, day: Summary) {
+  live saving = Server.reports.set_connected.pending_for(visit.home_id)
+
+  <input
+    type="checkbox"
+    class="large"
+    aria-label="Apartment {visit.apartment} is connected"
+    checked={@saving?.is_connected else visit.is_connected}
+    disabled={day.phase is :upcoming}
+    on.change={Server.reports.set_connected(visit.home_id, day.date, day.building_id, checked)}
+  />
+}
+
+view Report(work: WorkList) {
+  live day = work.summary
+  live missed = work.visits.filter(visit => not visit.is_connected).map(visit => visit.home_id)
+  live decision = calls.deciding_on(@missed)
+
+  action finish() {
+    skip if running
+
+    detail = if @missed.is_empty() {
+      "Every home on the list is connected."
+    } else {
+      "{homes_text(@missed.size)} will go back in line for another day."
+    }
+
+    if not await dialog.confirm("Finish the day?", detail, accept: "Finish") { return }
+    await Server.reports.finish(@day.date, @day.building_id, @decision.seen)
+    router.replace("/days")
+  }
+
+  <div class="row no-print">
+    <strong>"{@day.connected} of {@day.homes} connected"</strong>
+    if @day.phase is :finished {
+      <span class="muted">"This day is finished, but you can still correct it."</span>
+    } else {
+      <button class="primary end" on.click={finish()}>"Finish the day"</button>
+    }
+  </div>
 }
 
 view CancelButton(work: WorkList) {
