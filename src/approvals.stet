@@ -1,9 +1,10 @@
 // Anyone can join and register a home, so a home only counts once a coordinator has approved it.
 import calls { Seen }
-import server/backend { Staff, User }
+import server/backend { Staff, Tx, User }
 import ./access
 import ./apartments
 import ./model { Home, Household }
+import ./notices
 import ./state { State }
 
 // Whether the apartment is listed already, and if so, whether that home has an account.
@@ -28,12 +29,13 @@ fn applicant(db: State, user: User, id: Str, home: Home) -> Applicant {
 }
 
 // allow(mass-assignment): the household that was seen is only compared.
-export mutation approve(staff: Staff, edit db: State, seen: Seen<Applicant>) {
+export mutation approve(staff: Staff, edit db: State, edit tx: Tx, seen: Seen<Applicant>) {
   (user, id) = (User.of_staff(staff), seen.value.id)
   home = access.home(db, user, id)
   if home.status is not :pending { fail calls.invalid("That home has already been approved.") }
   current = applicant(db, user, id, home)
   seen.check_unchanged(current)
+  notices.tell_resident(db, edit tx, id, :approved)
   match current.listing {
     :unlisted => db.homes.put(id, Home { ..home, status: :waiting })
     :without_account(listed_id) => {

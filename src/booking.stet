@@ -6,6 +6,7 @@ import server/backend { Now, Staff, Tx, User }
 import ./access
 import ./calendar
 import ./model { Day, Home, Limits }
+import ./notices
 import ./queue
 import ./queue { Place }
 import ./state { State }
@@ -115,5 +116,8 @@ export mutation confirm(
 
   key = (date, building_id)
   if not db.days.has(key) { db.days.insert(key, Day { confirmed_by: tx.user_id }) }
-  for place in chosen { db.set_status(place.home_id, :booked(date)) }
+  for place in chosen {
+    db.set_status(place.home_id, :booked(date))
+    notices.tell_resident(db, edit tx, place.home_id, :booked(date))
+  }
 }

@@ -7,6 +7,7 @@ import ./access { Neighbors }
 import ./calendar
 import ./calendar { Closure }
 import ./model { Home }
+import ./notices
 import ./queue
 import ./state { State }
 
@@ -92,6 +93,8 @@ export mutation set(
     home.dates.push(date)
   } else if home.status == :booked(date) {
     home.status = :waiting
+    notices.tell_resident(db, edit tx, home_id, :withdrawn(date))
+    notices.tell_of_withdrawal(db, edit tx, (date, home.building_id))
   }
 
   db.homes.put(home_id, home)

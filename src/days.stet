@@ -7,6 +7,7 @@ import ./access
 import ./booking
 import ./calendar
 import ./model { Day, Household, Limits }
+import ./notices
 import ./queue
 import ./state { DayKey, State }
 
@@ -103,6 +104,7 @@ export query work_list(user: User, now: Now, db: State, date: Date, building_id:
 export mutation cancel(
   staff: Staff,
   edit db: State,
+  edit tx: Tx,
   date: Date,
   building_id: Text,
   seen: Seen<List<Text>>,
@@ -114,6 +116,10 @@ export mutation cancel(
   }
 
   seen.check_unchanged(db.homes_on(key))
-  for id in db.booked_on(key) { db.set_status(id, :waiting) }
+  for id in db.booked_on(key) {
+    db.set_status(id, :waiting)
+    notices.tell_resident(db, edit tx, id, :canceled(date))
+  }
+
   db.days.remove(key)
 }

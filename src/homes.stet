@@ -7,6 +7,7 @@ import ./apartments
 import ./calendar
 import ./dates
 import ./model { Home, Household, Limits, Status }
+import ./notices
 import ./queue
 import ./spelling
 import ./state { State }
@@ -112,9 +113,10 @@ fn check_may_move(db: State, user: User, home: Home, apartment: Str) {
   }
 }
 
-export mutation remove(user: User, edit db: State, id: Text, seen: Seen<Status>) {
+export mutation remove(user: User, edit db: State, edit tx: Tx, id: Text, seen: Seen<Status>) {
   home = access.home(db, user, id)
   seen.check_unchanged(home.status)
   if access.removal_refusal(user, home) is some(reason) { fail calls.forbidden(reason) }
+  notices.tell_resident(db, edit tx, id, :removed)
   db.remove_home(id)
 }

@@ -5,6 +5,7 @@ import server/backend { Tx, User }
 import ./access
 import ./calendar
 import ./model { Day, Status }
+import ./notices
 import ./state { State }
 
 export mutation set_connected(
@@ -48,7 +49,10 @@ export mutation finish(
   missed = db.booked_on(key)
   seen.check_unchanged(missed)
   db.days.put(key, Day { ..day, is_finished: true, final_list: db.homes_on(key) })
-  for id in missed { db.set_status(id, :waiting) }
+  for id in missed {
+    db.set_status(id, :waiting)
+    notices.tell_resident(db, edit tx, id, :missed(date))
+  }
 }
 
 fn check_has_come(date: Date, today: Date) {

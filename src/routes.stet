@@ -9,6 +9,7 @@ import ./buildings
 import ./dates
 import ./days
 import ./homes
+import ./notices
 import ./people
 import ./ranking
 import ./reports
@@ -42,6 +43,7 @@ pub fn add(edit router: backend.Router) {
   backend.add_sign_out(edit router, database)
   router.background(() => account_mail.send_codes(database))
   router.background(() => account_mail.send_links(database))
+  router.background(() => notices.send_letters())
 }
 
 // Says who sent each request.

@@ -1,0 +1,89 @@
+// Email about approvals and bookings. Each is queued in the change that causes it, so that a crash
+// can't lose it.
+import error
+import json { Json }
+import smtp
+import time { Date }
+import server/backend { Tx }
+import server/jobs
+import server/mail
+import ./calendar
+import ./mail_settings { Mailer }
+import ./state { database, DayKey, State }
+
+pub type News = approved | removed | booked(Date) | withdrawn(Date) | canceled(Date) | missed(Date)
+
+fn News.subject(self) -> Text {
+  match self {
+    :approved => "Your home is in line for a gas connection"
+    :removed => "Your home has been taken off the list"
+    :booked(date) => "Your gas connection is booked for {calendar.in_words(date)}"
+    :withdrawn(date) => "You're no longer booked for {calendar.in_words(date)}"
+    :canceled(date) => "Your gas connection on {calendar.in_words(date)} is canceled"
+    :missed(date) => "Your home wasn't connected on {calendar.in_words(date)}"
+  }
+}
+
+table News.advice(self) -> Str {
+  :approved  => "Tick every date when someone can be home."
+  :removed   => "If that's a mistake, register it again or speak to the coordinator."
+  :booked(_) => "Someone has to be home that day. If that changes, please withdraw the date."
+  else       => "You keep your place in line. Tick every date when someone can be home."
+}
+
+data Letter { account_id: Text, subject: Text, text: Text }
+
+Letter is Json { is_saved = true }
+
+data Letters {}
+
+Letters is jobs.Queue {
+  name = "letters"
+  Value = Letter
+}
+
+// Writes to a home's resident, if it has one. This replaces any letter to them that hasn't gone
+// yet, so that after an outage "booked" doesn't arrive later than "canceled".
+pub fn tell_resident(db: State, edit tx: Tx, home_id: Str, news: News) {
+  account_id = db.homes.get(home_id)?.resident_id else return
+  Letters {}.remove_for(edit tx, account_id)
+  Letters {}.add(edit tx, account_id, Letter {
+    account_id,
+    subject: news.subject(),
+    text: news.advice(),
+  })
+}
+
+// Writes to whoever confirmed a day, since they may have printed its work list.
+pub fn tell_of_withdrawal(db: State, edit tx: Tx, key: DayKey) {
+  day = db.days.get(key) else panic("a booked home has a day")
+  letter = Letter {
+    account_id: day.confirmed_by,
+    subject: "A home has withdrawn from {calendar.in_words(key.0)}",
+    text: "The work list for {db.building_on(key).name} has changed. Check that it's still worth a trip.",
+  }
+
+  Letters {}.add(edit tx, "coordinators", letter)
+}
+
+// Sends the letters until the server stops. Without settings for mail, they stay in the queue.
+pub fn send_letters() {
+  (mailer, site_url) = (mail_settings.mailer(), mail_settings.site_url()) catch _ { return }
+  Letters {}.run_calls(database, :one_peer, job => send(mailer, site_url, job))
+}
+
+fn send(mailer: Mailer, site_url: Href, job: jobs.Job<Letter>) {
+  member = database.members().get(job.value.account_id) else return
+  if member.disabled { return }
+
+  address = smtp.Address.parse_international(member.name)
+    else fail jobs.give_up(error.other("the account's address isn't valid"))
+  message = smtp.Mail {
+    sender: smtp.Mailbox { name: "Gas Days", address: mailer.sender },
+    to: [smtp.Mailbox { name: "", address }],
+    subject: job.value.subject,
+    text: "{job.value.subject}.\n\n{job.value.text}\n\n{site_url}\n",
+  }
+
+  jobs.require_sent(mail.try_send_smtp(mailer.relay, job.idempotency_key, message))
+}

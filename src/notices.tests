@@ -1,0 +1,77 @@
+import calls { Seen }
+import server/scenarios { Checkpoint, checkpoint, kill, last_as_reply, set_peer, start, wait }
+import ./calendar { march }
+import ./days { Scene, booked_day, listed_ids }
+import ./homes
+import ./main { play }
+import ./neighborhood { approved, confirm_day, home_of, registered, tick }
+import ./reports
+
+with scenarios
+
+// Returns the first line of each mail that someone has been sent.
+fn mail_to(name: Str, since: Checkpoint) -> List<Text> {
+  wait(20s)
+  since.outgoing_calls("MAIL {name}@example.com")
+    .map(it => Text(last_as_reply([it]).body.lines()[0]))
+}
+
+test "a resident is told that they're approved, booked and missed" {
+  play(() => {
+    Scene { admin, elm, .. } = booked_day()
+    since = checkpoint()
+    bo = approved(admin, "bo", elm, "7")
+    expect mail_to("bo", since).last() == "Your home is in line for a gas connection."
+
+    tick(bo, [3])
+    before_booking = checkpoint()
+    confirm_day(admin, elm, 3)
+    expect mail_to("bo", before_booking)
+      == ["Your gas connection is booked for Wednesday, March 3."]
+    expect mail_to("ann", before_booking).is_empty()
+
+    wait(48h)
+    admin.send(Server.reports.finish(march(3), elm, Seen.of(listed_ids(admin, elm))))
+    expect mail_to("bo", since).last() == "Your home wasn't connected on Wednesday, March 3."
+  })
+}
+
+test "a resident is told that their home was declined" {
+  play(() => {
+    Scene { admin, elm, .. } = booked_day()
+    id = home_of(registered("bo", elm, "7")).id
+    since = checkpoint()
+    admin.send(Server.homes.remove(id, Seen.of(:pending)))
+    expect mail_to("bo", since) == ["Your home has been taken off the list."]
+  })
+}
+
+test "withdrawing a booked date is told to both sides, and any other to neither" {
+  play(() => {
+    ann = booked_day().ann
+    wait(20s)
+    since = checkpoint()
+    tick(ann, [9, 3], is_ticked: false)
+    expect mail_to("ann", since) == ["You're no longer booked for Wednesday, March 3."]
+    expect mail_to("admin", since) == ["A home has withdrawn from Wednesday, March 3."]
+  })
+}
+
+test "after a mail outage and a crash, only the latest news is sent" {
+  play(() => {
+    Scene { admin, elm, .. } = booked_day()
+    wait(20s)
+    set_peer("smtp", :down)
+    canceling = Server.days.cancel(march(3), elm, Seen.of(listed_ids(admin, elm)))
+    admin.send(canceling)
+    confirm_day(admin, elm, 3)
+    admin.send(canceling)
+    wait(20s)
+    kill()
+    since = checkpoint()
+    set_peer("smtp", :ok)
+    start([])
+    wait(15m)
+    expect mail_to("ann", since) == ["Your gas connection on Wednesday, March 3 is canceled."]
+  })
+}
