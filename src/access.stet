@@ -4,9 +4,9 @@ import calls
 import time { Date }
 import server/backend { Staff, User }
 import server/private_rows
-import ./model { Building, Day, Home, Household }
+import ./model { Building, Day, DayKey, Home, Household }
 import ./roles { Role }
-import ./state { DayKey, State }
+import ./state { State }
 
 pub fn is_coordinator(user: User) -> Bool { roles.is_at_least(user.role, :coordinator) }
 

@@ -5,11 +5,12 @@ import time { Date }
 import server/backend { Now, Staff, Tx, User }
 import ./access
 import ./calendar
-import ./model { Day, Home, Limits }
+import ./model { Day, Limits }
 import ./notices
 import ./queue
 import ./queue { Place }
 import ./state { State }
+import ./turnout { Turnout, are_first_in_line, book_first_in_line }
 
 pub type Verdict = already_booked | chosen | left_out
 
@@ -33,27 +34,9 @@ pub data Proposal {
   refusal: Text?,
 }
 
-// The homes of one building that can be home on one date.
-pub data Turnout { available: List<Place> = [], booked: List<Place> = [] }
-
-pub fn turnout_on(homes: [(Text, Home)], date: Date) -> Turnout {
-  var turnout = Turnout {}
-  for (home_id, home) in homes {
-    if not home.dates.has(date) { continue }
-    place = Place { home_id, waiting_since: home.waiting_since }
-    if home.status is :waiting {
-      turnout.available.push(place)
-    } else if home.status == :booked(date) {
-      turnout.booked.push(place)
-    }
-  }
-
-  turnout
-}
-
 export query review(staff: Staff, now: Now, db: State, date: Date, building_id: Text) -> Proposal {
   (building, today) = (access.building(db, staff, building_id), calendar.today(db, now))
-  turnout = turnout_on(db.homes_in(building_id), date)
+  turnout = Turnout(db.homes, (date, building_id))
   closure = calendar.closure_at(db, building_id, today, date)
   var chosen = queue.choose(turnout.available, turnout.booked, building.limits, today)
   if closure is not none { chosen.clear() }
@@ -105,7 +88,8 @@ export mutation confirm(
   seen: Seen<List<Text>>,
 ) {
   (limits, today) = (access.building(db, staff, building_id).limits, calendar.today(db, tx.now))
-  turnout = turnout_on(db.homes_in(building_id), date)
+  key = (date, building_id)
+  turnout = Turnout(db.homes, key)
   chosen = queue.choose(turnout.available, turnout.booked, limits, today)
   closure = calendar.closure_at(db, building_id, today, date)
   if refusal(closure, turnout, chosen, limits) is some(reason) { fail calls.invalid(reason) }
@@ -114,10 +98,10 @@ export mutation confirm(
     message: "The homes for this day have changed. Check the list, and confirm again.",
   )
 
-  key = (date, building_id)
   if not db.days.has(key) { db.days.insert(key, Day { confirmed_by: tx.user_id }) }
-  for place in chosen {
-    db.set_status(place.home_id, :booked(date))
-    notices.tell_resident(db, edit tx, place.home_id, :booked(date))
-  }
+  booked_ids = book_first_in_line(edit db.homes, key, limits, today)
+
+  // The proof of `State.rules` needs this.
+  prove are_first_in_line((old db).homes, booked_ids, key)
+  for id in booked_ids { notices.tell_resident(db, edit tx, id, :booked(date)) }
 }

@@ -1,8 +1,9 @@
 // The tests that `State.rules` makes of bookings. None calls the code that chooses a day's homes,
 // so one slip can't change both.
 import time { Date }
-import ./model { Home }
-import ./state { DayKey, State }
+import ./model { DayKey, Home, Limits }
+import ./state { State }
+import ./turnout
 
 // Returns the date that a change books a home for, if it does.
 fn new_booking(old_home: Home?, home: Home) -> Date? {
@@ -32,10 +33,16 @@ pub fn meets_minimum(before: State, after: State, today: Date) -> Bool {
     home = new_home else return true
     day = (new_booking(old_home, home) else return true, home.building_id)
     limits = after.buildings.get(home.building_id)?.limits else return false
-    booked = after.homes.all_with_key(it => it.booked, day).values()
-    booked.size >= limits.min_homes
-      or booked.any(it => time.days_between(it.waiting_since, today) > limits.max_wait_days)
+    after.homes.count_by(it => it.booked, day) >= limits.min_homes
+      or has_overdue_home(after, day, limits, today)
   })
+}
+
+fn has_overdue_home(db: State, day: DayKey, limits: Limits, today: Date) -> Bool {
+  claim result or turnout.has_nobody_overdue(db.homes, day, limits, today)
+
+  booked = db.homes.all_with_key(it => it.booked, day).values()
+  booked.any(home => time.days_between(home.waiting_since, today) > limits.max_wait_days)
 }
 
 pub fn is_within_maximum(before: State, after: State) -> Bool {
@@ -59,8 +66,8 @@ pub fn skips_nobody(before: State, after: State) -> Bool {
 }
 
 pub fn has_enough_crews(before: State, after: State) -> Bool {
-  after.days.all_changes(before.days, (key, old_day, _) => {
-    old_day is not none or after.days.count_under(key.0) <= after.schedule.crews
+  after.days.all_changes(before.days, (key, old_day, new_day) => {
+    old_day is not none or new_day is none or after.days.count_under(key.0) <= after.schedule.crews
   })
 }
 

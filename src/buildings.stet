@@ -43,8 +43,8 @@ export mutation remove(staff: Staff, edit db: State, id: Text, seen: Seen<Detail
     fail calls.invalid("This building still has homes. Remove those first.")
   }
 
-  for key in db.days.all().keys() {
-    if key.1 == id { db.days.remove(key) }
+  if db.days.all().keys().any(key => key.1 == id) {
+    fail calls.invalid("This building has a confirmed or finished day, so it has to stay.")
   }
 
   db.buildings.remove(id)

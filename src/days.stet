@@ -4,12 +4,13 @@ import fields
 import time { Date }
 import server/backend { Now, Staff, Tx, User }
 import ./access
-import ./booking
 import ./calendar
-import ./model { Day, Household, Limits }
+import ./home_table
+import ./model { Day, DayKey, Household, Limits }
 import ./notices
 import ./queue
-import ./state { DayKey, State }
+import ./state { State }
+import ./turnout { Turnout }
 
 pub type Phase = today | to_report | upcoming | finished
 
@@ -46,7 +47,7 @@ export query list(user: User, now: Now, db: State) -> List<Summary> {
 fn summary_of(db: State, user: User, key: DayKey, today: Date) -> Summary {
   (date, building_id) = key
   building = db.building_on(key)
-  turnout = booking.turnout_on(db.homes_in(building_id), date)
+  turnout = Turnout(db.homes, key)
   additions = queue.choose(turnout.available, turnout.booked, building.limits, today)
   may_add = access.is_coordinator(user) and calendar.closure(db, today, date) is none
   phase = phase_of(access.day(db, user, key), date, today)
@@ -116,10 +117,10 @@ export mutation cancel(
   }
 
   seen.check_unchanged(db.homes_on(key))
-  for id in db.booked_on(key) {
-    db.set_status(id, :waiting)
+  for id in home_table.booked_on(db.homes, key) {
     notices.tell_resident(db, edit tx, id, :canceled(date))
   }
 
+  home_table.release(edit db.homes, key)
   db.days.remove(key)
 }

@@ -52,6 +52,8 @@ pub Household is Json
 
 // ## Days
 
+pub type DayKey = (Date, Text)  // The text is the building's id.
+
 // A crew's visit to one building on one date. Each home's status says whether it's on the list.
 pub data Day {
   confirmed_by: Text,

@@ -9,7 +9,8 @@ import server/jobs
 import server/mail
 import ./calendar
 import ./mail_settings { Mailer }
-import ./state { database, DayKey, State }
+import ./model { DayKey }
+import ./state { database, State }
 
 pub type News = approved | removed | booked(Date) | withdrawn(Date) | canceled(Date) | missed(Date)
 

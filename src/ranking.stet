@@ -1,12 +1,12 @@
 // Ranks the days that a coordinator could confirm.
 import time { Date }
 import server/backend { Now, Staff }
-import ./booking { Turnout }
 import ./calendar
 import ./model { Building }
 import ./queue
 import ./roster { Stage }
 import ./state { State }
+import ./turnout { Turnout }
 
 // This is a possible day if `homes_short` is 0. Otherwise it needs that many more homes.
 pub data Prospect {
@@ -58,11 +58,10 @@ pub fn totals_of(stages: [Stage?]) -> Totals {
 }
 
 fn prospects_in(db: State, building_id: Str, building: Building, today: Date) -> List<Prospect> {
-  homes = db.homes_in(building_id)
   today.through(calendar.last_open_date(db, today))
     .filter(date => calendar.closure_at(db, building_id, today, date) is none)
     .filter_map(
-      date => prospect(building_id, building, booking.turnout_on(homes, date), today, date)
+      date => prospect(building_id, building, Turnout(db.homes, (date, building_id)), today, date)
     )
 }
 

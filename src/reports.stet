@@ -4,6 +4,7 @@ import time { Date }
 import server/backend { Tx, User }
 import ./access
 import ./calendar
+import ./home_table
 import ./model { Day, Status }
 import ./notices
 import ./state { State }
@@ -46,13 +47,11 @@ export mutation finish(
   check_has_come(date, calendar.today(db, tx.now))
   if day.is_finished { fail calls.invalid("That day has already been finished.") }
 
-  missed = db.booked_on(key)
+  missed = home_table.booked_on(db.homes, key)
   seen.check_unchanged(missed)
   db.days.put(key, Day { ..day, is_finished: true, final_list: db.homes_on(key) })
-  for id in missed {
-    db.set_status(id, :waiting)
-    notices.tell_resident(db, edit tx, id, :missed(date))
-  }
+  home_table.release(edit db.homes, key)
+  for id in missed { notices.tell_resident(db, edit tx, id, :missed(date)) }
 }
 
 fn check_has_come(date: Date, today: Date) {

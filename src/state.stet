@@ -8,11 +8,10 @@ import server/store
 import ./booking_rules
 import ./calendar
 import ./home_rules
-import ./model { Building, Day, Home, Household, Name, Schedule, Status }
+import ./home_table { Homes }
+import ./model { Building, Day, DayKey, Home, Household, Name, Schedule, Status }
 import ./roles
 import ./roles { Role }
-
-pub type DayKey = (Date, Text)  // The text is the building's id.
 
 pub type State {
   pub names: store.Table<Text, Name> = store.Table(),  // by account id
@@ -20,27 +19,13 @@ pub type State {
   pub schedule: Schedule = Schedule {},
   pub days_off: store.Table<Date, Name> = store.Table(),
   pub days: store.Table<DayKey, Day> = store.Table(),
-  pub homes: store.Table<Text, Home, store.InMemory, HomeIndexes> = store.Table(),
+  pub homes: Homes = store.Table(),
 
   // Each of these has its home's id as its key and as its owner.
   pub households: store.Table<Text, Private<Household>> = store.Table(),
 }
 
 pub State is store.Tables
-
-pub data HomeIndexes {
-  building: store.Index<Text>,
-  resident: store.Index<Text>,
-  booked: store.Index<DayKey>,
-}
-
-pub HomeIndexes is store.Indexes<Text, Home> {
-  fn add_keys(edit self, _id: Text, home: Home) {
-    @building.add(home.building_id)
-    if home.resident_id is some(id) { @resident.add_unique(id) }
-    if home.status is :booked(date) { @booked.add((date, home.building_id)) }
-  }
-}
 
 pub fn State.building_of(self, home: Home) -> Building {
   @buildings.get(home.building_id) else panic("every home has a building")
@@ -52,10 +37,6 @@ pub fn State.homes_in(self, building_id: Str) -> List<(Text, Home)> {
 
 pub fn State.building_on(self, key: DayKey) -> Building {
   @buildings.get(key.1) else panic("a building's days are removed with it")
-}
-
-pub fn State.booked_on(self, key: DayKey) -> List<Text> {
-  @homes.all_with_key(it => it.booked, key).keys()
 }
 
 // Returns the ids of the homes on a day's work list.
@@ -105,6 +86,7 @@ pub State is saved_state.Stored {
     is_coordinator = roles.is_at_least(tx.role, :coordinator)
     is_crew = roles.is_at_least(tx.role, :crew)
 
+    // ## The setup and the homes
     only_own_name = names.all_changes(before.names, (id, _, _) => id == tx.user_id)
     tx.guard_rule("only a coordinator sets someone else's name", is_coordinator or only_own_name)
 
@@ -128,44 +110,51 @@ pub State is saved_state.Stored {
       home_rules.apartments_are_distinct(before, after),
     )
 
-    tx.guard_rule(
-      "only a coordinator books homes",
-      is_coordinator or booking_rules.books_nobody(before, after),
-    )
-    tx.guard_rule(
-      "only a waiting home is booked, for a later date",
-      booking_rules.books_waiting_homes_ahead(before, after, today),
-    )
-    tx.guard_rule(
-      "a day needs the minimum, or an overdue home",
-      booking_rules.meets_minimum(before, after, today),
-    )
-    tx.guard_rule("a day isn't overbooked", booking_rules.is_within_maximum(before, after))
-    tx.guard_rule("the longest-waiting go first", booking_rules.skips_nobody(before, after))
-    tx.guard_rule("a crew visits one building a day", booking_rules.has_enough_crews(before, after))
-    tx.guard_rule(
-      "only the crew reports on a day",
-      is_crew or booking_rules.reports_nothing(before, after),
-    )
-    tx.guard_rule(
-      "a home is only connected on its own day, once that has come",
-      booking_rules.connects_listed_homes(before, after, today),
-    )
+    // ## Bookings
+    may_book = is_coordinator or booking_rules.books_nobody(before, after)
+    kept_booker = tx.keeps_rule("only a coordinator books homes", may_book)
+    proved require kept_booker
+
+    were_waiting = booking_rules.books_waiting_homes_ahead(before, after, today)
+    kept_waiting = tx.keeps_rule("only a waiting home is booked, for a later date", were_waiting)
+    proved require kept_waiting
+
+    has_minimum = booking_rules.meets_minimum(before, after, today)
+    kept_minimum = tx.keeps_rule("a day needs the minimum, or an overdue home", has_minimum)
+    proved require kept_minimum
+
+    has_room = booking_rules.is_within_maximum(before, after)
+    kept_maximum = tx.keeps_rule("a day isn't overbooked", has_room)
+    proved require kept_maximum
+
+    is_in_order = booking_rules.skips_nobody(before, after)
+    kept_order = tx.keeps_rule("the longest-waiting go first", is_in_order)
+    proved require kept_order
+
+    has_crews = booking_rules.has_enough_crews(before, after)
+    kept_crews = tx.keeps_rule("a crew visits one building a day", has_crews)
+    proved require kept_crews
+
+    // ## Reports
+    may_report = is_crew or booking_rules.reports_nothing(before, after)
+    kept_reporter = tx.keeps_rule("only the crew reports on a day", may_report)
+    proved require kept_reporter
+
+    was_due = booking_rules.connects_listed_homes(before, after, today)
+    kept_due = tx.keeps_rule("a home is only connected on its own day, once that has come", was_due)
+    proved require kept_due
   }
 
   // These hold of all the rows, so a new release tests them on the data that it starts with too.
   fn invariants(before: State, after: State, edit checks: saved_state.Checks) {
-    checks.guard_rule(
-      "nobody is booked for a withdrawn date",
-      booking_rules.bookings_are_ticked(before, after),
-    )
-    checks.guard_rule(
-      "nobody is booked for a day that's off",
-      booking_rules.bookings_have_days(before, after),
-    )
-    checks.guard_rule(
-      "every home has a building and a household",
-      home_rules.homes_are_whole(before, after),
-    )
+    are_ticked = booking_rules.bookings_are_ticked(before, after)
+    kept_ticks = checks.keeps_rule("nobody is booked for a withdrawn date", are_ticked)
+    proved require kept_ticks
+
+    have_days = booking_rules.bookings_have_days(before, after)
+    checks.guard_rule("nobody is booked for a day that's off", have_days)
+
+    are_whole = home_rules.homes_are_whole(before, after)
+    checks.guard_rule("every home has a building and a household", are_whole)
   }
 }

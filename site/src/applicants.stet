@@ -18,12 +18,13 @@ view ApplicantRow(applicant: Applicant) {
   live household = applicant.household
   live name = "{applicant.building} {@household.apartment}"
   live decision = calls.deciding_on(applicant)
+  live status = calls.deciding_on(Status.pending)
 
   action decline() {
     skip if running
 
     if await dialog.confirm("Decline {@name}?", accept: "Decline", is_destructive: true) {
-      await Server.homes.remove(applicant.id, calls.Seen.of(Status.pending))
+      await Server.homes.remove(applicant.id, @status.seen)
     }
   }
 

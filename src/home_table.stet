@@ -1,0 +1,82 @@
+// The table of homes, its indexes, and the two edits that change many of its rows at once. Their
+// claims are what the proofs of `State.rules` rest on.
+import server/store
+import ./model { DayKey, Home, Status }
+
+pub type Homes = store.Table<Text, Home, store.InMemory, HomeIndexes>
+
+pub data HomeIndexes {
+  building: store.Index<Text>,
+  resident: store.Index<Text>,
+  booked: store.Index<DayKey>,
+}
+
+pub spec fn is_available(home: Home, day: DayKey) -> Bool {
+  home.building_id == day.1 and home.status is :waiting and home.dates.has(day.0)
+}
+
+pub spec fn is_booked(home: Home, day: DayKey) -> Bool {
+  home.building_id == day.1 and home.status == :booked(day.0)
+}
+
+pub HomeIndexes is store.Indexes<Text, Home> {
+  fn add_keys(edit self, _id: Text, home: Home) {
+    @building.add(home.building_id)
+    if home.resident_id is some(id) { @resident.add_unique(id) }
+    if home.status is :booked(date) { @booked.add((date, home.building_id)) }
+  }
+}
+
+pub fn booked_on(homes: Homes, day: DayKey) -> List<Text> {
+  homes.all_with_key(it => it.booked, day).keys()
+}
+
+pub spec fn with_status(row: Home?, status: Status, is_changed: Bool) -> Home? {
+  row.map(home => if is_changed { Home { ..home, status } } else { home })
+}
+
+pub fn book(edit homes: Homes, ids: [Text], day: DayKey) {
+  proved require every id in ids { homes.row(id) is some(home) and is_available(home, day) }
+  claim homes.rows_with(it => it.booked, day).size()
+    == (old homes).rows_with(it => it.booked, day).size() + ids.size
+  claim every id: Text {
+    identical(homes.row(id), with_status((old homes).row(id), :booked(day.0), ids.has(id)))
+  }
+
+  booked_before = booked_on(homes, day).size
+  for done, home_id in ids {
+    invariant every id: Text {
+      identical(
+        homes.row(id),
+        with_status((old homes).row(id), :booked(day.0), ids[..done].has(id)),
+      )
+    }
+
+    _ = homes.update(home_id, home => { home.status = :booked(day.0) })
+  }
+
+  if booked_on(homes, day).size != booked_before + ids.size { panic("no home is chosen twice") }
+}
+
+// Puts the homes that are booked for a day back in line.
+pub fn release(edit homes: Homes, day: DayKey) {
+  claim every id: Text {
+    identical(
+      homes.row(id),
+      with_status(
+        (old homes).row(id),
+        :waiting,
+        (old homes).row(id) is some(home) and is_booked(home, day),
+      ),
+    )
+  }
+
+  ids = booked_on(homes, day)
+  for done, home_id in ids {
+    invariant every id: Text {
+      identical(homes.row(id), with_status((old homes).row(id), :waiting, ids[..done].has(id)))
+    }
+
+    _ = homes.update(home_id, home => { home.status = :waiting })
+  }
+}
