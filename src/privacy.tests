@@ -1,0 +1,77 @@
+// Each of these plays a scene twice, changing only a secret, and fails if any route then sends an
+// outsider something different.
+import calls { Edit }
+import server/scenarios { TestClient, anonymous }
+import server/two_worlds
+import ./account { signed_in }
+import ./booking
+import ./calendar { march }
+import ./dates
+import ./days
+import ./homes
+import ./main { play }
+import ./model { Household }
+import ./neighborhood { add_building, add_home, approved, confirm_day, family_in, tick }
+import ./people { invited }
+
+with scenarios
+
+// These have too many combinations of inputs for two_worlds to try them all.
+fn ask_for_the_day(outsider: TestClient, building_id: Str, day: Int) {
+  expect outsider.send(Server.booking.review(march(day), building_id)) fails _
+  expect outsider.send(Server.days.work_list(march(day), building_id)) fails _
+}
+
+test "a resident can't tell which neighbor ticked a date, even if one is overdue" {
+  set_time_limit(10m)
+  two_worlds.run(play, worlds => {
+    admin = signed_in("admin")
+    elm = add_building(admin, min_homes: 3)
+    ann = approved(admin, "ann", elm, "1")
+    (overdue, recent) = (add_home(admin, elm, "2", days_waited: 40), add_home(admin, elm, "3"))
+    _ = worlds.secretly_either(
+      owner: admin,
+      outsiders: [copy ann],
+      () => admin.post_call(Server.dates.set(overdue, march(8), true)),
+      () => admin.post_call(Server.dates.set(recent, march(8), true)),
+    )
+
+    ask_for_the_day(ann, elm, 8)
+  })
+}
+
+test "a resident can't tell which neighbor is booked with them" {
+  set_time_limit(10m)
+  two_worlds.run(play, worlds => {
+    admin = signed_in("admin")
+    elm = add_building(admin)
+    ann = approved(admin, "ann", elm, "1")
+    tick(ann, [8])
+    (ahead, behind) = (add_home(admin, elm, "2", days_waited: 5), add_home(admin, elm, "3"))
+    _ = worlds.secretly_either(
+      owner: admin,
+      outsiders: [copy ann],
+      () => admin.post_call(Server.dates.set(ahead, march(8), true)),
+      () => admin.post_call(Server.dates.set(behind, march(8), true)),
+    )
+
+    confirm_day(admin, elm, 8)
+    ask_for_the_day(ann, elm, 8)
+  })
+}
+
+test "a household that isn't booked is hidden from neighbors, visitors and the crew" {
+  set_time_limit(10m)
+  two_worlds.run(play, worlds => {
+    admin = signed_in("admin")
+    elm = add_building(admin)
+    (ann, (crew, _)) = (approved(admin, "ann", elm, "1"), invited("cy", :crew))
+    id = add_home(admin, elm, "2", ticks: [8])
+    changed = Household { ..family_in("7"), note: "The key is under the mat" }
+    _ = worlds.secretly(owner: admin, outsiders: [copy ann, copy crew, anonymous()], () => {
+      admin.post_call(Server.homes.update(id, Edit.of(family_in("2"), changed)))
+    })
+
+    for outsider in [ann, crew] { ask_for_the_day(outsider, elm, 8) }
+  })
+}
