@@ -2,14 +2,13 @@ import server/access_test { Customer }
 import server/scenarios { anonymous }
 import server/two_worlds
 import ./account { joined, signed_in }
-import ./main { play }
-import ./neighborhood { add_building, family_in }
-import ./people { invited }
 import ./homes
+import ./main { play }
+import ./neighborhood { add_building, add_home, confirm_day, family_in, set_crews }
+import ./people { invited }
 
 // This fails if a user can see or change what's another's, or use what's only for staff. It finds
-// each export by itself, so keep it when you replace the example. If the app is meant to share
-// something, list that here.
+// each export by itself.
 test "each route keeps users apart" with scenarios {
   set_time_limit(5m)
   access_test.run(play, set_up_users, [
@@ -21,8 +20,8 @@ test "each route keeps users apart" with scenarios {
 }
 
 // The test above lets a `:shared` route send anything. This one plays a scene twice, changing only
-// a secret, and fails if any route then sends an outsider something different. Copy it for each
-// thing that your app hides, such as a private title or a bid.
+// a secret, and fails if any route then sends an outsider something different. There are more
+// in privacy.tests.
 test "only staff can tell what a member's email address is" with scenarios {
   set_time_limit(5m)
   two_worlds.run(play, worlds => {
@@ -42,6 +41,11 @@ const only_for_admins = """
   /_calls/people/set_disabled
   """
 
+const not_for_the_crew = """
+  /_calls/people/* /_calls/buildings/* /_calls/schedule/* /_calls/roster/* /_calls/ranking/*
+  /_calls/booking/* /_calls/approvals/* /_calls/days/cancel
+  """
+
 // This is called for each of two users, on one server. If the test can't make an export work, it
 // prints a line to add here, and a release waits for that.
 fn set_up_users(name: Str) -> Customer {
@@ -49,7 +53,13 @@ fn set_up_users(name: Str) -> Customer {
   expect signed_out.post("/_calls/sign_out", "").status() == 204
   ((clerk, _), (leaver, leaver_id)) =
     (invited("clerk-{name}", :coordinator), invited("left-{name}", :coordinator))
-  user.send(Server.homes.register(family_in(name), add_building(admin, "{name} Court")))
+  (fitter, _) = invited("fitter-{name}", :crew)
+
+  building_id = add_building(admin, "{name} Court")
+  user.send(Server.homes.register(family_in(name), building_id))
+  set_crews(admin, 2)
+  _ = add_home(admin, building_id, "2-{name}", days_waited: 20, ticks: [8])
+  confirm_day(admin, building_id, 8)
   Customer {
     people: [user],
     staff: [copy admin, copy clerk],  // They may see every user's data.
@@ -58,7 +68,11 @@ fn set_up_users(name: Str) -> Customer {
       "/_calls/reports/*", "/_calls/days/*", "/_calls/ranking/*", "/_calls/booking/*",
       "/_calls/approvals/*",
     ],
-    refused: [(signed_out, "/_calls/account/my_name"), (clerk, only_for_admins)],
+    refused: [
+      (signed_out, "/_calls/account/my_name"),
+      (clerk, only_for_admins),
+      (fitter, not_for_the_crew),
+    ],
     leavers: [(leaver, admin.new_call(Server.people.set_disabled(leaver_id, true)))],
   }
 }

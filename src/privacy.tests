@@ -1,6 +1,6 @@
 // Each of these plays a scene twice, changing only a secret, and fails if any route then sends an
 // outsider something different.
-import calls { Edit }
+import calls { Edit, Seen }
 import server/scenarios { TestClient, anonymous }
 import server/two_worlds
 import ./account { signed_in }
@@ -13,13 +13,18 @@ import ./main { play }
 import ./model { Household }
 import ./neighborhood { add_building, add_home, approved, confirm_day, family_in, tick }
 import ./people { invited }
+import ./reports
 
 with scenarios
 
-// These have too many combinations of inputs for two_worlds to try them all.
+// two_worlds can't work out these calls' arguments by itself.
 fn ask_for_the_day(outsider: TestClient, building_id: Str, day: Int) {
   expect outsider.send(Server.booking.review(march(day), building_id)) fails _
   expect outsider.send(Server.days.work_list(march(day), building_id)) fails _
+  nobody = Seen.of(List<Text>())
+  expect outsider.send(Server.booking.confirm(march(day), building_id, nobody)) fails _
+  expect outsider.send(Server.days.cancel(march(day), building_id, nobody)) fails _
+  expect outsider.send(Server.reports.finish(march(day), building_id, nobody)) fails _
 }
 
 test "a resident can't tell which neighbor ticked a date, even if one is overdue" {
