@@ -1,13 +1,15 @@
 // The buildings that the coordinator lists, each with its own limits.
 import calls { Edit, Seen }
-import server/backend { Staff, Tx }
+import server/backend { Now, Staff, Tx }
 import ./access
+import ./calendar
 import ./model { Address, Building, Limits, Name }
+import ./roster { Totals }
 import ./spelling
 import ./state { State }
 
 pub data Details { name: Name, address: Address, limits: Limits = Limits {} }
-pub data ListedBuilding { key id: Text, building: Details }
+pub data ListedBuilding { key id: Text, building: Details, totals: Totals }
 
 fn Details.new(saved: Building) -> Details {
   Details { name: saved.name, address: saved.address, limits: saved.limits }
@@ -17,9 +19,14 @@ fn Details.to_save(self) -> Building {
   Building { name: @name, address: @address, limits: @limits }
 }
 
-export query list(_: Staff, db: State) -> List<ListedBuilding> {
-  listed =
-    db.buildings.all().map(row => ListedBuilding { id: row.key(), building: Details(row.value()) })
+export query list(_: Staff, now: Now, db: State) -> List<ListedBuilding> {
+  today = calendar.today(db, now)
+  listed = db.buildings.all().to_list().map(((id, saved)) => ListedBuilding {
+    id,
+    building: Details(saved),
+    totals: roster.totals_of(db, db.homes_in(id), today),
+  })
+
   listed.sorted_by(it => spelling.key_of(it.building.name))
 }
 

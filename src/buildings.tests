@@ -2,6 +2,7 @@ import test_tabs { css }
 import server/scenarios
 import ./account { signed_in }
 import ./main { play }
+import ./neighborhood { add_building, add_home, confirm_day, registered }
 
 with scenarios
 
@@ -45,5 +46,19 @@ test "two buildings can't have one name, however it's spelled" {
     _ = admin.send(Server.buildings.add(Details { name: "Elm Court", address: "" }))
     expect admin.send(Server.buildings.add(Details { name: " elm  COURT", address: "" })) fails e
       and e.message == "Another building already has that name."
+  })
+}
+
+test "each building shows how far along its own approved homes are" with test_tabs {
+  play(() => {
+    admin = signed_in("admin")
+    (oak, elm) = (add_building(admin, "Oak House"), add_building(admin))
+    for apartment in ["1", "2", "3", "4"] { _ = add_home(admin, elm, apartment, ticks: [8]) }
+    _ = registered("ann", oak, "1")
+    confirm_day(admin, elm, 8)
+    tab = admin.open_tab("/buildings")
+    expect tab.texts(css(".status"))
+      == ["0 connected", "3 booked", "1 waiting", "0 connected", "0 booked", "0 waiting"]
+    expect tab.count(css(`.booked[style*="flex-grow: 3"]`)) == 1
   })
 }

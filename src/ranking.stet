@@ -2,9 +2,9 @@
 import time { Date }
 import server/backend { Now, Staff }
 import ./calendar
-import ./model { Building }
+import ./model { Building, Home }
 import ./queue
-import ./roster { Stage }
+import ./roster { Totals }
 import ./state { State }
 import ./turnout { Turnout }
 
@@ -21,7 +21,6 @@ pub data Prospect {
   homes_short: Int,
 }
 
-pub data Totals { pending: Int, waiting: Int, overdue: Int, booked: Int, connected: Int }
 pub data Plan { totals: Totals, ranked: List<Prospect>, possible_days: Int, nearly: List<Prospect> }
 
 pub type ListSize = Int where 1 <= it <= 10_000
@@ -31,11 +30,11 @@ const most_near_misses = 6
 // Plans for one building, or for all of them if `building_id` is "".
 export query plan(_: Staff, now: Now, db: State, building_id: Text, limit: ListSize) -> Plan {
   today = calendar.today(db, now)
-  var prospects = List<Prospect>(), stages = List<Stage?>()
+  var prospects = List<Prospect>(), homes = List<(Text, Home)>()
   for (id, building) in db.buildings.all().to_list() {
     if not building_id.is_empty() and id != building_id { continue }
     prospects.append(prospects_in(db, id, building, today))
-    stages.append(db.homes_in(id).map(((_, home)) => roster.stage_of(db, home, today)))
+    homes.append(db.homes_in(id))
   }
 
   prospects.sort_by(it => (it.homes_short, -it.homes, -it.longest_wait, it.date))
@@ -44,17 +43,7 @@ export query plan(_: Staff, now: Now, db: State, building_id: Text, limit: ListS
   possible_days = ranked.size
   ranked.truncate(limit)
   nearly.truncate(most_near_misses)
-  Plan { totals: totals_of(stages), ranked, possible_days, nearly }
-}
-
-pub fn totals_of(stages: [Stage?]) -> Totals {
-  Totals {
-    pending: stages.count(it => it is none),
-    waiting: stages.count(it => it == :waiting or it == :overdue),
-    overdue: stages.count(it => it == :overdue),
-    booked: stages.count(it => it == :booked),
-    connected: stages.count(it => it == :connected),
-  }
+  Plan { totals: roster.totals_of(db, homes, today), ranked, possible_days, nearly }
 }
 
 fn prospects_in(db: State, building_id: Str, building: Building, today: Date) -> List<Prospect> {

@@ -50,8 +50,22 @@ export query list(staff: Staff, now: Now, db: State) -> List<HomeRow> {
   rows
 }
 
+// `waiting` includes the homes that are overdue.
+pub data Totals { pending: Int, waiting: Int, overdue: Int, booked: Int, connected: Int }
+
+pub fn totals_of(db: State, homes: [(Text, Home)], today: Date) -> Totals {
+  stages = homes.map(((_, home)) => stage_of(db, home, today))
+  Totals {
+    pending: stages.count(it => it is none),
+    waiting: stages.count(it => it == :waiting or it == :overdue),
+    overdue: stages.count(it => it == :overdue),
+    booked: stages.count(it => it == :booked),
+    connected: stages.count(it => it == :connected),
+  }
+}
+
 // Returns none for a home that hasn't been approved.
-pub fn stage_of(db: State, home: Home, today: Date) -> Stage? {
+fn stage_of(db: State, home: Home, today: Date) -> Stage? {
   match home.status {
     :pending => none
     :waiting if queue.is_overdue(home.waiting_since, db.building_of(home).limits, today) => :overdue

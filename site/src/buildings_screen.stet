@@ -3,8 +3,10 @@ import calls
 import icons { Icon }
 import widgets/dialog
 import ../../src/buildings { ListedBuilding }
+import ../../src/roster { Totals }
 import ./building_forms { BuildingEditor, NewBuildingDialog }
 import ./layout { Shell }
+import ./words { days_text }
 
 view BuildingsScreen() at "/buildings" in Shell {
   live listed = await Server.buildings.list()
@@ -48,12 +50,13 @@ view BuildingCard(listed: ListedBuilding) {
       <h2>{@building.name}</h2>
       <p class="muted">{@building.address}</p>
     </hgroup>
+    <Progress totals={listed.totals}/>
     <dl class="facts">
       <div><dt>"Fewest homes"</dt><dd>{@building.limits.min_homes}</dd></div>
       <div><dt>"Most homes"</dt><dd>{@building.limits.max_homes}</dd></div>
       <div>
         <dt>"Maximum wait"</dt>
-        <dd>{@building.limits.max_wait_days.with_noun("day", "days")}</dd>
+        <dd>{days_text(@building.limits.max_wait_days)}</dd>
       </div>
     </dl>
     <div class="row">
@@ -68,4 +71,17 @@ view BuildingCard(listed: ListedBuilding) {
       <BuildingEditor listed={listed} on.close={@is_editing = false}/>
     }
   </article>
+}
+
+view Progress(totals: Totals) {
+  <div class="progress" aria-hidden="true">
+    <i class="connected" style.flex-grow={totals.connected}></i>
+    <i class="booked" style.flex-grow={totals.booked}></i>
+    <i style.flex-grow={totals.waiting}></i>
+  </div>
+  <p class="notes">
+    <span class="status success">"{totals.connected} connected"</span>
+    <span class="status primary">"{totals.booked} booked"</span>
+    <span class="status">"{totals.waiting} waiting"</span>
+  </p>
 }

@@ -1,7 +1,8 @@
 // The coordinator's first screen, which ranks the days that they could confirm.
 import ../../src/days
 import ../../src/homes
-import ../../src/ranking { Prospect, Totals }
+import ../../src/ranking { Prospect }
+import ../../src/roster { Totals }
 import ./days_screen { DayRows }
 import ./layout { Shell }
 import ./parts { DateLeaf, Places }

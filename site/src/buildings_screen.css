@@ -1,0 +1,3 @@
+.progress { display: flex; height: 0.6rem; overflow: hidden; border-radius: 1rem; background: var(--accent) }
+.progress .connected { background: var(--success-mark) }
+.progress .booked { background: var(--ring) }
