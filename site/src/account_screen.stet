@@ -3,13 +3,12 @@ import ../../src/account
 import ./layout { Field, Shell }
 
 view AccountScreen() at "/account" in Shell {
-  live powers = await Server.account.my_powers()
   var is_changed = false
 
   <title>"Your account"</title>
   <header>
     <h1>"Your account"</h1>
-    if @powers.is_coordinator { <a class="button" href="/people">"People"</a> }
+    <a class="button" href="/home">"My home"</a>
   </header>
   <form
     class="card short-form"

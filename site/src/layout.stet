@@ -58,8 +58,8 @@ view Sections(powers: account.Powers) {
       <NavLink section="homes"><Icon name={icons.door_open}/>"Homes"</NavLink>
       <NavLink section="buildings"><Icon name={icons.building_2}/>"Buildings"</NavLink>
       <NavLink section="schedule"><Icon name={icons.calendar_cog}/>"Schedule"</NavLink>
+      <NavLink section="people"><Icon name={icons.users}/>"People"</NavLink>
     }
-    <NavLink section="home"><Icon name={icons.house}/>"My home"</NavLink>
   </nav>
 }
 
