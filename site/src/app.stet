@@ -12,8 +12,8 @@ import ./reset_screens
 import ./review_screen
 import ./roster_screen
 import ./schedule_screen
-import ./sign_in { SignInForm }
 import ./start_screen
+import ./welcome { Welcome }
 import ./work_list_screen
 
 const config = site.Config {}
@@ -23,7 +23,7 @@ const config = site.Config {}
 view ErrorPage(error: CallError) at else in Layout {
   // If a session has just ended, the layout is already offering a sign-in.
   if error.kind is :signed_out and not Server.session_ended {
-    <main class="flow narrow"><SignInForm/></main>
+    <Welcome/>
   } else {
     <main class="flow narrow">
       <h1>{error.message}</h1>
