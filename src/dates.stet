@@ -6,10 +6,11 @@ import ./access
 import ./access { Neighbors }
 import ./calendar
 import ./calendar { Closure }
-import ./model { Home }
+import ./model { DayKey, Home, Limits }
 import ./notices
 import ./queue
 import ./state { State }
+import ./turnout { Turnout }
 
 pub type Outlook =
   | closed(Closure)
@@ -46,8 +47,6 @@ pub fn choices(db: State, home: Home, neighbors: Neighbors, today: Date) -> List
   })
 }
 
-// This leaves out whether a neighbor is overdue. A date that needed nobody for that reason would
-// show when the longest-waiting household is home.
 fn outlook_of(db: State, home: Home, neighbors: Int, today: Date, date: Date) -> Outlook {
   if home.status == :booked(date) { return :booked }
   if calendar.closure_at(db, home.building_id, today, date) is some(closure) {
@@ -57,17 +56,26 @@ fn outlook_of(db: State, home: Home, neighbors: Int, today: Date, date: Date) ->
   if home.status is not :waiting { return :uncounted }
 
   limits = db.building_of(home).limits
+  if confirmed_outlook(db, (date, home.building_id), limits, today) is some(outlook) {
+    return outlook
+  }
+
+  // This leaves out whether a neighbor is overdue. A date that needed nobody for that reason would
+  // show which ticks are the longest-waiting household's.
   missing = limits.min_homes - neighbors
   if missing > 1 and not queue.is_overdue(home.waiting_since, limits, today) {
     return :needs(missing - 1)
   }
 
-  if db.days.has((date, home.building_id)) {
-    booked = db.homes.count_by(it => it.booked, (date, home.building_id))
-    return if booked < limits.max_homes { :has_room } else { :full }
-  }
-
   if missing <= 0 or home.dates.has(date) { :enough } else { :needs_this_home }
+}
+
+// Returns none unless a day is confirmed, and is still worth a trip.
+fn confirmed_outlook(db: State, key: DayKey, limits: Limits, today: Date) -> Outlook? {
+  if not db.days.has(key) { return none }
+  booked = Turnout(db.homes, key).booked
+  if not queue.is_worth_a_trip(booked, limits, today) { return none }
+  if booked.size < limits.max_homes { :has_room } else { :full }
 }
 
 // Returns why a date can't be ticked or withdrawn, or none if it can.
