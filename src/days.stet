@@ -33,6 +33,7 @@ pub data Visit {
   phone: Text,
   note: Text,
   is_connected: Bool,
+  gets_email: Bool,
 }
 
 pub Visit is fields.Fields
@@ -90,6 +91,7 @@ export query work_list(user: User, now: Now, db: State, date: Date, building_id:
       phone,
       note,
       is_connected: was_connected(db, home_id, date),
+      gets_email: db.homes.get(home_id)?.resident_id is not none,
     }
   })
 

@@ -73,7 +73,9 @@ test "canceling a day puts its homes back in line, with their ticks" with test_t
   play(() => {
     Scene { admin, ann, elm } = booked_day()
     tab = admin.open_tab("/days/{march(3)}/{elm}")
+    expect tab.is_visible("Homes with no account get no email, so please phone 2.")
     tab.click("Cancel this day")
+    expect tab.has_text(css("dialog"), "please phone 2.")
     tab.click("Cancel the day")
     expect tab.is_visible("No days are confirmed at the moment.")
     expect home_of(ann).status is :waiting and home_of(ann).dates.count(it => it.is_ticked) == 2

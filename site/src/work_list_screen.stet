@@ -29,8 +29,17 @@ view WorkListScreen(date: Date, building_id: Text) at "/days/{date}/{building_id
     </div>
   </header>
   <Warnings day={@work.summary}/>
+  if @work.may_cancel and calls_to_make(@work) is some(reminder) {
+    <p class="muted no-print">{reminder}</p>
+  }
   <Visits work={@work}/>
   if @work.summary.phase is not :upcoming { <Report work={@work}/> }
+}
+
+fn calls_to_make(work: WorkList) -> Text? {
+  apartments = work.visits.filter(visit => not visit.gets_email).map(visit => visit.apartment)
+  if apartments.is_empty() { return none }
+  "Homes with no account get no email, so please phone {locale.list(apartments)}."
 }
 
 view Warnings(day: Summary) {
@@ -126,7 +135,7 @@ view CancelButton(work: WorkList) {
 
     is_sure = await dialog.confirm(
       "Cancel this day?",
-      "Its homes go back in line, and keep their places.",
+      "Its homes go back in line, and keep their places. {calls_to_make(work) else ""}",
       accept: "Cancel the day",
       decline: "Keep it",
       is_destructive: true,
