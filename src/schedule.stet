@@ -41,6 +41,10 @@ export query days_off(_: Staff, now: Now, db: State) -> List<DayOff> {
 
 export mutation add_day_off(_: Staff, now: Now, edit db: State, date: Date, reason: Name) {
   if date < calendar.today(db, now) { fail calls.invalid("That date has passed.", field: "date") }
+  if db.days.count_under(date) > 0 {
+    fail calls.invalid("A day is confirmed for that date. Cancel it first.", field: "date")
+  }
+
   db.days_off.put(date, reason)
 }
 

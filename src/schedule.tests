@@ -2,6 +2,7 @@ import test_tabs { css }
 import server/scenarios
 import ./account { signed_in }
 import ./calendar { march }
+import ./days { booked_day }
 import ./main { play }
 
 with scenarios
@@ -47,5 +48,12 @@ test "a day off is added and reopened, but not in the past" with test_tabs {
     expect tab.has_text(css(".days-off li"), "Wednesday, March 10, 2027")
     tab.click("Reopen Mar 10, 2027")
     expect tab.count(css(".days-off li")) == 0
+  })
+}
+
+test "a date with a confirmed day can't become a day off" {
+  play(() => {
+    expect booked_day().admin.send(Server.schedule.add_day_off(march(3), "Holiday")) fails e
+      and e.message == "A day is confirmed for that date. Cancel it first."
   })
 }
