@@ -16,6 +16,7 @@ fieldset[name=code] { display: contents }
 
 /* Pieces that several screens use */
 .account-link { display: flex; align-items: center; gap: 0.5rem; color: inherit; text-decoration: none }
+.alert { max-width: none }
 .short-form { max-width: 34rem }
 .field > small { display: block; margin-top: 0.25rem }
 .pair { display: grid; grid-template-columns: repeat(auto-fit, minmax(11rem, 1fr)); gap: 1rem }
@@ -26,7 +27,7 @@ fieldset[name=code] { display: contents }
 .weekdays { display: flex; flex-flow: row wrap; gap: 0.5rem 1rem }
 
 /* Lists of days */
-.day-row { flex-wrap: nowrap; gap: 1rem }
+.day-row { flex-wrap: nowrap; align-items: center; gap: 1rem }
 .day-summary { display: grid; flex: 1; gap: 0.35rem; min-width: 0 }
 .notes { display: flex; flex-wrap: wrap; align-items: center; gap: 0.25rem 0.5rem; font-size: 0.875rem }
 input.large { width: 1.6rem; height: 1.6rem }

@@ -111,7 +111,7 @@ test "neighbors are invited to a day for one overdue home, but only once it's co
     elm = add_building(admin, min_homes: 3)
     _ = add_home(admin, elm, "1", days_waited: 20, ticks: [8])
     ann = approved(admin, "ann", elm, "2")
-    expect tile(ann.open_tab("/home"), 8) == "Needs you + 1, 1 neighbor"
+    expect tile(ann.open_tab("/home"), 8) == "Needs you +1, 1 neighbor"
     confirm_day(admin, elm, 8)
     expect tile(ann.open_tab("/home"), 8) == "Crew has room, 1 neighbor"
   })

@@ -27,8 +27,8 @@ test "each date says how many more neighbors it needs" with test_tabs {
     tick(registered("mal", elm, "9"), [5, 8])
 
     tab = approved(admin, "ann", elm, "4").open_tab("/home")
-    expect tile(tab, 5) == "Needs you + 2"
-    expect tile(tab, 8) == "Needs you + 1, 1 neighbor"
+    expect tile(tab, 5) == "Needs you +2"
+    expect tile(tab, 8) == "Needs you +1, 1 neighbor"
     expect tile(tab, 9) == "Just needs you, 2 neighbors"
     expect tile(tab, 10) == "Enough homes, 3 neighbors"
 

@@ -29,7 +29,7 @@ test "a coordinator adds a home from a paper list, and corrects its wait" with t
     tab.type(css("dialog select"), "Elm Court")
     tab.type(role(:field, "Apartment"), "4B")
     tab.type("Who to ask for", "Ann")
-    tab.type("Phone", "555-0101")
+    tab.type(role(:field, "Phone"), "555-0101")
     tab.type("Waiting since", "2027-02-20")
     tab.click("Add home")
     expect tab.is_visible("Apartment 4B") and admin.send(Server.roster.list())[0].days_waited == 9

@@ -17,7 +17,7 @@ export query time_zones(_: Staff) -> List<Text> { tzdata.names() }
 export mutation update(_: Staff, now: Now, edit db: State, change: Edit<Schedule>) -> Schedule {
   schedule = change.over(db.schedule)
   if tzdata.load(schedule.time_zone) is none {
-    fail calls.invalid("Choose a time zone from the list.", field: "time_zone")
+    fail calls.invalid("Choose a time zone from the list.")
   }
 
   for (date, _) in db.days.all().from(calendar.today(db, now)).keys() {

@@ -15,7 +15,8 @@ test "a coordinator changes the schedule" with test_tabs {
     tab.type("Days of notice", "3")
     tab.type("Weeks to plan ahead", "6")
     tab.type("Crews", "2")
-    tab.type("Time zone", "Asia/Kolkata")
+    tab.type("Time zone", "kolk")
+    tab.click("Asia/Kolkata")
     tab.click("Save")
     expect admin.send(Server.schedule.get()) == Schedule {
       weekdays: [:tuesday, :thursday, :friday, :saturday],

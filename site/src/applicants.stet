@@ -33,11 +33,12 @@ view ApplicantRow(applicant: Applicant) {
       <a href="/homes/{applicant.id}">{@name}</a>
       <small>"{@household.contact_name} · {@household.phone}"</small>
       if applicant.listing is :taken {
-        <small class="danger">"Another account already has this apartment."</small>
-      } else if applicant.listing is :without_account(_) {
-        <small class="warning">
-          "You've already listed this apartment. Approving gives that home to this account."
-        </small>
+        <p class="danger">"Another account already has this apartment."</p>
+      } else if applicant.listing is :without_account(listed_id) {
+        <p class="warning">
+          "Approving hands over " <a href="/homes/{listed_id}">"a home that you listed"</a>
+          ", with its dates. Check that it's the same household."
+        </p>
       }
     </div>
     if applicant.listing is not :taken {

@@ -63,7 +63,7 @@ fn words_for(outlook: Outlook, is_ticked: Bool) -> Text {
     :closed(closure) => closed_words(closure)
     :uncounted => ""
     :needs(more) if is_ticked => "Needs {more} more"
-    :needs(more) => "Needs you + {more}"
+    :needs(more) => "Needs you +{more}"
     :needs_this_home => "Just needs you"
     :enough => "Enough homes"
     :has_room => "Crew has room"

@@ -1,6 +1,6 @@
 // The coordinator's list of accounts.
-import extra/data_table { DataTable }
 import icons { Icon }
+import extra/data_table { DataTable }
 import widgets/menus
 import ../../src/account
 import ../../src/people { Person }
@@ -22,7 +22,9 @@ view PeopleScreen() at "/people" in Shell {
   <header>
     <hgroup>
       <h1>"People"</h1>
-      <p>"Residents can join by themselves. An admin gives the crew and coordinators their roles."</p>
+      <p>
+        "Residents can join by themselves. An admin gives the crew and coordinators their roles."
+      </p>
     </hgroup>
   </header>
   <div>
@@ -30,7 +32,9 @@ view PeopleScreen() at "/people" in Shell {
       view cell(person, field) {
         match field {
           "role" => <Standing person={person}/>
-          "actions" => if person.may_change { <Actions person={person} is_admin={@powers.is_admin}/> }
+          "actions" => if person.may_change {
+            <Actions person={person} is_admin={@powers.is_admin}/>
+          }
           else => "{@table.cell_text(person, field)}"
         }
       }
@@ -49,7 +53,7 @@ view Standing(person: Person) {
 
 view Actions(person: Person, is_admin: Bool) {
   <menus.Menu class="ghost icon" aria-label="Change {person.email}">
-    view label() {<Icon name={icons.ellipsis}/>}
+    view label() { <Icon name={icons.ellipsis}/> }
     for role in Role.all.filter(it => is_admin and it != person.role) key role {
       <menus.MenuItem on.click={await Server.people.set_role(person.id, role)}>
         "Make {role.name}"

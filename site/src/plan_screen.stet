@@ -1,4 +1,5 @@
 // The coordinator's first screen, which ranks the days that they could confirm.
+import extra/data_table
 import ../../src/days
 import ../../src/homes
 import ../../src/ranking { Prospect }
@@ -71,6 +72,10 @@ view Figures(totals: Totals) {
     <div><dt>"Waiting"</dt><dd>{totals.waiting}</dd></div>
     <div>
       <dt>"Of those, overdue"</dt><dd class.warning={totals.overdue > 0}>{totals.overdue}</dd>
+      if totals.overdue > 0 {
+        only_overdue = data_table.Query {}.with_filter_value("stage", "overdue").filter
+        <dd><a href="/homes?filter={only_overdue}">"See all overdue homes"</a></dd>
+      }
     </div>
     <div><dt>"Booked"</dt><dd>{totals.booked}</dd></div>
     <div><dt>"Connected"</dt><dd>{totals.connected}</dd></div>

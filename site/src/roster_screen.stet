@@ -66,7 +66,7 @@ fn columns() -> List<data_table.Column> {
     data_table.column("apartment", "Apartment"),
     data_table.column("building", "Building", filter: true),
     data_table.column("contact_name", "Contact"),
-    data_table.column("phone", "Number", sortable: false),
+    data_table.column("phone", "Phone", sortable: false),
     data_table.column("stage", "Status", options: stages, cell_class: "card-top"),
     data_table.column("days_waited", "Days waited"),
     data_table.column("dates_ticked", "Dates ticked"),

@@ -1,6 +1,8 @@
 // When the crews work.
 import editing { Draft }
 import locale
+import text_search
+import widgets/combobox
 import widgets/toasts
 import ../../src/model { Schedule, Weekday }
 import ../../src/schedule { DayOff }
@@ -26,6 +28,8 @@ view ScheduleScreen() at "/schedule" in Shell {
 
 view ScheduleForm(saved: Schedule, time_zones: List<Text>) {
   var draft = Draft.of(saved)
+  live typed_zone = @draft.time_zone.text().replace(" ", "_")
+  live matching_zones = time_zones.filter(zone => text_search.contains(zone, @typed_zone))
 
   <form
     class="card"
@@ -59,9 +63,15 @@ view ScheduleForm(saved: Schedule, time_zones: List<Text>) {
     />
     <label>
       "Time zone"
-      <select value={edit @draft.time_zone}>
-        for zone in time_zones { <option value={zone}>{zone}</option> }
-      </select>
+      <combobox.Combobox
+        text={@draft.time_zone.text()}
+        options={@matching_zones}
+        no_options="Try the nearest large city."
+        on.input={@draft.time_zone.set(value)}
+        on.pick={@draft.time_zone.set(value)}
+      >
+        view row(zone) { {zone} }
+      </combobox.Combobox>
     </label>
     <footer><button class="primary">"Save"</button></footer>
   </form>
