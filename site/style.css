@@ -20,6 +20,7 @@ fieldset[name=code] { display: contents }
 .short-form { max-width: 34rem }
 .field > small { display: block; margin-top: 0.25rem }
 .pair { display: grid; grid-template-columns: repeat(auto-fit, minmax(11rem, 1fr)); gap: 1rem }
+dialog:has(.pair) { width: 34rem }
 .cards { display: grid; grid-template-columns: repeat(auto-fill, minmax(min(20rem, 100%), 1fr)); gap: 1rem }
 .facts { display: flex; flex-wrap: wrap; gap: 0.75rem 1.75rem }
 .facts dt { color: var(--muted-foreground); font-size: 0.8rem }
@@ -31,7 +32,12 @@ fieldset[name=code] { display: contents }
 .day-summary { display: grid; flex: 1; gap: 0.35rem; min-width: 0 }
 .notes { display: flex; flex-wrap: wrap; align-items: center; gap: 0.25rem 0.5rem; font-size: 0.875rem }
 input.large { width: 1.6rem; height: 1.6rem }
+a[href^="tel:"] { white-space: nowrap }
+
+/* Approvals */
+.applicants li { flex-wrap: wrap }
+.applicants li > div { flex: 1 1 16rem }
 
 @media print {
-  .no-print { display: none }
+  .no-print, .shell > header { display: none }
 }

@@ -59,6 +59,7 @@ test "each building shows how far along its own approved homes are" with test_ta
     tab = admin.open_tab("/buildings")
     expect tab.texts(css(".status"))
       == ["0 connected", "3 booked", "1 waiting", "0 connected", "0 booked", "0 waiting"]
-    expect tab.count(css(`.booked[style*="flex-grow: 3"]`)) == 1
+    expect tab.attribute(css(".building:first-child .progress"), "viewBox") == "0 0 4 1"
+    expect tab.attribute(css(".building:first-child .booked"), "width") == "3"
   })
 }

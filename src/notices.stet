@@ -16,7 +16,7 @@ pub type News = approved | removed | booked(Date) | withdrawn(Date) | canceled(D
 
 fn News.subject(self) -> Text {
   match self {
-    :approved => "Your home is in line for a gas connection"
+    :approved => "Your home has been approved"
     :removed => "Your home has been taken off the list"
     :booked(date) => "Your gas connection is booked for {calendar.in_words(date)}"
     :withdrawn(date) => "You're no longer booked for {calendar.in_words(date)}"

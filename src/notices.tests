@@ -21,7 +21,7 @@ test "a resident is told that they're approved, booked and missed" {
     Scene { admin, elm, .. } = booked_day()
     since = checkpoint()
     bo = approved(admin, "bo", elm, "7")
-    expect mail_to("bo", since).last() == "Your home is in line for a gas connection."
+    expect mail_to("bo", since).last() == "Your home has been approved."
 
     tick(bo, [3])
     before_booking = checkpoint()

@@ -74,11 +74,12 @@ view BuildingCard(listed: ListedBuilding) {
 }
 
 view Progress(totals: Totals) {
-  <div class="progress" aria-hidden="true">
-    <i class="connected" style.flex-grow={totals.connected}></i>
-    <i class="booked" style.flex-grow={totals.booked}></i>
-    <i style.flex-grow={totals.waiting}></i>
-  </div>
+  live width = max(1, totals.connected + totals.booked + totals.waiting)
+
+  <svg class="progress" viewBox="0 0 {@width} 1" preserveAspectRatio="none" aria-hidden="true">
+    <rect class="connected" width={totals.connected} height="1"/>
+    <rect class="booked" x={totals.connected} width={totals.booked} height="1"/>
+  </svg>
   <p class="notes">
     <span class="status success">"{totals.connected} connected"</span>
     <span class="status primary">"{totals.booked} booked"</span>
