@@ -7,7 +7,6 @@ import ./access
 import ./calendar
 import ./model { Day, Limits }
 import ./notices
-import ./queue
 import ./queue { Place }
 import ./state { State }
 import ./turnout { Turnout, are_first_in_line, book_first_in_line }

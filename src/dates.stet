@@ -2,9 +2,7 @@
 import calls
 import time { Date }
 import server/backend { Tx, User }
-import ./access
 import ./access { Neighbors }
-import ./calendar
 import ./calendar { Closure }
 import ./model { DayKey, Home, Limits }
 import ./notices
@@ -93,9 +91,18 @@ export mutation set(
   date: Date,
   is_ticked: Bool,
 ) {
+  // Whatever else has happened, a withdrawal that's accepted leaves no tick and no booking.
+  claim if succeeds and not is_ticked {
+    db.homes.row(home_id) is some(saved)
+      and not saved.dates.has(date)
+      and saved.status != :booked(date)
+  }
+
   today = calendar.today(db, tx.now)
   var home = access.home(db, user, home_id)
   if refusal(db, home, today, date, is_ticked) is some(reason) { fail calls.invalid(reason) }
+
+  // This also drops the dates that have passed, apart from one that still waits for its report.
   home.dates.retain(other => other != date and (other >= today or home.status == :booked(other)))
   if is_ticked {
     home.dates.push(date)

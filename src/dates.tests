@@ -100,3 +100,16 @@ test "a tick shows at once, and goes back if it can't be saved" with test_tabs {
     expect not tab.is_checked("Monday, Mar 8")
   })
 }
+
+test "a slow or repeated tick doesn't undo the withdrawal that followed it" with test_tabs {
+  play(() => {
+    ann = registered("ann", add_building(signed_in("admin")), "1")
+    tab = ann.open_tab("/home")
+    tab.set_network(each(:late_request(5s), :lost_request(1), :lost_reply(1), :repeat(5s)))
+    tab.click("Monday, Mar 8")
+    tab.set_network(:ok)
+    tab.click("Monday, Mar 8")
+    wait(1m)
+    expect not home_of(ann).dates.any(it => it.is_ticked) and not tab.is_checked("Monday, Mar 8")
+  })
+}

@@ -29,7 +29,6 @@ export mutation set_connected(
     :booked(date)
   }
 
-
   if status is :booked(_) and not home.dates.has(date) { panic("a connected home keeps its dates") }
   db.set_status(home_id, status)
 }

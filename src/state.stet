@@ -10,7 +10,6 @@ import ./calendar
 import ./home_rules
 import ./home_table { Homes }
 import ./model { Building, Day, DayKey, Home, Household, Name, Schedule, Status }
-import ./roles
 import ./roles { Role }
 
 pub type State {

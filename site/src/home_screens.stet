@@ -45,7 +45,13 @@ view HomeView(home: HomePage) {
   if home.status is not :connected(_) {
     <section>
       <hgroup>
-        <h2>if home.status is :booked(_) { "Other dates, in case that one falls through" } else { "When can someone be home?" }</h2>
+        <h2>
+          if home.status is :booked(_) {
+            "Other dates, in case that one falls through"
+          } else {
+            "When can someone be home?"
+          }
+        </h2>
         <p>
           "Neighbors only see counts, never who ticked a date. A day holds {homes_text(home.limits.max_homes)}, and those who have waited longest go first."
         </p>
