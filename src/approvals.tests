@@ -4,7 +4,7 @@ import server/scenarios
 import ./account { signed_in }
 import ./homes
 import ./main { play }
-import ./neighborhood { add_building, add_home, approved, family_in, home_of, registered }
+import ./neighborhood { add_building, add_home, approved, family_in, home_of, registered, tick }
 import ./roster
 
 with scenarios
@@ -23,14 +23,19 @@ test "a coordinator approves one home and declines another" with test_tabs {
   })
 }
 
-test "a household that phoned first keeps its place when it joins" {
+test "a household that phoned first keeps its place and its dates when it joins" {
   play(() => {
     admin = signed_in("admin")
     elm = add_building(admin)
-    id = add_home(admin, elm, "4B", days_waited: 7)
-    home = home_of(approved(admin, "ann", elm, "4b"))
+    id = add_home(admin, elm, "4B", days_waited: 7, ticks: [8, 9])
+    ann = registered("ann", elm, "4b")
+    tick(ann, [9, 10])
+    admin.send(Server.approvals.approve(Seen.of(admin.send(Server.approvals.list())[0])))
+
+    home = home_of(ann)
+    expect home.dates.filter(it => it.is_ticked).map(it => Int(it.date.day)) == [8, 9, 10]
     expect home.id == id and home.days_waited == 7
-    expect admin.send(Server.roster.list()).size == 1
+    expect admin.send(Server.roster.list()).map(row => row.dates_ticked) == [3]
   })
 }
 

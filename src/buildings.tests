@@ -1,6 +1,9 @@
 import test_tabs { css }
 import server/scenarios
 import ./account { signed_in }
+import ./calendar { march }
+import ./dates
+import ./homes
 import ./main { play }
 import ./neighborhood { add_building, add_home, confirm_day, registered }
 
@@ -61,5 +64,19 @@ test "each building shows how far along its own approved homes are" with test_ta
       == ["0 connected", "3 booked", "1 waiting", "0 connected", "0 booked", "0 waiting"]
     expect tab.attribute(css(".building:first-child .progress"), "viewBox") == "0 0 4 1"
     expect tab.attribute(css(".building:first-child .booked"), "width") == "3"
+  })
+}
+
+test "a building with a confirmed day stays listed, even once its homes have gone" {
+  play(() => {
+    admin = signed_in("admin")
+    elm = add_building(admin, min_homes: 1)
+    id = add_home(admin, elm, "1", ticks: [8])
+    confirm_day(admin, elm, 8)
+    admin.send(Server.dates.set(id, march(8), false))
+    admin.send(Server.homes.remove(id, Seen.of(:waiting)))
+    seen = Seen.of(admin.send(Server.buildings.list())[0].building)
+    expect admin.send(Server.buildings.remove(elm, seen)) fails e
+      and e.message == "This building has a confirmed or finished day, so it has to stay."
   })
 }

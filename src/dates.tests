@@ -27,6 +27,8 @@ test "each date says how many more neighbors it needs" with test_tabs {
     tick(registered("mal", elm, "9"), [5, 8])
 
     tab = approved(admin, "ann", elm, "4").open_tab("/home")
+    expect tab.texts(css(".weekday")) == ["Mon", "Tue", "Wed", "Thu", "Fri"]
+    expect tab.texts(css(".date strong"))[4..6] == ["Mar 5", "Mar 8"]
     expect tile(tab, 5) == "Needs you +2"
     expect tile(tab, 8) == "Needs you +1, 1 neighbor"
     expect tile(tab, 9) == "Just needs you, 2 neighbors"

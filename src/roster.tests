@@ -5,6 +5,7 @@ import ./calendar { march }
 import ./homes
 import ./main { play }
 import ./neighborhood { add_building, add_home, family_in, registered }
+import ./schedule
 
 with scenarios
 
@@ -13,10 +14,11 @@ test "the table has approved homes, longest-waiting first" with test_tabs {
     admin = signed_in("admin")
     (elm, oak) = (add_building(admin), add_building(admin, "Oak House"))
     _ = add_home(admin, elm, "1", days_waited: 10)
-    _ = add_home(admin, oak, "2", days_waited: 11)
+    _ = add_home(admin, oak, "2", days_waited: 11, ticks: [8, 9, 10])
+    admin.send(Server.schedule.add_day_off(march(9), "Holiday"))
     _ = registered("ann", elm, "3")
     expect admin.open_tab("/homes").texts(css("tbody td")).join("|")
-      == "2|Oak House|Family 2|555-2|Overdue|11|0|1|Elm Court|Family 1|555-1|Waiting|10|0"
+      == "2|Oak House|Family 2|555-2|Overdue|11|2|1|Elm Court|Family 1|555-1|Waiting|10|0"
   })
 }
 
