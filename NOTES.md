@@ -3,7 +3,7 @@
 ## Open questions
 1. **What happens to a confirmed day that withdrawals take below its minimum?** It isn't canceled by itself, since the other households may have taken time off. It's marked as short for the coordinator and the crew, and the coordinator fills it, cancels it or lets it stand. Nobody more is booked for it unless that brings it back within the rule.
 2. **When has a home "passed the maximum wait"?** When it has already waited more days than that, on the day that the coordinator confirms. Passing it by the day of the visit isn't enough.
-3. **Counts can say a lot in a very small building.** A resident who knows that only one neighbor is waiting can tell whose ticks they are. The brief asks for counts, so they're shown exactly, but only to homes that a coordinator has approved.
+3. **Counts can say a lot in a very small building.** A resident who knows that only one neighbor is waiting can tell whose ticks they are. The brief asks for counts, so they're shown exactly, but only to homes that a coordinator has approved. For the same reason, "needs 2 more" ignores whether a neighbor is overdue until the day is confirmed, so a day may go ahead with fewer homes than it said.
 
 ## Rules that always hold
 
@@ -30,3 +30,19 @@
 - Only a coordinator approves a home or changes its place in line.
 - No apartment is in line twice.
 - A home is only marked as connected on a day that it was booked for, once that day has come.
+
+## Other rules that people will notice
+- Each building has its own minimum, maximum and maximum wait. Changing them, or the schedule, leaves confirmed days as they are.
+- A home's wait counts from the day that it was registered, unless a coordinator corrects that. A tie goes to the home that was added first.
+- Days that serve as many homes are ranked by their longest wait, and then by date.
+- A date can be ticked or booked if it's a working day, is between the notice and the planning horizon, and has a crew. At first that's Monday to Friday, from 2 days to 4 weeks away, with one crew, in UTC.
+- A date can be withdrawn up to and including the day itself.
+- A home that withdraws, or whose day is canceled or finished without it, keeps its place in line and its other ticks.
+- A free place isn't filled by itself. The coordinator is offered the next homes in line, and confirms them.
+- A home that isn't approved can tick dates, but isn't counted and sees no counts. Only a coordinator changes an approved home's apartment.
+- A coordinator can list a household that has no account. If it joins later, approving it hands that home over, with its place, its dates and any booking, and with the new contact details.
+- A booked home can't be removed, and only a coordinator removes a connected one. Disabling an account leaves its home in line.
+- A building can't be removed while it has homes, or a confirmed or finished day.
+- A date with a confirmed day can't become a day off, or be left with too few crews.
+- A day can't be canceled once the crew has reported on it. After it's finished, only a coordinator can see or correct it.
+- A resident is emailed when their home is approved, removed, booked, withdrawn from a booking, canceled or missed. Whoever confirmed a day is emailed when a home withdraws from it.
