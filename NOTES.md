@@ -41,6 +41,7 @@
 - A free place isn't filled by itself. The coordinator is offered the next homes in line, and confirms them.
 - A home that isn't approved can tick dates, but isn't counted and sees no counts. Only a coordinator changes an approved home's apartment.
 - A coordinator can list a household that has no account. If it joins later, approving it hands that home over, with its place, its dates and any booking, and with the new contact details.
+- In a handover, the latest tick or withdrawal of each date stands, whichever of the two homes it was made on. If that withdraws a booked date that hasn't passed, the booking ends. Until the approval, nothing that's done on the registered home affects the listed one.
 - A booked home can't be removed, and only a coordinator removes a connected one. Disabling an account leaves its home in line.
 - A building can't be removed while it has homes, or a confirmed or finished day.
 - A date with a confirmed day can't become a day off, or be left with too few crews.

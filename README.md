@@ -16,7 +16,7 @@ No call to the server can break these rules, and each change is also checked aga
 - Only the crew or a coordinator marks a home as connected, for a day whose list it was on, once that day has come.
 - A resident can't change a neighbor's home, approve their own or move it in line. Only a coordinator changes the buildings or the schedule.
 
-Those proofs lean on two facts that are checked on every call instead: no home is chosen twice for one day, and a home whose "connected" mark is undone still has its tick. Working out today's date in the neighborhood is only tested.
+Those proofs lean on one fact that's checked on every call instead: no home is chosen twice for one day. Working out today's date in the neighborhood is only tested.
 
 Two more things are proved of single functions.
 - The choice of a day's homes fills the day as far as it can, whenever there are enough neighbors or a waiting one is overdue.

@@ -3,6 +3,8 @@ import calls { Seen }
 import server/backend { Staff, Tx, User }
 import ./access
 import ./apartments
+import ./calendar
+import ./handover
 import ./model { Home, Household }
 import ./notices
 import ./state { State }
@@ -40,20 +42,15 @@ export mutation approve(staff: Staff, edit db: State, edit tx: Tx, seen: Seen<Ap
     :unlisted => db.homes.put(id, Home { ..home, status: :waiting })
     :without_account(listed_id) => {
       listed = access.home(db, user, listed_id)
+      merged = handover.merged(listed, home, calendar.today(db, tx.now))
       db.remove_home(id)
-      db.homes.put(listed_id, merged(listed, home))
+      db.homes.put(listed_id, merged)
       db.put_household(listed_id, current.household)
+      if listed.status is :booked(date) and merged.status is :waiting {
+        notices.also_tell_resident(db, edit tx, listed_id, :withdrawn(date))
+        notices.tell_of_withdrawal(db, edit tx, (date, listed.building_id))
+      }
     }
     :taken => fail calls.invalid("Another account already has that apartment.")
-  }
-}
-
-// A household that phoned first and joined later keeps its place in line, and any booking.
-fn merged(listed: Home, registered: Home) -> Home {
-  Home {
-    ..listed,
-    resident_id: registered.resident_id,
-    waiting_since: min(listed.waiting_since, registered.waiting_since),
-    dates: listed.dates + registered.dates.filter(date => not listed.dates.has(date)),
   }
 }

@@ -83,6 +83,10 @@ fn refusal(db: State, home: Home, today: Date, date: Date, is_ticked: Bool) -> T
   (try calendar.closure_at(db, home.building_id, today, date)).message
 }
 
+// No schedule opens a date this far ahead, so there's no tick for a withdrawal to overrule. Saving
+// such withdrawals would let a caller grow their row without limit.
+const most_days_ahead = 91
+
 export mutation set(
   user: User,
   edit db: State,
@@ -104,6 +108,11 @@ export mutation set(
 
   // This also drops the dates that have passed, apart from one that still waits for its report.
   home.dates.retain(other => other != date and (other >= today or home.status == :booked(other)))
+  home.answers.retain(it => it.date != date and it.date >= today)
+  if time.days_between(today, date) <= most_days_ahead {
+    home.answers.push(db.new_answer(date, is_ticked))
+  }
+
   if is_ticked {
     home.dates.push(date)
   } else if home.status == :booked(date) {

@@ -21,6 +21,9 @@ pub data Building { name: Name, address: Address, limits: Limits = Limits {} }
 // A home is pending until a coordinator approves it.
 pub type Status = pending | waiting | booked(Date) | connected(Date)
 
+// A tick or a withdrawal. A later answer has a higher number, even if it's for another home.
+pub data Answer { date: Date, is_ticked: Bool, number: Int }
+
 // What planning needs to know of a home. Who lives there is in its Household.
 pub data Home {
   building_id: Text,
@@ -28,6 +31,8 @@ pub data Home {
   waiting_since: Date,
   status: Status,
   dates: List<Date> = [],  // when someone can be home
+  // These tell a date that was withdrawn from one that was never ticked.
+  answers: List<Answer> = [],
 }
 
 // The date of the work list that this home is on.

@@ -31,9 +31,13 @@ pub fn registered(name: Str, building_id: Str, apartment: Str) -> TestClient {
 
 pub fn approved(admin: TestClient, name: Str, building_id: Str, apartment: Str) -> TestClient {
   resident = registered(name, building_id, apartment)
+  approve_latest(admin)
+  resident
+}
+
+pub fn approve_latest(admin: TestClient) {
   pending = admin.send(Server.approvals.list())
   admin.send(Server.approvals.approve(Seen.of(pending[pending.size - 1])))
-  resident
 }
 
 pub fn home_of(resident: TestClient) -> HomePage {

@@ -48,6 +48,12 @@ Letters is jobs.Queue {
 pub fn tell_resident(db: State, edit tx: Tx, home_id: Str, news: News) {
   account_id = db.homes.get(home_id)?.resident_id else return
   Letters {}.remove_for(edit tx, account_id)
+  also_tell_resident(db, edit tx, home_id, news)
+}
+
+// Adds a second piece of news from the same change.
+pub fn also_tell_resident(db: State, edit tx: Tx, home_id: Str, news: News) {
+  account_id = db.homes.get(home_id)?.resident_id else return
   Letters {}.add(edit tx, account_id, Letter {
     account_id,
     subject: news.subject(),

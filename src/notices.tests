@@ -2,9 +2,10 @@ import calls { Seen }
 import server/scenarios { Checkpoint, checkpoint, kill, last_as_reply, set_peer, start, wait }
 import ./calendar { march }
 import ./days { Scene, booked_day, listed_ids }
+import ./handover { listed_twice }
 import ./homes
 import ./main { play }
-import ./neighborhood { approved, confirm_day, home_of, registered, tick }
+import ./neighborhood { approve_latest, approved, confirm_day, home_of, registered, tick }
 import ./reports
 
 with scenarios
@@ -54,6 +55,19 @@ test "withdrawing a booked date is told to both sides, and any other to neither"
     tick(ann, [9, 3], is_ticked: false)
     expect mail_to("ann", since) == ["You're no longer booked for Wednesday, March 3."]
     expect mail_to("admin", since) == ["A home has withdrawn from Wednesday, March 3."]
+  })
+}
+
+test "an approval that ends a booking is told to both sides" {
+  play(() => {
+    Scene { admin, ann, elm } = listed_twice()
+    confirm_day(admin, elm, 8)
+    tick(ann, [8], is_ticked: false)
+    since = checkpoint()
+    approve_latest(admin)
+    expect mail_to("ann", since).sorted()
+      == ["You're no longer booked for Monday, March 8.", "Your home has been approved."]
+    expect mail_to("admin", since) == ["A home has withdrawn from Monday, March 8."]
   })
 }
 

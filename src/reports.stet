@@ -23,13 +23,12 @@ export mutation set_connected(
   home = access.listed_home(db, user, (date, building_id), home_id)
   status: Status = if is_connected {
     :connected(date)
-  } else if day.is_finished {
+  } else if day.is_finished or not home.dates.has(date) {
     :waiting
   } else {
     :booked(date)
   }
 
-  if status is :booked(_) and not home.dates.has(date) { panic("a connected home keeps its dates") }
   db.set_status(home_id, status)
 }
 

@@ -9,7 +9,7 @@ import ./booking_rules
 import ./calendar
 import ./home_rules
 import ./home_table { Homes }
-import ./model { Building, Day, DayKey, Home, Household, Name, Schedule, Status }
+import ./model { Answer, Building, Day, DayKey, Home, Household, Name, Schedule, Status }
 import ./roles { Role }
 
 pub type State {
@@ -22,6 +22,8 @@ pub type State {
 
   // Each of these has its home's id as its key and as its owner.
   pub households: store.Table<Text, Private<Household>> = store.Table(),
+
+  pub answers_given: Int = 0,
 }
 
 pub State is store.Tables
@@ -52,6 +54,11 @@ pub fn State.set_status(edit self, home_id: Str, status: Status) {
   @homes.put(home_id, Home { ..home, status })
 }
 
+pub fn State.new_answer(edit self, date: Date, is_ticked: Bool) -> Answer {
+  @answers_given += 1
+  Answer { date, is_ticked, number: @answers_given }
+}
+
 pub fn State.put_household(edit self, home_id: Str, take household: Household) {
   @households.put(home_id, Private(home_id, household))
 }
@@ -80,7 +87,17 @@ pub State is saved_state.Stored {
   // This runs after every change, and nothing is saved if a rule is broken. Each `proved require`
   // also has `stet prove` show that no mutation can break its rule.
   fn rules(before: State, after: State, edit tx: saved_state.Tx) {
-    State { names, buildings, schedule, days_off, days: _, homes: _, households: _ } = after
+    State {
+      names,
+      buildings,
+      schedule,
+      days_off,
+      days: _,
+      homes: _,
+      households: _,
+      answers_given: _,
+    } = after
+
     today = calendar.today(before, tx.now)
     is_coordinator = roles.is_at_least(tx.role, :coordinator)
     is_crew = roles.is_at_least(tx.role, :crew)

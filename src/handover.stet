@@ -1,0 +1,24 @@
+// A household that phoned first and joined later has two homes, until its approval makes them one.
+import time { Date }
+import ./model { Home }
+
+// The household keeps its place in line, and its latest answer about each date stands, whichever
+// home that was given for. So it keeps its booking too, unless it has withdrawn that date.
+pub fn merged(listed: Home, registered: Home, today: Date) -> Home {
+  answers = (listed.answers + registered.answers).filter(it => it.date >= today)
+  ticked = listed.dates + registered.dates.filter(date => not listed.dates.has(date))
+  dates = ticked.filter(date => {
+    latest = answers.filter(it => it.date == date).max_by(it => (it.number, not it.is_ticked))
+    latest?.is_ticked else true
+  })
+
+  is_booking_withdrawn = listed.status is :booked(date) and not dates.has(date)
+  Home {
+    building_id: listed.building_id,
+    resident_id: registered.resident_id,
+    waiting_since: min(listed.waiting_since, registered.waiting_since),
+    status: if is_booking_withdrawn { :waiting } else { listed.status },
+    dates,
+    answers,
+  }
+}

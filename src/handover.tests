@@ -1,0 +1,98 @@
+import calls { Seen }
+import server/scenarios { kill, start, wait }
+import ./account { signed_in }
+import ./calendar { march }
+import ./dates
+import ./days { Scene }
+import ./main { play }
+import ./neighborhood {
+  add_building, add_home, approve_latest, confirm_day, home_of, registered, tick,
+}
+import ./reports
+import ./roster
+
+with scenarios
+
+// Apartments 1 and 2 are listed with March 8 ticked. Ann has registered 1, and isn't approved yet.
+pub fn listed_twice() -> Scene {
+  admin = signed_in("admin")
+  elm = add_building(admin)
+  for apartment in ["1", "2"] { _ = add_home(admin, elm, apartment, ticks: [8]) }
+  Scene { ann: registered("ann", elm, "1"), admin, elm }
+}
+
+// The coordinator ticks or withdraws March 8 on the home that they listed for Ann.
+fn phone_in(scene: Scene, is_ticked: Bool) {
+  listed_id = scene.admin.send(Server.roster.list())[0].id
+  scene.admin.send(Server.dates.set(listed_id, march(8), is_ticked))
+}
+
+test "a date that was withdrawn on either home isn't ticked again by the approval" {
+  play(() => {
+    scene = listed_twice()
+    tick(scene.ann, [8])
+    if each(true, false) { tick(scene.ann, [8], is_ticked: false) } else { phone_in(scene, false) }
+    kill()
+    start([])
+    approve_latest(scene.admin)
+    expect not home_of(scene.ann).dates.any(it => it.is_ticked)
+    expect confirm_day(scene.admin, scene.elm, 8) fails e
+      and e.message.starts_with("This day has too few homes")
+  })
+}
+
+test "a date that was withdrawn on one home and then ticked on the other can be booked" {
+  play(() => {
+    scene = listed_twice()
+    if each(true, false) {
+      phone_in(scene, false)
+      tick(scene.ann, [8])
+    } else {
+      tick(scene.ann, [8], is_ticked: false)
+      phone_in(scene, true)
+    }
+
+    approve_latest(scene.admin)
+    confirm_day(scene.admin, scene.elm, 8)
+    expect home_of(scene.ann).status == :booked(march(8))
+  })
+}
+
+test "a booking is handed over, unless its resident has withdrawn the date" {
+  play(() => {
+    Scene { admin, ann, elm } = listed_twice()
+    has_withdrawn = each(true, false)
+    tick(ann, [8])
+    if has_withdrawn { tick(ann, [8], is_ticked: false) }
+    confirm_day(admin, elm, 8)
+    approve_latest(admin)
+    expect home_of(ann).status == if has_withdrawn { :waiting } else { :booked(march(8)) }
+    expect admin.send(Server.days.list()).map(it => it.is_short) == [has_withdrawn]
+  })
+}
+
+test "a booking whose date has passed is left for the crew to report on" {
+  play(() => {
+    Scene { admin, ann, elm } = listed_twice()
+    confirm_day(admin, elm, 8)
+    tick(ann, [8], is_ticked: false)
+    wait(24h * 8)
+    approve_latest(admin)
+    expect home_of(ann).status == :booked(march(8))
+  })
+}
+
+test "undoing a connection doesn't book a home for a date that it has withdrawn" {
+  play(() => {
+    Scene { admin, ann, elm } = listed_twice()
+    confirm_day(admin, elm, 8)
+    tick(ann, [8], is_ticked: false)
+    wait(24h * 7)
+    listed_id = admin.send(Server.roster.list())[0].id
+    admin.send(Server.reports.set_connected(listed_id, march(8), elm, true))
+    approve_latest(admin)
+    expect home_of(ann).status == :connected(march(8))
+    admin.send(Server.reports.set_connected(listed_id, march(8), elm, false))
+    expect home_of(ann).status is :waiting
+  })
+}
