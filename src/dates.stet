@@ -4,7 +4,7 @@ import time { Date }
 import server/backend { Tx, User }
 import ./access { Neighbors }
 import ./calendar { Closure }
-import ./model { DayKey, Home, Limits }
+import ./model { Answer, DayKey, Home, Limits }
 import ./notices
 import ./queue
 import ./state { State }
@@ -102,14 +102,28 @@ export mutation set(
       and saved.status != :booked(date)
   }
 
+  // The answer is saved as it was given, as the latest of all.
+  claim if succeeds and time.days_between(calendar.today(old db, (old tx).now), date) <= 13 * 7 {
+    db.answers_given > (old db).answers_given
+      and db.homes.row(home_id) is some(saved)
+      and saved.answers.has(Answer { date, is_ticked, number: db.answers_given })
+  }
+
+  // A resident can withdraw any date up to the day itself, unless their home is connected.
+  claim if (old db).homes.row(home_id) is some(own)
+      and own.resident_id == user.id
+      and not is_ticked {
+    succeeds == (own.status is not :connected(_) and date >= calendar.today(old db, (old tx).now))
+  }
+
   today = calendar.today(db, tx.now)
   var home = access.home(db, user, home_id)
   if refusal(db, home, today, date, is_ticked) is some(reason) { fail calls.invalid(reason) }
 
   // This also drops the dates that have passed, apart from one that still waits for its report.
   home.dates.retain(other => other != date and (other >= today or home.status == :booked(other)))
-  home.answers.retain(it => it.date != date and it.date >= today)
   if time.days_between(today, date) <= most_days_ahead {
+    home.answers.retain(it => it.date != date and it.date >= today)
     home.answers.push(db.new_answer(date, is_ticked))
   }
 

@@ -1,10 +1,26 @@
 // A household that phoned first and joined later has two homes, until its approval makes them one.
 import time { Date }
-import ./model { Home }
+import ./model { Answer, Home }
 
 // The household keeps its place in line, and its latest answer about each date stands, whichever
 // home that was given for. So it keeps its booking too, unless it has withdrawn that date.
 pub fn merged(listed: Home, registered: Home, today: Date) -> Home {
+  // A date is ticked if either home ticked it, and each withdrawal of it was followed by a tick.
+  claim every date: Date {
+    result.dates.has(date)
+      == ((listed.dates.has(date) or registered.dates.has(date))
+        and every answer in result.answers {
+          answer.date != date or answer.is_ticked or any later in result.answers {
+            later.date == date and later.is_ticked and later.number > answer.number
+          }
+        })
+  }
+
+  claim every answer: Answer {
+    result.answers.has(answer)
+      == (answer.date >= today and (listed.answers.has(answer) or registered.answers.has(answer)))
+  }
+
   answers = (listed.answers + registered.answers).filter(it => it.date >= today)
   ticked = listed.dates + registered.dates.filter(date => not listed.dates.has(date))
   dates = ticked.filter(date => {

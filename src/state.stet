@@ -11,6 +11,7 @@ import ./home_rules
 import ./home_table { Homes }
 import ./model { Answer, Building, Day, DayKey, Home, Household, Name, Schedule, Status }
 import ./roles { Role }
+import ./withdrawal_rules
 
 pub type State {
   pub names: store.Table<Text, Name> = store.Table(),  // by account id
@@ -126,6 +127,10 @@ pub State is saved_state.Stored {
       home_rules.apartments_are_distinct(before, after),
     )
 
+    are_remembered = withdrawal_rules.are_remembered(before, after, today)
+    kept_withdrawals = tx.keeps_rule("a withdrawal isn't forgotten", are_remembered)
+    proved require kept_withdrawals
+
     // ## Bookings
     may_book = is_coordinator or booking_rules.books_nobody(before, after)
     kept_booker = tx.keeps_rule("only a coordinator books homes", may_book)
@@ -166,6 +171,10 @@ pub State is saved_state.Stored {
     are_ticked = booking_rules.bookings_are_ticked(before, after)
     kept_ticks = checks.keeps_rule("nobody is booked for a withdrawn date", are_ticked)
     proved require kept_ticks
+
+    stay_withdrawn = withdrawal_rules.are_not_ticked(before, after)
+    kept_withdrawn = checks.keeps_rule("a withdrawn tick doesn't come back", stay_withdrawn)
+    proved require kept_withdrawn
 
     have_days = booking_rules.bookings_have_days(before, after)
     checks.guard_rule("nobody is booked for a day that's off", have_days)

@@ -184,6 +184,45 @@ test "nobody is booked for a withdrawn date" {
   expect broken == "nobody is booked for a withdrawn date"
 }
 
+fn withdraw(edit db: State, id: Str) {
+  answer = db.new_answer(march(17), is_ticked: false)
+  change_home(edit db, id, home => { home = Home { ..home, dates: [], answers: [answer] } })
+}
+
+test "a withdrawn tick doesn't come back" {
+  var before = sample()
+  earlier = before.new_answer(march(17), is_ticked: true)
+  withdraw(edit before, "ann")
+  later = before.new_answer(march(17), is_ticked: true)
+  ticks = each(List<Answer>(), [earlier], [later])
+  broken = broken_by(
+    "office",
+    :coordinator,
+    db => change_home(edit db, "ann", home => {
+      home.dates.push(march(17))
+      home.answers.extend(ticks)
+    }),
+    before,
+  )
+  expect broken == if ticks == [later] { "" } else { "a withdrawn tick doesn't come back" }
+}
+
+// Hands Bo's home to Ann, and leaves her answers behind.
+fn hand_over_carelessly(edit db: State) {
+  db.remove_home("ann")
+  change_home(edit db, "bo", home => { home.resident_id = "ann" })
+}
+
+fn forget_answers(edit db: State) { change_home(edit db, "ann", home => home.answers.clear()) }
+
+test "a withdrawal isn't forgotten until its date has passed" {
+  var before = sample()
+  withdraw(edit before, "ann")
+  (today, rule) = each((17, "a withdrawal isn't forgotten"), (18, ""))
+  expect broken_by("office", :coordinator, forget_answers, before, today) == rule
+  expect broken_by("office", :coordinator, hand_over_carelessly, before, today) == rule
+}
+
 test "nobody is booked for a day that's off" {
   (rule, before) = ("nobody is booked for a day that's off", with_ann_and_bo_booked())
   expect broken_by("office", :coordinator, db => db.days.remove((march(17), "elm")), before) == rule

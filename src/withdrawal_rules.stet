@@ -1,0 +1,49 @@
+// The tests that `State.rules` makes of withdrawals. A booked date has to be ticked, and these keep
+// a withdrawn date from being ticked by anything but a later answer.
+import time { Date }
+import ./model { Home }
+import ./state { State }
+
+// As in `bookings_are_ticked`, this lets off a home that was already wrong, and none is.
+pub fn are_not_ticked(before: State, after: State) -> Bool {
+  after.homes.all_changes(before.homes, (_, old_home, new_home) => {
+    has_withdrawn_tick(old_home) or not has_withdrawn_tick(new_home)
+  })
+}
+
+fn has_withdrawn_tick(row: Home?) -> Bool {
+  home = row else return false
+  home.answers.any(answer => {
+    not answer.is_ticked
+      and home.dates.has(answer.date)
+      and not home.answers.any(
+        it => it.date == answer.date and it.is_ticked and it.number > answer.number
+      )
+  })
+}
+
+// A withdrawal stays with its home, and also follows its resident to a home that's handed over.
+pub fn are_remembered(before: State, after: State, today: Date) -> Bool {
+  after.homes.all_changes(before.homes, (_, old_home, new_home) => {
+    previous = old_home else return true
+    home = new_home else return is_passed_on(before, after, previous, today)
+    remembers(home, previous, before.answers_given, today)
+  })
+}
+
+fn is_passed_on(before: State, after: State, removed: Home, today: Date) -> Bool {
+  resident_id = removed.resident_id else return true
+  (id, home) = after.homes.find(it => it.resident, resident_id) else return true
+  before.homes.get(id)?.resident_id == resident_id
+    or remembers(home, removed, before.answers_given, today)
+}
+
+// A withdrawal may only go once its date has passed, or for an answer that's given in this change.
+fn remembers(home: Home, previous: Home, answers_before: Int, today: Date) -> Bool {
+  previous.answers.all(answer => {
+    answer.is_ticked
+      or answer.date < today
+      or home.answers.has(answer)
+      or home.answers.any(it => it.date == answer.date and it.number > answers_before)
+  })
+}
