@@ -31,6 +31,20 @@ test "a day books the longest-waiting approved homes that can be there" {
   })
 }
 
+test "homes that have waited as long go in the order that they were added, across a restart" {
+  play(() => {
+    admin = signed_in("admin")
+    elm = add_building(admin)
+    for apartment in ["9", "7"] { _ = add_home(admin, elm, apartment, ticks: [8]) }
+    kill()
+    start([])
+    for apartment in ["8", "1", "2"] { _ = add_home(admin, elm, apartment, ticks: [8]) }
+    confirm_day(admin, elm, 8)
+    visits = admin.send(Server.days.work_list(march(8), elm)).visits
+    expect visits.map(it => it.apartment) == ["9", "7", "8"]
+  })
+}
+
 test "a lone home gets a day only once it has passed the maximum wait" {
   play(() => {
     admin = signed_in("admin")

@@ -54,13 +54,16 @@ pub fn is_within_maximum(before: State, after: State) -> Bool {
   })
 }
 
+// Ids sort in the order that homes were added, so they settle a tie.
 pub fn skips_nobody(before: State, after: State) -> Bool {
-  after.homes.all_changes(before.homes, (_, old_home, new_home) => {
+  after.homes.all_changes(before.homes, (id, old_home, new_home) => {
     home = new_home else return true
     date = new_booking(old_home, home) else return true
-    neighbors = after.homes.all_with_key(it => it.building, home.building_id).values()
-    not neighbors.any(it => {
-      it.status is :waiting and it.dates.has(date) and it.waiting_since < home.waiting_since
+    neighbors = after.homes.all_with_key(it => it.building, home.building_id).to_list()
+    not neighbors.any(((other_id, other)) => {
+      is_ahead = other.waiting_since < home.waiting_since
+        or (other.waiting_since == home.waiting_since and other_id < id)
+      is_ahead and other.status is :waiting and other.dates.has(date)
     })
   })
 }

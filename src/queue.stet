@@ -33,10 +33,12 @@ pub fn choose(available: [Place], booked: [Place], limits: Limits, today: Date) 
     or any it in booked { is_overdue(it.waiting_since, limits, today) }
     or any it in result { is_overdue(it.waiting_since, limits, today) }
 
-  // Nobody is left out in favor of a home that has waited less.
+  // Nobody is left out in favor of a home that has waited less, or as long but was added later.
   claim every chosen in result {
     every other in available {
-      result.has(other) or chosen.waiting_since <= other.waiting_since
+      result.has(other)
+        or chosen.waiting_since < other.waiting_since
+        or (chosen.waiting_since == other.waiting_since and chosen.home_id < other.home_id)
     }
   }
 

@@ -168,6 +168,13 @@ test "the longest-waiting go first" {
   expect broken_by_booking(["ann", "cy"], before) == ""
 }
 
+test "a tie in line goes to the home that was added first" {
+  var before = sample()
+  change_home(edit before, "cy", home => { home.waiting_since = march(6) })
+  expect broken_by_booking(["ann", "bo"], before) == ""
+  expect broken_by_booking(["ann", "cy"], before) == "the longest-waiting go first"
+}
+
 test "a crew visits one building a day" {
   var before = sample()
   before.days.put((march(17), "oak"), Day { confirmed_by: "office" })

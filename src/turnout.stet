@@ -96,7 +96,9 @@ pub spec fn are_first_in_line(homes: Homes, ids: [Text], day: DayKey) -> Bool {
       if homes.row(id) is some(home)
           and homes.row(other_id) is some(other)
           and is_available(other, day) {
-        ids.has(other_id) or home.waiting_since <= other.waiting_since
+        ids.has(other_id)
+          or home.waiting_since < other.waiting_since
+          or (home.waiting_since == other.waiting_since and id < other_id)
       }
     }
   }
