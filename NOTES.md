@@ -3,7 +3,8 @@
 ## Open questions
 1. **What happens to a confirmed day that withdrawals take below its minimum?** It isn't canceled by itself, since the other households may have taken time off. It's marked as short for the coordinator and the crew, and the coordinator fills it, cancels it or lets it stand. Nobody more is booked for it unless that brings it back within the rule.
 2. **When has a home "passed the maximum wait"?** When it has already waited more days than that, on the day that the coordinator confirms. Passing it by the day of the visit isn't enough.
-3. **Counts can say a lot in a very small building.** A resident who knows that only one neighbor is waiting can tell whose ticks they are. The brief asks for counts, so they're shown exactly, but only to homes that a coordinator has approved. For the same reason, "needs 2 more" ignores whether a neighbor is overdue until the day is confirmed, so a day may go ahead with fewer homes than it said.
+3. **Counts can say a lot in a very small building.** A resident who knows that only one neighbor is waiting can tell whose ticks they are. The brief asks for counts, so they're shown exactly, but only to homes that a coordinator has approved.
+4. **Should residents be told of a day that's confirmed below the minimum?** They aren't, unless they're booked for it, since it would show that the overdue household is home then. "Needs 2 more" always ignores whether a neighbor is overdue, so a day may go ahead with fewer homes than it said. The cost is that neighbors aren't invited to fill such a day, though one who ticks its date is offered to the coordinator.
 
 ## Rules that always hold
 

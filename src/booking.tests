@@ -118,8 +118,7 @@ test "a resident sees whether a confirmed day has room" with test_tabs {
   })
 }
 
-test "neighbors are invited to a day for one overdue home, but only once it's confirmed"
-    with test_tabs {
+test "neighbors aren't shown a day for one overdue home, but can join it" with test_tabs {
   play(() => {
     admin = signed_in("admin")
     elm = add_building(admin, min_homes: 3)
@@ -127,7 +126,10 @@ test "neighbors are invited to a day for one overdue home, but only once it's co
     ann = approved(admin, "ann", elm, "2")
     expect tile(ann.open_tab("/home"), 8) == "Needs you +1, 1 neighbor"
     confirm_day(admin, elm, 8)
-    expect tile(ann.open_tab("/home"), 8) == "Crew has room, 1 neighbor"
+    expect tile(ann.open_tab("/home"), 8) == "Needs you +1, 1 neighbor"
+    tick(ann, [8])
+    confirm_day(admin, elm, 8)
+    expect tile(ann.open_tab("/home"), 8) == "Booked, 1 neighbor"
   })
 }
 

@@ -8,7 +8,6 @@ import ./model { Answer, DayKey, Home, Limits }
 import ./notices
 import ./queue
 import ./state { State }
-import ./turnout { Turnout }
 
 pub type Outlook =
   | closed(Closure)
@@ -16,7 +15,7 @@ pub type Outlook =
   | needs(more_neighbors: Int)  // That's as well as this home.
   | needs_this_home
   | enough
-  | has_room  // A day is confirmed, and can take more homes.
+  | has_room  // A day is confirmed with enough homes, and can take more.
   | full
   | booked
 
@@ -45,6 +44,8 @@ pub fn choices(db: State, home: Home, neighbors: Neighbors, today: Date) -> List
   })
 }
 
+// This leaves out whether a neighbor is overdue, and so also a confirmed day that's below the
+// minimum. Either would show that the longest-waiting household will be home on that date.
 fn outlook_of(db: State, home: Home, neighbors: Int, today: Date, date: Date) -> Outlook {
   if home.status == :booked(date) { return :booked }
   if calendar.closure_at(db, home.building_id, today, date) is some(closure) {
@@ -54,26 +55,16 @@ fn outlook_of(db: State, home: Home, neighbors: Int, today: Date, date: Date) ->
   if home.status is not :waiting { return :uncounted }
 
   limits = db.building_of(home).limits
-  if confirmed_outlook(db, (date, home.building_id), limits, today) is some(outlook) {
-    return outlook
-  }
+  booked = db.homes.count_by(it => it.booked, (date, home.building_id))
+  if booked >= limits.max_homes { return :full }
+  if booked >= limits.min_homes { return :has_room }
 
-  // This leaves out whether a neighbor is overdue. A date that needed nobody for that reason would
-  // show which ticks are the longest-waiting household's.
   missing = limits.min_homes - neighbors
   if missing > 1 and not queue.is_overdue(home.waiting_since, limits, today) {
     return :needs(missing - 1)
   }
 
   if missing <= 0 or home.dates.has(date) { :enough } else { :needs_this_home }
-}
-
-// Returns none unless a day is confirmed, and is still worth a trip.
-fn confirmed_outlook(db: State, key: DayKey, limits: Limits, today: Date) -> Outlook? {
-  if not db.days.has(key) { return none }
-  booked = Turnout(db.homes, key).booked
-  if not queue.is_worth_a_trip(booked, limits, today) { return none }
-  if booked.size < limits.max_homes { :has_room } else { :full }
 }
 
 // Returns why a date can't be ticked or withdrawn, or none if it can.

@@ -11,7 +11,9 @@ import ./days
 import ./homes
 import ./main { play }
 import ./model { Household }
-import ./neighborhood { add_building, add_home, approved, confirm_day, family_in, tick }
+import ./neighborhood {
+  add_building, add_home, approved, confirm_day, confirmation, family_in, tick,
+}
 import ./people { invited }
 import ./reports
 
@@ -61,6 +63,48 @@ test "a resident can't tell which neighbor is booked with them" {
     )
 
     confirm_day(admin, elm, 8)
+    ask_for_the_day(ann, elm, 8)
+  })
+}
+
+test "a resident can't tell which neighbor withdrew from a day, even if the other is overdue" {
+  set_time_limit(10m)
+  two_worlds.run(play, worlds => {
+    admin = signed_in("admin")
+    elm = add_building(admin)
+    ann = approved(admin, "ann", elm, "1")
+    overdue = add_home(admin, elm, "2", days_waited: 40, ticks: [8])
+    recent = add_home(admin, elm, "3", ticks: [8])
+    confirm_day(admin, elm, 8)
+    _ = worlds.secretly_either(
+      owner: admin,
+      outsiders: [copy ann],
+      () => admin.post_call(Server.dates.set(overdue, march(8), false)),
+      () => admin.post_call(Server.dates.set(recent, march(8), false)),
+    )
+
+    ask_for_the_day(ann, elm, 8)
+  })
+}
+
+// Only an overdue home is booked alone, so to see such a day would be to see who is home on it. The
+// count for March 9 has to fall, but it falls as it would if any neighbor withdrew that date.
+test "a day for one overdue home looks like another neighbor's withdrawal" {
+  set_time_limit(10m)
+  two_worlds.run(play, worlds => {
+    admin = signed_in("admin")
+    elm = add_building(admin)
+    ann = approved(admin, "ann", elm, "1")
+    _ = add_home(admin, elm, "2", days_waited: 40, ticks: [8, 9])
+    recent = add_home(admin, elm, "3", ticks: [9])
+    confirming = confirmation(admin, elm, 8)
+    _ = worlds.secretly_either(
+      owner: admin,
+      outsiders: [copy ann],
+      () => admin.post_call(confirming),
+      () => admin.post_call(Server.dates.set(recent, march(9), false)),
+    )
+
     ask_for_the_day(ann, elm, 8)
   })
 }
