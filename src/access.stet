@@ -48,36 +48,48 @@ pub fn household(db: State, user: User, home_id: Str) -> Household {
   stored.read(private_rows.read_as(home_id)) else panic("a household's owner is its home")
 }
 
-// All that a resident may know of their neighbors.
-pub data Neighbors { standing: Standing? = none, home_on: Map<Date, Int> = Map() }
+// All that a resident may know of their neighbors. The rows are private, so only counts get out.
+pub type Neighbors { own_id: Text, rows: List<(Text, Home)> }
+
+// A home that hasn't been approved has no neighbors to count.
+pub fn neighbors(db: State, user: User, home_id: Str) -> Neighbors {
+  own = home(db, user, home_id)
+  Neighbors {
+    own_id: home_id,
+    rows: if own.status is :pending { [] } else { db.homes_in(own.building_id) },
+  }
+}
+
+pub fn Neighbors.home_on(self, date: Date) -> Int {
+  @rows.count(((id, other)) => {
+    id != @own_id
+      and (other.status is :waiting or other.status == :booked(date))
+      and other.dates.has(date)
+  })
+}
+
+pub fn Neighbors.booked_on(self, date: Date) -> Int {
+  @rows.count(((id, other)) => id != @own_id and other.status == :booked(date))
+}
 
 // Booked homes still count as in line. Otherwise a resident's place would move when a day is
 // confirmed, and show that the household ahead of them will be home then.
-pub data Standing { place: Int = 1, in_line: Int = 1, connected: Int = 0 }
+pub data Standing { place: Int, in_line: Int, connected: Int }
 
-pub fn neighbors(db: State, user: User, home_id: Str) -> Neighbors {
-  own = home(db, user, home_id)
-  if own.status is :pending { return Neighbors {} }
+pub fn Neighbors.standing(self, own: Home) -> Standing? {
+  if own.status is :pending { return none }
+  ahead = @rows.count(((id, other)) => {
+    is_in_line(other) and (other.waiting_since, id[..]) < (own.waiting_since, @own_id[..])
+  })
 
-  var standing = Standing {}, home_on = Map<Date, Int>()
-  for (id, other) in db.homes_in(own.building_id) {
-    if id == home_id or other.status is :pending { continue }
-    if other.status is :connected(_) {
-      standing.connected += 1
-      continue
-    }
-
-    standing.in_line += 1
-    if (other.waiting_since, id[..]) < (own.waiting_since, home_id) { standing.place += 1 }
-    for date in other.dates {
-      if other.status is :waiting or other.status == :booked(date) {
-        home_on.get_or_insert(date, 0) += 1
-      }
-    }
+  Standing {
+    place: 1 + ahead,
+    in_line: 1 + @rows.count(((id, other)) => id != @own_id and is_in_line(other)),
+    connected: @rows.count(((id, other)) => id != @own_id and other.status is :connected(_)),
   }
-
-  Neighbors { standing, home_on }
 }
+
+fn is_in_line(other: Home) -> Bool { other.status is :waiting | :booked(_) }
 
 // An approval is for one apartment, so its resident can't swap that for another.
 pub fn may_change_apartment(user: User, saved: Home) -> Bool {

@@ -43,6 +43,15 @@ pub fn closure(db: State, today: Date, date: Date) -> Closure? {
 
 // The same for one building, which also needs a crew that isn't somewhere else.
 pub fn closure_at(db: State, building_id: Str, today: Date, date: Date) -> Closure? {
+  claim (result is none)
+    == (db.schedule.notice_days <= time.days_between(today, date) <= 7 * db.schedule.weeks_ahead
+      and (any day in db.schedule.weekdays { Int(day) + 1 == date.weekday() })
+      and db.days_off.row(date) is none
+      and match db.days.row((date, building_id)) {
+        some(day) => not day.is_finished
+        none => db.days.count_in(:under(date)) < db.schedule.crews
+      })
+
   if closure(db, today, date) is some(closed) { return closed }
   match db.days.get((date, building_id)) {
     some(day) if day.is_finished => :past  // A new time zone can make yesterday come again.

@@ -29,24 +29,52 @@ pub data DateChoice {
 
 // Gives whole weeks, from this one to the last that has a date to tick or withdraw.
 pub fn choices(db: State, home: Home, neighbors: Neighbors, today: Date) -> List<DateChoice> {
+  claim every date: Date {
+    if has_to_show(db, home, today, date) {
+      any choice in result { choice.date == date }
+    }
+  }
+
+  dates_to_show(db, home, today).map(date => choice_of(db, home, neighbors, today, date))
+}
+
+spec fn has_to_show(db: State, home: Home, today: Date, date: Date) -> Bool {
+  days_ahead = time.days_between(today, date)
+  days_ahead >= 0 and (days_ahead <= 7 * db.schedule.weeks_ahead or home.dates.has(date))
+}
+
+fn dates_to_show(db: State, home: Home, today: Date) -> List<Date> {
+  claim every date: Date {
+    if has_to_show(db, home, today, date) { result.has(date) }
+  }
+
   horizon = calendar.last_open_date(db, today)
   last = max(horizon, home.dates.max() else horizon)
-  today.monday().through(calendar.days_after(last.monday(), 6)).map(date => {
-    (is_ticked, count) = (home.dates.has(date), neighbors.home_on.get(date) else 0)
-    outlook = outlook_of(db, home, count, today, date)
-    DateChoice {
-      date,
-      is_ticked,
-      may_change: refusal(db, home, today, date, not is_ticked) is none,
-      neighbors: if outlook is :closed(_) { 0 } else { count },
-      outlook,
-    }
-  })
+  today.monday().through(calendar.days_after(last.monday(), 6))
+}
+
+fn choice_of(db: State, home: Home, neighbors: Neighbors, today: Date, date: Date) -> DateChoice {
+  (is_ticked, count) = (home.dates.has(date), neighbors.home_on(date))
+  outlook = outlook_of(db, home, count, neighbors.booked_on(date), today, date)
+  DateChoice {
+    date,
+    is_ticked,
+    may_change: refusal(db, home, today, date, not is_ticked) is none,
+    neighbors: if outlook is :closed(_) { 0 } else { count },
+    outlook,
+  }
 }
 
 // This leaves out whether a neighbor is overdue, and so also a confirmed day that's below the
 // minimum. Either would show that the longest-waiting household will be home on that date.
-fn outlook_of(db: State, home: Home, neighbors: Int, today: Date, date: Date) -> Outlook {
+fn outlook_of(
+  db: State,
+  home: Home,
+  neighbors: Int,
+  booked: Int,
+  today: Date,
+  date: Date,
+) -> Outlook {
   if home.status == :booked(date) { return :booked }
   if calendar.closure_at(db, home.building_id, today, date) is some(closure) {
     return :closed(closure)
@@ -55,7 +83,6 @@ fn outlook_of(db: State, home: Home, neighbors: Int, today: Date, date: Date) ->
   if home.status is not :waiting { return :uncounted }
 
   limits = db.building_of(home).limits
-  booked = db.homes.count_by(it => it.booked, (date, home.building_id))
   if booked >= limits.max_homes { return :full }
   if booked >= limits.min_homes { return :has_room }
 

@@ -5,6 +5,7 @@ import server/backend { Now, Tx, User }
 import ./access
 import ./apartments
 import ./calendar
+import ./counts
 import ./dates
 import ./model { Home, Household, Limits, Status }
 import ./notices
@@ -47,6 +48,15 @@ export query get(user: User, now: Now, db: State, id: Text) -> HomePage {
 }
 
 fn page_of(db: State, user: User, id: Str, today: Date) -> HomePage {
+  claim if succeeds {
+    db.homes.row(id) is some(own) and result.standing == counts.standing(db, id, own)
+  }
+
+  claim if succeeds {
+    db.homes.row(id) is some(own)
+      and every choice in result.dates { counts.are_right(choice, db, id, own, today) }
+  }
+
   home = access.home(db, user, id)
   building = db.building_of(home)
   neighbors = access.neighbors(db, user, id)
@@ -59,7 +69,7 @@ fn page_of(db: State, user: User, id: Str, today: Date) -> HomePage {
     waiting_since: home.waiting_since,
     days_waited: time.days_between(home.waiting_since, today),
     is_overdue: queue.is_overdue(home.waiting_since, building.limits, today),
-    standing: neighbors.standing,
+    standing: neighbors.standing(home),
     dates: dates.choices(db, home, neighbors, today),
     may_change_apartment: access.may_change_apartment(user, home),
     may_remove: access.removal_refusal(user, home) is none,
