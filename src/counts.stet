@@ -48,8 +48,10 @@ pub spec fn are_right(choice: DateChoice, db: State, own_id: Str, own: Home, tod
     or time.days_between(own.waiting_since, today) > limits.max_wait_days
   is_enough = if own.dates.has(date) { is_enough_with_us } else { neighbors >= limits.min_homes }
   is_hidden = own.status is :pending or choice.outlook is :closed(_)
+  may_change = if own.dates.has(date) { date >= today } else { closure is none }
 
   choice.is_ticked == own.dates.has(date)
+    and choice.may_change == (may_change and own.status is not :connected(_))
     and choice.neighbors == (if is_hidden { 0 } else { neighbors })
     and match choice.outlook {
       :booked => own.status == :booked(date)

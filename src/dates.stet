@@ -29,6 +29,7 @@ pub data DateChoice {
 
 // Gives whole weeks, from this one to the last that has a date to tick or withdraw.
 pub fn choices(db: State, home: Home, neighbors: Neighbors, today: Date) -> List<DateChoice> {
+  claim result.map(it => it.date) == dates_to_show(db, home, today)
   claim every date: Date {
     if has_to_show(db, home, today, date) {
       any choice in result { choice.date == date }
@@ -43,7 +44,7 @@ spec fn has_to_show(db: State, home: Home, today: Date, date: Date) -> Bool {
   days_ahead >= 0 and (days_ahead <= 7 * db.schedule.weeks_ahead or home.dates.has(date))
 }
 
-fn dates_to_show(db: State, home: Home, today: Date) -> List<Date> {
+pub fn dates_to_show(db: State, home: Home, today: Date) -> List<Date> {
   claim every date: Date {
     if has_to_show(db, home, today, date) { result.has(date) }
   }
