@@ -2,7 +2,7 @@
 import time { Date }
 import tzdata
 import zone
-import ./model { Weekday }
+import ./model { DayKey, Schedule, Weekday }
 import ./state { State }
 
 pub table Closure | message: Str {
@@ -41,16 +41,20 @@ pub fn closure(db: State, today: Date, date: Date) -> Closure? {
   none
 }
 
-// The same for one building, which also needs a crew that isn't somewhere else.
+pub spec fn is_open(db: State, day: DayKey, today: Date) -> Bool {
+  Schedule { weekdays, notice_days, weeks_ahead, crews, .. } = db.schedule
+  notice_days <= time.days_between(today, day.0) <= 7 * weeks_ahead
+    and weekdays.any(it => Int(it) + 1 == day.0.weekday())
+    and db.days_off.row(day.0) is none
+    and match db.days.row(day) {
+      some(confirmed) => not confirmed.is_finished
+      none => db.days.count_in(:under(day.0)) < crews
+    }
+}
+
+// The same as `closure` for one building, which also needs a crew that isn't somewhere else.
 pub fn closure_at(db: State, building_id: Str, today: Date, date: Date) -> Closure? {
-  claim (result is none)
-    == (db.schedule.notice_days <= time.days_between(today, date) <= 7 * db.schedule.weeks_ahead
-      and (any day in db.schedule.weekdays { Int(day) + 1 == date.weekday() })
-      and db.days_off.row(date) is none
-      and match db.days.row((date, building_id)) {
-        some(day) => not day.is_finished
-        none => db.days.count_in(:under(date)) < db.schedule.crews
-      })
+  claim (result is none) == is_open(db, (date, Text(building_id)), today)
 
   if closure(db, today, date) is some(closed) { return closed }
   match db.days.get((date, building_id)) {
@@ -58,6 +62,15 @@ pub fn closure_at(db: State, building_id: Str, today: Date, date: Date) -> Closu
     none if db.days.count_under(date) >= db.schedule.crews => :crews_busy
     else => none
   }
+}
+
+pub fn open_dates(db: State, building_id: Str, today: Date) -> List<Date> {
+  claim every date: Date {
+    result.has(date) == is_open(db, (date, Text(building_id)), today)
+  }
+
+  in_view = today.through(last_open_date(db, today))
+  in_view.filter(date => closure_at(db, building_id, today, date) is none)
 }
 
 fn is_working(db: State, date: Date) -> Bool {

@@ -27,6 +27,16 @@ pub HomeIndexes is store.Indexes<Text, Home> {
   }
 }
 
+pub fn in_building(homes: Homes, building_id: Str) -> List<(Text, Home)> {
+  claim result.size == homes.rows_with(it => it.building, building_id).size()
+  claim every (id, home) in result { homes.row(id) == home and home.building_id == building_id }
+  claim every id: Text {
+    if homes.row(id) is some(home) and home.building_id == building_id { result.has((id, home)) }
+  }
+
+  homes.all_with_key(it => it.building, building_id).to_list()
+}
+
 pub fn booked_on(homes: Homes, day: DayKey) -> List<Text> {
   homes.all_with_key(it => it.booked, day).keys()
 }

@@ -34,13 +34,7 @@ pub fn State.building_of(self, home: Home) -> Building {
 }
 
 pub fn State.homes_in(self, building_id: Str) -> List<(Text, Home)> {
-  claim result.size == @homes.rows_with(it => it.building, building_id).size()
-  claim every (id, home) in result { @homes.row(id) == home and home.building_id == building_id }
-  claim every id: Text {
-    if @homes.row(id) is some(home) and home.building_id == building_id { result.has((id, home)) }
-  }
-
-  @homes.all_with_key(it => it.building, building_id).to_list()
+  home_table.in_building(@homes, building_id)
 }
 
 pub fn State.building_on(self, key: DayKey) -> Building {

@@ -22,6 +22,9 @@ spec fn home_at(homes: Homes, place: Place) -> Home? {
 
 pub fn Turnout.new(homes: Homes, day: DayKey) -> Turnout {
   claim result.booked.size == homes.rows_with(it => it.booked, day).size()
+  claim result.available.size
+    == home_table.in_building(homes, day.1).count(((_, home)) => is_available(home, day))
+
   claim every place in result.booked {
     home_at(homes, place) is some(home) and is_booked(home, day)
   }
@@ -36,7 +39,7 @@ pub fn Turnout.new(homes: Homes, day: DayKey) -> Turnout {
     }
   }
 
-  in_building = homes.all_with_key(it => it.building, day.1).to_list()
+  in_building = home_table.in_building(homes, day.1)
   waiting = in_building.filter(((_, home)) => home.status is :waiting and home.dates.has(day.0))
   Turnout {
     available: waiting.map(place_of),

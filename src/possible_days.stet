@@ -1,0 +1,49 @@
+// What makes a day possible, and what makes one better than another. Only claims use these, and
+// they don't call the code that chooses a day's homes or ranks the days.
+import time { Date }
+import ./calendar
+import ./model { DayKey, Limits }
+import ./ranking { Prospect }
+import ./state { State }
+import ./turnout { Turnout }
+
+// How many waiting homes a day would serve. A day is possible if that's any at all.
+pub spec fn homes_served(db: State, day: DayKey, today: Date) -> Int {
+  opaque
+  building = db.buildings.row(day.1) else return 0
+  if not calendar.is_open(db, day, today) { return 0 }
+  served_of(Turnout(db.homes, day), building.limits, today)
+}
+
+pub spec fn served_of(turnout: Turnout, limits: Limits, today: Date) -> Int {
+  Turnout { available, booked } = turnout
+  is_worth_it = booked.size + available.size >= limits.min_homes
+    or booked.any(it => time.days_between(it.waiting_since, today) > limits.max_wait_days)
+    or available.any(it => time.days_between(it.waiting_since, today) > limits.max_wait_days)
+  if is_worth_it { min(available.size, max(0, limits.max_homes - booked.size)) } else { 0 }
+}
+
+pub spec fn is_longest_wait(days: Int, turnout: Turnout, today: Date) -> Bool {
+  turnout.available.all(it => time.days_between(it.waiting_since, today) <= days)
+    and turnout.available.any(it => time.days_between(it.waiting_since, today) == days)
+}
+
+pub spec fn is_as_shown(shown: Prospect, db: State, today: Date) -> Bool {
+  opaque
+  day = (shown.date, shown.building_id)
+  shown.homes > 0
+    and shown.homes == homes_served(db, day, today)
+    and is_longest_wait(shown.longest_wait, Turnout(db.homes, day), today)
+}
+
+pub spec fn offers(prospects: [Prospect], day: DayKey, homes: Int) -> Bool {
+  any it in prospects {
+    it.date == day.0 and it.building_id == day.1 and it.homes == homes and it.homes_short == 0
+  }
+}
+
+pub spec fn is_no_worse(one: Prospect, other: Prospect) -> Bool {
+  if one.homes != other.homes { return one.homes > other.homes }
+  if one.longest_wait != other.longest_wait { return one.longest_wait > other.longest_wait }
+  one.date <= other.date
+}
