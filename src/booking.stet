@@ -5,11 +5,13 @@ import time { Date }
 import server/backend { Now, Staff, Tx, User }
 import ./access
 import ./calendar
-import ./model { Day, Limits }
+import ./home_table { with_status }
+import ./model { Day, DayKey, Limits }
 import ./notices
+import ./possible_days { homes_served }
 import ./queue { Place }
 import ./state { State }
-import ./turnout { Turnout, are_first_in_line, book_first_in_line }
+import ./turnout { Turnout, are_first_in_line, book_first_in_line, first_in_line }
 
 pub type Verdict = already_booked | chosen | left_out
 
@@ -86,21 +88,43 @@ export mutation confirm(
   building_id: Text,
   seen: Seen<List<Text>>,
 ) {
+  // Just the homes that the coordinator saw are booked.
+  claim if succeeds {
+    every id: Text {
+      identical(
+        db.homes.row(id),
+        with_status((old db).homes.row(id), :booked(date), seen.value.has(id)),
+      )
+    }
+  }
+
   (limits, today) = (access.building(db, staff, building_id).limits, calendar.today(db, tx.now))
   key = (date, building_id)
-  turnout = Turnout(db.homes, key)
-  chosen = queue.choose(turnout.available, turnout.booked, limits, today)
-  closure = calendar.closure_at(db, building_id, today, date)
-  if refusal(closure, turnout, chosen, limits) is some(reason) { fail calls.invalid(reason) }
   seen.check_unchanged(
-    chosen.map(it => it.home_id),
+    homes_to_book(db, key, limits, today),
     message: "The homes for this day have changed. Check the list, and confirm again.",
   )
 
   if not db.days.has(key) { db.days.insert(key, Day { confirmed_by: tx.user_id }) }
   booked_ids = book_first_in_line(edit db.homes, key, limits, today)
+  prove booked_ids == seen.value
 
   // The proof of `State.rules` needs this.
   prove are_first_in_line((old db).homes, booked_ids, key)
   for id in booked_ids { notices.tell_resident(db, edit tx, id, :booked(date)) }
+}
+
+fn homes_to_book(db: State, day: DayKey, limits: Limits, today: Date) -> List<Text> {
+  proved require db.buildings.row(day.1)?.limits == limits
+
+  // The days that can be confirmed are those that are ranked, with as many homes.
+  claim succeeds == (homes_served(db, day, today) > 0)
+  claim if succeeds { result.size == homes_served(db, day, today) }
+  claim if succeeds { result == first_in_line(db.homes, day, limits, today) }
+
+  turnout = Turnout(db.homes, day)
+  chosen = queue.choose(turnout.available, turnout.booked, limits, today)
+  closure = calendar.closure_at(db, day.1, today, day.0)
+  if refusal(closure, turnout, chosen, limits) is some(reason) { fail calls.invalid(reason) }
+  chosen.map(it => it.home_id)
 }

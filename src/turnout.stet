@@ -47,6 +47,11 @@ pub fn Turnout.new(homes: Homes, day: DayKey) -> Turnout {
   }
 }
 
+pub fn first_in_line(homes: Homes, day: DayKey, limits: Limits, today: Date) -> List<Text> {
+  Turnout { available, booked } = Turnout(homes, day)
+  queue.choose(available, booked, limits, today).map(it => it.home_id)
+}
+
 // Returns the ids of the homes that it booked.
 pub fn book_first_in_line(
   edit homes: Homes,
@@ -54,6 +59,7 @@ pub fn book_first_in_line(
   limits: Limits,
   today: Date,
 ) -> List<Text> {
+  claim result == first_in_line(old homes, day, limits, today)
   claim every id in result {
     (old homes).row(id) is some(home) and is_available(home, day)
   }
