@@ -74,6 +74,16 @@ pub fn has_enough_crews(before: State, after: State) -> Bool {
   })
 }
 
+pub fn leaves_days_their_crews(before: State, after: State, today: Date) -> Bool {
+  State { schedule, days, days_off, .. } = after
+  days_off.all_changes(
+    before.days_off,
+    (date, _, reason) => reason is none or days.count_under(date) == 0,
+  )
+    and (schedule.crews >= before.schedule.crews
+      or days.all().from(today).keys().all(key => days.count_under(key.0) <= schedule.crews))
+}
+
 pub fn reports_nothing(before: State, after: State) -> Bool {
   after.days.all_changes(before.days, (_, _, _) => false)
     and after.homes.all_changes(before.homes, (_, old_home, new_home) => {
@@ -107,15 +117,18 @@ fn is_booked_unticked(home: Home?) -> Bool {
   home is some(saved) and saved.status is :booked(date) and not saved.dates.has(date)
 }
 
+// This also lets off a home that was already wrong.
 pub fn bookings_have_days(before: State, after: State) -> Bool {
-  after.homes.all_changes(before.homes, (_, _, new_home) => {
-    home = new_home else return true
-    :booked(date) = home.status else return true
-    is_on(after, (date, home.building_id))
+  after.homes.all_changes(before.homes, (_, old_home, new_home) => {
+    is_stranded(before, old_home) or not is_stranded(after, new_home)
   })
     and after.days.all_changes(before.days, (key, _, _) => {
       is_on(after, key) or after.homes.count_by(it => it.booked, key) == 0
     })
+}
+
+fn is_stranded(db: State, home: Home?) -> Bool {
+  home is some(saved) and saved.status is :booked(date) and not is_on(db, (date, saved.building_id))
 }
 
 fn is_on(db: State, key: DayKey) -> Bool { db.days.get(key)?.is_finished == false }

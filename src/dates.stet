@@ -8,6 +8,7 @@ import ./model { Answer, DayKey, Home, Limits }
 import ./notices
 import ./queue
 import ./state { State }
+import ./withdrawal_rules { has_withdrawn_tick }
 
 pub type Outlook =
   | closed(Closure)
@@ -139,20 +140,25 @@ export mutation set(
   var home = access.home(db, user, home_id)
   if refusal(db, home, today, date, is_ticked) is some(reason) { fail calls.invalid(reason) }
 
-  // This also drops the dates that have passed, apart from one that still waits for its report.
-  home.dates.retain(other => other != date and (other >= today or home.status == :booked(other)))
-  if time.days_between(today, date) <= most_days_ahead {
-    home.answers.retain(it => it.date != date and it.date >= today)
-    home.answers.push(db.new_answer(date, is_ticked))
-  }
-
-  if is_ticked {
-    home.dates.push(date)
-  } else if home.status == :booked(date) {
+  record(edit home, db.new_answer(date, is_ticked), today)
+  if not is_ticked and home.status == :booked(date) {
     home.status = :waiting
     notices.tell_resident(db, edit tx, home_id, :withdrawn(date))
     notices.tell_of_withdrawal(db, edit tx, (date, home.building_id))
   }
 
   db.homes.put(home_id, home)
+}
+
+// This also drops the dates that have passed, apart from one that still waits for its report.
+fn record(edit home: Home, answer: Answer, today: Date) {
+  claim has_withdrawn_tick(old home) or not has_withdrawn_tick(home)
+
+  date = answer.date
+  home.dates.retain(other => other != date and (other >= today or home.status == :booked(other)))
+  if answer.is_ticked { home.dates.push(date) }
+  if answer.is_ticked or time.days_between(today, date) <= most_days_ahead {
+    home.answers.retain(it => it.date != date and it.date >= today)
+    home.answers.push(answer)
+  }
 }

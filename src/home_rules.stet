@@ -35,6 +35,19 @@ pub fn leaves_the_line_alone(before: State, after: State, today: Date) -> Bool {
   })
 }
 
+pub fn moves_no_approved_home(before: State, after: State) -> Bool {
+  after.households.all_changes(before.households, (id, _, _) => {
+    address = address_in_line(before, id) else return true
+    not after.homes.has(id) or address_in_line(after, id) == address
+  })
+}
+
+pub fn removes_no_booked_home(before: State, after: State) -> Bool {
+  after.homes.all_changes(before.homes, (_, old_home, new_home) => {
+    new_home is not none or old_home?.status is not some(:booked(_))
+  })
+}
+
 pub fn homes_are_whole(before: State, after: State) -> Bool {
   State { buildings, homes, households, .. } = after
   homes.all_new_values(before.homes, home => home.building_id, id => buildings.has(id))

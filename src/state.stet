@@ -122,6 +122,10 @@ pub State is saved_state.Stored {
     kept_line = tx.keeps_rule("only a coordinator approves a home or moves it in line", same_line)
     proved require kept_line
 
+    same_door = is_coordinator or home_rules.moves_no_approved_home(before, after)
+    kept_door = tx.keeps_rule("only a coordinator changes an approved home's apartment", same_door)
+    proved require kept_door
+
     tx.guard_rule(
       "no apartment is in line twice",
       home_rules.apartments_are_distinct(before, after),
@@ -156,6 +160,14 @@ pub State is saved_state.Stored {
     kept_crews = tx.keeps_rule("a crew visits one building a day", has_crews)
     proved require kept_crews
 
+    still_have_crews = booking_rules.leaves_days_their_crews(before, after, today)
+    kept_staffing = tx.keeps_rule("a confirmed day keeps its crew", still_have_crews)
+    proved require kept_staffing
+
+    stays_listed = home_rules.removes_no_booked_home(before, after)
+    kept_listed = tx.keeps_rule("a booked home isn't removed", stays_listed)
+    proved require kept_listed
+
     // ## Reports
     may_report = is_crew or booking_rules.reports_nothing(before, after)
     kept_reporter = tx.keeps_rule("only the crew reports on a day", may_report)
@@ -177,7 +189,8 @@ pub State is saved_state.Stored {
     proved require kept_withdrawn
 
     have_days = booking_rules.bookings_have_days(before, after)
-    checks.guard_rule("nobody is booked for a day that's off", have_days)
+    kept_days = checks.keeps_rule("nobody is booked for a day that's off", have_days)
+    proved require kept_days
 
     are_whole = home_rules.homes_are_whole(before, after)
     checks.guard_rule("every home has a building and a household", are_whole)

@@ -95,6 +95,12 @@ test "only a coordinator approves a home or moves it in line" {
   })
 }
 
+test "only a coordinator changes an approved home's apartment" {
+  rule = "only a coordinator changes an approved home's apartment"
+  expect_only_coordinator(rule, db => db.put_household("ann", family_in("9")))
+  expect broken_by("ann", :resident, db => db.put_household("ann", family_in("ANN"))) == ""
+}
+
 test "every home has a building and a household" {
   rule = "every home has a building and a household"
   expect broken_by("office", :coordinator, db => db.buildings.remove("elm")) == rule
@@ -181,6 +187,23 @@ test "a crew visits one building a day" {
   expect broken_by_booking(["ann", "bo"], before) == "a crew visits one building a day"
 }
 
+test "a confirmed day keeps its crew" {
+  rule = "a confirmed day keeps its crew"
+  var before = with_ann_and_bo_booked()
+  before.schedule.crews = 3
+  before.days.put((march(17), "oak"), Day { confirmed_by: "office" })
+  expect broken_by("office", :coordinator, db => db.days_off.put(march(17), "Fair"), before) == rule
+
+  (crews, today, broken) = each((2, 17, ""), (1, 17, rule), (1, 18, ""))
+  expect broken_by("office", :coordinator, db => { db.schedule.crews = crews }, before, today)
+    == broken
+}
+
+test "a booked home isn't removed" {
+  expect broken_by("office", :coordinator, db => db.remove_home("ann"), with_ann_and_bo_booked())
+    == "a booked home isn't removed"
+}
+
 test "nobody is booked for a withdrawn date" {
   broken = broken_by(
     "ann",
@@ -233,6 +256,8 @@ test "a withdrawal isn't forgotten until its date has passed" {
 test "nobody is booked for a day that's off" {
   (rule, before) = ("nobody is booked for a day that's off", with_ann_and_bo_booked())
   expect broken_by("office", :coordinator, db => db.days.remove((march(17), "elm")), before) == rule
+  finished = Day { confirmed_by: "office", is_finished: true }
+  expect broken_by("fitter", :crew, db => db.days.put((march(17), "elm"), finished), before) == rule
   expect broken_by(
     "office",
     :coordinator,

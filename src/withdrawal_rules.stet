@@ -11,7 +11,7 @@ pub fn are_not_ticked(before: State, after: State) -> Bool {
   })
 }
 
-fn has_withdrawn_tick(row: Home?) -> Bool {
+pub fn has_withdrawn_tick(row: Home?) -> Bool {
   home = row else return false
   home.answers.any(answer => {
     not answer.is_ticked
