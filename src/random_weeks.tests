@@ -1,104 +1,231 @@
-// Plays generated steps against the server and against a plain model of one building, and compares
-// them after each step. The model counts in days of March, and shares no code with the server.
+// Plays generated steps against the server and against src/plain_model.tests. After each step it
+// compares the ranking, the confirmed days, the crew's lists and every home's page.
 import calls { Seen }
+import random
+import time
 import server/scenarios { TestClient, wait }
 import ./account { signed_in }
+import ./approvals { Applicant }
 import ./calendar { march }
 import ./dates
 import ./days
 import ./homes
 import ./main { play }
 import ./model { Status }
-import ./neighborhood { add_building, add_home, confirm_day }
+import ./neighborhood { add_building, add_home, confirm_day, registered, set_crews, tick }
+import ./people { invited }
+import ./plain_model { Plain, PlainDay, PlainHome, Step }
+import ./ranking
+import ./reports
+import ./access
 
 with scenarios
 
-type HomeNumber = Int where 0 <= it <= 4
-type March = Int where 3 <= it <= 5
-
-type Step =
-  | tick(HomeNumber, March)
-  | withdraw(HomeNumber, March)
-  | confirm(March)
-  | cancel(March)
-  | sleep
-
-type Steps = List<Step> where it.size <= 25
-
-data PlainHome { since: Int, ticks: Set<Int>, booked: Int? = none }
-data PlainBuilding { today: Int = 1, homes: List<PlainHome> }
-
-// Returns whether the step is allowed.
-fn PlainBuilding.apply(edit self, step: Step) -> Bool {
-  match step {
-    :tick(number, day) => {
-      if day < @today + 2 { return false }
-      @homes[number].ticks.add(day)
-    }
-    :withdraw(number, day) => {
-      if day < @today { return false }
-      @homes[number].ticks.swap_remove(day)
-      if @homes[number].booked == day { @homes[number].booked = none }
-    }
-    :confirm(day) => return day >= @today + 2 and @confirm(day)
-    :cancel(day) => {
-      for edit home in @homes {
-        if home.booked == day { home.booked = none }
-      }
-    }
-    :sleep => @today += 1
-  }
-
-  true
+data World {
+  admin: TestClient,
+  crew: TestClient,
+  ann: TestClient,
+  applicant: Applicant,
+  building_ids: List<Text>,
+  home_ids: List<Text>,
+  plain: Plain,
 }
 
-// Books one home at a time, and then keeps the result only if it's worth a trip.
-fn PlainBuilding.confirm(edit self, day: Int) -> Bool {
-  var trial = copy @homes
-  while trial.count(it => it.booked == day) < 3 {
-    free = [0, 1, 2, 3, 4].filter(i => trial[i].booked is none and trial[i].ticks.has(day))
-    next = free.min_by(i => (trial[i].since, i)) else break
-    trial[next].booked = day
+// Each home's building, the days that it has waited, and its ticks.
+const first_homes: List<(Int, Int, List<Int>)> = [
+  (0, 3, [3, 4]), (0, 10, [4, 5]), (0, 3, [3, 4, 8]), (0, 0, [4, 8]), (0, 6, [4]),
+  (1, 9, [3, 4, 8]), (1, 2, [3, 4, 5]), (1, 2, [3, 5]),
+]
+
+fn World.new() -> World {
+  admin = signed_in("admin")
+  building_ids: List<Text> = [add_building(admin), add_building(admin, "Oak House", min_homes: 3)]
+  var plain = Plain {}, home_ids = List<Text>()
+  for number, (building, days_waited, ticks) in first_homes {
+    home_ids.push(add_home(admin, building_ids[building], "{number}", days_waited, ticks))
+    plain.homes.push(PlainHome { building, since: 1 - days_waited, ticks: Set.of(ticks) })
   }
 
-  waits = trial.filter(it => it.booked == day).map(it => @today - it.since)
-  if trial == @homes or (waits.size < 2 and waits.all(waited => waited <= 10)) { return false }
-  @homes = trial
-  true
+  (ann, (crew, _)) = (registered("ann", building_ids[0], "0"), invited("cy", :crew))
+  applicant = admin.send(Server.approvals.list())[0]
+  World { admin, crew, ann, applicant, building_ids, home_ids, plain }
 }
 
-fn send(admin: TestClient, elm: Str, ids: [Text], step: Step) {
+// Returns whether the step was allowed.
+fn World.try_step(edit self, step: Step) -> Bool {
+  is_allowed = @plain.apply(step)
+  if is_allowed {
+    @send(step)
+  } else {
+    expect @send(step) fails e and e.kind.name == refusal_of(step, @plain)
+  }
+
+  @compare_ranking()
+  @compare_days()
+  for number in 0..@home_ids.size { @compare_home(number) }
+  is_allowed
+}
+
+fn refusal_of(step: Step, plain: Plain) -> Text {
   match step {
-    :tick(number, day) => admin.send(Server.dates.set(ids[number], march(day), true))
-    :withdraw(number, day) => admin.send(Server.dates.set(ids[number], march(day), false))
-    :confirm(day) => confirm_day(admin, elm, day)
-    :cancel(day) => {
-      if not admin.send(Server.days.list()).any(it => it.date == march(day)) { return }
-      visits = admin.send(Server.days.work_list(march(day), elm)).visits
-      admin.send(Server.days.cancel(march(day), elm, Seen.of(visits.map(it => it.home_id))))
+    :approve_ann => "not_found"  // The home that she registered has been merged away.
+    :cancel(date, building) | :finish(date, building)
+      if not plain.confirmed.has((date, building)) => "not_found"
+    :finish(date, building) if plain.final_lists.has((date, building)) => "forbidden"
+    :report(number, date, _, is_by_crew) => {
+      day: PlainDay = (date, plain.homes[number].building)
+      if is_by_crew and plain.final_lists.has(day) { return "forbidden" }
+      if plain.confirmed.has(day) and date > plain.today { "invalid" } else { "not_found" }
     }
+    else => "invalid"
+  }
+}
+
+fn World.send(self, step: Step) {
+  match step {
+    :answer(number, date, is_ticked) => {
+      @admin.send(Server.dates.set(@home_ids[number], march(date), is_ticked))
+    }
+    :ann_answers(date, is_ticked) => tick(@ann, [date], is_ticked)
+    :approve_ann => @admin.send(Server.approvals.approve(Seen.of(@applicant)))
+    :confirm(date, building) => confirm_day(@admin, @building_ids[building], date)
+    :cancel(date, building) => {
+      seen = Seen.of(@visits(@admin, (date, building)).map(it => it.home_id))
+      @admin.send(Server.days.cancel(march(date), @building_ids[building], seen))
+    }
+    :report(number, date, is_connected, is_by_crew) => {
+      (id, building_id) = (@home_ids[number], @building_ids[@plain.homes[number].building])
+      marking = Server.reports.set_connected(id, march(date), building_id, is_connected)
+      if is_by_crew { @crew.send(marking) } else { @admin.send(marking) }
+    }
+    :finish(date, building) => {
+      missed = @visits(@crew, (date, building)).filter(it => not it.is_connected)
+      seen = Seen.of(missed.map(it => it.home_id))
+      @crew.send(Server.reports.finish(march(date), @building_ids[building], seen))
+    }
+    :set_crews(crews) => set_crews(@admin, crews)
     :sleep => wait(24h)
   }
 }
 
-test "the server books just whom a plain model would" (steps: Steps) {
-  set_time_limit(10m)
-  play(() => {
-    admin = signed_in("admin")
-    elm = add_building(admin)
-    var plain = PlainBuilding { homes: [] }, ids = List<Text>()
-    for number, days_waited in [3, 10, 3, 0, 6] {
-      ticks: List<Int> = if days_waited == 10 { [4, 5] } else { [4] }
-      ids.push(add_home(admin, elm, "{number}", days_waited, ticks))
-      plain.homes.push(PlainHome { since: 1 - days_waited, ticks: Set.of(ticks) })
+fn World.visits(self, reader: TestClient, day: PlainDay) -> List<days.Visit> {
+  reader.send(Server.days.work_list(march(day.0), @building_ids[day.1])).visits
+}
+
+fn World.day_of(self, date: time.Date, building_id: Text) -> PlainDay {
+  (Int(date.day), @building_ids.find(building_id) else panic("there are only two buildings"))
+}
+
+fn World.compare_ranking(self) {
+  plain = @plain
+  plan = @admin.send(Server.ranking.plan("", 100))
+  open = [3, 4, 5, 8].flat_map(date => [(date, 0), (date, 1)]).filter(it => plain.is_open(it))
+  possible = open
+    .filter(it => not plain.chosen(it).is_empty())
+    .map(it => (it, plain.chosen(it).size, plain.waited(plain.chosen(it)[0])))
+  expect plan.possible_days == possible.size
+  expect plan.ranked.map(it => (@day_of(it.date, it.building_id), it.homes, it.longest_wait))
+    == possible.sorted_by(((day, served, waited)) => (-served, -waited, day))
+
+  near_misses = open
+    .filter(it => not plain.free(it).is_empty())
+    .map(it => (plain.homes_short(it.1, plain.booked(it) + plain.free(it)), it))
+    .filter(((short, _)) => short > 0)
+  expect plan.nearly.map(it => it.homes_short)
+    == near_misses.map(it => it.0).sorted()[..min(6, near_misses.size)]
+  expect plan.nearly.all(it => near_misses.has((it.homes_short, @day_of(it.date, it.building_id))))
+}
+
+fn World.compare_days(self) {
+  plain = @plain
+  summaries = @admin.send(Server.days.list())
+  expect summaries.map(it => @day_of(it.date, it.building_id)) == plain.confirmed.sorted()
+  expect @crew.send(Server.days.list()).map(it => @day_of(it.date, it.building_id))
+    == plain.confirmed.sorted().filter(it => plain.is_under_way(it))
+
+  for summary in summaries {
+    day = @day_of(summary.date, summary.building_id)
+    is_ahead = day.0 >= plain.today and plain.is_under_way(day) and plain.connected_on(day) == 0
+    expect summary.is_short == (is_ahead and plain.homes_short(day.1, plain.booked(day)) > 0)
+    expect (summary.homes, summary.connected, summary.can_add)
+      == (plain.work_list(day).size, plain.connected_on(day), plain.chosen(day).size)
+
+    visits = if plain.is_under_way(day) { @visits(@crew, day) } else { @visits(@admin, day) }
+    expect visits.map(it => (it.apartment, it.is_connected))
+      == plain.work_list(day).map(it => ("{it}", plain.homes[it].connected == day.0))
+  }
+}
+
+fn World.compare_home(self, number: Int) {
+  (plain, home) = (@plain, @plain.homes[number])
+  asking = Server.homes.get(@home_ids[number])
+  page = if number == 0 and plain.is_ann_approved { @ann.send(asking) } else { @admin.send(asking) }
+  expect page.status == status_of(home)
+
+  line = plain.line(home.building)
+  if line.find(number) is some(ahead) {
+    connected = plain.homes.count(it => it.building == home.building) - line.size
+    expect page.standing == access.Standing { place: ahead + 1, in_line: line.size, connected }
+  }
+
+  for date in max(3, plain.today)..=8 {
+    choice = page.dates.first_where(it => it.date == march(date)) else panic("it isn't shown")
+    shown = if choice.outlook is :closed(_) {
+      none
+    } else {
+      some((choice.outlook, choice.neighbors))
     }
 
-    for step in steps {
-      expect plain.apply(step) != (send(admin, elm, ids, step) fails e and e.kind is :invalid)
-      for number, home in plain.homes {
-        expected: Status = if home.booked is some(day) { :booked(march(day)) } else { :waiting }
-        expect admin.send(Server.homes.get(ids[number])).status == expected
-      }
+    expect shown == plain.outlook(number, date).map(it => (it, plain.neighbors(number, date)))
+    expect choice.is_ticked == home.ticks.has(date)
+  }
+}
+
+fn status_of(home: PlainHome) -> Status {
+  if home.connected is some(date) { return :connected(march(date)) }
+  if home.booked is some(date) { :booked(march(date)) } else { :waiting }
+}
+
+type Steps = List<Step> where it.size <= 25
+
+test "the server does just what a plain model would" (steps: Steps) {
+  set_time_limit(10m)
+  play(() => {
+    var world = World()
+    for step in steps { _ = world.try_step(step) }
+  })
+}
+
+// Steps that are drawn blindly seldom get as far as a report. These are mostly ones that are
+// allowed.
+fn likely_step(edit rng: random.Rng, plain: Plain) -> Step {
+  loop {
+    (number, date, building) = (rng.below(8), 3 + rng.below(6), rng.below(2))
+    (is_on, is_by_crew) = (rng.below(3) > 0, rng.below(2) > 0)
+    step: Step = match rng.below(40) {
+      0..=5 => :answer(number, date, is_on)
+      6..=7 => :answer(0, date, is_on)
+      8..=10 => :ann_answers(date, is_on)
+      11 => :approve_ann
+      12..=21 => :confirm(date, building)
+      22 => :cancel(date, building)
+      23..=25 => :finish(date, building)
+      26 => :set_crews(1 + rng.below(2))
+      else => :report(number, date, is_on, is_by_crew)
+    }
+
+    var trial = copy plain
+    if trial.apply(step) or rng.below(10) == 0 { return step }
+  }
+}
+
+test "a busy week goes just as it would in a plain model" (seed: u64) {
+  set_time_limit(10m)
+  play(() => {
+    var world = World(), rng = random.new(seed)
+    for _ in 0..8 {
+      for _ in 0..7 { _ = world.try_step(likely_step(edit rng, world.plain)) }
+      _ = world.try_step(:sleep)
     }
   })
 }
