@@ -115,3 +115,19 @@ test "a slow or repeated tick doesn't undo the withdrawal that followed it" with
     expect not home_of(ann).dates.any(it => it.is_ticked) and not tab.is_checked("Monday, Mar 8")
   })
 }
+
+test "a home keeps one answer for each date, and none for a date that's past or far off" {
+  var home = Home {
+    building_id: "elm",
+    resident_id: none,
+    waiting_since: march(1),
+    status: :waiting,
+  }
+
+  far_off = Date { year: 9999, month: 12, day: 31 }
+  for number, (today, date) in [(1, march(3)), (1, march(8)), (4, march(8)), (4, far_off)] {
+    record(edit home, Answer { date, is_ticked: false, number }, march(today))
+  }
+
+  expect home.answers == [Answer { date: march(8), is_ticked: false, number: 2 }]
+}

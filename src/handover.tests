@@ -1,6 +1,8 @@
 import calls { Seen }
+import tasks
 import server/scenarios { kill, start, wait }
 import ./account { signed_in }
+import ./approvals
 import ./calendar { march }
 import ./dates
 import ./days { Scene }
@@ -68,6 +70,21 @@ test "a booking is handed over, unless its resident has withdrawn the date" {
     approve_latest(admin)
     expect home_of(ann).status == if has_withdrawn { :waiting } else { :booked(march(8)) }
     expect admin.send(Server.days.list()).map(it => it.is_short) == [has_withdrawn]
+  })
+}
+
+test "a withdrawal that races the approval is either refused or kept" {
+  play(() => {
+    Scene { admin, ann, elm } = listed_twice()
+    confirm_day(admin, elm, 8)
+    approving = Server.approvals.approve(Seen.of(admin.send(Server.approvals.list())[0]))
+    withdrawing = Server.dates.set(home_of(ann).id, march(8), false)
+    statuses = simulate(only: [], () => tasks.map_index(2, i => {
+      reply = if i == 0 { admin.post_call(approving) } else { ann.post_call(withdrawing) }
+      reply.status()
+    }))
+
+    expect statuses == if home_of(ann).status is :waiting { [200, 200] } else { [200, 404] }
   })
 }
 

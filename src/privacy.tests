@@ -1,7 +1,7 @@
 // Each of these plays a scene twice, changing only a secret, and fails if any route then sends an
 // outsider something different.
 import calls { Edit, Seen }
-import server/scenarios { TestClient, anonymous }
+import server/scenarios { TestClient, anonymous, wait }
 import server/two_worlds
 import ./account { signed_in }
 import ./booking
@@ -12,10 +12,11 @@ import ./homes
 import ./main { play }
 import ./model { Household }
 import ./neighborhood {
-  add_building, add_home, approved, confirm_day, confirmation, family_in, tick,
+  add_building, add_home, approved, confirm_day, confirmation, family_in, home_of, tick,
 }
 import ./people { invited }
 import ./reports
+import ./roster
 
 with scenarios
 
@@ -27,6 +28,13 @@ fn ask_for_the_day(outsider: TestClient, building_id: Str, day: Int) {
   expect outsider.send(Server.booking.confirm(march(day), building_id, nobody)) fails _
   expect outsider.send(Server.days.cancel(march(day), building_id, nobody)) fails _
   expect outsider.send(Server.reports.finish(march(day), building_id, nobody)) fails _
+}
+
+fn ask_for_the_homes(outsider: TestClient, building_id: Str, day: Int, home_ids: [Text]) {
+  for id in home_ids {
+    expect outsider.send(Server.reports.set_connected(id, march(day), building_id, true)) fails _
+    expect outsider.send(Server.roster.set_waiting_since(id, Edit.of(march(1), march(1)))) fails _
+  }
 }
 
 test "a resident can't tell which neighbor ticked a date, even if one is overdue" {
@@ -44,6 +52,7 @@ test "a resident can't tell which neighbor ticked a date, even if one is overdue
     )
 
     ask_for_the_day(ann, elm, 8)
+    ask_for_the_homes(ann, elm, 8, [overdue, recent])
   })
 }
 
@@ -64,6 +73,7 @@ test "a resident can't tell which neighbor is booked with them" {
 
     confirm_day(admin, elm, 8)
     ask_for_the_day(ann, elm, 8)
+    ask_for_the_homes(ann, elm, 8, [ahead, behind])
   })
 }
 
@@ -84,6 +94,7 @@ test "a resident can't tell which neighbor withdrew from a day, even if the othe
     )
 
     ask_for_the_day(ann, elm, 8)
+    ask_for_the_homes(ann, elm, 8, [overdue, recent])
   })
 }
 
@@ -95,7 +106,7 @@ test "a day for one overdue home looks like another neighbor's withdrawal" {
     admin = signed_in("admin")
     elm = add_building(admin)
     ann = approved(admin, "ann", elm, "1")
-    _ = add_home(admin, elm, "2", days_waited: 40, ticks: [8, 9])
+    overdue = add_home(admin, elm, "2", days_waited: 40, ticks: [8, 9])
     recent = add_home(admin, elm, "3", ticks: [9])
     confirming = confirmation(admin, elm, 8)
     _ = worlds.secretly_either(
@@ -106,6 +117,33 @@ test "a day for one overdue home looks like another neighbor's withdrawal" {
     )
 
     ask_for_the_day(ann, elm, 8)
+    ask_for_the_homes(ann, elm, 8, [overdue, recent])
+  })
+}
+
+test "a resident can't tell which of the neighbors ahead of them was out when the crew came" {
+  set_time_limit(10m)
+  two_worlds.run(play, worlds => {
+    admin = signed_in("admin")
+    elm = add_building(admin)
+    ann = approved(admin, "ann", elm, "1")
+    overdue = add_home(admin, elm, "2", days_waited: 40, ticks: [3])
+    recent = add_home(admin, elm, "3", days_waited: 1, ticks: [3])
+    confirm_day(admin, elm, 3)
+    wait(48h)
+    _ = worlds.secretly_either(
+      owner: admin,
+      outsiders: [copy ann],
+      () => admin.post_call(Server.reports.set_connected(overdue, march(3), elm, true)),
+      () => admin.post_call(Server.reports.set_connected(recent, march(3), elm, true)),
+    )
+
+    expect home_of(ann).standing?.connected == 1
+    visits = admin.send(Server.days.work_list(march(3), elm)).visits
+    missed = visits.filter(it => not it.is_connected).map(it => it.home_id)
+    admin.send(Server.reports.finish(march(3), elm, Seen.of(missed)))
+    ask_for_the_day(ann, elm, 3)
+    ask_for_the_homes(ann, elm, 3, [overdue, recent])
   })
 }
 
@@ -121,6 +159,9 @@ test "a household that isn't booked is hidden from neighbors, visitors and the c
       admin.post_call(Server.homes.update(id, Edit.of(family_in("2"), changed)))
     })
 
-    for outsider in [ann, crew] { ask_for_the_day(outsider, elm, 8) }
+    for outsider in [ann, crew] {
+      ask_for_the_day(outsider, elm, 8)
+      ask_for_the_homes(outsider, elm, 8, [copy id])
+    }
   })
 }
