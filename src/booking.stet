@@ -11,7 +11,7 @@ import ./notices
 import ./possible_days { homes_served }
 import ./queue { Place }
 import ./state { State }
-import ./turnout { Turnout, are_first_in_line, book_first_in_line, first_in_line }
+import ./turnout { Turnout, are_first_in_line, book_first_in_line }
 
 pub type Verdict = already_booked | chosen | left_out
 
@@ -88,43 +88,53 @@ export mutation confirm(
   building_id: Text,
   seen: Seen<List<Text>>,
 ) {
-  // Just the homes that the coordinator saw are booked.
-  claim if succeeds {
-    every id: Text {
-      identical(
-        db.homes.row(id),
-        with_status((old db).homes.row(id), :booked(date), seen.value.has(id)),
-      )
-    }
-  }
-
   (limits, today) = (access.building(db, staff, building_id).limits, calendar.today(db, tx.now))
   key = (date, building_id)
-  seen.check_unchanged(
-    homes_to_book(db, key, limits, today),
-    message: "The homes for this day have changed. Check the list, and confirm again.",
-  )
-
+  check_is_possible(db, key, limits, today)
   if not db.days.has(key) { db.days.insert(key, Day { confirmed_by: tx.user_id }) }
   booked_ids = book_first_in_line(edit db.homes, key, limits, today)
-  prove booked_ids == seen.value
 
   // The proof of `State.rules` needs this.
   prove are_first_in_line((old db).homes, booked_ids, key)
+
+  // If this refuses, none of that is saved.
+  seen.check_unchanged(
+    booked_ids,
+    message: "The homes for this day have changed. Check the list, and confirm again.",
+  )
+
   for id in booked_ids { notices.tell_resident(db, edit tx, id, :booked(date)) }
 }
 
-fn homes_to_book(db: State, day: DayKey, limits: Limits, today: Date) -> List<Text> {
+// Proves that just the homes that the coordinator saw are booked. Nothing calls this. As a claim on
+// `confirm` itself, it would lead the proof of `State.rules` astray.
+pub fn books_what_was_seen(
+  staff: Staff,
+  edit db: State,
+  edit tx: Tx,
+  day: DayKey,
+  seen: Seen<List<Text>>,
+) -> ProofOnly<Bool> fails nothing {
+  claim result
+
+  before = copy db.homes
+  confirm(staff, edit db, edit tx, day.0, day.1, seen) catch _ { return proof_only(true) }
+  proof_only(
+    every id: Text {
+      identical(db.homes.row(id), with_status(before.row(id), :booked(day.0), seen.value.has(id)))
+    }
+  )
+}
+
+fn check_is_possible(db: State, day: DayKey, limits: Limits, today: Date) {
   proved require db.buildings.row(day.1)?.limits == limits
 
-  // The days that can be confirmed are those that are ranked, with as many homes.
+  // The days that can be confirmed are just those that are ranked.
   claim succeeds == (homes_served(db, day, today) > 0)
-  claim if succeeds { result.size == homes_served(db, day, today) }
-  claim if succeeds { result == first_in_line(db.homes, day, limits, today) }
+  claim if succeeds { day.0 > today }
 
   turnout = Turnout(db.homes, day)
   chosen = queue.choose(turnout.available, turnout.booked, limits, today)
   closure = calendar.closure_at(db, day.1, today, day.0)
   if refusal(closure, turnout, chosen, limits) is some(reason) { fail calls.invalid(reason) }
-  chosen.map(it => it.home_id)
 }

@@ -3,6 +3,7 @@
 import time { Date }
 import ./home_table { Homes, is_available, is_booked, with_status }
 import ./model { DayKey, Home, Limits }
+import ./possible_days { served_of }
 import ./queue { Place }
 
 // The homes of one building that can be home on one date.
@@ -47,11 +48,6 @@ pub fn Turnout.new(homes: Homes, day: DayKey) -> Turnout {
   }
 }
 
-pub fn first_in_line(homes: Homes, day: DayKey, limits: Limits, today: Date) -> List<Text> {
-  Turnout { available, booked } = Turnout(homes, day)
-  queue.choose(available, booked, limits, today).map(it => it.home_id)
-}
-
 // Returns the ids of the homes that it booked.
 pub fn book_first_in_line(
   edit homes: Homes,
@@ -59,7 +55,7 @@ pub fn book_first_in_line(
   limits: Limits,
   today: Date,
 ) -> List<Text> {
-  claim result == first_in_line(old homes, day, limits, today)
+  claim result.size == served_of(Turnout(old homes, day), limits, today)
   claim every id in result {
     (old homes).row(id) is some(home) and is_available(home, day)
   }
