@@ -3,7 +3,7 @@ import server/scenarios { wait }
 import ./calendar { march }
 import ./days { Scene, booked_day, listed_ids }
 import ./main { play }
-import ./neighborhood { home_of, tick }
+import ./neighborhood { confirm_day, home_of, tick }
 import ./people { invited }
 
 with scenarios
@@ -43,6 +43,18 @@ test "a coordinator corrects a finished day, in either direction" with test_tabs
     expect tick(ann, [10]) fails e and e.message == "This home is already connected."
     tab.click("Apartment 10 is connected")
     expect home_of(ann).status is :waiting
+  })
+}
+
+test "correcting a finished day leaves alone a home that has been booked again" {
+  play(() => {
+    Scene { admin, ann, elm } = booked_day()
+    wait(48h)
+    admin.send(Server.reports.finish(march(3), elm, Seen.of(listed_ids(admin, elm))))
+    confirm_day(admin, elm, 9)
+    correcting = Server.reports.set_connected(home_of(ann).id, march(3), elm, each(true, false))
+    expect admin.send(correcting) fails e and e.message == "That home is no longer on this list."
+    expect home_of(ann).status == :booked(march(9))
   })
 }
 
