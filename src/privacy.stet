@@ -86,8 +86,6 @@ proof fn right_calendars_agree(
   require every choice in first { counts.are_right(choice, one, id, own, today) }
   require every choice in second { counts.are_right(choice, other, id, own, today) }
   claim identical(first, second)
-
-  prove every i in 0..first.size { identical(first[i], second[i]) }
 }
 
 pub fn pages_agree(one: State, other: State, user: User, now: Now, id: Text) -> ProofOnly<Bool>
