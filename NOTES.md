@@ -5,6 +5,7 @@
 2. **When has a home "passed the maximum wait"?** When it has already waited more days than that, on the day that the coordinator confirms. Passing it by the day of the visit isn't enough.
 3. **Counts can say a lot in a very small building.** A resident who knows that only one neighbor is waiting can tell whose ticks they are. The brief asks for counts, so they're shown exactly, but only to homes that a coordinator has approved.
 4. **Should residents be told of a day that's confirmed below the minimum?** They aren't, unless they're booked for it, since it would show that the overdue household is home then. "Needs 2 more" always ignores whether a neighbor is overdue, so a day may go ahead with fewer homes than it said. The cost is that neighbors aren't invited to fill such a day, though one who ticks its date is offered to the coordinator.
+5. **Should a neighbor who is booked still count on their other dates?** They don't, so that "needs 2 more" stays true. The fall in those counts can tell a resident who knows who was booked which dates that household had ticked.
 
 ## Rules that always hold
 

@@ -10,22 +10,43 @@ Sign in as that admin, set the time zone, and list a building. Residents join by
 
 ## What's proved
 No call to the server can break these rules, and each change is also checked against them before it's saved.
-- Nobody is booked for a date that they haven't ticked, and a withdrawal that's accepted removes both the tick and the booking.
-- Whenever a home is booked, its day has the building's minimum or an overdue home, and isn't over its maximum. No neighbor who has waited longer and ticked that date is left waiting.
-- Only a coordinator books a home, only while it's waiting, and only for a date after today. A new day needs a free crew.
-- Only the crew or a coordinator marks a home as connected, for a day whose list it was on, once that day has come.
-- A resident can't change a neighbor's home, approve their own or move it in line. Only a coordinator changes the buildings or the schedule.
+- Nobody is booked for a date that they haven't ticked. A withdrawn date is never ticked unless a later tick was saved, and a withdrawal is kept until its date passes or is answered again, even when a home is handed over.
+- Whenever a home is newly booked, its day has the building's minimum or an overdue home, and isn't over its maximum. No neighbor who ticked that date is left waiting if they've waited longer, or as long and were added first.
+- Only a coordinator books a home, only while it's waiting, and only for a date after today. Nobody stays booked for a day that's canceled or finished, and a booked home isn't removed.
+- A new day needs a free crew, and no day off or cut in the crews takes that away.
+- Only the crew or a coordinator marks a home as connected, for a day whose list it was on, once that day has come. Undoing the mark may restore that booking, which doesn't count as a new one.
+- A resident can't change a neighbor's home, approve their own, move it in line or change its apartment once it's approved. Only a coordinator changes the buildings or the schedule.
 
-Those proofs lean on one fact that's checked on every call instead: no home is chosen twice for one day. Working out today's date in the neighborhood is only tested.
+These are proved of particular queries and mutations.
+- **Withdrawing.** A resident whose home isn't connected can withdraw any date up to the day itself, and that removes both the tick and the booking. Each tick or withdrawal of a date in the next 13 weeks is saved as the latest.
+- **Open dates.** A date is open just if it's a working day between the notice and the horizon, and has a crew.
+- **The ranking.** Each ranked day is possible, and has the right number of homes and longest wait. The days are in order of homes, then wait, then date. A possible day is only left out if the list is full of days that serve at least as many.
+- **Confirming.** The check that a day can be confirmed passes just for the possible days. A confirmation fills its day as far as it can, and changes exactly the homes whose ids the coordinator's screen sent.
+- **A home's page.** It has every date from today to the horizon, and any later tick. Its place in line, each date's count of neighbors and the number that it still needs are as src/counts.stet defines them.
+- **Households.** A name, apartment, phone and note can be read through only one function, apart from the check of the rules. It answers only for the resident, a coordinator, or the crew while that home is on an unfinished work list.
+- **Privacy.** A resident's replies and refusals depend on nothing but these (src/privacy.stet):
+  - the time, their own name, home and household, the buildings and the schedule
+  - which dates are closed to their building, and why
+  - once they're approved, how many neighbors are in line, ahead of them and connected, and how many can be home on each date
+  - while they're waiting, whether the homes that are booked for a date reach the minimum, and the maximum
 
-Two more things are proved of single functions.
-- The choice of a day's homes fills the day as far as it can, whenever there are enough neighbors or a waiting one is overdue.
-- A household's name, apartment, phone and note can be read through only one function, apart from the check of the rules. It answers only for the resident, a coordinator, or the crew while that home is on an unfinished work list.
+### Where the proofs stop
+- They take today's date in the neighborhood as given, and working it out is only tested. "Added first" means having the lower id, and they take the store's word that later ids are higher.
+- Three things are checked at run time instead: no home is chosen twice for one day, no apartment is in line twice, and every home has a building and a household.
+- A withdrawal is lost if its home is removed, and those made before withdrawals were saved can't overrule a tick in a handover.
+- The privacy proof names each export that it covers, which today is all that a resident can call about homes and days. It doesn't cover joining, signing in, passwords, mail, timing or what a mutation saves. It's about accounts with the resident's role, since the crew sees work lists.
+
+### What a resident can still work out
+The counts are exact, so someone who watches them and knows their neighbors can learn more than they show.
+- If a date's count is none of the neighbors or all of them, it says the same of each. With one neighbor, that's always so.
+- A booked home leaves the counts of its other dates, since it can no longer help them. That looks like a withdrawal, but a resident who knows who was booked learns which other dates they had ticked.
+- The longest-waiting go first, so a resident who knows the line may be able to tell who is on a day. One who is booked for a day below the minimum, and isn't overdue, knows that an overdue neighbor is on it.
+- Once a neighbor is connected, the resident's place in line shows whether that neighbor was ahead of them.
 
 ## What's only tested
-- A resident can't tell which neighbor ticked a date or is booked. Scenes are played twice with the neighbors swapped, and the resident's replies are compared.
-- No apartment is in line twice, and nobody stays booked for a day that's canceled or finished. These are also checked on every change.
-- The ranking, the counts, which dates are open, refusing a decision from a screen that's out of date, the email and all the screens. There are scenes for races, lost replies and crashes, and generated bookings are compared with a plain model.
+- Generated steps in two buildings, with crews, a handover and reports, are compared with a plain model. After each step that covers the ranking and its near misses, the confirmed days and their flags, the work lists and every listed home's page.
+- Privacy is also tried on the whole server. Scenes of ticks, bookings, withdrawals and reports are played twice with the neighbors swapped, and the resident's replies are compared. The test can't make up a call that resets a password.
+- Who may call each route, the totals, the review of a day, refusing other decisions from a screen that's out of date, the email and all the screens. There are scenes for races, lost replies and crashes.
 
 ## The code
 Start at src/model.stet for the data, src/state.stet for the rules, src/access.stet for who may see what, and src/queue.stet for how a day's homes are chosen. The screens are in site/src/.
