@@ -10,10 +10,10 @@ Sign in as that admin, set the time zone, and list a building. Residents join by
 
 ## What's proved
 No call to the server can break these rules, and each change is also checked against them before it's saved.
-- Nobody is booked for a date that they haven't ticked. A withdrawn date is never ticked unless a later tick was saved, and a withdrawal is kept until its date passes or is answered again, even when a home is handed over.
+- Nobody is booked for a date that they haven't ticked. A withdrawal is kept until its date passes or is answered again, even when a home is handed over. While it's kept, that date isn't ticked unless a later tick was saved.
 - Whenever a home is newly booked, its day has the building's minimum or an overdue home, and isn't over its maximum. No neighbor who ticked that date is left waiting if they've waited longer, or as long and were added first.
 - Only a coordinator books a home, only while it's waiting, and only for a date after today. Nobody stays booked for a day that's canceled or finished, and a booked home isn't removed.
-- A new day needs a free crew, and no day off or cut in the crews takes that away.
+- A new day needs a free crew, and no day off or cut in the crews takes that away until its date has passed.
 - Only the crew or a coordinator marks a home as connected, for a day whose list it was on, once that day has come. Undoing the mark may restore that booking, which doesn't count as a new one.
 - A resident can't change a neighbor's home, approve their own, move it in line or change its apartment once it's approved. Only a coordinator changes the buildings or the schedule.
 
