@@ -133,6 +133,20 @@ test "neighbors aren't shown a day for one overdue home, but can join it" with t
   })
 }
 
+// Anyone can join and register in any building, so Ann could be behind this account too.
+test "a home that isn't approved can't tell that the crew is going to another building" {
+  play(() => {
+    admin = signed_in("admin")
+    (elm, oak) = (add_building(admin), add_building(admin, "Oak House"))
+    _ = add_home(admin, elm, "1", days_waited: 20, ticks: [8])
+    mal = registered("mal", oak, "9")
+    before = home_of(mal)
+    confirm_day(admin, elm, 8)
+    expect home_of(mal).dates.map(it => it.outlook) == before.dates.map(it => it.outlook)
+    expect tick(mal, [8]) succeeds
+  })
+}
+
 // ## The review screen
 
 test "a coordinator reviews the best day, confirms it and gets its work list" with test_tabs {
