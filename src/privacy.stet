@@ -42,7 +42,13 @@ fn own_home(row: Home?, user: User) -> Home? {
   }
 }
 
+// Anyone can register a home in any building. So until it's approved, its resident may know the
+// crew's days off, but nothing of the days that are confirmed.
 spec fn have_same_counts(one: State, other: State, id: Str, own: Home, today: Date) -> Bool {
+  if own.status is :pending {
+    return every date: Date { one.days_off.has(date) == other.days_off.has(date) }
+  }
+
   counts.standing(one, id, own) == counts.standing(other, id, own) and every date: Date {
     (closure, other_closure) = (
       calendar.closure_at(one, own.building_id, today, date),
@@ -50,9 +56,7 @@ spec fn have_same_counts(one: State, other: State, id: Str, own: Home, today: Da
     )
     as_many_home = counts.home_on(one, id, own, date) == counts.home_on(other, id, own, date)
     as_full = limits_reached(one, id, own, date) == limits_reached(other, id, own, date)
-    closure == other_closure
-      and (own.status is :pending or as_many_home)
-      and (own.status is not :waiting or as_full)
+    closure == other_closure and as_many_home and (own.status is not :waiting or as_full)
   }
 }
 
