@@ -26,7 +26,7 @@ These are proved of particular queries and mutations.
 - **Households.** A name, apartment, phone and note can be read through only one function, apart from the check of the rules. It answers only for the resident, a coordinator, or the crew while that home is on an unfinished work list.
 - **Privacy.** A resident's replies and refusals depend on nothing but these (src/privacy.stet):
   - the time, their own name, home and household, the buildings and the schedule
-  - which dates are closed to their building, and why
+  - the crew's days off and, once they're approved, which dates are closed to their building and why
   - once they're approved, how many neighbors are in line, ahead of them and connected, and how many can be home on each date
   - while they're waiting, whether the homes that are booked for a date reach the minimum, and the maximum
 

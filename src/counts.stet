@@ -41,7 +41,11 @@ pub spec fn are_right(choice: DateChoice, db: State, own_id: Str, own: Home, tod
   limits = db.buildings.row(own.building_id)?.limits else return false
   date = choice.date
   (neighbors, booked) = (home_on(db, own_id, own, date), booked_on(db, own_id, own, date))
-  closure = calendar.closure_at(db, own.building_id, today, date)
+  closure = match own.status {
+    :pending => calendar.closure(db, today, date)
+    else => calendar.closure_at(db, own.building_id, today, date)
+  }
+
   is_on_offer = closure is none and own.status is :waiting
   is_undecided = is_on_offer and booked < limits.min_homes
   is_enough_with_us = neighbors + 1 >= limits.min_homes

@@ -78,10 +78,7 @@ fn outlook_of(
   date: Date,
 ) -> Outlook {
   if home.status == :booked(date) { return :booked }
-  if calendar.closure_at(db, home.building_id, today, date) is some(closure) {
-    return :closed(closure)
-  }
-
+  if closure_for(db, home, today, date) is some(closure) { return :closed(closure) }
   if home.status is not :waiting { return :uncounted }
 
   limits = db.building_of(home).limits
@@ -100,7 +97,14 @@ fn outlook_of(
 fn refusal(db: State, home: Home, today: Date, date: Date, is_ticked: Bool) -> Text? {
   if home.status is :connected(_) { return "This home is already connected." }
   if not is_ticked and date >= today { return none }
-  (try calendar.closure_at(db, home.building_id, today, date)).message
+  (try closure_for(db, home, today, date)).message
+}
+
+// Anyone can register a home in any building. If one that isn't approved were told that the crew is
+// busy, a stranger could find out which building has a day, and when.
+fn closure_for(db: State, home: Home, today: Date, date: Date) -> Closure? {
+  if home.status is :pending { return calendar.closure(db, today, date) }
+  calendar.closure_at(db, home.building_id, today, date)
 }
 
 // No schedule opens a date this far ahead, so there's no tick for a withdrawal to overrule. Saving

@@ -54,7 +54,7 @@ pub fn Plain.apply(edit self, step: Step) -> Bool {
     }
     :ann_answers(date, is_ticked) => {
       if @is_ann_approved { return @apply(:answer(0, date, is_ticked)) }
-      if date < @today or (is_ticked and not @is_open((date, 0))) { return false }
+      if date < @today or (is_ticked and not @is_on_schedule(date)) { return false }
       @last_word[date] = is_ticked
     }
     :approve_ann => {
@@ -133,9 +133,11 @@ fn Plain.release(edit self, day: PlainDay) {
 
 fn Plain.crews_out(self, date: Int) -> Int { @confirmed.count(it => it.0 == date) }
 
+fn Plain.is_on_schedule(self, date: Int) -> Bool { date >= @today + 2 and date is not 6..=7 }
+
 pub fn Plain.is_open(self, day: PlainDay) -> Bool {
   has_crew = @confirmed.has(day) or @crews_out(day.0) < @crews
-  has_crew and day.0 >= @today + 2 and day.0 is not 6..=7
+  has_crew and @is_on_schedule(day.0)
 }
 
 pub fn Plain.is_under_way(self, day: PlainDay) -> Bool {

@@ -85,7 +85,8 @@ proof fn right_calendars_agree(
   first: [DateChoice],
   second: [DateChoice],
 ) {
-  require identical(one.buildings, other.buildings), have_same_counts(one, other, id, own, today)
+  require identical(one.buildings, other.buildings), identical(one.schedule, other.schedule)
+  require have_same_counts(one, other, id, own, today)
   require first.map(it => it.date) == second.map(it => it.date)
   require every choice in first { counts.are_right(choice, one, id, own, today) }
   require every choice in second { counts.are_right(choice, other, id, own, today) }
