@@ -1,11 +1,16 @@
 import calls { Seen }
 import server/scenarios { Checkpoint, checkpoint, kill, last_as_reply, set_peer, start, wait }
+import ./account { signed_in }
 import ./calendar { march }
+import ./dates
 import ./days { Scene, booked_day, listed_ids }
 import ./handover { listed_twice }
 import ./homes
 import ./main { play }
-import ./neighborhood { approve_latest, approved, confirm_day, home_of, registered, tick }
+import ./neighborhood {
+  add_building, add_home, approve_latest, approved, confirm_day, home_of, registered, tick,
+}
+import ./people { invited }
 import ./reports
 
 with scenarios
@@ -67,6 +72,20 @@ test "an approval that ends a booking is told to both sides" {
     approve_latest(admin)
     expect mail_to("ann", since).sorted()
       == ["You're no longer booked for Monday, March 8.", "Your home has been approved."]
+    expect mail_to("admin", since) == ["A home has withdrawn from Monday, March 8."]
+  })
+}
+
+test "a coordinator who is now a resident isn't told of a withdrawal, and the admin is" {
+  play(() => {
+    (admin, (cy, cy_id)) = (signed_in("admin"), invited("cy", :coordinator))
+    elm = add_building(admin)
+    overdue = add_home(admin, elm, "1", days_waited: 20, ticks: [8])
+    confirm_day(cy, elm, 8)
+    admin.send(Server.people.set_role(cy_id, :resident))
+    since = checkpoint()
+    admin.send(Server.dates.set(overdue, march(8), false))
+    expect mail_to("cy", since) == []
     expect mail_to("admin", since) == ["A home has withdrawn from Monday, March 8."]
   })
 }
