@@ -1,6 +1,7 @@
 import calls { Seen }
 import server/scenarios { Checkpoint, checkpoint, kill, last_as_reply, set_peer, start, wait }
 import ./account { signed_in }
+import ./booking
 import ./calendar { march }
 import ./dates
 import ./days { Scene, booked_day, listed_ids }
@@ -12,6 +13,7 @@ import ./neighborhood {
 }
 import ./people { invited }
 import ./reports
+import ./roles { Role }
 
 with scenarios
 
@@ -87,6 +89,33 @@ test "a coordinator who is now a resident isn't told of a withdrawal, and the ad
     admin.send(Server.dates.set(overdue, march(8), false))
     expect mail_to("cy", since) == []
     expect mail_to("admin", since) == ["A home has withdrawn from Monday, March 8."]
+  })
+}
+
+test "a withdrawal is told to whoever confirmed the day if they can act on it, or else to all who can" {
+  play(() => {
+    Scene { admin, ann, elm } = listed_twice()
+    ((cy, cy_id), _) = (invited("cy", :coordinator), invited("di", :coordinator))
+    confirm_day(cy, elm, 8)
+    (role, is_disabled) = (each(Role.resident, :crew, :coordinator, :admin), each(false, true))
+    admin.send(Server.people.set_role(cy_id, role))
+    if is_disabled { admin.send(Server.people.set_disabled(cy_id, true)) }
+
+    // Ed hasn't accepted, so the address may be a stranger's.
+    admin.send(Server.people.invite("ed", "ed@example.com", :coordinator))
+    wait(20s)
+    since = checkpoint()
+    if each(true, false) {
+      approve_latest(admin)
+      tick(ann, [8], is_ticked: false)
+    } else {
+      tick(ann, [8], is_ticked: false)
+      approve_latest(admin)
+    }
+
+    can_act = cy.post_call(Server.booking.review(march(8), elm)).status() == 200
+    told = ["admin", "cy", "di", "ed"].filter(name => not mail_to(name, since).is_empty())
+    expect told.join(" ") == if can_act { "cy" } else { "admin di" }
   })
 }
 
