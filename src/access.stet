@@ -3,12 +3,18 @@
 import calls
 import time { Date }
 import server/backend { Staff, User }
+import server/members { Member }
 import server/private_rows
 import ./model { Building, Day, DayKey, Home, Household }
 import ./roles { Role }
 import ./state { State }
 
 pub fn is_coordinator(user: User) -> Bool { roles.is_at_least(user.role, :coordinator) }
+
+// Whether an account may be sent mail that's meant for a coordinator.
+pub fn is_serving_coordinator(member: Member) -> Bool {
+  roles.is_at_least(member.role, :coordinator) and not member.disabled and not member.invited
+}
 
 fn is_crew(user: User) -> Bool { roles.is_at_least(user.role, :crew) }
 

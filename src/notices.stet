@@ -7,6 +7,7 @@ import time { Date }
 import server/backend { Tx }
 import server/jobs
 import server/mail
+import ./access
 import ./calendar
 import ./mail_settings { Mailer }
 import ./model { DayKey }
@@ -61,16 +62,22 @@ pub fn also_tell_resident(db: State, edit tx: Tx, home_id: Str, news: News) {
   })
 }
 
-// Writes to whoever confirmed a day, since they may have printed its work list.
+// Writes to whoever confirmed a day, since they may have printed its work list. If they're no
+// longer a coordinator, it writes to all who are instead.
 pub fn tell_of_withdrawal(db: State, edit tx: Tx, key: DayKey) {
   day = db.days.get(key) else panic("a booked home has a day")
-  letter = Letter {
-    account_id: day.confirmed_by,
-    subject: "A home has withdrawn from {calendar.in_words(key.0)}",
-    text: "The work list for {db.building_on(key).name} has changed. Check that it's still worth a trip.",
+  var readers = tx.members.list().items.filter(access.is_serving_coordinator)
+  if readers.any(it => it.id == day.confirmed_by) {
+    readers.retain(it => it.id == day.confirmed_by)
   }
 
-  Letters {}.add(edit tx, "coordinators", letter)
+  for reader in readers {
+    Letters {}.add(edit tx, "coordinators", Letter {
+      account_id: reader.id,
+      subject: "A home has withdrawn from {calendar.in_words(key.0)}",
+      text: "The work list for {db.building_on(key).name} has changed. Check that it's still worth a trip.",
+    })
+  }
 }
 
 // Sends the letters until the server stops. Without settings for mail, they stay in the queue.
