@@ -78,6 +78,33 @@ test "an approval that ends a booking is told to both sides" {
   })
 }
 
+test "a resident who is handed a booked home is told of the booking" {
+  play(() => {
+    Scene { admin, elm, .. } = listed_twice()
+    confirm_day(admin, elm, 8)
+    since = checkpoint()
+    approve_latest(admin)
+    expect mail_to("ann", since).sorted()
+      == ["Your gas connection is booked for Monday, March 8.", "Your home has been approved."]
+  })
+}
+
+test "a resident is told when a correction puts their home back in line" {
+  play(() => {
+    Scene { admin, ann, elm } = booked_day()
+    wait(48h)
+    id = home_of(ann).id
+    admin.send(Server.reports.set_connected(id, march(3), elm, true))
+    missed = listed_ids(admin, elm).filter(it => it != id)
+    admin.send(Server.reports.finish(march(3), elm, Seen.of(missed)))
+    since = checkpoint()
+    for _ in 0..2 {
+      admin.send(Server.reports.set_connected(id, march(3), elm, false))
+      expect mail_to("ann", since) == ["Your home wasn't connected on Wednesday, March 3."]
+    }
+  })
+}
+
 test "a coordinator who is now a resident isn't told of a withdrawal, and the admin is" {
   play(() => {
     (admin, (cy, cy_id)) = (signed_in("admin"), invited("cy", :coordinator))
@@ -135,5 +162,23 @@ test "after a mail outage and a crash, only the latest news is sent" {
     start([])
     wait(15m)
     expect mail_to("ann", since) == ["Your gas connection on Wednesday, March 3 is canceled."]
+  })
+}
+
+test "a day that's moved during a mail outage is told as canceled, as well as booked" {
+  play(() => {
+    Scene { admin, elm, .. } = booked_day()
+    wait(20s)
+    set_peer("smtp", :down)
+    admin.send(Server.days.cancel(march(3), elm, Seen.of(listed_ids(admin, elm))))
+    confirm_day(admin, elm, 9)
+    wait(20s)
+    since = checkpoint()
+    set_peer("smtp", :ok)
+    wait(15m)
+    expect mail_to("ann", since).sorted() == [
+      "Your gas connection is booked for Tuesday, March 9.",
+      "Your gas connection on Wednesday, March 3 is canceled.",
+    ]
   })
 }
