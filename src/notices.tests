@@ -18,7 +18,7 @@ import ./roles { Role }
 with scenarios
 
 // Returns the first line of each mail that someone has been sent.
-fn mail_to(name: Str, since: Checkpoint) -> List<Text> {
+pub fn mail_to(name: Str, since: Checkpoint) -> List<Text> {
   wait(20s)
   since.outgoing_calls("MAIL {name}@example.com")
     .map(it => Text(last_as_reply([it]).body.lines()[0]))

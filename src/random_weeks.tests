@@ -1,9 +1,10 @@
 // Plays generated steps against the server and against src/plain_model.tests. After each step it
-// compares the ranking, the confirmed days, the crew's lists and every home's page.
+// compares the ranking, the confirmed days, the crew's lists and every home's page. The last test
+// compares a resident's mail.
 import calls { Seen }
 import random
 import time
-import server/scenarios { TestClient, wait }
+import server/scenarios { Checkpoint, TestClient, checkpoint, set_peer, wait }
 import ./account { signed_in }
 import ./approvals { Applicant }
 import ./calendar { march }
@@ -13,6 +14,7 @@ import ./homes
 import ./main { play }
 import ./model { Status }
 import ./neighborhood { add_building, add_home, confirm_day, registered, set_crews, tick }
+import ./notices { mail_to }
 import ./people { invited }
 import ./plain_model { Plain, PlainDay, PlainHome, Step }
 import ./ranking
@@ -226,6 +228,64 @@ test "a busy week goes just as it would in a plain model" (seed: u64) {
     for _ in 0..8 {
       for _ in 0..7 { _ = world.try_step(likely_step(edit rng, world.plain)) }
       _ = world.try_step(:sleep)
+    }
+  })
+}
+
+// ## Mail
+
+// Most steps are about other homes, and send Ann nothing.
+fn step_for_ann(edit rng: random.Rng, plain: Plain) -> Step {
+  for _ in 0..10 {
+    step = likely_step(edit rng, plain)
+    var trial = copy plain
+    _ = trial.apply(step)
+    if step is :approve_ann or status_of(trial.homes[0]) != status_of(plain.homes[0]) {
+      return step
+    }
+  }
+
+  likely_step(edit rng, plain)
+}
+
+// The days on which someone who reads only their mail would expect the crew, or think that it came.
+fn days_expected(mail: [Text]) -> List<Int> {
+  [3, 4, 5, 8].filter(day => {
+    latest = mail.last_where(it => it.contains(calendar.in_words(march(day)))) else return false
+    latest.starts_with("Your gas connection is booked")
+  })
+}
+
+fn World.compare_mail(self, since: Checkpoint) {
+  expected = days_expected(mail_to("ann", since))
+  home = @plain.homes[0]
+  expect expected.all(day => home.booked == day or home.connected == day)
+  if @plain.is_ann_approved and home.booked is some(day) and day > @plain.today {
+    expect expected == [day]
+  }
+}
+
+test "a resident's mail says which day they're booked for, and no other" (seed: u64) {
+  set_time_limit(10m)
+  play(() => {
+    var world = World(), rng = random.new(seed)
+    since = checkpoint()
+    for _ in 0..8 {
+      for _ in 0..2 {
+        if rng.below(2) == 0 { set_peer("smtp", :down) }
+        for _ in 0..3 {
+          step = step_for_ann(edit rng, world.plain)
+          if world.plain.apply(step) { world.send(step) }
+          wait(20s)
+        }
+
+        set_peer("smtp", :ok)
+        wait(15m)
+        world.compare_mail(since)
+      }
+
+      _ = world.plain.apply(:sleep)
+      world.send(:sleep)
     }
   })
 }
