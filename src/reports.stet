@@ -30,6 +30,9 @@ export mutation set_connected(
   }
 
   db.set_status(home_id, status)
+  if home.status is :connected(_) and status is :waiting {
+    notices.tell_resident(db, edit tx, home_id, :missed(date))
+  }
 }
 
 // Ends the day. The homes that weren't connected go back in line, and `seen` has their ids.
