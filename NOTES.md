@@ -48,4 +48,5 @@
 - A building can't be removed while it has homes, or a confirmed or finished day.
 - A date with a confirmed day can't become a day off, or be left with too few crews.
 - A day can't be canceled once the crew has reported on it. After it's finished, only a coordinator can see or correct it.
-- A resident is emailed when their home is approved, removed, booked, withdrawn from a booking, canceled or missed. Whoever confirmed a day is emailed when a home withdraws from it, or if they're no longer a coordinator, all who are.
+- A resident is emailed when their home is approved, removed, booked, withdrawn from a booking, canceled or missed. That includes a booking that's handed over, and a miss that a correction finds. After a mail outage, they get just the latest news of each date.
+- Whoever confirmed a day is emailed when a home withdraws from it, or if they're no longer a coordinator, all who are.

@@ -48,11 +48,11 @@ export mutation approve(staff: Staff, edit db: State, edit tx: Tx, seen: Seen<Ap
       db.homes.put(listed_id, merged)
       db.put_household(listed_id, current.household)
       if listed.status is :booked(date) and merged.status is :waiting {
-        notices.also_tell_resident(db, edit tx, listed_id, :withdrawn(date))
+        notices.tell_resident(db, edit tx, listed_id, :withdrawn(date))
         notices.tell_of_withdrawal(db, edit tx, (date, listed.building_id))
       } else if merged.status is :booked(date) and date >= today {
         // The home had no account when it was booked, so this is the first mail about that.
-        notices.also_tell_resident(db, edit tx, listed_id, :booked(date))
+        notices.tell_resident(db, edit tx, listed_id, :booked(date))
       }
     }
     :taken => fail calls.invalid("Another account already has that apartment.")

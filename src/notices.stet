@@ -33,6 +33,13 @@ table News.advice(self) -> Str {
   else       => "You keep your place in line. Tick every date when someone can be home."
 }
 
+fn News.topic(self) -> Text {
+  match self {
+    :approved | :removed => "home"
+    :booked(date) | :withdrawn(date) | :canceled(date) | :missed(date) => "{date}"
+  }
+}
+
 data Letter { account_id: Text, subject: Text, text: Text }
 
 Letter is Json { is_saved = true }
@@ -44,18 +51,13 @@ Letters is jobs.Queue {
   Value = Letter
 }
 
-// Writes to a home's resident, if it has one. This replaces any letter to them that hasn't gone
-// yet, so that after an outage "booked" doesn't arrive later than "canceled".
+// Writes to a home's resident, if it has one. This replaces any letter to them on the same topic
+// that hasn't gone yet, so that after an outage "booked" doesn't arrive later than "canceled".
 pub fn tell_resident(db: State, edit tx: Tx, home_id: Str, news: News) {
   account_id = db.homes.get(home_id)?.resident_id else return
-  Letters {}.remove_for(edit tx, account_id)
-  also_tell_resident(db, edit tx, home_id, news)
-}
-
-// Adds a second piece of news from the same change.
-pub fn also_tell_resident(db: State, edit tx: Tx, home_id: Str, news: News) {
-  account_id = db.homes.get(home_id)?.resident_id else return
-  Letters {}.add(edit tx, account_id, Letter {
+  owner = "{account_id} {news.topic()}"
+  Letters {}.remove_for(edit tx, owner)
+  Letters {}.add(edit tx, owner, Letter {
     account_id,
     subject: news.subject(),
     text: news.advice(),
