@@ -234,23 +234,30 @@ test "a busy week goes just as it would in a plain model" (seed: u64) {
 
 // ## Mail
 
-// Most steps are about other homes, and send Ann nothing.
-fn step_for_ann(edit rng: random.Rng, plain: Plain) -> Step {
-  for _ in 0..10 {
-    step = likely_step(edit rng, plain)
-    var trial = copy plain
-    _ = trial.apply(step)
-    if step is :approve_ann or status_of(trial.homes[0]) != status_of(plain.homes[0]) {
-      return step
+// The steps that are allowed, out of those that can change where Ann's home stands.
+fn steps_for_ann(plain: Plain) -> List<Step> {
+  home = plain.homes[0]
+  var steps = List<Step>()
+  for date in 3..=5 {
+    steps.extend([:cancel(date, 0), :finish(date, 0), :ann_answers(date, not home.ticks.has(date))])
+
+    // These are listed more than once, so that more runs get as far as correcting a report.
+    steps.push(:approve_ann)
+    for _ in 0..3 { steps.push(:confirm(date, 0)) }
+    for _ in 0..if home.booked is none { 1 } else { 6 } {
+      steps.push(:report(0, date, home.connected is none, false))
     }
   }
 
-  likely_step(edit rng, plain)
+  steps.filter(step => {
+    var trial = copy plain
+    trial.apply(step)
+  })
 }
 
 // The days on which someone who reads only their mail would expect the crew, or think that it came.
 fn days_expected(mail: [Text]) -> List<Int> {
-  [3, 4, 5, 8].filter(day => {
+  [3, 4, 5].filter(day => {
     latest = mail.last_where(it => it.contains(calendar.in_words(march(day)))) else return false
     latest.starts_with("Your gas connection is booked")
   })
@@ -270,12 +277,16 @@ test "a resident's mail says which day they're booked for, and no other" (seed: 
   play(() => {
     var world = World(), rng = random.new(seed)
     since = checkpoint()
-    for _ in 0..8 {
-      for _ in 0..2 {
+    for _ in 0..5 {
+      // Without quiet days, a booking would seldom last until its date.
+      for _ in 0..3 * rng.below(2) {
         if rng.below(2) == 0 { set_peer("smtp", :down) }
         for _ in 0..3 {
-          step = step_for_ann(edit rng, world.plain)
-          if world.plain.apply(step) { world.send(step) }
+          steps = steps_for_ann(world.plain)
+          if steps.is_empty() { break }
+          step = steps[rng.below(steps.size)]
+          _ = world.plain.apply(step)
+          world.send(step)
           wait(20s)
         }
 
