@@ -5,7 +5,7 @@ import ./calendar { march }
 import ./homes
 import ./main { play }
 import ./neighborhood { add_building, add_home, approved, confirm_day, home_of, tick }
-import ./people { invited }
+import ./people { id_of, invited }
 
 with scenarios
 
@@ -90,5 +90,16 @@ test "a day that has gained a home isn't canceled from a screen that's behind" {
     confirm_day(admin, elm, 3)
     expect admin.send(Server.days.cancel(march(3), elm, seen)) fails e
       and e.code == "changed_elsewhere"
+  })
+}
+
+test "the coordinator is reminded to phone a home whose account is disabled" with test_tabs {
+  play(() => {
+    Scene { admin, elm, .. } = booked_day()
+    admin.send(Server.people.set_disabled(id_of(admin, "ann"), true))
+    tab = admin.open_tab("/days/{march(3)}/{elm}")
+    expect tab.has_text(css("main"), "please phone 10 and 2.")
+    tab.click("Cancel this day")
+    expect tab.has_text(css("dialog"), "please phone 10 and 2.")
   })
 }
