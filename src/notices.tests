@@ -1,4 +1,5 @@
 import calls { Seen }
+import test_tabs { css }
 import server/scenarios { Checkpoint, checkpoint, kill, last_as_reply, set_peer, start, wait }
 import ./account { signed_in }
 import ./booking
@@ -11,7 +12,7 @@ import ./main { play }
 import ./neighborhood {
   add_building, add_home, approve_latest, approved, confirm_day, home_of, registered, tick,
 }
-import ./people { invited }
+import ./people { id_of, invited }
 import ./reports
 import ./roles { Role }
 
@@ -86,6 +87,23 @@ test "a resident who is handed a booked home is told of the booking" {
     approve_latest(admin)
     expect mail_to("ann", since).sorted()
       == ["Your gas connection is booked for Monday, March 8.", "Your home has been approved."]
+  })
+}
+
+test "each booked household is either emailed or to be phoned" with test_tabs {
+  play(() => {
+    Scene { admin, elm, .. } = listed_twice()
+    if each(true, false) { approve_latest(admin) }
+    for is_disabled in each(List<Bool>(), [true], [true, false]) {
+      admin.send(Server.people.set_disabled(id_of(admin, "ann"), is_disabled))
+    }
+
+    wait(20s)
+    since = checkpoint()
+    confirm_day(admin, elm, 8)
+    to_phone = if mail_to("ann", since).is_empty() { "1 and 2" } else { "2" }
+    expect admin.open_tab("/days/{march(8)}/{elm}")
+      .has_text(css("main"), "please phone {to_phone}.")
   })
 }
 
