@@ -44,7 +44,7 @@
 - A home that isn't approved can tick dates, but isn't counted and sees no counts. Nor does it see that the crew is busy, so it can tick such a date too. Only a coordinator changes an approved home's apartment.
 - A coordinator can list a household that has no account. If it joins later, approving it hands that home over, with its place, its dates and any booking, and with the new contact details.
 - In a handover, the latest tick or withdrawal of each date stands, whichever of the two homes it was made on. If that withdraws a booked date that hasn't passed, the booking ends. Until the approval, nothing that's done on the registered home affects the listed one.
-- A booked home can't be removed, and only a coordinator removes a connected one. Disabling an account leaves its home in line.
+- A booked home can't be removed, and only a coordinator removes a connected one. Disabling an account leaves its home in line. It then gets no email, so the work list reminds the coordinator to phone it, as for a home with no account.
 - A building can't be removed while it has homes, or a confirmed or finished day.
 - A date with a confirmed day can't become a day off, or be left with too few crews.
 - A day can't be canceled once the crew has reported on it. After it's finished, only a coordinator can see or correct it.

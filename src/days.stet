@@ -9,7 +9,7 @@ import ./home_table
 import ./model { Day, DayKey, Household, Limits }
 import ./notices
 import ./queue
-import ./state { State }
+import ./state { database, State }
 import ./turnout { Turnout }
 
 pub type Phase = today | to_report | upcoming | finished
@@ -33,7 +33,6 @@ pub data Visit {
   phone: Text,
   note: Text,
   is_connected: Bool,
-  gets_email: Bool,
 }
 
 pub Visit is fields.Fields
@@ -91,7 +90,6 @@ export query work_list(user: User, now: Now, db: State, date: Date, building_id:
       phone,
       note,
       is_connected: was_connected(db, home_id, date),
-      gets_email: db.homes.get(home_id)?.resident_id is not none,
     }
   })
 
@@ -101,6 +99,20 @@ export query work_list(user: User, now: Now, db: State, date: Date, building_id:
     visits,
     may_cancel: access.is_coordinator(user) and not has_report(db, key),
   }
+}
+
+// The apartments on a work list that get no email. This isn't part of `work_list`, since a query
+// that takes `db` can't read the accounts.
+export query to_phone(staff: Staff, date: Date, building_id: Text) -> List<Text> {
+  (db, user) = (database.state(), User.of_staff(staff))
+  key = (date, building_id)
+  _ = access.day(db, user, key)
+  unreached = db.homes_on(key).filter(id => {
+    account_id = access.home(db, user, id).resident_id else return true
+    notices.reader(account_id) is none
+  })
+
+  unreached.map(id => access.household(db, user, id).apartment)
 }
 
 // The homes go back in line, and keep their places and their ticks. `seen` has their ids.

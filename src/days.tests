@@ -73,7 +73,7 @@ test "canceling a day puts its homes back in line, with their ticks" with test_t
   play(() => {
     Scene { admin, ann, elm } = booked_day()
     tab = admin.open_tab("/days/{march(3)}/{elm}")
-    expect tab.is_visible("Homes with no account get no email, so please phone 2.")
+    expect tab.is_visible("Homes with no active account get no email, so please phone 2.")
     tab.click("Cancel this day")
     expect tab.has_text(css("dialog"), "please phone 2.")
     tab.click("Cancel the day")

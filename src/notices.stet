@@ -7,6 +7,7 @@ import time { Date }
 import server/backend { Tx }
 import server/jobs
 import server/mail
+import server/members { Member }
 import ./access
 import ./calendar
 import ./mail_settings { Mailer }
@@ -68,14 +69,14 @@ pub fn tell_resident(db: State, edit tx: Tx, home_id: Str, news: News) {
 // longer a coordinator, it writes to all who are instead.
 pub fn tell_of_withdrawal(db: State, edit tx: Tx, key: DayKey) {
   day = db.days.get(key) else panic("a booked home has a day")
-  var readers = tx.members.list().items.filter(access.is_serving_coordinator)
-  if readers.any(it => it.id == day.confirmed_by) {
-    readers.retain(it => it.id == day.confirmed_by)
+  var coordinators = tx.members.list().items.filter(access.is_serving_coordinator)
+  if coordinators.any(it => it.id == day.confirmed_by) {
+    coordinators.retain(it => it.id == day.confirmed_by)
   }
 
-  for reader in readers {
+  for coordinator in coordinators {
     Letters {}.add(edit tx, "coordinators", Letter {
-      account_id: reader.id,
+      account_id: coordinator.id,
       subject: "A home has withdrawn from {calendar.in_words(key.0)}",
       text: "The work list for {db.building_on(key).name} has changed. Check that it's still worth a trip.",
     })
@@ -88,10 +89,14 @@ pub fn send_letters() {
   Letters {}.run_calls(database, :one_peer, job => send(mailer, site_url, job))
 }
 
-fn send(mailer: Mailer, site_url: Href, job: jobs.Job<Letter>) {
-  member = database.members().get(job.value.account_id) else return
-  if member.disabled { return }
+// Returns none if letters to this account aren't sent.
+pub fn reader(account_id: Str) -> Member? {
+  member = try database.members().get(account_id)
+  if member.disabled { none } else { member }
+}
 
+fn send(mailer: Mailer, site_url: Href, job: jobs.Job<Letter>) {
+  member = reader(job.value.account_id) else return
   address = smtp.Address.parse_international(member.name)
     else fail jobs.give_up(error.other("the account's address isn't valid"))
   message = smtp.Mail {

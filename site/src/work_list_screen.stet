@@ -29,17 +29,22 @@ view WorkListScreen(date: Date, building_id: Text) at "/days/{date}/{building_id
     </div>
   </header>
   <Warnings day={@work.summary}/>
-  if @work.may_cancel and calls_to_make(@work) is some(reminder) {
-    <p class="muted no-print">{reminder}</p>
-  }
+  if @work.may_cancel { <CallsToMake date={date} building_id={building_id}/> }
   <Visits work={@work}/>
   if @work.summary.phase is not :upcoming { <Report work={@work}/> }
 }
 
-fn calls_to_make(work: WorkList) -> Text? {
-  apartments = work.visits.filter(visit => not visit.gets_email).map(visit => visit.apartment)
+view CallsToMake(date: Date, building_id: Text) {
+  live apartments = Server.days.to_phone(date, building_id)
+
+  if reminder_to_phone(@apartments else []) is some(reminder) {
+    <p class="muted no-print">{reminder}</p>
+  }
+}
+
+fn reminder_to_phone(apartments: [Text]) -> Text? {
   if apartments.is_empty() { return none }
-  "Homes with no account get no email, so please phone {locale.list(apartments)}."
+  "Homes with no active account get no email, so please phone {locale.list(apartments)}."
 }
 
 view Warnings(day: Summary) {
@@ -133,9 +138,10 @@ view CancelButton(work: WorkList) {
   action cancel() {
     skip if running
 
+    to_phone = await Server.days.to_phone(work.summary.date, work.summary.building_id)
     is_sure = await dialog.confirm(
       "Cancel this day?",
-      "Its homes go back in line, and keep their places. {calls_to_make(work) else ""}",
+      "Its homes go back in line, and keep their places. {reminder_to_phone(to_phone) else ""}",
       accept: "Cancel the day",
       decline: "Keep it",
       is_destructive: true,
