@@ -1,9 +1,11 @@
 import test_tabs { css }
-import server/scenarios
+import server/scenarios { wait }
 import ./account { signed_in }
 import ./calendar { march }
 import ./days { booked_day }
 import ./main { play }
+import ./neighborhood { add_building, add_home, confirm_day }
+import ./reports
 
 with scenarios
 
@@ -56,5 +58,24 @@ test "a date with a confirmed day can't become a day off" {
   play(() => {
     expect booked_day().admin.send(Server.schedule.add_day_off(march(3), "Holiday")) fails e
       and e.message == "A day is confirmed for that date. Cancel it first."
+  })
+}
+
+test "a day that the crew is working can't be filled again when a new time zone brings back yesterday" {
+  play(() => {
+    admin = signed_in("admin")
+    elm = add_building(admin)
+    in_utc = admin.send(Server.schedule.update(Edit.of(Schedule {}, Schedule { notice_days: 1 })))
+    ids = ["1", "2", "3", "4", "5"].map(it => add_home(admin, elm, it, ticks: [3]))
+    confirm_day(admin, elm, 3)
+    wait(48h)
+    for id in ids[..each(1, 3)] {
+      admin.send(Server.reports.set_connected(id, march(3), elm, true))
+    }
+
+    in_hawaii = Schedule { ..in_utc, time_zone: "Pacific/Honolulu" }
+    _ = admin.send(Server.schedule.update(Edit.of(in_utc, in_hawaii)))
+    expect confirm_day(admin, elm, 3) fails e and e.message == "That date has passed."
+    expect admin.send(Server.days.list()).map(it => (it.homes, it.can_add)) == [(3, 0)]
   })
 }
