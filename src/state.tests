@@ -164,6 +164,10 @@ test "a day needs the minimum, or an overdue home" {
 test "a day isn't overbooked" {
   expect broken_by_booking(["ann", "bo", "cy"]) == ""
   expect broken_by_booking(["cy", "di"], with_ann_and_bo_booked()) == "a day isn't overbooked"
+
+  var before = with_ann_and_bo_booked()
+  connect(edit before, "ann")
+  expect broken_by_booking(["cy", "di"], before) == "a day isn't overbooked"
 }
 
 test "the longest-waiting go first" {
