@@ -47,6 +47,6 @@
 - A booked home can't be removed, and only a coordinator removes a connected one. Disabling an account leaves its home in line. It then gets no email, so the work list reminds the coordinator to phone it, as for a home with no account.
 - A building can't be removed while it has homes, or a confirmed or finished day.
 - A date with a confirmed day can't become a day off, or be left with too few crews.
-- A day can't be canceled once the crew has reported on it. After it's finished, only a coordinator can see or correct it.
+- A day can't be canceled or added to once the crew has reported on it, even if a new time zone makes its date come again. After it's finished, only a coordinator can see or correct it.
 - A resident is emailed when their home is approved, removed, booked, withdrawn from a booking, canceled or missed. That includes a booking that's handed over, and a miss that a correction finds. After a mail outage, they get just the latest news of each date.
 - Whoever confirmed a day is emailed when a home withdraws from it, or if they're no longer a coordinator, all who are.

@@ -19,7 +19,7 @@ No call to the server can break these rules, and each change is also checked aga
 
 These are proved of particular queries and mutations.
 - **Withdrawing.** A resident whose home isn't connected can withdraw any date up to the day itself, and that removes both the tick and the booking. Each tick or withdrawal of a date in the next 13 weeks is saved as the latest.
-- **Open dates.** A date is open just if it's a working day between the notice and the horizon, and has a crew.
+- **Open dates.** A date is open just if it's a working day between the notice and the horizon, has a crew, and hasn't been reported on.
 - **The ranking.** Each ranked day is possible, and has the right number of homes and longest wait. The days are in order of homes, then wait, then date. A possible day is only left out if the list is full of days that serve at least as many.
 - **Confirming.** The check that a day can be confirmed passes just for the possible days. A confirmation fills its day as far as it can, and changes exactly the homes whose ids the coordinator's screen sent.
 - **A home's page.** It has every date from today to the horizon, and any later tick. Its place in line, each date's count of neighbors and the number that it still needs are as src/counts.stet defines them.

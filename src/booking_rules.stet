@@ -1,6 +1,7 @@
 // The tests that `State.rules` makes of bookings. None calls the code that chooses a day's homes,
 // so one slip can't change both.
 import time { Date }
+import ./home_table
 import ./model { DayKey, Home, Limits }
 import ./state { State }
 import ./turnout
@@ -45,15 +46,14 @@ fn has_overdue_home(db: State, day: DayKey, limits: Limits, today: Date) -> Bool
   booked.any(home => time.days_between(home.waiting_since, today) > limits.max_wait_days)
 }
 
-// A home that has been connected still took one of its day's places.
+// The count leaves out homes that have been connected, so a day that has one takes no more.
 pub fn is_within_maximum(before: State, after: State) -> Bool {
   after.homes.all_changes(before.homes, (_, old_home, new_home) => {
     home = new_home else return true
     day = (new_booking(old_home, home) else return true, home.building_id)
     limits = after.buildings.get(home.building_id)?.limits else return false
-    neighbors = after.homes.all_with_key(it => it.building, home.building_id).to_list()
-    connected = neighbors.count(((_, other)) => other.status == :connected(day.0))
-    after.homes.count_by(it => it.booked, day) + connected <= limits.max_homes
+    after.homes.count_by(it => it.booked, day) <= limits.max_homes
+      and not (before.days.has(day) and home_table.is_anyone_connected(before.homes, day))
   })
 }
 

@@ -2,6 +2,7 @@
 import time { Date }
 import tzdata
 import zone
+import ./home_table { has_nobody_connected, is_anyone_connected }
 import ./model { DayKey, Schedule, Weekday }
 import ./state { State }
 
@@ -47,7 +48,7 @@ pub spec fn is_open(db: State, day: DayKey, today: Date) -> Bool {
     and weekdays.any(it => Int(it) + 1 == day.0.weekday())
     and db.days_off.row(day.0) is none
     and match db.days.row(day) {
-      some(confirmed) => not confirmed.is_finished
+      some(confirmed) => not confirmed.is_finished and has_nobody_connected(db.homes, day)
       none => db.days.count_in(:under(day.0)) < crews
     }
 }
@@ -58,7 +59,8 @@ pub fn closure_at(db: State, building_id: Str, today: Date, date: Date) -> Closu
 
   if closure(db, today, date) is some(closed) { return closed }
   match db.days.get((date, building_id)) {
-    some(day) if day.is_finished => :past  // A new time zone can make yesterday come again.
+    // A new time zone can make yesterday come again.
+    some(day) if day.is_finished or is_anyone_connected(db.homes, (date, building_id)) => :past
     none if db.days.count_under(date) >= db.schedule.crews => :crews_busy
     else => none
   }

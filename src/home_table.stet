@@ -41,6 +41,18 @@ pub fn booked_on(homes: Homes, day: DayKey) -> List<Text> {
   homes.all_with_key(it => it.booked, day).keys()
 }
 
+pub spec fn has_nobody_connected(homes: Homes, day: DayKey) -> Bool {
+  every id: Text {
+    if homes.row(id) is some(home) and home.building_id == day.1 { home.status != :connected(day.0) }
+  }
+}
+
+pub fn is_anyone_connected(homes: Homes, day: DayKey) -> Bool {
+  claim result == not has_nobody_connected(homes, day)
+
+  in_building(homes, day.1).any(((_, home)) => home.status == :connected(day.0))
+}
+
 pub spec fn with_status(row: Home?, status: Status, is_changed: Bool) -> Home? {
   row.map(home => if is_changed { Home { ..home, status } } else { home })
 }
