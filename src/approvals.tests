@@ -66,3 +66,14 @@ test "an approval is for the apartment that the coordinator saw, and only they c
       and e.kind is :forbidden
   })
 }
+
+test "floor 11, door 2 isn't handed the home on floor 1, door 12" {
+  play(() => {
+    admin = signed_in("admin")
+    elm = add_building(admin)
+    id = add_home(admin, elm, "1 12", days_waited: 7, ticks: [8])
+    ann = approved(admin, "ann", elm, "11 2")
+    expect home_of(ann).id != id
+    expect admin.send(Server.roster.list()).map(row => row.apartment) == ["1 12", "11 2"]
+  })
+}
