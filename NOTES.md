@@ -42,6 +42,7 @@
 - A home that withdraws, or whose day is canceled or finished without it, keeps its place in line and its other ticks.
 - A free place isn't filled by itself. The coordinator is offered the next homes in line, and confirms them.
 - A home that isn't approved can tick dates, but isn't counted and sees no counts. Nor does it see that the crew is busy, so it can tick such a date too. Only a coordinator changes an approved home's apartment.
+- Two apartments, or two buildings, are the same if their names differ only in capitals and spaces. A space between two numbers does count, so "1 12" isn't "11 2".
 - A coordinator can list a household that has no account. If it joins later, approving it hands that home over, with its place, its dates and any booking, and with the new contact details.
 - In a handover, the latest tick or withdrawal of each date stands, whichever of the two homes it was made on. If that withdraws a booked date that hasn't passed, the booking ends. Until the approval, nothing that's done on the registered home affects the listed one.
 - A booked home can't be removed, and only a coordinator removes a connected one. Disabling an account leaves its home in line. It then gets no email, so the work list reminds the coordinator to phone it, as for a home with no account.
