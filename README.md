@@ -19,7 +19,7 @@ No call to the server can break these rules, and each change is also checked aga
 
 These are proved of particular queries and mutations.
 - **Withdrawing.** A resident whose home isn't connected can withdraw any date up to the day itself, and that removes both the tick and the booking. Each tick or withdrawal of a date in the next 13 weeks is saved as the latest.
-- **Open dates.** A date is open just if it's a working day between the notice and the horizon, has a crew, and hasn't been reported on.
+- **Open dates.** A date is open just if it's a working day between the notice and the horizon, has a crew, and hasn't been reported on. A home that isn't approved can tick it without a crew.
 - **The ranking.** Each ranked day is possible, and has the right number of homes and longest wait. The days are in order of homes, then wait, then date. A possible day is only left out if the list is full of days that serve at least as many.
 - **Confirming.** The check that a day can be confirmed passes just for the possible days. A confirmation fills its day as far as it can, and changes exactly the homes whose ids the coordinator's screen sent.
 - **A home's page.** It has every date from today to the horizon, and any later tick. Its place in line, each date's count of neighbors and the number that it still needs are as src/counts.stet defines them.
@@ -33,6 +33,8 @@ These are proved of particular queries and mutations.
 ### Where the proofs stop
 - They take today's date in the neighborhood as given, and working it out is only tested. "Added first" means having the lower id, and they take the store's word that later ids are higher.
 - Three things are checked at run time instead: no home is chosen twice for one day, no apartment is in line twice, and every home has a building and a household.
+- That a booking lasts until it's withdrawn, canceled or reported on is only tested. So are that no day is ranked twice, and which of two days with as many homes makes a full list.
+- Two homes are the same apartment only if they're spelled alike, and each has its own ticks until an approval makes them one (NOTES.md, questions 6 and 8).
 - A withdrawal is lost if its home is removed, and those made before withdrawals were saved can't overrule a tick in a handover.
 - The privacy proof names each export that it covers, which today is all that a resident can call about homes and days. It doesn't cover joining, signing in, passwords, mail, timing or what a mutation saves. It's about accounts with the resident's role, since the crew sees work lists.
 
@@ -41,10 +43,12 @@ The counts are exact, so someone who watches them and knows their neighbors can 
 - If a date's count is none of the neighbors or all of them, it says the same of each. With one neighbor, that's always so.
 - A booked home leaves the counts of its other dates, since it can no longer help them. That looks like a withdrawal, but a resident who knows who was booked learns which other dates they had ticked.
 - The longest-waiting go first, so a resident who knows the line may be able to tell who is on a day. One who is booked for a day below the minimum, and isn't overdue, knows that an overdue neighbor is on it.
+- Approved residents of other buildings see when every crew is busy. Someone who compares pages with one of them can find a day that their own page doesn't show.
 - Once a neighbor is connected, the resident's place in line shows whether that neighbor was ahead of them.
 
 ## What's only tested
 - Generated steps in two buildings, with crews, a handover and reports, are compared with a plain model. After each step that covers the ranking and its near misses, the confirmed days and their flags, the work lists and every listed home's page.
+- Generated bookings, withdrawals, reports and mail outages are compared with what a resident's email would lead them to expect.
 - Privacy is also tried on the whole server. Scenes of ticks, bookings, withdrawals and reports are played twice with the neighbors swapped, and the resident's replies are compared. The test can't make up a call that resets a password.
 - Who may call each route, the totals, the review of a day, refusing other decisions from a screen that's out of date, the email and all the screens. There are scenes for races, lost replies and crashes.
 
