@@ -49,7 +49,8 @@ fn summary_of(db: State, user: User, key: DayKey, today: Date) -> Summary {
   building = db.building_on(key)
   turnout = Turnout(db.homes, key)
   additions = queue.choose(turnout.available, turnout.booked, building.limits, today)
-  may_add = access.is_coordinator(user) and calendar.closure_at(db, building_id, today, date) is none
+  may_add =
+    access.is_coordinator(user) and calendar.closure_at(db, building_id, today, date) is none
   phase = phase_of(access.day(db, user, key), date, today)
   is_ahead = date >= today and not has_report(db, key)
   Summary {

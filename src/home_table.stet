@@ -43,7 +43,9 @@ pub fn booked_on(homes: Homes, day: DayKey) -> List<Text> {
 
 pub spec fn has_nobody_connected(homes: Homes, day: DayKey) -> Bool {
   every id: Text {
-    if homes.row(id) is some(home) and home.building_id == day.1 { home.status != :connected(day.0) }
+    if homes.row(id) is some(home) and home.building_id == day.1 {
+      home.status != :connected(day.0)
+    }
   }
 }
 
