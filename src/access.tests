@@ -1,7 +1,10 @@
+import calls { Seen }
 import server/access_test { Customer }
 import server/scenarios { anonymous }
 import server/two_worlds
 import ./account { joined, signed_in }
+import ./calendar { march }
+import ./days
 import ./homes
 import ./main { play }
 import ./neighborhood { add_building, add_home, confirm_day, family_in, set_crews }
@@ -58,7 +61,9 @@ fn set_up_users(name: Str) -> Customer {
   building_id = add_building(admin, "{name} Court")
   user.send(Server.homes.register(family_in(name), building_id))
   set_crews(admin, 2)
-  _ = add_home(admin, building_id, "2-{name}", days_waited: 20, ticks: [8])
+  home_id = add_home(admin, building_id, "2-{name}", days_waited: 20, ticks: [8])
+  confirm_day(admin, building_id, 8)
+  admin.send(Server.days.cancel(march(8), building_id, Seen.of([home_id])))
   confirm_day(admin, building_id, 8)
   Customer {
     people: [user],
