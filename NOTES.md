@@ -1,14 +1,9 @@
 # Notes
 
 ## Open questions
-1. **What happens to a confirmed day that withdrawals take below its minimum?** It isn't canceled by itself, since the other households may have taken time off. It's marked as short for the coordinator and the crew, and the coordinator fills it, cancels it or lets it stand. Nobody more is booked for it unless that brings it back within the rule.
-2. **When has a home "passed the maximum wait"?** When it has already waited more days than that, on the day that the coordinator confirms. Passing it by the day of the visit isn't enough.
-3. **Counts can say a lot in a very small building.** A resident who knows that only one neighbor is waiting can tell whose ticks they are. The brief asks for counts, so they're shown exactly, but only to homes that a coordinator has approved.
-4. **Should residents be told of a day that's confirmed below the minimum?** They aren't, unless they're booked for it, since it would show that the overdue household is home then. "Needs 2 more" always ignores whether a neighbor is overdue, so a day may go ahead with fewer homes than it said. The cost is that neighbors aren't invited to fill such a day, though one who ticks its date is offered to the coordinator. Approved residents of other buildings do see "Crew busy" on that date, so neighbors who compare pages can find it. Hiding that would have them tick dates that can't go ahead.
-5. **Should a neighbor who is booked still count on their other dates?** They don't, so that "needs 2 more" stays true. The fall in those counts can tell a resident who knows who was booked which dates that household had ticked.
-6. **Should a withdrawal count before its home is approved?** It doesn't. If a listed household joins and withdraws a date on its new home, the listed home can still be booked for it. Approval then ends that booking, but declining doesn't. If it counted at once, a stranger could unbook anyone by registering their apartment.
-7. **Should a handover keep the coordinator's note for the crew?** It doesn't. The resident's note replaces it, even if theirs is blank, so "Deaf, text first" is lost without warning. Keeping it would show the resident what the coordinator wrote.
-8. **Are "4B", "4-B", "04B" and "Apt 4B" one apartment?** They count as four, so it's up to the coordinator to notice. Otherwise one household can be in line twice and count twice toward the minimum, and a withdrawal on one home leaves the other booked. A looser match could hand over the wrong home.
+1. **Should a withdrawal count before its home is approved?** It doesn't. If a listed household joins and withdraws a date on its new home, the listed home can still be booked for it. Approval then ends that booking, but declining doesn't. If it counted at once, a stranger could unbook anyone by registering their apartment.
+2. **Should a handover keep the coordinator's note for the crew?** It doesn't. The resident's note replaces it, even if theirs is blank, so "Deaf, text first" is lost without warning. Keeping it would show the resident what the coordinator wrote.
+3. **Are "4B", "4-B", "04B" and "Apt 4B" one apartment?** They count as four, so it's up to the coordinator to notice. Otherwise one household can be in line twice and count twice toward the minimum, and a withdrawal on one home leaves the other booked. A looser match could hand over the wrong home.
 
 ## Rules that always hold
 
@@ -39,11 +34,15 @@
 ## Other rules that people will notice
 - Each building has its own minimum, maximum and maximum wait. Changing them, or the schedule, leaves confirmed days as they are.
 - A home's wait counts from the day that it was registered, unless a coordinator corrects that. A tie goes to the home that was added first.
+- A home has passed the maximum wait when it has already waited more days than that, on the day that the coordinator confirms. Passing it by the day of the visit isn't enough.
 - Days that serve as many homes are ranked by their longest wait, and then by date.
 - A date can be ticked or booked if it's a working day, is between the notice and the planning horizon, and has a crew. At first that's Monday to Friday, from 2 days to 4 weeks away, with one crew, in UTC.
 - A date can be withdrawn up to and including the day itself.
 - A home that withdraws, or whose day is canceled or finished without it, keeps its place in line and its other ticks.
+- A confirmed day that withdrawals take below its minimum isn't canceled by itself, since the other households may have taken time off. It's marked as short for the coordinator and the crew, and the coordinator fills it, cancels it or lets it stand. Nobody more is booked for it unless that brings it back within the rule.
 - A free place isn't filled by itself. The coordinator is offered the next homes in line, and confirms them.
+- An approved home sees exact counts, however small its building is. A neighbor who is booked doesn't count on their other dates.
+- A resident isn't told of a day that's confirmed below the minimum, unless they're booked for it, and "Needs 2 more" ignores whether a neighbor is overdue. Approved residents of other buildings see "Crew busy" on that date.
 - A home that isn't approved can tick dates, but isn't counted and sees no counts. Nor does it see that the crew is busy, so it can tick such a date too. Only a coordinator changes an approved home's apartment.
 - Two apartments, or two buildings, are the same if their names differ only in capitals and spaces. A space between two numbers does count, so "1 12" isn't "11 2".
 - A coordinator can list a household that has no account. If it joins later, approving it hands that home over, with its place, its dates and any booking, and with the new contact details.

@@ -34,7 +34,7 @@ These are proved of particular queries and mutations.
 - They take today's date in the neighborhood as given, and working it out is only tested. "Added first" means having the lower id, and they take the store's word that later ids are higher.
 - Three things are checked at run time instead: no home is chosen twice for one day, no apartment is in line twice, and every home has a building and a household.
 - That a booking lasts until it's withdrawn, canceled or reported on is only tested. So are that no day is ranked twice, and which of two days with as many homes makes a full list.
-- Two homes are the same apartment only if they're spelled alike, and each has its own ticks until an approval makes them one (NOTES.md, questions 6 and 8).
+- Two homes are the same apartment only if they're spelled alike, and each has its own ticks until an approval makes them one (NOTES.md, questions 1 and 3).
 - A withdrawal is lost if its home is removed, and those made before withdrawals were saved can't overrule a tick in a handover.
 - The privacy proof names each export that it covers, which today is all that a resident can call about homes and days. It doesn't cover joining, signing in, passwords, mail, timing or what a mutation saves. It's about accounts with the resident's role, since the crew sees work lists.
 
@@ -45,6 +45,8 @@ The counts are exact, so someone who watches them and knows their neighbors can 
 - The longest-waiting go first, so a resident who knows the line may be able to tell who is on a day. One who is booked for a day below the minimum, and isn't overdue, knows that an overdue neighbor is on it.
 - Approved residents of other buildings see when every crew is busy. Someone who compares pages with one of them can find a day that their own page doesn't show.
 - Once a neighbor is connected, the resident's place in line shows whether that neighbor was ahead of them.
+
+Hiding who is overdue has a cost too. A day may go ahead with fewer homes than a resident was told that it needs, and neighbors aren't invited to fill it, though one who ticks its date is offered to the coordinator.
 
 ## What's only tested
 - Generated steps in two buildings, with crews, a handover and reports, are compared with a plain model. After each step that covers the ranking and its near misses, the confirmed days and their flags, the work lists and every listed home's page.
