@@ -1,7 +1,11 @@
+import calls { Edit }
+import random
+import unicode
 import server/scenarios
 import ./account { signed_in }
+import ./homes
 import ./main { play }
-import ./neighborhood { add_building, add_home, approved, home_of }
+import ./neighborhood { add_building, add_home, approved, family_in, home_of }
 import ./roster
 
 with scenarios
@@ -42,5 +46,62 @@ test "buildings' names differ by their marks, zeros and opening words" {
     for name in ["4B", "4-B", "04B", "Unit 4B"] { _ = add_building(admin, name) }
     expect add_building(admin, "4 b") fails e
       and e.message == "Another building already has that name."
+  })
+}
+
+// ## Generated doors
+
+// Few enough that doors are often alike. "1" and "12" can be run together as "11" and "2" can.
+table Part | text: Str | is_number: Bool {
+  b        | "b"       | false
+  e_acute  | "é"       | false
+  zero     | "0"       | true
+  one      | "1"       | true
+  two      | "2"       | true
+  eleven   | "11"      | true
+  twelve   | "12"      | true
+}
+
+type Door = List<Part> where 1 <= it.size <= 3
+type Doors = List<Door> where it.size <= 8
+
+// Writes a door in one of the ways that people do.
+fn spelled(door: Door, edit rng: random.Rng) -> Text {
+  (openings, gaps) = (["", "", "Apt", "APT.", "Flat", "#unit"], [" ", "-", "/", ".", "#", "–"])
+  var name =
+    Text(if door.size < 3 and rng.below(6) == 0 { "Apartment" } else { openings[rng.below(6)] })
+  for i, part in door {
+    needs_gap = if i == 0 { not part.is_number } else { part.is_number and door[i - 1].is_number }
+    if needs_gap or rng.below(2) == 0 { name.add(gaps[rng.below(gaps.size)]) }
+    if part.is_number and rng.below(2) == 0 { name.add("0") }
+    name.add(if rng.below(2) == 0 { unicode.upper(part.text) } else { Text(part.text) })
+  }
+
+  name
+}
+
+test "each door is in line just once, however it's spelled" (doors: Doors, seed: u64) {
+  set_time_limit(5m)
+  play(() => {
+    admin = signed_in("admin")
+    elm = add_building(admin)
+    var rng = random.new(seed), listed = Set<List<Part>>()
+    for door in doors {
+      for _ in 0..2 {
+        name = spelled(door, edit rng)
+        if listed.add(door) {
+          _ = add_home(admin, elm, name)
+        } else {
+          expect add_home(admin, elm, name) fails e and e.message == already_listed
+        }
+      }
+    }
+
+    door = doors.last() else return
+    (spare, name) = (add_home(admin, elm, "Attic"), spelled(door, edit rng))
+    moving = Server.homes.update(spare, Edit.of(family_in("Attic"), family_in(name)))
+    expect admin.send(moving) fails e and e.message == already_listed
+    _ = approved(admin, "ann", elm, spelled(door, edit rng))
+    expect admin.send(Server.roster.list()).size == listed.size + 1
   })
 }
