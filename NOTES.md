@@ -3,7 +3,6 @@
 ## Open questions
 1. **Should a withdrawal count before its home is approved?** It doesn't. If a listed household joins and withdraws a date on its new home, the listed home can still be booked for it. Approval then ends that booking, but declining doesn't. If it counted at once, a stranger could unbook anyone by registering their apartment.
 2. **Should a handover keep the coordinator's note for the crew?** It doesn't. The resident's note replaces it, even if theirs is blank, so "Deaf, text first" is lost without warning. Keeping it would show the resident what the coordinator wrote.
-3. **Are "4B", "4-B", "04B" and "Apt 4B" one apartment?** They count as four, so it's up to the coordinator to notice. Otherwise one household can be in line twice and count twice toward the minimum, and a withdrawal on one home leaves the other booked. A looser match could hand over the wrong home.
 
 ## Rules that always hold
 
@@ -28,7 +27,7 @@
 - Residents see counts of their neighbors, but never who is home when.
 - Only its resident or a coordinator changes a home's dates or details.
 - Only a coordinator approves a home or changes its place in line.
-- No apartment is in line twice.
+- No change puts an apartment in line twice.
 - A home is only marked as connected on a day that it was booked for, once that day has come.
 
 ## Other rules that people will notice
@@ -44,7 +43,9 @@
 - An approved home sees exact counts, however small its building is. A neighbor who is booked doesn't count on their other dates.
 - A resident isn't told of a day that's confirmed below the minimum, unless they're booked for it, and "Needs 2 more" ignores whether a neighbor is overdue. Approved residents of other buildings see "Crew busy" on that date.
 - A home that isn't approved can tick dates, but isn't counted and sees no counts. Nor does it see that the crew is busy, so it can tick such a date too. Only a coordinator changes an approved home's apartment.
-- Two apartments, or two buildings, are the same if their names differ only in capitals and spaces. A space between two numbers does count, so "1 12" isn't "11 2".
+- Apartments are compared by their letters and numbers alone, in order. Capitals, a number's leading zeros and an opening word "Apt", "Apartment", "Flat" or "Unit" don't count. A space or a mark between two numbers separates them, so "1-12" is "1 12", but not "112" or "11-2".
+- Two buildings are the same if their names differ only in capitals, and in spaces that don't divide two numbers. So are two apartments, such as "Flat", that the rule above leaves nothing of.
+- Saved homes that match each other, since an earlier release told them apart, stay in line and work as any others do. A registration that matches several can't be approved until a coordinator renames or removes the extra ones.
 - A coordinator can list a household that has no account. If it joins later, approving it hands that home over, with its place, its dates and any booking, and with the new contact details.
 - In a handover, the latest tick or withdrawal of each date stands, whichever of the two homes it was made on. If that withdraws a booked date that hasn't passed, the booking ends. Until the approval, nothing that's done on the registered home affects the listed one.
 - A booked home can't be removed, and only a coordinator removes a connected one. Disabling an account leaves its home in line. It then gets no email, so the work list reminds the coordinator to phone it, as for a home with no account.

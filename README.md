@@ -32,9 +32,9 @@ These are proved of particular queries and mutations.
 
 ### Where the proofs stop
 - They take today's date in the neighborhood as given, and working it out is only tested. "Added first" means having the lower id, and they take the store's word that later ids are higher.
-- Three things are checked at run time instead: no home is chosen twice for one day, no apartment is in line twice, and every home has a building and a household.
+- Three things are checked at run time instead: no home is chosen twice for one day, no change puts an apartment in line twice, and every home has a building and a household.
 - That a booking lasts until it's withdrawn, canceled or reported on is only tested. So are that no day is ranked twice, and which of two days with as many homes makes a full list.
-- Two homes are the same apartment only if they're spelled alike, and each has its own ticks until an approval makes them one (NOTES.md, questions 1 and 3).
+- Two homes of one apartment each have their own ticks until an approval makes them one (NOTES.md, question 1).
 - A withdrawal is lost if its home is removed, and those made before withdrawals were saved can't overrule a tick in a handover.
 - The privacy proof names each export that it covers, which today is all that a resident can call about homes and days. It doesn't cover joining, signing in, passwords, mail, timing or what a mutation saves. It's about accounts with the resident's role, since the crew sees work lists.
 
@@ -48,7 +48,14 @@ The counts are exact, so someone who watches them and knows their neighbors can 
 
 Hiding who is overdue has a cost too. A day may go ahead with fewer homes than a resident was told that it needs, and neighbors aren't invited to fill it, though one who ticks its date is offered to the coordinator.
 
+## When two apartments are the same
+One simple rule compares their letters and numbers (NOTES.md), and it can be wrong both ways.
+- It doesn't know that "4B" is also "B4", "No. 4B", "Four B" or "4B rear". A household that's listed under two such names counts twice toward the minimum, and a withdrawal under one doesn't reach the other, so it's up to the coordinator to notice.
+- It takes "-1" for "1", "01" for "1", and "Flat 2" for "Unit 2". If a building has both doors, give one a word of its own, as in "Basement 1".
+- Homes that were saved before this rule, and now match, still count as two until a coordinator removes one.
+
 ## What's only tested
+- Which names are the same apartment, on generated spellings.
 - Generated steps in two buildings, with crews, a handover and reports, are compared with a plain model. After each step that covers the ranking and its near misses, the confirmed days and their flags, the work lists and every listed home's page.
 - Generated bookings, withdrawals, reports and mail outages are compared with what a resident's email would lead them to expect.
 - Privacy is also tried on the whole server. Scenes of ticks, bookings, withdrawals and reports are played twice with the neighbors swapped, and the resident's replies are compared. The test can't make up a call that resets a password.

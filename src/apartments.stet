@@ -3,23 +3,25 @@
 import calls
 import server/backend { User }
 import ./access
-import ./spelling
+import ./model { Home }
+import ./spelling { ApartmentKey }
 import ./state { State }
 
-// Returns the id of the approved home that has this apartment.
-pub fn find(db: State, user: User, building_id: Str, apartment: Str) -> Text? {
-  wanted = spelling.key_of(apartment)
-  for (id, home) in db.homes_in(building_id) {
-    if home.status is :pending { continue }
-    listed = access.household(db, user, id).apartment
-    if spelling.key_of(listed) == wanted { return id }
-  }
+pub data Door { home_id: Text, home: Home, key: ApartmentKey }
 
-  none
+// A building's approved homes. Two can have one key, if an earlier release told them apart.
+pub fn doors_in(db: State, user: User, building_id: Str) -> List<Door> {
+  approved = db.homes_in(building_id).filter(((_, home)) => home.status is not :pending)
+  approved.map(((home_id, home)) => Door { home_id, home, key: key_of(db, user, home_id) })
+}
+
+pub fn key_of(db: State, user: User, home_id: Str) -> ApartmentKey {
+  spelling.apartment_key(access.household(db, user, home_id).apartment)
 }
 
 pub fn check_is_free(db: State, user: User, building_id: Str, apartment: Str) {
-  if find(db, user, building_id, apartment) is not none {
+  wanted = spelling.apartment_key(apartment)
+  if doors_in(db, user, building_id).any(it => it.key == wanted) {
     fail calls.invalid("That apartment is already listed in this building.")
   }
 }

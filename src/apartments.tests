@@ -1,11 +1,17 @@
-import calls { Edit }
+import calls { Edit, Seen }
 import random
+import test_tabs
 import unicode
-import server/scenarios
+import server/scenarios { TestClient, kill, start, write_file }
 import ./account { signed_in }
+import ./calendar { march }
+import ./dates
 import ./homes
 import ./main { play }
-import ./neighborhood { add_building, add_home, approved, family_in, home_of }
+import ./model { Household }
+import ./neighborhood {
+  add_building, add_home, approve_latest, approved, confirm_day, family_in, home_of, registered,
+}
 import ./roster
 
 with scenarios
@@ -49,6 +55,59 @@ test "buildings' names differ by their marks, zeros and opening words" {
   })
 }
 
+// ## Homes that an earlier release told apart
+
+// The release before `apartment_key` saved this as data/state.1, in a scene that added Elm Court
+// and then listed "4B" and "Apt 4B". Only the zeros at its end were cut off.
+const old_journal: [u8] = embed "twin_apartments.journal"
+
+pub data Twins { admin: TestClient, elm: Text, ids: List<Text> }
+
+pub fn restart_on_twins() -> Twins {
+  kill()
+  write_file("data/state.1", old_journal)
+  start([])
+  admin = signed_in("admin")
+  elm = admin.send(Server.homes.building_choices())[0].id
+  Twins { ids: admin.send(Server.roster.list()).map(it => it.id), admin, elm }
+}
+
+test "saved homes that now match can each be ticked, booked and edited" {
+  play(() => {
+    Twins { admin, elm, ids } = restart_on_twins()
+    for id in ids { admin.send(Server.dates.set(id, march(8), true)) }
+    confirm_day(admin, elm, 8)
+    for id in ids {
+      saved = admin.send(Server.homes.get(id)).household
+      _ = admin.send(Server.homes.update(id, Edit.of(saved, Household { ..saved, phone: "777" })))
+    }
+
+    expect admin.send(Server.roster.list()).map(it => "{it.apartment} {it.phone} {it.stage.name}")
+      == ["4B 777 booked", "Apt 4B 777 booked"]
+  })
+}
+
+test "a registration that matches several homes waits until one is left" with test_tabs {
+  play(() => {
+    Twins { admin, elm, ids } = restart_on_twins()
+    ann = registered("ann", elm, "4-B")
+    refusal = "Several homes have that apartment: 4B, Apt 4B. Rename or remove the extra ones."
+    expect approve_latest(admin) fails e and e.message == refusal
+    tab = admin.open_tab("/homes")
+    expect tab.is_visible(refusal) and not tab.is_visible("Approve Elm Court 4-B")
+
+    if each(true, false) {
+      admin.send(Server.homes.remove(ids[1], Seen.of(:waiting)))
+    } else {
+      _ = admin.send(Server.homes.update(ids[1], Edit.of(family_in("Apt 4B"), family_in("4C"))))
+    }
+
+    tab.reload()
+    tab.click("Approve Elm Court 4-B")
+    expect home_of(ann).id == ids[0]
+  })
+}
+
 // ## Generated doors
 
 // Few enough that doors are often alike. "1" and "12" can be run together as "11" and "2" can.
@@ -62,11 +121,11 @@ table Part | text: Str | is_number: Bool {
   twelve   | "12"      | true
 }
 
-type Door = List<Part> where 1 <= it.size <= 3
-type Doors = List<Door> where it.size <= 8
+type Parts = List<Part> where 1 <= it.size <= 3
+type Doors = List<Parts> where it.size <= 8
 
 // Writes a door in one of the ways that people do.
-fn spelled(door: Door, edit rng: random.Rng) -> Text {
+fn spelled(door: Parts, edit rng: random.Rng) -> Text {
   (openings, gaps) = (["", "", "Apt", "APT.", "Flat", "#unit"], [" ", "-", "/", ".", "#", "–"])
   var name =
     Text(if door.size < 3 and rng.below(6) == 0 { "Apartment" } else { openings[rng.below(6)] })

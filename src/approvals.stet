@@ -2,32 +2,51 @@
 import calls { Seen }
 import server/backend { Staff, Tx, User }
 import ./access
-import ./apartments
+import ./apartments { Door }
 import ./calendar
 import ./handover
 import ./model { Home, Household }
 import ./notices
+import ./spelling
 import ./state { State }
 
-// Whether the apartment is listed already, and if so, whether that home has an account.
-pub type Listing = unlisted | without_account(home_id: Text) | taken
+// Whether the apartment is listed already, and if so, whether that home can be handed over.
+pub type Listing = unlisted | without_account(home_id: Text) | refused(reason: Text)
 
 pub data Applicant { key id: Text, building: Text, household: Household, listing: Listing }
 
 export query list(staff: Staff, db: State) -> List<Applicant> {
-  pending = db.homes.all().to_list().filter(((_, home)) => home.status is :pending)
-  pending.map(((id, home)) => applicant(db, User.of_staff(staff), id, home))
-}
-
-fn applicant(db: State, user: User, id: Str, home: Home) -> Applicant {
-  household = access.household(db, user, id)
-  listing: Listing = match apartments.find(db, user, home.building_id, household.apartment) {
-    none => :unlisted
-    some(other) if access.home(db, user, other).resident_id is none => :without_account(other)
-    some(_) => :taken
+  user = User.of_staff(staff)
+  var applicants = List<Applicant>()
+  for building_id in db.buildings.all().keys() {
+    pending = db.homes_in(building_id).filter(((_, home)) => home.status is :pending)
+    if pending.is_empty() { continue }
+    doors = apartments.doors_in(db, user, building_id)
+    for (id, home) in pending { applicants.push(applicant(db, user, id, home, doors)) }
   }
 
+  applicants.sorted_by(it => it.id[..])
+}
+
+fn applicant(db: State, user: User, id: Str, home: Home, doors: [Door]) -> Applicant {
+  household = access.household(db, user, id)
+  key = spelling.apartment_key(household.apartment)
+  listing = listing_of(db, user, doors.filter(it => it.key == key))
   Applicant { id, building: db.building_of(home).name, household, listing }
+}
+
+fn listing_of(db: State, user: User, matches: [Door]) -> Listing {
+  door = matches.first() else return :unlisted
+  if matches.size > 1 {
+    names = matches.map(it => access.household(db, user, it.home_id).apartment).join(", ")
+    return :refused("Several homes have that apartment: {names}. Rename or remove the extra ones.")
+  }
+
+  if door.home.resident_id is not none {
+    return :refused("Another account already has that apartment.")
+  }
+
+  :without_account(door.home_id)
 }
 
 // allow(mass-assignment): the household that was seen is only compared.
@@ -35,7 +54,7 @@ export mutation approve(staff: Staff, edit db: State, edit tx: Tx, seen: Seen<Ap
   (user, id) = (User.of_staff(staff), seen.value.id)
   home = access.home(db, user, id)
   if home.status is not :pending { fail calls.invalid("That home has already been approved.") }
-  current = applicant(db, user, id, home)
+  current = applicant(db, user, id, home, apartments.doors_in(db, user, home.building_id))
   seen.check_unchanged(current)
   notices.tell_resident(db, edit tx, id, :approved)
   match current.listing {
@@ -55,6 +74,6 @@ export mutation approve(staff: Staff, edit db: State, edit tx: Tx, seen: Seen<Ap
         notices.tell_resident(db, edit tx, listed_id, :booked(date))
       }
     }
-    :taken => fail calls.invalid("Another account already has that apartment.")
+    :refused(reason) => fail calls.invalid(reason)
   }
 }

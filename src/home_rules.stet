@@ -3,7 +3,7 @@
 import time { Date }
 import server/private_rows
 import ./model { Home }
-import ./spelling
+import ./spelling { ApartmentKey }
 import ./state { State }
 
 // The crew may also change the status of a home that's on a work list.
@@ -73,10 +73,10 @@ fn has_own_apartment(before: State, after: State, home_id: Str) -> Bool {
 }
 
 // Returns an approved home's building and apartment.
-fn address_in_line(db: State, home_id: Str) -> (Text, Text)? {
+fn address_in_line(db: State, home_id: Str) -> (Text, ApartmentKey)? {
   home = try db.homes.get(home_id)
   if home.status is :pending { return none }
   stored = try db.households.get(home_id)
   household = try stored.read(private_rows.read_as(home_id))
-  (home.building_id, spelling.key_of(household.apartment))
+  (home.building_id, spelling.apartment_key(household.apartment))
 }

@@ -105,7 +105,7 @@ export mutation register(
 export mutation update(user: User, edit db: State, id: Text, change: Edit<Household>) -> Household {
   (home, saved) = (access.home(db, user, id), access.household(db, user, id))
   household = change.over(saved)
-  if spelling.key_of(household.apartment) != spelling.key_of(saved.apartment) {
+  if spelling.apartment_key(household.apartment) != spelling.apartment_key(saved.apartment) {
     check_may_move(db, user, home, household.apartment)
   }
 

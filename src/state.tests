@@ -113,6 +113,8 @@ test "every home has a building and a household" {
 test "no apartment is in line twice" {
   rule = "no apartment is in line twice"
   expect broken_by("office", :coordinator, db => db.put_household("bo", family_in("A nn"))) == rule
+  expect broken_by("office", :coordinator, db => db.put_household("bo", family_in("Flat #ann")))
+    == rule
 
   var before = sample()
   add_home(edit before, "ed", :pending, since: 10)

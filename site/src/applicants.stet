@@ -32,8 +32,8 @@ view ApplicantRow(applicant: Applicant) {
     <div>
       <a href="/homes/{applicant.id}">{@name}</a>
       <small>"{@household.contact_name} · {@household.phone}"</small>
-      if applicant.listing is :taken {
-        <p class="danger">"Another account already has this apartment."</p>
+      if applicant.listing is :refused(reason) {
+        <p class="danger">{reason}</p>
       } else if applicant.listing is :without_account(listed_id) {
         <p class="warning">
           "Approving hands over " <a href="/homes/{listed_id}">"a home that you listed"</a>
@@ -41,7 +41,7 @@ view ApplicantRow(applicant: Applicant) {
         </p>
       }
     </div>
-    if applicant.listing is not :taken {
+    if applicant.listing is not :refused(_) {
       <button
         aria-label="Approve {@name}"
         on.click={await Server.approvals.approve(@decision.seen)}
