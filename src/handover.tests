@@ -1,14 +1,16 @@
-import calls { Seen }
+import calls { Edit, Seen }
 import tasks
-import server/scenarios { kill, start, wait }
+import server/scenarios { TestClient, kill, start, wait }
 import ./account { signed_in }
 import ./approvals
 import ./calendar { march }
 import ./dates
 import ./days { Scene }
+import ./homes
 import ./main { play }
+import ./model { Household }
 import ./neighborhood {
-  add_building, add_home, approve_latest, confirm_day, home_of, registered, tick,
+  add_building, add_home, approve_latest, confirm_day, family_in, home_of, registered, tick,
 }
 import ./reports
 import ./roster
@@ -111,5 +113,50 @@ test "undoing a connection doesn't book a home for a date that it has withdrawn"
     expect home_of(ann).status == :connected(march(8))
     admin.send(Server.reports.set_connected(listed_id, march(8), elm, false))
     expect home_of(ann).status is :waiting
+  })
+}
+
+// ## Notes for the crew
+
+fn set_note(writer: TestClient, home_id: Str, note: Str) {
+  saved = writer.send(Server.homes.get(home_id)).household
+  _ = writer.send(Server.homes.update(home_id, Edit.of(saved, Household { ..saved, note })))
+}
+
+fn with_notes(listed_note: Str, anns_note: Str) -> Scene {
+  scene = listed_twice()
+  set_note(scene.admin, scene.admin.send(Server.roster.list())[0].id, listed_note)
+  set_note(scene.ann, home_of(scene.ann).id, anns_note)
+  scene
+}
+
+test "a handover keeps the listed note, and then the resident's" {
+  play(() => {
+    (anns_note, kept) = each(
+      ("", "Deaf, text first"),
+      ("Deaf, text first", "Deaf, text first"),
+      ("Dog inside", "Deaf, text first / Dog inside"),
+    )
+    Scene { admin, ann, elm } = with_notes("Deaf, text first", anns_note)
+    approve_latest(admin)
+    expect home_of(ann).household == Household { ..family_in("1"), note: kept }
+    confirm_day(admin, elm, 8)
+    expect admin.send(Server.days.work_list(march(8), elm)).visits[0].note == kept
+  })
+}
+
+const too_long = "The two notes come to over 300 characters. Shorten one, and then approve."
+
+test "notes that would pass 300 characters hold up the approval until one is shortened" {
+  play(() => {
+    Scene { admin, ann, .. } = with_notes("a".repeat(150), "é".repeat(148))
+    listed_id = admin.send(Server.roster.list())[0].id
+    before = (home_of(ann), admin.send(Server.homes.get(listed_id)))
+    expect approve_latest(admin) fails e and e.message == too_long
+    expect (home_of(ann), admin.send(Server.homes.get(listed_id))) == before
+
+    set_note(admin, home_of(ann).id, "é".repeat(147))
+    approve_latest(admin)
+    expect home_of(ann).household.note == "{"a".repeat(150)} / {"é".repeat(147)}"
   })
 }
