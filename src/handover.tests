@@ -1,5 +1,6 @@
 import calls { Edit, Seen }
 import tasks
+import unicode
 import server/scenarios { TestClient, kill, start, wait }
 import ./account { signed_in }
 import ./approvals
@@ -8,7 +9,7 @@ import ./dates
 import ./days { Scene }
 import ./homes
 import ./main { play }
-import ./model { Household }
+import ./model { Household, Note }
 import ./neighborhood {
   add_building, add_home, approve_latest, confirm_day, family_in, home_of, registered, tick,
 }
@@ -158,5 +159,22 @@ test "notes that would pass 300 characters hold up the approval until one is sho
     set_note(admin, home_of(ann).id, "é".repeat(147))
     approve_latest(admin)
     expect home_of(ann).household.note == "{"a".repeat(150)} / {"é".repeat(147)}"
+  })
+}
+
+test "whatever was written for the crew is there once after a handover" (one: Note, other: Note) {
+  set_time_limit(5m)
+  play(() => {
+    (listed_note, anns_note) = each((one, other), (one, one), (one, " "), (" ", other))
+    Scene { admin, ann, .. } = with_notes(listed_note, anns_note)
+    written = [listed_note, anns_note].filter(it => not unicode.trim(it).is_empty())
+    is_repeated = written.size == 2 and unicode.trim(listed_note) == unicode.trim(anns_note)
+    kept = written[..if is_repeated { 1 } else { written.size }].join(" / ")
+    if kept.char_count() > 300 {
+      expect approve_latest(admin) fails e and e.message == too_long
+    } else {
+      approve_latest(admin)
+      expect unicode.trim(home_of(ann).household.note) == unicode.trim(kept)
+    }
   })
 }
