@@ -2,7 +2,6 @@
 
 ## Open questions
 1. **Should a withdrawal count before its home is approved?** It doesn't. If a listed household joins and withdraws a date on its new home, the listed home can still be booked for it. Approval then ends that booking, but declining doesn't. If it counted at once, a stranger could unbook anyone by registering their apartment.
-2. **Should a handover keep the coordinator's note for the crew?** It doesn't. The resident's note replaces it, even if theirs is blank, so "Deaf, text first" is lost without warning. Keeping it would show the resident what the coordinator wrote.
 
 ## Rules that always hold
 
@@ -47,6 +46,7 @@
 - Two buildings are the same if their names differ only in capitals, and in spaces that don't divide two numbers. So are two apartments, such as "Flat", that the rule above leaves nothing of.
 - Saved homes that match each other, since an earlier release told them apart, stay in line and work as any others do. A registration that matches several can't be approved until a coordinator renames or removes the extra ones.
 - A coordinator can list a household that has no account. If it joins later, approving it hands that home over, with its place, its dates and any booking, and with the new contact details.
+- A handover keeps both notes for the crew, the listed one first, joined by " / ". If one is blank, or they differ only in the spaces around them, it keeps just one. The coordinator is shown the listed note beforehand, and told that the resident will be able to read it. If the result would pass 300 characters, the approval is refused until one is shortened.
 - In a handover, the latest tick or withdrawal of each date stands, whichever of the two homes it was made on. If that withdraws a booked date that hasn't passed, the booking ends. Until the approval, nothing that's done on the registered home affects the listed one.
 - A booked home can't be removed, and only a coordinator removes a connected one. Disabling an account leaves its home in line. It then gets no email, so the work list reminds the coordinator to phone it, as for a home with no account.
 - A building can't be removed while it has homes, or a confirmed or finished day.

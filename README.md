@@ -55,7 +55,7 @@ One simple rule compares their letters and numbers (NOTES.md), and it can be wro
 - Homes that were saved before this rule, and now match, still count as two until a coordinator removes one.
 
 ## What's only tested
-- Which names are the same apartment, on generated spellings.
+- Which names are the same apartment, on generated spellings, and what a handover keeps of two generated notes.
 - Generated steps in two buildings, with crews, a handover and reports, are compared with a plain model. After each step that covers the ranking and its near misses, the confirmed days and their flags, the work lists and every listed home's page.
 - Generated bookings, withdrawals, reports and mail outages are compared with what a resident's email would lead them to expect.
 - Privacy is also tried on the whole server. Scenes of ticks, bookings, withdrawals and reports are played twice with the neighbors swapped, and the resident's replies are compared. The test can't make up a call that resets a password.

@@ -5,13 +5,13 @@ import ./access
 import ./apartments { Door }
 import ./calendar
 import ./handover
-import ./model { Home, Household }
+import ./model { Home, Household, Note }
 import ./notices
 import ./spelling
 import ./state { State }
 
 // Whether the apartment is listed already, and if so, whether that home can be handed over.
-pub type Listing = unlisted | without_account(home_id: Text) | refused(reason: Text)
+pub type Listing = unlisted | without_account(home_id: Text, note: Note) | refused(reason: Text)
 
 pub data Applicant { key id: Text, building: Text, household: Household, listing: Listing }
 
@@ -46,7 +46,7 @@ fn listing_of(db: State, user: User, matches: [Door]) -> Listing {
     return :refused("Another account already has that apartment.")
   }
 
-  :without_account(door.home_id)
+  :without_account(door.home_id, access.household(db, user, door.home_id).note)
 }
 
 // allow(mass-assignment): the household that was seen is only compared.
@@ -59,13 +59,16 @@ export mutation approve(staff: Staff, edit db: State, edit tx: Tx, seen: Seen<Ap
   notices.tell_resident(db, edit tx, id, :approved)
   match current.listing {
     :unlisted => db.homes.put(id, Home { ..home, status: :waiting })
-    :without_account(listed_id) => {
+    :without_account(listed_id, listed_note) => {
+      note = handover.joined_notes(listed_note, current.household.note) else fail calls.invalid(
+        "The two notes come to over 300 characters. Shorten one, and then approve."
+      )
       listed = access.home(db, user, listed_id)
       today = calendar.today(db, tx.now)
       merged = handover.merged(listed, home, today)
       db.remove_home(id)
       db.homes.put(listed_id, merged)
-      db.put_household(listed_id, current.household)
+      db.put_household(listed_id, Household { ..current.household, note })
       if listed.status is :booked(date) and merged.status is :waiting {
         notices.tell_resident(db, edit tx, listed_id, :withdrawn(date))
         notices.tell_of_withdrawal(db, edit tx, (date, listed.building_id))

@@ -1,6 +1,7 @@
 // A household that phoned first and joined later has two homes, until its approval makes them one.
 import time { Date }
-import ./model { Answer, Home }
+import unicode
+import ./model { Answer, Home, Note }
 
 // The household keeps its place in line, and its latest answer about each date stands, whichever
 // home that was given for. So it keeps its booking too, unless it has withdrawn that date.
@@ -37,4 +38,12 @@ pub fn merged(listed: Home, registered: Home, today: Date) -> Home {
     dates,
     answers,
   }
+}
+
+// Returns none if the two are too long for one note.
+pub fn joined_notes(listed: Note, registered: Note) -> Note? {
+  (first, second) = (unicode.trim(listed), unicode.trim(registered))
+  if first.is_empty() { return registered }
+  if second.is_empty() or second == first { return listed }
+  Note.of("{listed} / {registered}")
 }

@@ -1,5 +1,6 @@
 import calls { Edit, Seen }
 import tasks
+import test_tabs { css }
 import unicode
 import server/scenarios { TestClient, kill, start, wait }
 import ./account { signed_in }
@@ -143,6 +144,24 @@ test "a handover keeps the listed note, and then the resident's" {
     expect home_of(ann).household == Household { ..family_in("1"), note: kept }
     confirm_day(admin, elm, 8)
     expect admin.send(Server.days.work_list(march(8), elm)).visits[0].note == kept
+  })
+}
+
+test "the coordinator is shown the listed note, and approves only the one that they saw"
+    with test_tabs {
+  play(() => {
+    Scene { admin, ann, .. } = with_notes("Deaf, text first", "")
+    tab = admin.open_tab("/homes")
+    expect tab.has_text(
+      css(".applicants"),
+      "The resident will be able to read its note for the crew",
+    )
+    expect tab.texts(css(".applicants q")) == ["Deaf, text first"]
+    expect home_of(ann).household.note == ""
+
+    seen = Seen.of(admin.send(Server.approvals.list())[0])
+    set_note(admin, admin.send(Server.roster.list())[0].id, "Key under the mat")
+    expect admin.send(Server.approvals.approve(seen)) fails e and e.code == "changed_elsewhere"
   })
 }
 

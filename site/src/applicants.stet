@@ -34,11 +34,14 @@ view ApplicantRow(applicant: Applicant) {
       <small>"{@household.contact_name} · {@household.phone}"</small>
       if applicant.listing is :refused(reason) {
         <p class="danger">{reason}</p>
-      } else if applicant.listing is :without_account(listed_id) {
+      } else if applicant.listing is :without_account(listed_id, note) {
         <p class="warning">
           "Approving hands over " <a href="/homes/{listed_id}">"a home that you listed"</a>
           ", with its dates. Check that it's the same household."
         </p>
+        if not note.is_blank() {
+          <p>"The resident will be able to read its note for the crew: " <q>{note}</q></p>
+        }
       }
     </div>
     if applicant.listing is not :refused(_) {
