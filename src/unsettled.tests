@@ -1,0 +1,132 @@
+import calls { Seen }
+import test_tabs { css }
+import server/scenarios { TestClient }
+import ./account { signed_in }
+import ./approvals
+import ./calendar { march }
+import ./dates
+import ./days { Scene }
+import ./homes { HomePage }
+import ./main { play }
+import ./neighborhood {
+  add_building, add_home, approve_latest, confirm_day, confirmation, home_of, registered, tick,
+}
+import ./people { invited }
+import ./ranking
+import ./roster
+
+with scenarios
+
+// Homes 1 and 2 have ticked March 8, and Ann has registered apartment 1.
+fn listed_and_registered() -> Scene {
+  admin = signed_in("admin")
+  elm = add_building(admin)
+  for apartment in ["1", "2"] {
+    _ = add_home(admin, elm, apartment, days_waited: 5, ticks: [8])
+  }
+
+  Scene { ann: registered("ann", elm, "Apt 1"), admin, elm }
+}
+
+fn tick_and_withdraw(resident: TestClient) {
+  for is_ticked in [true, false] { tick(resident, [8], is_ticked) }
+}
+
+fn booked(admin: TestClient) -> List<Text> {
+  admin.send(Server.roster.list()).filter(it => it.stage is :booked).map(it => it.apartment)
+}
+
+const held_up = "Apartment 1 has withdrawn this date. Approve or decline its registration first."
+
+test "a day isn't confirmed for a home that has withdrawn it while waiting for approval"
+    with test_tabs {
+  play(() => {
+    Scene { admin, ann, elm } = listed_and_registered()
+    confirming = confirmation(admin, elm, 8)
+    tick_and_withdraw(ann)
+    expect admin.send(confirming) fails e and e.message == held_up
+    expect admin.send(Server.days.list()).is_empty()
+    expect admin.send(Server.ranking.plan("", 8)).ranked.map(it => (it.date, it.homes))
+      == [(march(8), 2)]
+
+    tab = admin.open_tab("/plan/{march(8)}/{elm}")
+    expect tab.texts(css(".alert")) == [held_up] and tab.is_disabled("Confirm")
+    approve_latest(admin)
+    expect confirm_day(admin, elm, 8) fails e
+      and e.message.starts_with("This day has too few homes")
+  })
+}
+
+test "declining discards the withdrawal, and says so first" with test_tabs {
+  play(() => {
+    Scene { admin, ann, elm } = listed_and_registered()
+    tick_and_withdraw(ann)
+    (screen, button, answer) = each(
+      ("/homes", "Decline Elm Court Apt 1", "Decline"),
+      ("/homes/{home_of(ann).id}", "Remove this home", "Remove"),
+    )
+    tab = admin.open_tab(screen)
+    tab.click(button)
+    expect tab.has_text(css("dialog"), "This discards its withdrawal of Monday, Mar 8.")
+    tab.click(answer)
+    confirm_day(admin, elm, 8)
+    expect booked(admin) == ["1", "2"]
+  })
+}
+
+test "a later tick on the listed home settles the withdrawal" {
+  play(() => {
+    Scene { admin, ann, elm } = listed_and_registered()
+    tick_and_withdraw(ann)
+    admin.send(Server.dates.set(admin.send(Server.roster.list())[0].id, march(8), true))
+    confirm_day(admin, elm, 8)
+    expect booked(admin) == ["1", "2"]
+  })
+}
+
+test "a withdrawal doesn't hold up a day that would leave its home out" {
+  play(() => {
+    admin = signed_in("admin")
+    elm = add_building(admin)
+    _ = add_home(admin, elm, "1", days_waited: 5, ticks: [8])
+    for apartment in ["2", "3", "4"] { _ = add_home(admin, elm, apartment, 6, ticks: [8]) }
+    tick_and_withdraw(registered("ann", elm, "1"))
+    confirm_day(admin, elm, 8)
+    expect booked(admin) == ["2", "3", "4"]
+  })
+}
+
+const warning =
+  "Apartment 1 is booked for Monday, Mar 8, but a registration for it has withdrawn that date."
+
+test "a booking stands until the approval, and only coordinators are warned" with test_tabs {
+  play(() => {
+    admin = signed_in("admin")
+    elm = add_building(admin)
+    for apartment in ["1", "2"] {
+      _ = add_home(admin, elm, apartment, days_waited: 5, ticks: [8])
+    }
+
+    confirm_day(admin, elm, 8)
+    ann = registered("ann", elm, "1")
+    tick_and_withdraw(ann)
+    expect booked(admin) == ["1", "2"]
+
+    work_list = "/days/{march(8)}/{elm}"
+    expect admin.open_tab(work_list).has_text(css("main"), warning)
+    expect admin.open_tab("/homes").has_text(css(".applicants"), warning)
+    on_site = invited("cy", :crew).0.open_tab(work_list)
+    expect on_site.texts(css("td strong")) == ["1", "2"] and not on_site.is_visible(css(".alert"))
+
+    // Bo does as Ann did, for an apartment that was never listed.
+    bo = registered("bo", elm, "9")
+    tick_and_withdraw(bo)
+    HomePage { id, household, .. } = home_of(ann)
+    expect home_of(ann) == HomePage { ..home_of(bo), id, household }
+
+    admin.send(Server.approvals.approve(Seen.of(admin.send(Server.approvals.list())[0])))
+    expect booked(admin) == ["2"]
+    expect admin.send(Server.days.list()).map(it => it.is_short) == [true]
+    expect not admin.open_tab(work_list).has_text(css("main"), warning)
+  })
+}
