@@ -7,7 +7,7 @@ import ./state { State }
 import ./turnout
 
 // Returns the date that a change books a home for, if it does.
-fn new_booking(old_home: Home?, home: Home) -> Date? {
+pub fn new_booking(old_home: Home?, home: Home) -> Date? {
   if home.status is :booked(date) and old_home?.visit() != date { date } else { none }
 }
 

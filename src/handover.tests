@@ -69,8 +69,8 @@ test "a booking is handed over, unless its resident has withdrawn the date" {
     Scene { admin, ann, elm } = listed_twice()
     has_withdrawn = each(true, false)
     tick(ann, [8])
-    if has_withdrawn { tick(ann, [8], is_ticked: false) }
     confirm_day(admin, elm, 8)
+    if has_withdrawn { tick(ann, [8], is_ticked: false) }
     approve_latest(admin)
     expect home_of(ann).status == if has_withdrawn { :waiting } else { :booked(march(8)) }
     expect admin.send(Server.days.list()).map(it => it.is_short) == [has_withdrawn]

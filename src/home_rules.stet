@@ -76,7 +76,11 @@ fn has_own_apartment(before: State, after: State, home_id: Str) -> Bool {
 fn address_in_line(db: State, home_id: Str) -> (Text, ApartmentKey)? {
   home = try db.homes.get(home_id)
   if home.status is :pending { return none }
+  (home.building_id, try apartment_of(db, home_id))
+}
+
+pub fn apartment_of(db: State, home_id: Str) -> ApartmentKey? {
   stored = try db.households.get(home_id)
   household = try stored.read(private_rows.read_as(home_id))
-  (home.building_id, spelling.apartment_key(household.apartment))
+  spelling.apartment_key(household.apartment)
 }

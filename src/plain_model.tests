@@ -66,7 +66,7 @@ pub fn Plain.apply(edit self, step: Step) -> Bool {
     }
     :confirm(date, building) => {
       chosen = @chosen((date, building))
-      if chosen.is_empty() { return false }
+      if chosen.is_empty() or (chosen.has(0) and @is_unsettled(date)) { return false }
       for number in chosen { @homes[number].booked = date }
       if not @confirmed.has((date, building)) { @confirmed.push((date, building)) }
     }
@@ -138,6 +138,14 @@ fn Plain.is_on_schedule(self, date: Int) -> Bool { date >= @today + 2 and date i
 pub fn Plain.is_open(self, day: PlainDay) -> Bool {
   has_crew = @confirmed.has(day) or @crews_out(day.0) < @crews
   has_crew and @is_on_schedule(day.0)
+}
+
+// Whether approving Ann would untick this date on home 0.
+pub fn Plain.is_unsettled(self, date: Int) -> Bool {
+  not @is_ann_approved
+    and date >= @today
+    and @homes[0].ticks.has(date)
+    and @last_word.get(date) == false
 }
 
 pub fn Plain.is_under_way(self, day: PlainDay) -> Bool {

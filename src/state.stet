@@ -144,6 +144,10 @@ pub State is saved_state.Stored {
     kept_waiting = tx.keeps_rule("only a waiting home is booked, for a later date", were_waiting)
     proved require kept_waiting
 
+    are_heeded = withdrawal_rules.count_before_approval(before, after)
+    kept_heeded = tx.keeps_rule("nobody is booked against an unsettled withdrawal", are_heeded)
+    proved require kept_heeded
+
     has_minimum = booking_rules.meets_minimum(before, after, today)
     kept_minimum = tx.keeps_rule("a day needs the minimum, or an overdue home", has_minimum)
     proved require kept_minimum

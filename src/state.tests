@@ -259,6 +259,21 @@ test "a withdrawal isn't forgotten until its date has passed" {
   expect broken_by("office", :coordinator, hand_over_carelessly, before, today) == rule
 }
 
+test "nobody is booked against an unsettled withdrawal" {
+  var before = sample()
+  change_home(edit before, "bo", home => { home.resident_id = none })
+  add_home(edit before, "ed", :pending, since: 10)
+  withdraw(edit before, "ed")
+  rule = "nobody is booked against an unsettled withdrawal"
+  (apartment, broken) = each(("Flat bo", rule), ("ann", ""), ("9", ""))
+  before.put_household("ed", family_in(apartment))
+  expect broken_by_booking(["ann", "bo"], before) == broken
+
+  later = before.new_answer(march(17), is_ticked: true)
+  change_home(edit before, each("bo", "ed"), home => home.answers.push(later))
+  expect broken_by_booking(["ann", "bo"], before) == ""
+}
+
 test "nobody is booked for a day that's off" {
   (rule, before) = ("nobody is booked for a day that's off", with_ann_and_bo_booked())
   expect broken_by("office", :coordinator, db => db.days.remove((march(17), "elm")), before) == rule

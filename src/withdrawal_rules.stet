@@ -1,7 +1,9 @@
 // The tests that `State.rules` makes of withdrawals. A booked date has to be ticked, and these keep
 // a withdrawn date from being ticked by anything but a later answer.
 import time { Date }
-import ./model { Home }
+import ./booking_rules
+import ./home_rules
+import ./model { Answer, Home }
 import ./state { State }
 
 // As in `bookings_are_ticked`, this lets off a home that was already wrong, and none is.
@@ -46,4 +48,29 @@ fn remembers(home: Home, previous: Home, answers_before: Int, today: Date) -> Bo
       or home.answers.has(answer)
       or home.answers.any(it => it.date == answer.date and it.number > answers_before)
   })
+}
+
+pub fn count_before_approval(before: State, after: State) -> Bool {
+  after.homes.all_changes(before.homes, (id, old_home, new_home) => {
+    home = new_home else return true
+    date = booking_rules.new_booking(old_home, home) else return true
+    not is_withdrawn_by_registration(before, id, date)
+  })
+}
+
+// Only a home that has no account can turn out to be the registered household's.
+pub fn is_withdrawn_by_registration(db: State, listed_id: Str, date: Date) -> Bool {
+  listed = db.homes.get(listed_id) else return false
+  listed.resident_id is none and db.homes_in(listed.building_id).any(((id, other)) => {
+    other.status is :pending
+      and other.answers.any(it => withdraws(it, date, listed) and withdraws(it, date, other))
+      and home_rules.apartment_of(db, id) == home_rules.apartment_of(db, listed_id)
+  })
+}
+
+// Whether this answer withdraws the date, and the home has no later tick of it.
+fn withdraws(answer: Answer, date: Date, home: Home) -> Bool {
+  answer.date == date
+    and not answer.is_ticked
+    and not home.answers.any(it => it.date == date and it.is_ticked and it.number > answer.number)
 }
