@@ -1,7 +1,7 @@
 # Notes
 
 ## Open questions
-1. **Should a withdrawal count before its home is approved?** It doesn't. If a listed household joins and withdraws a date on its new home, the listed home can still be booked for it. Approval then ends that booking, but declining doesn't. If it counted at once, a stranger could unbook anyone by registering their apartment.
+1. **Is a withdrawal unsettled if its registration matches several saved homes?** That registration can't be approved yet, so it's unclear which home it would untick. It counts as unsettled for each of them that has no account, since otherwise the household could be booked for a date that it has withdrawn.
 
 ## Rules that always hold
 
@@ -16,7 +16,8 @@
 - Nobody is booked for a day that has fewer homes than its building's minimum, unless one of them has passed the maximum wait.
 - No day is booked beyond the most that it can hold.
 - Nobody is booked ahead of a neighbor who has waited longer and can be home that day.
-- Nobody is booked for a date that they haven't ticked, or have since withdrawn.
+- Nobody is booked for a date that they haven't ticked, or have since withdrawn on that home.
+- Nobody is newly booked for a date that they've withdrawn, even while that withdrawal is unsettled. It's unsettled when it was made on a home that isn't approved, its date hasn't passed, and approving that home would untick the date on a listed one.
 - A home is booked for one day at a time, and only while it's approved and waiting.
 - Nobody is booked for a day that's canceled or finished, or for today or a date that has passed.
 - A crew is never sent to two buildings on one date.
@@ -47,7 +48,10 @@
 - Saved homes that match each other, since an earlier release told them apart, stay in line and work as any others do. A registration that matches several can't be approved until a coordinator renames or removes the extra ones.
 - A coordinator can list a household that has no account. If it joins later, approving it hands that home over, with its place, its dates and any booking, and with the new contact details.
 - A handover keeps both notes for the crew, the listed one first, joined by " / ". If one is blank, or they differ only in the spaces around them, it keeps just one. The coordinator is shown the listed note beforehand, and told that the resident will be able to read it. If the result would pass 300 characters, the approval is refused until one is shortened.
-- In a handover, the latest tick or withdrawal of each date stands, whichever of the two homes it was made on. If that withdraws a booked date that hasn't passed, the booking ends. Until the approval, nothing that's done on the registered home affects the listed one.
+- In a handover, the latest tick or withdrawal of each date stands, whichever of the two homes it was made on. If that withdraws a booked date that hasn't passed, the booking ends.
+- While a withdrawal is unsettled, a confirmation that would newly book the listed home for that date is refused, and names its apartment. The ranking and the counts don't change.
+- If that home is already booked, the booking stands until the approval. Coordinators are warned on the work list and beside the registration. Residents and the crew see none of this, so the warning isn't printed.
+- Declining a registration, or removing it from its own page, discards its unsettled withdrawals. The coordinator is told their dates beforehand, and is refused if another has come since.
 - A booked home can't be removed, and only a coordinator removes a connected one. Disabling an account leaves its home in line. It then gets no email, so the work list reminds the coordinator to phone it, as for a home with no account.
 - A building can't be removed while it has homes, or a confirmed or finished day.
 - A date with a confirmed day can't become a day off, or be left with too few crews.

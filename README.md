@@ -11,6 +11,7 @@ Sign in as that admin, set the time zone, and list a building. Residents join by
 ## What's proved
 No call to the server can break these rules, and each change is also checked against them before it's saved.
 - Nobody is booked for a date that they haven't ticked. A withdrawal is kept until its date passes or is answered again, even when a home is handed over. While it's kept, that date isn't ticked unless a later tick was saved.
+- A home with no account isn't newly booked for a date that a registration of its apartment has withdrawn, unless one of the two homes has ticked it since.
 - Whenever a home is newly booked, its day has the building's minimum or an overdue home, and isn't over its maximum. No neighbor who ticked that date is left waiting if they've waited longer, or as long and were added first.
 - Only a coordinator books a home, only while it's waiting, and only for a date after today. Nobody stays booked for a day that's canceled or finished, and a booked home isn't removed.
 - A new day needs a free crew, and no day off or cut in the crews takes that away until its date has passed.
@@ -21,7 +22,7 @@ These are proved of particular queries and mutations.
 - **Withdrawing.** A resident whose home isn't connected can withdraw any date up to the day itself, and that removes both the tick and the booking. Each tick or withdrawal of a date in the next 13 weeks is saved as the latest.
 - **Open dates.** A date is open just if it's a working day between the notice and the horizon, has a crew, and hasn't been reported on. A home that isn't approved can tick it without a crew.
 - **The ranking.** Each ranked day is possible, and has the right number of homes and longest wait. The days are in order of homes, then wait, then date. A possible day is only left out if the list is full of days that serve at least as many.
-- **Confirming.** The check that a day can be confirmed passes just for the possible days. A confirmation fills its day as far as it can, and changes exactly the homes whose ids the coordinator's screen sent.
+- **Confirming.** The check of a day's date, crew and homes passes just for the possible days. An unsettled withdrawal can still hold one up, and that none does so needlessly is only tested. A confirmation fills its day as far as it can, and changes exactly the homes whose ids the coordinator's screen sent.
 - **A home's page.** It has every date from today to the horizon, and any later tick. Its place in line, each date's count of neighbors and the number that it still needs are as src/counts.stet defines them.
 - **Households.** A name, apartment, phone and note can be read through only one function, apart from the check of the rules. It answers only for the resident, a coordinator, or the crew while that home is on an unfinished work list.
 - **Privacy.** A resident's replies and refusals depend on nothing but these (src/privacy.stet):
@@ -34,7 +35,7 @@ These are proved of particular queries and mutations.
 - They take today's date in the neighborhood as given, and working it out is only tested. "Added first" means having the lower id, and they take the store's word that later ids are higher.
 - Three things are checked at run time instead: no home is chosen twice for one day, no change puts an apartment in line twice, and every home has a building and a household.
 - That a booking lasts until it's withdrawn, canceled or reported on is only tested. So are that no day is ranked twice, and which of two days with as many homes makes a full list.
-- Two homes of one apartment each have their own ticks until an approval makes them one (NOTES.md, question 1).
+- A withdrawal on a registration doesn't end the listed home's booking until the approval. The warnings meanwhile are only tested. Anyone can register a listed apartment that has no account, and so hold up its day until a coordinator declines them.
 - A withdrawal is lost if its home is removed, and those made before withdrawals were saved can't overrule a tick in a handover.
 - The privacy proof names each export that it covers, which today is all that a resident can call about homes and days. It doesn't cover joining, signing in, passwords, mail, timing or what a mutation saves. It's about accounts with the resident's role, since the crew sees work lists.
 
@@ -56,7 +57,7 @@ One simple rule compares their letters and numbers (NOTES.md), and it can be wro
 
 ## What's only tested
 - Which names are the same apartment, on generated spellings, and what a handover keeps of two generated notes.
-- Generated steps in two buildings, with crews, a handover and reports, are compared with a plain model. After each step that covers the ranking and its near misses, the confirmed days and their flags, the work lists and every listed home's page.
+- Generated steps in two buildings, with crews, a handover and reports, are compared with a plain model. After each step that covers the ranking and its near misses, the confirmed days and their flags, the work lists and their warnings, and every listed home's page.
 - Generated bookings, withdrawals, reports and mail outages are compared with what a resident's email would lead them to expect.
 - Privacy is also tried on the whole server. Scenes of ticks, bookings, withdrawals and reports are played twice with the neighbors swapped, and the resident's replies are compared. The test can't make up a call that resets a password.
 - Who may call each route, the totals, the review of a day, refusing other decisions from a screen that's out of date, the email and all the screens. There are scenes for races, lost replies and crashes.

@@ -1,6 +1,6 @@
 // Anyone can join and register a home, so a home only counts once a coordinator has approved it.
 import calls { Seen }
-import server/backend { Staff, Tx, User }
+import server/backend { Now, Staff, Tx, User }
 import ./access
 import ./apartments { Door }
 import ./calendar
@@ -9,20 +9,33 @@ import ./model { Home, Household, Note }
 import ./notices
 import ./spelling
 import ./state { State }
+import ./unsettled { Withdrawal }
 
 // Whether the apartment is listed already, and if so, whether that home can be handed over.
 pub type Listing = unlisted | without_account(home_id: Text, note: Note) | refused(reason: Text)
 
-pub data Applicant { key id: Text, building: Text, household: Household, listing: Listing }
+pub data Applicant {
+  key id: Text,
+  building: Text,
+  household: Household,
+  listing: Listing,
+  withdrawals: List<Withdrawal> = [],
+}
 
-export query list(staff: Staff, db: State) -> List<Applicant> {
-  user = User.of_staff(staff)
+export query list(staff: Staff, now: Now, db: State) -> List<Applicant> {
+  (user, today) = (User.of_staff(staff), calendar.today(db, now))
   var applicants = List<Applicant>()
   for building_id in db.buildings.all().keys() {
     pending = db.homes_in(building_id).filter(((_, home)) => home.status is :pending)
     if pending.is_empty() { continue }
     doors = apartments.doors_in(db, user, building_id)
-    for (id, home) in pending { applicants.push(applicant(db, user, id, home, doors)) }
+    withdrawals = unsettled.in_building(db, user, building_id, today)
+    for (id, home) in pending {
+      applicants.push(Applicant {
+        ..applicant(db, user, id, home, doors),
+        withdrawals: withdrawals.filter(it => it.registration_id == id),
+      })
+    }
   }
 
   applicants.sorted_by(it => it.id[..])
@@ -38,7 +51,7 @@ fn applicant(db: State, user: User, id: Str, home: Home, doors: [Door]) -> Appli
 fn listing_of(db: State, user: User, matches: [Door]) -> Listing {
   door = matches.first() else return :unlisted
   if matches.size > 1 {
-    names = matches.map(it => access.household(db, user, it.home_id).apartment).join(", ")
+    names = matches.map(it => it.apartment).join(", ")
     return :refused("Several homes have that apartment: {names}. Rename or remove the extra ones.")
   }
 
@@ -55,7 +68,9 @@ export mutation approve(staff: Staff, edit db: State, edit tx: Tx, seen: Seen<Ap
   home = access.home(db, user, id)
   if home.status is not :pending { fail calls.invalid("That home has already been approved.") }
   current = applicant(db, user, id, home, apartments.doors_in(db, user, home.building_id))
-  seen.check_unchanged(current)
+
+  // A withdrawal that has come since is no reason to refuse, as the handover heeds it.
+  seen.check_unchanged(Applicant { ..current, withdrawals: seen.value.withdrawals })
   notices.tell_resident(db, edit tx, id, :approved)
   match current.listing {
     :unlisted => db.homes.put(id, Home { ..home, status: :waiting })

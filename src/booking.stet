@@ -12,6 +12,8 @@ import ./possible_days { homes_served }
 import ./queue { Place }
 import ./state { State }
 import ./turnout { Turnout, are_first_in_line, book_first_in_line }
+import ./unsettled
+import ./withdrawal_rules { is_withdrawn_by_registration }
 
 pub type Verdict = already_booked | chosen | left_out
 
@@ -55,12 +57,15 @@ export query review(staff: Staff, now: Now, db: State, date: Date, building_id: 
     }
   })
 
+  chosen_ids = chosen.map(it => it.home_id)
+  withdrawals = unsettled.in_building(db, User.of_staff(staff), building_id, today)
   Proposal {
     building: building.name,
     limits: building.limits,
     candidates,
-    chosen_ids: chosen.map(it => it.home_id),
-    refusal: refusal(closure, turnout, chosen, building.limits),
+    refusal: refusal(closure, turnout, chosen, building.limits)
+      else unsettled.refusal(withdrawals, chosen_ids, date),
+    chosen_ids,
   }
 }
 
@@ -91,17 +96,20 @@ export mutation confirm(
   (limits, today) = (access.building(db, staff, building_id).limits, calendar.today(db, tx.now))
   key = (date, building_id)
   check_is_possible(db, key, limits, today)
+  withdrawals = unsettled.in_building(db, User.of_staff(staff), building_id, today)
   if not db.days.has(key) { db.days.insert(key, Day { confirmed_by: tx.user_id }) }
   booked_ids = book_first_in_line(edit db.homes, key, limits, today)
 
-  // The proof of `State.rules` needs this.
-  prove are_first_in_line((old db).homes, booked_ids, key)
-
-  // If this refuses, none of that is saved.
+  // If either of these refuses, none of that is saved.
+  if unsettled.refusal(withdrawals, booked_ids, date) is some(reason) { fail calls.invalid(reason) }
   seen.check_unchanged(
     booked_ids,
     message: "The homes for this day have changed. Check the list, and confirm again.",
   )
+
+  // The proof of `State.rules` needs these.
+  prove are_first_in_line((old db).homes, booked_ids, key)
+  prove every id in booked_ids { not is_withdrawn_by_registration(old db, id, date) }
 
   for id in booked_ids { notices.tell_resident(db, edit tx, id, :booked(date)) }
 }
@@ -129,7 +137,7 @@ pub fn books_what_was_seen(
 fn check_is_possible(db: State, day: DayKey, limits: Limits, today: Date) {
   proved require db.buildings.row(day.1)?.limits == limits
 
-  // The days that can be confirmed are just those that are ranked.
+  // The days that pass are just those that are ranked.
   claim succeeds == (homes_served(db, day, today) > 0)
   claim if succeeds { day.0 > today }
 

@@ -11,6 +11,7 @@ import ./notices
 import ./queue
 import ./state { database, State }
 import ./turnout { Turnout }
+import ./unsettled { Withdrawal }
 
 pub type Phase = today | to_report | upcoming | finished
 
@@ -37,7 +38,13 @@ pub data Visit {
 
 pub Visit is fields.Fields
 
-pub data WorkList { summary: Summary, address: Text, visits: List<Visit>, may_cancel: Bool }
+pub data WorkList {
+  summary: Summary,
+  address: Text,
+  visits: List<Visit>,
+  may_cancel: Bool,
+  withdrawals: List<Withdrawal>,
+}
 
 export query list(user: User, now: Now, db: State) -> List<Summary> {
   today = calendar.today(db, now)
@@ -94,11 +101,19 @@ export query work_list(user: User, now: Now, db: State, date: Date, building_id:
     }
   })
 
+  today = calendar.today(db, now)
+  withdrawals = if access.is_coordinator(user) {
+    unsettled.in_building(db, user, building_id, today)
+  } else {
+    []
+  }
+
   WorkList {
-    summary: summary_of(db, user, key, calendar.today(db, now)),
+    summary: summary_of(db, user, key, today),
     address: db.building_on(key).address,
     visits,
     may_cancel: access.is_coordinator(user) and not has_report(db, key),
+    withdrawals: withdrawals.filter(it => it.is_booked and it.date == date),
   }
 }
 

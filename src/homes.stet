@@ -12,6 +12,7 @@ import ./notices
 import ./queue
 import ./spelling
 import ./state { State }
+import ./unsettled { Withdrawal }
 
 pub data BuildingChoice { key id: Text, name: Text, address: Text }
 
@@ -26,6 +27,7 @@ pub data HomePage {
   is_overdue: Bool,
   standing: access.Standing?,
   dates: List<dates.DateChoice>,
+  withdrawals: List<Withdrawal>,
   may_change_apartment: Bool,
   may_remove: Bool,
   may_move_in_line: Bool,
@@ -71,6 +73,7 @@ fn page_of(db: State, user: User, id: Str, today: Date) -> HomePage {
     is_overdue: queue.is_overdue(home.waiting_since, building.limits, today),
     standing: neighbors.standing(home),
     dates: dates.choices(db, home, neighbors, today),
+    withdrawals: unsettled.made_on(db, user, id, home, today),
     may_change_apartment: access.may_change_apartment(user, home),
     may_remove: access.removal_refusal(user, home) is none,
     may_move_in_line: access.is_coordinator(user),
@@ -123,10 +126,24 @@ fn check_may_move(db: State, user: User, home: Home, apartment: Str) {
   }
 }
 
-export mutation remove(user: User, edit db: State, edit tx: Tx, id: Text, seen: Seen<Status>) {
+// This also declines a registration. `discarding` has the dates of the unsettled withdrawals that
+// the coordinator was told would go with it.
+export mutation remove(
+  user: User,
+  edit db: State,
+  edit tx: Tx,
+  id: Text,
+  seen: Seen<Status>,
+  discarding: List<Date> = [],
+) {
   home = access.home(db, user, id)
   seen.check_unchanged(home.status)
   if access.removal_refusal(user, home) is some(reason) { fail calls.forbidden(reason) }
+  withdrawals = unsettled.made_on(db, user, id, home, calendar.today(db, tx.now))
+  if withdrawals.any(it => not discarding.has(it.date)) {
+    fail calls.invalid("That home has just withdrawn a date. Look again before you decline it.")
+  }
+
   notices.tell_resident(db, edit tx, id, :removed)
   db.remove_home(id)
 }

@@ -196,12 +196,13 @@ pub fn removals_agree(
   edit tx: Tx,
   id: Text,
   seen: Seen<Status>,
+  discarding: List<Date>,
 ) -> ProofOnly<Bool> fails nothing {
   proved require look_alike(one, other, user, tx.now)
   claim result
 
   same_reply(one, other, db => {
-    outcome(() => homes.remove(user, edit db, edit tx, id, seen))
+    outcome(() => homes.remove(user, edit db, edit tx, id, seen, discarding))
   })
 }
 

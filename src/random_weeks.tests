@@ -152,6 +152,11 @@ fn World.compare_days(self) {
     expect (summary.homes, summary.connected, summary.can_add)
       == (plain.work_list(day).size, plain.connected_on(day), plain.chosen(day).size)
 
+    asking = Server.days.work_list(summary.date, summary.building_id)
+    is_warned = plain.booked(day).has(0) and plain.is_unsettled(day.0)
+    expect @admin.send(asking).withdrawals.size == if is_warned { 1 } else { 0 }
+    expect not plain.is_under_way(day) or @crew.send(asking).withdrawals.is_empty()
+
     visits = if plain.is_under_way(day) { @visits(@crew, day) } else { @visits(@admin, day) }
     expect visits.map(it => (it.apartment, it.is_connected))
       == plain.work_list(day).map(it => ("{it}", plain.homes[it].connected == day.0))

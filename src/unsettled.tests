@@ -1,7 +1,9 @@
 import calls { Seen }
+import tasks
 import test_tabs { css }
-import server/scenarios { TestClient }
+import server/scenarios { TestClient, wait }
 import ./account { signed_in }
+import ./apartments { Twins, restart_on_twins }
 import ./approvals
 import ./calendar { march }
 import ./dates
@@ -9,10 +11,12 @@ import ./days { Scene }
 import ./homes { HomePage }
 import ./main { play }
 import ./neighborhood {
-  add_building, add_home, approve_latest, confirm_day, confirmation, home_of, registered, tick,
+  add_building, add_home, approve_latest, approved, confirm_day, confirmation, home_of, registered,
+  tick,
 }
 import ./people { invited }
 import ./ranking
+import ./reports
 import ./roster
 
 with scenarios
@@ -74,6 +78,17 @@ test "declining discards the withdrawal, and says so first" with test_tabs {
   })
 }
 
+test "a registration isn't declined from a screen that didn't know of its withdrawal" {
+  play(() => {
+    Scene { admin, ann, .. } = listed_and_registered()
+    declining = Server.homes.remove(home_of(ann).id, Seen.of(:pending), [])
+    tick_and_withdraw(ann)
+    expect admin.send(declining) fails e
+      and e.message == "That home has just withdrawn a date. Look again before you decline it."
+    expect ann.send(declining) succeeds
+  })
+}
+
 test "a later tick on the listed home settles the withdrawal" {
   play(() => {
     Scene { admin, ann, elm } = listed_and_registered()
@@ -128,5 +143,61 @@ test "a booking stands until the approval, and only coordinators are warned" wit
     expect booked(admin) == ["2"]
     expect admin.send(Server.days.list()).map(it => it.is_short) == [true]
     expect not admin.open_tab(work_list).has_text(css("main"), warning)
+  })
+}
+
+test "a warning lasts through the day itself, even once the crew has begun, and no longer" {
+  play(() => {
+    Scene { admin, ann, elm } = listed_and_registered()
+    confirm_day(admin, elm, 8)
+    tick_and_withdraw(ann)
+    wait(24h * 7)
+    neighbor_id = admin.send(Server.roster.list())[1].id
+    admin.send(Server.reports.set_connected(neighbor_id, march(8), elm, true))
+    asking = Server.days.work_list(march(8), elm)
+    expect admin.send(asking).withdrawals.map(it => it.apartment) == ["1"]
+    wait(24h)
+    expect admin.send(asking).withdrawals.is_empty()
+  })
+}
+
+test "a stranger can't hold up a home that has an account, or one in another building" {
+  play(() => {
+    admin = signed_in("admin")
+    (elm, oak) = (add_building(admin), add_building(admin, "Oak House"))
+    tick(approved(admin, "ann", elm, "1"), [8])
+    _ = add_home(admin, elm, "2", ticks: [8])
+    tick_and_withdraw(registered("mal", elm, "1"))
+    tick_and_withdraw(registered("max", oak, "2"))
+    confirm_day(admin, elm, 8)
+    expect booked(admin) == ["1", "2"]
+  })
+}
+
+test "a withdrawal that matches several saved homes holds up each of them" {
+  play(() => {
+    Twins { admin, elm, ids } = restart_on_twins()
+    (number, apartment) = each((0, "4B"), (1, "Apt 4B"))
+    admin.send(Server.dates.set(ids[number], march(8), true))
+    _ = add_home(admin, elm, "2", ticks: [8])
+    tick_and_withdraw(registered("ann", elm, "4-B"))
+    expect confirm_day(admin, elm, 8) fails e
+      and e.message.starts_with("Apartment {apartment} has withdrawn this date.")
+  })
+}
+
+test "a withdrawal that races a confirmation either stops it or is warned of" {
+  play(() => {
+    Scene { admin, ann, elm } = listed_and_registered()
+    confirming = confirmation(admin, elm, 8)
+    withdrawing = Server.dates.set(home_of(ann).id, march(8), false)
+    statuses = simulate(only: [], () => tasks.map_index(2, i => {
+      reply = if i == 0 { admin.post_call(confirming) } else { ann.post_call(withdrawing) }
+      reply.status()
+    }))
+
+    are_booked = admin.send(Server.approvals.list())[0].withdrawals.map(it => it.is_booked)
+    expect (statuses, are_booked)
+      == if booked(admin).is_empty() { ([400, 200], [false]) } else { ([200, 200], [true]) }
   })
 }

@@ -16,11 +16,7 @@ pub fn are_not_ticked(before: State, after: State) -> Bool {
 pub fn has_withdrawn_tick(row: Home?) -> Bool {
   home = row else return false
   home.answers.any(answer => {
-    not answer.is_ticked
-      and home.dates.has(answer.date)
-      and not home.answers.any(
-        it => it.date == answer.date and it.is_ticked and it.number > answer.number
-      )
+    not answer.is_ticked and home.dates.has(answer.date) and not has_later_tick(home, answer)
   })
 }
 
@@ -63,14 +59,21 @@ pub fn is_withdrawn_by_registration(db: State, listed_id: Str, date: Date) -> Bo
   listed = db.homes.get(listed_id) else return false
   listed.resident_id is none and db.homes_in(listed.building_id).any(((id, other)) => {
     other.status is :pending
-      and other.answers.any(it => withdraws(it, date, listed) and withdraws(it, date, other))
+      and is_last_withdrawn(other, listed, date)
       and home_rules.apartment_of(db, id) == home_rules.apartment_of(db, listed_id)
   })
 }
 
-// Whether this answer withdraws the date, and the home has no later tick of it.
-fn withdraws(answer: Answer, date: Date, home: Home) -> Bool {
-  answer.date == date
-    and not answer.is_ticked
-    and not home.answers.any(it => it.date == date and it.is_ticked and it.number > answer.number)
+// Whether the registered home has withdrawn the date, and neither home has ticked it since.
+pub fn is_last_withdrawn(registered: Home, listed: Home, date: Date) -> Bool {
+  registered.answers.any(answer => {
+    answer.date == date
+      and not answer.is_ticked
+      and not has_later_tick(registered, answer)
+      and not has_later_tick(listed, answer)
+  })
+}
+
+fn has_later_tick(home: Home, answer: Answer) -> Bool {
+  home.answers.any(it => it.date == answer.date and it.is_ticked and it.number > answer.number)
 }

@@ -4,6 +4,7 @@ import widgets/dialog
 import ../../src/approvals { Applicant }
 import ../../src/homes
 import ../../src/model { Status }
+import ./withdrawals { BookingWarnings, dates_of, discard_notice }
 
 pub view Applicants(applicants: List<Applicant>) {
   <div class="card stack applicants">
@@ -23,8 +24,10 @@ view ApplicantRow(applicant: Applicant) {
   action decline() {
     skip if running
 
-    if await dialog.confirm("Decline {@name}?", accept: "Decline", is_destructive: true) {
-      await Server.homes.remove(applicant.id, @status.seen)
+    discarding = dates_of(applicant.withdrawals)
+    detail = discard_notice(discarding)
+    if await dialog.confirm("Decline {@name}?", detail, accept: "Decline", is_destructive: true) {
+      await Server.homes.remove(applicant.id, @status.seen, discarding)
     }
   }
 
@@ -43,6 +46,7 @@ view ApplicantRow(applicant: Applicant) {
           <p>"The resident will be able to read its note for the crew: " <q>{note}</q></p>
         }
       }
+      <BookingWarnings withdrawals={applicant.withdrawals}/>
     </div>
     if applicant.listing is not :refused(_) {
       <button

@@ -6,6 +6,7 @@ import ./date_grid { DateGrid }
 import ./home_status { HomeStatus }
 import ./household_forms { HouseholdEditor, RegisterForm, WaitEditor }
 import ./layout { Shell }
+import ./withdrawals { BookingWarnings, dates_of, discard_notice }
 import ./words { days_text, homes_text }
 
 view MyHomeScreen() at "/home" in Shell {
@@ -42,6 +43,7 @@ view HomeView(home: HomePage) {
     }
   </header>
   <HomeStatus home={home}/>
+  <BookingWarnings withdrawals={home.withdrawals}/>
   if home.status is not :connected(_) {
     <section>
       <hgroup>
@@ -70,9 +72,10 @@ view HomeDetails(home: HomePage) {
   action remove() {
     skip if running
 
-    detail = "Its dates and its place in line will be lost."
+    discarding = dates_of(home.withdrawals)
+    detail = "Its dates and its place in line will be lost. {discard_notice(discarding)}"
     if await dialog.confirm("Remove this home?", detail, accept: "Remove", is_destructive: true) {
-      await Server.homes.remove(home.id, @decision.seen)
+      await Server.homes.remove(home.id, @decision.seen, discarding)
     }
   }
 

@@ -9,6 +9,7 @@ import widgets/dialog
 import ../../src/days { Summary, Visit, WorkList }
 import ../../src/reports
 import ./layout { Shell }
+import ./withdrawals { BookingWarnings }
 import ./words { homes_text }
 
 view WorkListScreen(date: Date, building_id: Text) at "/days/{date}/{building_id}" in Shell {
@@ -29,6 +30,7 @@ view WorkListScreen(date: Date, building_id: Text) at "/days/{date}/{building_id
     </div>
   </header>
   <Warnings day={@work.summary}/>
+  <BookingWarnings withdrawals={@work.withdrawals}/>
   if @work.may_cancel { <CallsToMake date={date} building_id={building_id}/> }
   <Visits work={@work}/>
   if @work.summary.phase is not :upcoming { <Report work={@work}/> }

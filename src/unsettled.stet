@@ -1,0 +1,106 @@
+// A withdrawal is unsettled if it was made on a home that isn't approved, and approving that home
+// would untick the date on a listed one. Only a coordinator can ask for these.
+import time { Date }
+import server/backend { User }
+import ./access
+import ./apartments { Door }
+import ./handover
+import ./model { Home }
+import ./state { State }
+import ./withdrawal_rules { is_last_withdrawn, is_withdrawn_by_registration }
+
+// The apartment and the booking are the listed home's.
+pub data Withdrawal {
+  registration_id: Text,
+  listed_id: Text,
+  apartment: Text,
+  date: Date,
+  is_booked: Bool,
+}
+
+pub fn in_building(db: State, user: User, building_id: Str, today: Date) -> List<Withdrawal> {
+  claim if succeeds {
+    every id: Text {
+      every date: Date {
+        if date >= today
+            and db.homes.row(id) is some(listed)
+            and listed.building_id == building_id
+            and listed.status is :waiting
+            and listed.dates.has(date)
+            and is_withdrawn_by_registration(db, id, date) {
+          names(result, id, date)
+        }
+      }
+    }
+  }
+
+  registrations = db.homes_in(building_id).filter(((_, home)) => {
+    home.status is :pending and home.answers.any(it => not it.is_ticked)
+  })
+
+  if registrations.is_empty() { return [] }
+  listed = apartments.doors_in(db, user, building_id)
+  among(apartments.doors_of(db, user, registrations), listed, today)
+}
+
+spec fn names(withdrawals: [Withdrawal], listed_id: Str, date: Date) -> Bool {
+  any it in withdrawals { it.listed_id == listed_id and it.date == date }
+}
+
+spec fn undoes(registered: Door, listed: Door, date: Date, today: Date) -> Bool {
+  registered.key == listed.key
+    and listed.home.resident_id is none
+    and listed.home.dates.has(date)
+    and date >= today
+    and is_last_withdrawn(registered.home, listed.home, date)
+}
+
+// If several homes match a registration, any of them may be the one that's left to hand over.
+fn among(registrations: [Door], doors: [Door], today: Date) -> List<Withdrawal> {
+  claim every registered in registrations {
+    every listed in doors {
+      every date: Date {
+        if undoes(registered, listed, date, today) { names(result, listed.home_id, date) }
+      }
+    }
+  }
+
+  registrations.flat_map(registered => doors.flat_map(listed => between(registered, listed, today)))
+}
+
+fn between(registered: Door, listed: Door, today: Date) -> List<Withdrawal> {
+  claim every date: Date {
+    if undoes(registered, listed, date, today) { names(result, listed.home_id, date) }
+  }
+
+  if registered.key != listed.key or listed.home.resident_id is not none { return [] }
+  kept = handover.merged(listed.home, registered.home, today).dates
+  unticked = listed.home.dates.filter(date => not kept.has(date))
+  prove every date: Date {
+    if undoes(registered, listed, date, today) { unticked.has(date) }
+  }
+
+  unticked.map(date => Withdrawal {
+    registration_id: registered.home_id,
+    listed_id: listed.home_id,
+    apartment: listed.apartment,
+    date,
+    is_booked: listed.home.status == :booked(date),
+  })
+}
+
+// Those that declining this home would discard. Anyone but a coordinator is told of none.
+pub fn made_on(db: State, user: User, id: Str, home: Home, today: Date) -> List<Withdrawal> {
+  if home.status is not :pending or not access.is_coordinator(user) { return [] }
+  in_building(db, user, home.building_id, today).filter(it => it.registration_id == id)
+}
+
+// Returns why these homes can't be booked for a date, or none if they can.
+pub fn refusal(withdrawals: [Withdrawal], home_ids: [Text], date: Date) -> Text? {
+  claim if result is none {
+    every id in home_ids { not names(withdrawals, id, date) }
+  }
+
+  found = try withdrawals.first_where(it => it.date == date and home_ids.has(it.listed_id))
+  "Apartment {found.apartment} has withdrawn this date. Approve or decline its registration first."
+}
