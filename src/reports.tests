@@ -2,6 +2,7 @@ import test_tabs { css }
 import server/scenarios { wait }
 import ./calendar { march }
 import ./days { Scene, booked_day, listed_ids }
+import ./homes
 import ./main { play }
 import ./neighborhood { confirm_day, home_of, tick }
 import ./people { invited }
@@ -81,6 +82,32 @@ test "a day on which a home was connected can't be canceled" {
     admin.send(Server.reports.set_connected(home_of(ann).id, march(3), elm, true))
     expect admin.send(Server.days.cancel(march(3), elm, Seen.of(listed_ids(admin, elm)))) fails e
       and e.message == "The crew has already reported on that day."
+  })
+}
+
+test "a connected home can't be removed until its day is finished" with test_tabs {
+  play(() => {
+    Scene { admin, ann, elm } = booked_day()
+    wait(48h)
+    id = home_of(ann).id
+    admin.send(Server.reports.set_connected(id, march(3), elm, true))
+    removing = Server.homes.remove(id, Seen.of(:connected(march(3))))
+    reason = "This home can't be removed until its day is finished, or the record of the crew's trip could be lost."
+    expect admin.send(removing) fails e and e.message == reason
+    expect admin.send(Server.days.cancel(march(3), elm, Seen.of(listed_ids(admin, elm)))) fails e
+      and e.message == "The crew has already reported on that day."
+    tab = admin.open_tab("/homes/{id}")
+    expect tab.is_visible(reason) and not tab.is_visible("Remove this home")
+
+    missed = listed_ids(admin, elm).filter(it => it != id)
+    admin.send(Server.reports.finish(march(3), elm, Seen.of(missed)))
+    expect ann.send(removing) fails e
+      and e.message == "Only a coordinator can remove a connected home."
+    tab.reload()
+    tab.click("Remove this home")
+    tab.click("Remove")
+    expect ann.send(Server.homes.mine()) is none
+    expect admin.send(Server.days.list()).map(it => it.phase) == [:finished]
   })
 }
 
