@@ -104,6 +104,20 @@ pub fn connects_listed_homes(before: State, after: State, today: Date) -> Bool {
   })
 }
 
+// Until a day is finished, only its connected homes show that the crew came.
+pub fn keeps_worked_days(before: State, after: State) -> Bool {
+  after.days.all_changes(before.days, (key, old_day, new_day) => {
+    day = old_day else return true
+    if day.is_finished { return new_day?.is_finished == true }
+    new_day is not none or not home_table.is_anyone_connected(before.homes, key)
+  })
+    and after.homes.all_changes(before.homes, (_, old_home, new_home) => {
+      previous = old_home else return true
+      date = connection_date(previous) else return true
+      new_home is not none or not is_on(before, (date, previous.building_id))
+    })
+}
+
 fn connection_date(home: Home?) -> Date? {
   if home is some(saved) and saved.status is :connected(date) { date } else { none }
 }

@@ -180,6 +180,10 @@ pub State is saved_state.Stored {
     was_due = booking_rules.connects_listed_homes(before, after, today)
     kept_due = tx.keeps_rule("a home is only connected on its own day, once that has come", was_due)
     proved require kept_due
+
+    is_recorded = booking_rules.keeps_worked_days(before, after)
+    kept_record = tx.keeps_rule("a day that the crew has worked stays on record", is_recorded)
+    proved require kept_record
   }
 
   // These hold of all the rows, so a new release tests them on the data that it starts with too.

@@ -302,3 +302,29 @@ test "a home is only connected on its own day, once that has come" {
   expect broken_by("office", :coordinator, db => connect(edit db, "ann"), before, 16) == rule
   expect broken_by("office", :coordinator, db => connect(edit db, "cy"), before, 17) == rule
 }
+
+fn cancel(edit db: State) {
+  home_table.release(edit db.homes, (march(17), "elm"))
+  db.days.remove((march(17), "elm"))
+}
+
+fn finish(edit db: State) {
+  home_table.release(edit db.homes, (march(17), "elm"))
+  db.days.put((march(17), "elm"), Day { confirmed_by: "office", is_finished: true })
+}
+
+test "a day that the crew has worked stays on record" {
+  rule = "a day that the crew has worked stays on record"
+  var before = with_ann_and_bo_booked()
+  expect broken_by("office", :coordinator, cancel, before, 17) == ""
+
+  connect(edit before, "ann")
+  expect broken_by("office", :coordinator, cancel, before, 17) == rule
+  expect broken_by("office", :coordinator, db => db.remove_home("ann"), before, 17) == rule
+
+  finish(edit before)
+  expect broken_by("office", :coordinator, db => db.remove_home("ann"), before, 17) == ""
+  before.remove_home("ann")
+  expect broken_by("office", :coordinator, cancel, before, 17) == rule
+  expect broken_by("office", :coordinator, db => book(edit db, []), before, 17) == rule
+}
