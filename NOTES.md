@@ -21,6 +21,7 @@
 - A home is booked for one day at a time, and only while it's approved and waiting.
 - Nobody is booked for a day that's canceled or finished, or for today or a date that has passed.
 - A crew is never sent to two buildings on one date.
+- A day that's finished, or has a connected home, stays on record.
 - Only a coordinator books homes, and they book exactly the homes that they were shown.
 
 ### Homes
@@ -52,7 +53,7 @@
 - While a withdrawal is unsettled, a confirmation that would newly book the listed home for that date is refused, and names its apartment. The ranking and the counts don't change.
 - If that home is already booked, the booking stands until the approval. Coordinators are warned on the work list and beside the registration. Residents and the crew see none of this, so the warning isn't printed.
 - Declining a registration, or removing it from its own page, discards its unsettled withdrawals. The coordinator is told their dates beforehand, and is refused if another has come since.
-- A booked home can't be removed, and only a coordinator removes a connected one. Disabling an account leaves its home in line. It then gets no email, so the work list reminds the coordinator to phone it, as for a home with no account.
+- A booked home can't be removed, and only a coordinator removes a connected one, once its day is finished. Disabling an account leaves its home in line. It then gets no email, so the work list reminds the coordinator to phone it, as for a home with no account.
 - A building can't be removed while it has homes, or a confirmed or finished day.
 - A date with a confirmed day can't become a day off, or be left with too few crews.
 - A day can't be canceled or added to once the crew has reported on it, even if a new time zone makes its date come again. After it's finished, only a coordinator can see or correct it.

@@ -16,6 +16,7 @@ No call to the server can break these rules, and each change is also checked aga
 - Only a coordinator books a home, only while it's waiting, and only for a date after today. Nobody stays booked for a day that's canceled or finished, and a booked home isn't removed.
 - A new day needs a free crew, and no day off or cut in the crews takes that away until its date has passed.
 - Only the crew or a coordinator marks a home as connected, for a day whose list it was on, once that day has come. Undoing the mark may restore that booking, which doesn't count as a new one.
+- A day that's finished, or has a connected home, isn't canceled, and a connected home isn't removed until its day is finished. Undoing every mark lets the day be canceled again.
 - A resident can't change a neighbor's home, approve their own, move it in line or change its apartment once it's approved. Only a coordinator changes the buildings or the schedule.
 
 These are proved of particular queries and mutations.

@@ -103,10 +103,11 @@ pub fn may_change_apartment(user: User, saved: Home) -> Bool {
 }
 
 // Returns why a home can't be removed, or none if it can.
-pub fn removal_refusal(user: User, saved: Home) -> Str? {
+pub fn removal_refusal(db: State, user: User, saved: Home) -> Str? {
   match saved.status {
     :booked(_) => "This home is booked. Withdraw its date first."
     :connected(_) if not is_coordinator(user) => "Only a coordinator can remove a connected home."
+    :connected(date) if is_unfinished(db, (date, saved.building_id)) => "This home can't be removed until its day is finished, or the record of the crew's trip could be lost."
     else => none
   }
 }

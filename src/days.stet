@@ -78,7 +78,7 @@ fn was_connected(db: State, home_id: Str, date: Date) -> Bool {
 }
 
 fn has_report(db: State, key: DayKey) -> Bool {
-  db.days.get(key)?.is_finished == true or db.homes_on(key).any(id => was_connected(db, id, key.0))
+  db.days.get(key)?.is_finished == true or home_table.is_anyone_connected(db.homes, key)
 }
 
 fn phase_of(day: Day, date: Date, today: Date) -> Phase {

@@ -29,7 +29,7 @@ pub data HomePage {
   dates: List<dates.DateChoice>,
   withdrawals: List<Withdrawal>,
   may_change_apartment: Bool,
-  may_remove: Bool,
+  removal_refusal: Text?,
   may_move_in_line: Bool,
 }
 
@@ -75,7 +75,7 @@ fn page_of(db: State, user: User, id: Str, today: Date) -> HomePage {
     dates: dates.choices(db, home, neighbors, today),
     withdrawals: unsettled.made_on(db, user, id, home, today),
     may_change_apartment: access.may_change_apartment(user, home),
-    may_remove: access.removal_refusal(user, home) is none,
+    removal_refusal: access.removal_refusal(db, user, home).map(it => Text(it)),
     may_move_in_line: access.is_coordinator(user),
   }
 }
@@ -138,7 +138,7 @@ export mutation remove(
 ) {
   home = access.home(db, user, id)
   seen.check_unchanged(home.status)
-  if access.removal_refusal(user, home) is some(reason) { fail calls.forbidden(reason) }
+  if access.removal_refusal(db, user, home) is some(reason) { fail calls.forbidden(reason) }
   withdrawals = unsettled.made_on(db, user, id, home, calendar.today(db, tx.now))
   if withdrawals.any(it => not discarding.has(it.date)) {
     fail calls.invalid("That home has just withdrawn a date. Look again before you decline it.")

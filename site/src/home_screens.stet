@@ -93,10 +93,15 @@ view HomeDetails(home: HomePage) {
       if home.may_move_in_line {
         <button on.click={@is_correcting = true}>"Correct the wait"</button>
       }
-      if home.may_remove {
+      if home.removal_refusal is none {
         <button class="ghost" on.click={remove()}>"Remove this home"</button>
       }
     </div>
+    if home.status is :connected(_)
+        and home.may_move_in_line
+        and home.removal_refusal is some(reason) {
+      <p class="muted">{reason}</p>
+    }
     if @is_editing {
       <HouseholdEditor home={home} on.close={@is_editing = false}/>
     }
