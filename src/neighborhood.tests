@@ -77,3 +77,8 @@ pub fn set_crews(admin: TestClient, crews: Int) {
   saved = admin.send(Server.schedule.get())
   _ = admin.send(Server.schedule.update(Edit.of(saved, Schedule { ..saved, crews })))
 }
+
+pub fn set_time_zone(admin: TestClient, time_zone: Str) {
+  saved = admin.send(Server.schedule.get())
+  _ = admin.send(Server.schedule.update(Edit.of(saved, Schedule { ..saved, time_zone })))
+}

@@ -4,7 +4,7 @@ import ./account { signed_in }
 import ./calendar { march }
 import ./homes
 import ./main { play }
-import ./neighborhood { add_building, add_home, family_in, registered }
+import ./neighborhood { add_building, add_home, family_in, registered, set_time_zone }
 import ./schedule
 
 with scenarios
@@ -51,6 +51,26 @@ test "a wait can't begin in the future, or in a mistyped year" {
       and e.message == "A wait can't begin in the future."
     expect admin.send(Server.roster.add(family_in("1"), elm, Date.of(27, 2, 1))) fails e
       and e.message == "That's too long ago. Check the year."
+  })
+}
+
+test "a wait that begins after today shows as 0 days, and keeps its place" with test_tabs {
+  play(() => {
+    admin = signed_in("admin")
+    elm = add_building(admin, min_homes: 1)
+    id = add_home(admin, elm, "1", ticks: [8])
+    set_time_zone(admin, "Pacific/Pago_Pago")  // It's still February 28 there.
+    _ = add_home(admin, elm, "2", days_waited: 1, ticks: [9])
+
+    tab = admin.open_tab("/homes/{id}")
+    expect tab.texts(css(".standing dd")) == ["2 of 2", "0 days", "0"]
+    tab.visit("/homes")
+    expect tab.texts(css("td:nth-child(1), td:nth-child(6)")) == ["2", "0", "1", "0"]
+    tab.visit("/plan")
+    expect tab.texts(css(".ranked .leaf strong, .ranked .notes span"))
+      == ["Mar 9", "Longest wait 0 days", "Mar 8", "Longest wait 0 days"]
+    tab.click("Review Elm Court on Monday, Mar 8")
+    expect tab.texts(css("td:nth-child(4)")) == ["0 days"]
   })
 }
 
