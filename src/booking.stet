@@ -21,7 +21,7 @@ pub data Candidate {
   home_id: Text,
   apartment: Text,
   contact_name: Text,
-  days_waited: Int,
+  days_waited: queue.DaysWaited,
   is_overdue: Bool,
   verdict: Verdict,
 }

@@ -23,7 +23,7 @@ pub data HomePage {
   household: Household,
   status: Status,
   waiting_since: Date,
-  days_waited: Int,
+  days_waited: queue.DaysWaited,
   is_overdue: Bool,
   standing: access.Standing?,
   dates: List<dates.DateChoice>,

@@ -6,6 +6,9 @@ import ./model { Limits }
 // A home's place in line. Ids sort in the order that homes were added, which settles a tie.
 pub data Place { waiting_since: Date, home_id: Text }
 
+// A wait as it's shown.
+pub type DaysWaited = Int where it >= 0
+
 pub fn is_overdue(waiting_since: Date, limits: Limits, today: Date) -> Bool {
   claim result == (time.days_between(waiting_since, today) >= limits.max_wait_days + 1)
 

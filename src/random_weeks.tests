@@ -126,7 +126,7 @@ fn World.compare_ranking(self) {
     .filter(it => not plain.chosen(it).is_empty())
     .map(it => (it, plain.chosen(it).size, plain.waited(plain.chosen(it)[0])))
   expect plan.possible_days == possible.size
-  expect plan.ranked.map(it => (@day_of(it.date, it.building_id), it.homes, it.longest_wait))
+  expect plan.ranked.map(it => (@day_of(it.date, it.building_id), it.homes, Int(it.longest_wait)))
     == possible.sorted_by(((day, served, waited)) => (-served, -waited, day))
 
   near_misses = open

@@ -18,7 +18,7 @@ pub data Prospect {
   building: Text,
   homes: Int,  // the waiting homes that it would serve
   overdue: Int,
-  longest_wait: Int,
+  longest_wait: queue.DaysWaited,
   already_booked: Int,
   max_homes: Int,
   homes_short: Int,

@@ -19,7 +19,7 @@ pub data HomeRow {
   contact_name: Text,
   phone: Text,
   stage: Stage,
-  days_waited: Int?,  // This is none once the home is connected.
+  days_waited: queue.DaysWaited?,  // This is none once the home is connected.
   dates_ticked: Int,
 }
 
