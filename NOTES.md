@@ -33,7 +33,7 @@
 
 ## Other rules that people will notice
 - Each building has its own minimum, maximum and maximum wait. Changing them, or the schedule, leaves confirmed days as they are.
-- A home's wait counts from the day that it was registered, unless a coordinator corrects that. A tie goes to the home that was added first.
+- A home's wait counts from the day that it was registered, unless a coordinator corrects that. A tie goes to the home that was added first. A wait that begins after today, as it can once the time zone has moved west, shows as 0 days, and keeps its place in line and in the ranking.
 - A home has passed the maximum wait when it has already waited more days than that, on the day that the coordinator confirms. Passing it by the day of the visit isn't enough.
 - Days that serve as many homes are ranked by their longest wait, and then by date.
 - A date can be ticked or booked if it's a working day, is between the notice and the planning horizon, and has a crew. At first that's Monday to Friday, from 2 days to 4 weeks away, with one crew, in UTC.

@@ -51,7 +51,7 @@ export query review(staff: Staff, now: Now, db: State, date: Date, building_id: 
       home_id: place.home_id,
       apartment: household.apartment,
       contact_name: household.contact_name,
-      days_waited: time.days_between(place.waiting_since, today),
+      days_waited: queue.days_waited(place.waiting_since, today),
       is_overdue: queue.is_overdue(place.waiting_since, building.limits, today),
       verdict: verdict_for(is_booked: turnout.booked.has(place), is_chosen: chosen.has(place)),
     }

@@ -69,7 +69,7 @@ fn page_of(db: State, user: User, id: Str, today: Date) -> HomePage {
     household: access.household(db, user, id),
     status: home.status,
     waiting_since: home.waiting_since,
-    days_waited: time.days_between(home.waiting_since, today),
+    days_waited: queue.days_waited(home.waiting_since, today),
     is_overdue: queue.is_overdue(home.waiting_since, building.limits, today),
     standing: neighbors.standing(home),
     dates: dates.choices(db, home, neighbors, today),

@@ -23,9 +23,10 @@ pub spec fn served_of(turnout: Turnout, limits: Limits, today: Date) -> Int {
   if is_worth_it { min(available.size, max(0, limits.max_homes - booked.size)) } else { 0 }
 }
 
-pub spec fn is_longest_wait(days: Int, turnout: Turnout, today: Date) -> Bool {
-  turnout.available.all(it => time.days_between(it.waiting_since, today) <= days)
-    and turnout.available.any(it => time.days_between(it.waiting_since, today) == days)
+pub spec fn has_longest_wait(shown: Prospect, turnout: Turnout, today: Date) -> Bool {
+  turnout.available.all(it => it.waiting_since >= shown.waiting_since)
+    and turnout.available.any(it => it.waiting_since == shown.waiting_since)
+    and shown.longest_wait == max(0, time.days_between(shown.waiting_since, today))
 }
 
 pub spec fn is_as_shown(shown: Prospect, db: State, today: Date) -> Bool {
@@ -33,7 +34,7 @@ pub spec fn is_as_shown(shown: Prospect, db: State, today: Date) -> Bool {
   day = (shown.date, shown.building_id)
   shown.homes > 0
     and shown.homes == homes_served(db, day, today)
-    and is_longest_wait(shown.longest_wait, Turnout(db.homes, day), today)
+    and has_longest_wait(shown, Turnout(db.homes, day), today)
 }
 
 pub spec fn offers(prospects: [Prospect], day: DayKey, homes: Int) -> Bool {
@@ -44,6 +45,6 @@ pub spec fn offers(prospects: [Prospect], day: DayKey, homes: Int) -> Bool {
 
 pub spec fn is_no_worse(one: Prospect, other: Prospect) -> Bool {
   if one.homes != other.homes { return one.homes > other.homes }
-  if one.longest_wait != other.longest_wait { return one.longest_wait > other.longest_wait }
+  if one.waiting_since != other.waiting_since { return one.waiting_since < other.waiting_since }
   one.date <= other.date
 }

@@ -9,6 +9,12 @@ pub data Place { waiting_since: Date, home_id: Text }
 // A wait as it's shown.
 pub type DaysWaited = Int where it >= 0
 
+// A wait can begin after today, if the time zone has since moved west. Two waits of 0 days may then
+// differ, so put them in order by their dates.
+pub fn days_waited(waiting_since: Date, today: Date) -> DaysWaited {
+  max(0, time.days_between(waiting_since, today))
+}
+
 pub fn is_overdue(waiting_since: Date, limits: Limits, today: Date) -> Bool {
   claim result == (time.days_between(waiting_since, today) >= limits.max_wait_days + 1)
 

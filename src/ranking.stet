@@ -4,7 +4,7 @@ import server/backend { Now, Staff }
 import ./calendar
 import ./model { Building, DayKey, Limits }
 import ./possible_days {
-  homes_served, is_as_shown, is_longest_wait, is_no_worse, offers, served_of,
+  has_longest_wait, homes_served, is_as_shown, is_no_worse, offers, served_of,
 }
 import ./queue
 import ./roster { Totals }
@@ -19,6 +19,7 @@ pub data Prospect {
   homes: Int,  // the waiting homes that it would serve
   overdue: Int,
   longest_wait: queue.DaysWaited,
+  waiting_since: Date,  // when that wait began
   already_booked: Int,
   max_homes: Int,
   homes_short: Int,
@@ -91,7 +92,7 @@ fn best(prospects: [Prospect], limit: ListSize) -> List<Prospect> {
     }
   }
 
-  var in_order = prospects.sorted_by(it => (it.homes_short, -it.homes, -it.longest_wait, it.date))
+  var in_order = prospects.sorted_by(it => (it.homes_short, -it.homes, it.waiting_since, it.date))
   in_order.truncate(limit)
   in_order
 }
@@ -141,7 +142,7 @@ fn prospect(
   claim (due > 0) == (result?.homes_short == 0)
   claim if result is some(shown) { shown.date == date and shown.building_id == building_id }
   claim if result is some(shown) and due > 0 {
-    shown.homes == due and is_longest_wait(shown.longest_wait, turnout, today)
+    shown.homes == due and has_longest_wait(shown, turnout, today)
   }
 
   claim if result is some(shown) and due == 0 {
@@ -153,13 +154,15 @@ fn prospect(
 
   chosen = queue.choose(available, booked, limits, today)
   served = if chosen.is_empty() { available } else { chosen }
+  waiting_since = served.map(it => it.waiting_since).min() else panic("some home is available")
   Prospect {
     date,
     building_id,
     building: building.name,
     homes: served.size,
     overdue: served.count(it => queue.is_overdue(it.waiting_since, limits, today)),
-    longest_wait: served.map(it => time.days_between(it.waiting_since, today)).max() else 0,
+    longest_wait: queue.days_waited(waiting_since, today),
+    waiting_since,
     already_booked: booked.size,
     max_homes: limits.max_homes,
     homes_short: if chosen.is_empty() {

@@ -28,7 +28,10 @@ pub HomeRow is fields.Fields
 export query list(staff: Staff, now: Now, db: State) -> List<HomeRow> {
   today = calendar.today(db, now)
   var rows = List<HomeRow>()
-  for (id, home) in db.homes.all().to_list() {
+
+  // A wait that begins after today shows as 0 days, so it has to come after those that are.
+  homes = db.homes.all().to_list().sorted_by(((_, home)) => max(today, home.waiting_since))
+  for (id, home) in homes {
     stage = stage_of(db, home, today) else continue
     household = access.household(db, User.of_staff(staff), id)
     rows.push(HomeRow {
@@ -41,7 +44,7 @@ export query list(staff: Staff, now: Now, db: State) -> List<HomeRow> {
       days_waited: if stage is :connected {
         none
       } else {
-        time.days_between(home.waiting_since, today)
+        queue.days_waited(home.waiting_since, today)
       },
       dates_ticked: home.dates.count(date => calendar.closure(db, today, date) is none),
     })
