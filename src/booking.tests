@@ -1,3 +1,4 @@
+import calls { Edit }
 import tasks
 import test_tabs { css }
 import server/scenarios { becomes_true, kill, start, wait }
@@ -7,9 +8,12 @@ import ./dates { tile }
 import ./days
 import ./main { play }
 import ./neighborhood {
-  add_building, add_home, approved, confirm_day, confirmation, home_of, registered, set_crews, tick,
+  add_building, add_home, approved, confirm_day, confirmation, family_in, home_of, registered,
+  set_crews, tick,
 }
 import ./homes
+import ./model { Household }
+import ./roster
 
 with scenarios
 
@@ -82,6 +86,29 @@ test "withdrawing a booked date puts the home back in line, in its old place" wi
     expect not tab.is_checked("Monday, Mar 8")
     expect confirm_day(admin, elm, 8) fails e
       and e.message == "No waiting home has ticked this date."
+  })
+}
+
+test "a booking outlasts a corrected wait and a new phone number" {
+  play(() => {
+    admin = signed_in("admin")
+    elm = add_building(admin)
+    ids = ["1", "2"].map(it => add_home(admin, elm, it, days_waited: 5, ticks: [8]))
+    confirm_day(admin, elm, 8)
+
+    february = Date { year: 2027, month: 2, day: 24 }
+    _ = admin.send(Server.roster.set_waiting_since(ids[0], Edit.of(february, Date {
+      ..february,
+      day: 20,
+    })))
+
+    changed = Household { ..family_in("2"), phone: "777" }
+    _ = admin.send(Server.homes.update(ids[1], Edit.of(family_in("2"), changed)))
+
+    expect admin.send(Server.roster.list()).map(it => "{it.stage.name} {it.days_waited else 0}")
+      == ["booked 9", "booked 5"]
+    expect admin.send(Server.days.work_list(march(8), elm)).visits.map(it => it.phone)
+      == ["555-1", "777"]
   })
 }
 
