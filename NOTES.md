@@ -20,6 +20,7 @@
 - Nobody is newly booked for a date that they've withdrawn, even while that withdrawal is unsettled. It's unsettled when it was made on a home that isn't approved, its date hasn't passed, and approving that home would untick the date on a listed one.
 - A home is booked for one day at a time, and only while it's approved and waiting.
 - Nobody is booked for a day that's canceled or finished, or for today or a date that has passed.
+- A booking ends only by a withdrawal of its date, a cancellation of its day, or a report on that day.
 - A crew is never sent to two buildings on one date.
 - A day that's finished, or has a connected home, stays on record.
 - Only a coordinator books homes, and they book exactly the homes that they were shown.

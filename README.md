@@ -14,6 +14,7 @@ No call to the server can break these rules, and each change is also checked aga
 - A home with no account isn't newly booked for a date that a registration of its apartment has withdrawn, unless one of the two homes has ticked it since.
 - Whenever a home is newly booked, its day has the building's minimum or an overdue home, and isn't over its maximum. No neighbor who ticked that date is left waiting if they've waited longer, or as long and were added first.
 - Only a coordinator books a home, only while it's waiting, and only for a date after today. Nobody stays booked for a day that's canceled or finished, and a booked home isn't removed.
+- A booking ends only when a withdrawal of its date is saved or handed over, its day is canceled, or the crew's work is reported once that day has come.
 - A new day needs a free crew, and no day off or cut in the crews takes that away until its date has passed.
 - Only the crew or a coordinator marks a home as connected, for a day whose list it was on, once that day has come. Undoing the mark may restore that booking, which doesn't count as a new one.
 - A day that's finished, or has a connected home, isn't canceled, and a connected home isn't removed until its day is finished. Undoing every mark lets the day be canceled again.
@@ -35,7 +36,8 @@ These are proved of particular queries and mutations.
 ### Where the proofs stop
 - They take today's date in the neighborhood as given, and working it out is only tested. "Added first" means having the lower id, and they take the store's word that later ids are higher.
 - Three things are checked at run time instead: no home is chosen twice for one day, no change puts an apartment in line twice, and every home has a building and a household.
-- That a booking lasts until it's withdrawn, canceled or reported on is only tested. So are that no day is ranked twice, and which of two days with as many homes makes a full list.
+- That no day is ranked twice is only tested. So is which of two days with as many homes makes a full list.
+- A booking over 13 weeks away could end by a bare untick, with no withdrawal saved. No schedule opens such a date.
 - A withdrawal on a registration doesn't end the listed home's booking until the approval. The warnings meanwhile are only tested. Anyone can register a listed apartment that has no account, and so hold up its day until a coordinator declines them.
 - A withdrawal is lost if its home is removed, and those made before withdrawals were saved can't overrule a tick in a handover.
 - The privacy proof names each export that it covers, which today is all that a resident can call about homes and days. It doesn't cover joining, signing in, passwords, mail, timing or what a mutation saves. It's about accounts with the resident's role, since the crew sees work lists.

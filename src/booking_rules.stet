@@ -5,6 +5,7 @@ import ./home_table
 import ./model { DayKey, Home, Limits }
 import ./state { State }
 import ./turnout
+import ./withdrawal_rules
 
 // Returns the date that a change books a home for, if it does.
 pub fn new_booking(old_home: Home?, home: Home) -> Date? {
@@ -85,6 +86,21 @@ pub fn leaves_days_their_crews(before: State, after: State, today: Date) -> Bool
   )
     and (schedule.crews >= before.schedule.crews
       or days.all().from(today).keys().all(key => days.count_under(key.0) <= schedule.crews))
+}
+
+// As in `bookings_are_ticked`, this lets off a home that was already wrong, and none is.
+pub fn bookings_last(before: State, after: State, today: Date) -> Bool {
+  after.homes.all_changes(before.homes, (_, old_home, new_home) => {
+    previous = old_home else return true
+    :booked(date) = previous.status else return true
+    if is_booked_unticked(old_home) or is_stranded(before, old_home) { return true }
+
+    home = new_home else return false
+    if home.building_id == previous.building_id and home.visit() == date { return true }
+    day = after.days.get((date, previous.building_id)) else return true  // It's canceled.
+    if day.is_finished { return date <= today }
+    withdrawal_rules.withdraws(previous, home, date, before.answers_given, today)
+  })
 }
 
 pub fn reports_nothing(before: State, after: State) -> Bool {

@@ -172,6 +172,11 @@ pub State is saved_state.Stored {
     kept_listed = tx.keeps_rule("a booked home isn't removed", stays_listed)
     proved require kept_listed
 
+    do_last = booking_rules.bookings_last(before, after, today)
+    kept_bookings =
+      tx.keeps_rule("a booking lasts until it's withdrawn, canceled or reported on", do_last)
+    proved require kept_bookings
+
     // ## Reports
     may_report = is_crew or booking_rules.reports_nothing(before, after)
     kept_reporter = tx.keeps_rule("only the crew reports on a day", may_report)

@@ -328,3 +328,32 @@ test "a day that the crew has worked stays on record" {
   expect broken_by("office", :coordinator, cancel, before, 17) == rule
   expect broken_by("office", :coordinator, db => book(edit db, []), before, 17) == rule
 }
+
+const lasts = "a booking lasts until it's withdrawn, canceled or reported on"
+
+test "a booking lasts until it's withdrawn, canceled or reported on" {
+  before = with_ann_and_bo_booked()
+  (user_id, role) =
+    each(("office", Role.coordinator), ("fitter", Role.crew), ("ann", Role.resident))
+  expect broken_by(user_id, role, db => set_status(edit db, ["ann"], :waiting), before) == lasts
+  expect broken_by("office", :coordinator, db => set_status(edit db, ["ann"], :pending), before)
+    == lasts
+
+  expect broken_by("office", :coordinator, cancel, before) == ""
+  expect broken_by("fitter", :crew, finish, before, 17) == ""
+  expect broken_by("fitter", :crew, finish, before, 16) == lasts
+}
+
+test "only a withdrawal of its own date, since the last tick, ends a booking" {
+  var before = with_ann_and_bo_booked()
+  overruled = before.new_answer(march(17), is_ticked: false)
+  tick = before.new_answer(march(17), is_ticked: true)
+  change_home(edit before, "ann", home => { home.answers = [overruled, tick] })
+  (date, today, broken) = each((17, 17, ""), (17, 18, lasts), (18, 10, lasts))
+  expect broken_by("ann", :resident, db => {
+    answer = db.new_answer(march(date), is_ticked: false)
+    change_home(edit db, "ann", home => {
+      home = Home { ..home, status: :waiting, dates: [], answers: [overruled, answer] }
+    })
+  }, before, today) == broken
+}

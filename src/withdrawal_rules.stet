@@ -46,6 +46,19 @@ fn remembers(home: Home, previous: Home, answers_before: Int, today: Date) -> Bo
   })
 }
 
+// Whether a change withdraws a date, by an answer that it gives or by one that it hands over.
+pub fn withdraws(previous: Home, home: Home, date: Date, answers_before: Int, today: Date) -> Bool {
+  if date < today or home.dates.has(date) { return false }
+
+  // No answer is saved so far ahead, and no schedule opens such a date for booking.
+  if time.days_between(today, date) > 13 * 7 { return true }
+  home.answers.any(answer => {
+    answer.date == date
+      and not answer.is_ticked
+      and (answer.number > answers_before or not has_later_tick(previous, answer))
+  })
+}
+
 pub fn count_before_approval(before: State, after: State) -> Bool {
   after.homes.all_changes(before.homes, (id, old_home, new_home) => {
     home = new_home else return true
