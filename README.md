@@ -55,7 +55,7 @@ Hiding who is overdue has a cost too. A day may go ahead with fewer homes than a
 ## When two apartments are the same
 One simple rule compares their letters and numbers (NOTES.md), and it can be wrong both ways.
 - It doesn't know that "4B" is also "B4", "No. 4B", "Four B" or "4B rear". A household that's listed under two such names counts twice toward the minimum, and a withdrawal under one doesn't reach the other, so it's up to the coordinator to notice.
-- It takes "-1" for "1", "01" for "1", and "Flat 2" for "Unit 2". If a building has both doors, give one a word of its own, as in "Basement 1".
+- It takes "-1" for "1", "01" for "1", and "Flat 2" for "Unit 2". If a building has both doors, give one a word of its own, as in "Basement 1". Going from one such spelling to another doesn't count as changing an apartment.
 - Homes that were saved before this rule, and now match, still count as two until a coordinator removes one.
 
 ## What's only tested

@@ -128,7 +128,8 @@ test "a booking stands until the approval, and only coordinators are warned" wit
     expect booked(admin) == ["1", "2"]
 
     work_list = "/days/{march(8)}/{elm}"
-    expect admin.open_tab(work_list).has_text(css("main"), warning)
+    expect admin.open_tab(work_list).has_text(css(".alert.no-print"), warning)
+    expect admin.open_tab("/homes/{home_of(ann).id}").has_text(css(".alert"), warning)
     expect admin.open_tab("/homes").has_text(css(".applicants"), warning)
     on_site = invited("cy", :crew).0.open_tab(work_list)
     expect on_site.texts(css("td strong")) == ["1", "2"] and not on_site.is_visible(css(".alert"))
