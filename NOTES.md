@@ -1,15 +1,16 @@
 # Notes
 
 ## Open questions
-1. **Is a withdrawal unsettled if its registration matches several saved homes?** That registration can't be approved yet, so it's unclear which home it would untick. It counts as unsettled for each of them that has no account, since otherwise the household could be booked for a date that it has withdrawn.
+1. **Does a correction that ends a hold start the count of "Nobody home" again?** The ticket says that only of a release. So a correction takes just its own miss off the count, and marking a home and unmarking it with the same reason puts it back on hold.
+2. **What if a home is released "before" it was held,** because the time zone has moved west in between? It can't both keep exactly its wait and have the start of that move later. It keeps its wait, so the start moves a day earlier.
 
 ## Rules that always hold
 
 ### Who may see and do what
 - **A visitor** can only join or sign in.
-- **A resident** registers one home, ticks and withdraws its dates, and edits its contact details. They see the buildings' names, their own home, and counts of the neighbors in their own building.
-- **The crew** sees the work lists of days that aren't finished, marks homes as connected, and finishes a day.
-- **A coordinator** also lists buildings and sets their limits, sets the crew's calendar, approves, adds and removes homes, ticks dates for a household that asks, confirms and cancels days, and invites residents.
+- **A resident** registers one home, ticks and withdraws its dates, edits its contact details, and says when it's ready. They see the buildings' names, their own home, and counts of the neighbors in their own building.
+- **The crew** sees the work lists of days that aren't finished, with each home's misses. They mark homes as connected, and finish a day.
+- **A coordinator** also lists buildings and sets their limits, sets the crew's calendar, approves, adds, holds, releases and removes homes, ticks dates for a household that asks, confirms and cancels days, and invites residents.
 - **An admin** is a coordinator who also gives out roles.
 
 ### Booking
@@ -28,9 +29,16 @@
 ### Homes
 - Residents see counts of their neighbors, but never who is home when.
 - Only its resident or a coordinator changes a home's dates or details.
-- Only a coordinator approves a home or changes its place in line.
+- Only a coordinator approves a home or changes its place in line, except that the crew's report of a miss can put it on hold.
 - No change puts an apartment in line twice.
 - A home is only marked as connected on a day that it was booked for, once that day has come.
+
+### Misses and holds
+- A home that the crew didn't connect has a reason in its history, unless it was missed before reasons were kept.
+- A home on hold is never booked, and never makes a day possible.
+- A held home's wait stands still. When the hold ends, it has exactly the wait that it had when it was held.
+- Only a coordinator ends a hold, or removes a home that's on hold.
+- While a home is held, its neighbors see just what they would if it had been removed. They never see a reason or a remark.
 
 ## Other rules that people will notice
 - Each building has its own minimum, maximum and maximum wait. Changing them, or the schedule, leaves confirmed days as they are.
@@ -39,7 +47,7 @@
 - Days that serve as many homes are ranked by their longest wait, and then by date.
 - A date can be ticked or booked if it's a working day, is between the notice and the planning horizon, and has a crew. At first that's Monday to Friday, from 2 days to 4 weeks away, with one crew, in UTC.
 - A date can be withdrawn up to and including the day itself.
-- A home that withdraws, or whose day is canceled or finished without it, keeps its place in line and its other ticks.
+- A home that withdraws, or whose day is canceled or finished without it, keeps its other ticks. It keeps its place in line too, unless the miss puts it on hold.
 - A confirmed day that withdrawals take below its minimum isn't canceled by itself, since the other households may have taken time off. It's marked as short for the coordinator and the crew, and the coordinator fills it, cancels it or lets it stand. Nobody more is booked for it unless that brings it back within the rule.
 - A free place isn't filled by itself. The coordinator is offered the next homes in line, and confirms them.
 - An approved home sees exact counts, however small its building is. A neighbor who is booked doesn't count on their other dates.
@@ -52,11 +60,28 @@
 - A handover keeps both notes for the crew, the listed one first, joined by " / ". If one is blank, or they differ only in the spaces around them, it keeps just one. The coordinator is shown the listed note beforehand, and told that the resident will be able to read it. If the result would pass 300 characters, the approval is refused until one is shortened.
 - In a handover, the latest tick or withdrawal of each date stands, whichever of the two homes it was made on. If that withdraws a booked date that hasn't passed, the booking ends.
 - While a withdrawal is unsettled, a confirmation that would newly book the listed home for that date is refused, and names its apartment. The ranking and the counts don't change.
-- If that home is already booked, the booking stands until the approval. Coordinators are warned on the work list and beside the registration. Residents and the crew see none of this, so the warning isn't printed.
+- A withdrawal on a registration that matches several saved homes is unsettled for each of them that has no account.
+- If a home with an unsettled withdrawal is already booked, the booking stands until the approval. Coordinators are warned on the work list and beside the registration. Residents and the crew see none of this, so the warning isn't printed.
 - Declining a registration, or removing it from its own page, discards its unsettled withdrawals. The coordinator is told their dates beforehand, and is refused if another has come since.
-- A booked home can't be removed, and only a coordinator removes a connected one, once its day is finished. Disabling an account leaves its home in line. It then gets no email, so the work list reminds the coordinator to phone it, as for a home with no account.
+- A booked home can't be removed, and only a coordinator removes a connected one, once its day is finished. Disabling an account leaves its home in line. It then gets no email, so the work list reminds the coordinator to phone it, as for a home with no account. The apartments to phone are in door order.
 - A building can't be removed while it has homes, or a confirmed or finished day.
 - A date with a confirmed day can't become a day off, or be left with too few crews.
 - A day can't be canceled or added to once the crew has reported on it, even if a new time zone makes its date come again. After it's finished, only a coordinator can see or correct it.
 - A resident is emailed when their home is approved, removed, booked, withdrawn from a booking, canceled or missed. That includes a booking that's handed over, and a miss that a correction finds. After a mail outage, they get just the latest news of each date.
 - Whoever confirmed a day is emailed when a home withdraws from it, or if they're no longer a coordinator, all who are.
+
+### Reasons
+- Finishing a day needs a reason for each home that wasn't connected, and each may have a remark of up to 200 characters. The crew is told that the resident can read it.
+- "Out of time" puts the home back in line. "Not ready" puts it on hold, and needs a remark. "Nobody home" puts it on hold the second time since it was last released. Misses from before reasons were kept don't count.
+- A home's misses are listed by date, with their reasons and remarks, on its page and on the work lists that it's on. The email about a miss gives the reason and the remark.
+- Marking a missed home as connected on a finished day takes that miss out of its history, and ends any hold, whatever caused it. The days on hold still don't count.
+- Undoing a mark on a finished day needs a reason. The miss has the day's date, and any hold begins today. Undoing one before the day is finished needs none, and isn't a miss.
+
+### Holds
+- A hold that the crew causes begins on the date that they finish the day. A coordinator can hold only a waiting home. Holding one or turning it down needs a remark of up to 200 characters, which the resident can read.
+- A held home has no place in line, isn't overdue, and can't have its wait corrected. It keeps its apartment, and can tick and withdraw dates. It still sees its neighbors' counts.
+- Only its own resident can press "We're ready", and pressing it again keeps the request's place. The plan lists the requests, oldest first. Turning one down replaces the hold's remark, and a new request then goes to the end.
+- A release needs no request. It moves the start of the wait later by the days on hold, and the home rejoins the line by that date, with its ticks. It takes nobody's booking.
+- A resident is emailed when a coordinator holds, releases or turns down their home, and when they're handed one that's on hold. If the home has no active account, the coordinator is reminded to phone as they decide.
+- An email about a miss or a hold ends by saying whether the home is on hold at the time that it's sent, since an outage can deliver them out of order.
+- A handover keeps the hold and the history. The coordinator is shown them beforehand, and told that the resident will read them. The wait is the longer of the two homes', or the listed home's if that has ever been held.
