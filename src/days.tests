@@ -73,9 +73,9 @@ test "canceling a day puts its homes back in line, with their ticks" with test_t
   play(() => {
     Scene { admin, ann, elm } = booked_day()
     tab = admin.open_tab("/days/{march(3)}/{elm}")
-    expect tab.is_visible("Homes with no active account get no email, so please phone 2.")
+    expect tab.is_visible("Homes with no active account get no email, so please phone apartment 2.")
     tab.click("Cancel this day")
-    expect tab.has_text(css("dialog"), "please phone 2.")
+    expect tab.has_text(css("dialog"), "please phone apartment 2.")
     tab.click("Cancel the day")
     expect tab.is_visible("No days are confirmed at the moment.")
     expect home_of(ann).status is :waiting and home_of(ann).dates.count(it => it.is_ticked) == 2
@@ -98,8 +98,20 @@ test "the coordinator is reminded to phone a home whose account is disabled" wit
     Scene { admin, elm, .. } = booked_day()
     admin.send(Server.people.set_disabled(id_of(admin, "ann"), true))
     tab = admin.open_tab("/days/{march(3)}/{elm}")
-    expect tab.has_text(css("main"), "please phone 10 and 2.")
+    expect tab.has_text(css("main"), "please phone apartments 2 and 10.")
     tab.click("Cancel this day")
-    expect tab.has_text(css("dialog"), "please phone 10 and 2.")
+    expect tab.has_text(css("dialog"), "please phone apartments 2 and 10.")
+  })
+}
+
+test "the apartments to phone are in the order of their doors" with test_tabs {
+  play(() => {
+    admin = signed_in("admin")
+    elm = add_building(admin)
+    for apartment in ["2", "10", "3"] { _ = add_home(admin, elm, apartment, ticks: [8]) }
+    confirm_day(admin, elm, 8)
+    tab = admin.open_tab("/days/{march(8)}/{elm}")
+    expect tab.has_text(css("main"), "please phone apartments 2, 3, and 10.")
+    expect tab.texts(css("td strong")) == ["2", "3", "10"]
   })
 }

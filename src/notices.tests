@@ -101,7 +101,7 @@ test "each booked household is either emailed or to be phoned" with test_tabs {
     wait(20s)
     since = checkpoint()
     confirm_day(admin, elm, 8)
-    to_phone = if mail_to("ann", since).is_empty() { "1 and 2" } else { "2" }
+    to_phone = if mail_to("ann", since).is_empty() { "apartments 1 and 2" } else { "apartment 2" }
     expect admin.open_tab("/days/{march(8)}/{elm}")
       .has_text(css("main"), "please phone {to_phone}.")
   })

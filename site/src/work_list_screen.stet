@@ -10,7 +10,7 @@ import ../../src/days { Summary, Visit, WorkList }
 import ../../src/reports
 import ./layout { Shell }
 import ./withdrawals { BookingWarnings }
-import ./words { homes_text }
+import ./words { homes_text, reminder_to_phone }
 
 view WorkListScreen(date: Date, building_id: Text) at "/days/{date}/{building_id}" in Shell {
   live work = await Server.days.work_list(date, building_id)
@@ -42,11 +42,6 @@ view CallsToMake(date: Date, building_id: Text) {
   if reminder_to_phone(@apartments else []) is some(reminder) {
     <p class="muted no-print">{reminder}</p>
   }
-}
-
-fn reminder_to_phone(apartments: [Text]) -> Text? {
-  if apartments.is_empty() { return none }
-  "Homes with no active account get no email, so please phone {locale.list(apartments)}."
 }
 
 view Warnings(day: Summary) {
