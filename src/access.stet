@@ -83,7 +83,7 @@ pub fn Neighbors.booked_on(self, date: Date) -> Int {
 pub data Standing { place: Int, in_line: Int, connected: Int }
 
 pub fn Neighbors.standing(self, own: Home) -> Standing? {
-  if own.status is :pending { return none }
+  if own.status is :pending | :held(_) { return none }
   ahead = @rows.count(((id, other)) => {
     is_in_line(other) and (other.waiting_since, id[..]) < (own.waiting_since, @own_id[..])
   })
@@ -106,6 +106,7 @@ pub fn may_change_apartment(user: User, saved: Home) -> Bool {
 pub fn removal_refusal(db: State, user: User, saved: Home) -> Str? {
   match saved.status {
     :booked(_) => "This home is booked. Withdraw its date first."
+    :held(_) if not is_coordinator(user) => "Only a coordinator can remove a home that's on hold."
     :connected(_) if not is_coordinator(user) => "Only a coordinator can remove a connected home."
     :connected(date) if is_unfinished(db, (date, saved.building_id)) => "This home can't be removed until its day is finished, or the record of the crew's trip could be lost."
     else => none

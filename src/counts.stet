@@ -22,7 +22,7 @@ pub spec fn booked_on(db: State, own_id: Str, own: Home, date: Date) -> Int {
 }
 
 pub spec fn standing(db: State, own_id: Str, own: Home) -> Standing? {
-  if own.status is :pending { return none }
+  if own.status is :pending | :held(_) { return none }
   homes = db.homes_in(own.building_id)
   Standing {
     place: 1 + homes.count(((id, other)) => {

@@ -12,7 +12,7 @@ import ./withdrawal_rules { has_withdrawn_tick }
 
 pub type Outlook =
   | closed(Closure)
-  | uncounted                   // This home isn't approved, or is booked for another date.
+  | uncounted                   // This home isn't approved, is held, or is booked for another date.
   | needs(more_neighbors: Int)  // That's as well as this home.
   | needs_this_home
   | enough

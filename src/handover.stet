@@ -30,10 +30,18 @@ pub fn merged(listed: Home, registered: Home, today: Date) -> Home {
   })
 
   is_booking_withdrawn = listed.status is :booked(date) and not dates.has(date)
+
+  // The registration's wait has run on through any hold, so it would give those days back.
+  waiting_since = if listed.was_held or listed.status is :held(_) {
+    listed.waiting_since
+  } else {
+    min(listed.waiting_since, registered.waiting_since)
+  }
+
   Home {
-    building_id: listed.building_id,
+    ..listed,
     resident_id: registered.resident_id,
-    waiting_since: min(listed.waiting_since, registered.waiting_since),
+    waiting_since,
     status: if is_booking_withdrawn { :waiting } else { listed.status },
     dates,
     answers,

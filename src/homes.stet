@@ -62,6 +62,7 @@ fn page_of(db: State, user: User, id: Str, today: Date) -> HomePage {
   home = access.home(db, user, id)
   building = db.building_of(home)
   neighbors = access.neighbors(db, user, id)
+  is_held = home.status is :held(_)
   HomePage {
     id,
     building: building.name,
@@ -69,14 +70,14 @@ fn page_of(db: State, user: User, id: Str, today: Date) -> HomePage {
     household: access.household(db, user, id),
     status: home.status,
     waiting_since: home.waiting_since,
-    days_waited: queue.days_waited(home.waiting_since, today),
-    is_overdue: queue.is_overdue(home.waiting_since, building.limits, today),
+    days_waited: queue.days_waited(home.waiting_since, home.waited_until(today)),
+    is_overdue: not is_held and queue.is_overdue(home.waiting_since, building.limits, today),
     standing: neighbors.standing(home),
     dates: dates.choices(db, home, neighbors, today),
     withdrawals: unsettled.made_on(db, user, id, home, today),
     may_change_apartment: access.may_change_apartment(user, home),
     removal_refusal: access.removal_refusal(db, user, home).map(it => Text(it)),
-    may_move_in_line: access.is_coordinator(user),
+    may_move_in_line: access.is_coordinator(user) and not is_held,
   }
 }
 

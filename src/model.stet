@@ -18,8 +18,12 @@ pub data Building { name: Name, address: Address, limits: Limits = Limits {} }
 
 // ## Homes
 
-// A home is pending until a coordinator approves it.
-pub type Status = pending | waiting | booked(Date) | connected(Date)
+// A home is pending until a coordinator approves it. One that's held is out of the line.
+pub type Status = pending | waiting | booked(Date) | connected(Date) | held(Hold)
+
+pub type Remark = Text where it.char_count() <= 200, "Keep the remark to 200 characters."
+
+pub data Hold { since: Date, remark: Remark }
 
 // A tick or a withdrawal. A later answer has a higher number, even if it's for another home.
 pub data Answer { date: Date, is_ticked: Bool, number: Int }
@@ -33,14 +37,20 @@ pub data Home {
   dates: List<Date> = [],  // when someone can be home
   // These tell a date that was withdrawn from one that was never ticked.
   answers: List<Answer> = [],
+  was_held: Bool = false,  // now or ever
 }
 
 // The date of the work list that this home is on.
 pub fn Home.visit(self) -> Date? {
   match @status {
     :booked(date) | :connected(date) => date
-    :pending | :waiting => none
+    :pending | :waiting | :held(_) => none
   }
+}
+
+// The date that this home's wait has reached. It stands still during a hold.
+pub fn Home.waited_until(self, today: Date) -> Date {
+  if @status is :held(hold) { hold.since } else { today }
 }
 
 pub type Apartment = Text

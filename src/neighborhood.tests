@@ -7,8 +7,9 @@ import ./booking
 import ./buildings { Details }
 import ./calendar { march }
 import ./dates
+import ./holds
 import ./homes { HomePage }
-import ./model { Household, Limits, Schedule }
+import ./model { Hold, Household, Limits, Schedule }
 import ./roster
 import ./schedule
 
@@ -71,6 +72,25 @@ pub fn confirmation(admin: TestClient, building_id: Str, day: Int) -> ExportCall
 
 pub fn confirm_day(admin: TestClient, building_id: Str, day: Int) {
   admin.send(confirmation(admin, building_id, day))
+}
+
+pub fn page_of(admin: TestClient, home_id: Str) -> HomePage { admin.send(Server.homes.get(home_id)) }
+
+pub fn booked_apartments(admin: TestClient) -> List<Text> {
+  admin.send(Server.roster.list()).filter(it => it.stage is :booked).map(it => it.apartment)
+}
+
+pub fn hold_home(admin: TestClient, home_id: Str, remark: Str = "Meter is missing") {
+  admin.send(Server.holds.hold(home_id, remark))
+}
+
+pub fn hold_on(page: HomePage) -> Hold {
+  :held(hold) = page.status else panic("it isn't on hold")
+  hold
+}
+
+pub fn release_home(admin: TestClient, home_id: Str) {
+  admin.send(Server.holds.release(home_id, Seen.of(hold_on(page_of(admin, home_id)))))
 }
 
 pub fn set_crews(admin: TestClient, crews: Int) {

@@ -10,7 +10,7 @@ import ./model { Home, Household }
 import ./queue
 import ./state { State }
 
-pub type Stage = overdue | waiting | booked | connected
+pub type Stage = overdue | waiting | held | booked | connected
 
 pub data HomeRow {
   id: Text,
@@ -44,7 +44,7 @@ export query list(staff: Staff, now: Now, db: State) -> List<HomeRow> {
       days_waited: if stage is :connected {
         none
       } else {
-        queue.days_waited(home.waiting_since, today)
+        queue.days_waited(home.waiting_since, home.waited_until(today))
       },
       dates_ticked: home.dates.count(date => calendar.closure(db, today, date) is none),
     })
@@ -73,6 +73,7 @@ fn stage_of(db: State, home: Home, today: Date) -> Stage? {
     :pending => none
     :waiting if queue.is_overdue(home.waiting_since, db.building_of(home).limits, today) => :overdue
     :waiting => :waiting
+    :held(_) => :held
     :booked(_) => :booked
     :connected(_) => :connected
   }
@@ -113,6 +114,7 @@ export mutation set_waiting_since(
   change: Edit<Date>,
 ) -> Date {
   home = access.home(db, User.of_staff(staff), id)
+  if home.status is :held(_) { fail calls.invalid("A wait can't be corrected during a hold.") }
   waiting_since = change.over(home.waiting_since)
   check_start_of_wait(waiting_since, calendar.today(db, now))
   db.homes.put(id, Home { ..home, waiting_since })

@@ -8,6 +8,7 @@ import ./booking
 import ./buildings
 import ./dates
 import ./days
+import ./holds
 import ./homes
 import ./notices
 import ./people
@@ -33,6 +34,7 @@ pub fn add(edit router: backend.Router) {
   buildings.add_routes(edit router)
   dates.add_routes(edit router)
   days.add_routes(edit router)
+  holds.add_routes(edit router)
   homes.add_routes(edit router)
   people.add_routes(edit router)
   ranking.add_routes(edit router)

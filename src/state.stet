@@ -7,6 +7,7 @@ import server/saved_state
 import server/store
 import ./booking_rules
 import ./calendar
+import ./hold_rules
 import ./home_rules
 import ./home_table { Homes }
 import ./model { Answer, Building, Day, DayKey, Home, Household, Name, Schedule, Status }
@@ -189,6 +190,19 @@ pub State is saved_state.Stored {
     is_recorded = booking_rules.keeps_worked_days(before, after)
     kept_record = tx.keeps_rule("a day that the crew has worked stays on record", is_recorded)
     proved require kept_record
+
+    // ## Holds
+    same_holds = is_coordinator or hold_rules.leaves_holds_alone(before, after)
+    kept_holds = tx.keeps_rule("only a coordinator decides on a hold", same_holds)
+    proved require kept_holds
+
+    may_be_held = hold_rules.holds_waiting_homes(before, after, today)
+    kept_held = tx.keeps_rule("only a waiting home is held, from today", may_be_held)
+    proved require kept_held
+
+    stand_still = hold_rules.waits_stand_still(before, after, today)
+    kept_waits = tx.keeps_rule("a held home's wait stands still", stand_still)
+    proved require kept_waits
   }
 
   // These hold of all the rows, so a new release tests them on the data that it starts with too.

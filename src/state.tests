@@ -1,7 +1,7 @@
 // These tests break each rule on purpose. The mutations never do, so nothing else would notice if
 // a rule were weakened or removed.
 import ./calendar { march }
-import ./model { Limits, Status }
+import ./model { Hold, Limits, Status }
 import ./neighborhood { family_in }
 
 const elm = Building {
@@ -356,4 +356,56 @@ test "only a withdrawal of its own date, since the last tick, ends a booking" {
       home = Home { ..home, status: :waiting, dates: [], answers: [overruled, answer] }
     })
   }, before, today) == broken
+}
+
+// ## Holds
+
+fn held_since(day: Int) -> Status { :held(Hold { since: march(day), remark: "No stove yet" }) }
+
+// Ann had waited 3 days when she was held, on March 8.
+fn with_ann_held() -> State {
+  var db = sample()
+  set_status(edit db, ["ann"], held_since(8))
+  db
+}
+
+fn put_ann(edit db: State, status: Status, since: Int) { add_home(edit db, "ann", status, since) }
+
+test "only a coordinator decides on a hold" {
+  (rule, before) = ("only a coordinator decides on a hold", with_ann_held())
+  expect_only_coordinator(rule, db => set_status(edit db, ["ann"], held_since(10)))
+  role = each(Role.resident, Role.crew)
+  expect broken_by("ann", role, db => db.remove_home("ann"), before) == rule
+  expect broken_by("ann", role, db => put_ann(edit db, :waiting, since: 5), before, 8) == rule
+  reworded = Status.held(Hold { since: march(8), remark: "All done" })
+  expect broken_by("ann", role, db => set_status(edit db, ["ann"], reworded), before) == rule
+}
+
+test "only a waiting home is held, from today" {
+  var before = sample()
+  (status, day) =
+    each((Status.pending, 10), (:connected(march(9)), 10), (:waiting, 9), (held_since(8), 10))
+  set_status(edit before, ["ann"], status)
+  expect broken_by(
+    "office",
+    :coordinator,
+    db => set_status(edit db, ["ann"], held_since(day)),
+    before,
+  ) == "only a waiting home is held, from today"
+}
+
+test "a held home's wait stands still" {
+  (rule, before) = ("a held home's wait stands still", with_ann_held())
+  (since, broken) = each((7, ""), (5, rule), (6, rule), (8, rule))
+  expect broken_by("office", :coordinator, db => put_ann(edit db, :waiting, since), before)
+    == broken
+  expect broken_by("office", :coordinator, db => put_ann(edit db, held_since(8), since: 4), before)
+    == rule
+  expect broken_by("office", :coordinator, db => put_ann(edit db, held_since(10), since: 4)) == rule
+}
+
+test "a held home isn't booked, and doesn't stand in a neighbor's way" {
+  expect broken_by_booking(["ann", "bo"], with_ann_held())
+    == "only a waiting home is booked, for a later date"
+  expect broken_by_booking(["bo", "cy"], with_ann_held()) == ""
 }

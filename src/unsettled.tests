@@ -11,8 +11,8 @@ import ./days { Scene }
 import ./homes { HomePage }
 import ./main { play }
 import ./neighborhood {
-  add_building, add_home, approve_latest, approved, confirm_day, confirmation, home_of, registered,
-  tick,
+  add_building, add_home, approve_latest, approved, booked_apartments, confirm_day, confirmation,
+  home_of, registered, tick,
 }
 import ./people { invited }
 import ./ranking
@@ -34,10 +34,6 @@ fn listed_and_registered() -> Scene {
 
 fn tick_and_withdraw(resident: TestClient) {
   for is_ticked in [true, false] { tick(resident, [8], is_ticked) }
-}
-
-fn booked(admin: TestClient) -> List<Text> {
-  admin.send(Server.roster.list()).filter(it => it.stage is :booked).map(it => it.apartment)
 }
 
 const held_up = "Apartment 1 has withdrawn this date. Approve or decline its registration first."
@@ -74,7 +70,7 @@ test "declining discards the withdrawal, and says so first" with test_tabs {
     expect tab.has_text(css("dialog"), "This discards its withdrawal of Monday, Mar 8.")
     tab.click(answer)
     confirm_day(admin, elm, 8)
-    expect booked(admin) == ["1", "2"]
+    expect booked_apartments(admin) == ["1", "2"]
   })
 }
 
@@ -95,7 +91,7 @@ test "a later tick on the listed home settles the withdrawal" {
     tick_and_withdraw(ann)
     admin.send(Server.dates.set(admin.send(Server.roster.list())[0].id, march(8), true))
     confirm_day(admin, elm, 8)
-    expect booked(admin) == ["1", "2"]
+    expect booked_apartments(admin) == ["1", "2"]
   })
 }
 
@@ -107,7 +103,7 @@ test "a withdrawal doesn't hold up a day that would leave its home out" {
     for apartment in ["2", "3", "4"] { _ = add_home(admin, elm, apartment, 6, ticks: [8]) }
     tick_and_withdraw(registered("ann", elm, "1"))
     confirm_day(admin, elm, 8)
-    expect booked(admin) == ["2", "3", "4"]
+    expect booked_apartments(admin) == ["2", "3", "4"]
   })
 }
 
@@ -125,7 +121,7 @@ test "a booking stands until the approval, and only coordinators are warned" wit
     confirm_day(admin, elm, 8)
     ann = registered("ann", elm, "1")
     tick_and_withdraw(ann)
-    expect booked(admin) == ["1", "2"]
+    expect booked_apartments(admin) == ["1", "2"]
 
     work_list = "/days/{march(8)}/{elm}"
     expect admin.open_tab(work_list).has_text(css(".alert.no-print"), warning)
@@ -141,7 +137,7 @@ test "a booking stands until the approval, and only coordinators are warned" wit
     expect home_of(ann) == HomePage { ..home_of(bo), id, household }
 
     admin.send(Server.approvals.approve(Seen.of(admin.send(Server.approvals.list())[0])))
-    expect booked(admin) == ["2"]
+    expect booked_apartments(admin) == ["2"]
     expect admin.send(Server.days.list()).map(it => it.is_short) == [true]
     expect not admin.open_tab(work_list).has_text(css("main"), warning)
   })
@@ -171,7 +167,7 @@ test "a stranger can't hold up a home that has an account, or one in another bui
     tick_and_withdraw(registered("mal", elm, "1"))
     tick_and_withdraw(registered("max", oak, "2"))
     confirm_day(admin, elm, 8)
-    expect booked(admin) == ["1", "2"]
+    expect booked_apartments(admin) == ["1", "2"]
   })
 }
 
@@ -199,6 +195,10 @@ test "a withdrawal that races a confirmation either stops it or is warned of" {
 
     are_booked = admin.send(Server.approvals.list())[0].withdrawals.map(it => it.is_booked)
     expect (statuses, are_booked)
-      == if booked(admin).is_empty() { ([400, 200], [false]) } else { ([200, 200], [true]) }
+      == if booked_apartments(admin).is_empty() {
+        ([400, 200], [false])
+      } else {
+        ([200, 200], [true])
+      }
   })
 }

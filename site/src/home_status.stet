@@ -21,6 +21,10 @@ pub view HomeStatus(home: HomePage) {
     :waiting => <Banner tone="quiet" icon={icons.users} title="Waiting for a day">
       "A crew can come once {homes_text(home.limits.min_homes)} in this building can do the same date. The more dates you tick, the likelier that is."
     </Banner>
+    :held(hold) => <Banner tone="urgent" icon={icons.circle_pause} title="On hold since {day_name(hold.since)}">
+      <q>{hold.remark}</q>
+      " Your wait stands still, and your ticks don't count until the coordinator releases your home."
+    </Banner>
     :booked(date) => <Booking home={home} date={date}/>
     :connected(date) => <Banner
       tone="done"

@@ -84,6 +84,7 @@ view Cell(row: HomeRow, field: Str, text: Str) {
 table label_of(stage: Stage) -> Str {
   :overdue   => "Overdue"
   :waiting   => "Waiting"
+  :held      => "On hold"
   :booked    => "Booked"
   :connected => "Connected"
 }
@@ -91,6 +92,7 @@ table label_of(stage: Stage) -> Str {
 table tone_of(stage: Stage) -> Literal {
   :overdue   => "warning"
   :waiting   => ""
+  :held      => "danger"
   :booked    => "primary"
   :connected => "success"
 }

@@ -1,0 +1,189 @@
+import calls { Edit }
+import tasks
+import time { Date }
+import server/scenarios { wait }
+import ./account { signed_in }
+import ./calendar { march }
+import ./dates
+import ./days
+import ./homes
+import ./main { play }
+import ./neighborhood {
+  add_building, add_home, approved, booked_apartments, confirm_day, confirmation, hold_home,
+  hold_on, home_of, page_of, registered, release_home, set_time_zone, tick,
+}
+import ./people { invited }
+import ./ranking
+import ./reports
+import ./roster
+import ./booking
+
+with scenarios
+
+test "a held home's wait stands still, and it rejoins the line by what's left of it" {
+  play(() => {
+    admin = signed_in("admin")
+    elm = add_building(admin)
+    ids = [("1", 8), ("2", 5), ("3", 3), ("4", 1)].map(((apartment, days_waited)) => {
+      add_home(admin, elm, apartment, days_waited, ticks: [15])
+    })
+
+    hold_home(admin, ids[0])
+    wait(24h * 7)
+    page = page_of(admin, ids[0])
+    expect page.days_waited == 8 and not page.is_overdue and page.standing is none
+    row = admin.send(Server.roster.list())[0]
+    expect row.stage is :held and row.days_waited == 8
+    correcting = Server.roster.set_waiting_since(ids[0], Edit.of(page.waiting_since, march(1)))
+    expect admin.send(correcting) fails e
+      and e.message == "A wait can't be corrected during a hold."
+
+    if each(true, false) {
+      release_home(admin, ids[0])
+      expect page_of(admin, ids[0]).waiting_since == Date { year: 2027, month: 2, day: 28 }
+      confirm_day(admin, elm, 15)
+      expect booked_apartments(admin) == ["1", "2", "3"]
+      wait(48h)
+      expect not page_of(admin, ids[0]).is_overdue
+      wait(24h)
+      expect page_of(admin, ids[0]).is_overdue
+    } else {
+      wait(24h)
+      release_home(admin, ids[0])
+      confirm_day(admin, elm, 15)
+      expect booked_apartments(admin) == ["2", "3", "4"]
+    }
+  })
+}
+
+test "a home is released with the wait that it had, even if the time zone has moved west" {
+  play(() => {
+    admin = signed_in("admin")
+    id = add_home(admin, add_building(admin), "1", days_waited: 20)
+    hold_home(admin, id)
+    set_time_zone(admin, "Pacific/Pago_Pago")  // It's still February 28 there.
+    expect page_of(admin, id).days_waited == 20 and not page_of(admin, id).is_overdue
+    release_home(admin, id)
+    expect page_of(admin, id).days_waited == 20 and page_of(admin, id).is_overdue
+  })
+}
+
+test "a held home looks removed to its neighbors, but keeps its apartment" {
+  play(() => {
+    admin = signed_in("admin")
+    elm = add_building(admin)
+    ids = ["1", "2"].map(it => add_home(admin, elm, it, days_waited: 5, ticks: [8]))
+    _ = add_home(admin, elm, "3", days_waited: 5)
+    ann = approved(admin, "ann", elm, "3")
+    expect counts_on_march_8(home_of(ann)) == "2 neighbors, 3 of 3"
+
+    confirming = confirmation(admin, elm, 8)
+    hold_home(admin, ids[0])
+    during_hold = home_of(ann)
+    expect counts_on_march_8(during_hold) == "1 neighbors, 2 of 2"
+    expect admin.send(Server.ranking.plan("", 8)).ranked.is_empty()
+    expect admin.send(confirming) fails e and e.message.starts_with("This day has too few homes")
+    expect add_home(admin, elm, "Apt 1") fails e
+      and e.message == "That apartment is already listed in this building."
+
+    admin.send(Server.homes.remove(ids[0], Seen.of(page_of(admin, ids[0]).status)))
+    expect home_of(ann) == during_hold
+  })
+}
+
+fn counts_on_march_8(page: homes.HomePage) -> Text {
+  standing = page.standing else panic("it isn't in line")
+  choice = page.dates.first_where(it => it.date == march(8)) else panic("it isn't shown")
+  "{choice.neighbors} neighbors, {standing.place} of {standing.in_line}"
+}
+
+test "a held home keeps nobody from a day, and takes nobody's place when it's released" {
+  play(() => {
+    admin = signed_in("admin")
+    elm = add_building(admin)
+    id = add_home(admin, elm, "1", days_waited: 9)
+    hold_home(admin, id)
+    admin.send(Server.dates.set(id, march(8), true))
+    others = ["2", "3", "4"].map(it => add_home(admin, elm, it, days_waited: 5, ticks: [8]))
+    confirm_day(admin, elm, 8)
+    expect hold_home(admin, others[0]) fails e and e.message == only_waiting
+
+    has_withdrawn = each(false, true)
+    if has_withdrawn { admin.send(Server.dates.set(id, march(8), false)) }
+    release_home(admin, id)
+    expect booked_apartments(admin) == ["2", "3", "4"]
+
+    admin.send(Server.dates.set(others[2], march(8), false))
+    offered = confirmation_ids(admin, elm)
+    expect offered == if has_withdrawn { [] } else { [id] }
+    expect admin.send(Server.days.list())[0].can_add == offered.size
+  })
+}
+
+fn confirmation_ids(admin: scenarios.TestClient, building_id: Str) -> List<Text> {
+  admin.send(Server.booking.review(march(8), building_id)).chosen_ids
+}
+
+const only_waiting = "Only a waiting home can be put on hold."
+
+test "a hold needs a remark, and a home that's waiting" {
+  play(() => {
+    admin = signed_in("admin")
+    elm = add_building(admin, min_homes: 1)
+    (connected, id) = (add_home(admin, elm, "1", ticks: [3]), add_home(admin, elm, "2"))
+    confirm_day(admin, elm, 3)
+    wait(48h)
+    admin.send(Server.reports.set_connected(connected, march(3), elm, true))
+    expect hold_home(admin, id, " ") fails e and e.message == "Say what has to be done."
+    hold_home(admin, id, "é".repeat(200))
+    for other in [home_of(registered("ann", elm, "3")).id, connected, id] {
+      expect hold_home(admin, other) fails e and e.message == only_waiting
+    }
+  })
+}
+
+test "only a coordinator holds or releases a home, or removes one that's held" {
+  play(() => {
+    admin = signed_in("admin")
+    (ann, (crew, _)) = (approved(admin, "ann", add_building(admin), "1"), invited("cy", :crew))
+    id = home_of(ann).id
+    for caller in [copy ann, copy crew] {
+      expect hold_home(caller, id) fails e and e.kind is :forbidden
+    }
+
+    hold_home(admin, id)
+    releasing = Server.holds.release(id, Seen.of(hold_on(home_of(ann))))
+    for caller in [copy ann, crew] {
+      expect caller.send(releasing) fails e and e.kind is :forbidden
+    }
+
+    expect ann.send(Server.homes.remove(id, Seen.of(home_of(ann).status))) fails e
+      and e.message == "Only a coordinator can remove a home that's on hold."
+  })
+}
+
+test "a release isn't repeated, and doesn't end a hold that the coordinator hasn't seen" {
+  play(() => {
+    admin = signed_in("admin")
+    id = add_home(admin, add_building(admin), "1")
+    hold_home(admin, id)
+    releasing = Server.holds.release(id, Seen.of(hold_on(page_of(admin, id))))
+    admin.send(releasing)
+    expect admin.send(releasing) fails e and e.message == "This home isn't on hold."
+    hold_home(admin, id, "No stove yet")
+    expect admin.send(releasing) fails e and e.code == "changed_elsewhere"
+  })
+}
+
+test "of a hold and a confirmation at once, just one succeeds" {
+  play(() => {
+    admin = signed_in("admin")
+    elm = add_building(admin)
+    id = add_home(admin, elm, "1", days_waited: 20, ticks: [8])
+    both = [confirmation(admin, elm, 8), Server.holds.hold(id, "Meter is missing")]
+    statuses = simulate(only: [], () => tasks.map_index(2, i => admin.post_call(both[i]).status()))
+    is_held = page_of(admin, id).status is :held(_)
+    expect statuses == if is_held { [400, 200] } else { [200, 400] }
+    expect admin.send(Server.days.list()).is_empty() == is_held
+  })
+}
