@@ -1,5 +1,6 @@
 import calls { Edit }
 import tasks
+import test_tabs { css }
 import time { Date }
 import server/scenarios { wait }
 import ./account { signed_in }
@@ -185,5 +186,49 @@ test "of a hold and a confirmation at once, just one succeeds" {
     is_held = page_of(admin, id).status is :held(_)
     expect statuses == if is_held { [400, 200] } else { [200, 400] }
     expect admin.send(Server.days.list()).is_empty() == is_held
+  })
+}
+
+// ## The screens
+
+test "a coordinator holds a home, finds it from the plan, and releases it" with test_tabs {
+  play(() => {
+    admin = signed_in("admin")
+    elm = add_building(admin)
+    (id, _) = (add_home(admin, elm, "1", days_waited: 20), add_home(admin, elm, "2"))
+    ann = approved(admin, "ann", elm, "1")
+    office = admin.open_tab("/homes/{id}")
+    office.click("Put on hold")
+    office.type("Remark", "a".repeat(201))
+    office.click("Hold")
+    expect office.is_visible("Keep the remark to 200 characters.")
+    office.type("Remark", "Meter is missing")
+    office.click("Hold")
+    expect not office.is_visible("Correct the wait") and not office.is_visible("Put on hold")
+    expect not office.is_visible(css("dialog"))
+
+    wait(48h)
+    tab = ann.open_tab("/home")
+    expect tab.is_visible("On hold since Monday, Mar 1") and tab.is_visible("Meter is missing")
+    expect tab.has_text(css(".banner"), "your ticks don't count")
+    expect tab.texts(css(".standing dd")) == ["20 days"]
+    expect not tab.is_visible("Remove this home") and not tab.is_visible("Release apartment 1")
+    tab.click("Monday, Mar 8")
+    expect tab.is_checked("Monday, Mar 8") and dates.tile(tab, 8) == ""
+
+    office.click("Buildings")
+    expect office.texts(css(".status")) == ["0 connected", "0 booked", "1 waiting", "1 on hold"]
+    office.click("Plan")
+    expect office.texts(css(".stats dt + dd")) == ["1", "0", "1", "0", "0"]
+    expect office.is_visible("No date has enough homes yet.")
+    office.click("See all homes on hold")
+    expect office.texts(css("tbody td")).join("|") == "1|Elm Court|Family 1|555-1|On hold|20|1"
+
+    office.click(css(".row-link"))
+    office.click("Release apartment 1")
+    office.click(css("dialog button", text: "Release"))
+    expect office.texts(css(".standing dd")) == ["1 of 2", "20 days", "0"]
+    office.click("Plan")
+    expect office.texts(css(".ranked .leaf strong")) == ["Mar 8"]
   })
 }

@@ -31,6 +31,7 @@ pub data HomePage {
   may_change_apartment: Bool,
   removal_refusal: Text?,
   may_move_in_line: Bool,
+  may_hold_or_release: Bool,
 }
 
 export query building_choices(_: User, db: State) -> List<BuildingChoice> {
@@ -78,6 +79,7 @@ fn page_of(db: State, user: User, id: Str, today: Date) -> HomePage {
     may_change_apartment: access.may_change_apartment(user, home),
     removal_refusal: access.removal_refusal(db, user, home).map(it => Text(it)),
     may_move_in_line: access.is_coordinator(user) and not is_held,
+    may_hold_or_release: access.is_coordinator(user),
   }
 }
 

@@ -34,12 +34,12 @@ test "days rank by homes served, then by the longest wait, then by date" with te
     expect tab.count(css(".places i")) == 15 and tab.count(css(".places .added")) == 10
     expect tab.texts(css(".nearly small, .nearly .badge"))
       == ["Wednesday, Mar 10", "Needs 1 more", "Thursday, Mar 4", "Needs 2 more"]
-    expect tab.texts(css(".stats dt + dd")) == ["7", "1", "0", "0"]
+    expect tab.texts(css(".stats dt + dd")) == ["7", "1", "0", "0", "0"]
       and tab.is_visible("1 home to approve")
 
     tab.type("Building", "Oak House")
     expect tab.texts(css(".ranked .leaf strong")) == ["Mar 3"]
-    expect tab.texts(css(".stats dt + dd")) == ["3", "1", "0", "0"]
+    expect tab.texts(css(".stats dt + dd")) == ["3", "1", "0", "0", "0"]
 
     tab.visit("/plan?show=2")
     expect tab.count(css(".day-row")) == 2
@@ -61,7 +61,7 @@ test "a confirmed day takes its homes and its crew out of the ranking" with test
     expect tab.texts(css(".ranked .leaf strong")) == ["Mar 9", "Mar 12", "Mar 3", "Mar 4"]
     expect tab.is_visible("Adds to 2 booked") and tab.count(css(".places .taken")) == 2
     expect tab.texts(css(".nearly small")) == ["Wednesday, Mar 10"]
-    expect tab.texts(css(".stats dt + dd")) == ["6", "1", "2", "0"]
+    expect tab.texts(css(".stats dt + dd")) == ["6", "1", "0", "2", "0"]
   })
 }
 

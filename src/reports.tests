@@ -27,7 +27,7 @@ test "the crew connects one home, and the other goes back in line when they fini
     office = admin.open_tab("/days")
     expect office.is_visible("Finished") and office.is_visible("1 of 2 connected")
     office.click("Plan")
-    expect office.texts(css(".stats dt + dd")) == ["2", "0", "0", "1"]
+    expect office.texts(css(".stats dt + dd")) == ["2", "0", "0", "0", "1"]
     office.click("Buildings")
     expect office.texts(css(".status")) == ["1 connected", "0 booked", "2 waiting"]
   })

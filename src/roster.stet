@@ -54,7 +54,7 @@ export query list(staff: Staff, now: Now, db: State) -> List<HomeRow> {
 }
 
 // `waiting` includes the homes that are overdue.
-pub data Totals { pending: Int, waiting: Int, overdue: Int, booked: Int, connected: Int }
+pub data Totals { pending: Int, waiting: Int, overdue: Int, held: Int, booked: Int, connected: Int }
 
 pub fn totals_of(db: State, homes: [(Text, Home)], today: Date) -> Totals {
   stages = homes.map(((_, home)) => stage_of(db, home, today))
@@ -62,6 +62,7 @@ pub fn totals_of(db: State, homes: [(Text, Home)], today: Date) -> Totals {
     pending: stages.count(it => it is none),
     waiting: stages.count(it => it == :waiting or it == :overdue),
     overdue: stages.count(it => it == :overdue),
+    held: stages.count(it => it == :held),
     booked: stages.count(it => it == :booked),
     connected: stages.count(it => it == :connected),
   }

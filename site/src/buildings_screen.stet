@@ -74,7 +74,7 @@ view BuildingCard(listed: ListedBuilding) {
 }
 
 view Progress(totals: Totals) {
-  live width = max(1, totals.connected + totals.booked + totals.waiting)
+  live width = max(1, totals.connected + totals.booked + totals.waiting + totals.held)
 
   <svg class="progress" viewBox="0 0 {@width} 1" preserveAspectRatio="none" aria-hidden="true">
     <rect class="connected" width={totals.connected} height="1"/>
@@ -84,5 +84,6 @@ view Progress(totals: Totals) {
     <span class="status success">"{totals.connected} connected"</span>
     <span class="status primary">"{totals.booked} booked"</span>
     <span class="status">"{totals.waiting} waiting"</span>
+    if totals.held > 0 { <span class="status danger">"{totals.held} on hold"</span> }
   </p>
 }

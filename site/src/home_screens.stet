@@ -3,6 +3,7 @@ import calls
 import widgets/dialog
 import ../../src/homes { HomePage }
 import ./date_grid { DateGrid }
+import ./hold_forms { HoldButton, HoldDecisions }
 import ./home_status { HomeStatus }
 import ./household_forms { HouseholdEditor, RegisterForm, WaitEditor }
 import ./layout { Shell }
@@ -45,6 +46,11 @@ view HomeView(home: HomePage) {
     }
   </header>
   <HomeStatus home={home}/>
+  if home.may_hold_or_release and home.status is :held(hold) {
+    <div class="row">
+      <HoldDecisions home_id={home.id} name="apartment {home.household.apartment}" hold={hold}/>
+    </div>
+  }
   <BookingWarnings withdrawals={home.withdrawals}/>
   if home.status is not :connected(_) {
     <section>
@@ -95,6 +101,7 @@ view HomeDetails(home: HomePage) {
       if home.may_move_in_line {
         <button on.click={@is_correcting = true}>"Correct the wait"</button>
       }
+      if home.may_hold_or_release and home.status is :waiting { <HoldButton home_id={home.id}/> }
       if home.removal_refusal is none {
         <button class="ghost" on.click={remove()}>"Remove this home"</button>
       }

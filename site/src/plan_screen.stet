@@ -3,7 +3,7 @@ import extra/data_table
 import ../../src/days
 import ../../src/homes
 import ../../src/ranking { Prospect }
-import ../../src/roster { Totals }
+import ../../src/roster { Stage, Totals }
 import ./days_screen { DayRows }
 import ./layout { Shell }
 import ./parts { DateLeaf, Places }
@@ -73,8 +73,13 @@ view Figures(totals: Totals) {
     <div>
       <dt>"Of those, overdue"</dt><dd class.warning={totals.overdue > 0}>{totals.overdue}</dd>
       if totals.overdue > 0 {
-        only_overdue = data_table.Query {}.with_filter_value("stage", "overdue").filter
-        <dd><a href="/homes?filter={only_overdue}">"See all overdue homes"</a></dd>
+        <dd><a href="/homes?filter={only(:overdue)}">"See all overdue homes"</a></dd>
+      }
+    </div>
+    <div>
+      <dt>"On hold"</dt><dd>{totals.held}</dd>
+      if totals.held > 0 {
+        <dd><a href="/homes?filter={only(:held)}">"See all homes on hold"</a></dd>
       }
     </div>
     <div><dt>"Booked"</dt><dd>{totals.booked}</dd></div>
@@ -84,6 +89,8 @@ view Figures(totals: Totals) {
     <p class="alert primary"><a href="/homes">"{homes_text(totals.pending)} to approve"</a></p>
   }
 }
+
+fn only(stage: Stage) -> Text { data_table.Query {}.with_filter_value("stage", stage.name).filter }
 
 view PossibleDay(day: Prospect, is_best: Bool) {
   <li class="day-row">

@@ -1,0 +1,55 @@
+// What a coordinator can decide about a hold.
+import calls
+import widgets/dialog
+import ../../src/holds
+import ../../src/model { Hold, Remark }
+import ./layout { Field, FormButtons }
+
+pub view HoldButton(home_id: Text) {
+  var is_open = false
+
+  <button on.click={@is_open = true}>"Put on hold"</button>
+  if @is_open {
+    <RemarkDialog
+      title="Put this home on hold"
+      detail="It leaves the line, and its wait stands still until you release it."
+      accept="Hold"
+      on.send={await Server.holds.hold(home_id, value)}
+      on.close={@is_open = false}
+    />
+  }
+}
+
+pub view HoldDecisions(home_id: Text, name: Text, hold: Hold) {
+  live decision = calls.deciding_on(hold)
+
+  action release() {
+    skip if running
+
+    detail = "It rejoins the line with its ticks, and with the wait that it had when it was held."
+    if await dialog.confirm("Release {name}?", detail, accept: "Release") {
+      await Server.holds.release(home_id, @decision.seen)
+    }
+  }
+
+  <button aria-label="Release {name}" on.click={release()}>"Release"</button>
+}
+
+view RemarkDialog(title: Str, detail: Str, accept: Str, on.send: Remark, on.close) {
+  fn send(remark: Remark) { await on.send(remark) }
+
+  <dialog.Dialog aria-label={title} on.close={on.close()}>
+    <form
+      on.submit={
+        await send(form)
+        form.reset()
+        await on.close()
+      }
+    >
+      <h2>{title}</h2>
+      <p>{detail}</p>
+      <Field label="Remark" hint="Say what has to be done. The resident can read this." name="remark" required/>
+      <FormButtons label={accept} on.cancel={on.close()}/>
+    </form>
+  </dialog.Dialog>
+}
