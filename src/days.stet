@@ -123,12 +123,7 @@ export query to_phone(staff: Staff, date: Date, building_id: Text) -> List<Text>
   (db, user) = (database.state(), User.of_staff(staff))
   key = (date, building_id)
   _ = access.day(db, user, key)
-  unreached = db.homes_on(key).filter(id => {
-    account_id = access.home(db, user, id).resident_id else return true
-    notices.reader(account_id) is none
-  })
-
-  unreached.map(id => access.household(db, user, id).apartment)
+  notices.to_phone(db, user, db.homes_on(key))
 }
 
 // The homes go back in line, and keep their places and their ticks. `seen` has their ids.

@@ -1,20 +1,28 @@
-// Email about approvals and bookings. Each is queued in the change that causes it, so that a crash
-// can't lose it.
+// Email about approvals, bookings and holds. Each is queued in the change that causes it, so that a
+// crash can't lose it.
 import error
 import json { Json }
 import smtp
 import time { Date }
-import server/backend { Tx }
+import server/backend { Tx, User }
 import server/jobs
 import server/mail
 import server/members { Member }
 import ./access
 import ./calendar
 import ./mail_settings { Mailer }
-import ./model { DayKey }
+import ./model { DayKey, Remark }
 import ./state { database, State }
 
-pub type News = approved | removed | booked(Date) | withdrawn(Date) | canceled(Date) | missed(Date)
+pub type News =
+  | approved
+  | removed
+  | booked(Date)
+  | withdrawn(Date)
+  | canceled(Date)
+  | missed(Date)
+  | held(Remark)
+  | released
 
 fn News.subject(self) -> Text {
   match self {
@@ -24,24 +32,33 @@ fn News.subject(self) -> Text {
     :withdrawn(date) => "You're no longer booked for {calendar.in_words(date)}"
     :canceled(date) => "Your gas connection on {calendar.in_words(date)} is canceled"
     :missed(date) => "Your home wasn't connected on {calendar.in_words(date)}"
+    :held(_) => "Your home was put on hold"
+    :released => "Your home was released from its hold"
   }
 }
 
-table News.advice(self) -> Str {
-  :approved  => "Tick every date when someone can be home."
-  :removed   => "If that's a mistake, register it again or speak to the coordinator."
-  :booked(_) => "Someone has to be home that day. If that changes, please withdraw the date."
-  else       => "You keep your place in line. Tick every date when someone can be home."
+fn News.advice(self) -> Text {
+  match self {
+    :approved => "Tick every date when someone can be home."
+    :removed => "If that's a mistake, register it again or speak to the coordinator."
+    :booked(_) => "Someone has to be home that day. If that changes, please withdraw the date."
+    :withdrawn(_) | :canceled(_) | :missed(_) =>
+      "You keep your place in line. Tick every date when someone can be home."
+    :held(remark) => "Remark: {remark}"
+    :released =>
+      "It rejoined the line with its ticks, and with the wait that it had when it was held."
+  }
 }
 
 fn News.topic(self) -> Text {
   match self {
     :approved | :removed => "home"
     :booked(date) | :withdrawn(date) | :canceled(date) | :missed(date) => "{date}"
+    :held(_) | :released => "hold"
   }
 }
 
-data Letter { account_id: Text, subject: Text, text: Text }
+data Letter { account_id: Text, subject: Text, text: Text, says_if_held: Bool = false }
 
 Letter is Json { is_saved = true }
 
@@ -62,6 +79,7 @@ pub fn tell_resident(db: State, edit tx: Tx, home_id: Str, news: News) {
     account_id,
     subject: news.subject(),
     text: news.advice(),
+    says_if_held: news is :held(_) | :released,
   })
 }
 
@@ -90,20 +108,43 @@ pub fn send_letters() {
 }
 
 // Returns none if letters to this account aren't sent.
-pub fn reader(account_id: Str) -> Member? {
+fn reader(account_id: Str) -> Member? {
   member = try database.members().get(account_id)
   if member.disabled { none } else { member }
+}
+
+// Returns the apartments of those homes that get no email.
+pub fn to_phone(db: State, user: User, home_ids: [Text]) -> List<Text> {
+  unreached = home_ids.filter(id => {
+    account_id = access.home(db, user, id).resident_id else return true
+    reader(account_id) is none
+  })
+
+  unreached.map(id => access.household(db, user, id).apartment)
+}
+
+// This is worked out as a letter is sent, since an outage can deliver letters on different topics
+// out of order. A household that last read "on hold" would otherwise wait for a release in vain.
+fn hold_advice(db: State, account_id: Str) -> Str {
+  match db.homes.find(it => it.resident, account_id).map(((_, home)) => home.status) {
+    some(:held(_)) => "Your home is on hold, and won't be booked until the coordinator releases it."
+    some(:waiting) =>
+      "Your home isn't on hold. It's in line, so tick every date when someone can be home."
+    else => "Your home isn't on hold."
+  }
 }
 
 fn send(mailer: Mailer, site_url: Href, job: jobs.Job<Letter>) {
   member = reader(job.value.account_id) else return
   address = smtp.Address.parse_international(member.name)
     else fail jobs.give_up(error.other("the account's address isn't valid"))
+  var text = "{job.value.subject}.\n\n{job.value.text}\n\n"
+  if job.value.says_if_held { text.add("{hold_advice(database.state(), member.id)}\n\n") }
   message = smtp.Mail {
     sender: smtp.Mailbox { name: "Gas Days", address: mailer.sender },
     to: [smtp.Mailbox { name: "", address }],
     subject: job.value.subject,
-    text: "{job.value.subject}.\n\n{job.value.text}\n\n{site_url}\n",
+    text: "{text}{site_url}\n",
   }
 
   jobs.require_sent(mail.try_send_smtp(mailer.relay, job.idempotency_key, message))

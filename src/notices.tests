@@ -10,7 +10,8 @@ import ./handover { listed_twice }
 import ./homes
 import ./main { play }
 import ./neighborhood {
-  add_building, add_home, approve_latest, approved, confirm_day, home_of, registered, tick,
+  add_building, add_home, approve_latest, approved, confirm_day, hold_home, home_of, registered,
+  release_home, tick,
 }
 import ./people { id_of, invited }
 import ./reports
@@ -24,6 +25,20 @@ pub fn mail_to(name: Str, since: Checkpoint) -> List<Text> {
   since.outgoing_calls("MAIL {name}@example.com")
     .map(it => Text(last_as_reply([it]).body.lines()[0]))
 }
+
+// Returns each mail's paragraphs, apart from the link at its end.
+pub fn letters_to(name: Str, since: Checkpoint) -> List<Text> {
+  wait(20s)
+  since.outgoing_calls("MAIL {name}@example.com").map(mail => {
+    lines = last_as_reply([mail]).body.lines().map(it => Text(it))
+    lines.filter(it => not it.is_blank() and not it.starts_with("https:")).join(" | ")
+  })
+}
+
+pub const on_hold = "Your home is on hold, and won't be booked until the coordinator releases it."
+
+pub const in_line =
+  "Your home isn't on hold. It's in line, so tick every date when someone can be home."
 
 test "a resident is told that they're approved, booked and missed" {
   play(() => {
@@ -198,5 +213,61 @@ test "a day that's moved during a mail outage is told as canceled, as well as bo
       "Your gas connection is booked for Tuesday, March 9.",
       "Your gas connection on Wednesday, March 3 is canceled.",
     ]
+  })
+}
+
+// ## Holds
+
+const released = "Your home was released from its hold. | It rejoined the line with its ticks, and with the wait that it had when it was held."
+
+test "a resident is told of a hold and of its release, or after an outage of the latest" {
+  play(() => {
+    admin = signed_in("admin")
+    id = home_of(approved(admin, "ann", add_building(admin), "1")).id
+    wait(20s)
+    has_outage = each(false, true)
+    if has_outage { set_peer("smtp", :down) }
+    var since = checkpoint()
+    hold_home(admin, id)
+    wait(20s)
+    if not has_outage {
+      expect letters_to("ann", since)
+        == ["Your home was put on hold. | Remark: Meter is missing | {on_hold}"]
+    }
+
+    since = checkpoint()
+    release_home(admin, id)
+    if has_outage {
+      wait(20s)
+      since = checkpoint()
+      set_peer("smtp", :ok)
+      wait(15m)
+    }
+
+    expect letters_to("ann", since) == ["{released} | {in_line}"]
+  })
+}
+
+test "a coordinator who holds or releases a home is reminded to phone if it gets no email"
+    with test_tabs {
+  play(() => {
+    admin = signed_in("admin")
+    elm = add_building(admin)
+    id = add_home(admin, elm, "1")
+    (has_account, is_disabled) = each((false, false), (true, false), (true, true))
+    if has_account { _ = approved(admin, "ann", elm, "1") }
+    if is_disabled {
+      admin.send(Server.people.set_disabled(id_of(admin, "ann"), true))
+    }
+
+    is_unreached = is_disabled or not has_account
+    tab = admin.open_tab("/homes/{id}")
+    tab.click("Put on hold")
+    expect tab.has_text(css("dialog"), "please phone apartment 1.") == is_unreached
+    tab.type("Remark", "Meter is missing")
+    tab.click("Hold")
+    tab.click("Release apartment 1")
+    expect tab.has_text(css("dialog"), "It rejoins the line")
+    expect tab.has_text(css("dialog"), "please phone apartment 1.") == is_unreached
   })
 }

@@ -4,6 +4,7 @@ import widgets/dialog
 import ../../src/holds
 import ../../src/model { Hold, Remark }
 import ./layout { Field, FormButtons }
+import ./words { reminder_to_phone }
 
 pub view HoldButton(home_id: Text) {
   var is_open = false
@@ -11,6 +12,7 @@ pub view HoldButton(home_id: Text) {
   <button on.click={@is_open = true}>"Put on hold"</button>
   if @is_open {
     <RemarkDialog
+      home_id={home_id}
       title="Put this home on hold"
       detail="It leaves the line, and its wait stands still until you release it."
       accept="Hold"
@@ -26,7 +28,8 @@ pub view HoldDecisions(home_id: Text, name: Text, hold: Hold) {
   action release() {
     skip if running
 
-    detail = "It rejoins the line with its ticks, and with the wait that it had when it was held."
+    reminder = reminder_to_phone(await Server.holds.to_phone(home_id)) else ""
+    detail = "It rejoins the line with its ticks, and with the wait that it had when it was held. {reminder}"
     if await dialog.confirm("Release {name}?", detail, accept: "Release") {
       await Server.holds.release(home_id, @decision.seen)
     }
@@ -35,7 +38,9 @@ pub view HoldDecisions(home_id: Text, name: Text, hold: Hold) {
   <button aria-label="Release {name}" on.click={release()}>"Release"</button>
 }
 
-view RemarkDialog(title: Str, detail: Str, accept: Str, on.send: Remark, on.close) {
+view RemarkDialog(home_id: Text, title: Str, detail: Str, accept: Str, on.send: Remark, on.close) {
+  live apartments = Server.holds.to_phone(home_id)
+
   fn send(remark: Remark) { await on.send(remark) }
 
   <dialog.Dialog aria-label={title} on.close={on.close()}>
@@ -49,6 +54,7 @@ view RemarkDialog(title: Str, detail: Str, accept: Str, on.send: Remark, on.clos
       <h2>{title}</h2>
       <p>{detail}</p>
       <Field label="Remark" hint="Say what has to be done. The resident can read this." name="remark" required/>
+      if reminder_to_phone(@apartments else []) is some(reminder) { <p class="alert warning">{reminder}</p> }
       <FormButtons label={accept} on.cancel={on.close()}/>
     </form>
   </dialog.Dialog>
