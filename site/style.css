@@ -34,9 +34,10 @@ dialog:has(.pair) { width: 34rem }
 input.large { width: 1.6rem; height: 1.6rem }
 a[href^="tel:"] { white-space: nowrap }
 
-/* Approvals */
-.applicants li { flex-wrap: wrap }
-.applicants li > div { flex: 1 1 16rem }
+/* Approvals, and requests for a release */
+:is(.applicants, .requests) li { flex-wrap: wrap }
+:is(.applicants, .requests) li > div { flex: 1 1 16rem }
+q { overflow-wrap: anywhere }
 
 @media print {
   .no-print, .shell > header { display: none }

@@ -38,6 +38,9 @@ pub fn home(db: State, user: User, id: Str) -> Home {
   fail calls.not_found("That home isn't listed.")
 }
 
+// A coordinator has no need to ask for a release, since they can give one.
+pub fn may_say_ready(user: User, saved: Home) -> Bool { saved.resident_id == user.id }
+
 // This is the only way for a query to learn who lives in a home.
 pub fn household(db: State, user: User, home_id: Str) -> Household {
   claim if succeeds {

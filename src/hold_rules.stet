@@ -8,8 +8,13 @@ fn hold_of(home: Home?) -> Hold? {
   if home is some(saved) and saved.status is :held(hold) { hold } else { none }
 }
 
+// Anyone else may only make a request, if there's none already.
 pub fn leaves_holds_alone(before: State, after: State) -> Bool {
   after.homes.all_changes(before.homes, (_, old_home, new_home) => {
+    if hold_of(old_home) is some(earlier) and hold_of(new_home) is some(hold) and earlier.request is not :asked(_) and hold.request is :asked(_) {
+      return hold == Hold { ..earlier, request: hold.request }
+    }
+
     hold_of(old_home) == hold_of(new_home)
   })
 }

@@ -1,4 +1,4 @@
-// Putting a home on hold, and releasing it.
+// Putting a home on hold, asking for its release, and releasing it.
 import calls { Seen }
 import server/backend { Staff, Tx, User }
 import ./access
@@ -24,6 +24,56 @@ export mutation release(staff: Staff, edit db: State, edit tx: Tx, id: Text, see
   seen.check_unchanged(hold_of(home))
   db.homes.put(id, holding.released(home, calendar.today(db, tx.now)))
   notices.tell_resident(db, edit tx, id, :released)
+}
+
+// Saying so again keeps the request's place.
+export mutation say_ready(user: User, edit db: State, edit tx: Tx, id: Text) {
+  home = access.home(db, user, id)
+  if not access.may_say_ready(user, home) {
+    fail calls.forbidden("Only its resident can say that a home is ready.")
+  }
+
+  current = hold_of(home)
+  if current.request is :asked(_) { return }
+  db.set_status(id, :held(Hold { ..current, request: :asked(tx.new_id()) }))
+}
+
+pub data ReadyHome { key id: Text, building: Text, apartment: Text, hold: Hold }
+
+// Gives the oldest request first. It's for one building, or for all of them if `building_id` is "".
+export query requests(staff: Staff, db: State, building_id: Text) -> List<ReadyHome> {
+  var found = List<(Text, ReadyHome)>()
+  for row in db.homes.all() {
+    (id, home) = (row.key(), row.value())
+    :held(current) = home.status else continue
+    :asked(request_id) = current.request else continue
+    if not building_id.is_empty() and home.building_id != building_id { continue }
+    apartment = access.household(db, User.of_staff(staff), id).apartment
+    found.push(
+      (request_id, ReadyHome { id, building: db.building_of(home).name, apartment, hold: current })
+    )
+  }
+
+  found.sorted_by(it => it.0[..]).map(it => it.1)
+}
+
+export mutation turn_down(
+  staff: Staff,
+  edit db: State,
+  edit tx: Tx,
+  id: Text,
+  seen: Seen<Hold>,
+  remark: Remark,
+) {
+  current = hold_of(access.home(db, User.of_staff(staff), id))
+  seen.check_unchanged(current)
+  if current.request is not :asked(_) {
+    fail calls.invalid("This home hasn't said that it's ready.")
+  }
+
+  check_is_given(remark)
+  db.set_status(id, :held(Hold { ..current, remark, request: :turned_down }))
+  notices.tell_resident(db, edit tx, id, :turned_down(remark))
 }
 
 // Gives the home's apartment, if it would get no email about a decision.

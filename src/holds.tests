@@ -2,7 +2,7 @@ import calls { Edit }
 import tasks
 import test_tabs { css }
 import time { Date }
-import server/scenarios { wait }
+import server/scenarios { checkpoint, wait }
 import ./account { signed_in }
 import ./calendar { march }
 import ./dates
@@ -13,7 +13,8 @@ import ./neighborhood {
   add_building, add_home, approved, booked_apartments, confirm_day, confirmation, hold_home,
   hold_on, home_of, page_of, registered, release_home, set_time_zone, tick,
 }
-import ./people { invited }
+import ./notices { letters_to, on_hold }
+import ./people { id_of, invited }
 import ./ranking
 import ./reports
 import ./roster
@@ -230,5 +231,110 @@ test "a coordinator holds a home, finds it from the plan, and releases it" with 
     expect office.texts(css(".standing dd")) == ["1 of 2", "20 days", "0"]
     office.click("Plan")
     expect office.texts(css(".ranked .leaf strong")) == ["Mar 8"]
+  })
+}
+
+// ## "We're ready"
+
+test "requests are listed oldest first, and one that's turned down can be made again"
+    with test_tabs {
+  play(() => {
+    admin = signed_in("admin")
+    elm = add_building(admin)
+    _ = add_building(admin, "Oak House")
+    (ann, bo) = (approved(admin, "ann", elm, "1"), approved(admin, "bo", elm, "2"))
+    hold_home(admin, home_of(ann).id, "No stove yet")
+    hold_home(admin, home_of(bo).id)
+    tab = bo.open_tab("/home")
+    tab.click("We're ready")
+    expect tab.has_text(css(".banner"), "You've told the coordinator that you're ready.")
+    for resident in [copy ann, copy bo] {
+      resident.send(Server.holds.say_ready(home_of(resident).id))
+    }
+
+    expect home_of(ann).status is :held(_) and home_of(bo).status is :held(_)
+
+    office = admin.open_tab("/plan")
+    expect office.texts(css(".stats dt + dd")) == ["0", "0", "2", "0", "0"]
+    expect office.texts(css(".requests a, .requests q"))
+      == ["Elm Court 2", "Meter is missing", "Elm Court 1", "No stove yet"]
+
+    wait(20s)
+    since = checkpoint()
+    office.click("Turn down Elm Court 2")
+    expect not office.has_text(css("dialog"), "please phone")
+    office.type("Remark", "Send the stove's certificate")
+    office.click("Keep on hold")
+    expect office.texts(css(".requests a")) == ["Elm Court 1"]
+    expect letters_to("bo", since) == [
+      "The coordinator doesn't think that your home is ready yet. | Remark: Send the stove's certificate | {on_hold}",
+    ]
+
+    expect tab.texts(css(".why"))
+      == ["The last request was turned down: Send the stove's certificate"]
+    tab.click("We're ready")
+    office.reload()
+    expect office.texts(css(".requests a")) == ["Elm Court 1", "Elm Court 2"]
+
+    office.click("Release Elm Court 1")
+    office.click(css("dialog button", text: "Release"))
+    expect office.texts(css(".requests a")) == ["Elm Court 2"] and home_of(ann).status is :waiting
+
+    admin.send(Server.people.set_disabled(id_of(admin, "bo"), true))
+    office.click("Turn down Elm Court 2")
+    expect office.has_text(css("dialog"), "please phone apartment 2.")
+    office.click("Cancel")
+    office.type("Building", "Oak House")
+    expect not office.is_visible(css(".requests"))
+  })
+}
+
+test "only a held home's own resident can ask, and only the request that was seen is turned down" {
+  play(() => {
+    admin = signed_in("admin")
+    elm = add_building(admin)
+    (ann, bo) = (approved(admin, "ann", elm, "1"), approved(admin, "bo", elm, "2"))
+    id = home_of(ann).id
+    asking = Server.holds.say_ready(id)
+    expect ann.send(asking) fails e and e.message == "This home isn't on hold."
+    hold_home(admin, id)
+    expect bo.send(asking) fails e and e.kind is :not_found
+    expect admin.send(asking) fails e and e.kind is :forbidden
+    expect admin.send(Server.holds.turn_down(id, Seen.of(hold_on(home_of(ann))), "No")) fails e
+      and e.message == "This home hasn't said that it's ready."
+
+    ann.send(asking)
+    seen = Seen.of(hold_on(home_of(ann)))
+    expect admin.send(Server.holds.turn_down(id, seen, " ")) fails e
+      and e.message == "Say what has to be done."
+    turning_down = Server.holds.turn_down(id, seen, "Meter is missing")
+    expect ann.send(turning_down) fails e and e.kind is :forbidden
+    admin.send(turning_down)
+    ann.send(asking)
+    expect admin.send(turning_down) fails e and e.code == "changed_elsewhere"
+  })
+}
+
+test "a release, a refusal and a second request at once leave the home released or refused" {
+  play(() => {
+    admin = signed_in("admin")
+    ann = approved(admin, "ann", add_building(admin), "1")
+    id = home_of(ann).id
+    hold_home(admin, id)
+    ann.send(Server.holds.say_ready(id))
+    seen = Seen.of(hold_on(home_of(ann)))
+    statuses = simulate(only: [], () => tasks.map_index(3, i => {
+      reply = match i {
+        0 => admin.post_call(Server.holds.release(id, seen))
+        1 => admin.post_call(Server.holds.turn_down(id, seen, "Not yet"))
+        else => ann.post_call(Server.holds.say_ready(id))
+      }
+
+      reply.status()
+    }))
+
+    is_released = home_of(ann).status is :waiting
+    expect (statuses[0] == 200, statuses[1] == 200) == (is_released, not is_released)
+    expect is_released or hold_on(home_of(ann)).remark == "Not yet"
   })
 }

@@ -32,6 +32,7 @@ pub data HomePage {
   removal_refusal: Text?,
   may_move_in_line: Bool,
   may_hold_or_release: Bool,
+  may_say_ready: Bool,
 }
 
 export query building_choices(_: User, db: State) -> List<BuildingChoice> {
@@ -80,6 +81,7 @@ fn page_of(db: State, user: User, id: Str, today: Date) -> HomePage {
     removal_refusal: access.removal_refusal(db, user, home).map(it => Text(it)),
     may_move_in_line: access.is_coordinator(user) and not is_held,
     may_hold_or_release: access.is_coordinator(user),
+    may_say_ready: is_held and access.may_say_ready(user, home),
   }
 }
 

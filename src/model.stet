@@ -23,7 +23,10 @@ pub type Status = pending | waiting | booked(Date) | connected(Date) | held(Hold
 
 pub type Remark = Text where it.char_count() <= 200, "Keep the remark to 200 characters."
 
-pub data Hold { since: Date, remark: Remark }
+// Whether the resident has said "We're ready". Ids sort in the order that requests were made.
+pub type Request = unasked | asked(id: Text) | turned_down
+
+pub data Hold { since: Date, remark: Remark, request: Request = :unasked }
 
 // A tick or a withdrawal. A later answer has a higher number, even if it's for another home.
 pub data Answer { date: Date, is_ticked: Bool, number: Int }

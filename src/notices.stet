@@ -22,6 +22,7 @@ pub type News =
   | canceled(Date)
   | missed(Date)
   | held(Remark)
+  | turned_down(Remark)
   | released
 
 fn News.subject(self) -> Text {
@@ -33,6 +34,7 @@ fn News.subject(self) -> Text {
     :canceled(date) => "Your gas connection on {calendar.in_words(date)} is canceled"
     :missed(date) => "Your home wasn't connected on {calendar.in_words(date)}"
     :held(_) => "Your home was put on hold"
+    :turned_down(_) => "The coordinator doesn't think that your home is ready yet"
     :released => "Your home was released from its hold"
   }
 }
@@ -44,7 +46,7 @@ fn News.advice(self) -> Text {
     :booked(_) => "Someone has to be home that day. If that changes, please withdraw the date."
     :withdrawn(_) | :canceled(_) | :missed(_) =>
       "You keep your place in line. Tick every date when someone can be home."
-    :held(remark) => "Remark: {remark}"
+    :held(remark) | :turned_down(remark) => "Remark: {remark}"
     :released =>
       "It rejoined the line with its ticks, and with the wait that it had when it was held."
   }
@@ -54,7 +56,7 @@ fn News.topic(self) -> Text {
   match self {
     :approved | :removed => "home"
     :booked(date) | :withdrawn(date) | :canceled(date) | :missed(date) => "{date}"
-    :held(_) | :released => "hold"
+    :held(_) | :turned_down(_) | :released => "hold"
   }
 }
 
@@ -79,7 +81,7 @@ pub fn tell_resident(db: State, edit tx: Tx, home_id: Str, news: News) {
     account_id,
     subject: news.subject(),
     text: news.advice(),
-    says_if_held: news is :held(_) | :released,
+    says_if_held: news is :held(_) | :turned_down(_) | :released,
   })
 }
 
@@ -127,7 +129,7 @@ pub fn to_phone(db: State, user: User, home_ids: [Text]) -> List<Text> {
 // out of order. A household that last read "on hold" would otherwise wait for a release in vain.
 fn hold_advice(db: State, account_id: Str) -> Str {
   match db.homes.find(it => it.resident, account_id).map(((_, home)) => home.status) {
-    some(:held(_)) => "Your home is on hold, and won't be booked until the coordinator releases it."
+    some(:held(_)) => "Your home is on hold, and won't be booked until the coordinator releases it. When it's ready, press \"We're ready\" on its page."
     some(:waiting) =>
       "Your home isn't on hold. It's in line, so tick every date when someone can be home."
     else => "Your home isn't on hold."

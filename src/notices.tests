@@ -35,7 +35,7 @@ pub fn letters_to(name: Str, since: Checkpoint) -> List<Text> {
   })
 }
 
-pub const on_hold = "Your home is on hold, and won't be booked until the coordinator releases it."
+pub const on_hold = "Your home is on hold, and won't be booked until the coordinator releases it. When it's ready, press \"We're ready\" on its page."
 
 pub const in_line =
   "Your home isn't on hold. It's in line, so tick every date when someone can be home."

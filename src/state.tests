@@ -381,6 +381,22 @@ test "only a coordinator decides on a hold" {
   expect broken_by("ann", role, db => set_status(edit db, ["ann"], reworded), before) == rule
 }
 
+test "a resident can make a request, but can't answer it or move it up" {
+  var before = sample()
+  hold = Hold { since: march(8), remark: "No stove yet" }
+  asked = Hold { ..hold, request: :asked("b") }
+  rule = "only a coordinator decides on a hold"
+  (earlier, later, broken) = each(
+    (hold, asked, ""),
+    (hold, Hold { ..asked, remark: "All done" }, rule),
+    (asked, Hold { ..hold, request: :asked("a") }, rule),
+    (asked, Hold { ..hold, request: :turned_down }, rule),
+  )
+  set_status(edit before, ["ann"], :held(earlier))
+  expect broken_by("ann", :resident, db => set_status(edit db, ["ann"], :held(later)), before)
+    == broken
+}
+
 test "only a waiting home is held, from today" {
   var before = sample()
   (status, day) =

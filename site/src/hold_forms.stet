@@ -24,6 +24,7 @@ pub view HoldButton(home_id: Text) {
 
 pub view HoldDecisions(home_id: Text, name: Text, hold: Hold) {
   live decision = calls.deciding_on(hold)
+  var is_turning_down = false
 
   action release() {
     skip if running
@@ -36,6 +37,19 @@ pub view HoldDecisions(home_id: Text, name: Text, hold: Hold) {
   }
 
   <button aria-label="Release {name}" on.click={release()}>"Release"</button>
+  if hold.request is :asked(_) {
+    <button class="ghost" aria-label="Turn down {name}" on.click={@is_turning_down = true}>"Turn down"</button>
+  }
+  if @is_turning_down {
+    <RemarkDialog
+      home_id={home_id}
+      title="Turn down {name}"
+      detail="It stays on hold with this new remark, and its resident can ask again."
+      accept="Keep on hold"
+      on.send={await Server.holds.turn_down(home_id, @decision.seen, value)}
+      on.close={@is_turning_down = false}
+    />
+  }
 }
 
 view RemarkDialog(home_id: Text, title: Str, detail: Str, accept: Str, on.send: Remark, on.close) {

@@ -6,3 +6,4 @@
 .urgent { --tone: var(--warning); background: var(--warning-soft) }
 .done { --tone: var(--success); background: var(--success-soft) }
 .booked { --tone: var(--primary-foreground); background: var(--primary); color: var(--tone) }
+.why { display: block; margin-block: 0.25rem; overflow-wrap: anywhere }

@@ -3,7 +3,10 @@ import icons { Icon }
 import time { Date }
 import widgets/dialog
 import ../../src/dates
+import ../../src/holds
 import ../../src/homes { HomePage }
+import ../../src/model { Hold }
+import ./reasons { WhyHeld }
 import ./words { day_name, days_text, homes_text }
 
 pub view HomeStatus(home: HomePage) {
@@ -21,10 +24,7 @@ pub view HomeStatus(home: HomePage) {
     :waiting => <Banner tone="quiet" icon={icons.users} title="Waiting for a day">
       "A crew can come once {homes_text(home.limits.min_homes)} in this building can do the same date. The more dates you tick, the likelier that is."
     </Banner>
-    :held(hold) => <Banner tone="urgent" icon={icons.circle_pause} title="On hold since {day_name(hold.since)}">
-      <q>{hold.remark}</q>
-      " Your wait stands still, and your ticks don't count until the coordinator releases your home."
-    </Banner>
+    :held(hold) => <OnHold home={home} hold={hold}/>
     :booked(date) => <Booking home={home} date={date}/>
     :connected(date) => <Banner
       tone="done"
@@ -34,6 +34,18 @@ pub view HomeStatus(home: HomePage) {
       "Your home is on piped gas. There's nothing more to do."
     </Banner>
   }
+}
+
+view OnHold(home: HomePage, hold: Hold) {
+  <Banner tone="urgent" icon={icons.circle_pause} title="On hold since {day_name(hold.since)}">
+    <strong class="why"><WhyHeld hold={hold}/></strong>
+    "Your wait stands still, and your ticks don't count until the coordinator releases your home."
+    if hold.request is :asked(_) {
+      " You've told the coordinator that you're ready."
+    } else if home.may_say_ready {
+      <button on.click={await Server.holds.say_ready(home.id)}>"We're ready"</button>
+    }
+  </Banner>
 }
 
 view Booking(home: HomePage, date: Date) {

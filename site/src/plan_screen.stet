@@ -1,18 +1,22 @@
 // The coordinator's first screen, which ranks the days that they could confirm.
 import extra/data_table
 import ../../src/days
+import ../../src/holds { ReadyHome }
 import ../../src/homes
 import ../../src/ranking { Prospect }
 import ../../src/roster { Stage, Totals }
 import ./days_screen { DayRows }
+import ./hold_forms { HoldDecisions }
 import ./layout { Shell }
 import ./parts { DateLeaf, Places }
+import ./reasons { WhyHeld }
 import ./words { day_name, days_text, homes_text }
 
 view PlanScreen(edit building: Text = "", edit show: ranking.ListSize = 8) at "/plan" in Shell {
   live plan = await Server.ranking.plan(@building, @show)
   live buildings = await Server.homes.building_choices()
   live confirmed = await Server.days.list()
+  live ready = await Server.holds.requests(@building)
   live troubled = @confirmed.filter(day => day.is_short or day.phase is :to_report)
 
   <title>"Plan"</title>
@@ -37,6 +41,7 @@ view PlanScreen(edit building: Text = "", edit show: ranking.ListSize = 8) at "/
       <DayRows summaries={@troubled}/>
     </section>
   }
+  if not @ready.is_empty() { <Requests ready={@ready}/> }
   <div class="columns">
     <section class="wide">
       <h2>"Possible days"</h2>
@@ -91,6 +96,21 @@ view Figures(totals: Totals) {
 }
 
 fn only(stage: Stage) -> Text { data_table.Query {}.with_filter_value("stage", stage.name).filter }
+
+view Requests(ready: List<ReadyHome>) {
+  <section>
+    <h2>"Held homes that say they're ready"</h2>
+    <ol class="list requests">
+      for home in ready {
+        name = "{home.building} {home.apartment}"
+        <li>
+          <div><a href="/homes/{home.id}">{name}</a><small><WhyHeld hold={home.hold}/></small></div>
+          <HoldDecisions home_id={home.id} name={name} hold={home.hold}/>
+        </li>
+      }
+    </ol>
+  </section>
+}
 
 view PossibleDay(day: Prospect, is_best: Bool) {
   <li class="day-row">
