@@ -1,5 +1,5 @@
-// The tests that `State.rules` makes of holds. None calls the code that holds or releases a home, so
-// one slip can't change both.
+// The tests that `State.rules` makes of misses and holds. None calls src/holding.stet, so one slip
+// can't change both.
 import time { Date }
 import ./model { Hold, Home }
 import ./state { State }
@@ -8,22 +8,53 @@ fn hold_of(home: Home?) -> Hold? {
   if home is some(saved) and saved.status is :held(hold) { hold } else { none }
 }
 
-// Anyone else may only make a request, if there's none already.
+// Returns the date of the day that a change leaves a home unconnected on, if it does.
+fn new_miss(before: State, after: State, old_home: Home?, new_home: Home?) -> Date? {
+  (previous, home) = (try old_home, try new_home)
+  :booked(date) = previous.status else return none
+  key = (date, previous.building_id)
+  is_finishing =
+    before.days.get(key)?.is_finished == false and after.days.get(key)?.is_finished == true
+  if is_finishing and home.visit() is none { date } else { none }
+}
+
+pub fn misses_act_by_their_reasons(before: State, after: State) -> Bool {
+  after.homes.all_changes(before.homes, (_, old_home, new_home) => {
+    previous = old_home else return true
+    home = new_home else return true
+    date = new_miss(before, after, old_home, new_home) else return true
+    home.misses.any(miss => {
+      miss.date == date and match miss.reason {
+        :out_of_time => home.status is :waiting
+        :nobody_home if previous.absences.is_empty() => home.status is :waiting
+        :nobody_home => home.status is :held(_)
+        :not_ready => home.status is :held(_) and not miss.remark.is_blank()
+      }
+    })
+  })
+}
+
+// Anyone else may only make a request, if there's none already, or report a miss.
 pub fn leaves_holds_alone(before: State, after: State) -> Bool {
   after.homes.all_changes(before.homes, (_, old_home, new_home) => {
-    if hold_of(old_home) is some(earlier) and hold_of(new_home) is some(hold) and earlier.request is not :asked(_) and hold.request is :asked(_) {
+    if hold_of(old_home) is some(earlier)
+        and hold_of(new_home) is some(hold)
+        and earlier.request is not :asked(_)
+        and hold.request is :asked(_) {
       return hold == Hold { ..earlier, request: hold.request }
     }
 
     hold_of(old_home) == hold_of(new_home)
+      or new_miss(before, after, old_home, new_home) is not none
   })
 }
 
-pub fn holds_waiting_homes(before: State, after: State, today: Date) -> Bool {
+pub fn holds_waiting_or_missed_homes(before: State, after: State, today: Date) -> Bool {
   after.homes.all_changes(before.homes, (_, old_home, new_home) => {
     hold = hold_of(new_home) else return true
     if hold_of(old_home) is some(earlier) { return hold.since == earlier.since }
-    hold.since == today and old_home?.status == :waiting
+    hold.since == today
+      and (old_home?.status == :waiting or new_miss(before, after, old_home, new_home) is not none)
   })
 }
 

@@ -270,8 +270,9 @@ test "requests are listed oldest first, and one that's turned down can be made a
       "The coordinator doesn't think that your home is ready yet. | Remark: Send the stove's certificate | {on_hold}",
     ]
 
-    expect tab.texts(css(".why"))
-      == ["The last request was turned down: Send the stove's certificate"]
+    expect tab.texts(css(".why")) == [
+      "Held by the coordinator, and the last request was turned down: Send the stove's certificate",
+    ]
     tab.click("We're ready")
     office.reload()
     expect office.texts(css(".requests a")) == ["Elm Court 1", "Elm Court 2"]

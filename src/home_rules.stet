@@ -6,14 +6,20 @@ import ./model { Home }
 import ./spelling { ApartmentKey }
 import ./state { State }
 
-// The crew may also change the status of a home that's on a work list.
+// The crew may also report on a home that's on a work list.
 pub fn changes_only_own_home(before: State, after: State, user_id: Str, is_crew: Bool) -> Bool {
   after.homes.all_changes(before.homes, (_, old_home, new_home) => {
     if is_crew
         and old_home is some(listed)
         and listed.visit() is not none
         and new_home is some(home)
-        and home == (Home { ..listed, status: home.status }) {
+        and home == (Home {
+          ..listed,
+          status: home.status,
+          misses: home.misses,
+          absences: home.absences,
+          was_held: home.was_held,
+        }) {
       return true
     }
 

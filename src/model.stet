@@ -23,10 +23,24 @@ pub type Status = pending | waiting | booked(Date) | connected(Date) | held(Hold
 
 pub type Remark = Text where it.char_count() <= 200, "Keep the remark to 200 characters."
 
+pub table Reason | label: Str {
+  out_of_time    | "Out of time"
+  nobody_home    | "Nobody home"
+  not_ready      | "Not ready"
+}
+
+// A day on which a home was booked, and wasn't connected.
+pub data Miss { date: Date, reason: Reason, remark: Remark }
+
 // Whether the resident has said "We're ready". Ids sort in the order that requests were made.
 pub type Request = unasked | asked(id: Text) | turned_down
 
-pub data Hold { since: Date, remark: Remark, request: Request = :unasked }
+pub data Hold {
+  since: Date,
+  reason: Reason? = none,  // This is none if a coordinator chose to hold the home.
+  remark: Remark,
+  request: Request = :unasked,
+}
 
 // A tick or a withdrawal. A later answer has a higher number, even if it's for another home.
 pub data Answer { date: Date, is_ticked: Bool, number: Int }
@@ -40,7 +54,9 @@ pub data Home {
   dates: List<Date> = [],  // when someone can be home
   // These tell a date that was withdrawn from one that was never ticked.
   answers: List<Answer> = [],
-  was_held: Bool = false,  // now or ever
+  misses: List<Miss> = [],    // by date
+  absences: List<Date> = [],  // the misses with nobody home since its last release
+  was_held: Bool = false,     // now or ever
 }
 
 // The date of the work list that this home is on.

@@ -7,9 +7,11 @@ import ./booking
 import ./buildings { Details }
 import ./calendar { march }
 import ./dates
+import ./days
 import ./holds
 import ./homes { HomePage }
-import ./model { Hold, Household, Limits, Schedule }
+import ./model { Hold, Household, Limits, Reason, Schedule }
+import ./reports { Explanation }
 import ./roster
 import ./schedule
 
@@ -74,7 +76,33 @@ pub fn confirm_day(admin: TestClient, building_id: Str, day: Int) {
   admin.send(confirmation(admin, building_id, day))
 }
 
-pub fn page_of(admin: TestClient, home_id: Str) -> HomePage { admin.send(Server.homes.get(home_id)) }
+// Returns the call that would finish a day now, with one explanation for each home that's missed.
+pub fn finishing(
+  crew: TestClient,
+  building_id: Str,
+  day: Int,
+  reason: Reason = :out_of_time,
+  remark: Str = "",
+) -> ExportCall<()> {
+  visits = crew.send(Server.days.work_list(march(day), building_id)).visits
+  missed = visits.filter(it => not it.is_connected).map(it => it.home_id)
+  explanations = Map.of(missed, id => (id, Explanation { reason, remark }))
+  Server.reports.finish(march(day), building_id, Seen.of(missed), explanations)
+}
+
+pub fn finish_day(
+  crew: TestClient,
+  building_id: Str,
+  day: Int,
+  reason: Reason = :out_of_time,
+  remark: Str = "",
+) {
+  crew.send(finishing(crew, building_id, day, reason, remark))
+}
+
+pub fn page_of(admin: TestClient, home_id: Str) -> HomePage {
+  admin.send(Server.homes.get(home_id))
+}
 
 pub fn booked_apartments(admin: TestClient) -> List<Text> {
   admin.send(Server.roster.list()).filter(it => it.stage is :booked).map(it => it.apartment)

@@ -11,7 +11,7 @@ import server/members { Member }
 import ./access
 import ./calendar
 import ./mail_settings { Mailer }
-import ./model { DayKey, Remark }
+import ./model { DayKey, Miss, Remark }
 import ./state { database, State }
 
 pub type News =
@@ -20,7 +20,8 @@ pub type News =
   | booked(Date)
   | withdrawn(Date)
   | canceled(Date)
-  | missed(Date)
+  | missed(Miss)
+  | unmarked(Date)  // Its mark was undone, and it has no booking to go back to.
   | held(Remark)
   | turned_down(Remark)
   | released
@@ -32,7 +33,8 @@ fn News.subject(self) -> Text {
     :booked(date) => "Your gas connection is booked for {calendar.in_words(date)}"
     :withdrawn(date) => "You're no longer booked for {calendar.in_words(date)}"
     :canceled(date) => "Your gas connection on {calendar.in_words(date)} is canceled"
-    :missed(date) => "Your home wasn't connected on {calendar.in_words(date)}"
+    :missed(Miss { date, .. }) | :unmarked(date) =>
+      "Your home wasn't connected on {calendar.in_words(date)}"
     :held(_) => "Your home was put on hold"
     :turned_down(_) => "The coordinator doesn't think that your home is ready yet"
     :released => "Your home was released from its hold"
@@ -44,8 +46,10 @@ fn News.advice(self) -> Text {
     :approved => "Tick every date when someone can be home."
     :removed => "If that's a mistake, register it again or speak to the coordinator."
     :booked(_) => "Someone has to be home that day. If that changes, please withdraw the date."
-    :withdrawn(_) | :canceled(_) | :missed(_) =>
+    :withdrawn(_) | :canceled(_) | :unmarked(_) =>
       "You keep your place in line. Tick every date when someone can be home."
+    :missed(miss) if miss.remark.is_blank() => "Reason: {miss.reason.label}"
+    :missed(miss) => "Reason: {miss.reason.label}\nRemark: {miss.remark}"
     :held(remark) | :turned_down(remark) => "Remark: {remark}"
     :released =>
       "It rejoined the line with its ticks, and with the wait that it had when it was held."
@@ -55,7 +59,8 @@ fn News.advice(self) -> Text {
 fn News.topic(self) -> Text {
   match self {
     :approved | :removed => "home"
-    :booked(date) | :withdrawn(date) | :canceled(date) | :missed(date) => "{date}"
+    :booked(date) | :withdrawn(date) | :canceled(date) | :unmarked(date) => "{date}"
+    :missed(miss) => "{miss.date}"
     :held(_) | :turned_down(_) | :released => "hold"
   }
 }
@@ -81,7 +86,7 @@ pub fn tell_resident(db: State, edit tx: Tx, home_id: Str, news: News) {
     account_id,
     subject: news.subject(),
     text: news.advice(),
-    says_if_held: news is :held(_) | :turned_down(_) | :released,
+    says_if_held: news is :missed(_) | :held(_) | :turned_down(_) | :released,
   })
 }
 

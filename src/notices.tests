@@ -10,8 +10,8 @@ import ./handover { listed_twice }
 import ./homes
 import ./main { play }
 import ./neighborhood {
-  add_building, add_home, approve_latest, approved, confirm_day, hold_home, home_of, registered,
-  release_home, tick,
+  add_building, add_home, approve_latest, approved, confirm_day, finish_day, hold_home, home_of,
+  registered, release_home, tick,
 }
 import ./people { id_of, invited }
 import ./reports
@@ -55,7 +55,7 @@ test "a resident is told that they're approved, booked and missed" {
     expect mail_to("ann", before_booking).is_empty()
 
     wait(48h)
-    admin.send(Server.reports.finish(march(3), elm, Seen.of(listed_ids(admin, elm))))
+    finish_day(admin, elm, 3)
     expect mail_to("bo", since).last() == "Your home wasn't connected on Wednesday, March 3."
   })
 }
@@ -128,8 +128,7 @@ test "a resident is told when a correction puts their home back in line" {
     wait(48h)
     id = home_of(ann).id
     admin.send(Server.reports.set_connected(id, march(3), elm, true))
-    missed = listed_ids(admin, elm).filter(it => it != id)
-    admin.send(Server.reports.finish(march(3), elm, Seen.of(missed)))
+    finish_day(admin, elm, 3)
     since = checkpoint()
     for _ in 0..2 {
       admin.send(Server.reports.set_connected(id, march(3), elm, false))
@@ -269,5 +268,24 @@ test "a coordinator who holds or releases a home is reminded to phone if it gets
     tab.click("Release apartment 1")
     expect tab.has_text(css("dialog"), "It rejoins the line")
     expect tab.has_text(css("dialog"), "please phone apartment 1.") == is_unreached
+  })
+}
+
+test "after an outage, no mail says that a released home is still on hold" {
+  play(() => {
+    Scene { admin, ann, elm } = booked_day()
+    wait(48h)
+    set_peer("smtp", :down)
+    finish_day(admin, elm, 3, :not_ready, "No stove yet")
+    wait(20s)
+    release_home(admin, home_of(ann).id)
+    wait(20s)
+    since = checkpoint()
+    set_peer("smtp", :ok)
+    wait(15m)
+    expect letters_to("ann", since).sorted() == [
+      "{released} | {in_line}",
+      "Your home wasn't connected on Wednesday, March 3. | Reason: Not ready | Remark: No stove yet | {in_line}",
+    ]
   })
 }

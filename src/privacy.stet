@@ -232,6 +232,7 @@ pub fn reports_agree(
   day: DayKey,
   is_connected: Bool,
   seen: Seen<List<Text>>,
+  explanations: Map<Text, reports.Explanation>,
 ) -> ProofOnly<Bool> fails nothing {
   proved require look_alike(one, other, user, tx.now)
   claim result
@@ -241,7 +242,7 @@ pub fn reports_agree(
     other,
     db => (
       outcome(() => reports.set_connected(user, edit db, edit tx, id, day.0, day.1, is_connected)),
-      outcome(() => reports.finish(user, edit db, edit tx, day.0, day.1, seen)),
+      outcome(() => reports.finish(user, edit db, edit tx, day.0, day.1, seen, explanations)),
     ),
   )
 }

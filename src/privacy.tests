@@ -12,7 +12,7 @@ import ./homes
 import ./main { play }
 import ./model { Household }
 import ./neighborhood {
-  add_building, add_home, approved, confirm_day, confirmation, family_in, home_of, tick,
+  add_building, add_home, approved, confirm_day, confirmation, family_in, finish_day, home_of, tick,
 }
 import ./people { invited }
 import ./reports
@@ -28,7 +28,7 @@ fn ask_for_the_day(outsider: TestClient, building_id: Str, day: Int) {
   nobody = Seen.of(List<Text>())
   expect outsider.send(Server.booking.confirm(march(day), building_id, nobody)) fails _
   expect outsider.send(Server.days.cancel(march(day), building_id, nobody)) fails _
-  expect outsider.send(Server.reports.finish(march(day), building_id, nobody)) fails _
+  expect outsider.send(Server.reports.finish(march(day), building_id, nobody, Map())) fails _
 }
 
 fn ask_for_the_homes(outsider: TestClient, building_id: Str, day: Int, home_ids: [Text]) {
@@ -140,9 +140,7 @@ test "a resident can't tell which of the neighbors ahead of them was out when th
     )
 
     expect home_of(ann).standing?.connected == 1
-    visits = admin.send(Server.days.work_list(march(3), elm)).visits
-    missed = visits.filter(it => not it.is_connected).map(it => it.home_id)
-    admin.send(Server.reports.finish(march(3), elm, Seen.of(missed)))
+    finish_day(admin, elm, 3)
     ask_for_the_day(ann, elm, 3)
     ask_for_the_homes(ann, elm, 3, [overdue, recent])
   })

@@ -13,7 +13,9 @@ import ./days
 import ./homes
 import ./main { play }
 import ./model { Status }
-import ./neighborhood { add_building, add_home, confirm_day, registered, set_crews, tick }
+import ./neighborhood {
+  add_building, add_home, confirm_day, finish_day, registered, set_crews, tick,
+}
 import ./notices { mail_to }
 import ./people { invited }
 import ./plain_model { Plain, PlainDay, PlainHome, Step }
@@ -100,11 +102,7 @@ fn World.send(self, step: Step) {
       marking = Server.reports.set_connected(id, march(date), building_id, is_connected)
       if is_by_crew { @crew.send(marking) } else { @admin.send(marking) }
     }
-    :finish(date, building) => {
-      missed = @visits(@crew, (date, building)).filter(it => not it.is_connected)
-      seen = Seen.of(missed.map(it => it.home_id))
-      @crew.send(Server.reports.finish(march(date), @building_ids[building], seen))
-    }
+    :finish(date, building) => finish_day(@crew, @building_ids[building], date)
     :set_crews(crews) => set_crews(@admin, crews)
     :sleep => wait(24h)
   }

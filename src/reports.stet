@@ -4,10 +4,14 @@ import time { Date }
 import server/backend { Tx, User }
 import ./access
 import ./calendar
+import ./holding
 import ./home_table
-import ./model { Day, Status }
+import ./model { Day, Miss, Reason, Remark, Status }
 import ./notices
 import ./state { State }
+
+// Why a home wasn't connected, as it was entered.
+pub data Explanation { reason: Reason? = none, remark: Text = "" }
 
 export mutation set_connected(
   user: User,
@@ -31,11 +35,12 @@ export mutation set_connected(
 
   db.set_status(home_id, status)
   if home.status is :connected(_) and status is :waiting {
-    notices.tell_resident(db, edit tx, home_id, :missed(date))
+    notices.tell_resident(db, edit tx, home_id, :unmarked(date))
   }
 }
 
-// Ends the day. The homes that weren't connected go back in line, and `seen` has their ids.
+// Ends the day. `seen` has the ids of the homes that weren't connected, and each needs to be
+// explained.
 export mutation finish(
   user: User,
   edit db: State,
@@ -43,17 +48,33 @@ export mutation finish(
   date: Date,
   building_id: Text,
   seen: Seen<List<Text>>,
+  explanations: Map<Text, Explanation>,
 ) {
   key = (date, building_id)
-  day = access.day(db, user, key)
-  check_has_come(date, calendar.today(db, tx.now))
+  (day, today) = (access.day(db, user, key), calendar.today(db, tx.now))
+  check_has_come(date, today)
   if day.is_finished { fail calls.invalid("That day has already been finished.") }
 
   missed = home_table.booked_on(db.homes, key)
   seen.check_unchanged(missed)
+  misses = missed.map(id => miss_of(db, user, id, date, explanations.get(id) else Explanation {}))
   db.days.put(key, Day { ..day, is_finished: true, final_list: db.homes_on(key) })
-  home_table.release(edit db.homes, key)
-  for id in missed { notices.tell_resident(db, edit tx, id, :missed(date)) }
+  for i, id in missed {
+    _ = db.homes.update(id, home => { home = holding.missed(home, misses[i], today) })
+    notices.tell_resident(db, edit tx, id, :missed(misses[i]))
+  }
+}
+
+fn miss_of(db: State, user: User, home_id: Str, date: Date, given: Explanation) -> Miss {
+  apartment = access.household(db, user, home_id).apartment
+  reason = given.reason else fail calls.invalid("Say why apartment {apartment} wasn't connected.")
+  remark = Remark.of(given.remark)
+    else fail calls.invalid("Keep the remark for apartment {apartment} to 200 characters.")
+  if reason is :not_ready and remark.is_blank() {
+    fail calls.invalid("Add a remark that says what apartment {apartment} has to do.")
+  }
+
+  Miss { date, reason, remark }
 }
 
 fn check_has_come(date: Date, today: Date) {

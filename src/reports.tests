@@ -1,11 +1,18 @@
 import test_tabs { css }
-import server/scenarios { wait }
+import server/scenarios { TestClient, checkpoint, wait }
+import ./account { signed_in }
 import ./calendar { march }
 import ./days { Scene, booked_day, listed_ids }
 import ./homes
 import ./main { play }
-import ./neighborhood { confirm_day, home_of, tick }
+import ./neighborhood {
+  add_building, add_home, approved, confirm_day, finish_day, hold_on, home_of, page_of,
+  release_home, tick,
+}
+import ./notices { in_line, letters_to, on_hold }
 import ./people { invited }
+import ./ranking
+import ./roster
 
 with scenarios
 
@@ -18,7 +25,8 @@ test "the crew connects one home, and the other goes back in line when they fini
     for apartment in ["2", "10", "10"] { tab.click("Apartment {apartment} is connected") }
     expect tab.is_visible("1 of 2 connected") and not tab.is_visible(css(".alert"))
     tab.click("Finish the day")
-    expect tab.has_text(css("dialog"), "1 home will go back in line")
+    expect tab.count(css("dialog select")) == 1
+    tab.type("Reason for apartment 10", "Out of time")
     tab.click("Finish")
     expect tab.is_visible("No days are confirmed at the moment.")
     expect listed_ids(crew, elm) fails e and e.kind is :forbidden
@@ -37,7 +45,7 @@ test "a coordinator corrects a finished day, in either direction" with test_tabs
   play(() => {
     Scene { admin, ann, elm } = booked_day()
     wait(48h)
-    admin.send(Server.reports.finish(march(3), elm, Seen.of(listed_ids(admin, elm))))
+    finish_day(admin, elm, 3)
     tab = admin.open_tab("/days/{march(3)}/{elm}")
     tab.click("Apartment 10 is connected")
     expect ann.open_tab("/home").is_visible("Connected on Wednesday, Mar 3")
@@ -51,7 +59,7 @@ test "correcting a finished day leaves alone a home that has been booked again" 
   play(() => {
     Scene { admin, ann, elm } = booked_day()
     wait(48h)
-    admin.send(Server.reports.finish(march(3), elm, Seen.of(listed_ids(admin, elm))))
+    finish_day(admin, elm, 3)
     confirm_day(admin, elm, 9)
     correcting = Server.reports.set_connected(home_of(ann).id, march(3), elm, each(true, false))
     expect admin.send(correcting) fails e and e.message == "That home is no longer on this list."
@@ -63,7 +71,7 @@ test "a home isn't connected early, by its resident, or after it has withdrawn" 
   play(() => {
     Scene { admin, ann, elm } = booked_day()
     connecting = Server.reports.set_connected(home_of(ann).id, march(3), elm, true)
-    finishing = Server.reports.finish(march(3), elm, Seen.of(listed_ids(admin, elm)))
+    finishing = neighborhood.finishing(admin, elm, 3)
     expect admin.send(connecting) fails e and e.message == "That day hasn't come yet."
     expect admin.send(finishing) fails e and e.message == "That day hasn't come yet."
 
@@ -99,8 +107,7 @@ test "a connected home can't be removed until its day is finished" with test_tab
     tab = admin.open_tab("/homes/{id}")
     expect tab.is_visible(reason) and not tab.is_visible("Remove this home")
 
-    missed = listed_ids(admin, elm).filter(it => it != id)
-    admin.send(Server.reports.finish(march(3), elm, Seen.of(missed)))
+    finish_day(admin, elm, 3)
     expect ann.send(removing) fails e
       and e.message == "Only a coordinator can remove a connected home."
     tab.reload()
@@ -120,5 +127,117 @@ test "a past day waits for its report, and its homes can't withdraw meanwhile" w
     expect tick(ann, [3], is_ticked: false) fails e and e.message == "That date has passed."
     tick(ann, [10])
     expect home_of(ann).status == :booked(march(3))
+  })
+}
+
+// ## Reasons
+
+fn stages(admin: TestClient) -> Text {
+  admin.send(Server.roster.list()).map(it => it.stage.name).join(" ")
+}
+
+// Ann, Bo and Di are in apartments 1, 2 and 3. Each has ticked March 8 and 15, and it's the 8th,
+// for which they're booked.
+fn three_booked() -> Scene {
+  admin = signed_in("admin")
+  elm = add_building(admin)
+  for apartment in ["1", "2", "3"] {
+    _ = add_home(admin, elm, apartment, days_waited: 5, ticks: [8, 15])
+  }
+
+  ann = approved(admin, "ann", elm, "1")
+  _ = (approved(admin, "bo", elm, "2"), approved(admin, "di", elm, "3"))
+  confirm_day(admin, elm, 8)
+  wait(24h * 7)
+  Scene { admin, ann, elm }
+}
+
+test "a day isn't finished until each miss is properly explained" {
+  play(() => {
+    Scene { admin, elm, .. } = three_booked()
+    ids = admin.send(Server.roster.list()).map(it => it.id)
+    (last, refusal) = each<(Explanation?, Str)>(
+      (none, "Say why apartment 3 wasn't connected."),
+      (Explanation { remark: "No stove yet" }, "Say why apartment 3 wasn't connected."),
+      (
+        Explanation { reason: :not_ready, remark: " \u{a0}" },
+        "Add a remark that says what apartment 3 has to do.",
+      ),
+      (
+        Explanation { reason: :out_of_time, remark: "é".repeat(201) },
+        "Keep the remark for apartment 3 to 200 characters.",
+      ),
+    )
+    var explanations = Map.of(ids[..2], id => (id, Explanation { reason: :nobody_home }))
+    if last is some(given) { explanations[ids[2]] = given }
+
+    (before, since) = (ids.map(id => page_of(admin, id)), checkpoint())
+    expect admin.send(Server.reports.finish(march(8), elm, Seen.of(ids), explanations)) fails e
+      and e.message == refusal
+    expect ids.map(id => page_of(admin, id)) == before and letters_to("ann", since).is_empty()
+    finish_day(admin, elm, 8, :not_ready, "é".repeat(200))
+    expect stages(admin) == "held held held"
+  })
+}
+
+test "each reason acts on its own home, and is mailed to just its resident" with test_tabs {
+  play(() => {
+    Scene { admin, elm, .. } = three_booked()
+    tab = invited("cy", :crew).0.open_tab("/days/{march(8)}/{elm}")
+    since = checkpoint()
+    tab.click("Finish the day")
+    expect tab.is_visible("The resident can read your remark.")
+    for (apartment, reason) in [("1", "Out of time"), ("2", "Nobody home"), ("3", "Not ready")] {
+      tab.type("Reason for apartment {apartment}", reason)
+    }
+
+    tab.type("Remark for apartment 3", "No stove yet")
+    tab.click("Finish")
+    expect stages(admin) == "overdue overdue held"
+    missed = "Your home wasn't connected on Monday, March 8."
+    expect letters_to("ann", since) == ["{missed} | Reason: Out of time | {in_line}"]
+    expect letters_to("bo", since) == ["{missed} | Reason: Nobody home | {in_line}"]
+    expect letters_to("di", since)
+      == ["{missed} | Reason: Not ready | Remark: No stove yet | {on_hold}"]
+    expect signed_in("di").open_tab("/home").texts(css(".why")) == ["Not ready: No stove yet"]
+    expect admin.send(Server.ranking.plan("", 8)).ranked.map(it => (it.date, it.homes))
+      == [(march(15), 2)]
+  })
+}
+
+test "a home is held when nobody is home for the second time since its last release" {
+  play(() => {
+    admin = signed_in("admin")
+    elm = add_building(admin)
+    id = add_home(admin, elm, "1", days_waited: 20, ticks: [8, 10, 12, 15])
+    for (day, days_away, reason, stage) in [
+      (8, 7, Reason.nobody_home, "overdue"),
+      (10, 2, :out_of_time, "overdue"),
+      (12, 2, :nobody_home, "held"),
+    ] {
+      confirm_day(admin, elm, day)
+      wait(24h * days_away)
+      finish_day(admin, elm, day, reason)
+      expect stages(admin) == stage
+    }
+
+    expect admin.send(Server.ranking.plan("", 8)).ranked.is_empty()
+    expect confirm_day(admin, elm, 15) fails e
+      and e.message == "No waiting home has ticked this date."
+    release_home(admin, id)
+    confirm_day(admin, elm, 15)
+    wait(72h)
+    finish_day(admin, elm, 15, :nobody_home)
+    expect page_of(admin, id).status is :waiting
+  })
+}
+
+test "a hold begins on the date that the crew finishes the day" {
+  play(() => {
+    Scene { admin, ann, elm } = booked_day()
+    wait(24h * 4)
+    finish_day(admin, elm, 3, :not_ready, "No stove yet")
+    wait(24h)
+    expect hold_on(home_of(ann)).since == march(5) and home_of(ann).days_waited == 4
   })
 }

@@ -115,7 +115,10 @@ export mutation set_waiting_since(
   change: Edit<Date>,
 ) -> Date {
   home = access.home(db, User.of_staff(staff), id)
-  if home.status is :held(_) { fail calls.invalid("A wait can't be corrected during a hold.") }
+  if home.status is :held(_) {
+    fail calls.invalid("A wait can't be corrected during a hold.")
+  }
+
   waiting_since = change.over(home.waiting_since)
   check_start_of_wait(waiting_since, calendar.today(db, now))
   db.homes.put(id, Home { ..home, waiting_since })

@@ -191,13 +191,17 @@ pub State is saved_state.Stored {
     kept_record = tx.keeps_rule("a day that the crew has worked stays on record", is_recorded)
     proved require kept_record
 
-    // ## Holds
+    // ## Misses and holds
+    have_reasons = hold_rules.misses_act_by_their_reasons(before, after)
+    kept_reasons = tx.keeps_rule("a miss has a reason, which decides if it's held", have_reasons)
+    proved require kept_reasons
+
     same_holds = is_coordinator or hold_rules.leaves_holds_alone(before, after)
     kept_holds = tx.keeps_rule("only a coordinator decides on a hold", same_holds)
     proved require kept_holds
 
-    may_be_held = hold_rules.holds_waiting_homes(before, after, today)
-    kept_held = tx.keeps_rule("only a waiting home is held, from today", may_be_held)
+    may_be_held = hold_rules.holds_waiting_or_missed_homes(before, after, today)
+    kept_held = tx.keeps_rule("only a waiting or missed home is held, from today", may_be_held)
     proved require kept_held
 
     stand_still = hold_rules.waits_stand_still(before, after, today)

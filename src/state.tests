@@ -1,7 +1,7 @@
 // These tests break each rule on purpose. The mutations never do, so nothing else would notice if
 // a rule were weakened or removed.
 import ./calendar { march }
-import ./model { Hold, Limits, Status }
+import ./model { Hold, Limits, Miss, Reason, Status }
 import ./neighborhood { family_in }
 
 const elm = Building {
@@ -309,7 +309,11 @@ fn cancel(edit db: State) {
 }
 
 fn finish(edit db: State) {
-  home_table.release(edit db.homes, (march(17), "elm"))
+  miss = Miss { date: march(17), reason: :out_of_time, remark: "" }
+  for id in home_table.booked_on(db.homes, (march(17), "elm")) {
+    change_home(edit db, id, home => { home = Home { ..home, status: :waiting, misses: [miss] } })
+  }
+
   db.days.put((march(17), "elm"), Day { confirmed_by: "office", is_finished: true })
 }
 
@@ -358,7 +362,7 @@ test "only a withdrawal of its own date, since the last tick, ends a booking" {
   }, before, today) == broken
 }
 
-// ## Holds
+// ## Misses and holds
 
 fn held_since(day: Int) -> Status { :held(Hold { since: march(day), remark: "No stove yet" }) }
 
@@ -397,7 +401,7 @@ test "a resident can make a request, but can't answer it or move it up" {
     == broken
 }
 
-test "only a waiting home is held, from today" {
+test "only a waiting or missed home is held, from today" {
   var before = sample()
   (status, day) =
     each((Status.pending, 10), (:connected(march(9)), 10), (:waiting, 9), (held_since(8), 10))
@@ -407,7 +411,7 @@ test "only a waiting home is held, from today" {
     :coordinator,
     db => set_status(edit db, ["ann"], held_since(day)),
     before,
-  ) == "only a waiting home is held, from today"
+  ) == "only a waiting or missed home is held, from today"
 }
 
 test "a held home's wait stands still" {
@@ -424,4 +428,38 @@ test "a held home isn't booked, and doesn't stand in a neighbor's way" {
   expect broken_by_booking(["ann", "bo"], with_ann_held())
     == "only a waiting home is booked, for a later date"
   expect broken_by_booking(["bo", "cy"], with_ann_held()) == ""
+}
+
+const by_reason = "a miss has a reason, which decides if it's held"
+
+test "a miss has a reason, which decides if it's held" {
+  var before = with_ann_and_bo_booked()
+  (reason, remark, was_out, is_held, broken) = each<(Reason?, Str, Bool, Bool, Str)>(
+    (:out_of_time, "", true, false, ""),
+    (:out_of_time, "", true, true, by_reason),
+    (:nobody_home, "", false, false, ""),
+    (:nobody_home, "", false, true, by_reason),
+    (:nobody_home, "", true, false, by_reason),
+    (:nobody_home, "", true, true, ""),
+    (:not_ready, "No stove yet", false, true, ""),
+    (:not_ready, "No stove yet", false, false, by_reason),
+    (:not_ready, " ", false, true, by_reason),
+    (none, "", false, false, by_reason),
+  )
+  if was_out {
+    change_home(edit before, "ann", home => home.absences.push(march(9)))
+  }
+
+  expect broken_by("fitter", :crew, db => {
+    finish(edit db)
+    change_home(edit db, "ann", home => {
+      home.misses = if reason is some(given) {
+        [Miss { date: march(17), reason: given, remark }]
+      } else {
+        []
+      }
+
+      if is_held { home.status = held_since(17) }
+    })
+  }, before, 17) == broken
 }

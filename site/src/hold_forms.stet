@@ -38,7 +38,9 @@ pub view HoldDecisions(home_id: Text, name: Text, hold: Hold) {
 
   <button aria-label="Release {name}" on.click={release()}>"Release"</button>
   if hold.request is :asked(_) {
-    <button class="ghost" aria-label="Turn down {name}" on.click={@is_turning_down = true}>"Turn down"</button>
+    <button class="ghost" aria-label="Turn down {name}" on.click={@is_turning_down = true}>
+      "Turn down"
+    </button>
   }
   if @is_turning_down {
     <RemarkDialog
@@ -67,8 +69,15 @@ view RemarkDialog(home_id: Text, title: Str, detail: Str, accept: Str, on.send: 
     >
       <h2>{title}</h2>
       <p>{detail}</p>
-      <Field label="Remark" hint="Say what has to be done. The resident can read this." name="remark" required/>
-      if reminder_to_phone(@apartments else []) is some(reminder) { <p class="alert warning">{reminder}</p> }
+      <Field
+        label="Remark"
+        hint="Say what has to be done. The resident can read this."
+        name="remark"
+        required
+      />
+      if reminder_to_phone(@apartments else []) is some(reminder) {
+        <p class="alert warning">{reminder}</p>
+      }
       <FormButtons label={accept} on.cancel={on.close()}/>
     </form>
   </dialog.Dialog>

@@ -42,7 +42,9 @@ view HomeView(home: HomePage) {
         <div><dt>"Neighbors connected"</dt><dd>{standing.connected}</dd></div>
       </dl>
     } else if home.status is :held(_) {
-      <dl class="facts standing"><div><dt>"Waited"</dt><dd>{days_text(home.days_waited)}</dd></div></dl>
+      <dl class="facts standing">
+        <div><dt>"Waited"</dt><dd>{days_text(home.days_waited)}</dd></div>
+      </dl>
     }
   </header>
   <HomeStatus home={home}/>

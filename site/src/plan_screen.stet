@@ -95,7 +95,9 @@ view Figures(totals: Totals) {
   }
 }
 
-fn only(stage: Stage) -> Text { data_table.Query {}.with_filter_value("stage", stage.name).filter }
+fn only(stage: Stage) -> Text {
+  data_table.Query {}.with_filter_value("stage", stage.name).filter
+}
 
 view Requests(ready: List<ReadyHome>) {
   <section>

@@ -9,6 +9,7 @@ import widgets/dialog
 import ../../src/days { Summary, Visit, WorkList }
 import ../../src/reports
 import ./layout { Shell }
+import ./reason_forms { ReasonsDialog }
 import ./withdrawals { BookingWarnings }
 import ./words { homes_text, reminder_to_phone }
 
@@ -102,31 +103,30 @@ view ConnectedBox(visit: Visit, day: Summary) {
 
 view Report(work: WorkList) {
   live day = work.summary
-  live missed = work.visits.filter(visit => not visit.is_connected).map(visit => visit.home_id)
-  live decision = calls.deciding_on(@missed)
-
-  action finish() {
-    skip if running
-
-    detail = if @missed.is_empty() {
-      "Every home on the list is connected."
-    } else {
-      "{homes_text(@missed.size)} will go back in line for another day."
-    }
-
-    if not await dialog.confirm("Finish the day?", detail, accept: "Finish") { return }
-    await Server.reports.finish(@day.date, @day.building_id, @decision.seen)
-    router.replace("/days")
-  }
+  live missed = work.visits.filter(visit => not visit.is_connected)
+  live decision = calls.deciding_on(@missed.map(visit => visit.home_id))
+  var is_finishing = false
 
   <div class="row no-print">
     <strong>"{@day.connected} of {@day.homes} connected"</strong>
     if @day.phase is :finished {
       <span class="muted">"This day is finished, but you can still correct it."</span>
     } else {
-      <button class="primary end" on.click={finish()}>"Finish the day"</button>
+      <button class="primary end" on.click={@is_finishing = true}>"Finish the day"</button>
     }
   </div>
+  if @is_finishing {
+    <ReasonsDialog
+      title="Finish the day?"
+      accept="Finish"
+      missed={@missed}
+      on.send={
+        await Server.reports.finish(@day.date, @day.building_id, @decision.seen, value)
+        router.replace("/days")
+      }
+      on.close={@is_finishing = false}
+    />
+  }
 }
 
 view CancelButton(work: WorkList) {
