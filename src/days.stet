@@ -6,7 +6,7 @@ import server/backend { Now, Staff, Tx, User }
 import ./access
 import ./calendar
 import ./home_table
-import ./model { Day, DayKey, Household, Limits }
+import ./model { Day, DayKey, Household, Limits, Miss }
 import ./notices
 import ./queue
 import ./state { database, State }
@@ -33,6 +33,7 @@ pub data Visit {
   contact_name: Text,
   phone: Text,
   note: Text,
+  misses: List<Miss>,
   is_connected: Bool,
 }
 
@@ -97,6 +98,7 @@ export query work_list(user: User, now: Now, db: State, date: Date, building_id:
       contact_name,
       phone,
       note,
+      misses: db.homes.get(home_id)?.misses else panic("a work list has only saved homes"),
       is_connected: was_connected(db, home_id, date),
     }
   })

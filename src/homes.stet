@@ -7,7 +7,7 @@ import ./apartments
 import ./calendar
 import ./counts
 import ./dates
-import ./model { Home, Household, Limits, Status }
+import ./model { Home, Household, Limits, Miss, Status }
 import ./notices
 import ./queue
 import ./spelling
@@ -27,6 +27,7 @@ pub data HomePage {
   is_overdue: Bool,
   standing: access.Standing?,
   dates: List<dates.DateChoice>,
+  misses: List<Miss>,
   withdrawals: List<Withdrawal>,
   may_change_apartment: Bool,
   removal_refusal: Text?,
@@ -76,6 +77,7 @@ fn page_of(db: State, user: User, id: Str, today: Date) -> HomePage {
     is_overdue: not is_held and queue.is_overdue(home.waiting_since, building.limits, today),
     standing: neighbors.standing(home),
     dates: dates.choices(db, home, neighbors, today),
+    misses: home.misses,
     withdrawals: unsettled.made_on(db, user, id, home, today),
     may_change_apartment: access.may_change_apartment(user, home),
     removal_refusal: access.removal_refusal(db, user, home).map(it => Text(it)),

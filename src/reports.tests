@@ -202,10 +202,18 @@ test "each reason acts on its own home, and is mailed to just its resident" with
     expect signed_in("di").open_tab("/home").texts(css(".why")) == ["Not ready: No stove yet"]
     expect admin.send(Server.ranking.plan("", 8)).ranked.map(it => (it.date, it.homes))
       == [(march(15), 2)]
+
+    confirm_day(admin, elm, 15)
+    tab.visit("/days/{march(15)}/{elm}")
+    expect tab.texts(css("td strong, .misses li"))
+      == ["1", "Monday, Mar 8 · Out of time", "2", "Monday, Mar 8 · Nobody home"]
+    expect signed_in("di").open_tab("/home").texts(css(".misses li"))
+      == ["Monday, Mar 8 · Not ready: No stove yet"]
   })
 }
 
-test "a home is held when nobody is home for the second time since its last release" {
+test "a home is held when nobody is home for the second time since its last release"
+    with test_tabs {
   play(() => {
     admin = signed_in("admin")
     elm = add_building(admin)
@@ -229,6 +237,10 @@ test "a home is held when nobody is home for the second time since its last rele
     wait(72h)
     finish_day(admin, elm, 15, :nobody_home)
     expect page_of(admin, id).status is :waiting
+    expect admin.open_tab("/homes/{id}").texts(css(".misses li")) == [
+      "Monday, Mar 8 · Nobody home", "Wednesday, Mar 10 · Out of time",
+      "Friday, Mar 12 · Nobody home", "Monday, Mar 15 · Nobody home",
+    ]
   })
 }
 

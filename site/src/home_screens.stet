@@ -7,6 +7,7 @@ import ./hold_forms { HoldButton, HoldDecisions }
 import ./home_status { HomeStatus }
 import ./household_forms { HouseholdEditor, RegisterForm, WaitEditor }
 import ./layout { Shell }
+import ./reasons { MissList }
 import ./withdrawals { BookingWarnings, dates_of, discard_notice }
 import ./words { days_text, homes_text }
 
@@ -70,6 +71,9 @@ view HomeView(home: HomePage) {
       </hgroup>
       <DateGrid home_id={home.id} choices={home.dates}/>
     </section>
+  }
+  if not home.misses.is_empty() {
+    <section><h2>"Missed visits"</h2><MissList misses={home.misses}/></section>
   }
   <HomeDetails home={home}/>
 }

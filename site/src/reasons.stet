@@ -1,5 +1,17 @@
-// Says why a home is on hold.
-import ../../src/model { Hold, Reason }
+// Says why a home was missed, and why it's on hold.
+import ../../src/model { Hold, Miss, Reason }
+import ./words { day_name }
+
+pub view MissList(misses: List<Miss>) {
+  <ul class="misses">
+    for miss in misses key miss.date {
+      <li>
+        "{day_name(miss.date)} · {miss.reason.label}"
+        if not miss.remark.is_blank() { ": " <q>{miss.remark}</q> }
+      </li>
+    }
+  </ul>
+}
 
 pub view WhyHeld(hold: Hold) {
   {cause_of(hold.reason)}

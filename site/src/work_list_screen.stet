@@ -10,6 +10,7 @@ import ../../src/days { Summary, Visit, WorkList }
 import ../../src/reports
 import ./layout { Shell }
 import ./reason_forms { ReasonsDialog }
+import ./reasons { MissList }
 import ./withdrawals { BookingWarnings }
 import ./words { homes_text, reminder_to_phone }
 
@@ -65,6 +66,14 @@ view Visits(work: WorkList) {
     data_table.column("contact_name", "Ask for"),
     data_table.column("phone", "Phone", sortable: false),
     data_table.column("note", "Note", sortable: false, cell_class: "wrap"),
+    data_table.column(
+      "misses",
+      "Missed visits",
+      sortable: false,
+      hidden: work.visits.all(it => it.misses.is_empty()),
+      cell_class: "wrap",
+      has_data: false,
+    ),
     data_table.column("is_connected", "Connected", sortable: false, cell_class: "card-top"),
   ]
   live table = data_table.table(
@@ -81,6 +90,7 @@ view Visits(work: WorkList) {
       match field {
         "apartment" => <strong>{visit.apartment}</strong>
         "phone" => <a href="tel:{visit.phone}">{visit.phone}</a>
+        "misses" => <MissList misses={visit.misses}/>
         "is_connected" => <ConnectedBox visit={visit} day={work.summary}/>
         else => "{@table.cell_text(visit, field)}"
       }

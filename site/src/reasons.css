@@ -1,0 +1,1 @@
+.misses { display: grid; gap: 0.25rem; margin: 0; padding: 0; list-style: none }
