@@ -140,7 +140,9 @@ pub fn listed_home(db: State, user: User, key: DayKey, id: Str) -> Home {
   Day { is_finished, final_list, .. } = day(db, user, key)
   was_listed = is_finished and final_list.has(id)
   if db.homes.get(id) is some(saved) and saved.building_id == key.1 {
-    if saved.visit() == key.0 or (was_listed and saved.status is :waiting) { return saved }
+    if saved.visit() == key.0 or (was_listed and saved.status is :waiting | :held(_)) {
+      return saved
+    }
   }
 
   fail calls.not_found("That home is no longer on this list.")

@@ -8,14 +8,27 @@ fn hold_of(home: Home?) -> Hold? {
   if home is some(saved) and saved.status is :held(hold) { hold } else { none }
 }
 
-// Returns the date of the day that a change leaves a home unconnected on, if it does.
+// Returns the date of the visit, if a change finishes a day without a home that was booked for it,
+// or undoes a home's mark on a finished day.
 fn new_miss(before: State, after: State, old_home: Home?, new_home: Home?) -> Date? {
   (previous, home) = (try old_home, try new_home)
-  :booked(date) = previous.status else return none
-  key = (date, previous.building_id)
-  is_finishing =
-    before.days.get(key)?.is_finished == false and after.days.get(key)?.is_finished == true
-  if is_finishing and home.visit() is none { date } else { none }
+  key = (try previous.visit(), previous.building_id)
+  if home.visit() is not none or after.days.get(key)?.is_finished != true { return none }
+  if previous.status is :connected(_) or before.days.get(key)?.is_finished == false {
+    key.0
+  } else {
+    none
+  }
+}
+
+pub fn keeps_histories(before: State, after: State) -> Bool {
+  after.homes.all_changes(before.homes, (_, old_home, new_home) => {
+    home = new_home else return true
+    previous = old_home else return home.misses.is_empty()
+    missed_on = new_miss(before, after, old_home, new_home)
+    previous.misses.all(miss => home.misses.has(miss) or home.status == :connected(miss.date))
+      and home.misses.all(miss => previous.misses.has(miss) or missed_on == miss.date)
+  })
 }
 
 pub fn misses_act_by_their_reasons(before: State, after: State) -> Bool {

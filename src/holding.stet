@@ -29,3 +29,13 @@ pub fn released(home: Home, today: Date) -> Home {
     absences: [],
   }
 }
+
+// Takes back a miss, and ends any hold. That isn't a release, so any other absence still counts.
+pub fn connected_after_all(home: Home, date: Date, today: Date) -> Home {
+  Home {
+    ..released(home, today),
+    status: :connected(date),
+    misses: home.misses.filter(it => it.date != date),
+    absences: home.absences.filter(it => it != date),
+  }
+}

@@ -14,7 +14,7 @@ import ./neighborhood {
   registered, release_home, tick,
 }
 import ./people { id_of, invited }
-import ./reports
+import ./reports { Explanation }
 import ./roles { Role }
 
 with scenarios
@@ -131,7 +131,10 @@ test "a resident is told when a correction puts their home back in line" {
     finish_day(admin, elm, 3)
     since = checkpoint()
     for _ in 0..2 {
-      admin.send(Server.reports.set_connected(id, march(3), elm, false))
+      admin.send(Server.reports.set_connected(id, march(3), elm, false, Explanation {
+        reason: :out_of_time,
+      }))
+
       expect mail_to("ann", since) == ["Your home wasn't connected on Wednesday, March 3."]
     }
   })

@@ -232,6 +232,7 @@ pub fn reports_agree(
   day: DayKey,
   is_connected: Bool,
   seen: Seen<List<Text>>,
+  explanation: reports.Explanation,
   explanations: Map<Text, reports.Explanation>,
 ) -> ProofOnly<Bool> fails nothing {
   proved require look_alike(one, other, user, tx.now)
@@ -241,7 +242,18 @@ pub fn reports_agree(
     one,
     other,
     db => (
-      outcome(() => reports.set_connected(user, edit db, edit tx, id, day.0, day.1, is_connected)),
+      outcome(
+        () => reports.set_connected(
+          user,
+          edit db,
+          edit tx,
+          id,
+          day.0,
+          day.1,
+          is_connected,
+          explanation,
+        )
+      ),
       outcome(() => reports.finish(user, edit db, edit tx, day.0, day.1, seen, explanations)),
     ),
   )

@@ -99,7 +99,13 @@ fn World.send(self, step: Step) {
     }
     :report(number, date, is_connected, is_by_crew) => {
       (id, building_id) = (@home_ids[number], @building_ids[@plain.homes[number].building])
-      marking = Server.reports.set_connected(id, march(date), building_id, is_connected)
+      marking = Server.reports.set_connected(
+        id,
+        march(date),
+        building_id,
+        is_connected,
+        reports.Explanation { reason: :out_of_time },
+      )
       if is_by_crew { @crew.send(marking) } else { @admin.send(marking) }
     }
     :finish(date, building) => finish_day(@crew, @building_ids[building], date)

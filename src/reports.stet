@@ -13,6 +13,7 @@ import ./state { State }
 // Why a home wasn't connected, as it was entered.
 pub data Explanation { reason: Reason? = none, remark: Text = "" }
 
+// Undoing a mark needs an explanation once the day is finished, and not before.
 export mutation set_connected(
   user: User,
   edit db: State,
@@ -21,21 +22,35 @@ export mutation set_connected(
   date: Date,
   building_id: Text,
   is_connected: Bool,
+  explanation: Explanation = Explanation {},
 ) {
-  day = access.day(db, user, (date, building_id))
-  check_has_come(date, calendar.today(db, tx.now))
+  (day, today) = (access.day(db, user, (date, building_id)), calendar.today(db, tx.now))
+  check_has_come(date, today)
   home = access.listed_home(db, user, (date, building_id), home_id)
-  status: Status = if is_connected {
-    :connected(date)
-  } else if day.is_finished or not home.dates.has(date) {
-    :waiting
-  } else {
-    :booked(date)
-  }
+  if not day.is_finished {
+    status: Status = if is_connected {
+      :connected(date)
+    } else if home.dates.has(date) {
+      :booked(date)
+    } else {
+      :waiting
+    }
 
-  db.set_status(home_id, status)
-  if home.status is :connected(_) and status is :waiting {
-    notices.tell_resident(db, edit tx, home_id, :unmarked(date))
+    db.set_status(home_id, status)
+    if home.status is :connected(_) and status is :waiting {
+      notices.tell_resident(db, edit tx, home_id, :unmarked(date))
+    }
+  } else if is_connected {
+    db.homes.put(home_id, holding.connected_after_all(home, date, today))
+  } else {
+    miss = miss_of(db, user, home_id, date, explanation)
+    if home.status is not :connected(_) {
+      if home.misses.has(miss) { return }
+      fail calls.invalid("That home is no longer marked as connected.")
+    }
+
+    db.homes.put(home_id, holding.missed(home, miss, today))
+    notices.tell_resident(db, edit tx, home_id, :missed(miss))
   }
 }
 

@@ -6,7 +6,7 @@ import ./days { Scene, booked_day, listed_ids }
 import ./homes
 import ./main { play }
 import ./neighborhood {
-  add_building, add_home, approved, confirm_day, finish_day, hold_on, home_of, page_of,
+  add_building, add_home, approved, confirm_day, finish_day, hold_home, hold_on, home_of, page_of,
   release_home, tick,
 }
 import ./notices { in_line, letters_to, on_hold }
@@ -51,7 +51,16 @@ test "a coordinator corrects a finished day, in either direction" with test_tabs
     expect ann.open_tab("/home").is_visible("Connected on Wednesday, Mar 3")
     expect tick(ann, [10]) fails e and e.message == "This home is already connected."
     tab.click("Apartment 10 is connected")
-    expect home_of(ann).status is :waiting
+    tab.click("Cancel")
+    expect tab.is_checked("Apartment 10 is connected") and home_of(ann).status is :connected(_)
+
+    tab.click("Apartment 10 is connected")
+    expect tab.is_visible("The resident can read your remark.")
+    tab.type("Reason for apartment 10", "Nobody home")
+    tab.click("Undo the mark")
+    expect home_of(ann).status is :waiting and not tab.is_checked("Apartment 10 is connected")
+    expect tab.texts(css(".misses li"))
+      == ["Wednesday, Mar 3 · Out of time", "Wednesday, Mar 3 · Nobody home"]
   })
 }
 
@@ -251,5 +260,84 @@ test "a hold begins on the date that the crew finishes the day" {
     finish_day(admin, elm, 3, :not_ready, "No stove yet")
     wait(24h)
     expect hold_on(home_of(ann)).since == march(5) and home_of(ann).days_waited == 4
+  })
+}
+
+// ## Corrections
+
+fn undo(
+  admin: TestClient,
+  home_id: Str,
+  building_id: Str,
+  day: Int,
+  reason: Reason?,
+  remark: Str = "",
+) {
+  admin.send(Server.reports.set_connected(home_id, march(day), building_id, false, Explanation {
+    reason,
+    remark,
+  }))
+}
+
+test "a mark takes back a miss and its hold, and undoing it needs a reason" {
+  play(() => {
+    admin = signed_in("admin")
+    elm = add_building(admin)
+    ids = ["1", "2"].map(it => add_home(admin, elm, it, days_waited: 5, ticks: [8]))
+    confirm_day(admin, elm, 8)
+    wait(24h * 7)
+    admin.send(Server.reports.set_connected(ids[1], march(8), elm, true))
+    finish_day(admin, elm, 8, :not_ready, "No stove yet")
+    wait(48h)
+    admin.send(Server.reports.set_connected(ids[0], march(8), elm, true))
+    expect page_of(admin, ids[0]).status == :connected(march(8))
+      and page_of(admin, ids[0]).misses.is_empty()
+
+    expect undo(admin, ids[0], elm, 8, none) fails e
+      and e.message == "Say why apartment 1 wasn't connected."
+    expect undo(admin, ids[0], elm, 8, :not_ready) fails e and e.message.starts_with("Add a remark")
+    undo(admin, ids[0], elm, 8, :out_of_time)
+    page = page_of(admin, ids[0])
+    expect page.status is :waiting and page.days_waited == 12
+    expect page.misses == [Miss { date: march(8), reason: :out_of_time, remark: "" }]
+
+    undo(admin, ids[1], elm, 8, :not_ready, "It leaks")
+    expect hold_on(page_of(admin, ids[1])).since == march(10)
+      and page_of(admin, ids[1]).days_waited == 14
+  })
+}
+
+test "a second undoing changes nothing, and is refused if it gives another reason" {
+  play(() => {
+    Scene { admin, ann, elm } = booked_day()
+    wait(48h)
+    finish_day(admin, elm, 3, :nobody_home)
+    id = home_of(ann).id
+    if each(false, true) { hold_home(admin, id) }
+    before = home_of(ann)
+    undo(admin, id, elm, 3, :nobody_home)
+    expect undo(admin, id, elm, 3, :out_of_time) fails e
+      and e.message == "That home is no longer marked as connected."
+    expect home_of(ann) == before
+  })
+}
+
+test "a correction takes only its own miss off the count of absences" {
+  play(() => {
+    admin = signed_in("admin")
+    elm = add_building(admin)
+    id = add_home(admin, elm, "1", days_waited: 20, ticks: [3, 5])
+    for (day, reason) in [(3, each(Reason.out_of_time, :nobody_home)), (5, :nobody_home)] {
+      confirm_day(admin, elm, day)
+      wait(48h)
+      finish_day(admin, elm, day, reason)
+    }
+
+    before = page_of(admin, id)
+    corrected = before.misses[each(0, 1)]
+    admin.send(Server.reports.set_connected(id, corrected.date, elm, true))
+    expect page_of(admin, id).misses == before.misses.filter(it => it != corrected)
+    undo(admin, id, elm, corrected.date.day, corrected.reason)
+    expect page_of(admin, id) == before
   })
 }

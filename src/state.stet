@@ -196,6 +196,10 @@ pub State is saved_state.Stored {
     kept_reasons = tx.keeps_rule("a miss has a reason, which decides if it's held", have_reasons)
     proved require kept_reasons
 
+    are_true = hold_rules.keeps_histories(before, after)
+    kept_histories = tx.keeps_rule("only a report changes a home's history", are_true)
+    proved require kept_histories
+
     same_holds = is_coordinator or hold_rules.leaves_holds_alone(before, after)
     kept_holds = tx.keeps_rule("only a coordinator decides on a hold", same_holds)
     proved require kept_holds

@@ -463,3 +463,32 @@ test "a miss has a reason, which decides if it's held" {
     })
   }, before, 17) == broken
 }
+
+test "only a report changes a home's history" {
+  rule = "only a report changes a home's history"
+  var before = with_ann_and_bo_booked()
+  finish(edit before)
+  before.days.put((march(17), "elm"), Day {
+    confirmed_by: "office",
+    is_finished: true,
+    final_list: ["ann"],
+  })
+
+  invented = Miss { date: march(9), reason: :nobody_home, remark: "" }
+  (id, misses, status, broken) = each<(Str, List<Miss>, Status, Str)>(
+    ("ann", [], :waiting, rule),
+    ("cy", [invented], :waiting, rule),
+    ("ann", [], :connected(march(17)), ""),
+  )
+  expect broken_by("office", :coordinator, db => {
+    change_home(edit db, id, home => { home = Home { ..home, misses, status } })
+  }, before, 17) == broken
+}
+
+test "a mark isn't undone on a finished day without a reason" {
+  var before = with_ann_and_bo_booked()
+  connect(edit before, "ann")
+  finish(edit before)
+  expect broken_by("office", :coordinator, db => set_status(edit db, ["ann"], :waiting), before, 17)
+    == by_reason
+}

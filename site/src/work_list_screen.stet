@@ -7,7 +7,7 @@ import time { Date }
 import extra/data_table
 import widgets/dialog
 import ../../src/days { Summary, Visit, WorkList }
-import ../../src/reports
+import ../../src/reports { Explanation }
 import ./layout { Shell }
 import ./reason_forms { ReasonsDialog }
 import ./reasons { MissList }
@@ -61,6 +61,7 @@ view Warnings(day: Summary) {
 
 view Visits(work: WorkList) {
   var query = data_table.Query { page_size: 100 }  // A day holds at most 99 homes.
+  var undoing_id: Text? = none
   live columns = [
     data_table.column("apartment", "Apartment"),
     data_table.column("contact_name", "Ask for"),
@@ -91,14 +92,34 @@ view Visits(work: WorkList) {
         "apartment" => <strong>{visit.apartment}</strong>
         "phone" => <a href="tel:{visit.phone}">{visit.phone}</a>
         "misses" => <MissList misses={visit.misses}/>
-        "is_connected" => <ConnectedBox visit={visit} day={work.summary}/>
+        "is_connected" => <ConnectedBox
+          visit={visit}
+          day={work.summary}
+          on.undo={@undoing_id = visit.home_id}
+        />
         else => "{@table.cell_text(visit, field)}"
       }
     }
   </data_table.Table>
+  if work.visits.first_where(it => @undoing_id == it.home_id) is some(visit) {
+    <ReasonsDialog
+      title="Undo this mark?"
+      accept="Undo the mark"
+      missed={[visit]}
+      on.send={
+        explanation = value.get(visit.home_id) else Explanation {}
+        await Server.reports.set_connected(
+          visit.home_id, work.summary.date, work.summary.building_id, false, explanation,
+        )
+        if @undoing_id == visit.home_id { @undoing_id = none }
+      }
+      on.close={@undoing_id = none}
+    />
+  }
 }
 
-view ConnectedBox(visit: Visit, day: Summary) {
+// On a finished day, undoing a mark is left to `on.undo`, since that needs a reason.
+view ConnectedBox(visit: Visit, day: Summary, on.undo) {
   live saving = Server.reports.set_connected.pending_for(visit.home_id)
 
   <input
@@ -107,7 +128,13 @@ view ConnectedBox(visit: Visit, day: Summary) {
     aria-label="Apartment {visit.apartment} is connected"
     checked={@saving?.is_connected else visit.is_connected}
     disabled={day.phase is :upcoming}
-    on.change={Server.reports.set_connected(visit.home_id, day.date, day.building_id, checked)}
+    on.change={
+      if day.phase is :finished and not checked {
+        on.undo()
+      } else {
+        Server.reports.set_connected(visit.home_id, day.date, day.building_id, checked)
+      }
+    }
   />
 }
 
