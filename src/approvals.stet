@@ -5,14 +5,17 @@ import ./access
 import ./apartments { Door }
 import ./calendar
 import ./handover
-import ./model { Home, Household, Note }
+import ./model { Hold, Home, Household, Miss, Note }
 import ./notices
 import ./spelling
 import ./state { State }
 import ./unsettled { Withdrawal }
 
 // Whether the apartment is listed already, and if so, whether that home can be handed over.
-pub type Listing = unlisted | without_account(home_id: Text, note: Note) | refused(reason: Text)
+pub type Listing = unlisted | without_account(Listed) | refused(reason: Text)
+
+// What a handover would let the resident read.
+pub data Listed { home_id: Text, note: Note, hold: Hold?, misses: List<Miss> }
 
 pub data Applicant {
   key id: Text,
@@ -59,7 +62,12 @@ fn listing_of(db: State, user: User, matches: [Door]) -> Listing {
     return :refused("Another account already has that apartment.")
   }
 
-  :without_account(door.home_id, access.household(db, user, door.home_id).note)
+  :without_account(Listed {
+    home_id: door.home_id,
+    note: access.household(db, user, door.home_id).note,
+    hold: if door.home.status is :held(hold) { hold } else { none },
+    misses: door.home.misses,
+  })
 }
 
 // allow(mass-assignment): the household that was seen is only compared.
@@ -74,7 +82,7 @@ export mutation approve(staff: Staff, edit db: State, edit tx: Tx, seen: Seen<Ap
   notices.tell_resident(db, edit tx, id, :approved)
   match current.listing {
     :unlisted => db.homes.put(id, Home { ..home, status: :waiting })
-    :without_account(listed_id, listed_note) => {
+    :without_account(Listed { home_id: listed_id, note: listed_note, .. }) => {
       note = handover.joined_notes(listed_note, current.household.note) else fail calls.invalid(
         "The two notes come to over 300 characters. Shorten one, and then approve."
       )
@@ -90,6 +98,8 @@ export mutation approve(staff: Staff, edit db: State, edit tx: Tx, seen: Seen<Ap
       } else if merged.status is :booked(date) and date >= today {
         // The home had no account when it was booked, so this is the first mail about that.
         notices.tell_resident(db, edit tx, listed_id, :booked(date))
+      } else if merged.status is :held(hold) {
+        notices.tell_resident(db, edit tx, listed_id, :held(hold))
       }
     }
     :refused(reason) => fail calls.invalid(reason)

@@ -22,6 +22,12 @@ pub fn merged(listed: Home, registered: Home, today: Date) -> Home {
       == (answer.date >= today and (listed.answers.has(answer) or registered.answers.has(answer)))
   }
 
+  // A hold and the history stay, and no day on hold is given back.
+  claim result.misses == listed.misses and result.absences == listed.absences
+  claim result.was_held == listed.was_held
+  claim if listed.status is :held(_) { result.status == listed.status }
+  claim if listed.was_held { result.waiting_since == listed.waiting_since }
+
   answers = (listed.answers + registered.answers).filter(it => it.date >= today)
   ticked = listed.dates + registered.dates.filter(date => not listed.dates.has(date))
   dates = ticked.filter(date => {

@@ -2,18 +2,20 @@ import calls { Edit, Seen }
 import tasks
 import test_tabs { css }
 import unicode
-import server/scenarios { TestClient, kill, start, wait }
+import server/scenarios { TestClient, checkpoint, kill, start, wait }
 import ./account { signed_in }
 import ./approvals
 import ./calendar { march }
 import ./dates
 import ./days { Scene }
-import ./homes
+import ./homes { HomePage }
 import ./main { play }
 import ./model { Household, Note }
 import ./neighborhood {
-  add_building, add_home, approve_latest, confirm_day, family_in, home_of, registered, tick,
+  add_building, add_home, approve_latest, confirm_day, family_in, finish_day, hold_home, hold_on,
+  home_of, registered, release_home, tick,
 }
+import ./notices { letters_to, on_hold }
 import ./reports
 import ./roster
 
@@ -195,5 +197,72 @@ test "whatever was written for the crew is there once after a handover" (one: No
       approve_latest(admin)
       expect unicode.trim(home_of(ann).household.note) == unicode.trim(kept)
     }
+  })
+}
+
+// ## Holds and histories
+
+test "a handover keeps a hold, and never gives back the days on hold" {
+  play(() => {
+    admin = signed_in("admin")
+    elm = add_building(admin)
+    listed_id = add_home(admin, elm, "1", days_waited: 5)
+    hold_home(admin, listed_id, "Meter is missing")
+    wait(24h)
+    (ann, bo) = (registered("ann", elm, "1"), registered("bo", elm, "9"))
+    HomePage { id, household, .. } = home_of(ann)
+    expect home_of(ann) == HomePage { ..home_of(bo), id, household }
+    bo.send(Server.homes.remove(home_of(bo).id, Seen.of(:pending)))
+
+    if each(true, false) {
+      wait(24h * 6)
+      since = checkpoint()
+      approve_latest(admin)
+      expect hold_on(home_of(ann)).remark == "Meter is missing"
+      expect letters_to("ann", since)
+        .has("Your home was put on hold. | Remark: Meter is missing | {on_hold}")
+    } else {
+      wait(24h * 8)
+      release_home(admin, listed_id)
+      approve_latest(admin)
+      expect home_of(ann).status is :waiting
+    }
+
+    expect home_of(ann).days_waited == 5
+  })
+}
+
+test "a home that was never held takes the longer wait in a handover" {
+  play(() => {
+    admin = signed_in("admin")
+    elm = add_building(admin)
+    ann = registered("ann", elm, "1")
+    wait(48h)
+    _ = admin.send(Server.roster.add(family_in("1"), elm, none))
+    approve_latest(admin)
+    expect home_of(ann).days_waited == 2
+  })
+}
+
+test "the coordinator is shown the hold and the history, and approves only what they saw"
+    with test_tabs {
+  play(() => {
+    Scene { admin, ann, elm } = listed_twice()
+    confirm_day(admin, elm, 8)
+    wait(24h * 7)
+    seen = Seen.of(admin.send(Server.approvals.list())[0])
+    finish_day(admin, elm, 8, :not_ready, "No stove yet")
+    expect admin.send(Server.approvals.approve(seen)) fails e and e.code == "changed_elsewhere"
+    expect home_of(ann).misses.is_empty()
+
+    tab = admin.open_tab("/homes")
+    expect tab.is_visible(
+      "It stays on hold, and the resident will read why. Not ready: No stove yet"
+    )
+    expect tab.is_visible("The resident will read its missed visits:")
+    expect tab.texts(css(".misses li")) == ["Monday, Mar 8 · Not ready: No stove yet"]
+    tab.click("Approve Elm Court 1")
+    expect ann.open_tab("/home").texts(css(".why, .misses li"))
+      == ["Not ready: No stove yet", "Monday, Mar 8 · Not ready: No stove yet"]
   })
 }

@@ -15,8 +15,9 @@ export mutation hold(staff: Staff, edit db: State, edit tx: Tx, id: Text, remark
   }
 
   check_is_given(remark)
-  db.homes.put(id, holding.held(home, Hold { since: calendar.today(db, tx.now), remark }))
-  notices.tell_resident(db, edit tx, id, :held(remark))
+  begun = Hold { since: calendar.today(db, tx.now), remark }
+  db.homes.put(id, holding.held(home, begun))
+  notices.tell_resident(db, edit tx, id, :held(begun))
 }
 
 export mutation release(staff: Staff, edit db: State, edit tx: Tx, id: Text, seen: Seen<Hold>) {

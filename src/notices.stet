@@ -11,7 +11,7 @@ import server/members { Member }
 import ./access
 import ./calendar
 import ./mail_settings { Mailer }
-import ./model { DayKey, Miss, Remark }
+import ./model { DayKey, Hold, Miss, Reason, Remark }
 import ./state { database, State }
 
 pub type News =
@@ -22,7 +22,7 @@ pub type News =
   | canceled(Date)
   | missed(Miss)
   | unmarked(Date)  // Its mark was undone, and it has no booking to go back to.
-  | held(Remark)
+  | held(Hold)
   | turned_down(Remark)
   | released
 
@@ -48,12 +48,19 @@ fn News.advice(self) -> Text {
     :booked(_) => "Someone has to be home that day. If that changes, please withdraw the date."
     :withdrawn(_) | :canceled(_) | :unmarked(_) =>
       "You keep your place in line. Tick every date when someone can be home."
-    :missed(miss) if miss.remark.is_blank() => "Reason: {miss.reason.label}"
-    :missed(miss) => "Reason: {miss.reason.label}\nRemark: {miss.remark}"
-    :held(remark) | :turned_down(remark) => "Remark: {remark}"
+    :missed(miss) => explained(miss.reason, miss.remark)
+    :held(hold) => explained(hold.reason, hold.remark)
+    :turned_down(remark) => explained(none, remark)
     :released =>
       "It rejoined the line with its ticks, and with the wait that it had when it was held."
   }
+}
+
+fn explained(reason: Reason?, remark: Remark) -> Text {
+  var lines = List<Text>()
+  if reason is some(given) { lines.push("Reason: {given.label}") }
+  if not remark.is_blank() { lines.push("Remark: {remark}") }
+  lines.join("\n")
 }
 
 fn News.topic(self) -> Text {

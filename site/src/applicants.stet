@@ -1,9 +1,10 @@
 // The homes that are waiting for a coordinator's approval.
 import calls
 import widgets/dialog
-import ../../src/approvals { Applicant }
+import ../../src/approvals { Applicant, Listed }
 import ../../src/homes
 import ../../src/model { Status }
+import ./reasons { MissList, WhyHeld }
 import ./withdrawals { BookingWarnings, dates_of, discard_notice }
 
 pub view Applicants(applicants: List<Applicant>) {
@@ -37,13 +38,21 @@ view ApplicantRow(applicant: Applicant) {
       <small>"{@household.contact_name} · {@household.phone}"</small>
       if applicant.listing is :refused(reason) {
         <p class="danger">{reason}</p>
-      } else if applicant.listing is :without_account(listed_id, note) {
+      } else if applicant.listing
+          is :without_account(Listed { home_id: listed_id, note, hold, misses }) {
         <p class="warning">
           "Approving hands over " <a href="/homes/{listed_id}">"a home that you listed"</a>
           ", with its dates. Check that it's the same household."
         </p>
         if not note.is_blank() {
           <p>"The resident will be able to read its note for the crew: " <q>{note}</q></p>
+        }
+        if hold is some(current) {
+          <p>"It stays on hold, and the resident will read why. " <WhyHeld hold={current}/></p>
+        }
+        if not misses.is_empty() {
+          <p>"The resident will read its missed visits:"</p>
+          <MissList misses={misses}/>
         }
       }
       <BookingWarnings withdrawals={applicant.withdrawals}/>
