@@ -1,5 +1,5 @@
 import test_tabs { css }
-import server/scenarios { TestClient, checkpoint, wait }
+import server/scenarios { TestClient, checkpoint, kill, start, wait, write_file }
 import ./account { signed_in }
 import ./calendar { march }
 import ./days { Scene, booked_day, listed_ids }
@@ -339,5 +339,32 @@ test "a correction takes only its own miss off the count of absences" {
     expect page_of(admin, id).misses == before.misses.filter(it => it != corrected)
     undo(admin, id, elm, corrected.date.day, corrected.reason)
     expect page_of(admin, id) == before
+  })
+}
+
+// ## Misses from before reasons were kept
+
+// The last release without reasons saved this as data/state.1, in a scene that listed one overdue
+// home with March 3, 5 and 9 ticked, and missed it on the first two. Only the zeros at its end were
+// cut off.
+const old_journal: [u8] = embed "missed_twice.journal"
+
+test "misses from before reasons were kept don't count" {
+  play(() => {
+    wait(24h * 4 + 1h)
+    kill()
+    write_file("data/state.1", old_journal)
+    start([])
+    admin = signed_in("admin")
+    elm = admin.send(Server.homes.building_choices())[0].id
+    id = admin.send(Server.roster.list())[0].id
+    expect admin.send(Server.days.list()).map(it => (it.phase, it.homes, it.connected))
+      == [(:finished, 1, 0), (:finished, 1, 0)]
+    expect page_of(admin, id).status is :waiting and page_of(admin, id).misses.is_empty()
+
+    confirm_day(admin, elm, 9)
+    wait(24h * 4)
+    finish_day(admin, elm, 9, :nobody_home)
+    expect page_of(admin, id).status is :waiting and page_of(admin, id).misses.size == 1
   })
 }
