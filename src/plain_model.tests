@@ -2,6 +2,7 @@
 // the server. Building 0 needs two homes, and building 1 three. Each holds three, and has a maximum
 // wait of ten days. Ann has registered the apartment that's listed as home 0.
 import ./dates { Outlook }
+import ./model { Reason }
 
 pub type HomeNumber = Int where 0 <= it <= 7
 pub type BuildingNumber = Int where 0 <= it <= 1
@@ -14,8 +15,10 @@ pub type Step =
   | approve_ann
   | confirm(March, BuildingNumber)
   | cancel(March, BuildingNumber)
-  | report(HomeNumber, March, is_connected: Bool, is_by_crew: Bool)
-  | finish(March, BuildingNumber)
+  | report(HomeNumber, March, is_connected: Bool, is_by_crew: Bool, Reason)
+  | finish(March, BuildingNumber, Reason)
+  | hold(HomeNumber)
+  | release(HomeNumber)
   | set_crews(Crews)
   | sleep
 
@@ -25,7 +28,11 @@ pub data PlainHome {
   ticks: Set<Int>,
   booked: Int? = none,
   connected: Int? = none,
+  is_held: Bool = false,
+  misses: List<PlainMiss> = [],
 }
+
+pub data PlainMiss { date: Int, reason: Reason, is_before_release: Bool = false }
 
 pub type PlainDay = (Int, Int)  // a day of March, and a building
 
@@ -73,23 +80,39 @@ pub fn Plain.apply(edit self, step: Step) -> Bool {
     :cancel(date, building) => {
       day: PlainDay = (date, building)
       if not @is_under_way(day) or @connected_on(day) > 0 { return false }
-      @release(day)
+      for number in @booked(day) { @homes[number].booked = none }
       @confirmed.retain(it => it != day)
     }
-    :report(number, date, is_connected, is_by_crew) => {
-      return @report(number, date, is_connected, is_by_crew)
+    :report(number, date, is_connected, is_by_crew, reason) => {
+      return @report(number, date, is_connected, is_by_crew, reason)
     }
-    :finish(date, building) => {
+    :finish(date, building, reason) => {
       day: PlainDay = (date, building)
       if not @is_under_way(day) or date > @today { return false }
       @final_lists[day] = @work_list(day)
-      @release(day)
+      for number in @booked(day) { @homes[number].miss(date, reason) }
+    }
+    :hold(number) => {
+      edit home = @homes[number]
+      if home.is_held or home.booked is not none or home.connected is not none { return false }
+      home.is_held = true
+    }
+    :release(number) => {
+      edit home = @homes[number]
+      if not home.is_held { return false }
+      home.is_held = false
+      for edit miss in home.misses { miss.is_before_release = true }
     }
     :set_crews(crews) => {
       if @confirmed.any(it => it.0 >= @today and @crews_out(it.0) > crews) { return false }
       @crews = crews
     }
-    :sleep => @today += 1
+    :sleep => {
+      @today += 1
+      for edit home in @homes {
+        if home.is_held { home.since += 1 }
+      }
+    }
   }
 
   true
@@ -111,7 +134,7 @@ fn Plain.answer(edit self, number: Int, date: Int, is_ticked: Bool) {
   }
 }
 
-fn Plain.report(edit self, number: Int, date: Int, is_connected: Bool, is_by_crew: Bool) -> Bool {
+fn Plain.report(edit self, number: Int, date: Int, is_connected: Bool, is_by_crew: Bool, reason: Reason) -> Bool {
   day = (date, @homes[number].building)
   is_finished = @final_lists.has(day)
   if date > @today or not @work_list(day).has(number) or (is_finished and is_by_crew) {
@@ -120,13 +143,24 @@ fn Plain.report(edit self, number: Int, date: Int, is_connected: Bool, is_by_cre
 
   edit home = @homes[number]
   if (home.booked else home.connected else date) != date { return false }
+  if is_finished and not is_connected {
+    if home.connected is none { return home.misses.any(it => it.date == date and it.reason == reason) }
+    home.miss(date, reason)
+    return true
+  }
+
   home.connected = if is_connected { date } else { none }
-  home.booked = if is_connected or is_finished or not home.ticks.has(date) { none } else { date }
+  home.booked = if is_connected or not home.ticks.has(date) { none } else { date }
+  home.is_held = false
+  home.misses.retain(it => it.date != date)
   true
 }
 
-fn Plain.release(edit self, day: PlainDay) {
-  for number in @booked(day) { @homes[number].booked = none }
+fn PlainHome.miss(edit self, date: Int, reason: Reason) {
+  was_out = @misses.any(it => it.reason is :nobody_home and not it.is_before_release)
+  (@booked, @connected) = (none, none)
+  @is_held = reason is :not_ready or (reason is :nobody_home and was_out)
+  @misses.push(PlainMiss { date, reason })
 }
 
 // ## Questions
@@ -152,9 +186,9 @@ pub fn Plain.is_under_way(self, day: PlainDay) -> Bool {
   @confirmed.has(day) and not @final_lists.has(day)
 }
 
-// A building's homes that aren't connected, from the first in line.
+// A building's homes that aren't connected or held, from the first in line.
 pub fn Plain.line(self, building: Int) -> List<Int> {
-  in_line = numbers.filter(it => @homes[it].building == building and @homes[it].connected is none)
+  in_line = numbers.filter(it => @homes[it].building == building and @homes[it].connected is none and not @homes[it].is_held)
   in_line.sorted_by(it => (@homes[it].since, it))
 }
 
@@ -206,7 +240,7 @@ pub fn Plain.outlook(self, number: Int, date: Int) -> Outlook? {
   fewest = min_homes[home.building]
   if home.booked == date { return :booked }
   if not @is_open(day) { return none }
-  if home.booked is not none or home.connected is not none { return :uncounted }
+  if home.is_held or home.booked is not none or home.connected is not none { return :uncounted }
   if @booked(day).size == 3 { return :full }
   if @booked(day).size >= fewest { return :has_room }
   if @booked(day).size + @free(day).size >= fewest { return :enough }

@@ -10,9 +10,10 @@ import ./approvals { Applicant }
 import ./calendar { march }
 import ./dates
 import ./days
+import ./holds
 import ./homes
 import ./main { play }
-import ./model { Status }
+import ./model { Hold, Reason }
 import ./neighborhood {
   add_building, add_home, confirm_day, finish_day, registered, set_crews, tick,
 }
@@ -73,17 +74,22 @@ fn World.try_step(edit self, step: Step) -> Bool {
 fn refusal_of(step: Step, plain: Plain) -> Text {
   match step {
     :approve_ann => "not_found"  // The home that she registered has been merged away.
-    :cancel(date, building) | :finish(date, building)
+    :cancel(date, building) | :finish(date, building, _)
       if not plain.confirmed.has((date, building)) => "not_found"
-    :finish(date, building) if plain.final_lists.has((date, building)) => "forbidden"
-    :report(number, date, _, is_by_crew) => {
-      day: PlainDay = (date, plain.homes[number].building)
+    :finish(date, building, _) if plain.final_lists.has((date, building)) => "forbidden"
+    :report(number, date, _, is_by_crew, _) => {
+      home = plain.homes[number]
+      day: PlainDay = (date, home.building)
       if is_by_crew and plain.final_lists.has(day) { return "forbidden" }
+      is_unmarked = plain.work_list(day).has(number) and (home.booked else home.connected) is none
+      if is_unmarked { return "invalid" }  // It was missed for another reason.
       if plain.confirmed.has(day) and date > plain.today { "invalid" } else { "not_found" }
     }
     else => "invalid"
   }
 }
+
+const remark = "No stove yet"
 
 fn World.send(self, step: Step) {
   match step {
@@ -91,24 +97,31 @@ fn World.send(self, step: Step) {
       @admin.send(Server.dates.set(@home_ids[number], march(date), is_ticked))
     }
     :ann_answers(date, is_ticked) => tick(@ann, [date], is_ticked)
-    :approve_ann => @admin.send(Server.approvals.approve(Seen.of(@applicant)))
+    :approve_ann => {
+      // A hold or a miss changes what the coordinator has to have seen.
+      pending = @admin.send(Server.approvals.list())
+      @admin.send(Server.approvals.approve(Seen.of(pending.first() else @applicant)))
+    }
     :confirm(date, building) => confirm_day(@admin, @building_ids[building], date)
     :cancel(date, building) => {
       seen = Seen.of(@visits(@admin, (date, building)).map(it => it.home_id))
       @admin.send(Server.days.cancel(march(date), @building_ids[building], seen))
     }
-    :report(number, date, is_connected, is_by_crew) => {
+    :report(number, date, is_connected, is_by_crew, reason) => {
       (id, building_id) = (@home_ids[number], @building_ids[@plain.homes[number].building])
-      marking = Server.reports.set_connected(
-        id,
-        march(date),
-        building_id,
-        is_connected,
-        reports.Explanation { reason: :out_of_time },
-      )
+      explanation = reports.Explanation { reason, remark }
+      marking =
+        Server.reports.set_connected(id, march(date), building_id, is_connected, explanation)
       if is_by_crew { @crew.send(marking) } else { @admin.send(marking) }
     }
-    :finish(date, building) => finish_day(@crew, @building_ids[building], date)
+    :finish(date, building, reason) =>
+      finish_day(@crew, @building_ids[building], date, reason, remark)
+    :hold(number) => @admin.send(Server.holds.hold(@home_ids[number], remark))
+    :release(number) => {
+      status = @admin.send(Server.homes.get(@home_ids[number])).status
+      seen = if status is :held(hold) { hold } else { Hold { since: march(1), remark } }
+      @admin.send(Server.holds.release(@home_ids[number], Seen.of(seen)))
+    }
     :set_crews(crews) => set_crews(@admin, crews)
     :sleep => wait(24h)
   }
@@ -129,6 +142,7 @@ fn World.compare_ranking(self) {
   possible = open
     .filter(it => not plain.chosen(it).is_empty())
     .map(it => (it, plain.chosen(it).size, plain.waited(plain.chosen(it)[0])))
+  expect plan.totals.held == plain.homes.count(it => it.is_held)
   expect plan.possible_days == possible.size
   expect plan.ranked.map(it => (@day_of(it.date, it.building_id), it.homes, Int(it.longest_wait)))
     == possible.sorted_by(((day, served, waited)) => (-served, -waited, day))
@@ -171,11 +185,21 @@ fn World.compare_home(self, number: Int) {
   (plain, home) = (@plain, @plain.homes[number])
   asking = Server.homes.get(@home_ids[number])
   page = if number == 0 and plain.is_ann_approved { @ann.send(asking) } else { @admin.send(asking) }
-  expect page.status == status_of(home)
+  expect match page.status {
+    :pending => false
+    :waiting => not home.is_held and (home.booked else home.connected) is none
+    :booked(date) => home.booked == Int(date.day)
+    :connected(date) => home.connected == Int(date.day)
+    :held(_) => home.is_held and page.standing is none and not page.is_overdue
+  }
+
+  expect page.days_waited == plain.waited(number)
+  expect page.misses.map(it => (Int(it.date.day), it.reason))
+    == home.misses.sorted_by(it => it.date).map(it => (it.date, it.reason))
 
   line = plain.line(home.building)
   if line.find(number) is some(ahead) {
-    connected = plain.homes.count(it => it.building == home.building) - line.size
+    connected = plain.homes.count(it => it.building == home.building and it.connected is not none)
     expect page.standing == access.Standing { place: ahead + 1, in_line: line.size, connected }
   }
 
@@ -190,11 +214,6 @@ fn World.compare_home(self, number: Int) {
     expect shown == plain.outlook(number, date).map(it => (it, plain.neighbors(number, date)))
     expect choice.is_ticked == home.ticks.has(date)
   }
-}
-
-fn status_of(home: PlainHome) -> Status {
-  if home.connected is some(date) { return :connected(march(date)) }
-  if home.booked is some(date) { :booked(march(date)) } else { :waiting }
 }
 
 type Steps = List<Step> where it.size <= 25
@@ -213,16 +232,19 @@ fn likely_step(edit rng: random.Rng, plain: Plain) -> Step {
   loop {
     (number, date, building) = (rng.below(8), 3 + rng.below(6), rng.below(2))
     (is_on, is_by_crew) = (rng.below(3) > 0, rng.below(2) > 0)
-    step: Step = match rng.below(40) {
+    reason = Reason.all[rng.below(3)]
+    step: Step = match rng.below(43) {
       0..=5 => :answer(number, date, is_on)
       6..=7 => :answer(0, date, is_on)
       8..=10 => :ann_answers(date, is_on)
       11 => :approve_ann
       12..=21 => :confirm(date, building)
       22 => :cancel(date, building)
-      23..=25 => :finish(date, building)
+      23..=25 => :finish(date, building, reason)
       26 => :set_crews(1 + rng.below(2))
-      else => :report(number, date, is_on, is_by_crew)
+      27 => :hold(number)
+      28..=29 => :release(number)
+      else => :report(number, date, is_on, is_by_crew, reason)
     }
 
     var trial = copy plain
@@ -244,17 +266,21 @@ test "a busy week goes just as it would in a plain model" (seed: u64) {
 // ## Mail
 
 // The steps that are allowed, out of those that can change where Ann's home stands.
-fn steps_for_ann(plain: Plain) -> List<Step> {
+fn steps_for_ann(plain: Plain, reason: Reason) -> List<Step> {
   home = plain.homes[0]
-  var steps = List<Step>()
+  var steps: List<Step> = [:hold(0), :release(0)]
   for date in 3..=5 {
-    steps.extend([:cancel(date, 0), :finish(date, 0), :ann_answers(date, not home.ticks.has(date))])
+    steps.extend([
+      :cancel(date, 0),
+      :finish(date, 0, reason),
+      :ann_answers(date, not home.ticks.has(date)),
+    ])
 
     // These are listed more than once, so that more runs get as far as correcting a report.
     steps.push(:approve_ann)
     for _ in 0..3 { steps.push(:confirm(date, 0)) }
     for _ in 0..if home.booked is none { 1 } else { 6 } {
-      steps.push(:report(0, date, home.connected is none, false))
+      steps.push(:report(0, date, home.connected is none, false, reason))
     }
   }
 
@@ -291,7 +317,7 @@ test "a resident's mail says which day they're booked for, and no other" (seed: 
       for _ in 0..3 * rng.below(2) {
         if rng.below(2) == 0 { set_peer("smtp", :down) }
         for _ in 0..3 {
-          steps = steps_for_ann(world.plain)
+          steps = steps_for_ann(world.plain, Reason.all[rng.below(3)])
           if steps.is_empty() { break }
           step = steps[rng.below(steps.size)]
           _ = world.plain.apply(step)
