@@ -5,9 +5,12 @@ import server/two_worlds
 import ./account { joined, signed_in }
 import ./calendar { march }
 import ./days
+import ./holds
 import ./homes
 import ./main { play }
-import ./neighborhood { add_building, add_home, confirm_day, family_in, set_crews }
+import ./neighborhood {
+  add_building, add_home, approved, confirm_day, family_in, hold_home, home_of, set_crews,
+}
 import ./people { invited }
 
 // This fails if a user can see or change what's another's, or use what's only for staff. It finds
@@ -47,6 +50,7 @@ const only_for_admins = """
 const not_for_the_crew = """
   /_calls/people/* /_calls/buildings/* /_calls/schedule/* /_calls/roster/* /_calls/ranking/*
   /_calls/booking/* /_calls/approvals/* /_calls/days/cancel /_calls/days/to_phone
+  /_calls/holds/* except /_calls/holds/say_ready
   """
 
 // This is called for each of two users, on one server. If the test can't make an export work, it
@@ -60,18 +64,22 @@ fn set_up_users(name: Str) -> Customer {
 
   building_id = add_building(admin, "{name} Court")
   user.send(Server.homes.register(family_in(name), building_id))
+  held = approved(admin, "held-{name}", building_id, "3-{name}")
+  hold_home(admin, home_of(held).id, "No stove yet at {name}'s")
+  held.send(Server.holds.say_ready(home_of(held).id))
   set_crews(admin, 2)
   home_id = add_home(admin, building_id, "2-{name}", days_waited: 20, ticks: [8])
   confirm_day(admin, building_id, 8)
   admin.send(Server.days.cancel(march(8), building_id, Seen.of([home_id])))
   confirm_day(admin, building_id, 8)
   Customer {
-    people: [user],
+    people: [user, held],
     staff: [copy admin, copy clerk],  // They may see every user's data.
     staff_only: [
       "/_calls/people/*", "/_calls/buildings/*", "/_calls/schedule/*", "/_calls/roster/*",
       "/_calls/reports/*", "/_calls/days/*", "/_calls/ranking/*", "/_calls/booking/*",
-      "/_calls/approvals/*",
+      "/_calls/approvals/*", "/_calls/holds/hold", "/_calls/holds/release",
+      "/_calls/holds/requests", "/_calls/holds/turn_down", "/_calls/holds/to_phone",
     ],
     refused: [
       (signed_out, "/_calls/account/my_name"),

@@ -8,11 +8,13 @@ import ./booking
 import ./calendar { march }
 import ./dates
 import ./days
+import ./holds
 import ./homes
 import ./main { play }
-import ./model { Household }
+import ./model { Hold, Household }
 import ./neighborhood {
-  add_building, add_home, approved, confirm_day, confirmation, family_in, finish_day, home_of, tick,
+  add_building, add_home, approved, confirm_day, confirmation, family_in, finish_day, finishing,
+  home_of, tick,
 }
 import ./people { invited }
 import ./reports
@@ -35,6 +37,9 @@ fn ask_for_the_homes(outsider: TestClient, building_id: Str, day: Int, home_ids:
   for id in home_ids {
     expect outsider.send(Server.reports.set_connected(id, march(day), building_id, true)) fails _
     expect outsider.send(Server.roster.set_waiting_since(id, Edit.of(march(1), march(1)))) fails _
+    seen = Seen.of(Hold { since: march(1), remark: "Meter is missing" })
+    expect outsider.send(Server.holds.release(id, seen)) fails _
+    expect outsider.send(Server.holds.turn_down(id, seen, "Not yet")) fails _
   }
 }
 
@@ -161,6 +166,50 @@ test "a household that isn't booked is hidden from neighbors, visitors and the c
     for outsider in [ann, crew] {
       ask_for_the_day(outsider, elm, 8)
       ask_for_the_homes(outsider, elm, 8, [copy id])
+    }
+  })
+}
+
+test "a neighbor who is held looks just like one who was removed" {
+  set_time_limit(10m)
+  two_worlds.run(play, worlds => {
+    admin = signed_in("admin")
+    elm = add_building(admin)
+    ann = approved(admin, "ann", elm, "1")
+    id = add_home(admin, elm, "2", days_waited: 40, ticks: [8])
+    _ = worlds.secretly_either(
+      owner: admin,
+      outsiders: [copy ann],
+      () => admin.post_call(Server.holds.hold(id, "Meter is missing")),
+      () => admin.post_call(Server.homes.remove(id, Seen.of(:waiting))),
+    )
+
+    ask_for_the_day(ann, elm, 8)
+    ask_for_the_homes(ann, elm, 8, [id])
+  })
+}
+
+test "neither a resident nor, once the day is finished, the crew can tell why a home was missed" {
+  set_time_limit(10m)
+  two_worlds.run(play, worlds => {
+    admin = signed_in("admin")
+    elm = add_building(admin)
+    (ann, (crew, _)) = (approved(admin, "ann", elm, "1"), invited("cy", :crew))
+    id = add_home(admin, elm, "2", days_waited: 40, ticks: [3])
+    confirm_day(admin, elm, 3)
+    wait(48h)
+    (one, other) =
+      (finishing(admin, elm, 3, :nobody_home, "The dog barked"), finishing(admin, elm, 3))
+    _ = worlds.secretly_either(
+      owner: admin,
+      outsiders: [copy ann, copy crew],
+      () => admin.post_call(one),
+      () => admin.post_call(other),
+    )
+
+    for outsider in [ann, crew] {
+      ask_for_the_day(outsider, elm, 3)
+      ask_for_the_homes(outsider, elm, 3, [copy id])
     }
   })
 }
