@@ -9,7 +9,7 @@ import ./holds
 import ./homes
 import ./main { play }
 import ./neighborhood {
-  add_building, add_home, approved, confirm_day, family_in, hold_home, home_of, set_crews,
+  add_building, add_home, approved, confirm_day, family_in, hold_home, home_of, set_crews, tick,
 }
 import ./people { invited }
 
@@ -67,11 +67,14 @@ fn set_up_users(name: Str) -> Customer {
   held = approved(admin, "held-{name}", building_id, "3-{name}")
   hold_home(admin, home_of(held).id, "No stove yet at {name}'s")
   held.send(Server.holds.say_ready(home_of(held).id))
+  tick(user, [9])
   set_crews(admin, 2)
   home_id = add_home(admin, building_id, "2-{name}", days_waited: 20, ticks: [8])
   confirm_day(admin, building_id, 8)
   admin.send(Server.days.cancel(march(8), building_id, Seen.of([home_id])))
   confirm_day(admin, building_id, 8)
+  _ = admin.send(Server.days.work_list(march(8), building_id))
+  _ = admin.send(Server.days.to_phone(march(8), building_id))
   Customer {
     people: [user, held],
     staff: [copy admin, copy clerk],  // They may see every user's data.
