@@ -1,7 +1,9 @@
-// The table of homes, its indexes, and the two edits that change many of its rows at once. Their
+// The table of homes, its indexes, and the three edits that change many of its rows at once. Their
 // claims are what the proofs of `State.rules` rest on.
+import time { Date }
 import server/store
-import ./model { DayKey, Home, Status }
+import ./holding
+import ./model { DayKey, Home, Miss, Status }
 
 pub type Homes = store.Table<Text, Home, store.InMemory, HomeIndexes>
 
@@ -29,6 +31,7 @@ pub HomeIndexes is store.Indexes<Text, Home> {
 
 pub fn in_building(homes: Homes, building_id: Str) -> List<(Text, Home)> {
   claim result.size == homes.rows_with(it => it.building, building_id).size()
+  claim result.strictly_sorted((a, b) => a.0 < b.0)
   claim every (id, home) in result { homes.row(id) == home and home.building_id == building_id }
   claim every id: Text {
     if homes.row(id) is some(home) and home.building_id == building_id { result.has((id, home)) }
@@ -102,5 +105,32 @@ pub fn release(edit homes: Homes, day: DayKey) {
     }
 
     _ = homes.update(home_id, home => { home.status = :waiting })
+  }
+}
+
+spec fn has_missed(
+  homes: Homes,
+  earlier: Homes,
+  misses: [(Text, Miss)],
+  id: Text,
+  today: Date,
+) -> Bool {
+  previous = earlier.row(id) else return homes.row(id) is none
+  home = homes.row(id) else return false
+  if not misses.any(it => it.0 == id) { return identical(home, previous) }
+  any it in misses {
+    it.0 == id and holding.is_after_miss(home, previous, it.1, today)
+  }
+}
+
+pub fn record_misses(edit homes: Homes, misses: [(Text, Miss)], today: Date) {
+  claim every id: Text { has_missed(homes, old homes, misses, id, today) }
+
+  earlier = copy homes
+  for done, (home_id, miss) in misses {
+    invariant every id: Text { has_missed(homes, old homes, misses[..done], id, today) }
+
+    home = earlier.get(home_id) else panic("a booked home is saved")
+    homes.put(home_id, holding.missed(home, miss, today))
   }
 }

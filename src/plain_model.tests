@@ -134,7 +134,14 @@ fn Plain.answer(edit self, number: Int, date: Int, is_ticked: Bool) {
   }
 }
 
-fn Plain.report(edit self, number: Int, date: Int, is_connected: Bool, is_by_crew: Bool, reason: Reason) -> Bool {
+fn Plain.report(
+  edit self,
+  number: Int,
+  date: Int,
+  is_connected: Bool,
+  is_by_crew: Bool,
+  reason: Reason,
+) -> Bool {
   day = (date, @homes[number].building)
   is_finished = @final_lists.has(day)
   if date > @today or not @work_list(day).has(number) or (is_finished and is_by_crew) {
@@ -144,7 +151,10 @@ fn Plain.report(edit self, number: Int, date: Int, is_connected: Bool, is_by_cre
   edit home = @homes[number]
   if (home.booked else home.connected else date) != date { return false }
   if is_finished and not is_connected {
-    if home.connected is none { return home.misses.any(it => it.date == date and it.reason == reason) }
+    if home.connected is none {
+      return home.misses.any(it => it.date == date and it.reason == reason)
+    }
+
     home.miss(date, reason)
     return true
   }
@@ -188,7 +198,11 @@ pub fn Plain.is_under_way(self, day: PlainDay) -> Bool {
 
 // A building's homes that aren't connected or held, from the first in line.
 pub fn Plain.line(self, building: Int) -> List<Int> {
-  in_line = numbers.filter(it => @homes[it].building == building and @homes[it].connected is none and not @homes[it].is_held)
+  in_line = numbers.filter(
+    it => @homes[it].building == building
+      and @homes[it].connected is none
+      and not @homes[it].is_held
+  )
   in_line.sorted_by(it => (@homes[it].since, it))
 }
 

@@ -9,6 +9,7 @@ import ./calendar
 import ./counts
 import ./dates { DateChoice }
 import ./days
+import ./holds
 import ./homes
 import ./model { DayKey, Home, Household, Status }
 import ./reports
@@ -65,6 +66,75 @@ spec fn limits_reached(db: State, id: Str, own: Home, date: Date) -> (Bool, Bool
   limits = (try db.buildings.row(own.building_id)).limits
   booked = counts.booked_on(db, id, own, date)
   (booked >= limits.min_homes, booked >= limits.max_homes)
+}
+
+// Removing a held neighbor would change none of those counts, and would open or close no date.
+pub fn held_counts_as_removed(
+  db: State,
+  held_id: Text,
+  id: Text,
+  own: Home,
+  today: Date,
+  date: Date,
+) -> ProofOnly<Bool> fails nothing {
+  proved require db.homes.row(held_id)?.status is some(:held(_))
+  claim result
+
+  var without = copy db
+
+  // allow(lost-edit): the two are only compared.
+  without.remove_home(held_id)
+  (rows, other_rows) = (db.homes_in(own.building_id), without.homes_in(own.building_id))
+  proof count_alike(
+    rows,
+    other_rows,
+    ((other_id, other)) => other_id != id
+      and other.dates.has(date)
+      and (other.status == :waiting or other.status == :booked(date)),
+  )
+  proof count_alike(
+    rows,
+    other_rows,
+    ((other_id, other)) => other_id != id and other.status == :booked(date),
+  )
+  proof count_alike(
+    rows,
+    other_rows,
+    ((other_id, other)) => other.status is :waiting | :booked(_)
+      and (other.waiting_since < own.waiting_since
+        or (other.waiting_since == own.waiting_since and other_id < id)),
+  )
+  proof count_alike(
+    rows,
+    other_rows,
+    ((other_id, other)) => other_id != id and other.status is :waiting | :booked(_),
+  )
+  proof count_alike(
+    rows,
+    other_rows,
+    ((other_id, other)) => other_id != id and other.status is :connected(_),
+  )
+  day = (date, own.building_id)
+  proof_only(
+    counts.standing(db, id, own) == counts.standing(without, id, own)
+      and counts.home_on(db, id, own, date) == counts.home_on(without, id, own, date)
+      and counts.booked_on(db, id, own, date) == counts.booked_on(without, id, own, date)
+      and calendar.is_open(db, day, today) == calendar.is_open(without, day, today)
+  )
+}
+
+// Rows that aren't counted can be left out. The calls above are for the five counts in src/counts.stet.
+proof fn count_alike(
+  rows: [(Text, Home)],
+  other_rows: [(Text, Home)],
+  counts: fn((Text, Home)) -> Bool,
+) {
+  require rows.strictly_sorted((a, b) => a.0 < b.0), other_rows.strictly_sorted((a, b) => a.0 < b.0)
+  require every (id, home) in rows { not counts((id, home)) or other_rows.has((id, home)) }
+  require every (id, home) in other_rows { rows.has((id, home)) }
+  claim rows.count(counts) == other_rows.count(counts)
+
+  same_members_sorted(rows.filter(counts), other_rows.filter(counts), (a, b) => a.0 < b.0)
 }
 
 // ## The proofs
@@ -221,6 +291,19 @@ pub fn ticks_agree(
   same_reply(one, other, db => {
     outcome(() => dates.set(user, edit db, edit tx, id, date, is_ticked))
   })
+}
+
+pub fn requests_agree(
+  one: State,
+  other: State,
+  user: User,
+  edit tx: Tx,
+  id: Text,
+) -> ProofOnly<Bool> fails nothing {
+  proved require look_alike(one, other, user, tx.now)
+  claim result
+
+  same_reply(one, other, db => { outcome(() => holds.say_ready(user, edit db, edit tx, id)) })
 }
 
 pub fn reports_agree(

@@ -72,15 +72,18 @@ export mutation finish(
 
   missed = home_table.booked_on(db.homes, key)
   seen.check_unchanged(missed)
-  misses = missed.map(id => miss_of(db, user, id, date, explanations.get(id) else Explanation {}))
+  misses =
+    missed.map(id => (id, miss_of(db, user, id, date, explanations.get(id) else Explanation {})))
   db.days.put(key, Day { ..day, is_finished: true, final_list: db.homes_on(key) })
-  for i, id in missed {
-    _ = db.homes.update(id, home => { home = holding.missed(home, misses[i], today) })
-    notices.tell_resident(db, edit tx, id, :missed(misses[i]))
-  }
+  home_table.record_misses(edit db.homes, misses, today)
+  for (id, miss) in misses { notices.tell_resident(db, edit tx, id, :missed(miss)) }
 }
 
 fn miss_of(db: State, user: User, home_id: Str, date: Date, given: Explanation) -> Miss {
+  claim if succeeds {
+    result.date == date and (result.reason is not :not_ready or not result.remark.is_blank())
+  }
+
   apartment = access.household(db, user, home_id).apartment
   reason = given.reason else fail calls.invalid("Say why apartment {apartment} wasn't connected.")
   remark = Remark.of(given.remark)
