@@ -263,6 +263,22 @@ test "a hold begins on the date that the crew finishes the day" {
   })
 }
 
+test "an absence counts once, even if the server crashes and the crew finishes again" {
+  set_time_limit(5m)
+  play(() => {
+    Scene { admin, ann, elm } = booked_day()
+    wait(48h)
+    same_call = admin.with_header("idempotency-key", "k1")
+    finishing = neighborhood.finishing(admin, elm, 3, :nobody_home)
+    _ = simulate(() => same_call.post_call(finishing))
+    same_call.send(finishing)
+    expect admin.send(finishing) fails e and e.message == "That day has already been finished."
+    kill()
+    start([])
+    expect home_of(ann).status is :waiting and home_of(ann).misses.size == 1
+  })
+}
+
 // ## Corrections
 
 fn undo(
