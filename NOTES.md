@@ -67,7 +67,7 @@
 - A building can't be removed while it has homes, or a confirmed or finished day.
 - A date with a confirmed day can't become a day off, or be left with too few crews.
 - A day can't be canceled or added to once the crew has reported on it, even if a new time zone makes its date come again. After it's finished, only a coordinator can see or correct it.
-- A resident is emailed when their home is approved, removed, booked, withdrawn from a booking, canceled or missed. That includes a booking that's handed over, and a miss that a correction finds. After a mail outage, they get just the latest news of each date.
+- A resident is emailed when their home is approved, removed, booked, withdrawn from a booking, canceled or missed. That includes a booking that's handed over, and a miss that a correction finds. After a mail outage, they get just the latest news of each date, and of a hold.
 - Whoever confirmed a day is emailed when a home withdraws from it, or if they're no longer a coordinator, all who are.
 
 ### Reasons
@@ -75,7 +75,7 @@
 - "Out of time" puts the home back in line. "Not ready" puts it on hold, and needs a remark. "Nobody home" puts it on hold the second time since it was last released. Misses from before reasons were kept don't count.
 - A home's misses are listed by date, with their reasons and remarks, on its page and on the work lists that it's on. The email about a miss gives the reason and the remark.
 - Marking a missed home as connected on a finished day takes that miss out of its history, and ends any hold, whatever caused it. The days on hold still don't count.
-- Undoing a mark on a finished day needs a reason. The miss has the day's date, and any hold begins today. Undoing one before the day is finished needs none, and isn't a miss.
+- Undoing a mark on a finished day needs a reason. The miss has the day's date, and any hold begins today. If someone else has just undone it with another reason or remark, that's refused. Undoing one before the day is finished needs none, and isn't a miss.
 
 ### Holds
 - A hold that the crew causes begins on the date that they finish the day. A coordinator can hold only a waiting home. Holding one or turning it down needs a remark of up to 200 characters, which the resident can read.

@@ -1,6 +1,6 @@
 # Gas Days
 
-A planner for connecting apartments to piped gas, written in Stet. Residents tick the dates when someone can be home, and see how many more neighbors each date needs. The coordinator gets the possible days ranked by homes served, and confirms one. The crew gets a work list, on paper or on a phone, and marks each home as it's connected. NOTES.md has the rules.
+A planner for connecting apartments to piped gas, written in Stet. Residents tick the dates when someone can be home, and see how many more neighbors each date needs. The coordinator gets the possible days ranked by homes served, and confirms one. The crew gets a work list, on paper or on a phone, marks each home as it's connected, and says why any wasn't. A home that isn't ready is put on hold until the coordinator releases it. NOTES.md has the rules.
 
     ADMIN_EMAIL=you@example.com ADMIN_PASSWORD=… stet run --watch    # serves http://127.0.0.1:8081
     stet test     # runs the tests, which need Node 22.15 or later, as --watch does
@@ -18,16 +18,21 @@ No call to the server can break these rules, and each change is also checked aga
 - A new day needs a free crew, and no day off or cut in the crews takes that away until its date has passed.
 - Only the crew or a coordinator marks a home as connected, for a day whose list it was on, once that day has come. Undoing the mark may restore that booking, which doesn't count as a new one.
 - A day that's finished, or has a connected home, isn't canceled, and a connected home isn't removed until its day is finished. Undoing every mark lets the day be canceled again.
+- A home that's left unconnected when its day is finished, or whose mark is undone afterward, gets a miss for that date. The miss's reason decides whether it's held, and "Not ready" has a remark. Nothing else adds a miss, and one only leaves a home's history when the home is marked as connected for that date.
+- A hold begins today, and only by such a miss or by a coordinator's holding a waiting home. A held home isn't booked. Only a coordinator ends a hold, changes its remark or removes its home.
+- A held home's wait stands still, and when the hold ends it's exactly what it was when the hold began.
 - A resident can't change a neighbor's home, approve their own, move it in line or change its apartment once it's approved. Only a coordinator changes the buildings or the schedule.
 
 These are proved of particular queries and mutations.
 - **Withdrawing.** A resident whose home isn't connected can withdraw any date up to the day itself, and that removes both the tick and the booking. Each tick or withdrawal of a date in the next 13 weeks is saved as the latest.
 - **Open dates.** A date is open just if it's a working day between the notice and the horizon, has a crew, and hasn't been reported on. A home that isn't approved can tick it without a crew.
-- **The ranking.** Each ranked day is possible, and has the right number of homes and longest wait. The days are in order of homes, then wait, then date. A possible day is only left out if the list is full of days that serve at least as many.
+- **The ranking.** Each ranked day is possible, which a held home never helps it to be, and has the right number of homes and longest wait. The days are in order of homes, then wait, then date. A possible day is only left out if the list is full of days that serve at least as many.
 - **Confirming.** The check of a day's date, crew and homes passes just for the possible days. An unsettled withdrawal can still hold one up, and that none does so needlessly is only tested. A confirmation fills its day as far as it can, and changes exactly the homes whose ids the coordinator's screen sent.
 - **A home's page.** It has every date from today to the horizon, and any later tick. Its place in line, each date's count of neighbors and the number that it still needs are as src/counts.stet defines them.
+- **Held neighbors.** Removing a held home would change none of those counts or places for its neighbors, and would open or close no date. That their whole page would be the same is tested.
+- **Handovers.** Merging two homes keeps the listed one's hold and history, and also its wait if it's recorded as ever having been held.
 - **Households.** A name, apartment, phone and note can be read through only one function, apart from the check of the rules. It answers only for the resident, a coordinator, or the crew while that home is on an unfinished work list.
-- **Privacy.** A resident's replies and refusals depend on nothing but these (src/privacy.stet):
+- **Privacy.** A resident's replies and refusals depend on nothing but these (src/privacy.stet), and so never on a neighbor's reason or remark:
   - the time, their own name, home and household, the buildings and the schedule
   - the crew's days off and, once they're approved, which dates are closed to their building and why
   - once they're approved, how many neighbors are in line, ahead of them and connected, and how many can be home on each date
@@ -37,6 +42,7 @@ These are proved of particular queries and mutations.
 - They take today's date in the neighborhood as given, and working it out is only tested. "Added first" means having the lower id, and they take the store's word that later ids are higher.
 - Three things are checked at run time instead: no home is chosen twice for one day, no change puts an apartment in line twice, and every home has a building and a household.
 - That no day is ranked twice is only tested. So is which of two days with as many homes makes a full list.
+- "Nobody home" holds a home just if an earlier absence is on record. Keeping that record through releases and corrections is only tested, and so is recording that a home has been held.
 - A booking over 13 weeks away could end by a bare untick, with no withdrawal saved. No schedule opens such a date.
 - A withdrawal on a registration doesn't end the listed home's booking until the approval. The warnings meanwhile are only tested. Anyone can register a listed apartment that has no account, and so hold up its day until a coordinator declines them.
 - A withdrawal is lost if its home is removed, and those made before withdrawals were saved can't overrule a tick in a handover.
@@ -48,6 +54,7 @@ The counts are exact, so someone who watches them and knows their neighbors can 
 - A booked home leaves the counts of its other dates, since it can no longer help them. That looks like a withdrawal, but a resident who knows who was booked learns which other dates they had ticked.
 - The longest-waiting go first, so a resident who knows the line may be able to tell who is on a day. One who is booked for a day below the minimum, and isn't overdue, knows that an overdue neighbor is on it.
 - Approved residents of other buildings see when every crew is busy. Someone who compares pages with one of them can find a day that their own page doesn't show.
+- A held neighbor leaves the counts as a removed one does, and comes back when it's released. A resident who knows who that was learns which dates they had ticked, and may guess that a visit failed.
 - Once a neighbor is connected, the resident's place in line shows whether that neighbor was ahead of them.
 
 Hiding who is overdue has a cost too. A day may go ahead with fewer homes than a resident was told that it needs, and neighbors aren't invited to fill it, though one who ticks its date is offered to the coordinator.
@@ -60,15 +67,16 @@ One simple rule compares their letters and numbers (NOTES.md), and it can be wro
 
 ## What's only tested
 - Which names are the same apartment, on generated spellings, and what a handover keeps of two generated notes.
-- Generated steps in two buildings, with crews, a handover and reports, are compared with a plain model. After each step that covers the ranking and its near misses, the confirmed days and their flags, the work lists and their warnings, and every listed home's page.
-- Generated bookings, withdrawals, reports and mail outages are compared with what a resident's email would lead them to expect.
+- Generated steps in two buildings, with crews, a handover, reports, holds and releases, are compared with a plain model. After each step that covers the ranking and its near misses, the confirmed days and their flags, the work lists and their warnings, and every listed home's page, with its wait and its misses.
+- Generated bookings, withdrawals, reports, holds and mail outages are compared with what a resident's email would lead them to expect.
 - Privacy is also tried on the whole server. Scenes of ticks, bookings, withdrawals and reports are played twice with the neighbors swapped, and the resident's replies are compared. The test can't make up a call that resets a password.
+- That a miss is saved with the reason and the remark that were entered, that the crew sees a history only on an unfinished work list, the order of requests for a release, the wait that a held home is shown, and the reminders to phone.
 - Who may call each route, the totals, the review of a day, refusing other decisions from a screen that's out of date, the email and all the screens. There are scenes for races, lost replies and crashes.
 
 ## The code
-Start at src/model.stet for the data, src/state.stet for the rules, src/access.stet for who may see what, and src/queue.stet for how a day's homes are chosen. The screens are in site/src/.
+Start at src/model.stet for the data, src/state.stet for the rules, src/access.stet for who may see what, src/queue.stet for how a day's homes are chosen, and src/holding.stet for what a miss or a release does. The screens are in site/src/.
 
-The page uses Stet's look, data tables, dialogs, toasts, menus, combobox and icons. The calendar is a grid of checkboxes and not a data table, since it has nothing to sort or filter. It has no tabs, since each screen has an address, and no tooltips, since most residents will be on a phone.
+The page uses Stet's look, data tables, dialogs, toasts, menus, combobox and icons. The calendar is a grid of checkboxes and not a data table, since it has nothing to sort or filter. Requests for a release and a home's misses are plain lists, since each has one fixed order. It has no tabs, since each screen has an address, and no tooltips, since most residents will be on a phone.
 
 ## Putting it online
 Stet's pages are experimental, and `stet doc KNOWN.pages` lists their known bugs.
