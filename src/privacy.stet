@@ -123,7 +123,8 @@ pub fn held_counts_as_removed(
   )
 }
 
-// Rows that aren't counted can be left out. The calls above are for the five counts in src/counts.stet.
+// Rows that aren't counted can be left out. The calls above are for the five counts in
+// src/counts.stet.
 proof fn count_alike(
   rows: [(Text, Home)],
   other_rows: [(Text, Home)],
