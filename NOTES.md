@@ -1,8 +1,9 @@
 # Notes
 
 ## Open questions
-1. **Does a correction that ends a hold start the count of "Nobody home" again?** The ticket says that only of a release. So a correction takes just its own miss off the count, and marking a home and unmarking it with the same reason puts it back on hold.
-2. **What if a home is released "before" it was held,** because the time zone has moved west in between? It can't both keep exactly its wait and have the start of that move later. It keeps its wait, so the start moves a day earlier.
+1. **Should a move go ahead without a home that hasn't ticked the new date?** The ticket says that the day's homes go with it, but nobody may be booked for a date that they haven't ticked. Since a move is whole or not at all, it's refused, and names those apartments. The coordinator can ask them and tick it, or cancel and confirm.
+2. **Should a move take along a neighbor who has waited longer, and has ticked the new date?** Nobody may be booked ahead of them, and the ticket says that a move fills no places. So it's refused, even if a place is free, and names those apartments.
+3. **May a day that's short, or over a lowered maximum, be moved as it is?** It may stand on its own date, but nobody may be newly booked for such a day. So the move is refused, as is that of a day with no homes left.
 
 ## Rules that always hold
 
@@ -10,7 +11,7 @@
 - **A visitor** can only join or sign in.
 - **A resident** registers one home, ticks and withdraws its dates, edits its contact details, and says when it's ready. They see the buildings' names, their own home, and counts of the neighbors in their own building.
 - **The crew** sees the work lists of days that aren't finished, with each home's misses. They mark homes as connected, and finish a day.
-- **A coordinator** also lists buildings and sets their limits, sets the crew's calendar, approves, adds, holds, releases and removes homes, ticks dates for a household that asks, confirms and cancels days, and invites residents.
+- **A coordinator** also lists buildings and sets their limits, sets the crew's calendar, approves, adds, holds, releases and removes homes, ticks dates for a household that asks, confirms, moves and cancels days, and invites residents.
 - **An admin** is a coordinator who also gives out roles.
 
 ### Booking
@@ -19,12 +20,18 @@
 - Nobody is booked ahead of a neighbor who has waited longer and can be home that day.
 - Nobody is booked for a date that they haven't ticked, or have since withdrawn on that home.
 - Nobody is newly booked for a date that they've withdrawn, even while that withdrawal is unsettled. It's unsettled when it was made on a home that isn't approved, its date hasn't passed, and approving that home would untick the date on a listed one.
-- A home is booked for one day at a time, and only while it's approved and waiting.
+- A home is booked for one day at a time, and only while it's approved and waiting, or as its day is moved.
 - Nobody is booked for a day that's canceled or finished, or for today or a date that has passed.
-- A booking ends only by a withdrawal of its date, a cancellation of its day, or a report on that day.
+- A booking ends only by a withdrawal of its date, a cancellation or a move of its day, or a report on that day.
 - A crew is never sent to two buildings on one date.
 - A day that's finished, or has a connected home, stays on record.
 - Only a coordinator books homes, and they book exactly the homes that they were shown.
+
+### Moves
+- A move happens whole or not at all. It takes all of the day's homes, and no others.
+- A move books its homes for the new date, so each rule of booking holds there.
+- A move isn't a miss, and changes no home's wait or history.
+- Once its emails have arrived, no household is left expecting the crew on the old date.
 
 ### Homes
 - Residents see counts of their neighbors, but never who is home when.
@@ -66,22 +73,29 @@
 - A booked home can't be removed, and only a coordinator removes a connected one, once its day is finished. Disabling an account leaves its home in line. It then gets no email, so the work list reminds the coordinator to phone it, as for a home with no account. The apartments to phone are in door order.
 - A building can't be removed while it has homes, or a confirmed or finished day.
 - A date with a confirmed day can't become a day off, or be left with too few crews.
-- A day can't be canceled or added to once the crew has reported on it, even if a new time zone makes its date come again. After it's finished, only a coordinator can see or correct it.
+- A day can't be canceled, moved or added to once the crew has reported on it, even if a new time zone makes its date come again. After it's finished, only a coordinator can see or correct it.
 - A resident is emailed when their home is approved, removed, booked, withdrawn from a booking, canceled or missed. That includes a booking that's handed over, and a miss that a correction finds. After a mail outage, they get just the latest news of each date, and of a hold.
-- Whoever confirmed a day is emailed when a home withdraws from it, or if they're no longer a coordinator, all who are.
+- Whoever confirmed a day, or last moved it, is emailed when a home withdraws from it, or if they're no longer a coordinator, all who are.
+
+### Moving a day
+- Any day that could be canceled can be moved, even once its date has come or passed. The new date has to be one that can be booked, and on which the building has no day.
+- The coordinator sees the new work list first, and is reminded to phone the homes with no active account. The move is refused if the homes on the list have changed since.
+- A move is judged by the building's limits and the waits on the day that it's made. An unsettled withdrawal of the new date stops it, and one of the old date doesn't.
+- The old date is freed, its work list goes, and the homes keep their ticks. Free places are offered afterward.
+- A household that moves gets one email, which names both dates. If its booking changes again before that's sent, the email names the date that it's booked for by then, or else says only that the old date is off.
 
 ### Reasons
 - Finishing a day needs a reason for each home that wasn't connected, and each may have a remark of up to 200 characters. The crew is told that the resident can read it.
 - "Out of time" puts the home back in line. "Not ready" puts it on hold, and needs a remark. "Nobody home" puts it on hold the second time since it was last released. Misses from before reasons were kept don't count.
 - A home's misses are listed by date, with their reasons and remarks, on its page and on the work lists that it's on. The email about a miss gives the reason and the remark.
-- Marking a missed home as connected on a finished day takes that miss out of its history, and ends any hold, whatever caused it. The days on hold still don't count.
+- Marking a missed home as connected on a finished day takes that miss out of its history, and ends any hold, whatever caused it. The days on hold still don't count. That isn't a release, so any other "Nobody home" still counts.
 - Undoing a mark on a finished day needs a reason. The miss has the day's date, and any hold begins today. If someone else has just undone it with another reason or remark, that's refused. Undoing one before the day is finished needs none, and isn't a miss.
 
 ### Holds
 - A hold that the crew causes begins on the date that they finish the day. A coordinator can hold only a waiting home. Holding one or turning it down needs a remark of up to 200 characters, which the resident can read.
 - A held home has no place in line, isn't overdue, and can't have its wait corrected. It keeps its apartment, and can tick and withdraw dates. It still sees its neighbors' counts.
 - Only its own resident can press "We're ready", and pressing it again keeps the request's place. The plan lists the requests, oldest first. Turning one down replaces the hold's remark, and a new request then goes to the end.
-- A release needs no request. It moves the start of the wait later by the days on hold, and the home rejoins the line by that date, with its ticks. It takes nobody's booking.
+- A release needs no request. It moves the start of the wait later by the days on hold, and the home rejoins the line by that date, with its ticks. It takes nobody's booking. If the time zone has moved west so that the release comes "before" the hold, the home keeps exactly its wait, and the start moves a day earlier.
 - A resident is emailed when a coordinator holds, releases or turns down their home, and when they're handed one that's on hold. If the home has no active account, the coordinator is reminded to phone as they decide.
 - An email about a miss or a hold ends by saying whether the home is on hold at the time that it's sent, since an outage can deliver them out of order.
 - A handover keeps the hold and the history. The coordinator is shown them beforehand, and told that the resident will read them. The wait is the longer of the two homes', or the listed home's if that has ever been held.
