@@ -127,7 +127,7 @@ pub fn day_keys(db: State, user: User) -> List<DayKey> {
 pub fn day(db: State, user: User, key: DayKey) -> Day {
   check_is_crew(user)
   saved = db.days.get(key)
-    else fail calls.not_found("That day isn't confirmed. It may have been canceled.")
+    else fail calls.not_found("That day isn't confirmed. It may have been canceled or moved.")
   if saved.is_finished and not is_coordinator(user) {
     fail calls.forbidden("That day is finished. Ask the coordinator to correct it.")
   }

@@ -8,8 +8,10 @@ import ./days
 import ./holds
 import ./homes
 import ./main { play }
+import ./moves
 import ./neighborhood {
-  add_building, add_home, approved, confirm_day, family_in, hold_home, home_of, set_crews, tick,
+  add_building, add_home, approved, confirm_day, family_in, hold_home, home_of, move_day, set_crews,
+  tick,
 }
 import ./people { invited }
 
@@ -49,7 +51,7 @@ const only_for_admins = """
 
 const not_for_the_crew = """
   /_calls/people/* /_calls/buildings/* /_calls/schedule/* /_calls/roster/* /_calls/ranking/*
-  /_calls/booking/* /_calls/approvals/* /_calls/days/cancel /_calls/days/to_phone
+  /_calls/booking/* /_calls/approvals/* /_calls/days/cancel /_calls/days/to_phone /_calls/moves/*
   /_calls/holds/* except /_calls/holds/say_ready
   """
 
@@ -69,10 +71,12 @@ fn set_up_users(name: Str) -> Customer {
   held.send(Server.holds.say_ready(home_of(held).id))
   tick(user, [9])
   set_crews(admin, 2)
-  home_id = add_home(admin, building_id, "2-{name}", days_waited: 20, ticks: [8])
+  home_id = add_home(admin, building_id, "2-{name}", days_waited: 20, ticks: [8, 10])
   confirm_day(admin, building_id, 8)
   admin.send(Server.days.cancel(march(8), building_id, Seen.of([home_id])))
-  confirm_day(admin, building_id, 8)
+  confirm_day(admin, building_id, 10)
+  _ = admin.send(Server.moves.review(march(10), building_id, march(8)))
+  move_day(admin, building_id, 10, 8)
   _ = admin.send(Server.days.work_list(march(8), building_id))
   _ = admin.send(Server.days.to_phone(march(8), building_id))
   Customer {
@@ -83,6 +87,7 @@ fn set_up_users(name: Str) -> Customer {
       "/_calls/reports/*", "/_calls/days/*", "/_calls/ranking/*", "/_calls/booking/*",
       "/_calls/approvals/*", "/_calls/holds/hold", "/_calls/holds/release",
       "/_calls/holds/requests", "/_calls/holds/turn_down", "/_calls/holds/to_phone",
+      "/_calls/moves/*",
     ],
     refused: [
       (signed_out, "/_calls/account/my_name"),

@@ -26,7 +26,31 @@ pub fn books_waiting_homes_ahead(before: State, after: State, today: Date) -> Bo
   after.homes.all_changes(before.homes, (_, old_home, new_home) => {
     home = new_home else return true
     date = new_booking(old_home, home) else return true
-    old_home?.status == :waiting and date > today
+    (old_home?.status == :waiting or new_move(old_home, new_home) is not none) and date > today
+  })
+}
+
+// Returns the old day and the new one, if a change takes a home straight from one to the other.
+fn new_move(old_home: Home?, new_home: Home?) -> (DayKey, DayKey)? {
+  (previous, home) = (try old_home, try new_home)
+  :booked(date) = previous.status else return none
+  ((date, previous.building_id), (try new_booking(previous, home), home.building_id))
+}
+
+// A change that moves one home changes nothing but the date of each home that it touches. None is
+// left behind, since `bookings_have_days` keeps a day from going while a home is booked for it.
+pub fn moves_whole_days(before: State, after: State) -> Bool {
+  after.homes.all_changes(before.homes, (_, old_home, new_home) => {
+    (day, new_day) = new_move(old_home, new_home) else return true
+    before.days.has(day)
+      and not after.days.has(day)
+      and not before.days.has(new_day)
+      and after.homes.all_changes(before.homes, (_, old_other, new_other) => {
+        other = old_other else return false
+        other.building_id == day.1
+          and other.status == :booked(day.0)
+          and new_other == Home { ..other, status: :booked(new_day.0) }
+      })
   })
 }
 
@@ -97,7 +121,7 @@ pub fn bookings_last(before: State, after: State, today: Date) -> Bool {
 
     home = new_home else return false
     if home.building_id == previous.building_id and home.visit() == date { return true }
-    day = after.days.get((date, previous.building_id)) else return true  // It's canceled.
+    day = after.days.get((date, previous.building_id)) else return true  // It's off or moved.
     if day.is_finished { return date <= today }
     withdrawal_rules.withdraws(previous, home, date, before.answers_given, today)
   })

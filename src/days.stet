@@ -78,7 +78,7 @@ fn was_connected(db: State, home_id: Str, date: Date) -> Bool {
   db.homes.get(home_id)?.status == :connected(date)
 }
 
-fn has_report(db: State, key: DayKey) -> Bool {
+pub fn has_report(db: State, key: DayKey) -> Bool {
   db.days.get(key)?.is_finished == true or home_table.is_anyone_connected(db.homes, key)
 }
 

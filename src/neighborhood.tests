@@ -11,6 +11,7 @@ import ./days
 import ./holds
 import ./homes { HomePage }
 import ./model { Hold, Household, Limits, Reason, Schedule }
+import ./moves
 import ./reports { Explanation }
 import ./roster
 import ./schedule
@@ -74,6 +75,16 @@ pub fn confirmation(admin: TestClient, building_id: Str, day: Int) -> ExportCall
 
 pub fn confirm_day(admin: TestClient, building_id: Str, day: Int) {
   admin.send(confirmation(admin, building_id, day))
+}
+
+// Returns the call that would move a day with the homes that it has now.
+pub fn moving(admin: TestClient, building_id: Str, day: Int, new_day: Int) -> ExportCall<()> {
+  visits = admin.send(Server.days.work_list(march(day), building_id)).visits
+  Server.moves.move(march(day), building_id, march(new_day), Seen.of(visits.map(it => it.home_id)))
+}
+
+pub fn move_day(admin: TestClient, building_id: Str, day: Int, new_day: Int) {
+  admin.send(moving(admin, building_id, day, new_day))
 }
 
 // Returns the call that would finish a day now, with one explanation for each home that's missed.

@@ -12,6 +12,7 @@ import ./holds
 import ./homes
 import ./main { play }
 import ./model { Hold, Household }
+import ./moves
 import ./neighborhood {
   add_building, add_home, approved, confirm_day, confirmation, family_in, finish_day, finishing,
   home_of, tick,
@@ -30,6 +31,8 @@ fn ask_for_the_day(outsider: TestClient, building_id: Str, day: Int) {
   nobody = Seen.of(List<Text>())
   expect outsider.send(Server.booking.confirm(march(day), building_id, nobody)) fails _
   expect outsider.send(Server.days.cancel(march(day), building_id, nobody)) fails _
+  expect outsider.send(Server.moves.review(march(day), building_id, march(10))) fails _
+  expect outsider.send(Server.moves.move(march(day), building_id, march(10), nobody)) fails _
   expect outsider.send(Server.reports.finish(march(day), building_id, nobody, Map())) fails _
 }
 

@@ -25,6 +25,10 @@ pub fn is_worth_a_trip(homes: [Place], limits: Limits, today: Date) -> Bool {
   homes.size >= limits.min_homes or homes.any(it => is_overdue(it.waiting_since, limits, today))
 }
 
+pub fn is_ahead(one: Place, other: Place) -> Bool {
+  (one.waiting_since, one.home_id[..]) < (other.waiting_since, other.home_id[..])
+}
+
 pub fn longest_waiting_first(places: [Place]) -> List<Place> {
   places.sorted_by(it => (it.waiting_since, it.home_id[..]))
 }

@@ -10,6 +10,7 @@ import ./dates
 import ./days
 import ./holds
 import ./homes
+import ./moves
 import ./notices
 import ./people
 import ./ranking
@@ -36,6 +37,7 @@ pub fn add(edit router: backend.Router) {
   days.add_routes(edit router)
   holds.add_routes(edit router)
   homes.add_routes(edit router)
+  moves.add_routes(edit router)
   people.add_routes(edit router)
   ranking.add_routes(edit router)
   reports.add_routes(edit router)

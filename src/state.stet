@@ -142,8 +142,13 @@ pub State is saved_state.Stored {
     proved require kept_booker
 
     were_waiting = booking_rules.books_waiting_homes_ahead(before, after, today)
-    kept_waiting = tx.keeps_rule("only a waiting home is booked, for a later date", were_waiting)
+    kept_waiting =
+      tx.keeps_rule("only a waiting or moved home is booked, for a later date", were_waiting)
     proved require kept_waiting
+
+    move_whole = booking_rules.moves_whole_days(before, after)
+    kept_whole = tx.keeps_rule("a day moves whole, and only its homes' date changes", move_whole)
+    proved require kept_whole
 
     are_heeded = withdrawal_rules.count_before_approval(before, after)
     kept_heeded = tx.keeps_rule("nobody is booked against an unsettled withdrawal", are_heeded)
@@ -175,7 +180,7 @@ pub State is saved_state.Stored {
 
     do_last = booking_rules.bookings_last(before, after, today)
     kept_bookings =
-      tx.keeps_rule("a booking lasts until it's withdrawn, canceled or reported on", do_last)
+      tx.keeps_rule("a booking lasts until it's withdrawn, canceled, moved or reported on", do_last)
     proved require kept_bookings
 
     // ## Reports

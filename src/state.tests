@@ -148,14 +148,58 @@ test "only a coordinator books homes" {
   expect_only_coordinator(rule, db => book(edit db, []))
 }
 
-test "only a waiting home is booked, for a later date" {
-  rule = "only a waiting home is booked, for a later date"
+test "only a waiting or moved home is booked, for a later date" {
+  rule = "only a waiting or moved home is booked, for a later date"
   expect broken_by_booking(["ann", "bo"], today: 16) == ""
   expect broken_by_booking(["ann", "bo"], today: each(17, 18)) == rule
 
   var before = sample()
-  set_status(edit before, ["ann"], each(Status.pending, :booked(march(18)), :connected(march(9))))
+  set_status(edit before, ["ann"], each(Status.pending, :connected(march(9))))
   expect broken_by_booking(["ann", "bo"], before) == rule
+  expect broken_by("office", :coordinator, move_to_the_17th, booked_for_the_18th(), 17) == rule
+}
+
+fn booked_for_the_18th() -> State {
+  var db = sample()
+  db.days.put((march(18), "elm"), Day { confirmed_by: "office" })
+  for id in ["ann", "bo"] { change_home(edit db, id, home => home.dates.push(march(18))) }
+  set_status(edit db, ["ann", "bo"], :booked(march(18)))
+  db
+}
+
+fn move_to_the_17th(edit db: State) {
+  db.days.remove((march(18), "elm"))
+  book(edit db, ["ann", "bo"])
+}
+
+// Returns the rule that's broken by a move that also makes this edit.
+fn broken_by_move(before: State, make_edit: fn(edit State)) -> Text {
+  broken_by("office", :coordinator, db => {
+    move_to_the_17th(edit db)
+    make_edit(edit db)
+  }, before)
+}
+
+test "a day moves whole, and only its homes' date changes" {
+  rule = "a day moves whole, and only its homes' date changes"
+  var before = booked_for_the_18th()
+  expect broken_by_move(before, _ => {}) == ""
+  expect broken_by_booking(["ann", "bo"], before) == rule
+  expect broken_by_move(before, db => set_status(edit db, ["bo"], :waiting)) == rule
+  expect broken_by_move(before, db => book(edit db, ["cy"])) == rule
+  expect broken_by_move(before, db => change_home(edit db, "bo", it => {
+    it.waiting_since = march(1)
+  })) == rule
+
+  expect broken_by_move(before, db => change_home(edit db, "bo", it => it.absences.push(march(18))))
+    == rule
+
+  book(edit before, ["cy"])
+  expect broken_by_move(before, _ => {}) == rule
+
+  before = booked_for_the_18th()
+  set_status(edit before, ["cy"], :booked(march(18)))
+  expect broken_by_move(before, _ => {}) == "nobody is booked for a day that's off"
 }
 
 test "a day needs the minimum, or an overdue home" {
@@ -333,9 +377,9 @@ test "a day that the crew has worked stays on record" {
   expect broken_by("office", :coordinator, db => book(edit db, []), before, 17) == rule
 }
 
-const lasts = "a booking lasts until it's withdrawn, canceled or reported on"
+const lasts = "a booking lasts until it's withdrawn, canceled, moved or reported on"
 
-test "a booking lasts until it's withdrawn, canceled or reported on" {
+test "a booking lasts until it's withdrawn, canceled, moved or reported on" {
   before = with_ann_and_bo_booked()
   (user_id, role) =
     each(("office", Role.coordinator), ("fitter", Role.crew), ("ann", Role.resident))
@@ -426,7 +470,7 @@ test "a held home's wait stands still" {
 
 test "a held home isn't booked, and doesn't stand in a neighbor's way" {
   expect broken_by_booking(["ann", "bo"], with_ann_held())
-    == "only a waiting home is booked, for a later date"
+    == "only a waiting or moved home is booked, for a later date"
   expect broken_by_booking(["bo", "cy"], with_ann_held()) == ""
 }
 

@@ -1,0 +1,282 @@
+import calls { Edit }
+import server/scenarios { TestClient, checkpoint, wait }
+import ./account { signed_in }
+import ./buildings { Details }
+import ./calendar { march }
+import ./dates
+import ./main { play }
+import ./model { Limits }
+import ./neighborhood {
+  add_building, add_home, approved, confirm_day, finish_day, home_of, move_day, moving, page_of,
+  registered, set_crews, tick,
+}
+import ./notices { mail_to }
+import ./people { invited }
+import ./ranking
+import ./reports
+import ./schedule
+
+with scenarios
+
+// Homes 1 and 2 have waited 5 days, and have ticked March 8, 10 and 15. Only 1 has an account.
+data Scene { admin: TestClient, ann: TestClient, elm: Text, ids: List<Text> }
+
+fn before_booking() -> Scene {
+  admin = signed_in("admin")
+  elm = add_building(admin)
+  ids = ["1", "2"].map(it => add_home(admin, elm, it, days_waited: 5, ticks: [8, 10, 15]))
+  Scene { ann: approved(admin, "ann", elm, "1"), admin, elm, ids }
+}
+
+fn booked_for_march_8() -> Scene {
+  scene = before_booking()
+  confirm_day(scene.admin, scene.elm, 8)
+  wait(20s)  // for the mail about that
+  scene
+}
+
+fn add_oak_tower(admin: TestClient, day: Int) -> Text {
+  oak = add_building(admin, "Oak Tower")
+  for apartment in ["1", "2"] { _ = add_home(admin, oak, apartment, ticks: [day]) }
+  oak
+}
+
+// Gives each of a building's days as "8: 1 2", with its apartments after its day of March.
+fn work_lists(reader: TestClient, building_id: Str) -> List<Text> {
+  reader.send(Server.days.list()).filter(it => it.building_id == building_id).map(day => {
+    visits = reader.send(Server.days.work_list(day.date, building_id)).visits
+    "{day.date.day}: {visits.map(it => it.apartment).join(" ")}"
+  })
+}
+
+// Checks that the review and the move both give this reason, and that nothing comes of trying.
+fn expect_refusal(scene: Scene, new_day: Int, reason: Str) {
+  Scene { admin, elm, ids, .. } = scene
+  wait(20s)
+  (since, lists, pages) = (checkpoint(), work_lists(admin, elm), ids.map(id => page_of(admin, id)))
+  expect admin.send(Server.moves.review(march(8), elm, march(new_day))) == reason
+  expect move_day(admin, elm, 8, new_day) fails e and e.message == reason
+  expect work_lists(admin, elm) == lists and ids.map(id => page_of(admin, id)) == pages
+  expect mail_to("ann", since).is_empty()
+}
+
+test "a day's homes go with it, and nothing else about them changes" {
+  play(() => {
+    Scene { admin, elm, ids, .. } = booked_for_march_8()
+    expect admin.send(Server.moves.review(march(8), elm, march(10))) is none
+    move_day(admin, elm, 8, 10)
+    for page in ids.map(id => page_of(admin, id)) {
+      expect page.status == :booked(march(10)) and page.days_waited == 5 and page.misses.is_empty()
+      expect page.dates.filter(it => it.is_ticked).map(it => Int(it.date.day)) == [8, 10, 15]
+    }
+
+    (crew, _) = invited("cy", :crew)
+    expect work_lists(crew, elm) == ["10: 1 2"]
+    expect crew.send(Server.days.work_list(march(8), elm)) fails e
+      and e.message == "That day isn't confirmed. It may have been canceled or moved."
+  })
+}
+
+test "a move frees the old date for another building" {
+  play(() => {
+    Scene { admin, elm, .. } = before_booking()
+    oak = add_oak_tower(admin, 8)
+    confirm_day(admin, elm, 8)
+    expect admin.send(Server.ranking.plan(oak, 8)).ranked.is_empty()
+    move_day(admin, elm, 8, 10)
+    expect admin.send(Server.ranking.plan(oak, 8)).ranked.map(it => it.date) == [march(8)]
+    confirm_day(admin, oak, 8)
+    expect work_lists(admin, oak) == ["8: 1 2"]
+  })
+}
+
+test "a day isn't moved to its own date, or to one that's closed" {
+  play(() => {
+    scene = booked_for_march_8()
+    expect_refusal(scene, 8, "The day is already on that date.")
+    expect_refusal(scene, 2, "That date is too soon for the crew.")
+    expect_refusal(scene, 13, "The crew doesn't work on that date.")
+    expect_refusal(scene, 30, "That date isn't open yet.")
+    scene.admin.send(Server.schedule.add_day_off(march(10), "Training"))
+    expect_refusal(scene, 10, "The crew doesn't work on that date.")
+  })
+}
+
+test "a move needs a free crew" {
+  play(() => {
+    scene = booked_for_march_8()
+    Scene { admin, elm, .. } = scene
+    oak = add_oak_tower(admin, 10)
+    confirm_day(admin, oak, 10)
+    expect_refusal(scene, 10, "Every crew is booked elsewhere on that date.")
+    set_crews(admin, 2)
+    move_day(admin, elm, 8, 10)
+    expect work_lists(admin, elm) == ["10: 1 2"] and work_lists(admin, oak) == ["10: 1 2"]
+  })
+}
+
+test "a day isn't moved onto another of its building's days" {
+  play(() => {
+    scene = booked_for_march_8()
+    Scene { admin, elm, .. } = scene
+    for apartment in ["3", "4"] { _ = add_home(admin, elm, apartment, 1, ticks: [15]) }
+    confirm_day(admin, elm, 15)
+    set_crews(admin, each(1, 2))
+    expect_refusal(scene, 15, "This building already has a day on that date.")
+  })
+}
+
+test "a move fills no free place, which is offered afterward" {
+  play(() => {
+    Scene { admin, elm, .. } = booked_for_march_8()
+
+    // One that has waited as long is behind them too, as it was added later.
+    id = add_home(admin, elm, "3", days_waited: each(1, 5), ticks: [10])
+    move_day(admin, elm, 8, 10)
+    expect page_of(admin, id).status is :waiting
+    expect admin.send(Server.days.list()).map(it => it.can_add) == [1]
+    confirm_day(admin, elm, 10)
+    expect work_lists(admin, elm) == ["10: 1 2 3"]
+  })
+}
+
+test "only a coordinator moves a day that has come or passed, and that isn't a miss" {
+  play(() => {
+    Scene { admin, ann, elm, ids } = booked_for_march_8()
+    (days_later, days_waited) = each((7, 12), (8, 13))
+    wait(24h * days_later)
+    for other in [ann, invited("cy", :crew).0] {
+      expect other.send(moving(admin, elm, 8, 15)) fails e and e.kind is :forbidden
+    }
+
+    move_day(admin, elm, 8, 15)
+    for page in ids.map(id => page_of(admin, id)) {
+      expect page.status == :booked(march(15))
+      expect page.days_waited == days_waited and page.misses.is_empty()
+    }
+  })
+}
+
+test "a day that the crew has reported on isn't moved" {
+  play(() => {
+    scene = booked_for_march_8()
+    wait(24h * 8)
+    (crew, _) = invited("cy", :crew)
+    if each(true, false) {
+      crew.send(Server.reports.set_connected(scene.ids[0], march(8), scene.elm, true))
+    } else {
+      finish_day(crew, scene.elm, 8)
+    }
+
+    expect_refusal(scene, 15, "The crew has already reported on that day.")
+  })
+}
+
+test "a move is refused if the list has gained, lost or swapped a home since it was shown" {
+  play(() => {
+    Scene { admin, elm, .. } = booked_for_march_8()
+    (other, _) = invited("di", :coordinator)
+    third = add_home(admin, elm, "3", days_waited: 1, ticks: [8, 10])
+    before_gain = moving(admin, elm, 8, 10)
+    confirm_day(other, elm, 8)
+    expect admin.send(before_gain) fails e and e.code == "changed_elsewhere"
+
+    before_loss = moving(admin, elm, 8, 10)
+    other.send(Server.dates.set(third, march(8), false))
+    expect admin.send(before_loss) fails e and e.code == "changed_elsewhere"
+
+    _ = add_home(admin, elm, "4", days_waited: 2, ticks: [8, 10])
+    confirm_day(other, elm, 8)
+    expect admin.send(before_loss) fails e and e.code == "changed_elsewhere"
+    expect work_lists(admin, elm) == ["8: 1 2 4"]
+    move_day(admin, elm, 8, 10)
+    expect work_lists(admin, elm) == ["10: 1 2 4"]
+  })
+}
+
+// ## The rules of booking
+
+fn unticked(apartments: Str) -> Text {
+  "Every home has to have ticked that date. Ask {apartments}, or cancel this day and confirm another."
+}
+
+test "a day isn't moved to a date that one of its homes hasn't ticked, or has withdrawn" {
+  play(() => {
+    scene = booked_for_march_8()
+    Scene { admin, ann, elm, .. } = scene
+    _ = add_home(admin, elm, "10", ticks: [8, 10])
+    confirm_day(admin, elm, 8)
+    tick(ann, [9])
+    expect_refusal(scene, 9, unticked("apartments 2, 10"))
+
+    prepared = moving(admin, elm, 8, 10)
+    tick(ann, [10], is_ticked: false)
+    expect_refusal(scene, 10, unticked("apartment 1"))
+    expect admin.send(prepared) fails e and e.message == unticked("apartment 1")
+    tick(ann, [10])
+    admin.send(prepared)
+  })
+}
+
+test "a move passes over nobody who has waited longer, unless they're on hold" {
+  play(() => {
+    scene = booked_for_march_8()
+    Scene { admin, elm, .. } = scene
+    id = add_home(admin, elm, "3", days_waited: 6, ticks: [10])
+    expect_refusal(
+      scene,
+      10,
+      "Moving would pass over apartment 3, ahead in line for that date. Choose another, or cancel this day and confirm that one.",
+    )
+
+    neighborhood.hold_home(admin, id)
+    move_day(admin, elm, 8, 10)
+  })
+}
+
+const too_few = "This day has too few homes to move, and none of them has passed the maximum wait."
+
+test "a short day is moved only once its home is overdue, and an empty one never is" {
+  play(() => {
+    scene = booked_for_march_8()
+    Scene { admin, ann, elm, ids } = scene
+    admin.send(Server.dates.set(ids[1], march(8), false))
+    wait(24h * 5)
+    expect_refusal(scene, 10, too_few)
+    wait(24h)
+    if each(true, false) {
+      move_day(admin, elm, 8, 10)
+      expect work_lists(admin, elm) == ["10: 1"]
+    } else {
+      tick(ann, [8], is_ticked: false)
+      expect_refusal(scene, 10, too_few)
+    }
+  })
+}
+
+test "a day isn't moved with more homes than its building now allows" {
+  play(() => {
+    scene = booked_for_march_8()
+    limits = Limits { min_homes: 2, max_homes: 3, max_wait_days: 10 }
+    saved = Details { name: "Elm Court", address: "", limits }
+    lowered = Details { ..saved, limits: Limits { ..limits, min_homes: 1, max_homes: 1 } }
+    _ = scene.admin.send(Server.buildings.update(scene.elm, Edit.of(saved, lowered)))
+    expect_refusal(scene, 10, "This day has more homes than a new day here can hold.")
+  })
+}
+
+test "an unsettled withdrawal of the new date stops a move, and one of the old date doesn't" {
+  play(() => {
+    scene = booked_for_march_8()
+    tick(registered("bo", scene.elm, "2"), [8, 10], is_ticked: false)
+    expect_refusal(
+      scene,
+      10,
+      "Apartment 2 has withdrawn this date. Approve or decline its registration first.",
+    )
+
+    move_day(scene.admin, scene.elm, 8, 15)
+    neighborhood.approve_latest(scene.admin)
+    expect work_lists(scene.admin, scene.elm) == ["15: 1 2"]
+  })
+}
