@@ -9,6 +9,7 @@ import ./calendar
 import ./days
 import ./home_table
 import ./model { Day, DayKey }
+import ./notices
 import ./queue { Place }
 import ./state { State }
 import ./turnout { Turnout }
@@ -53,6 +54,7 @@ export mutation move(
   db.days.remove(day)
   db.days.insert(new_day, Day { confirmed_by: tx.user_id })
   home_table.book(edit db.homes, ids, new_day)
+  for id in ids { notices.tell_of_move(db, edit tx, id, date, new_date) }
 }
 
 fn refusal(db: State, user: User, day: DayKey, new_date: Date, today: Date) -> Text? {

@@ -1,5 +1,5 @@
 import calls { Edit }
-import server/scenarios { TestClient, checkpoint, wait }
+import server/scenarios { TestClient, checkpoint, kill, set_peer, start, wait }
 import ./account { signed_in }
 import ./buildings { Details }
 import ./calendar { march }
@@ -10,7 +10,7 @@ import ./neighborhood {
   add_building, add_home, approved, confirm_day, finish_day, home_of, move_day, moving, page_of,
   registered, set_crews, tick,
 }
-import ./notices { mail_to }
+import ./notices { letters_to, mail_to }
 import ./people { invited }
 import ./ranking
 import ./reports
@@ -278,5 +278,100 @@ test "an unsettled withdrawal of the new date stops a move, and one of the old d
     move_day(scene.admin, scene.elm, 8, 15)
     neighborhood.approve_latest(scene.admin)
     expect work_lists(scene.admin, scene.elm) == ["15: 1 2"]
+  })
+}
+
+// ## Mail
+
+test "a household that moves gets one email, which names both dates" {
+  play(() => {
+    Scene { admin, elm, .. } = booked_for_march_8()
+    tick(approved(admin, "bo", elm, "3"), [10])
+    wait(20s)
+    since = checkpoint()
+    move_day(admin, elm, 8, 10)
+    expect letters_to("ann", since) == [
+      "Your gas connection has moved from Monday, March 8 to Wednesday, March 10. | The crew won't come on Monday, March 8. Someone has to be home on Wednesday, March 10. If that changes, please withdraw the date.",
+    ]
+
+    expect mail_to("bo", since).is_empty() and mail_to("admin", since).is_empty()
+  })
+}
+
+// Returns what Ann is sent about these steps once mail is back, in no particular order.
+fn mail_after_outage(steps: fn()) -> List<Text> {
+  set_peer("smtp", :down)
+  steps()
+  wait(20s)
+  kill()
+  since = checkpoint()
+  set_peer("smtp", :ok)
+  start([])
+  wait(15m)
+  mail_to("ann", since).sorted()
+}
+
+fn moved(day: Int, new_day: Int) -> Text {
+  "Your gas connection has moved from {calendar.in_words(march(day))} to {calendar.in_words(march(new_day))}."
+}
+
+test "two moves in a mail outage leave only the last date, and the mover hears of withdrawals" {
+  play(() => {
+    Scene { ann, elm, .. } = booked_for_march_8()
+    (second, _) = invited("di", :coordinator)
+    mail = mail_after_outage(() => {
+      move_day(second, elm, 8, 10)
+      wait(each(0s, 20s))
+      move_day(second, elm, 10, 15)
+    })
+
+    expect mail == [moved(8, 15), moved(10, 15)]
+
+    since = checkpoint()
+    tick(ann, [15], is_ticked: false)
+    expect mail_to("di", since) == ["A home has withdrawn from Monday, March 15."]
+    expect mail_to("admin", since).is_empty()
+  })
+}
+
+test "a move's email replaces the unsent news of both its dates" {
+  play(() => {
+    Scene { admin, elm, ids, .. } = before_booking()
+    wait(20s)
+    mail = mail_after_outage(() => {
+      confirm_day(admin, elm, 10)
+      admin.send(Server.days.cancel(march(10), elm, Seen.of(ids)))
+      confirm_day(admin, elm, 8)
+      move_day(admin, elm, 8, 10)
+    })
+
+    expect mail == [moved(8, 10)]
+    expect mail_after_outage(() => {
+      move_day(admin, elm, 10, 15)
+      move_day(admin, elm, 15, 10)
+    }) == [moved(15, 10)]
+  })
+}
+
+test "a household still hears that the old date is off if the new one is too" {
+  play(() => {
+    Scene { admin, ann, elm, ids } = booked_for_march_8()
+    is_canceled = each(true, false)
+    mail = mail_after_outage(() => {
+      move_day(admin, elm, 8, 10)
+      if is_canceled {
+        admin.send(Server.days.cancel(march(10), elm, Seen.of(ids)))
+      } else {
+        tick(ann, [10], is_ticked: false)
+      }
+    })
+
+    of_the_10th = if is_canceled {
+      "Your gas connection on Wednesday, March 10 is canceled."
+    } else {
+      "You're no longer booked for Wednesday, March 10."
+    }
+
+    expect mail == ["You're no longer booked for Monday, March 8.", of_the_10th]
   })
 }

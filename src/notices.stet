@@ -20,6 +20,7 @@ pub type News =
   | booked(Date)
   | withdrawn(Date)
   | canceled(Date)
+  | moved(from: Date)  // `with_new_date` adds the other date, as the letter is sent.
   | missed(Miss)
   | unmarked(Date)  // Its mark was undone, and it has no booking to go back to.
   | held(Hold)
@@ -31,7 +32,7 @@ fn News.subject(self) -> Text {
     :approved => "Your home has been approved"
     :removed => "Your home has been taken off the list"
     :booked(date) => "Your gas connection is booked for {calendar.in_words(date)}"
-    :withdrawn(date) => "You're no longer booked for {calendar.in_words(date)}"
+    :withdrawn(date) | :moved(date) => "You're no longer booked for {calendar.in_words(date)}"
     :canceled(date) => "Your gas connection on {calendar.in_words(date)} is canceled"
     :missed(Miss { date, .. }) | :unmarked(date) =>
       "Your home wasn't connected on {calendar.in_words(date)}"
@@ -46,6 +47,7 @@ fn News.advice(self) -> Text {
     :approved => "Tick every date when someone can be home."
     :removed => "If that's a mistake, register it again or speak to the coordinator."
     :booked(_) => "Someone has to be home that day. If that changes, please withdraw the date."
+    :moved(_) => "That day was moved. Your home's page shows where it stands now."
     :withdrawn(_) | :canceled(_) | :unmarked(_) =>
       "You keep your place in line. Tick every date when someone can be home."
     :missed(miss) => explained(miss.reason, miss.remark)
@@ -66,13 +68,19 @@ fn explained(reason: Reason?, remark: Remark) -> Text {
 fn News.topic(self) -> Text {
   match self {
     :approved | :removed => "home"
-    :booked(date) | :withdrawn(date) | :canceled(date) | :unmarked(date) => "{date}"
+    :booked(date) | :withdrawn(date) | :canceled(date) | :moved(date) | :unmarked(date) => "{date}"
     :missed(miss) => "{miss.date}"
     :held(_) | :turned_down(_) | :released => "hold"
   }
 }
 
-data Letter { account_id: Text, subject: Text, text: Text, says_if_held: Bool = false }
+data Letter {
+  account_id: Text,
+  subject: Text,
+  text: Text,
+  says_if_held: Bool = false,
+  moved_from: Date? = none,
+}
 
 Letter is Json { is_saved = true }
 
@@ -87,14 +95,25 @@ Letters is jobs.Queue {
 // that hasn't gone yet, so that after an outage "booked" doesn't arrive later than "canceled".
 pub fn tell_resident(db: State, edit tx: Tx, home_id: Str, news: News) {
   account_id = db.homes.get(home_id)?.resident_id else return
-  owner = "{account_id} {news.topic()}"
+  owner = owner_of(account_id, news)
   Letters {}.remove_for(edit tx, owner)
   Letters {}.add(edit tx, owner, Letter {
     account_id,
     subject: news.subject(),
     text: news.advice(),
     says_if_held: news is :missed(_) | :held(_) | :turned_down(_) | :released,
+    moved_from: if news is :moved(date) { date } else { none },
   })
+}
+
+fn owner_of(account_id: Str, news: News) -> Text { "{account_id} {news.topic()}" }
+
+// One letter replaces those about both dates. Its topic is the old date, so that later news of the
+// new one can't replace it, and leave the household expecting the crew on the old.
+pub fn tell_of_move(db: State, edit tx: Tx, home_id: Str, date: Date, new_date: Date) {
+  account_id = db.homes.get(home_id)?.resident_id else return
+  Letters {}.remove_for(edit tx, owner_of(account_id, :booked(new_date)))
+  tell_resident(db, edit tx, home_id, :moved(date))
 }
 
 // Writes to whoever confirmed a day, since they may have printed its work list. If they're no
@@ -148,16 +167,36 @@ fn hold_advice(db: State, account_id: Str) -> Str {
   }
 }
 
+// The new date is also looked up as the letter is sent. If the home has moved again or withdrawn
+// since, a letter that named the first move's date could arrive last, and be believed.
+fn Letter.with_new_date(self, db: State) -> Letter {
+  date = @moved_from else return self
+  (_, home) = db.homes.find(it => it.resident, @account_id) else return self
+  :booked(new_date) = home.status else return self
+  if new_date == date {
+    // It has come back since this try began.
+    return Letter { ..self, subject: News.booked(date).subject(), text: News.booked(date).advice() }
+  }
+
+  (old_day, new_day) = (calendar.in_words(date), calendar.in_words(new_date))
+  Letter {
+    ..self,
+    subject: "Your gas connection has moved from {old_day} to {new_day}",
+    text: "The crew won't come on {old_day}. Someone has to be home on {new_day}. If that changes, please withdraw the date.",
+  }
+}
+
 fn send(mailer: Mailer, site_url: Href, job: jobs.Job<Letter>) {
   member = reader(job.value.account_id) else return
   address = smtp.Address.parse_international(member.name)
     else fail jobs.give_up(error.other("the account's address isn't valid"))
-  var text = "{job.value.subject}.\n\n{job.value.text}\n\n"
-  if job.value.says_if_held { text.add("{hold_advice(database.state(), member.id)}\n\n") }
+  letter = job.value.with_new_date(database.state())
+  var text = "{letter.subject}.\n\n{letter.text}\n\n"
+  if letter.says_if_held { text.add("{hold_advice(database.state(), member.id)}\n\n") }
   message = smtp.Mail {
     sender: smtp.Mailbox { name: "Gas Days", address: mailer.sender },
     to: [smtp.Mailbox { name: "", address }],
-    subject: job.value.subject,
+    subject: letter.subject,
     text: "{text}{site_url}\n",
   }
 
