@@ -375,3 +375,28 @@ test "a household still hears that the old date is off if the new one is too" {
     expect mail == ["You're no longer booked for Monday, March 8.", of_the_10th]
   })
 }
+
+test "a move's email doesn't overtake an earlier one that the relay is slow to take" {
+  play(() => {
+    Scene { admin, elm, .. } = before_booking()
+    was_moved = each(false, true)
+    if was_moved { confirm_day(admin, elm, 8) }
+    wait(20s)
+    since = checkpoint()
+    set_peer("smtp", :slow(5s))
+    if was_moved { move_day(admin, elm, 8, 10) } else { confirm_day(admin, elm, 10) }
+    wait(1s)
+    set_peer("smtp", :ok)
+    move_day(admin, elm, 10, 15)
+    wait(2s)
+    expect not since.outgoing_calls("MAIL ann@example.com").any(it => it.contains("March 15"))
+    wait(15m)
+    earlier: Text = if was_moved {
+      moved(8, 10)
+    } else {
+      "Your gas connection is booked for Wednesday, March 10."
+    }
+
+    expect mail_to("ann", since) == [earlier, moved(10, 15)]
+  })
+}

@@ -8,6 +8,7 @@ import server/backend { Tx, User }
 import server/jobs
 import server/mail
 import server/members { Member }
+import server/slots
 import ./access
 import ./calendar
 import ./mail_settings { Mailer }
@@ -137,8 +138,15 @@ pub fn tell_of_withdrawal(db: State, edit tx: Tx, key: DayKey) {
 // Sends the letters until the server stops. Without settings for mail, they stay in the queue.
 pub fn send_letters() {
   (mailer, site_url) = (mail_settings.mailer(), mail_settings.site_url()) catch _ { return }
-  Letters {}.run_calls(database, :one_peer, job => send(mailer, site_url, job))
+  Letters {}.run_calls(database, :one_peer, job => {
+    sent = slots.try_run(one_at_a_time, job.value.account_id, () => send(mailer, site_url, job))
+    if sent is none { fail jobs.again_in(1s) }
+  })
 }
+
+// A letter can't be replaced once it's on its way. So the account's next one waits for it, or a
+// slow "booked" could arrive after "moved".
+const one_at_a_time = slots.Limit { name: "letters", max_per_key: 1 }
 
 // Returns none if letters to this account aren't sent.
 fn reader(account_id: Str) -> Member? {
