@@ -1,5 +1,6 @@
 import calls { Edit }
-import server/scenarios { TestClient, checkpoint, kill, set_peer, start, wait }
+import test_tabs { css }
+import server/scenarios { TestClient, becomes_true, checkpoint, kill, set_peer, start, wait }
 import ./account { signed_in }
 import ./buildings { Details }
 import ./calendar { march }
@@ -11,7 +12,7 @@ import ./neighborhood {
   registered, set_crews, tick,
 }
 import ./notices { letters_to, mail_to }
-import ./people { invited }
+import ./people { id_of, invited }
 import ./ranking
 import ./reports
 import ./schedule
@@ -398,5 +399,89 @@ test "a move's email doesn't overtake an earlier one that the relay is slow to t
     }
 
     expect mail_to("ann", since) == [earlier, moved(10, 15)]
+  })
+}
+
+// ## The screen
+
+test "a coordinator picks a date, sees its list, is reminded to phone and agrees" with test_tabs {
+  play(() => {
+    Scene { admin, ann, elm, .. } = booked_for_march_8()
+    _ = add_home(admin, elm, "3", days_waited: 1, ticks: [10])
+    since = checkpoint()
+    tab = admin.open_tab("/days/{march(8)}/{elm}")
+    tab.click("Move this day")
+    expect not tab.is_visible(css("button.primary"))
+    tab.type("New date", "2027-03-10")
+    expect tab.is_visible("Work list for Wednesday, Mar 10")
+    expect tab.texts(css("td:nth-child(-n+3)"))
+      == ["1", "Family 1", "555-1", "2", "Family 2", "555-2"]
+    expect tab.texts(css(".alert")) == [
+      "Moving books 2 homes for Wednesday, Mar 10, and frees Monday, Mar 8.",
+      "Homes with no active account get no email, so please phone apartment 2.",
+    ]
+
+    expect work_lists(admin, elm) == ["8: 1 2"]
+    tab.set_network(each(:ok, :lost_reply(1)))
+    tab.click("Move the day")
+    expect becomes_true(45s, () => tab.is_visible("Work list for Elm Court"))
+    expect tab.address() == "/days/{march(10)}/{elm}" and tab.texts(css("td strong")) == ["1", "2"]
+    expect tab.is_visible("1 home can join this day")
+    expect ann.open_tab("/home").is_visible("Booked for Wednesday, Mar 10")
+    expect mail_to("ann", since) == [moved(8, 10)]
+  })
+}
+
+test "the screen says why a date won't do, and reminds of a disabled account" with test_tabs {
+  play(() => {
+    Scene { admin, elm, .. } = booked_for_march_8()
+    admin.send(Server.people.set_disabled(id_of(admin, "ann"), true))
+    tab = admin.open_tab("/days/{march(8)}/{elm}/move")
+    for (date, reason) in [
+      ("2027-03-13", "The crew doesn't work on that date."),
+      ("9999-12-31", "That date isn't open yet."),
+      ("2027-02-26", "That date has passed."),
+    ] {
+      tab.type("New date", date)
+      expect tab.texts(css(".alert")) == [reason] and tab.is_disabled("Move the day")
+    }
+
+    tab.type("New date", "2027-03-15")
+    expect tab.has_text(css("main"), "please phone apartments 1 and 2.")
+    expect not tab.is_disabled("Move the day")
+  })
+}
+
+test "only a coordinator is offered a move, and only until the crew reports" with test_tabs {
+  play(() => {
+    Scene { admin, ann, elm, ids } = booked_for_march_8()
+    wait(24h * 8)
+    (address, (crew, _)) = ("/days/{march(8)}/{elm}", invited("cy", :crew))
+    expect admin.open_tab(address).is_visible("Move this day")
+    expect not crew.open_tab(address).is_visible("Move this day")
+    for other in [ann, copy crew] {
+      expect not other.open_tab("{address}/move").is_visible("New date")
+    }
+
+    crew.send(Server.reports.set_connected(ids[0], march(8), elm, true))
+    expect not admin.open_tab(address).is_visible("Move this day")
+  })
+}
+
+test "a home that's added while the coordinator is looking stops the move" with test_tabs {
+  play(() => {
+    Scene { admin, elm, .. } = booked_for_march_8()
+    (other, _) = invited("di", :coordinator)
+    _ = add_home(admin, elm, "3", days_waited: 1, ticks: [8, 10])
+    tab = admin.open_tab("/days/{march(8)}/{elm}/move")
+    tab.type("New date", "2027-03-10")
+    confirm_day(other, elm, 8)
+    wait(each(0s, 10s))  // The page may have heard of it by now.
+    tab.click("Move the day")
+    expect tab.has_text(css("body"), "changed") and work_lists(admin, elm) == ["8: 1 2 3"]
+
+    tab.reload()
+    tab.click("Move the day")
+    expect work_lists(admin, elm) == ["10: 1 2 3"]
   })
 }

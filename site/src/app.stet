@@ -6,6 +6,7 @@ import ./buildings_screen
 import ./days_screen
 import ./home_screens
 import ./layout { Layout }
+import ./move_screen
 import ./people_screen
 import ./plan_screen
 import ./reset_screens

@@ -27,7 +27,10 @@ view WorkListScreen(date: Date, building_id: Text) at "/days/{date}/{building_id
       </p>
     </hgroup>
     <div class="row no-print">
-      if @work.may_cancel { <CancelButton work={@work}/> }
+      if @work.may_cancel {
+        <a class="button ghost" href="/days/{date}/{building_id}/move">"Move this day"</a>
+        <CancelButton work={@work}/>
+      }
       <button on.click={Window.print()}><Icon name={icons.printer}/>"Print"</button>
     </div>
   </header>
