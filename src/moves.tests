@@ -1,4 +1,5 @@
-import calls { Edit }
+import calls { Edit, ExportCall }
+import tasks
 import test_tabs { css }
 import server/scenarios { TestClient, becomes_true, checkpoint, kill, set_peer, start, wait }
 import ./account { signed_in }
@@ -8,8 +9,8 @@ import ./dates
 import ./main { play }
 import ./model { Limits }
 import ./neighborhood {
-  add_building, add_home, approved, confirm_day, finish_day, home_of, move_day, moving, page_of,
-  registered, set_crews, tick,
+  add_building, add_home, approved, confirm_day, confirmation, finish_day, move_day, moving,
+  page_of, registered, set_crews, tick,
 }
 import ./notices { letters_to, mail_to }
 import ./people { id_of, invited }
@@ -301,7 +302,7 @@ test "a household that moves gets one email, which names both dates" {
 
 // Returns what Ann is sent about these steps once mail is back, in no particular order.
 fn mail_after_outage(steps: fn()) -> List<Text> {
-  set_peer("smtp", :down)
+  set_peer("smtp", :down, optional: true)
   steps()
   wait(20s)
   kill()
@@ -399,6 +400,61 @@ test "a move's email doesn't overtake an earlier one that the relay is slow to t
     }
 
     expect mail_to("ann", since) == [earlier, moved(10, 15)]
+  })
+}
+
+// ## Races and crashes
+
+// Sends two calls at once, in every order, and returns whether each succeeded.
+fn race(clients: [TestClient], both: [ExportCall<()>]) -> List<Bool> {
+  simulate(only: [], () => tasks.map_index(2, i => clients[i].post_call(both[i]).status() == 200))
+}
+
+test "of a move and another coordinator's decision at once, just one happens" {
+  set_time_limit(2m)
+  play(() => {
+    Scene { admin, elm, ids, .. } = booked_for_march_8()
+    (other, _) = invited("di", :coordinator)
+    oak = add_oak_tower(admin, 10)
+    _ = add_home(admin, elm, "3", ticks: [8, 10])
+    (rival, lists_if_it_wins) = each<(ExportCall<()>, List<Text>)>(
+      (moving(other, elm, 8, 15), ["15: 1 2"]),
+      (Server.days.cancel(march(8), elm, Seen.of(ids)), []),
+      (confirmation(other, elm, 8), ["8: 1 2 3"]),
+      (confirmation(other, oak, 10), ["8: 1 2"]),
+    )
+    succeeded = race([copy admin, other], [moving(admin, elm, 8, 10), rival])
+    expect succeeded[0] != succeeded[1]
+    expect work_lists(admin, elm) == if succeeded[0] { ["10: 1 2"] } else { lists_if_it_wins }
+  })
+}
+
+test "a withdrawal of the new date that races a move always leaves the home off that date" {
+  play(() => {
+    Scene { admin, ann, elm, ids } = booked_for_march_8()
+    withdrawing = Server.dates.set(ids[0], march(10), false)
+    succeeded = race([copy admin, ann], [moving(admin, elm, 8, 10), withdrawing])
+    expect succeeded[1]
+    expect work_lists(admin, elm) == if succeeded[0] { ["10: 2"] } else { ["8: 1 2"] }
+  })
+}
+
+test "a day moves whole with its email, or not at all, if the server crashes or its disk fails" {
+  set_time_limit(5m)
+  play(() => {
+    Scene { admin, elm, .. } = booked_for_march_8()
+    (same_call, call) = (admin.with_header("idempotency-key", "k1"), moving(admin, elm, 8, 10))
+    set_peer("smtp", :down, optional: true)
+    reply = simulate(() => same_call.post_call(call))
+    mail = mail_after_outage(() => {})
+    if reply.end == :status(200) or not mail.is_empty() {
+      expect work_lists(admin, elm) == ["10: 1 2"] and mail == [moved(8, 10)]
+    } else {
+      expect work_lists(admin, elm) == ["8: 1 2"]
+    }
+
+    same_call.send(call)
+    expect work_lists(admin, elm) == ["10: 1 2"]
   })
 }
 
