@@ -15,6 +15,7 @@ pub type Step =
   | approve_ann
   | confirm(March, BuildingNumber)
   | cancel(March, BuildingNumber)
+  | move(March, BuildingNumber, to: March)
   | report(HomeNumber, March, is_connected: Bool, is_by_crew: Bool, Reason)
   | finish(March, BuildingNumber, Reason)
   | hold(HomeNumber)
@@ -79,9 +80,15 @@ pub fn Plain.apply(edit self, step: Step) -> Bool {
     }
     :cancel(date, building) => {
       day: PlainDay = (date, building)
-      if not @is_under_way(day) or @connected_on(day) > 0 { return false }
+      if not @may_cancel(day) { return false }
       for number in @booked(day) { @homes[number].booked = none }
       @confirmed.retain(it => it != day)
+    }
+    :move(date, building, new_date) => {
+      if not @may_move((date, building), new_date) { return false }
+      for number in @booked((date, building)) { @homes[number].booked = new_date }
+      @confirmed.retain(it => it != (date, building))
+      @confirmed.push((new_date, building))
     }
     :report(number, date, is_connected, is_by_crew, reason) => {
       return @report(number, date, is_connected, is_by_crew, reason)
@@ -116,6 +123,22 @@ pub fn Plain.apply(edit self, step: Step) -> Bool {
   }
 
   true
+}
+
+fn Plain.may_cancel(self, day: PlainDay) -> Bool { @is_under_way(day) and @connected_on(day) == 0 }
+
+// Once the day's homes were back in line, they'd have to be the first for the new date.
+fn Plain.may_move(self, day: PlainDay, new_date: Int) -> Bool {
+  new_day: PlainDay = (new_date, day.1)
+  if not @may_cancel(day) or @confirmed.has(new_day) { return false }
+  group = @booked(day)
+  var canceled = copy self
+  for number in group { canceled.homes[number].booked = none }
+  first_in_line = canceled.free(new_day)
+  @is_open(new_day)
+    and first_in_line[..min(group.size, first_in_line.size)] == group
+    and @homes_short(day.1, group) == 0
+    and not (group.has(0) and @is_unsettled(new_date))
 }
 
 fn Plain.may_answer(self, number: Int, date: Int, is_ticked: Bool) -> Bool {

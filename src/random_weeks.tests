@@ -15,11 +15,11 @@ import ./homes
 import ./main { play }
 import ./model { Hold, Reason }
 import ./neighborhood {
-  add_building, add_home, confirm_day, finish_day, registered, set_crews, tick,
+  add_building, add_home, confirm_day, finish_day, move_day, registered, set_crews, tick,
 }
 import ./notices { mail_to }
 import ./people { invited }
-import ./plain_model { Plain, PlainDay, PlainHome, Step }
+import ./plain_model { BuildingNumber, March, Plain, PlainDay, PlainHome, Step }
 import ./ranking
 import ./reports
 import ./access
@@ -74,7 +74,7 @@ fn World.try_step(edit self, step: Step) -> Bool {
 fn refusal_of(step: Step, plain: Plain) -> Text {
   match step {
     :approve_ann => "not_found"  // The home that she registered has been merged away.
-    :cancel(date, building) | :finish(date, building, _)
+    :cancel(date, building) | :move(date, building, _) | :finish(date, building, _)
       if not plain.confirmed.has((date, building)) => "not_found"
     :finish(date, building, _) if plain.final_lists.has((date, building)) => "forbidden"
     :report(number, date, _, is_by_crew, _) => {
@@ -107,6 +107,7 @@ fn World.send(self, step: Step) {
       seen = Seen.of(@visits(@admin, (date, building)).map(it => it.home_id))
       @admin.send(Server.days.cancel(march(date), @building_ids[building], seen))
     }
+    :move(date, building, new_date) => move_day(@admin, @building_ids[building], date, new_date)
     :report(number, date, is_connected, is_by_crew, reason) => {
       (id, building_id) = (@home_ids[number], @building_ids[@plain.homes[number].building])
       explanation = reports.Explanation { reason, remark }
@@ -233,7 +234,7 @@ fn likely_step(edit rng: random.Rng, plain: Plain) -> Step {
     (number, date, building) = (rng.below(8), 3 + rng.below(6), rng.below(2))
     (is_on, is_by_crew) = (rng.below(3) > 0, rng.below(2) > 0)
     reason = Reason.all[rng.below(3)]
-    step: Step = match rng.below(43) {
+    step: Step = match rng.below(49) {
       0..=5 => :answer(number, date, is_on)
       6..=7 => :answer(0, date, is_on)
       8..=10 => :ann_answers(date, is_on)
@@ -244,6 +245,7 @@ fn likely_step(edit rng: random.Rng, plain: Plain) -> Step {
       26 => :set_crews(1 + rng.below(2))
       27 => :hold(number)
       28..=29 => :release(number)
+      30..=35 => :move(date, building, 3 + rng.below(6))
       else => :report(number, date, is_on, is_by_crew, reason)
     }
 
@@ -258,6 +260,42 @@ test "a busy week goes just as it would in a plain model" (seed: u64) {
     var world = World(), rng = random.new(seed)
     for _ in 0..8 {
       for _ in 0..7 { _ = world.try_step(likely_step(edit rng, world.plain)) }
+      _ = world.try_step(:sleep)
+    }
+  })
+}
+
+// A move is seldom allowed as things stand. So this has the day's homes tick the new date, and
+// their neighbors withdraw it, before the move itself.
+fn steps_to_move(
+  plain: Plain,
+  date: March,
+  building: BuildingNumber,
+  new_date: March,
+) -> List<Step> {
+  var steps = List<Step>()
+  for number in 0..8 {
+    home = plain.homes[number]
+    if home.building == building and home.ticks.has(new_date) != (home.booked == date) {
+      steps.push(:answer(number, new_date, home.booked == date))
+    }
+  }
+
+  steps + [:move(date, building, new_date)]
+}
+
+test "days are moved just as they would be in a plain model" (seed: u64) {
+  set_time_limit(10m)
+  play(() => {
+    var world = World(), rng = random.new(seed)
+    for _ in 0..4 {
+      for _ in 0..3 { _ = world.try_step(likely_step(edit rng, world.plain)) }
+      for (date, building) in copy world.plain.confirmed {
+        for step in steps_to_move(world.plain, date, building, 3 + rng.below(6)) {
+          if step is :move(_, _, _) or rng.below(5) > 0 { _ = world.try_step(step) }
+        }
+      }
+
       _ = world.try_step(:sleep)
     }
   })
@@ -295,6 +333,7 @@ fn days_expected(mail: [Text]) -> List<Int> {
   [3, 4, 5].filter(day => {
     latest = mail.last_where(it => it.contains(calendar.in_words(march(day)))) else return false
     latest.starts_with("Your gas connection is booked")
+      or latest.ends_with(" to {calendar.in_words(march(day))}.")
   })
 }
 
@@ -319,9 +358,16 @@ test "a resident's mail says which day they're booked for, and no other" (seed: 
         for _ in 0..3 {
           steps = steps_for_ann(world.plain, Reason.all[rng.below(3)])
           if steps.is_empty() { break }
-          step = steps[rng.below(steps.size)]
-          _ = world.plain.apply(step)
-          world.send(step)
+          chosen = if world.plain.homes[0].booked is some(date) and rng.below(3) == 0 {
+            steps_to_move(world.plain, date, 0, 3 + rng.below(3))
+          } else {
+            [steps[rng.below(steps.size)]]
+          }
+
+          for step in chosen {
+            if world.plain.apply(step) { world.send(step) }
+          }
+
           wait(20s)
         }
 
