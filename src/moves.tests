@@ -224,7 +224,11 @@ test "a move passes over nobody who has waited longer, unless they're on hold" {
   play(() => {
     scene = booked_for_march_8()
     Scene { admin, elm, .. } = scene
-    id = add_home(admin, elm, "3", days_waited: 6, ticks: [10])
+    _ = add_home(admin, elm, "4", days_waited: 1, ticks: [8, 10])
+    confirm_day(admin, elm, 8)
+
+    // It's ahead of all three, or only of the last.
+    id = add_home(admin, elm, "3", days_waited: each(6, 2), ticks: [10])
     expect_refusal(
       scene,
       10,
@@ -233,6 +237,14 @@ test "a move passes over nobody who has waited longer, unless they're on hold" {
 
     neighborhood.hold_home(admin, id)
     move_day(admin, elm, 8, 10)
+  })
+}
+
+test "a move doesn't pass over a neighbor even if it would leave them a place" {
+  play(() => {
+    Scene { admin, elm, .. } = booked_for_march_8()
+    _ = add_home(admin, elm, "3", days_waited: 6, ticks: [10])
+    expect move_day(admin, elm, 8, 10) fails e and e.message.starts_with("Moving would pass over")
   })
 }
 

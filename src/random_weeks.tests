@@ -281,6 +281,7 @@ fn steps_to_move(
     }
   }
 
+  steps.sort_by(it => it is :answer(_, _, false))
   steps + [:move(date, building, new_date)]
 }
 
@@ -288,11 +289,19 @@ test "days are moved just as they would be in a plain model" (seed: u64) {
   set_time_limit(10m)
   play(() => {
     var world = World(), rng = random.new(seed)
-    for _ in 0..4 {
+    for _ in 0..8 {
+      _ = world.try_step(:answer(rng.below(5), 3 + rng.below(3), rng.below(2) > 0))
+    }
+
+    _ = world.try_step(:confirm(3 + rng.below(3), 0))
+    for _ in 0..3 {
       for _ in 0..3 { _ = world.try_step(likely_step(edit rng, world.plain)) }
       for (date, building) in copy world.plain.confirmed {
-        for step in steps_to_move(world.plain, date, building, 3 + rng.below(6)) {
-          if step is :move(_, _, _) or rng.below(5) > 0 { _ = world.try_step(step) }
+        // The move is tried after each tick or withdrawal, so that it's only just allowed.
+        new_date = [3, 4, 5, 8][rng.below(4)]
+        for step in steps_to_move(world.plain, date, building, new_date) {
+          if world.try_step(:move(date, building, new_date)) { break }
+          _ = world.try_step(step)
         }
       }
 
@@ -351,6 +360,10 @@ test "a resident's mail says which day they're booked for, and no other" (seed: 
   play(() => {
     var world = World(), rng = random.new(seed)
     since = checkpoint()
+    if rng.below(2) == 0 {
+      for step in [Step.approve_ann, :confirm(3, 0)] { expect world.try_step(step) }
+    }
+
     for _ in 0..5 {
       // Without quiet days, a booking would seldom last until its date.
       for _ in 0..3 * rng.below(2) {
