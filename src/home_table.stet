@@ -1,4 +1,4 @@
-// The table of homes, its indexes, and the three edits that change many of its rows at once. Their
+// The table of homes, its indexes, and the edits that change many of its rows at once. Their
 // claims are what the proofs of `State.rules` rest on.
 import time { Date }
 import server/store
@@ -86,13 +86,32 @@ pub fn book(edit homes: Homes, ids: [Text], day: DayKey) {
 }
 
 // Puts the homes that are booked for a day back in line.
-pub fn release(edit homes: Homes, day: DayKey) {
+pub fn release(edit homes: Homes, day: DayKey) { set_status_on(edit homes, day, :waiting) }
+
+// Books a day's homes for a date on which their building has no day.
+pub fn move(edit homes: Homes, day: DayKey, new_date: Date) {
+  claim homes.rows_with(it => it.booked, (new_date, day.1)).size()
+    == (old homes).rows_with(it => it.booked, day).size()
+  claim new_date == day.0 or homes.rows_with(it => it.booked, day).size() == 0
+
+  count = booked_on(homes, day).size
+  set_status_on(edit homes, day, :booked(new_date))
+  prove every id: Text {
+    new_date == day.0 or not homes.rows_with(it => it.booked, day).has(id)
+  }
+
+  if booked_on(homes, (new_date, day.1)).size != count {
+    panic("nobody is booked for a day that's off")
+  }
+}
+
+fn set_status_on(edit homes: Homes, day: DayKey, status: Status) {
   claim every id: Text {
     identical(
       homes.row(id),
       with_status(
         (old homes).row(id),
-        :waiting,
+        status,
         (old homes).row(id) is some(home) and is_booked(home, day),
       ),
     )
@@ -101,10 +120,10 @@ pub fn release(edit homes: Homes, day: DayKey) {
   ids = booked_on(homes, day)
   for done, home_id in ids {
     invariant every id: Text {
-      identical(homes.row(id), with_status((old homes).row(id), :waiting, ids[..done].has(id)))
+      identical(homes.row(id), with_status((old homes).row(id), status, ids[..done].has(id)))
     }
 
-    _ = homes.update(home_id, home => { home.status = :waiting })
+    _ = homes.update(home_id, home => { home.status = status })
   }
 }
 

@@ -40,6 +40,12 @@ pub fn Turnout.new(homes: Homes, day: DayKey) -> Turnout {
     }
   }
 
+  claim every id: Text {
+    if homes.row(id) is some(home) and is_booked(home, day) {
+      result.booked.has(place_of((id, home)))
+    }
+  }
+
   in_building = home_table.in_building(homes, day.1)
   waiting = in_building.filter(((_, home)) => home.status is :waiting and home.dates.has(day.0))
   Turnout {
