@@ -1,6 +1,6 @@
 # Gas Days
 
-A planner for connecting apartments to piped gas, written in Stet. Residents tick the dates when someone can be home, and see how many more neighbors each date needs. The coordinator gets the possible days ranked by homes served, and confirms one. The crew gets a work list, on paper or on a phone, marks each home as it's connected, and says why any wasn't. A home that isn't ready is put on hold until the coordinator releases it. NOTES.md has the rules.
+A planner for connecting apartments to piped gas, written in Stet. Residents tick the dates when someone can be home, and see how many more neighbors each date needs. The coordinator gets the possible days ranked by homes served, and confirms one, which can later be moved to another date. The crew gets a work list, on paper or on a phone, marks each home as it's connected, and says why any wasn't. A home that isn't ready is put on hold until the coordinator releases it. NOTES.md has the rules.
 
     ADMIN_EMAIL=you@example.com ADMIN_PASSWORD=… stet run --watch    # serves http://127.0.0.1:8081
     stet test     # runs the tests, which need Node 22.15 or later, as --watch does
@@ -13,11 +13,12 @@ No call to the server can break these rules, and each change is also checked aga
 - Nobody is booked for a date that they haven't ticked. A withdrawal is kept until its date passes or is answered again, even when a home is handed over. While it's kept, that date isn't ticked unless a later tick was saved.
 - A home with no account isn't newly booked for a date that a registration of its apartment has withdrawn, unless one of the two homes has ticked it since.
 - Whenever a home is newly booked, its day has the building's minimum or an overdue home, and isn't over its maximum. No neighbor who ticked that date is left waiting if they've waited longer, or as long and were added first.
-- Only a coordinator books a home, only while it's waiting, and only for a date after today. Nobody stays booked for a day that's canceled or finished, and a booked home isn't removed.
-- A booking ends only when a withdrawal of its date is saved or handed over, its day is canceled, or the crew's work is reported once that day has come.
+- Only a coordinator books a home, only while it's waiting or as its day is moved, and only for a date after today. Nobody stays booked for a day that's canceled, moved or finished, and a booked home isn't removed.
+- A booking ends only when a withdrawal of its date is saved or handed over, its day is canceled or moved, or the crew's work is reported once that day has come.
+- A home only goes straight from one day to another if the old day goes, the building had no day on the new date, and all of the day's homes go and no others. Their waits, ticks and histories don't change. Each counts as newly booked, so the rules above hold on the new date.
 - A new day needs a free crew, and no day off or cut in the crews takes that away until its date has passed.
 - Only the crew or a coordinator marks a home as connected, for a day whose list it was on, once that day has come. Undoing the mark may restore that booking, which doesn't count as a new one.
-- A day that's finished, or has a connected home, isn't canceled, and a connected home isn't removed until its day is finished. Undoing every mark lets the day be canceled again.
+- A day that's finished, or has a connected home, isn't canceled or moved, and a connected home isn't removed until its day is finished. Undoing every mark lets the day be canceled again.
 - A home that's left unconnected when its day is finished, or whose mark is undone afterward, gets a miss for that date. The miss's reason decides whether it's held, and "Not ready" has a remark. Nothing else adds a miss, and one only leaves a home's history when the home is marked as connected for that date.
 - A hold begins today, and only by such a miss or by a coordinator's holding a waiting home. A held home isn't booked. Only a coordinator ends a hold, changes its remark or removes its home.
 - A held home's wait stands still, and when the hold ends it's exactly what it was when the hold began.
@@ -28,6 +29,7 @@ These are proved of particular queries and mutations.
 - **Open dates.** A date is open just if it's a working day between the notice and the horizon, has a crew, and hasn't been reported on. A home that isn't approved can tick it without a crew.
 - **The ranking.** Each ranked day is possible, which a held home never helps it to be, and has the right number of homes and longest wait. The days are in order of homes, then wait, then date. A possible day is only left out if the list is full of days that serve at least as many.
 - **Confirming.** The check of a day's date, crew and homes passes just for the possible days. An unsettled withdrawal can still hold one up, and that none does so needlessly is only tested. A confirmation fills its day as far as it can, and changes exactly the homes whose ids the coordinator's screen sent.
+- **Moving.** The check of the date passes just if the crew hasn't reported on the day, and the new date is open and has no day for that building. The check of the homes passes just if each has ticked it, no waiting neighbor who has is ahead of any of them, and they're within the building's limits. As with confirming, that an unsettled withdrawal holds up no move needlessly is only tested. A move changes exactly the homes whose ids the screen sent, and no other day, and records who moved it.
 - **A home's page.** It has every date from today to the horizon, and any later tick. Its place in line, each date's count of neighbors and the number that it still needs are as src/counts.stet defines them.
 - **Held neighbors.** Removing a held home would change none of those counts or places for its neighbors, and would open or close no date. That their whole page would be the same is tested.
 - **Handovers.** Merging two homes keeps the listed one's hold and history, and also its wait if it's recorded as ever having been held.
@@ -40,7 +42,7 @@ These are proved of particular queries and mutations.
 
 ### Where the proofs stop
 - They take today's date in the neighborhood as given, and working it out is only tested. "Added first" means having the lower id, and they take the store's word that later ids are higher.
-- Three things are checked at run time instead: no home is chosen twice for one day, no change puts an apartment in line twice, and every home has a building and a household.
+- Four things are checked at run time instead: no home is chosen twice for one day, a moved day has as many homes as it had, no change puts an apartment in line twice, and every home has a building and a household.
 - That no day is ranked twice is only tested. So is which of two days with as many homes makes a full list.
 - "Nobody home" holds a home just if an earlier absence is on record. Keeping that record through releases and corrections is only tested, and so is recording that a home has been held.
 - A booking over 13 weeks away could end by a bare untick, with no withdrawal saved. No schedule opens such a date.
@@ -67,14 +69,14 @@ One simple rule compares their letters and numbers (NOTES.md), and it can be wro
 
 ## What's only tested
 - Which names are the same apartment, on generated spellings, and what a handover keeps of two generated notes.
-- Generated steps in two buildings, with crews, a handover, reports, holds and releases, are compared with a plain model. After each step that covers the ranking and its near misses, the confirmed days and their flags, the work lists and their warnings, and every listed home's page, with its wait and its misses.
-- Generated bookings, withdrawals, reports, holds and mail outages are compared with what a resident's email would lead them to expect.
+- Generated steps in two buildings, with crews, a handover, moves, reports, holds and releases, are compared with a plain model. After each step that covers the ranking and its near misses, the confirmed days and their flags, the work lists and their warnings, and every listed home's page, with its wait and its misses.
+- Generated bookings, moves, withdrawals, reports, holds and mail outages are compared with what a resident's email would lead them to expect. The server hands the relay one of an account's emails at a time, but can't control their order after that, and gives up on one after three days of outage.
 - Privacy is also tried on the whole server. Scenes of ticks, bookings, withdrawals and reports are played twice with the neighbors swapped, and the resident's replies are compared. The test can't make up a call that resets a password.
 - That a miss is saved with the reason and the remark that were entered, that the crew sees a history only on an unfinished work list, the order of requests for a release, the wait that a held home is shown, and the reminders to phone.
-- Who may call each route, the totals, the review of a day, refusing other decisions from a screen that's out of date, the email and all the screens. There are scenes for races, lost replies and crashes.
+- Who may call each route, the totals, the review of a day or a move, refusing other decisions from a screen that's out of date, the email and all the screens. There are scenes for races, lost replies and crashes.
 
 ## The code
-Start at src/model.stet for the data, src/state.stet for the rules, src/access.stet for who may see what, src/queue.stet for how a day's homes are chosen, and src/holding.stet for what a miss or a release does. The screens are in site/src/.
+Start at src/model.stet for the data, src/state.stet for the rules, src/access.stet for who may see what, src/queue.stet for how a day's homes are chosen, src/moves.stet for when a day can be moved, and src/holding.stet for what a miss or a release does. The screens are in site/src/.
 
 The page uses Stet's look, data tables, dialogs, toasts, menus, combobox and icons. The calendar is a grid of checkboxes and not a data table, since it has nothing to sort or filter. Requests for a release and a home's misses are plain lists, since each has one fixed order. It has no tabs, since each screen has an address, and no tooltips, since most residents will be on a phone.
 
