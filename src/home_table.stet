@@ -85,8 +85,22 @@ pub fn book(edit homes: Homes, ids: [Text], day: DayKey) {
   if booked_on(homes, day).size != booked_before + ids.size { panic("no home is chosen twice") }
 }
 
+// The homes that were booked for a day have this status, and nothing else has changed.
+spec fn has_status_on(homes: Homes, earlier: Homes, day: DayKey, status: Status) -> Bool {
+  every id: Text {
+    identical(
+      homes.row(id),
+      with_status(earlier.row(id), status, earlier.row(id) is some(home) and is_booked(home, day)),
+    )
+  }
+}
+
 // Puts the homes that are booked for a day back in line.
-pub fn release(edit homes: Homes, day: DayKey) { set_status_on(edit homes, day, :waiting) }
+pub fn release(edit homes: Homes, day: DayKey) {
+  claim has_status_on(homes, old homes, day, :waiting)
+
+  set_status_on(edit homes, day, :waiting)
+}
 
 // Books a day's homes for a date on which their building has no day.
 pub fn move(edit homes: Homes, day: DayKey, new_date: Date) {
@@ -106,16 +120,7 @@ pub fn move(edit homes: Homes, day: DayKey, new_date: Date) {
 }
 
 fn set_status_on(edit homes: Homes, day: DayKey, status: Status) {
-  claim every id: Text {
-    identical(
-      homes.row(id),
-      with_status(
-        (old homes).row(id),
-        status,
-        (old homes).row(id) is some(home) and is_booked(home, day),
-      ),
-    )
-  }
+  claim has_status_on(homes, old homes, day, status)
 
   ids = booked_on(homes, day)
   for done, home_id in ids {
