@@ -10,15 +10,15 @@ Sign in as that admin, set the time zone, and list a building. Residents join by
 
 ## What's proved
 No call to the server can break these rules, and each change is also checked against them before it's saved.
-- Nobody is booked for a date that they haven't ticked. A withdrawal is kept until its date passes or is answered again, even when a home is handed over. While it's kept, that date isn't ticked unless a later tick was saved.
-- A home with no account isn't newly booked for a date that a registration of its apartment has withdrawn, unless one of the two homes has ticked it since.
+- Nobody is booked for a date that they haven't ticked. A withdrawn date stays withdrawn until it passes or is ticked again. That holds through a handover, which is when a household that a coordinator listed joins, and its two homes become one.
+- If a household that's listed with no account registers and withdraws a date, its listed home isn't newly booked for that date, even before the approval. A later tick on either home undoes that.
 - Whenever a home is newly booked, its day has the building's minimum or an overdue home, and isn't over its maximum. No neighbor who ticked that date is left waiting if they've waited longer, or as long and were added first.
 - Only a coordinator books a home, only while it's waiting or as its day is moved, and only for a date after today. Nobody stays booked for a day that's canceled, moved or finished, and a booked home isn't removed.
 - A booking ends only when a withdrawal of its date is saved or handed over, its day is canceled or moved, or the crew's work is reported once that day has come.
-- A home only goes straight from one day to another if the old day goes, the building had no day on the new date, and all of the day's homes go and no others. Their waits, ticks and histories don't change. Each counts as newly booked, so the rules above hold on the new date.
+- A move takes all of a day's homes and no others, to a date on which their building has no day, and the old day goes. Their waits, ticks and histories don't change. Each counts as newly booked, so the rules above hold on the new date. Nothing else takes a home straight from one day to another.
 - A new day needs a free crew, and no day off or cut in the crews takes that away until its date has passed.
 - Only the crew or a coordinator marks a home as connected, for a day whose list it was on, once that day has come. Undoing the mark may restore that booking, which doesn't count as a new one.
-- A day that's finished, or has a connected home, isn't canceled or moved, and a connected home isn't removed until its day is finished. Undoing every mark lets the day be canceled again.
+- A day that's finished, or has a connected home, isn't canceled or moved, and a connected home isn't removed until its day is finished. A mark that has been undone doesn't count.
 - A home that's left unconnected when its day is finished, or whose mark is undone afterward, gets a miss for that date. The miss's reason decides whether it's held, and "Not ready" has a remark. Nothing else adds a miss, and one only leaves a home's history when the home is marked as connected for that date.
 - A hold begins today, and only by such a miss or by a coordinator's holding a waiting home. A held home isn't booked. Only a coordinator ends a hold, changes its remark or removes its home.
 - A held home's wait stands still, and when the hold ends it's exactly what it was when the hold began.
@@ -26,13 +26,16 @@ No call to the server can break these rules, and each change is also checked aga
 
 These are proved of particular queries and mutations.
 - **Withdrawing.** A resident whose home isn't connected can withdraw any date up to the day itself, and that removes both the tick and the booking. Each tick or withdrawal of a date in the next 13 weeks is saved as the latest.
-- **Open dates.** A date is open just if it's a working day between the notice and the horizon, has a crew, and hasn't been reported on. A home that isn't approved can tick it without a crew.
+- **Open dates.** A date is open just if it's a working day between the notice and the horizon, has a crew, and hasn't been reported on.
 - **The ranking.** Each ranked day is possible, which a held home never helps it to be, and has the right number of homes and longest wait. The days are in order of homes, then wait, then date. A possible day is only left out if the list is full of days that serve at least as many.
-- **Confirming.** The check of a day's date, crew and homes passes just for the possible days. An unsettled withdrawal can still hold one up, and that none does so needlessly is only tested. A confirmation fills its day as far as it can, and changes exactly the homes whose ids the coordinator's screen sent.
-- **Moving.** The check of the date passes just if the crew hasn't reported on the day, and the new date is open and has no day for that building. The check of the homes passes just if each has ticked it, no waiting neighbor who has is ahead of any of them, and they're within the building's limits. As with confirming, that an unsettled withdrawal holds up no move needlessly is only tested. A move changes exactly the homes whose ids the screen sent, and no other day, and records who moved it.
-- **A home's page.** It has every date from today to the horizon, and any later tick. Its place in line, each date's count of neighbors and the number that it still needs are as src/counts.stet defines them.
+- **Confirming.** Its check passes just for the days that are possible. A confirmation fills its day as far as it can, and books exactly the homes that the coordinator was shown as "Will be booked". That doesn't cover the homes shown as "Already booked", which may have been moved since (REVIEWS.md).
+- **Moving.** A move is of exactly the homes that the coordinator was shown, changes no other day, and records who made it. Its checks of the date and the homes pass just if:
+  - the crew hasn't reported on the day, and the new date is open and has no day for that building
+  - every home has ticked the new date, and no waiting neighbor who has ticked it is ahead of any of them
+  - the day has the minimum or an overdue home, and isn't over the maximum
+- **A home's page.** It has every date from today to the horizon, and any later tick. Its place in line is right, and so are each date's count of neighbors and the number that it still needs. A date counts the waiting neighbors who have ticked it, and those who are booked for it (src/counts.stet).
 - **Held neighbors.** Removing a held home would change none of those counts or places for its neighbors, and would open or close no date. That their whole page would be the same is tested.
-- **Handovers.** Merging two homes keeps the listed one's hold and history, and also its wait if it's recorded as ever having been held.
+- **Handovers.** The merged home keeps the listed one's hold and history. If the listed home has ever been held, it keeps that one's wait too.
 - **Households.** A name, apartment, phone and note can be read through only one function, apart from the check of the rules. It answers only for the resident, a coordinator, or the crew while that home is on an unfinished work list.
 - **Privacy.** A resident's replies and refusals depend on nothing but these (src/privacy.stet), and so never on a neighbor's reason or remark:
   - the time, their own name, home and household, the buildings and the schedule
@@ -42,18 +45,21 @@ These are proved of particular queries and mutations.
 
 ### Where the proofs stop
 - They take today's date in the neighborhood as given, and working it out is only tested. "Added first" means having the lower id, and they take the store's word that later ids are higher.
+- They know which homes a coordinator was shown from the list that the screen sends. That it sends the right list is only tested.
+- That a confirmation or a move goes ahead once it passes those checks is only tested. An unsettled withdrawal (NOTES.md) can still hold either up.
+- A move is proved to land on an open date. That a confirmation or a tick is refused on every closed date is only tested. So is that a tick is accepted on an open one, and which dates a home can tick before it's approved.
 - Four things are checked at run time instead: no home is chosen twice for one day, a moved day has as many homes as it had, no change puts an apartment in line twice, and every home has a building and a household.
 - That no day is ranked twice is only tested. So is which of two days with as many homes makes a full list.
-- "Nobody home" holds a home just if an earlier absence is on record. Keeping that record through releases and corrections is only tested, and so is recording that a home has been held.
-- A booking over 13 weeks away could end by a bare untick, with no withdrawal saved. No schedule opens such a date.
-- A withdrawal on a registration doesn't end the listed home's booking until the approval. The warnings meanwhile are only tested. Anyone can register a listed apartment that has no account, and so hold up its day until a coordinator declines them.
+- "Nobody home" holds a home just if an earlier absence is on record. Keeping that record through releases and corrections is only tested. So is recording that a home has been held, and which homes were on a finished day's list.
+- A withdrawal of a date over 13 weeks away isn't saved, so the rules about withdrawals leave those out. No schedule opens such a date.
+- A withdrawal on a registration doesn't end the listed home's booking until the approval. The warnings meanwhile are only tested. Anyone can register a listed apartment that has no account, and so hold up its day or its move until a coordinator declines them.
 - A withdrawal is lost if its home is removed, and those made before withdrawals were saved can't overrule a tick in a handover.
 - The privacy proof names each export that it covers, which today is all that a resident can call about homes and days. It doesn't cover joining, signing in, passwords, mail, timing or what a mutation saves. It's about accounts with the resident's role, since the crew sees work lists.
 
 ### What a resident can still work out
 The counts are exact, so someone who watches them and knows their neighbors can learn more than they show.
 - If a date's count is none of the neighbors or all of them, it says the same of each. With one neighbor, that's always so.
-- A booked home leaves the counts of its other dates, since it can no longer help them. That looks like a withdrawal, but a resident who knows who was booked learns which other dates they had ticked.
+- A booked home leaves the counts of its other dates, since it can no longer help them. That looks like a withdrawal, but a resident who knows who was booked learns which other dates they had ticked. When a day is moved, its homes leave the old date's count and join the new one's, which can give away both dates.
 - The longest-waiting go first, so a resident who knows the line may be able to tell who is on a day. One who is booked for a day below the minimum, and isn't overdue, knows that an overdue neighbor is on it.
 - Approved residents of other buildings see when every crew is busy. Someone who compares pages with one of them can find a day that their own page doesn't show.
 - A held neighbor leaves the counts as a removed one does, and comes back when it's released. A resident who knows who that was learns which dates they had ticked, and may guess that a visit failed.
@@ -70,7 +76,7 @@ One simple rule compares their letters and numbers (NOTES.md), and it can be wro
 ## What's only tested
 - Which names are the same apartment, on generated spellings, and what a handover keeps of two generated notes.
 - Generated steps in two buildings, with crews, a handover, moves, reports, holds and releases, are compared with a plain model. After each step that covers the ranking and its near misses, the confirmed days and their flags, the work lists and their warnings, and every listed home's page, with its wait and its misses.
-- Generated bookings, moves, withdrawals, reports, holds and mail outages are compared with what a resident's email would lead them to expect. The server hands the relay one of an account's emails at a time, but can't control their order after that, and gives up on one after three days of outage.
+- Generated bookings, moves, withdrawals, reports, holds and mail outages are compared with what a resident's email would lead them to expect. The server hands the relay one of an account's emails at a time, but can't control their order after that. It gives up on one after three days of outage, or at once if the relay rejects it, and nobody is then reminded to phone.
 - Privacy is also tried on the whole server. Scenes of ticks, bookings, withdrawals and reports are played twice with the neighbors swapped, and the resident's replies are compared. The test can't make up a call that resets a password.
 - That a miss is saved with the reason and the remark that were entered, that the crew sees a history only on an unfinished work list, the order of requests for a release, the wait that a held home is shown, and the reminders to phone.
 - Who may call each route, the totals, the review of a day or a move, refusing other decisions from a screen that's out of date, the email and all the screens. There are scenes for races, lost replies and crashes.
