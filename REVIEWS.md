@@ -25,3 +25,38 @@ README.md names each of these gaps. I saw each happen, and each could hurt someo
 3. **A stranger can hold up a move.** Anyone can join, register a listed apartment that has no account, and withdraw its dates. The move is refused until a coordinator declines them, and nothing stops them from registering again.
 4. **One household can count as two.** "4B" and "No. 4B" were approved as two homes, and met a minimum of 2 by themselves.
 5. **The counts can give away a day for one overdue home.** A neighbor's page showed 1 on each of March 8, 10 and 15, then on March 8 alone once it was confirmed, and then on March 10 alone once it was moved. Someone who knows who has waited longest can tell when that household will be home.
+
+## 2027-01-08, a second review of the same code
+I left moves alone, and didn't try the findings above again. I tried these in scenes, in Chromium, and on the built server with a test mail relay:
+- Work lists printed on A4, with 3 homes and with 60, and on a phone. A list left open past midnight, and a crew member who is demoted while looking at one.
+- Marking homes and finishing a day while offline, with a late request or a lost reply, across a reload, and while someone else withdraws, finishes or moves it.
+- Holds, corrections and handovers, two coordinators editing one schedule or building, filters on odd building names, browsers in other time zones and languages, and random clicks.
+- Nine deferred mailboxes among good ones, a restart with deferred mail, an upgrade from the first release, a journal cut short, two servers on one folder, and ADMIN_EMAIL set to a resident's address.
+
+### Bugs
+**1. A link in one household's note cuts its neighbors' notes and the "Connected" boxes off the printed work list.**
+- **Input.** Book homes 1, 2 and 3 for one day, with these notes, and print the work list from Chromium on A4.
+  - Home 1: `Side entrance is here: https://www.google.com/maps/place/Elm+Court/@51.5237629,-0.1584743,17z/data=!3m1!4b1!4m6!3m5!1s0x48761acf33628211:0x445d7677a88322e1`
+  - Home 2: `Deaf, so please text first and then wait at the street door for five minutes. The meter is behind the fridge, and the landlord has to be there before you move it. Do not use the lift.`
+- **Right answer.** The paper has each note in full, and a box for each home. README.md says that the crew gets its list "on paper or on a phone", and both notes are well within the 300 characters that any resident may enter.
+- **What it did.** The table runs off the sheet, with no warning. The "Connected" column is missing for every home. Home 2's note reads "…and the landlord h", and then "move it. Do not use the lift." on the next line, so the crew loses "has to be there before you". With "Dog inside" as home 1's note, all of it prints. A desktop screen scrolls sideways, and a phone wraps the link.
+
+**2. After a mail outage, a household is emailed a miss that has already been taken back.** This one is minor.
+- **Input.** Home 1 has an account, and is booked for March 8. On that day the relay is down, and the crew finishes with "Not ready" and "Clear the kitchen". Ten minutes later a coordinator marks home 1 as connected. The relay is back an hour after that.
+- **Right answer.** No email about the miss, or one that says that the home is connected. NOTES.md says "After a mail outage, they get just the latest news of each date".
+- **What it did.** It sent "Your home wasn't connected on Monday, March 8. Reason: Not ready. Remark: Clear the kitchen. Your home isn't on hold.", and nothing after it. The home was connected by then, and had no miss in its history.
+
+**3. "Booked" can arrive after "canceled", if the first release queued it.** This is minor, and only matters to a site that still has such mail.
+- **Input.** On a build of commit 501a6a6, confirm a day while the relay answers 451. Stop it, and start today's build on its data. Let the relay take mail again, and cancel the day before the next try.
+- **Right answer.** Only "canceled" is sent, by the same line of NOTES.md. That's what happens if today's build confirms the day too.
+- **What it did.** Households got "Your gas connection on Tuesday, January 12 is canceled", and four minutes later "Your gas connection is booked for Tuesday, January 12". One that had withdrawn got "booked" last as well.
+
+### For the owner to decide
+I saw each of these happen, and each could hurt someone. README.md or NOTES.md names the rule behind most of them.
+1. **One tap on a finished day ends a hold, and undoing the tap doesn't bring that back.** Home 1 was missed on March 8, and a coordinator then held it with "Gas leak behind the stove". That day's list didn't show the hold, and ticking the home's box asked nothing. After the undo, with the original "Nobody home", the remark was gone, and the resident was emailed that the home is in line. Should the tap warn of a hold?
+2. **A handover to the wrong household can't be undone.** Home 1 had no account and was booked. Someone else registered "-1", which counts as "1". The approval says to check the household, but shows neither the listed apartment, name and phone, which are behind a link, nor the account's address. Approving gave "-1" the booking and the wait. Home 1's phone number was overwritten, and it left the reminder to phone. A stranger who registers "1" with the family's name gets the same, and reads the booked date.
+3. **A booked household can withdraw and still be marked "Nobody home".** Listed home 1 was booked for March 8, and its resident registered, and ticked and withdrew that date. No coordinator was emailed, and the plan said only "1 home to approve". The warning is on the work list and under Homes. She was approved after the day, and the absence stayed in her history.
+4. **A second registration for the apartment can bury that withdrawal.** Her partner registered too, and was approved first. The booking stood, both warnings went, and declining her registration didn't mention her withdrawal.
+5. **Nobody is reminded to phone a home with no account that the crew puts on hold.** It gets no email and can't press "We're ready". The finished list had no reminder, and the plan only counted one more hold, so it can stay out of the line without knowing.
+6. **A resident can change a finished day's record.** A missed household removed its own home, and the day went from 1 of 2 connected to 1 of 1. The miss went with it, and no coordinator was emailed.
+7. **A wrong miss can't be corrected while the home is booked again.** Ticking it on the finished list says "That home is no longer on this list", though it's shown there. Nothing says that the later booking is what's in the way.
