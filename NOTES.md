@@ -1,9 +1,7 @@
 # Notes
 
 ## Open questions
-1. **Should a move go ahead without a home that hasn't ticked the new date?** The ticket says that the day's homes go with it, but nobody may be booked for a date that they haven't ticked. Since a move is whole or not at all, it's refused, and names those apartments. The coordinator can ask them and tick it, or cancel and confirm.
-2. **Should a move take along a neighbor who has waited longer, and has ticked the new date?** Nobody may be booked ahead of them, and the ticket says that a move fills no places. So it's refused, even if a place is free, and names those apartments.
-3. **May a day that's short, or over a lowered maximum, be moved as it is?** It may stand on its own date, but nobody may be newly booked for such a day. So the move is refused, as is that of a day with no homes left.
+None.
 
 ## Rules that always hold
 
@@ -80,6 +78,8 @@
 ### Moving a day
 - Any day that could be canceled can be moved, even once its date has come or passed. The new date has to be one that can be booked, and on which the building has no day.
 - The coordinator sees the new work list first, and is reminded to phone the homes with no active account. The move is refused if the homes on the list have changed since.
+- A move is refused if a home on the day hasn't ticked the new date, or a neighbor who has is ahead of one in line, even if a place is free. The refusal names those apartments.
+- A day that's short, has no homes left or is over a lowered maximum may stand on its own date, but can't be moved.
 - A move is judged by the building's limits and the waits on the day that it's made. An unsettled withdrawal of the new date stops it, and one of the old date doesn't.
 - The old date is freed, its work list goes, and the homes keep their ticks. Free places are offered afterward.
 - A household that moves gets one email, which names both dates. If its booking changes again before that's sent, the email names the date that it's booked for by then, or else says only that the old date is off.
