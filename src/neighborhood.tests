@@ -62,6 +62,11 @@ pub fn add_home(
   id
 }
 
+// Apartments 1 and 2 have waited 5 days, and have ticked March 8, 10 and 15. Returns their ids.
+pub fn add_two_homes(admin: TestClient, building_id: Str) -> List<Text> {
+  ["1", "2"].map(it => add_home(admin, building_id, it, days_waited: 5, ticks: [8, 10, 15]))
+}
+
 pub fn tick(resident: TestClient, days: [Int], is_ticked: Bool = true) {
   id = home_of(resident).id
   for day in days { resident.send(Server.dates.set(id, march(day), is_ticked)) }

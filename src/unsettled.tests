@@ -1,8 +1,8 @@
-import calls { Seen }
+import calls { ExportCall, Seen }
 import tasks
 import test_tabs { css }
 import server/scenarios { TestClient, wait }
-import ./account { signed_in }
+import ./account { joined, signed_in }
 import ./apartments { Twins, restart_on_twins }
 import ./approvals
 import ./calendar { march }
@@ -10,9 +10,10 @@ import ./dates
 import ./days { Scene }
 import ./homes { HomePage }
 import ./main { play }
+import ./model { Household }
 import ./neighborhood {
-  add_building, add_home, approve_latest, approved, booked_apartments, confirm_day, confirmation,
-  home_of, registered, tick,
+  add_building, add_home, add_two_homes, approve_latest, approved, booked_apartments, confirm_day,
+  confirmation, family_in, home_of, registered, tick,
 }
 import ./people { invited }
 import ./ranking
@@ -200,5 +201,77 @@ test "a withdrawal that races a confirmation either stops it or is warned of" {
       } else {
         ([200, 200], [true])
       }
+  })
+}
+
+// ## Several registrations for one home
+
+data Couple { admin: TestClient, ann: TestClient, bo: TestClient, elm: Text }
+
+// Ann and then Bo have registered apartment 1, which is listed.
+fn registered_twice() -> Couple {
+  admin = signed_in("admin")
+  elm = add_building(admin)
+  _ = add_two_homes(admin, elm)
+  ann = joined("ann")
+  ann.send(Server.homes.register(Household { ..family_in("Apt 1"), contact_name: "Ann" }, elm))
+  Couple { bo: registered("bo", elm, "1"), admin, ann, elm }
+}
+
+// Returns the call that the approvals would make for this resident if they were opened now.
+fn approval(admin: TestClient, resident: TestClient) -> ExportCall<()> {
+  id = home_of(resident).id
+  applicant = admin.send(Server.approvals.list()).first_where(it => it.id == id)
+  Server.approvals.approve(Seen.of(applicant else panic("they aren't waiting for approval")))
+}
+
+fn ticks_of(resident: TestClient) -> List<Int> {
+  home_of(resident).dates.filter(it => it.is_ticked).map(it => Int(it.date.day))
+}
+
+const ann_first = "Another registration for this home, by Ann, has withdrawn Monday, March 8. Approve or decline that registration first."
+
+test "a second registration isn't approved until the first one's withdrawal is settled"
+    with test_tabs {
+  play(() => {
+    Couple { admin, ann, bo, elm } = registered_twice()
+    tick_and_withdraw(ann)
+    expect admin.send(approval(admin, bo)) fails e and e.message == ann_first
+    expect confirm_day(admin, elm, 8) fails e and e.message == held_up
+
+    tab = admin.open_tab("/homes")
+    expect tab.is_visible(ann_first) and not tab.is_visible("Approve Elm Court 1")
+    if each(true, false) {
+      tab.click("Approve Elm Court Apt 1")
+      expect home_of(ann).status is :waiting and ticks_of(ann) == [10, 15]
+    } else {
+      tab.click("Decline Elm Court Apt 1")
+      expect tab.has_text(css("dialog"), "This discards its withdrawal of Monday, Mar 8.")
+      tab.click("Decline")
+      tab.click("Approve Elm Court 1")
+      expect home_of(bo).status is :waiting and ticks_of(bo) == [8, 10, 15]
+    }
+  })
+}
+
+test "nor is it approved from a screen that was opened before the withdrawal" with test_tabs {
+  play(() => {
+    Couple { admin, ann, bo, elm } = registered_twice()
+    confirm_day(admin, elm, 8)
+    approving = approval(admin, bo)
+    tick_and_withdraw(ann)
+    expect admin.send(approving) fails e and e.message == ann_first
+    expect admin.open_tab("/days/{march(8)}/{elm}").has_text(css(".alert"), warning)
+  })
+}
+
+test "withdrawing a date that the listed home hasn't ticked holds up no approval" {
+  play(() => {
+    Couple { admin, ann, bo, elm } = registered_twice()
+    confirm_day(admin, elm, 8)
+    approving = approval(admin, bo)
+    for is_ticked in [true, false] { tick(ann, [9], is_ticked) }
+    admin.send(approving)
+    expect home_of(bo).status == :booked(march(8))
   })
 }
