@@ -136,6 +136,10 @@ pub State is saved_state.Stored {
     kept_withdrawals = tx.keeps_rule("a withdrawal isn't forgotten", are_remembered)
     proved require kept_withdrawals
 
+    do_outlast = withdrawal_rules.outlast_other_approvals(before, after, today)
+    kept_unsettled = tx.keeps_rule("no approval discards someone else's withdrawal", do_outlast)
+    proved require kept_unsettled
+
     // ## Bookings
     may_book = is_coordinator or booking_rules.books_nobody(before, after)
     kept_booker = tx.keeps_rule("only a coordinator books homes", may_book)

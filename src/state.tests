@@ -318,6 +318,22 @@ test "nobody is booked against an unsettled withdrawal" {
   expect broken_by_booking(["ann", "bo"], before) == ""
 }
 
+test "no approval discards someone else's withdrawal" {
+  var before = sample()
+  change_home(edit before, "bo", home => { home.resident_id = none })
+  for id in ["ed", "flo"] { add_home(edit before, id, :pending, since: 10) }
+  withdraw(edit before, "ed")
+  rule = "no approval discards someone else's withdrawal"
+  (apartment, today, broken) = each(("Flat bo", 17, rule), ("Flat bo", 18, ""), ("9", 17, ""))
+  before.put_household("ed", family_in(apartment))
+  is_declined_too = each(false, true)
+  expect broken_by("office", :coordinator, db => {
+    if is_declined_too { db.remove_home("ed") }
+    db.remove_home("flo")
+    change_home(edit db, "bo", home => { home.resident_id = "flo" })
+  }, before, today) == broken
+}
+
 test "nobody is booked for a day that's off" {
   (rule, before) = ("nobody is booked for a day that's off", with_ann_and_bo_booked())
   expect broken_by("office", :coordinator, db => db.days.remove((march(17), "elm")), before) == rule
