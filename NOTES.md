@@ -18,6 +18,7 @@ None.
 - Nobody is booked ahead of a neighbor who has waited longer and can be home that day.
 - Nobody is booked for a date that they haven't ticked, or have since withdrawn on that home.
 - Nobody is newly booked for a date that they've withdrawn, even while that withdrawal is unsettled. It's unsettled when it was made on a home that isn't approved, its date hasn't passed, and approving that home would untick the date on a listed one.
+- No approval discards another registration's unsettled withdrawal.
 - A home is booked for one day at a time, and only while it's approved and waiting, or as its day is moved.
 - Nobody is booked for a day that's canceled or finished, or for today or a date that has passed.
 - A booking ends only by a withdrawal of its date, a cancellation or a move of its day, or a report on that day.
@@ -66,6 +67,7 @@ None.
 - In a handover, the latest tick or withdrawal of each date stands, whichever of the two homes it was made on. If that withdraws a booked date that hasn't passed, the booking ends.
 - While a withdrawal is unsettled, a confirmation that would newly book the listed home for that date is refused, and names its apartment. The ranking and the counts don't change.
 - A withdrawal on a registration that matches several saved homes is unsettled for each of them that has no account.
+- While one registration has an unsettled withdrawal for a listed home, approving any other for that home is refused. The refusal names that registration's contact and its dates. If two each have one, even of the same date, neither can be approved until the other is declined or its dates are ticked again.
 - If a home with an unsettled withdrawal is already booked, the booking stands until the approval. Coordinators are warned on the work list and beside the registration. Residents and the crew see none of this, so the warning isn't printed.
 - Declining a registration, or removing it from its own page, discards its unsettled withdrawals. The coordinator is told their dates beforehand, and is refused if another has come since.
 - A booked home can't be removed, and only a coordinator removes a connected one, once its day is finished. Disabling an account leaves its home in line. It then gets no email, so the work list reminds the coordinator to phone it, as for a home with no account. The apartments to phone are in door order.

@@ -11,7 +11,7 @@ Sign in as that admin, set the time zone, and list a building. Residents join by
 ## What's proved
 No call to the server can break these rules, and each change is also checked against them before it's saved.
 - Nobody is booked for a date that they haven't ticked. A withdrawn date stays withdrawn until it passes or is ticked again. That holds through a handover, which is when a household that a coordinator listed joins, and its two homes become one.
-- If a household that's listed with no account registers and withdraws a date, its listed home isn't newly booked for that date, even before the approval. A later tick on either home undoes that.
+- If a household that's listed with no account registers and withdraws a date, its listed home isn't newly booked for that date, even before the approval. A later tick on either home undoes that. Until then, if the listed home has that date ticked and it hasn't passed, no other registration is handed that home.
 - Whenever a home is newly booked, its day has the building's minimum or an overdue home, and isn't over its maximum. No neighbor who ticked that date is left waiting if they've waited longer, or as long and were added first.
 - Only a coordinator books a home, only while it's waiting or as its day is moved, and only for a date after today. Nobody stays booked for a day that's canceled, moved or finished, and a booked home isn't removed.
 - A booking ends only when a withdrawal of its date is saved or handed over, its day is canceled or moved, or the crew's work is reported once that day has come.
@@ -52,7 +52,8 @@ These are proved of particular queries and mutations.
 - That no day is ranked twice is only tested. So is which of two days with as many homes makes a full list.
 - "Nobody home" holds a home just if an earlier absence is on record. Keeping that record through releases and corrections is only tested. So is recording that a home has been held, and which homes were on a finished day's list.
 - A withdrawal of a date over 13 weeks away isn't saved, so the rules about withdrawals leave those out. No schedule opens such a date.
-- A withdrawal on a registration doesn't end the listed home's booking until the approval. The warnings meanwhile are only tested. Anyone can register a listed apartment that has no account, and so hold up its day or its move until a coordinator declines them.
+- A withdrawal on a registration doesn't end the listed home's booking until the approval. The warnings meanwhile are only tested. Anyone can register a listed apartment that has no account, and so hold up its day, its move or its household's approval until a coordinator declines them.
+- Once a home has an account, withdrawals on other registrations for its apartment don't count, and nobody is warned of them. So a partner who registers separately can't withdraw its dates, and has to use that account or ask the coordinator.
 - A withdrawal is lost if its home is removed, and those made before withdrawals were saved can't overrule a tick in a handover.
 - The privacy proof names each export that it covers, which today is all that a resident can call about homes and days. It doesn't cover joining, signing in, passwords, mail, timing or what a mutation saves. It's about accounts with the resident's role, since the crew sees work lists.
 

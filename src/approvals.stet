@@ -1,5 +1,6 @@
 // Anyone can join and register a home, so a home only counts once a coordinator has approved it.
 import calls { Seen }
+import time { Date }
 import server/backend { Now, Staff, Tx, User }
 import ./access
 import ./apartments { Door }
@@ -10,6 +11,7 @@ import ./notices
 import ./spelling
 import ./state { State }
 import ./unsettled { Withdrawal }
+import ./withdrawal_rules { is_withdrawn_by_another }
 
 // Whether the apartment is listed already, and if so, whether that home can be handed over.
 pub type Listing = unlisted | without_account(Listed) | refused(reason: Text)
@@ -23,6 +25,7 @@ pub data Applicant {
   household: Household,
   listing: Listing,
   withdrawals: List<Withdrawal> = [],
+  held_up: Text? = none,  // This says which other registrations have to be settled first.
 }
 
 export query list(staff: Staff, now: Now, db: State) -> List<Applicant> {
@@ -34,9 +37,15 @@ export query list(staff: Staff, now: Now, db: State) -> List<Applicant> {
     doors = apartments.doors_in(db, user, building_id)
     withdrawals = unsettled.in_building(db, user, building_id, today)
     for (id, home) in pending {
+      shown = applicant(db, user, id, home, doors)
       applicants.push(Applicant {
-        ..applicant(db, user, id, home, doors),
+        ..shown,
         withdrawals: withdrawals.filter(it => it.registration_id == id),
+        held_up: if shown.listing is :without_account(listed) {
+          unsettled.handover_refusal(db, user, withdrawals, id, listed.home_id)
+        } else {
+          none
+        },
       })
     }
   }
@@ -77,17 +86,19 @@ export mutation approve(staff: Staff, edit db: State, edit tx: Tx, seen: Seen<Ap
   if home.status is not :pending { fail calls.invalid("That home has already been approved.") }
   current = applicant(db, user, id, home, apartments.doors_in(db, user, home.building_id))
 
-  // A withdrawal that has come since is no reason to refuse, as the handover heeds it.
-  seen.check_unchanged(Applicant { ..current, withdrawals: seen.value.withdrawals })
+  // A handover goes by the withdrawals as they are now, so it's no matter which were shown.
+  Applicant { withdrawals, held_up, .. } = seen.value
+  seen.check_unchanged(Applicant { ..current, withdrawals, held_up })
   notices.tell_resident(db, edit tx, id, :approved)
   match current.listing {
     :unlisted => db.homes.put(id, Home { ..home, status: :waiting })
     :without_account(Listed { home_id: listed_id, note: listed_note, .. }) => {
+      today = calendar.today(db, tx.now)
+      check_loses_no_withdrawal(db, user, id, listed_id, today)
       note = handover.joined_notes(listed_note, current.household.note) else fail calls.invalid(
         "The two notes come to over 300 characters. Shorten one, and then approve."
       )
       listed = access.home(db, user, listed_id)
-      today = calendar.today(db, tx.now)
       merged = handover.merged(listed, home, today)
       db.remove_home(id)
       db.homes.put(listed_id, merged)
@@ -103,5 +114,17 @@ export mutation approve(staff: Staff, edit db: State, edit tx: Tx, seen: Seen<Ap
       }
     }
     :refused(reason) => fail calls.invalid(reason)
+  }
+}
+
+fn check_loses_no_withdrawal(db: State, user: User, id: Str, listed_id: Str, today: Date) {
+  claim if succeeds and db.homes.row(id)?.resident_id is some(resident_id) {
+    not is_withdrawn_by_another(db, listed_id, resident_id, today)
+  }
+
+  building_id = access.home(db, user, listed_id).building_id
+  withdrawals = unsettled.in_building(db, user, building_id, today)
+  if unsettled.handover_refusal(db, user, withdrawals, id, listed_id) is some(reason) {
+    fail calls.invalid(reason)
   }
 }

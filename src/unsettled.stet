@@ -4,7 +4,9 @@ import time { Date }
 import server/backend { User }
 import ./access
 import ./apartments { Door }
+import ./calendar
 import ./handover
+import ./home_rules { apartment_of }
 import ./model { Home }
 import ./state { State }
 import ./withdrawal_rules { is_last_withdrawn, is_withdrawn_by_registration }
@@ -34,6 +36,29 @@ pub fn in_building(db: State, user: User, building_id: Str, today: Date) -> List
     }
   }
 
+  // Each is listed under the registration that made it, whatever the listed home's status.
+  claim if succeeds {
+    every listed_id: Text {
+      every id: Text {
+        every date: Date {
+          if date >= today
+              and db.homes.row(listed_id) is some(listed)
+              and db.homes.row(id) is some(registered)
+              and listed.building_id == building_id
+              and registered.building_id == building_id
+              and listed.status is not :pending
+              and registered.status is :pending
+              and apartment_of(db, id) == apartment_of(db, listed_id)
+              and listed.resident_id is none
+              and listed.dates.has(date)
+              and is_last_withdrawn(registered, listed, date) {
+            pairs(result, id, listed_id, date)
+          }
+        }
+      }
+    }
+  }
+
   registrations = db.homes_in(building_id).filter(((_, home)) => {
     home.status is :pending and home.answers.any(it => not it.is_ticked)
   })
@@ -45,6 +70,12 @@ pub fn in_building(db: State, user: User, building_id: Str, today: Date) -> List
 
 spec fn names(withdrawals: [Withdrawal], listed_id: Str, date: Date) -> Bool {
   any it in withdrawals { it.listed_id == listed_id and it.date == date }
+}
+
+spec fn pairs(withdrawals: [Withdrawal], registration_id: Str, listed_id: Str, date: Date) -> Bool {
+  any it in withdrawals {
+    it.registration_id == registration_id and it.listed_id == listed_id and it.date == date
+  }
 }
 
 spec fn undoes(registered: Door, listed: Door, date: Date, today: Date) -> Bool {
@@ -60,7 +91,9 @@ fn among(registrations: [Door], doors: [Door], today: Date) -> List<Withdrawal> 
   claim every registered in registrations {
     every listed in doors {
       every date: Date {
-        if undoes(registered, listed, date, today) { names(result, listed.home_id, date) }
+        if undoes(registered, listed, date, today) {
+          pairs(result, registered.home_id, listed.home_id, date)
+        }
       }
     }
   }
@@ -70,7 +103,9 @@ fn among(registrations: [Door], doors: [Door], today: Date) -> List<Withdrawal> 
 
 fn between(registered: Door, listed: Door, today: Date) -> List<Withdrawal> {
   claim every date: Date {
-    if undoes(registered, listed, date, today) { names(result, listed.home_id, date) }
+    if undoes(registered, listed, date, today) {
+      pairs(result, registered.home_id, listed.home_id, date)
+    }
   }
 
   if registered.key != listed.key or listed.home.resident_id is not none { return [] }
@@ -103,4 +138,31 @@ pub fn refusal(withdrawals: [Withdrawal], home_ids: [Text], date: Date) -> Text?
 
   found = try withdrawals.first_where(it => it.date == date and home_ids.has(it.listed_id))
   "Apartment {found.apartment} has withdrawn this date. Approve or decline its registration first."
+}
+
+// Returns why a listed home can't be handed to a registration yet, or none if it can.
+pub fn handover_refusal(
+  db: State,
+  user: User,
+  withdrawals: [Withdrawal],
+  registration_id: Str,
+  listed_id: Str,
+) -> Text? {
+  claim if succeeds {
+    (result is none) == every it in withdrawals {
+      it.listed_id != listed_id or it.registration_id == registration_id
+    }
+  }
+
+  others =
+    withdrawals.filter(it => it.listed_id == listed_id and it.registration_id != registration_id)
+  if others.is_empty() { return none }
+  sentences = Set.of(others.map(it => it.registration_id)).into_list().map(id => {
+    name = access.household(db, user, id).contact_name
+    dates = others.filter(it => it.registration_id == id).map(it => it.date).sorted()
+    days = dates.map(calendar.in_words).join(" and ")
+    "Another registration for this home, by {name}, has withdrawn {days}. Approve or decline that registration first."
+  })
+
+  sentences.join(" ")
 }

@@ -13,7 +13,7 @@ import ./main { play }
 import ./model { Household }
 import ./neighborhood {
   add_building, add_home, add_two_homes, approve_latest, approved, booked_apartments, confirm_day,
-  confirmation, family_in, home_of, registered, tick,
+  confirmation, family_in, hold_home, home_of, registered, tick,
 }
 import ./people { invited }
 import ./ranking
@@ -273,5 +273,63 @@ test "withdrawing a date that the listed home hasn't ticked holds up no approval
     for is_ticked in [true, false] { tick(ann, [9], is_ticked) }
     admin.send(approving)
     expect home_of(bo).status == :booked(march(8))
+  })
+}
+
+test "if each has withdrawn a date, all are named, and one has to be declined" {
+  play(() => {
+    Couple { admin, ann, bo, elm } = registered_twice()
+    cy = registered("cy", elm, "01")
+    tick(ann, [15, 8], is_ticked: false)
+    tick(bo, [10], is_ticked: false)
+    anns = ann_first.replace("March 8", "March 8 and Monday, March 15")
+    bos = ann_first.replace("Ann", "Family 1").replace("Monday, March 8", "Wednesday, March 10")
+    for (resident, reason) in [(ann, bos), (bo, anns), (cy, "{anns} {bos}")] {
+      expect admin.send(approval(admin, resident)) fails e and e.message == reason
+    }
+
+    admin.send(Server.homes.remove(home_of(bo).id, Seen.of(:pending), [march(10)]))
+    admin.send(approval(admin, ann))
+    expect ticks_of(ann) == [10]
+  })
+}
+
+test "a withdrawal holds up the approval until it's ticked again or has passed, even in a hold" {
+  play(() => {
+    Couple { admin, ann, bo, elm } = registered_twice()
+    listed_id = admin.send(Server.roster.list())[0].id
+    hold_home(admin, listed_id)
+    tick_and_withdraw(ann)
+    tick(bo, [8])
+    expect admin.send(approval(admin, bo)) fails e and e.message == ann_first
+    _ = approved(admin, "cy", elm, "2")
+    match each(0, 1, 2) {
+      0 => tick(ann, [8])
+      1 => admin.send(Server.dates.set(listed_id, march(8), true))
+      else => {
+        wait(24h * 7)
+        expect admin.send(approval(admin, bo)) fails e and e.message == ann_first
+        wait(24h)
+      }
+    }
+
+    admin.send(approval(admin, bo))
+    expect home_of(bo).id == listed_id
+  })
+}
+
+test "a withdrawal that races another's approval stops it, unless it comes too late to count" {
+  play(() => {
+    Couple { admin, ann, bo, .. } = registered_twice()
+    approving = approval(admin, bo)
+    withdrawing = Server.dates.set(home_of(ann).id, march(8), false)
+    statuses = simulate(only: [], () => tasks.map_index(2, i => {
+      reply = if i == 0 { admin.post_call(approving) } else { ann.post_call(withdrawing) }
+      reply.status()
+    }))
+
+    unsettled = admin.send(Server.approvals.list())[0].withdrawals.size
+    expect (statuses, unsettled)
+      == if home_of(bo).status is :pending { ([400, 200], 1) } else { ([200, 200], 0) }
   })
 }

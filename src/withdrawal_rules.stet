@@ -70,16 +70,20 @@ pub fn count_before_approval(before: State, after: State) -> Bool {
 // A registration's withdrawals stop counting once the listed home has an account. So a change may
 // only give it one if nobody else has a withdrawal that's unsettled.
 pub fn outlast_other_approvals(before: State, after: State, today: Date) -> Bool {
-  after.homes.all_changes(before.homes, (listed_id, old_home, new_home) => {
-    listed = old_home else return true
+  after.homes.all_changes(before.homes, (id, _, new_home) => {
     resident_id = new_home?.resident_id else return true
-    if listed.status is :pending or listed.resident_id is not none { return true }
-    not before.homes_in(listed.building_id).any(((id, other)) => {
-      other.status is :pending
-        and other.resident_id != resident_id
-        and home_rules.apartment_of(before, id) == home_rules.apartment_of(before, listed_id)
-        and listed.dates.any(date => date >= today and is_last_withdrawn(other, listed, date))
-    })
+    not is_withdrawn_by_another(before, id, resident_id, today)
+  })
+}
+
+pub fn is_withdrawn_by_another(db: State, listed_id: Str, resident_id: Str, today: Date) -> Bool {
+  listed = db.homes.get(listed_id) else return false
+  if listed.status is :pending or listed.resident_id is not none { return false }
+  db.homes_in(listed.building_id).any(((id, other)) => {
+    other.status is :pending
+      and other.resident_id != resident_id
+      and home_rules.apartment_of(db, id) == home_rules.apartment_of(db, listed_id)
+      and listed.dates.any(date => date >= today and is_last_withdrawn(other, listed, date))
   })
 }
 

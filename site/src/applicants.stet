@@ -55,9 +55,10 @@ view ApplicantRow(applicant: Applicant) {
           <MissList misses={misses}/>
         }
       }
+      if applicant.held_up is some(reason) { <p class="danger">{reason}</p> }
       <BookingWarnings withdrawals={applicant.withdrawals}/>
     </div>
-    if applicant.listing is not :refused(_) {
+    if applicant.listing is not :refused(_) and applicant.held_up is none {
       <button
         aria-label="Approve {@name}"
         on.click={await Server.approvals.approve(@decision.seen)}
