@@ -1,0 +1,54 @@
+// These lay out a page in Chromium, with its print styles, in a window as wide as a sheet.
+import calls { Edit }
+import test_tabs { BrowserTab, css }
+import server/scenarios { TestClient }
+import ./account { signed_in }
+import ./calendar { march }
+import ./homes
+import ./main { play }
+import ./model { Household }
+import ./neighborhood { add_building, add_two_homes, confirm_day, family_in }
+
+with scenarios
+
+// In pixels, between Chromium's usual margins on upright A4 and Letter.
+const sheet_widths: List<Int> = [718, 739]
+
+fn expect_all_on_paper(tab: BrowserTab, boxes: Int) {
+  tab.set_printing(true)
+  for width in sheet_widths {
+    tab.resize(width, 1000)
+    expect tab.count(css("td input")) == boxes
+    for part in tab.bounding_boxes(css("h1, th, td, td *")) {
+      expect part.x >= 0.0 and part.x + part.width <= F64(width)
+    }
+
+    expect not tab.overflows_horizontally(css("html, h1, p, th, td, li"))
+  }
+}
+
+fn set_household(admin: TestClient, home_id: Str, household: Household) {
+  saved = admin.send(Server.homes.get(home_id)).household
+  _ = admin.send(Server.homes.update(home_id, Edit.of(saved, household)))
+}
+
+const notes: List<Text> = [
+  "Side entrance is here: https://www.google.com/maps/place/Elm+Court/@51.5237629,-0.1584743,17z/data=!3m1!4b1!4m6!3m5!1s0x48761acf33628211:0x445d7677a88322e1",
+  "Deaf, so please text first and then wait at the street door for five minutes. The meter is behind the fridge, and the landlord has to be there before you move it. Do not use the lift.",
+]
+
+test "a long link leaves every note and box on the sheet" with test_tabs {
+  set_time_limit(2m)
+  play(() => {
+    admin = signed_in("admin")
+    elm = add_building(admin)
+    for i, id in add_two_homes(admin, elm) {
+      set_household(admin, id, Household { ..family_in("{i + 1}"), note: notes[i] })
+    }
+
+    confirm_day(admin, elm, 8)
+    tab = admin.open_tab("/days/{march(8)}/{elm}")
+    expect_all_on_paper(tab, boxes: 2)
+    expect tab.texts(css("td:nth-child(4)")) == notes
+  })
+}
