@@ -71,6 +71,7 @@ None.
 - If a home with an unsettled withdrawal is already booked, the booking stands until the approval. Coordinators are warned on the work list and beside the registration. Residents and the crew see none of this, so the warning isn't printed.
 - Declining a registration, or removing it from its own page, discards its unsettled withdrawals. The coordinator is told their dates beforehand, and is refused if another has come since.
 - A booked home can't be removed, and only a coordinator removes a connected one, once its day is finished. Disabling an account leaves its home in line. It then gets no email, so the work list reminds the coordinator to phone it, as for a home with no account. The apartments to phone are in door order.
+- A printed work list has all of each home's details, its misses and its box, on upright A4 or Letter. Text that's too long for its column is broken anywhere.
 - A building can't be removed while it has homes, or a confirmed or finished day.
 - A date with a confirmed day can't become a day off, or be left with too few crews.
 - A day can't be canceled, moved or added to once the crew has reported on it, even if a new time zone makes its date come again. After it's finished, only a coordinator can see or correct it.

@@ -80,6 +80,7 @@ One simple rule compares their letters and numbers (NOTES.md), and it can be wro
 - Generated bookings, moves, withdrawals, reports, holds and mail outages are compared with what a resident's email would lead them to expect. The server hands the relay one of an account's emails at a time, but can't control their order after that. It gives up on one after three days of outage, or at once if the relay rejects it, and nobody is then reminded to phone.
 - Privacy is also tried on the whole server. Scenes of ticks, bookings, withdrawals and reports are played twice with the neighbors swapped, and the resident's replies are compared. The test can't make up a call that resets a password.
 - That a miss is saved with the reason and the remark that were entered, that the crew sees a history only on an unfinished work list, the order of requests for a release, the wait that a held home is shown, and the reminders to phone.
+- That a work list fits the width of A4 and Letter, with every text at its limit. Those tests need Chromium, and don't split the list into sheets.
 - Who may call each route, the totals, the review of a day or a move, refusing other decisions from a screen that's out of date, the email and all the screens. There are scenes for races, lost replies and crashes.
 
 ## The code

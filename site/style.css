@@ -41,4 +41,14 @@ q { overflow-wrap: anywhere }
 
 @media print {
   .no-print, .shell > header { display: none }
+
+  /* Paper can't scroll, so any text may be broken, and none can widen its column. */
+  main { overflow-wrap: anywhere }
+  .data-table table { table-layout: fixed }
+  .data-table :is(th, td *) { white-space: normal }
+  .data-table td { vertical-align: top }
+
+  /* The note and the misses share the rest. */
+  .visits th:is(:nth-child(-n+2), :last-child) { width: 14% }
+  .visits th:nth-child(3) { width: 20% }
 }

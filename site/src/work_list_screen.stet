@@ -89,7 +89,7 @@ view Visits(work: WorkList) {
     on.query: @query = value,
   )
 
-  <data_table.Table table={@table} label="Homes to connect" empty="No homes are on this list.">
+  <data_table.Table table={@table} class="visits" label="Homes to connect" empty="No homes are on this list.">
     view cell(visit, field) {
       match field {
         "apartment" => <strong>{visit.apartment}</strong>
