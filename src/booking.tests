@@ -1,18 +1,20 @@
 import calls { Edit }
 import tasks
 import test_tabs { css }
-import server/scenarios { becomes_true, kill, start, wait }
+import server/scenarios { TestClient, becomes_true, checkpoint, kill, start, wait }
 import ./account { signed_in }
 import ./calendar { march }
 import ./dates { tile }
 import ./days
 import ./main { play }
 import ./neighborhood {
-  add_building, add_home, approved, confirm_day, confirmation, family_in, home_of, registered,
-  set_crews, tick,
+  add_building, add_home, add_two_homes, approved, confirm_day, confirmation, family_in, home_of,
+  move_day, registered, set_crews, tick,
 }
 import ./homes
 import ./model { Household }
+import ./notices { mail_to }
+import ./people { invited }
 import ./roster
 
 with scenarios
@@ -221,6 +223,72 @@ test "a home that withdraws while the coordinator is looking isn't booked" with 
 
     tab.click("Confirm")
     expect tab.texts(css("td strong")) == ["2", "3"] and home_of(ann).status is :waiting
+  })
+}
+
+// ## Adding to a day that changes
+
+// Homes 1 and 2 are booked for March 8, and Ann's home 3 has ticked only that date. Cy is a second
+// coordinator.
+data Addition { admin: TestClient, cy: TestClient, ann: TestClient, elm: Text, ids: List<Text> }
+
+fn ready_to_add(days_waited: Int = 11) -> Addition {
+  admin = signed_in("admin")
+  elm = add_building(admin)
+  ids = add_two_homes(admin, elm)
+  confirm_day(admin, elm, 8)
+  _ = add_home(admin, elm, "3", days_waited, ticks: [8])
+  ann = approved(admin, "ann", elm, "3")
+  (cy, _) = invited("cy", :coordinator)
+  wait(20s)  // for the mail about that
+  Addition { admin, cy, ann, elm, ids }
+}
+
+// Gives each day as its day of March, and its number of homes.
+fn confirmed_days(admin: TestClient) -> List<(Int, Int)> {
+  admin.send(Server.days.list()).map(it => (Int(it.date.day), it.homes))
+}
+
+fn cancel_march_8(cy: TestClient, building_id: Str) {
+  visits = cy.send(Server.days.work_list(march(8), building_id)).visits
+  cy.send(Server.days.cancel(march(8), building_id, Seen.of(visits.map(it => it.home_id))))
+}
+
+const day_changed = "This day has changed since you opened it."
+
+test "adding a home to a day that has moved doesn't bring the old date back" with test_tabs {
+  play(() => {
+    Addition { admin, cy, ann, elm, .. } = ready_to_add()
+    tab = admin.open_tab("/plan/{march(8)}/{elm}")
+    expect tab.texts(css("td .badge")) == ["Will be booked", "Already booked", "Already booked"]
+    since = checkpoint()
+    move_day(cy, elm, 8, 10)
+    wait(each(0s, 1m, 1h))
+    tab.click("Confirm")
+    expect confirmed_days(admin) == [(10, 2)] and tab.has_text(css("body"), day_changed)
+    expect home_of(ann).status is :waiting and mail_to("ann", since).is_empty()
+
+    if each(false, true) { tab.reload() }
+    expect tab.texts(css("td .badge")) == ["Will be booked"]
+    tab.click("Confirm")
+    expect confirmed_days(admin) == [(8, 1), (10, 2)]
+  })
+}
+
+test "adding a home to a day that has been canceled doesn't bring it back" with test_tabs {
+  play(() => {
+    Addition { admin, cy, elm, ids, .. } = ready_to_add()
+    tab = admin.open_tab("/plan/{march(8)}/{elm}")
+    is_canceled = each(true, false)
+    if is_canceled {
+      for id in ids { cy.send(Server.dates.set(id, march(8), false)) }
+      cancel_march_8(cy, elm)
+    }
+
+    wait(each(0s, 1m))
+    tab.click("Confirm")
+    expect confirmed_days(admin) == if is_canceled { [] } else { [(8, 3)] }
+    expect tab.has_text(css("body"), day_changed) == is_canceled
   })
 }
 
