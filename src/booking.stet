@@ -5,7 +5,7 @@ import time { Date }
 import server/backend { Now, Staff, Tx, User }
 import ./access
 import ./calendar
-import ./home_table { with_status }
+import ./home_table { is_booked, with_status }
 import ./model { Day, DayKey, Limits }
 import ./notices
 import ./possible_days { homes_served }
@@ -28,12 +28,18 @@ pub data Candidate {
 
 pub Candidate is fields.Fields
 
+// A confirmed day, as it stands before homes are added to it.
+pub data Existing { booked_ids: List<Text> }
+
+// What a coordinator agrees to. `existing` is none if that's a new day.
+pub data Terms { existing: Existing?, chosen_ids: List<Text> }
+
 // `refusal` says why the day can't be confirmed, if it can't.
 pub data Proposal {
   building: Text,
   limits: Limits,
   candidates: List<Candidate>,
-  chosen_ids: List<Text>,
+  terms: Terms,
   refusal: Text?,
 }
 
@@ -65,8 +71,13 @@ export query review(staff: Staff, now: Now, db: State, date: Date, building_id: 
     candidates,
     refusal: refusal(closure, turnout, chosen, building.limits)
       else unsettled.refusal(withdrawals, chosen_ids, date),
-    chosen_ids,
+    terms: Terms { existing: existing_on(db, (date, building_id)), chosen_ids },
   }
+}
+
+fn existing_on(db: State, key: DayKey) -> Existing? {
+  if not db.days.has(key) { return none }
+  Existing { booked_ids: home_table.booked_on(db.homes, key) }
 }
 
 table verdict_for(is_booked: Bool, is_chosen: Bool) -> Verdict {
@@ -91,7 +102,7 @@ export mutation confirm(
   edit tx: Tx,
   date: Date,
   building_id: Text,
-  seen: Seen<List<Text>>,
+  seen: Seen<Terms>,
 ) {
   (limits, today) = (access.building(db, staff, building_id).limits, calendar.today(db, tx.now))
   key = (date, building_id)
@@ -103,7 +114,7 @@ export mutation confirm(
   // If either of these refuses, none of that is saved.
   if unsettled.refusal(withdrawals, booked_ids, date) is some(reason) { fail calls.invalid(reason) }
   seen.check_unchanged(
-    booked_ids,
+    Terms { ..seen.value, chosen_ids: booked_ids },
     message: "The homes for this day have changed. Check the list, and confirm again.",
   )
 
@@ -121,7 +132,7 @@ pub fn books_what_was_seen(
   edit db: State,
   edit tx: Tx,
   day: DayKey,
-  seen: Seen<List<Text>>,
+  seen: Seen<Terms>,
 ) -> ProofOnly<Bool> fails nothing {
   claim result
 
@@ -129,8 +140,34 @@ pub fn books_what_was_seen(
   confirm(staff, edit db, edit tx, day.0, day.1, seen) catch _ { return proof_only(true) }
   proof_only(
     every id: Text {
-      identical(db.homes.row(id), with_status(before.row(id), :booked(day.0), seen.value.has(id)))
+      identical(
+        db.homes.row(id),
+        with_status(before.row(id), :booked(day.0), seen.value.chosen_ids.has(id)),
+      )
     }
+  )
+}
+
+// Proves that homes are only added to the day that the coordinator saw, and that a new day is only
+// made if they saw none. Nothing calls this either.
+pub fn adds_to_the_day_that_was_seen(
+  staff: Staff,
+  edit db: State,
+  edit tx: Tx,
+  day: DayKey,
+  seen: Seen<Terms>,
+) -> ProofOnly<Bool> fails nothing {
+  claim result
+
+  before = copy db
+  confirm(staff, edit db, edit tx, day.0, day.1, seen) catch _ { return proof_only(true) }
+  existing = seen.value.existing else return proof_only(before.days.row(day) is none)
+  proof_only(
+    before.days.row(day) is not none
+      and every key: DayKey { (db.days.row(key) is none) == (before.days.row(key) is none) }
+      and every id: Text {
+        existing.booked_ids.has(id) == (before.homes.row(id) is some(home) and is_booked(home, day))
+      }
   )
 }
 

@@ -123,7 +123,7 @@ test "a held home keeps nobody from a day, and takes nobody's place when it's re
 }
 
 fn confirmation_ids(admin: scenarios.TestClient, building_id: Str) -> List<Text> {
-  admin.send(Server.booking.review(march(8), building_id)).chosen_ids
+  admin.send(Server.booking.review(march(8), building_id)).terms.chosen_ids
 }
 
 const only_waiting = "Only a waiting home can be put on hold."

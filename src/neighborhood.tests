@@ -75,7 +75,7 @@ pub fn tick(resident: TestClient, days: [Int], is_ticked: Bool = true) {
 // Returns the call that the review screen would make if it were opened now.
 pub fn confirmation(admin: TestClient, building_id: Str, day: Int) -> ExportCall<()> {
   proposal = admin.send(Server.booking.review(march(day), building_id))
-  Server.booking.confirm(march(day), building_id, Seen.of(proposal.chosen_ids))
+  Server.booking.confirm(march(day), building_id, Seen.of(proposal.terms))
 }
 
 pub fn confirm_day(admin: TestClient, building_id: Str, day: Int) {

@@ -29,7 +29,8 @@ fn ask_for_the_day(outsider: TestClient, building_id: Str, day: Int) {
   expect outsider.send(Server.days.work_list(march(day), building_id)) fails _
   expect outsider.send(Server.days.to_phone(march(day), building_id)) fails _
   nobody = Seen.of(List<Text>())
-  expect outsider.send(Server.booking.confirm(march(day), building_id, nobody)) fails _
+  terms = Seen.of(booking.Terms { existing: none, chosen_ids: [] })
+  expect outsider.send(Server.booking.confirm(march(day), building_id, terms)) fails _
   expect outsider.send(Server.days.cancel(march(day), building_id, nobody)) fails _
   expect outsider.send(Server.moves.review(march(day), building_id, march(10))) fails _
   expect outsider.send(Server.moves.move(march(day), building_id, march(10), nobody)) fails _

@@ -11,7 +11,7 @@ import ./words { days_text, homes_text }
 view ReviewScreen(date: Date, building_id: Text) at "/plan/{date}/{building_id}" in Shell {
   live proposal = await Server.booking.review(date, building_id)
   live limits = @proposal.limits
-  live decision = calls.deciding_on(@proposal.chosen_ids)
+  live decision = calls.deciding_on(@proposal.terms)
 
   <title>"Review a day"</title>
   <header>
@@ -36,7 +36,7 @@ view ReviewScreen(date: Date, building_id: Text) at "/plan/{date}/{building_id}"
   if @proposal.refusal is some(reason) {
     <p class="alert warning">{reason}</p>
   } else {
-    <p class="alert success">"Confirming books {homes_text(@proposal.chosen_ids.size)}."</p>
+    <p class="alert success">"Confirming books {homes_text(@proposal.terms.chosen_ids.size)}."</p>
   }
   <Candidates candidates={@proposal.candidates}/>
   <p class="muted">

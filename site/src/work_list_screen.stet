@@ -89,7 +89,12 @@ view Visits(work: WorkList) {
     on.query: @query = value,
   )
 
-  <data_table.Table table={@table} class="visits" label="Homes to connect" empty="No homes are on this list.">
+  <data_table.Table
+    table={@table}
+    class="visits"
+    label="Homes to connect"
+    empty="No homes are on this list."
+  >
     view cell(visit, field) {
       match field {
         "apartment" => <strong>{visit.apartment}</strong>
