@@ -25,6 +25,7 @@ None.
 - A crew is never sent to two buildings on one date.
 - A day that's finished, or has a connected home, stays on record.
 - Only a coordinator books homes, and they book exactly the homes that they were shown.
+- Adding homes to a day never makes a new day.
 
 ### Moves
 - A move happens whole or not at all. It takes all of the day's homes, and no others.
@@ -56,6 +57,7 @@ None.
 - A home that withdraws, or whose day is canceled or finished without it, keeps its other ticks. It keeps its place in line too, unless the miss puts it on hold.
 - A confirmed day that withdrawals take below its minimum isn't canceled by itself, since the other households may have taken time off. It's marked as short for the coordinator and the crew, and the coordinator fills it, cancels it or lets it stand. Nobody more is booked for it unless that brings it back within the rule.
 - A free place isn't filled by itself. The coordinator is offered the next homes in line, and confirms them.
+- A confirmation is refused if the day has been confirmed, moved or canceled since its review was opened, or its booked homes have changed. That's so even if the page has refreshed by itself, or the change has been undone. The coordinator is told that the day has changed, and can then confirm what's there.
 - An approved home sees exact counts, however small its building is. A neighbor who is booked doesn't count on their other dates.
 - A resident isn't told of a day that's confirmed below the minimum, unless they're booked for it, and "Needs 2 more" ignores whether a neighbor is overdue. Approved residents of other buildings see "Crew busy" on that date.
 - A home that isn't approved can tick dates, but isn't counted and sees no counts. Nor does it see that the crew is busy, so it can tick such a date too. Only a coordinator changes an approved home's apartment.

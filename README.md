@@ -28,7 +28,7 @@ These are proved of particular queries and mutations.
 - **Withdrawing.** A resident whose home isn't connected can withdraw any date up to the day itself, and that removes both the tick and the booking. Each tick or withdrawal of a date in the next 13 weeks is saved as the latest.
 - **Open dates.** A date is open just if it's a working day between the notice and the horizon, has a crew, and hasn't been reported on.
 - **The ranking.** Each ranked day is possible, which a held home never helps it to be, and has the right number of homes and longest wait. The days are in order of homes, then wait, then date. A possible day is only left out if the list is full of days that serve at least as many.
-- **Confirming.** Its check passes just for the days that are possible. A confirmation fills its day as far as it can, and books exactly the homes that the coordinator was shown as "Will be booked". That doesn't cover the homes shown as "Already booked", which may have been moved since (REVIEWS.md).
+- **Confirming.** Its check passes just for the days that are possible. A confirmation fills its day as far as it can, and books exactly the homes that the coordinator was shown as "Will be booked". If they were shown a confirmed day, that day is still there with just the homes shown as "Already booked", and no day is added. If they were shown none, there was none.
 - **Moving.** A move is of exactly the homes that the coordinator was shown, changes no other day, and records who made it. Its checks of the date and the homes pass just if:
   - the crew hasn't reported on the day, and the new date is open and has no day for that building
   - every home has ticked the new date, and no waiting neighbor who has ticked it is ahead of any of them
@@ -45,7 +45,7 @@ These are proved of particular queries and mutations.
 
 ### Where the proofs stop
 - They take today's date in the neighborhood as given, and working it out is only tested. "Added first" means having the lower id, and they take the store's word that later ids are higher.
-- They know which homes a coordinator was shown from the list that the screen sends. That it sends the right list is only tested.
+- They know what a coordinator was shown from what the screen sends. That it sends the right thing is only tested, and so is noticing a day that has changed and changed back.
 - That a confirmation or a move goes ahead once it passes those checks is only tested. An unsettled withdrawal (NOTES.md) can still hold either up.
 - A move is proved to land on an open date. That a confirmation or a tick is refused on every closed date is only tested. So is that a tick is accepted on an open one, and which dates a home can tick before it's approved.
 - Four things are checked at run time instead: no home is chosen twice for one day, a moved day has as many homes as it had, no change puts an apartment in line twice, and every home has a building and a household.

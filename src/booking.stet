@@ -29,7 +29,7 @@ pub data Candidate {
 pub Candidate is fields.Fields
 
 // A confirmed day, as it stands before homes are added to it.
-pub data Existing { booked_ids: List<Text> }
+pub data Existing { revision: Text, booked_ids: List<Text> }
 
 // What a coordinator agrees to. `existing` is none if that's a new day.
 pub data Terms { existing: Existing?, chosen_ids: List<Text> }
@@ -76,8 +76,8 @@ export query review(staff: Staff, now: Now, db: State, date: Date, building_id: 
 }
 
 fn existing_on(db: State, key: DayKey) -> Existing? {
-  if not db.days.has(key) { return none }
-  Existing { booked_ids: home_table.booked_on(db.homes, key) }
+  day = try db.days.get(key)
+  Existing { revision: day.revision, booked_ids: home_table.booked_on(db.homes, key) }
 }
 
 table verdict_for(is_booked: Bool, is_chosen: Bool) -> Verdict {
@@ -95,7 +95,7 @@ fn refusal(closure: calendar.Closure?, turnout: Turnout, chosen: [Place], limits
 }
 
 // Confirms a new day, or adds homes to one that has room. The server chooses the homes itself, and
-// `seen` only shows that they're the ones that the coordinator was looking at.
+// `seen` only shows that they and the day are the ones that the coordinator was looking at.
 export mutation confirm(
   staff: Staff,
   edit db: State,
@@ -106,9 +106,15 @@ export mutation confirm(
 ) {
   (limits, today) = (access.building(db, staff, building_id).limits, calendar.today(db, tx.now))
   key = (date, building_id)
+  seen.check_unchanged(
+    Terms { ..seen.value, existing: existing_on(db, key) },
+    message: "This day has changed since you opened it. Check the list, and confirm again.",
+  )
+
   check_is_possible(db, key, limits, today)
   withdrawals = unsettled.in_building(db, User.of_staff(staff), building_id, today)
-  if not db.days.has(key) { db.days.insert(key, Day { confirmed_by: tx.user_id }) }
+  day = db.days.get(key) else Day { confirmed_by: tx.user_id }
+  db.days.put(key, Day { ..day, revision: tx.new_id() })
   booked_ids = book_first_in_line(edit db.homes, key, limits, today)
 
   // If either of these refuses, none of that is saved.
@@ -163,7 +169,7 @@ pub fn adds_to_the_day_that_was_seen(
   confirm(staff, edit db, edit tx, day.0, day.1, seen) catch _ { return proof_only(true) }
   existing = seen.value.existing else return proof_only(before.days.row(day) is none)
   proof_only(
-    before.days.row(day) is not none
+    before.days.row(day)?.revision == existing.revision
       and every key: DayKey { (db.days.row(key) is none) == (before.days.row(key) is none) }
       and every id: Text {
         existing.booked_ids.has(id) == (before.homes.row(id) is some(home) and is_booked(home, day))

@@ -9,7 +9,7 @@ import ./days
 import ./main { play }
 import ./neighborhood {
   add_building, add_home, add_two_homes, approved, confirm_day, confirmation, family_in, home_of,
-  move_day, registered, set_crews, tick,
+  move_day, moving, registered, set_crews, tick,
 }
 import ./homes
 import ./model { Household }
@@ -289,6 +289,94 @@ test "adding a home to a day that has been canceled doesn't bring it back" with 
     tab.click("Confirm")
     expect confirmed_days(admin) == if is_canceled { [] } else { [(8, 3)] }
     expect tab.has_text(css("body"), day_changed) == is_canceled
+  })
+}
+
+type Change = moved | moved_and_back | canceled | emptied_and_canceled | one_withdrew | rebooked
+
+fn make_change(scene: Addition, change: Change) {
+  Addition { cy, ann, elm, ids, .. } = scene
+  match change {
+    :moved => move_day(cy, elm, 8, 10)
+    :moved_and_back => {
+      move_day(cy, elm, 8, 10)
+      tick(ann, [8], is_ticked: false)
+      move_day(cy, elm, 10, 8)
+      tick(ann, [8])
+    }
+    :canceled | :emptied_and_canceled => cancel_march_8(cy, elm)
+    :one_withdrew => cy.send(Server.dates.set(ids[0], march(8), false))
+    :rebooked => {
+      tick(ann, [8], is_ticked: false)
+      for is_ticked in [false, true] { cy.send(Server.dates.set(ids[0], march(8), is_ticked)) }
+      confirm_day(cy, elm, 8)
+      tick(ann, [8])
+    }
+  }
+}
+
+test "any change to the day refuses one confirmation, whether or not the page has refreshed"
+    with test_tabs {
+  set_time_limit(2m)
+  play(() => {
+    (scene, change) = (ready_to_add(), Change.all[each(0..Change.all.size)])
+    Addition { admin, ann, elm, ids, .. } = scene
+    if change is :emptied_and_canceled {
+      for id in ids { admin.send(Server.dates.set(id, march(8), false)) }
+    }
+
+    (tab, confirming) = (admin.open_tab("/plan/{march(8)}/{elm}"), confirmation(admin, elm, 8))
+    is_behind = each(false, true)
+    if is_behind { tab.set_network(:offline) }
+    make_change(scene, change)
+    wait(1m)
+    before = confirmed_days(admin)
+    expect admin.send(confirming) fails e and e.message.starts_with(day_changed)
+
+    tab.set_network(:ok)
+    tab.click("Confirm")
+    expect tab.has_text(css("body"), day_changed)
+    expect confirmed_days(admin) == before and home_of(ann).status is :waiting
+    tab.click("Confirm")
+    expect home_of(ann).status == :booked(march(8))
+  })
+}
+
+test "the coordinator is told of the change even if what's left can't be confirmed" with test_tabs {
+  play(() => {
+    Addition { admin, cy, elm, .. } = ready_to_add(days_waited: 1)
+    (tab, confirming) = (admin.open_tab("/plan/{march(8)}/{elm}"), confirmation(admin, elm, 8))
+    move_day(cy, elm, 8, 10)
+    wait(1m)
+    expect tab.has_text(css("body"), day_changed) and tab.is_disabled("Confirm")
+    expect admin.send(confirming) fails e and e.message.starts_with(day_changed)
+
+    _ = add_home(cy, elm, "4", ticks: [8])
+    wait(1m)
+    tab.click("Confirm")
+    expect confirmed_days(admin) == [(10, 2)]
+  })
+}
+
+test "a day that was opened as a new one isn't added to once someone else has confirmed it" {
+  play(() => {
+    admin = signed_in("admin")
+    elm = add_building(admin)
+    id = add_home(admin, elm, "1", days_waited: 20, ticks: [8])
+    confirming = confirmation(admin, elm, 8)
+    admin.send(confirming)
+    for is_ticked in [false, true] { admin.send(Server.dates.set(id, march(8), is_ticked)) }
+    expect admin.send(confirming) fails e and e.message.starts_with(day_changed)
+  })
+}
+
+test "of an addition and a move at once, just one succeeds, and there's still one day" {
+  play(() => {
+    Addition { admin, elm, .. } = ready_to_add()
+    both = [confirmation(admin, elm, 8), moving(admin, elm, 8, 10)]
+    statuses = simulate(only: [], () => tasks.map_index(2, i => admin.post_call(both[i]).status()))
+    expect statuses.count(it => it == 200) == 1
+    expect confirmed_days(admin) == if statuses[0] == 200 { [(8, 3)] } else { [(10, 2)] }
   })
 }
 

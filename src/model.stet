@@ -93,6 +93,9 @@ pub data Day {
   confirmed_by: Text,
   is_finished: Bool = false,
   final_list: List<Text> = [],  // its homes when it was finished, including any that were missed
+
+  // This is new whenever homes are booked for it, so a day that goes and comes back is another day.
+  revision: Text = "",
 }
 
 // ## The crews' schedule

@@ -52,7 +52,7 @@ export mutation move(
 
   home_table.move(edit db.homes, day, new_date)
   db.days.remove(day)
-  db.days.insert((new_date, building_id), Day { confirmed_by: tx.user_id })
+  db.days.insert((new_date, building_id), Day { revision: tx.new_id(), confirmed_by: tx.user_id })
   for id in ids { notices.tell_of_move(db, edit tx, id, date, new_date) }
 }
 
@@ -74,7 +74,8 @@ pub fn moves_what_was_seen(
   proof_only(
     may_move_to(before, day, new_date, today)
       and db.days.row(day) is none
-      and db.days.row(new_day) == Day { confirmed_by: user_id }
+      and db.days.row(new_day) is some(moved)
+      and moved == Day { confirmed_by: user_id, revision: moved.revision }
       and every key: DayKey {
         key == day or key == new_day or db.days.row(key) == before.days.row(key)
       }

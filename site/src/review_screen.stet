@@ -1,5 +1,5 @@
 // Shows whom a possible day would serve, for the coordinator to confirm.
-import calls
+import calls { Seen }
 import locale
 import router
 import time { Date }
@@ -11,7 +11,21 @@ import ./words { days_text, homes_text }
 view ReviewScreen(date: Date, building_id: Text) at "/plan/{date}/{building_id}" in Shell {
   live proposal = await Server.booking.review(date, building_id)
   live limits = @proposal.limits
-  live decision = calls.deciding_on(@proposal.terms)
+
+  // This doesn't follow the screen as it refreshes, until the coordinator has been told of a
+  // change.
+  var known = @proposal.terms
+
+  fn confirm() {
+    // allow(unchecked-edit): no refresh changes `known`, so the server sees what has changed.
+    await Server.booking.confirm(date, building_id, Seen.of(@known)) catch e {
+      if e.code == "changed_elsewhere" { @known = @proposal.terms }
+      fail e
+    }
+
+    @known = @proposal.terms
+    router.replace("/days/{date}/{building_id}")
+  }
 
   <title>"Review a day"</title>
   <header>
@@ -21,19 +35,15 @@ view ReviewScreen(date: Date, building_id: Text) at "/plan/{date}/{building_id}"
     </hgroup>
     <div class="row">
       <a class="button ghost" href="/plan">"Back to the plan"</a>
-      <button
-        class="primary"
-        disabled={@proposal.refusal is not none}
-        on.click={
-          await Server.booking.confirm(date, building_id, @decision.seen)
-          router.replace("/days/{date}/{building_id}")
-        }
-      >
+      <button class="primary" disabled={@proposal.refusal is not none} on.click={await confirm()}>
         "Confirm"
       </button>
     </div>
   </header>
   if @proposal.refusal is some(reason) {
+    if @known.existing != @proposal.terms.existing {
+      <p class="alert warning">"This day has changed since you opened it."</p>
+    }
     <p class="alert warning">{reason}</p>
   } else {
     <p class="alert success">"Confirming books {homes_text(@proposal.terms.chosen_ids.size)}."</p>
