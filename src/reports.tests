@@ -6,8 +6,8 @@ import ./days { Scene, booked_day, listed_ids }
 import ./homes
 import ./main { play }
 import ./neighborhood {
-  add_building, add_home, approved, confirm_day, finish_day, hold_home, hold_on, home_of, page_of,
-  release_home, tick,
+  add_building, add_home, add_two_homes, approved, confirm_day, finish_day, hold_home, hold_on,
+  home_of, page_of, release_home, tick,
 }
 import ./notices { in_line, letters_to, on_hold }
 import ./people { invited }
@@ -355,6 +355,65 @@ test "a correction takes only its own miss off the count of absences" {
     expect page_of(admin, id).misses == before.misses.filter(it => it != corrected)
     undo(admin, id, elm, corrected.date.day, corrected.reason)
     expect page_of(admin, id) == before
+  })
+}
+
+// On March 8 the crew has marked home 2 with one tap, and found nobody at home 1.
+data Finished { admin: TestClient, elm: Text, id: Text }
+
+fn finished_without_home_1() -> Finished {
+  admin = signed_in("admin")
+  elm = add_building(admin)
+  ids = add_two_homes(admin, elm)
+  confirm_day(admin, elm, 8)
+  (crew, _) = invited("cy", :crew)
+  wait(24h * 7)
+  on_site = crew.open_tab("/days/{march(8)}/{elm}")
+  on_site.click("Apartment 2 is connected")
+  expect page_of(admin, ids[1]).status == :connected(march(8))
+  finish_day(crew, elm, 8, :nobody_home)
+  Finished { id: ids[0], admin, elm }
+}
+
+const leak = "Gas leak behind the stove"
+
+test "a tap on a finished day shows the miss and the hold that would go, and asks" with test_tabs {
+  play(() => {
+    Finished { admin, elm, id } = finished_without_home_1()
+    hold_home(admin, id, leak)
+    (tab, before) = (admin.open_tab("/days/{march(8)}/{elm}"), page_of(admin, id))
+    tab.click("Apartment 1 is connected")
+    expect page_of(admin, id).status == before.status
+    expect tab.has_text(css("dialog"), "Monday, Mar 8 · Nobody home")
+    expect tab.has_text(css("dialog"), leak)
+    tab.click("Cancel")
+    expect not tab.is_checked("Apartment 1 is connected") and page_of(admin, id) == before
+
+    tab.click("Apartment 1 is connected")
+    tab.click("Mark as connected")
+    expect tab.is_checked("Apartment 1 is connected") and not tab.is_visible(css("dialog"))
+    expect page_of(admin, id).status == :connected(march(8))
+      and page_of(admin, id).misses.is_empty()
+  })
+}
+
+test "agreeing to a mark doesn't end a hold that began after the question" with test_tabs {
+  play(() => {
+    Finished { admin, elm, id } = finished_without_home_1()
+    tab = admin.open_tab("/days/{march(8)}/{elm}")
+    tab.click("Apartment 1 is connected")
+    expect tab.has_text(css("dialog"), "Nobody home") and not tab.has_text(css("dialog"), "hold")
+    hold_home(invited("di", :coordinator).0, id, leak)
+    wait(each(0s, 1m))
+    tab.click("Mark as connected")
+    expect tab.has_text(css("body"), "That home's miss or hold has changed.")
+    expect hold_on(page_of(admin, id)).remark == leak and page_of(admin, id).misses.size == 1
+    expect not tab.is_checked("Apartment 1 is connected")
+
+    tab.click("Apartment 1 is connected")
+    expect tab.has_text(css("dialog"), leak)
+    tab.click("Mark as connected")
+    expect page_of(admin, id).status == :connected(march(8))
   })
 }
 
