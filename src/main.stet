@@ -13,6 +13,7 @@ import server/http
 import server/private_rows
 import server/saved_state
 import ./access
+import ./hold_endings  // so that a release proves it
 import ./people
 import ./privacy  // so that a release proves it
 import ./routes
