@@ -45,6 +45,7 @@ None.
 - A home on hold is never booked, and never makes a day possible.
 - A held home's wait stands still. When the hold ends, it has exactly the wait that it had when it was held.
 - Only a coordinator ends a hold, or removes a home that's on hold.
+- No hold ends unless a coordinator was shown it and agreed.
 - While a home is held, its neighbors see just what they would if it had been removed. They never see a reason or a remark.
 
 ## Other rules that people will notice
@@ -94,6 +95,7 @@ None.
 - "Out of time" puts the home back in line. "Not ready" puts it on hold, and needs a remark. "Nobody home" puts it on hold the second time since it was last released. Misses from before reasons were kept don't count.
 - A home's misses are listed by date, with their reasons and remarks, on its page and on the work lists that it's on. The email about a miss gives the reason and the remark.
 - Marking a missed home as connected on a finished day takes that miss out of its history, and ends any hold, whatever caused it. The days on hold still don't count. That isn't a release, so any other "Nobody home" still counts.
+- Such a mark asks first, and shows the miss and any hold, with their remarks. It's refused if either has changed since, as a hold does when its resident presses "We're ready", or if a hold has begun. Before a day is finished a mark takes one tap, and a tap that arrives after that is refused.
 - Undoing a mark on a finished day needs a reason. The miss has the day's date, and any hold begins today. If someone else has just undone it with another reason or remark, that's refused. Undoing one before the day is finished needs none, and isn't a miss.
 
 ### Holds

@@ -35,6 +35,7 @@ These are proved of particular queries and mutations.
   - the day has the minimum or an overdue home, and isn't over the maximum
 - **A home's page.** It has every date from today to the horizon, and any later tick. Its place in line is right, and so are each date's count of neighbors and the number that it still needs. A date counts the waiting neighbors who have ticked it, and those who are booked for it (src/counts.stet).
 - **Held neighbors.** Removing a held home would change none of those counts or places for its neighbors, and would open or close no date. That their whole page would be the same is tested.
+- **Ending a hold.** A hold only ends by a release, the removal of its home, or a mark on a finished day, and only if it's just as the coordinator was shown it. The proof names each mutation that it covers, which today is all that change a home (src/hold_endings.stet). That a mark is also refused if its miss has changed is only tested.
 - **Handovers.** The merged home keeps the listed one's hold and history. If the listed home has ever been held, it keeps that one's wait too.
 - **Households.** A name, apartment, phone and note can be read through only one function, apart from the check of the rules. It answers only for the resident, a coordinator, or the crew while that home is on an unfinished work list.
 - **Privacy.** A resident's replies and refusals depend on nothing but these (src/privacy.stet), and so never on a neighbor's reason or remark:

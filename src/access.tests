@@ -52,7 +52,7 @@ const only_for_admins = """
 const not_for_the_crew = """
   /_calls/people/* /_calls/buildings/* /_calls/schedule/* /_calls/roster/* /_calls/ranking/*
   /_calls/booking/* /_calls/approvals/* /_calls/days/cancel /_calls/days/to_phone /_calls/moves/*
-  /_calls/holds/* except /_calls/holds/say_ready
+  /_calls/reports/take_back_miss /_calls/holds/* except /_calls/holds/say_ready
   """
 
 // This is called for each of two users, on one server. If the test can't make an export work, it

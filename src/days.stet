@@ -9,6 +9,7 @@ import ./home_table
 import ./model { Day, DayKey, Household, Limits, Miss }
 import ./notices
 import ./queue
+import ./reports { Correction }
 import ./state { database, State }
 import ./turnout { Turnout }
 import ./unsettled { Withdrawal }
@@ -35,6 +36,7 @@ pub data Visit {
   note: Text,
   misses: List<Miss>,
   is_connected: Bool,
+  correction: Correction?,  // This is for a home that was missed on a finished day.
 }
 
 pub Visit is fields.Fields
@@ -89,17 +91,24 @@ fn phase_of(day: Day, date: Date, today: Date) -> Phase {
 
 export query work_list(user: User, now: Now, db: State, date: Date, building_id: Text) -> WorkList {
   key = (date, building_id)
-  _ = access.day(db, user, key)
+  day = access.day(db, user, key)
   visits = db.homes_on(key).map(home_id => {
     Household { apartment, contact_name, phone, note } = access.household(db, user, home_id)
+    home = db.homes.get(home_id) else panic("a work list has only saved homes")
+    is_connected = was_connected(db, home_id, date)
     Visit {
       home_id,
       apartment,
       contact_name,
       phone,
       note,
-      misses: db.homes.get(home_id)?.misses else panic("a work list has only saved homes"),
-      is_connected: was_connected(db, home_id, date),
+      misses: home.misses,
+      is_connected,
+      correction: if day.is_finished and not is_connected {
+        reports.correction_of(home, date)
+      } else {
+        none
+      },
     }
   })
 

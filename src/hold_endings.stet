@@ -12,7 +12,7 @@ import ./holds
 import ./homes
 import ./model { DayKey, Hold, Household, Remark, Status }
 import ./moves
-import ./reports { Explanation }
+import ./reports { Correction, Explanation }
 import ./roster
 import ./state { State }
 
@@ -31,12 +31,14 @@ pub type Call =
   | set_connected(id: Text, DayKey, is_connected: Bool, Explanation)
   | set_date(id: Text, Date, is_ticked: Bool)
   | set_waiting_since(id: Text, Edit<Date>)
+  | take_back_miss(id: Text, DayKey, Seen<Correction>)
   | turn_down(id: Text, Seen<Hold>, Remark)
 
 spec fn agrees_to_end(call: Call, home_id: Text, hold: Hold) -> Bool {
   match call {
     :release(id, seen) => id == home_id and seen.value == hold
     :remove(id, seen, _) => id == home_id and seen.value == :held(hold)
+    :take_back_miss(id, _, seen) => id == home_id and seen.value.hold == hold
     else => false
   }
 }
@@ -78,6 +80,8 @@ pub fn ends_only_holds_that_were_seen(
     :set_waiting_since(id, change) => {
       _ = roster.set_waiting_since(staff, tx.now, edit db, id, change)
     }
+    :take_back_miss(id, day, seen) =>
+      reports.take_back_miss(staff, tx.now, edit db, id, day.0, day.1, seen)
     :turn_down(id, seen, remark) => holds.turn_down(staff, edit db, edit tx, id, seen, remark)
   }
 }

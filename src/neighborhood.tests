@@ -116,6 +116,13 @@ pub fn finish_day(
   crew.send(finishing(crew, building_id, day, reason, remark))
 }
 
+// Returns the call that agreeing would make, if a home's box on a finished day were tapped now.
+pub fn correction(admin: TestClient, home_id: Str, building_id: Str, day: Int) -> ExportCall<()> {
+  visits = admin.send(Server.days.work_list(march(day), building_id)).visits
+  shown = visits.first_where(it => it.home_id == home_id)?.correction else panic("it wasn't missed")
+  Server.reports.take_back_miss(home_id, march(day), building_id, Seen.of(shown))
+}
+
 pub fn page_of(admin: TestClient, home_id: Str) -> HomePage {
   admin.send(Server.homes.get(home_id))
 }

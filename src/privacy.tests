@@ -41,6 +41,10 @@ fn ask_for_the_homes(outsider: TestClient, building_id: Str, day: Int, home_ids:
   for id in home_ids {
     expect outsider.send(Server.reports.set_connected(id, march(day), building_id, true)) fails _
     expect outsider.send(Server.roster.set_waiting_since(id, Edit.of(march(1), march(1)))) fails _
+    nothing = Seen.of(reports.Correction { misses: [], hold: none })
+    expect outsider.send(
+      Server.reports.take_back_miss(id, march(day), building_id, nothing)
+    ) fails _
     seen = Seen.of(Hold { since: march(1), remark: "Meter is missing" })
     expect outsider.send(Server.holds.release(id, seen)) fails _
     expect outsider.send(Server.holds.turn_down(id, seen, "Not yet")) fails _

@@ -15,7 +15,8 @@ import ./homes
 import ./main { play }
 import ./model { Hold, Reason }
 import ./neighborhood {
-  add_building, add_home, confirm_day, finish_day, move_day, registered, set_crews, tick,
+  add_building, add_home, confirm_day, correction, finish_day, move_day, registered, set_crews,
+  tick,
 }
 import ./notices { mail_to }
 import ./people { invited }
@@ -113,7 +114,18 @@ fn World.send(self, step: Step) {
       explanation = reports.Explanation { reason, remark }
       marking =
         Server.reports.set_connected(id, march(date), building_id, is_connected, explanation)
-      if is_by_crew { @crew.send(marking) } else { @admin.send(marking) }
+      day: PlainDay = (date, @plain.homes[number].building)
+      is_correction = is_connected
+        and not is_by_crew
+        and @plain.final_lists.has(day)
+        and @visits(@admin, day).any(it => it.home_id == id and not it.is_connected)
+      if is_correction {
+        @admin.send(correction(@admin, id, building_id, date))
+      } else if is_by_crew {
+        @crew.send(marking)
+      } else {
+        @admin.send(marking)
+      }
     }
     :finish(date, building, reason) =>
       finish_day(@crew, @building_ids[building], date, reason, remark)

@@ -1,19 +1,19 @@
 // What the crew reports from a day.
 import calls { Seen }
 import time { Date }
-import server/backend { Tx, User }
+import server/backend { Now, Staff, Tx, User }
 import ./access
 import ./calendar
 import ./holding
 import ./home_table
-import ./model { Day, Miss, Reason, Remark, Status }
+import ./model { Day, Hold, Home, Miss, Reason, Remark, Status }
 import ./notices
 import ./state { State }
 
 // Why a home wasn't connected, as it was entered.
 pub data Explanation { reason: Reason? = none, remark: Text = "" }
 
-// Undoing a mark needs an explanation once the day is finished, and not before.
+// Once the day is finished, undoing a mark needs an explanation, and `take_back_miss` makes one.
 export mutation set_connected(
   user: User,
   edit db: State,
@@ -41,7 +41,10 @@ export mutation set_connected(
       notices.tell_resident(db, edit tx, home_id, :unmarked(date))
     }
   } else if is_connected {
-    db.homes.put(home_id, holding.connected_after_all(home, date, today))
+    if home.status is :connected(_) { return }
+    fail calls.invalid(
+      "That day has been finished without this home. Tap its box again to correct that."
+    )
   } else {
     miss = miss_of(db, user, home_id, date, explanation)
     if home.status is not :connected(_) {
@@ -52,6 +55,40 @@ export mutation set_connected(
     db.homes.put(home_id, holding.missed(home, miss, today))
     notices.tell_resident(db, edit tx, home_id, :missed(miss))
   }
+}
+
+// What a home loses if it's marked as connected on a finished day. It has no miss to lose if that
+// was before reasons were kept.
+pub data Correction { misses: List<Miss>, hold: Hold? }
+
+pub fn correction_of(home: Home, date: Date) -> Correction {
+  Correction {
+    misses: home.misses.filter(it => it.date == date),
+    hold: if home.status is :held(hold) { hold } else { none },
+  }
+}
+
+// Marks a home as connected on a finished day.
+export mutation take_back_miss(
+  staff: Staff,
+  now: Now,
+  edit db: State,
+  home_id: Text,
+  date: Date,
+  building_id: Text,
+  seen: Seen<Correction>,
+) {
+  key = (date, building_id)
+  (user, today) = (User.of_staff(staff), calendar.today(db, now))
+  if not access.day(db, user, key).is_finished { fail calls.invalid("That day isn't finished.") }
+  check_has_come(date, today)
+  home = access.listed_home(db, user, key, home_id)
+  seen.check_unchanged(
+    correction_of(home, date),
+    message: "That home's miss or hold has changed. Look again before you mark it.",
+  )
+
+  db.homes.put(home_id, holding.connected_after_all(home, date, today))
 }
 
 // Ends the day. `seen` has the ids of the homes that weren't connected, and each needs to be

@@ -1,3 +1,4 @@
+import tasks
 import test_tabs { css }
 import server/scenarios { TestClient, checkpoint, kill, start, wait, write_file }
 import ./account { signed_in }
@@ -6,13 +7,14 @@ import ./days { Scene, booked_day, listed_ids }
 import ./homes
 import ./main { play }
 import ./neighborhood {
-  add_building, add_home, add_two_homes, approved, confirm_day, finish_day, hold_home, hold_on,
-  home_of, page_of, release_home, tick,
+  add_building, add_home, add_two_homes, approved, confirm_day, correction, finish_day, hold_home,
+  hold_on, home_of, page_of, release_home, tick,
 }
 import ./notices { in_line, letters_to, on_hold }
 import ./people { invited }
 import ./ranking
 import ./roster
+import ./holds
 
 with scenarios
 
@@ -48,6 +50,7 @@ test "a coordinator corrects a finished day, in either direction" with test_tabs
     finish_day(admin, elm, 3)
     tab = admin.open_tab("/days/{march(3)}/{elm}")
     tab.click("Apartment 10 is connected")
+    tab.click("Mark as connected")
     expect ann.open_tab("/home").is_visible("Connected on Wednesday, Mar 3")
     expect tick(ann, [10]) fails e and e.message == "This home is already connected."
     tab.click("Apartment 10 is connected")
@@ -72,6 +75,8 @@ test "correcting a finished day leaves alone a home that has been booked again" 
     confirm_day(admin, elm, 9)
     correcting = Server.reports.set_connected(home_of(ann).id, march(3), elm, each(true, false))
     expect admin.send(correcting) fails e and e.message == "That home is no longer on this list."
+    expect admin.send(correction(admin, home_of(ann).id, elm, 3)) fails e
+      and e.message == "That home is no longer on this list."
     expect home_of(ann).status == :booked(march(9))
   })
 }
@@ -305,7 +310,7 @@ test "a mark takes back a miss and its hold, and undoing it needs a reason" {
     admin.send(Server.reports.set_connected(ids[1], march(8), elm, true))
     finish_day(admin, elm, 8, :not_ready, "No stove yet")
     wait(48h)
-    admin.send(Server.reports.set_connected(ids[0], march(8), elm, true))
+    admin.send(correction(admin, ids[0], elm, 8))
     expect page_of(admin, ids[0]).status == :connected(march(8))
       and page_of(admin, ids[0]).misses.is_empty()
 
@@ -351,7 +356,7 @@ test "a correction takes only its own miss off the count of absences" {
 
     before = page_of(admin, id)
     corrected = before.misses[each(0, 1)]
-    admin.send(Server.reports.set_connected(id, corrected.date, elm, true))
+    admin.send(correction(admin, id, elm, corrected.date.day))
     expect page_of(admin, id).misses == before.misses.filter(it => it != corrected)
     undo(admin, id, elm, corrected.date.day, corrected.reason)
     expect page_of(admin, id) == before
@@ -417,6 +422,59 @@ test "agreeing to a mark doesn't end a hold that began after the question" with 
   })
 }
 
+test "agreeing to a mark is refused after any change to the miss or the hold" with test_tabs {
+  play(() => {
+    Finished { admin, elm, id } = finished_without_home_1()
+    hold_home(admin, id, leak)
+    agreeing = correction(admin, id, elm, 8)
+    match each(0, 1, 2) {
+      0 => release_home(admin, id)
+      1 => {
+        release_home(admin, id)
+        hold_home(admin, id, "Meter is missing")
+      }
+      else => {
+        admin.send(agreeing)
+        undo(admin, id, elm, 8, :out_of_time)
+        hold_home(admin, id, leak)
+      }
+    }
+
+    before = page_of(admin, id)
+    expect admin.send(agreeing) fails e and e.code == "changed_elsewhere"
+    expect page_of(admin, id) == before
+  })
+}
+
+test "a tap on a list that has since been finished takes back no miss, and ends no hold" {
+  play(() => {
+    Scene { admin, ann, elm } = booked_day()
+    wait(48h)
+    tap = Server.reports.set_connected(home_of(ann).id, march(3), elm, true)
+    finish_day(admin, elm, 3, each(Reason.out_of_time, :not_ready), "No stove yet")
+    before = home_of(ann)
+    expect admin.send(tap) fails e and e.message.starts_with("That day has been finished without")
+    agreeing = correction(admin, before.id, elm, 3)
+    for caller in [copy ann, invited("cy", :crew).0] {
+      expect caller.send(agreeing) fails e and e.kind is :forbidden
+    }
+
+    expect home_of(ann) == before
+    admin.send(agreeing)
+    expect admin.send(tap) succeeds
+  })
+}
+
+test "of a hold and a mark at once, just one succeeds" with test_tabs {
+  play(() => {
+    Finished { admin, elm, id } = finished_without_home_1()
+    both = [correction(admin, id, elm, 8), Server.holds.hold(id, leak)]
+    statuses = simulate(only: [], () => tasks.map_index(2, i => admin.post_call(both[i]).status()))
+    is_held = page_of(admin, id).status is :held(_)
+    expect statuses.map(it => it == 200) == [not is_held, is_held]
+  })
+}
+
 // ## Misses from before reasons were kept
 
 // The last release without reasons saved this as data/state.1, in a scene that listed one overdue
@@ -424,12 +482,16 @@ test "agreeing to a mark doesn't end a hold that began after the question" with 
 // cut off.
 const old_journal: [u8] = embed "missed_twice.journal"
 
+fn restart_on_old_misses() {
+  wait(24h * 4 + 1h)
+  kill()
+  write_file("data/state.1", old_journal)
+  start([])
+}
+
 test "misses from before reasons were kept don't count" {
   play(() => {
-    wait(24h * 4 + 1h)
-    kill()
-    write_file("data/state.1", old_journal)
-    start([])
+    restart_on_old_misses()
     admin = signed_in("admin")
     elm = admin.send(Server.homes.building_choices())[0].id
     id = admin.send(Server.roster.list())[0].id
@@ -441,5 +503,18 @@ test "misses from before reasons were kept don't count" {
     wait(24h * 4)
     finish_day(admin, elm, 9, :nobody_home)
     expect page_of(admin, id).status is :waiting and page_of(admin, id).misses.size == 1
+  })
+}
+
+test "a tap asks about a miss that has no reason too" with test_tabs {
+  play(() => {
+    restart_on_old_misses()
+    admin = signed_in("admin")
+    elm = admin.send(Server.homes.building_choices())[0].id
+    tab = admin.open_tab("/days/{march(3)}/{elm}")
+    tab.click(css("td input"))
+    expect tab.has_text(css("dialog"), "no reason was kept") and stages(admin) == "overdue"
+    tab.click("Mark as connected")
+    expect stages(admin) == "connected"
   })
 }

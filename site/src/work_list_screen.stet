@@ -1,5 +1,5 @@
 // One day's work list, to print or to use on a phone.
-import calls
+import calls { Seen }
 import icons { Icon }
 import locale
 import router
@@ -9,7 +9,7 @@ import widgets/dialog
 import ../../src/days { Summary, Visit, WorkList }
 import ../../src/reports { Explanation }
 import ./layout { Shell }
-import ./reason_forms { ReasonsDialog }
+import ./reason_forms { CorrectionDialog, ReasonsDialog }
 import ./reasons { MissList }
 import ./withdrawals { BookingWarnings }
 import ./words { homes_text, reminder_to_phone }
@@ -65,6 +65,7 @@ view Warnings(day: Summary) {
 view Visits(work: WorkList) {
   var query = data_table.Query { page_size: 100 }  // A day holds at most 99 homes.
   var undoing_id: Text? = none
+  var correcting: Visit? = none  // as it was when its box was tapped
   live columns = [
     data_table.column("apartment", "Apartment"),
     data_table.column("contact_name", "Ask for"),
@@ -104,6 +105,7 @@ view Visits(work: WorkList) {
           visit={visit}
           day={work.summary}
           on.undo={@undoing_id = visit.home_id}
+          on.correct={@correcting = visit}
         />
         else => "{@table.cell_text(visit, field)}"
       }
@@ -124,10 +126,27 @@ view Visits(work: WorkList) {
       on.close={@undoing_id = none}
     />
   }
+  if @correcting is some(visit) and visit.correction is some(correction) {
+    <CorrectionDialog
+      apartment={visit.apartment}
+      correction={correction}
+      on.agree={
+        // allow(unchecked-edit): the question shows a copy, which no refresh changes.
+        Server.reports.take_back_miss(
+          visit.home_id,
+          work.summary.date,
+          work.summary.building_id,
+          Seen.of(correction),
+        )
+        @correcting = none
+      }
+      on.close={@correcting = none}
+    />
+  }
 }
 
-// On a finished day, undoing a mark is left to `on.undo`, since that needs a reason.
-view ConnectedBox(visit: Visit, day: Summary, on.undo) {
+// On a finished day, a tap is left to `on.undo` or `on.correct`, since both have to ask first.
+view ConnectedBox(visit: Visit, day: Summary, on.undo, on.correct) {
   live saving = Server.reports.set_connected.pending_for(visit.home_id)
 
   <input
@@ -137,8 +156,8 @@ view ConnectedBox(visit: Visit, day: Summary, on.undo) {
     checked={@saving?.is_connected else visit.is_connected}
     disabled={day.phase is :upcoming}
     on.change={
-      if day.phase is :finished and not checked {
-        on.undo()
+      if day.phase is :finished {
+        if checked { on.correct() } else { on.undo() }
       } else {
         Server.reports.set_connected(visit.home_id, day.date, day.building_id, checked)
       }
