@@ -9,9 +9,10 @@ import ./dates
 import ./days
 import ./homes
 import ./main { play }
+import ./model { Reason }
 import ./neighborhood {
-  add_building, add_home, approved, booked_apartments, confirm_day, confirmation, hold_home,
-  hold_on, home_of, page_of, registered, release_home, set_time_zone, tick,
+  add_building, add_home, add_two_homes, approved, booked_apartments, confirm_day, confirmation,
+  finish_day, hold_home, hold_on, home_of, page_of, registered, release_home, set_time_zone, tick,
 }
 import ./notices { letters_to, on_hold }
 import ./people { id_of, invited }
@@ -337,5 +338,41 @@ test "a release, a refusal and a second request at once leave the home released 
     is_released = home_of(ann).status is :waiting
     expect (statuses[0] == 200, statuses[1] == 200) == (is_released, not is_released)
     expect is_released or hold_on(home_of(ann)).remark == "Not yet"
+  })
+}
+
+// ## Held homes to phone
+
+test "the plan lists a held home to phone for as long as it has no active account" with test_tabs {
+  play(() => {
+    admin = signed_in("admin")
+    elm = add_building(admin)
+    ids = add_two_homes(admin, elm)
+    confirm_day(admin, elm, 8)
+    _ = approved(admin, "ann", elm, "1")
+    (crew, _) = invited("cy", :crew)
+    wait(24h * 7)
+    tab = admin.open_tab("/plan")
+    reason = each(Reason.not_ready, :out_of_time)
+    finish_day(crew, elm, 8, reason, "Clear the kitchen")
+    wait(1m)
+    if reason is :out_of_time {
+      expect not tab.is_visible(css(".to-phone"))
+      return
+    }
+
+    expect tab.texts(css(".to-phone :is(a, small)")) == [
+      "Elm Court 2",
+      "On hold since Monday, Mar 8 · Not ready: Clear the kitchen",
+      "Family 2 · 555-2",
+      "555-2",
+    ]
+
+    admin.send(Server.people.set_disabled(id_of(admin, "ann"), true))
+    wait(1m)
+    expect tab.texts(css(".to-phone .door")) == ["Elm Court 1", "Elm Court 2"]
+    release_home(admin, ids[1])
+    wait(1m)
+    expect tab.texts(css(".to-phone .door")) == ["Elm Court 1"]
   })
 }
