@@ -104,5 +104,6 @@ None.
 - Only its own resident can press "We're ready", and pressing it again keeps the request's place. The plan lists the requests, oldest first. Turning one down replaces the hold's remark, and a new request then goes to the end.
 - A release needs no request. It moves the start of the wait later by the days on hold, and the home rejoins the line by that date, with its ticks. It takes nobody's booking. If the time zone has moved west so that the release comes "before" the hold, the home keeps exactly its wait, and the start moves a day earlier.
 - A resident is emailed when a coordinator holds, releases or turns down their home, and when they're handed one that's on hold. If the home has no active account, the coordinator is reminded to phone as they decide.
+- The plan lists every held home with no active account as one to phone, whatever caused the hold, for the building that's chosen there. Each has its building, apartment, name and phone, and the hold's date, reason and remark. The oldest hold comes first, with ties by building, as the plan's choices are ordered, and then by door. A home only leaves the list when it's no longer held, or has an active account. Only coordinators see it.
 - An email about a miss or a hold ends by saying whether the home is on hold at the time that it's sent, since an outage can deliver them out of order.
 - A handover keeps the hold and the history. The coordinator is shown them beforehand, and told that the resident will read them. The wait is the longer of the two homes', or the listed home's if that has ever been held.

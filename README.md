@@ -79,6 +79,7 @@ One simple rule compares their letters and numbers (NOTES.md), and it can be wro
 - Which names are the same apartment, on generated spellings, and what a handover keeps of two generated notes.
 - Generated steps in two buildings, with crews, a handover, moves, reports, holds and releases, are compared with a plain model. After each step that covers the ranking and its near misses, the confirmed days and their flags, the work lists and their warnings, and every listed home's page, with its wait and its misses.
 - Generated bookings, moves, withdrawals, reports, holds and mail outages are compared with what a resident's email would lead them to expect. The server hands the relay one of an account's emails at a time, but can't control their order after that. It gives up on one after three days of outage, or at once if the relay rejects it, and nobody is then reminded to phone.
+- Generated holds, releases, handovers and disabled accounts are compared with the plan's list of held homes to phone, and its order.
 - Privacy is also tried on the whole server. Scenes of ticks, bookings, withdrawals and reports are played twice with the neighbors swapped, and the resident's replies are compared. The test can't make up a call that resets a password.
 - That a miss is saved with the reason and the remark that were entered, that the crew sees a history only on an unfinished work list, the order of requests for a release, the wait that a held home is shown, and the reminders to phone.
 - That a work list fits the width of A4 and Letter, with every text at its limit. Those tests need Chromium, and don't split the list into sheets.
@@ -87,7 +88,7 @@ One simple rule compares their letters and numbers (NOTES.md), and it can be wro
 ## The code
 Start at src/model.stet for the data, src/state.stet for the rules, src/access.stet for who may see what, src/queue.stet for how a day's homes are chosen, src/moves.stet for when a day can be moved, and src/holding.stet for what a miss or a release does. The screens are in site/src/.
 
-The page uses Stet's look, data tables, dialogs, toasts, menus, combobox and icons. The calendar is a grid of checkboxes and not a data table, since it has nothing to sort or filter. Requests for a release and a home's misses are plain lists, since each has one fixed order. It has no tabs, since each screen has an address, and no tooltips, since most residents will be on a phone.
+The page uses Stet's look, data tables, dialogs, toasts, menus, combobox and icons. The calendar is a grid of checkboxes and not a data table, since it has nothing to sort or filter. Requests for a release, the held homes to phone and a home's misses are plain lists, since each has one fixed order. It has no tabs, since each screen has an address, and no tooltips, since most residents will be on a phone.
 
 ## Putting it online
 Stet's pages are experimental, and `stet doc KNOWN.pages` lists their known bugs.

@@ -39,6 +39,9 @@ a[href^="tel:"] { white-space: nowrap }
 :is(.applicants, .requests) li > div { flex: 1 1 16rem }
 q { overflow-wrap: anywhere }
 
+/* Held homes to phone */
+.to-phone :is(a, small) { overflow-wrap: anywhere; white-space: normal }
+
 @media print {
   .no-print, .shell > header { display: none }
 

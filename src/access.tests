@@ -69,6 +69,7 @@ fn set_up_users(name: Str) -> Customer {
   held = approved(admin, "held-{name}", building_id, "3-{name}")
   hold_home(admin, home_of(held).id, "No stove yet at {name}'s")
   held.send(Server.holds.say_ready(home_of(held).id))
+  hold_home(admin, add_home(admin, building_id, "4-{name}"), "No meter yet at {name}'s")
   tick(user, [9])
   set_crews(admin, 2)
   home_id = add_home(admin, building_id, "2-{name}", days_waited: 20, ticks: [8, 10])
@@ -86,7 +87,7 @@ fn set_up_users(name: Str) -> Customer {
       "/_calls/people/*", "/_calls/buildings/*", "/_calls/schedule/*", "/_calls/roster/*",
       "/_calls/reports/*", "/_calls/days/*", "/_calls/ranking/*", "/_calls/booking/*",
       "/_calls/approvals/*", "/_calls/holds/hold", "/_calls/holds/release",
-      "/_calls/holds/requests", "/_calls/holds/turn_down", "/_calls/holds/to_phone",
+      "/_calls/holds/requests", "/_calls/holds/turn_down", "/_calls/holds/to_phone", "/_calls/holds/unreached",
       "/_calls/moves/*",
     ],
     refused: [

@@ -1,11 +1,13 @@
 // Putting a home on hold, asking for its release, and releasing it.
 import calls { Seen }
+import extra/text_order
 import server/backend { Staff, Tx, User }
 import ./access
 import ./calendar
 import ./holding
-import ./model { Hold, Home, Remark }
+import ./model { Hold, Home, Household, Remark }
 import ./notices
+import ./spelling
 import ./state { database, State }
 
 export mutation hold(staff: Staff, edit db: State, edit tx: Tx, id: Text, remark: Remark) {
@@ -80,6 +82,35 @@ export mutation turn_down(
 // Gives the home's apartment, if it would get no email about a decision.
 export query to_phone(staff: Staff, id: Text) -> List<Text> {
   notices.to_phone(database.state(), User.of_staff(staff), [id])
+}
+
+pub data UnreachedHome {
+  key id: Text,
+  building: Text,
+  apartment: Text,
+  contact_name: Text,
+  phone: Text,
+  hold: Hold,
+}
+
+// Gives the held homes that get no email, oldest hold first. `building_id` is as for `requests`.
+export query unreached(staff: Staff, building_id: Text) -> List<UnreachedHome> {
+  db = database.state()
+  var found = List<UnreachedHome>()
+  for row in db.homes.all() {
+    (id, home) = (row.key(), row.value())
+    :held(current) = home.status else continue
+    if not building_id.is_empty() and home.building_id != building_id { continue }
+    if not notices.gets_no_email(home) { continue }
+    Household { apartment, contact_name, phone, .. } =
+      access.household(db, User.of_staff(staff), id)
+    building = db.building_of(home).name
+    found.push(UnreachedHome { id, building, apartment, contact_name, phone, hold: current })
+  }
+
+  found.sorted_by(
+    it => (it.hold.since, spelling.key_of(it.building), text_order.sort_key(it.apartment))
+  )
 }
 
 fn hold_of(home: Home) -> Hold {

@@ -349,7 +349,7 @@ test "the plan lists a held home to phone for as long as it has no active accoun
     elm = add_building(admin)
     ids = add_two_homes(admin, elm)
     confirm_day(admin, elm, 8)
-    _ = approved(admin, "ann", elm, "1")
+    ann = approved(admin, "ann", elm, "1")
     (crew, _) = invited("cy", :crew)
     wait(24h * 7)
     tab = admin.open_tab("/plan")
@@ -367,6 +367,10 @@ test "the plan lists a held home to phone for as long as it has no active accoun
       "Family 2 · 555-2",
       "555-2",
     ]
+
+    for caller in [ann, crew] {
+      expect caller.send(Server.holds.unreached("")) fails e and e.kind is :forbidden
+    }
 
     admin.send(Server.people.set_disabled(id_of(admin, "ann"), true))
     wait(1m)

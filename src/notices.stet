@@ -12,7 +12,7 @@ import server/slots
 import ./access
 import ./calendar
 import ./mail_settings { Mailer }
-import ./model { DayKey, Hold, Miss, Reason, Remark }
+import ./model { DayKey, Hold, Home, Miss, Reason, Remark }
 import ./state { database, State }
 
 pub type News =
@@ -154,13 +154,14 @@ fn reader(account_id: Str) -> Member? {
   if member.disabled { none } else { member }
 }
 
+pub fn gets_no_email(home: Home) -> Bool {
+  account_id = home.resident_id else return true
+  reader(account_id) is none
+}
+
 // Returns the apartments of those homes that get no email.
 pub fn to_phone(db: State, user: User, home_ids: [Text]) -> List<Text> {
-  unreached = home_ids.filter(id => {
-    account_id = access.home(db, user, id).resident_id else return true
-    reader(account_id) is none
-  })
-
+  unreached = home_ids.filter(id => gets_no_email(access.home(db, user, id)))
   unreached.map(id => access.household(db, user, id).apartment)
 }
 

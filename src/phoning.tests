@@ -69,8 +69,7 @@ fn due_a_call(admin: TestClient, listed: [Listed], building: Str) -> List<Text> 
   due.sorted_by(it => it.0).map(it => it.1)
 }
 
-test "the plan lists just the held homes with no active account, oldest hold first" (seed: u64)
-    with test_tabs {
+test "the plan lists just the held homes with no active account, oldest hold first" with test_tabs {
   set_time_limit(10m)
   play(() => {
     admin = signed_in("admin")
@@ -81,7 +80,7 @@ test "the plan lists just the held homes with no active account, oldest hold fir
     })))
 
     // These are added in the opposite order to the list's.
-    var listed = List<Listed>(), rng = random.new(seed), today = 1
+    var listed = List<Listed>(), rng = random.new(u64(each(0..16))), today = 1
     for (building, apartments) in [("Oak House", ["3", "1"]), ("Elm Court", ["10", "2"])] {
       building_id = add_building(admin, building)
       for apartment in apartments {
@@ -90,7 +89,6 @@ test "the plan lists just the held homes with no active account, oldest hold fir
       }
     }
 
-    tab = admin.open_tab("/plan")
     for _ in 0..14 {
       number = rng.below(4)
       home = copy listed[number]
@@ -106,11 +104,14 @@ test "the plan lists just the held homes with no active account, oldest hold fir
         }
       }
 
-      tab.reload()
+      // A tab that stayed open would follow changes all through each wait of two days.
+      tab = admin.open_tab("/plan")
       for building in ["Oak House", "Elm Court", "All buildings"] {
         tab.type("Building", building)
         expect tab.texts(css(".to-phone .door")) == due_a_call(admin, listed, building)
       }
+
+      tab.close()
     }
   })
 }

@@ -1,7 +1,7 @@
 // The coordinator's first screen, which ranks the days that they could confirm.
 import extra/data_table
 import ../../src/days
-import ../../src/holds { ReadyHome }
+import ../../src/holds { ReadyHome, UnreachedHome }
 import ../../src/homes
 import ../../src/ranking { Prospect }
 import ../../src/roster { Stage, Totals }
@@ -17,6 +17,7 @@ view PlanScreen(edit building: Text = "", edit show: ranking.ListSize = 8) at "/
   live buildings = await Server.homes.building_choices()
   live confirmed = await Server.days.list()
   live ready = await Server.holds.requests(@building)
+  live unreached = await Server.holds.unreached(@building)
   live troubled = @confirmed.filter(day => day.is_short or day.phase is :to_report)
 
   <title>"Plan"</title>
@@ -42,6 +43,7 @@ view PlanScreen(edit building: Text = "", edit show: ranking.ListSize = 8) at "/
     </section>
   }
   if not @ready.is_empty() { <Requests ready={@ready}/> }
+  if not @unreached.is_empty() { <HomesToPhone unreached={@unreached}/> }
   <div class="columns">
     <section class="wide">
       <h2>"Possible days"</h2>
@@ -108,6 +110,26 @@ view Requests(ready: List<ReadyHome>) {
         <li>
           <div><a href="/homes/{home.id}">{name}</a><small><WhyHeld hold={home.hold}/></small></div>
           <HoldDecisions home_id={home.id} name={name} hold={home.hold}/>
+        </li>
+      }
+    </ol>
+  </section>
+}
+
+view HomesToPhone(unreached: List<UnreachedHome>) {
+  <section>
+    <hgroup>
+      <h2>"Held homes to phone"</h2>
+      <p>"They have no active account, so they get no email and can't say that they're ready."</p>
+    </hgroup>
+    <ol class="list to-phone">
+      for home in unreached {
+        <li>
+          <div>
+            <a class="door" href="/homes/{home.id}">"{home.building} {home.apartment}"</a>
+            <small>"On hold since {day_name(home.hold.since)} · " <WhyHeld hold={home.hold}/></small>
+            <small>"{home.contact_name} · " <a href="tel:{home.phone}">{home.phone}</a></small>
+          </div>
         </li>
       }
     </ol>
