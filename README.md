@@ -77,7 +77,7 @@ One simple rule compares their letters and numbers (NOTES.md), and it can be wro
 
 ## What's only tested
 - Which names are the same apartment, on generated spellings, and what a handover keeps of two generated notes.
-- Generated steps in two buildings, with crews, a handover, moves, reports, holds and releases, are compared with a plain model. After each step that covers the ranking and its near misses, the confirmed days and their flags, the work lists and their warnings, and every listed home's page, with its wait and its misses.
+- Generated steps in two buildings, with crews, two registrations for one home, moves, reports, holds and releases, are compared with a plain model. After each step that covers the ranking and its near misses, the confirmed days and their flags, the work lists and their warnings, and every listed home's page, with its wait and its misses.
 - Generated bookings, moves, withdrawals, reports, holds and mail outages are compared with what a resident's email would lead them to expect. The server hands the relay one of an account's emails at a time, but can't control their order after that. It gives up on one after three days of outage, or at once if the relay rejects it, and nobody is then reminded to phone.
 - Generated holds, releases, handovers and disabled accounts are compared with the plan's list of held homes to phone, and its order.
 - Privacy is also tried on the whole server. Scenes of ticks, bookings, withdrawals and reports are played twice with the neighbors swapped, and the resident's replies are compared. The test can't make up a call that resets a password.

@@ -1,6 +1,6 @@
 // A slow, plain model of the rules in NOTES.md. It counts in days of March, and shares no code with
 // the server. Building 0 needs two homes, and building 1 three. Each holds three, and has a maximum
-// wait of ten days. Ann has registered the apartment that's listed as home 0.
+// wait of ten days. Ann and Bo have each registered the apartment that's listed as home 0.
 import ./dates { Outlook }
 import ./model { Reason }
 
@@ -13,6 +13,7 @@ pub type Step =
   | answer(HomeNumber, March, is_ticked: Bool)
   | ann_answers(March, is_ticked: Bool)
   | approve_ann
+  | approve_bo
   | confirm(March, BuildingNumber)
   | cancel(March, BuildingNumber)
   | move(March, BuildingNumber, to: March)
@@ -44,6 +45,7 @@ pub data Plain {
   confirmed: List<PlainDay> = [],
   final_lists: Map<PlainDay, List<Int>> = Map(),
   is_ann_approved: Bool = false,
+  is_bo_approved: Bool = false,
   last_word: Map<Int, Bool> = Map(),  // from Ann, or about home 0
 }
 
@@ -66,11 +68,16 @@ pub fn Plain.apply(edit self, step: Step) -> Bool {
       @last_word[date] = is_ticked
     }
     :approve_ann => {
-      if @is_ann_approved { return false }
+      if @is_ann_approved or @is_bo_approved { return false }
       @is_ann_approved = true
       for date, is_ticked in copy @last_word {
         if date >= @today { @answer(0, date, is_ticked) }
       }
+    }
+    :approve_bo => {
+      if @is_ann_approved or @is_bo_approved { return false }
+      if @last_word.any((date, _) => @is_unsettled(date)) { return false }
+      @is_bo_approved = true
     }
     :confirm(date, building) => {
       chosen = @chosen((date, building))
@@ -210,6 +217,7 @@ pub fn Plain.is_open(self, day: PlainDay) -> Bool {
 // Whether approving Ann would untick this date on home 0.
 pub fn Plain.is_unsettled(self, date: Int) -> Bool {
   not @is_ann_approved
+    and not @is_bo_approved
     and date >= @today
     and @homes[0].ticks.has(date)
     and @last_word.get(date) == false

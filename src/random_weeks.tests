@@ -31,7 +31,7 @@ data World {
   admin: TestClient,
   crew: TestClient,
   ann: TestClient,
-  applicant: Applicant,
+  applicants: List<Applicant>,  // Ann and Bo
   building_ids: List<Text>,
   home_ids: List<Text>,
   plain: Plain,
@@ -53,8 +53,9 @@ fn World.new() -> World {
   }
 
   (ann, (crew, _)) = (registered("ann", building_ids[0], "0"), invited("cy", :crew))
-  applicant = admin.send(Server.approvals.list())[0]
-  World { admin, crew, ann, applicant, building_ids, home_ids, plain }
+  _ = registered("bo", building_ids[0], "0")
+  applicants = admin.send(Server.approvals.list())
+  World { admin, crew, ann, applicants, building_ids, home_ids, plain }
 }
 
 // Returns whether the step was allowed.
@@ -74,7 +75,9 @@ fn World.try_step(edit self, step: Step) -> Bool {
 
 fn refusal_of(step: Step, plain: Plain) -> Text {
   match step {
-    :approve_ann => "not_found"  // The home that she registered has been merged away.
+    // The home that they registered has been merged away.
+    :approve_ann if plain.is_ann_approved => "not_found"
+    :approve_bo if plain.is_bo_approved => "not_found"
     :cancel(date, building) | :move(date, building, _) | :finish(date, building, _)
       if not plain.confirmed.has((date, building)) => "not_found"
     :finish(date, building, _) if plain.final_lists.has((date, building)) => "forbidden"
@@ -98,10 +101,11 @@ fn World.send(self, step: Step) {
       @admin.send(Server.dates.set(@home_ids[number], march(date), is_ticked))
     }
     :ann_answers(date, is_ticked) => tick(@ann, [date], is_ticked)
-    :approve_ann => {
+    :approve_ann | :approve_bo => {
       // A hold or a miss changes what the coordinator has to have seen.
-      pending = @admin.send(Server.approvals.list())
-      @admin.send(Server.approvals.approve(Seen.of(pending.first() else @applicant)))
+      at_first = @applicants[if step is :approve_ann { 0 } else { 1 }]
+      pending = @admin.send(Server.approvals.list()).first_where(it => it.id == at_first.id)
+      @admin.send(Server.approvals.approve(Seen.of(pending else at_first)))
     }
     :confirm(date, building) => confirm_day(@admin, @building_ids[building], date)
     :cancel(date, building) => {
@@ -246,7 +250,7 @@ fn likely_step(edit rng: random.Rng, plain: Plain) -> Step {
     (number, date, building) = (rng.below(8), 3 + rng.below(6), rng.below(2))
     (is_on, is_by_crew) = (rng.below(3) > 0, rng.below(2) > 0)
     reason = Reason.all[rng.below(3)]
-    step: Step = match rng.below(49) {
+    step: Step = match rng.below(50) {
       0..=5 => :answer(number, date, is_on)
       6..=7 => :answer(0, date, is_on)
       8..=10 => :ann_answers(date, is_on)
@@ -258,6 +262,7 @@ fn likely_step(edit rng: random.Rng, plain: Plain) -> Step {
       27 => :hold(number)
       28..=29 => :release(number)
       30..=35 => :move(date, building, 3 + rng.below(6))
+      36 => :approve_bo
       else => :report(number, date, is_on, is_by_crew, reason)
     }
 
@@ -274,6 +279,26 @@ test "a busy week goes just as it would in a plain model" (seed: u64) {
       for _ in 0..7 { _ = world.try_step(likely_step(edit rng, world.plain)) }
       _ = world.try_step(:sleep)
     }
+  })
+}
+
+// A withdrawal is seldom unsettled just as Bo comes to be approved, so these steps are all about
+// home 0's dates.
+test "a second registration is approved just when it would be in a plain model" {
+  set_time_limit(10m)
+  play(() => {
+    var world = World(), rng = random.new(u64(each(0..24)))
+    for _ in 0..8 {
+      (date, is_ticked) = (3 + rng.below(3), rng.below(3) == 0)
+      _ = world.try_step(match rng.below(6) {
+        0..=2 => :ann_answers(date, is_ticked)
+        3 => :answer(0, date, not is_ticked)
+        4 => :confirm(date, 0)
+        else => :sleep
+      })
+    }
+
+    for step in [Step.approve_bo, :confirm(4, 0), :approve_ann] { _ = world.try_step(step) }
   })
 }
 
