@@ -70,7 +70,7 @@ None.
 - In a handover, the latest tick or withdrawal of each date stands, whichever of the two homes it was made on. If that withdraws a booked date that hasn't passed, the booking ends.
 - While a withdrawal is unsettled, a confirmation that would newly book the listed home for that date is refused, and names its apartment. The ranking and the counts don't change.
 - A withdrawal on a registration that matches several saved homes is unsettled for each of them that has no account.
-- While one registration has an unsettled withdrawal for a listed home, approving any other for that home is refused. The refusal names that registration's contact and its dates. If two each have one, even of the same date, neither can be approved until the other is declined or its dates are ticked again.
+- While one registration has an unsettled withdrawal for a listed home, approving any other for that home is refused. The refusal names the dates, and the contact of the first registration that's in the way. If two each have one, even of the same date, neither can be approved until the other is declined or its dates are ticked again.
 - If a home with an unsettled withdrawal is already booked, the booking stands until the approval. Coordinators are warned on the work list and beside the registration. Residents and the crew see none of this, so the warning isn't printed.
 - Declining a registration, or removing it from its own page, discards its unsettled withdrawals. The coordinator is told their dates beforehand, and is refused if another has come since.
 - A booked home can't be removed, and only a coordinator removes a connected one, once its day is finished. Disabling an account leaves its home in line. It then gets no email, so the work list reminds the coordinator to phone it, as for a home with no account. The apartments to phone are in door order.

@@ -156,13 +156,15 @@ pub fn handover_refusal(
 
   others =
     withdrawals.filter(it => it.listed_id == listed_id and it.registration_id != registration_id)
-  if others.is_empty() { return none }
-  sentences = Set.of(others.map(it => it.registration_id)).into_list().map(id => {
-    name = access.household(db, user, id).contact_name
-    dates = others.filter(it => it.registration_id == id).map(it => it.date).sorted()
-    days = dates.map(calendar.in_words).join(" and ")
-    "Another registration for this home, by {name}, has withdrawn {days}. Approve or decline that registration first."
-  })
+  first = try others.first()
 
-  sentences.join(" ")
+  // Anyone can register, so this names only one of them, however many there are.
+  name = access.household(db, user, first.registration_id).contact_name
+  dates = Set.of(others.map(it => it.date)).into_list().sorted()
+  days = dates.map(calendar.in_words).join(" and ")
+  if others.all(it => it.registration_id == first.registration_id) {
+    "Another registration for this home, by {name}, has withdrawn {days}. Approve or decline that registration first."
+  } else {
+    "Other registrations for this home, including one by {name}, have withdrawn {days}. Approve or decline those registrations first."
+  }
 }

@@ -276,7 +276,7 @@ test "withdrawing a date that the listed home hasn't ticked holds up no approval
   })
 }
 
-test "if each has withdrawn a date, all are named, and one has to be declined" {
+test "if each has withdrawn a date, all the dates are named, and one has to be declined" {
   play(() => {
     Couple { admin, ann, bo, elm } = registered_twice()
     cy = registered("cy", elm, "01")
@@ -284,7 +284,8 @@ test "if each has withdrawn a date, all are named, and one has to be declined" {
     tick(bo, [10], is_ticked: false)
     anns = ann_first.replace("March 8", "March 8 and Monday, March 15")
     bos = ann_first.replace("Ann", "Family 1").replace("Monday, March 8", "Wednesday, March 10")
-    for (resident, reason) in [(ann, bos), (bo, anns), (cy, "{anns} {bos}")] {
+    both = "Other registrations for this home, including one by Ann, have withdrawn Monday, March 8 and Wednesday, March 10 and Monday, March 15. Approve or decline those registrations first."
+    for (resident, reason) in [(ann, bos), (bo, anns), (cy, both)] {
       expect admin.send(approval(admin, resident)) fails e and e.message == reason
     }
 
