@@ -1,7 +1,7 @@
 # Notes
 
 ## Open questions
-None.
+1. **If two registrations for one listed home have both withdrawn the same date, may either be approved?** The date would stay withdrawn either way, but the ticket refuses any other approval while one registration has an unsettled withdrawal. So both are refused until the coordinator declines one.
 
 ## Rules that always hold
 
@@ -58,7 +58,7 @@ None.
 - A home that withdraws, or whose day is canceled or finished without it, keeps its other ticks. It keeps its place in line too, unless the miss puts it on hold.
 - A confirmed day that withdrawals take below its minimum isn't canceled by itself, since the other households may have taken time off. It's marked as short for the coordinator and the crew, and the coordinator fills it, cancels it or lets it stand. Nobody more is booked for it unless that brings it back within the rule.
 - A free place isn't filled by itself. The coordinator is offered the next homes in line, and confirms them.
-- A confirmation is refused if the day has been confirmed, moved or canceled since its review was opened, or its booked homes have changed. That's so even if the page has refreshed by itself, or the change has been undone. The coordinator is told that the day has changed, and can then confirm what's there.
+- A confirmation is refused if the day has been confirmed, moved or canceled since its review was opened, or its booked homes have changed. That's so even if the page has refreshed by itself, or the day has gone and come back. The coordinator is told that the day has changed, and can then confirm what's there.
 - An approved home sees exact counts, however small its building is. A neighbor who is booked doesn't count on their other dates.
 - A resident isn't told of a day that's confirmed below the minimum, unless they're booked for it, and "Needs 2 more" ignores whether a neighbor is overdue. Approved residents of other buildings see "Crew busy" on that date.
 - A home that isn't approved can tick dates, but isn't counted and sees no counts. Nor does it see that the crew is busy, so it can tick such a date too. Only a coordinator changes an approved home's apartment.
@@ -70,7 +70,7 @@ None.
 - In a handover, the latest tick or withdrawal of each date stands, whichever of the two homes it was made on. If that withdraws a booked date that hasn't passed, the booking ends.
 - While a withdrawal is unsettled, a confirmation that would newly book the listed home for that date is refused, and names its apartment. The ranking and the counts don't change.
 - A withdrawal on a registration that matches several saved homes is unsettled for each of them that has no account.
-- While one registration has an unsettled withdrawal for a listed home, approving any other for that home is refused. The refusal names the dates, and the contact of the first registration that's in the way. If two each have one, even of the same date, neither can be approved until the other is declined or its dates are ticked again.
+- While one registration has an unsettled withdrawal for a listed home, approving any other for that home is refused. The refusal names the dates, and the contact of the first registration that's in the way. If two each have one, neither can be approved until the other is declined or its dates are ticked again.
 - If a home with an unsettled withdrawal is already booked, the booking stands until the approval. Coordinators are warned on the work list and beside the registration. Residents and the crew see none of this, so the warning isn't printed.
 - Declining a registration, or removing it from its own page, discards its unsettled withdrawals. The coordinator is told their dates beforehand, and is refused if another has come since.
 - A booked home can't be removed, and only a coordinator removes a connected one, once its day is finished. Disabling an account leaves its home in line. It then gets no email, so the work list reminds the coordinator to phone it, as for a home with no account. The apartments to phone are in door order.

@@ -11,7 +11,8 @@ Sign in as that admin, set the time zone, and list a building. Residents join by
 ## What's proved
 No call to the server can break these rules, and each change is also checked against them before it's saved.
 - Nobody is booked for a date that they haven't ticked. A withdrawn date stays withdrawn until it passes or is ticked again. That holds through a handover, which is when a household that a coordinator listed joins, and its two homes become one.
-- If a household that's listed with no account registers and withdraws a date, its listed home isn't newly booked for that date, even before the approval. A later tick on either home undoes that. Until then, if the listed home has that date ticked and it hasn't passed, no other registration is handed that home.
+- If a household that's listed with no account registers and withdraws a date, its listed home isn't newly booked for that date, even before the approval. A later tick on either home undoes that.
+- A listed home isn't handed to one registration while another has an unsettled withdrawal for it. That's a withdrawal of a date that the listed home has ticked, that hasn't passed, and that neither of those two homes has ticked since.
 - Whenever a home is newly booked, its day has the building's minimum or an overdue home, and isn't over its maximum. No neighbor who ticked that date is left waiting if they've waited longer, or as long and were added first.
 - Only a coordinator books a home, only while it's waiting or as its day is moved, and only for a date after today. Nobody stays booked for a day that's canceled, moved or finished, and a booked home isn't removed.
 - A booking ends only when a withdrawal of its date is saved or handed over, its day is canceled or moved, or the crew's work is reported once that day has come.
@@ -47,7 +48,7 @@ These are proved of particular queries and mutations.
 ### Where the proofs stop
 - They take today's date in the neighborhood as given, and working it out is only tested. "Added first" means having the lower id, and they take the store's word that later ids are higher.
 - They know what a coordinator was shown from what the screen sends. That it sends the right thing is only tested, and so is noticing a day that has changed and changed back.
-- That a confirmation or a move goes ahead once it passes those checks is only tested. An unsettled withdrawal (NOTES.md) can still hold either up.
+- That a confirmation or a move goes ahead once it passes those checks is only tested, as it is of an approval, a release or a mark. An unsettled withdrawal (NOTES.md) can still hold up a confirmation or a move.
 - A move is proved to land on an open date. That a confirmation or a tick is refused on every closed date is only tested. So is that a tick is accepted on an open one, and which dates a home can tick before it's approved.
 - Four things are checked at run time instead: no home is chosen twice for one day, a moved day has as many homes as it had, no change puts an apartment in line twice, and every home has a building and a household.
 - That no day is ranked twice is only tested. So is which of two days with as many homes makes a full list.
