@@ -87,8 +87,8 @@ fn set_up_users(name: Str) -> Customer {
       "/_calls/people/*", "/_calls/buildings/*", "/_calls/schedule/*", "/_calls/roster/*",
       "/_calls/reports/*", "/_calls/days/*", "/_calls/ranking/*", "/_calls/booking/*",
       "/_calls/approvals/*", "/_calls/holds/hold", "/_calls/holds/release",
-      "/_calls/holds/requests", "/_calls/holds/turn_down", "/_calls/holds/to_phone", "/_calls/holds/unreached",
-      "/_calls/moves/*",
+      "/_calls/holds/requests", "/_calls/holds/turn_down", "/_calls/holds/to_phone",
+      "/_calls/holds/unreached", "/_calls/moves/*",
     ],
     refused: [
       (signed_out, "/_calls/account/my_name"),

@@ -6,7 +6,6 @@ import server/scenarios { TestClient, wait }
 import ./account { signed_in }
 import ./calendar { march }
 import ./dates
-import ./homes
 import ./main { play }
 import ./model { Reason, Schedule, Weekday }
 import ./neighborhood {

@@ -127,7 +127,9 @@ view HomesToPhone(unreached: List<UnreachedHome>) {
         <li>
           <div>
             <a class="door" href="/homes/{home.id}">"{home.building} {home.apartment}"</a>
-            <small>"On hold since {day_name(home.hold.since)} · " <WhyHeld hold={home.hold}/></small>
+            <small>
+              "On hold since {day_name(home.hold.since)} · " <WhyHeld hold={home.hold}/>
+            </small>
             <small>"{home.contact_name} · " <a href="tel:{home.phone}">{home.phone}</a></small>
           </div>
         </li>
