@@ -9,7 +9,7 @@ cd "$(dirname "$0")/.." || exit
 if PLAY_CHROME=$(command -v "${CHROME:-chromium}"); then
   rm -rf tmp/play-profile.* 2>/dev/null
   mkdir -p tmp && PLAY_PROFILE=$(mktemp -d "$PWD/tmp/play-profile.XXXXXX") || exit
-  export PLAY_CHROME PLAY_PROFILE CHROME="$PWD/test/support/chromium.sh"
+  export PLAY_CHROME PLAY_PROFILE CHROME="$PWD/support/chromium.sh"
 fi
 
 exec node "$STET_ROOT/web/browser/screenshots.mjs" --skip-without-chromium "$PROGRAM" tmp/frames.png
