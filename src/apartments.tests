@@ -2,7 +2,7 @@ import calls { Edit, Seen }
 import random
 import test_tabs
 import unicode
-import server/scenarios { TestClient, kill, start, write_file }
+import server/scenarios
 import ./account { signed_in }
 import ./calendar { march }
 import ./dates
@@ -13,6 +13,7 @@ import ./neighborhood {
   add_building, add_home, approve_latest, approved, confirm_day, family_in, home_of, registered,
 }
 import ./roster
+import ./scenes { Twins, restart_on_twins }
 
 with scenarios
 
@@ -56,21 +57,6 @@ test "buildings' names differ by their marks, zeros and opening words" {
 }
 
 // ## Homes that an earlier release told apart
-
-// The release before `apartment_key` saved this as data/state.1, in a scene that added Elm Court
-// and then listed "4B" and "Apt 4B". Only the zeros at its end were cut off.
-const old_journal: [u8] = embed "twin_apartments.journal"
-
-pub data Twins { admin: TestClient, elm: Text, ids: List<Text> }
-
-pub fn restart_on_twins() -> Twins {
-  kill()
-  write_file("data/state.1", old_journal)
-  start([])
-  admin = signed_in("admin")
-  elm = admin.send(Server.homes.building_choices())[0].id
-  Twins { ids: admin.send(Server.roster.list()).map(it => it.id), admin, elm }
-}
 
 test "saved homes that now match can each be ticked, booked and edited" {
   play(() => {

@@ -4,16 +4,16 @@ import test_tabs { css }
 import server/scenarios { TestClient, becomes_true, checkpoint, kill, start, wait }
 import ./account { signed_in }
 import ./calendar { march }
-import ./dates { tile }
+import ./dates
 import ./days
+import ./inbox { mail_to }
 import ./main { play }
 import ./neighborhood {
-  add_building, add_home, add_two_homes, approved, confirm_day, confirmation, family_in, home_of,
-  move_day, moving, registered, set_crews, tick,
+  add_building, add_home, add_two_homes, approved, cancel_day, confirm_day, confirmation, family_in,
+  home_of, move_day, moving, registered, set_crews, tick, tile,
 }
 import ./homes
 import ./model { Household }
-import ./notices { mail_to }
 import ./people { invited }
 import ./roster
 
@@ -249,11 +249,6 @@ fn confirmed_days(admin: TestClient) -> List<(Int, Int)> {
   admin.send(Server.days.list()).map(it => (Int(it.date.day), it.homes))
 }
 
-fn cancel_march_8(cy: TestClient, building_id: Str) {
-  visits = cy.send(Server.days.work_list(march(8), building_id)).visits
-  cy.send(Server.days.cancel(march(8), building_id, Seen.of(visits.map(it => it.home_id))))
-}
-
 const day_changed = "This day has changed since you opened it."
 
 test "adding a home to a day that has moved doesn't bring the old date back" with test_tabs {
@@ -282,7 +277,7 @@ test "adding a home to a day that has been canceled doesn't bring it back" with 
     is_canceled = each(true, false)
     if is_canceled {
       for id in ids { cy.send(Server.dates.set(id, march(8), false)) }
-      cancel_march_8(cy, elm)
+      cancel_day(cy, elm, 8)
     }
 
     wait(each(0s, 1m))
@@ -304,7 +299,7 @@ fn make_change(scene: Addition, change: Change) {
       move_day(cy, elm, 10, 8)
       tick(ann, [8])
     }
-    :canceled | :emptied_and_canceled => cancel_march_8(cy, elm)
+    :canceled | :emptied_and_canceled => cancel_day(cy, elm, 8)
     :one_withdrew => cy.send(Server.dates.set(ids[0], march(8), false))
     :rebooked => {
       tick(ann, [8], is_ticked: false)

@@ -1,18 +1,12 @@
-import test_tabs { BrowserTab, css }
+import test_tabs { css }
 import server/scenarios { becomes_true, wait }
 import ./account { signed_in }
 import ./calendar { march }
 import ./main { play }
-import ./neighborhood { add_building, add_home, approved, home_of, registered, tick }
+import ./neighborhood { add_building, add_home, approved, home_of, registered, tick, tile }
 import ./schedule
 
 with scenarios
-
-// Returns what the calendar says of a day in March.
-pub fn tile(tab: BrowserTab, day: Int) -> Text {
-  words = tab.texts(css("#on-{march(day)} .outlook, #on-{march(day)} .neighbors"))
-  words.filter(it => not it.is_empty()).join(", ").replace(" can be home", "")
-}
 
 test "each date says how many more neighbors it needs" with test_tabs {
   play(() => {

@@ -1,35 +1,20 @@
 import test_tabs { css }
-import server/scenarios { TestClient }
+import server/scenarios
 import ./account { signed_in }
 import ./calendar { march }
 import ./homes
 import ./main { play }
-import ./neighborhood { add_building, add_home, approved, confirm_day, home_of, tick }
+import ./neighborhood {
+  add_building, add_home, cancellation, confirm_day, home_of, listed_ids, tick,
+}
 import ./people { id_of, invited }
+import ./scenes { Scene, booked_for_march_3 }
 
 with scenarios
 
-pub data Scene { admin: TestClient, ann: TestClient, elm: Text }
-
-// Books Ann's apartment 10 and a neighbor's apartment 2 for March 3.
-pub fn booked_day() -> Scene {
-  admin = signed_in("admin")
-  elm = add_building(admin)
-  ann = approved(admin, "ann", elm, "10")
-  tick(ann, [3, 9])
-  _ = add_home(admin, elm, "2", ticks: [3])
-  _ = add_home(admin, elm, "3", ticks: [9])
-  confirm_day(admin, elm, 3)
-  Scene { admin, ann, elm }
-}
-
-pub fn listed_ids(reader: TestClient, building_id: Str) -> List<Text> {
-  reader.send(Server.days.work_list(march(3), building_id)).visits.map(visit => visit.home_id)
-}
-
 test "the crew's work list has the booked homes, in the order of their doors" with test_tabs {
   play(() => {
-    _ = booked_day()
+    _ = booked_for_march_3()
     tab = invited("cy", :crew).0.open_tab("/")
     expect tab.is_visible("Coming up") and tab.is_visible("2 homes at Elm Court")
     tab.click("Work list for Elm Court on Wednesday, Mar 3")
@@ -41,12 +26,12 @@ test "the crew's work list has the booked homes, in the order of their doors" wi
 
 test "a resident can't read a work list, and the crew can't cancel a day or open a home" {
   play(() => {
-    Scene { admin, ann, elm } = booked_day()
+    Scene { admin, ann, elm, .. } = booked_for_march_3()
     expect ann.send(Server.days.list()) fails e and e.kind is :forbidden
-    expect listed_ids(ann, elm) fails e and e.kind is :forbidden
+    expect listed_ids(ann, elm, 3) fails e and e.kind is :forbidden
 
     (crew, _) = invited("cy", :crew)
-    canceling = Server.days.cancel(march(3), elm, Seen.of(listed_ids(admin, elm)))
+    canceling = cancellation(admin, elm, 3)
     expect crew.send(canceling) fails e and e.kind is :forbidden
     expect crew.send(Server.homes.get(home_of(ann).id)) fails e and e.kind is :not_found
   })
@@ -54,7 +39,7 @@ test "a resident can't read a work list, and the crew can't cancel a day or open
 
 test "a withdrawal leaves the list, and the short day is flagged until it's filled" with test_tabs {
   play(() => {
-    Scene { admin, ann, elm } = booked_day()
+    Scene { admin, ann, elm, .. } = booked_for_march_3()
     tick(ann, [3], is_ticked: false)
     _ = add_home(admin, elm, "4", ticks: [3])
     tab = admin.open_tab("/plan")
@@ -71,7 +56,7 @@ test "a withdrawal leaves the list, and the short day is flagged until it's fill
 
 test "canceling a day puts its homes back in line, with their ticks" with test_tabs {
   play(() => {
-    Scene { admin, ann, elm } = booked_day()
+    Scene { admin, ann, elm, .. } = booked_for_march_3()
     tab = admin.open_tab("/days/{march(3)}/{elm}")
     expect tab.is_visible("Homes with no active account get no email, so please phone apartment 2.")
     tab.click("Cancel this day")
@@ -84,18 +69,17 @@ test "canceling a day puts its homes back in line, with their ticks" with test_t
 
 test "a day that has gained a home isn't canceled from a screen that's behind" {
   play(() => {
-    Scene { admin, elm, .. } = booked_day()
-    seen = Seen.of(listed_ids(admin, elm))
+    Scene { admin, elm, .. } = booked_for_march_3()
+    canceling = cancellation(admin, elm, 3)
     _ = add_home(admin, elm, "4", ticks: [3])
     confirm_day(admin, elm, 3)
-    expect admin.send(Server.days.cancel(march(3), elm, seen)) fails e
-      and e.code == "changed_elsewhere"
+    expect admin.send(canceling) fails e and e.code == "changed_elsewhere"
   })
 }
 
 test "the coordinator is reminded to phone a home whose account is disabled" with test_tabs {
   play(() => {
-    Scene { admin, elm, .. } = booked_day()
+    Scene { admin, elm, .. } = booked_for_march_3()
     admin.send(Server.people.set_disabled(id_of(admin, "ann"), true))
     tab = admin.open_tab("/days/{march(3)}/{elm}")
     expect tab.has_text(css("main"), "please phone apartments 2 and 10.")

@@ -7,37 +7,29 @@ import ./account { signed_in }
 import ./approvals
 import ./calendar { march }
 import ./dates
-import ./days { Scene }
+import ./days
 import ./homes { HomePage }
+import ./inbox { letters_to, on_hold }
 import ./main { play }
 import ./model { Household, Note }
 import ./neighborhood {
   add_building, add_home, approve_latest, confirm_day, family_in, finish_day, hold_home, hold_on,
   home_of, registered, release_home, tick,
 }
-import ./notices { letters_to, on_hold }
 import ./reports
 import ./roster
+import ./scenes { Scene, listed_and_registered }
 
 with scenarios
 
-// Apartments 1 and 2 are listed with March 8 ticked. Ann has registered 1, and isn't approved yet.
-pub fn listed_twice() -> Scene {
-  admin = signed_in("admin")
-  elm = add_building(admin)
-  for apartment in ["1", "2"] { _ = add_home(admin, elm, apartment, ticks: [8]) }
-  Scene { ann: registered("ann", elm, "1"), admin, elm }
-}
-
 // The coordinator ticks or withdraws March 8 on the home that they listed for Ann.
 fn phone_in(scene: Scene, is_ticked: Bool) {
-  listed_id = scene.admin.send(Server.roster.list())[0].id
-  scene.admin.send(Server.dates.set(listed_id, march(8), is_ticked))
+  scene.admin.send(Server.dates.set(scene.ids[0], march(8), is_ticked))
 }
 
 test "a date that was withdrawn on either home isn't ticked again by the approval" {
   play(() => {
-    scene = listed_twice()
+    scene = listed_and_registered()
     tick(scene.ann, [8])
     if each(true, false) { tick(scene.ann, [8], is_ticked: false) } else { phone_in(scene, false) }
     kill()
@@ -51,7 +43,7 @@ test "a date that was withdrawn on either home isn't ticked again by the approva
 
 test "a date that was withdrawn on one home and then ticked on the other can be booked" {
   play(() => {
-    scene = listed_twice()
+    scene = listed_and_registered()
     if each(true, false) {
       phone_in(scene, false)
       tick(scene.ann, [8])
@@ -68,7 +60,7 @@ test "a date that was withdrawn on one home and then ticked on the other can be 
 
 test "a booking is handed over, unless its resident has withdrawn the date" {
   play(() => {
-    Scene { admin, ann, elm } = listed_twice()
+    Scene { admin, ann, elm, .. } = listed_and_registered()
     has_withdrawn = each(true, false)
     tick(ann, [8])
     confirm_day(admin, elm, 8)
@@ -81,7 +73,7 @@ test "a booking is handed over, unless its resident has withdrawn the date" {
 
 test "a withdrawal that races the approval is either refused or kept" {
   play(() => {
-    Scene { admin, ann, elm } = listed_twice()
+    Scene { admin, ann, elm, .. } = listed_and_registered()
     confirm_day(admin, elm, 8)
     approving = Server.approvals.approve(Seen.of(admin.send(Server.approvals.list())[0]))
     withdrawing = Server.dates.set(home_of(ann).id, march(8), false)
@@ -96,7 +88,7 @@ test "a withdrawal that races the approval is either refused or kept" {
 
 test "a booking whose date has passed is left for the crew to report on" {
   play(() => {
-    Scene { admin, ann, elm } = listed_twice()
+    Scene { admin, ann, elm, .. } = listed_and_registered()
     confirm_day(admin, elm, 8)
     tick(ann, [8], is_ticked: false)
     wait(24h * 8)
@@ -107,15 +99,14 @@ test "a booking whose date has passed is left for the crew to report on" {
 
 test "undoing a connection doesn't book a home for a date that it has withdrawn" {
   play(() => {
-    Scene { admin, ann, elm } = listed_twice()
+    Scene { admin, ann, elm, ids } = listed_and_registered()
     confirm_day(admin, elm, 8)
     tick(ann, [8], is_ticked: false)
     wait(24h * 7)
-    listed_id = admin.send(Server.roster.list())[0].id
-    admin.send(Server.reports.set_connected(listed_id, march(8), elm, true))
+    admin.send(Server.reports.set_connected(ids[0], march(8), elm, true))
     approve_latest(admin)
     expect home_of(ann).status == :connected(march(8))
-    admin.send(Server.reports.set_connected(listed_id, march(8), elm, false))
+    admin.send(Server.reports.set_connected(ids[0], march(8), elm, false))
     expect home_of(ann).status is :waiting
   })
 }
@@ -128,8 +119,8 @@ fn set_note(writer: TestClient, home_id: Str, note: Str) {
 }
 
 fn with_notes(listed_note: Str, anns_note: Str) -> Scene {
-  scene = listed_twice()
-  set_note(scene.admin, scene.admin.send(Server.roster.list())[0].id, listed_note)
+  scene = listed_and_registered()
+  set_note(scene.admin, scene.ids[0], listed_note)
   set_note(scene.ann, home_of(scene.ann).id, anns_note)
   scene
 }
@@ -141,7 +132,7 @@ test "a handover keeps the listed note, and then the resident's" {
       ("Deaf, text first", "Deaf, text first"),
       ("Dog inside", "Deaf, text first / Dog inside"),
     )
-    Scene { admin, ann, elm } = with_notes("Deaf, text first", anns_note)
+    Scene { admin, ann, elm, .. } = with_notes("Deaf, text first", anns_note)
     approve_latest(admin)
     expect home_of(ann).household == Household { ..family_in("1"), note: kept }
     confirm_day(admin, elm, 8)
@@ -152,7 +143,7 @@ test "a handover keeps the listed note, and then the resident's" {
 test "the coordinator is shown the listed note, and approves only the one that they saw"
     with test_tabs {
   play(() => {
-    Scene { admin, ann, .. } = with_notes("Deaf, text first", "")
+    Scene { admin, ann, ids, .. } = with_notes("Deaf, text first", "")
     tab = admin.open_tab("/homes")
     expect tab.has_text(
       css(".applicants"),
@@ -162,7 +153,7 @@ test "the coordinator is shown the listed note, and approves only the one that t
     expect home_of(ann).household.note == ""
 
     seen = Seen.of(admin.send(Server.approvals.list())[0])
-    set_note(admin, admin.send(Server.roster.list())[0].id, "Key under the mat")
+    set_note(admin, ids[0], "Key under the mat")
     expect admin.send(Server.approvals.approve(seen)) fails e and e.code == "changed_elsewhere"
   })
 }
@@ -171,11 +162,10 @@ const too_long = "The two notes come to over 300 characters. Shorten one, and th
 
 test "notes that would pass 300 characters hold up the approval until one is shortened" {
   play(() => {
-    Scene { admin, ann, .. } = with_notes("a".repeat(150), "é".repeat(148))
-    listed_id = admin.send(Server.roster.list())[0].id
-    before = (home_of(ann), admin.send(Server.homes.get(listed_id)))
+    Scene { admin, ann, ids, .. } = with_notes("a".repeat(150), "é".repeat(148))
+    before = (home_of(ann), admin.send(Server.homes.get(ids[0])))
     expect approve_latest(admin) fails e and e.message == too_long
-    expect (home_of(ann), admin.send(Server.homes.get(listed_id))) == before
+    expect (home_of(ann), admin.send(Server.homes.get(ids[0]))) == before
 
     set_note(admin, home_of(ann).id, "é".repeat(147))
     approve_latest(admin)
@@ -247,7 +237,7 @@ test "a home that was never held takes the longer wait in a handover" {
 test "the coordinator is shown the hold and the history, and approves only what they saw"
     with test_tabs {
   play(() => {
-    Scene { admin, ann, elm } = listed_twice()
+    Scene { admin, ann, elm, .. } = listed_and_registered()
     confirm_day(admin, elm, 8)
     wait(24h * 7)
     seen = Seen.of(admin.send(Server.approvals.list())[0])

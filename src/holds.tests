@@ -8,13 +8,13 @@ import ./calendar { march }
 import ./dates
 import ./days
 import ./homes
+import ./inbox { letters_to, on_hold }
 import ./main { play }
 import ./model { Reason }
 import ./neighborhood {
   add_building, add_home, add_two_homes, approved, booked_apartments, confirm_day, confirmation,
-  finish_day, hold_home, hold_on, home_of, page_of, registered, release_home, set_time_zone, tick,
+  finish_day, hold_home, hold_on, home_of, page_of, registered, release_home, set_time_zone, tile,
 }
-import ./notices { letters_to, on_hold }
 import ./people { id_of, invited }
 import ./ranking
 import ./reports
@@ -216,7 +216,7 @@ test "a coordinator holds a home, finds it from the plan, and releases it" with 
     expect tab.texts(css(".standing dd")) == ["20 days"]
     expect not tab.is_visible("Remove this home") and not tab.is_visible("Release apartment 1")
     tab.click("Monday, Mar 8")
-    expect tab.is_checked("Monday, Mar 8") and dates.tile(tab, 8) == ""
+    expect tab.is_checked("Monday, Mar 8") and tile(tab, 8) == ""
 
     office.click("Buildings")
     expect office.texts(css(".status")) == ["0 connected", "0 booked", "1 waiting", "1 on hold"]

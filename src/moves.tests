@@ -2,40 +2,23 @@ import calls { Edit, ExportCall }
 import tasks
 import test_tabs { css }
 import server/scenarios { TestClient, becomes_true, checkpoint, kill, set_peer, start, wait }
-import ./account { signed_in }
 import ./buildings { Details }
 import ./calendar { march }
 import ./dates
+import ./inbox { letters_to, mail_to }
 import ./main { play }
 import ./model { Limits }
 import ./neighborhood {
   add_building, add_home, approved, confirm_day, confirmation, finish_day, move_day, moving,
   page_of, registered, set_crews, tick,
 }
-import ./notices { letters_to, mail_to }
 import ./people { id_of, invited }
 import ./ranking
 import ./reports
+import ./scenes { Scene, booked_for_march_8, handed_over }
 import ./schedule
 
 with scenarios
-
-// Homes 1 and 2 have waited 5 days, and have ticked March 8, 10 and 15. Only 1 has an account.
-data Scene { admin: TestClient, ann: TestClient, elm: Text, ids: List<Text> }
-
-fn before_booking() -> Scene {
-  admin = signed_in("admin")
-  elm = add_building(admin)
-  ids = ["1", "2"].map(it => add_home(admin, elm, it, days_waited: 5, ticks: [8, 10, 15]))
-  Scene { ann: approved(admin, "ann", elm, "1"), admin, elm, ids }
-}
-
-fn booked_for_march_8() -> Scene {
-  scene = before_booking()
-  confirm_day(scene.admin, scene.elm, 8)
-  wait(20s)  // for the mail about that
-  scene
-}
 
 fn add_oak_tower(admin: TestClient, day: Int) -> Text {
   oak = add_building(admin, "Oak Tower")
@@ -81,7 +64,7 @@ test "a day's homes go with it, and nothing else about them changes" {
 
 test "a move frees the old date for another building" {
   play(() => {
-    Scene { admin, elm, .. } = before_booking()
+    Scene { admin, elm, .. } = handed_over()
     oak = add_oak_tower(admin, 8)
     confirm_day(admin, elm, 8)
     expect admin.send(Server.ranking.plan(oak, 8)).ranked.is_empty()
@@ -350,7 +333,7 @@ test "two moves in a mail outage leave only the last date, and the mover hears o
 
 test "a move's email replaces the unsent news of both its dates" {
   play(() => {
-    Scene { admin, elm, ids, .. } = before_booking()
+    Scene { admin, elm, ids, .. } = handed_over()
     wait(20s)
     mail = mail_after_outage(() => {
       confirm_day(admin, elm, 10)
@@ -392,7 +375,7 @@ test "a household still hears that the old date is off if the new one is too" {
 
 test "a move's email doesn't overtake an earlier one that the relay is slow to take" {
   play(() => {
-    Scene { admin, elm, .. } = before_booking()
+    Scene { admin, elm, .. } = handed_over()
     was_moved = each(false, true)
     if was_moved { confirm_day(admin, elm, 8) }
     wait(20s)

@@ -1,5 +1,6 @@
-// Helpers that fill a scene with buildings and homes.
+// Helpers that fill a scene with buildings and homes, act on them and read them back.
 import calls { Edit, ExportCall, Seen }
+import test_tabs { BrowserTab, css }
 import server/scenarios { TestClient }
 import ./account { joined }
 import ./approvals
@@ -82,10 +83,24 @@ pub fn confirm_day(admin: TestClient, building_id: Str, day: Int) {
   admin.send(confirmation(admin, building_id, day))
 }
 
+// Returns the ids of the homes on a day's work list.
+pub fn listed_ids(reader: TestClient, building_id: Str, day: Int) -> List<Text> {
+  reader.send(Server.days.work_list(march(day), building_id)).visits.map(it => it.home_id)
+}
+
+// Returns the call that would cancel a day with the homes that it has now.
+pub fn cancellation(admin: TestClient, building_id: Str, day: Int) -> ExportCall<()> {
+  Server.days.cancel(march(day), building_id, Seen.of(listed_ids(admin, building_id, day)))
+}
+
+pub fn cancel_day(admin: TestClient, building_id: Str, day: Int) {
+  admin.send(cancellation(admin, building_id, day))
+}
+
 // Returns the call that would move a day with the homes that it has now.
 pub fn moving(admin: TestClient, building_id: Str, day: Int, new_day: Int) -> ExportCall<()> {
-  visits = admin.send(Server.days.work_list(march(day), building_id)).visits
-  Server.moves.move(march(day), building_id, march(new_day), Seen.of(visits.map(it => it.home_id)))
+  seen = Seen.of(listed_ids(admin, building_id, day))
+  Server.moves.move(march(day), building_id, march(new_day), seen)
 }
 
 pub fn move_day(admin: TestClient, building_id: Str, day: Int, new_day: Int) {
@@ -125,6 +140,12 @@ pub fn correction(admin: TestClient, home_id: Str, building_id: Str, day: Int) -
 
 pub fn page_of(admin: TestClient, home_id: Str) -> HomePage {
   admin.send(Server.homes.get(home_id))
+}
+
+// Returns what the calendar says of a day in March.
+pub fn tile(tab: BrowserTab, day: Int) -> Text {
+  words = tab.texts(css("#on-{march(day)} .outlook, #on-{march(day)} .neighbors"))
+  words.filter(it => not it.is_empty()).join(", ").replace(" can be home", "")
 }
 
 pub fn booked_apartments(admin: TestClient) -> List<Text> {

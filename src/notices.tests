@@ -1,48 +1,27 @@
 import calls { Seen }
 import test_tabs { css }
-import server/scenarios { Checkpoint, checkpoint, kill, last_as_reply, set_peer, start, wait }
+import server/scenarios { checkpoint, kill, set_peer, start, wait }
 import ./account { signed_in }
 import ./booking
 import ./calendar { march }
 import ./dates
-import ./days { Scene, booked_day, listed_ids }
-import ./handover { listed_twice }
 import ./homes
+import ./inbox { in_line, letters_to, mail_to, on_hold }
 import ./main { play }
 import ./neighborhood {
-  add_building, add_home, approve_latest, approved, confirm_day, finish_day, hold_home, home_of,
-  registered, release_home, tick,
+  add_building, add_home, approve_latest, approved, cancel_day, cancellation, confirm_day,
+  finish_day, hold_home, home_of, registered, release_home, tick,
 }
 import ./people { id_of, invited }
 import ./reports { Explanation }
 import ./roles { Role }
+import ./scenes { Scene, booked_for_march_3, listed_and_registered }
 
 with scenarios
 
-// Returns the first line of each mail that someone has been sent.
-pub fn mail_to(name: Str, since: Checkpoint) -> List<Text> {
-  wait(20s)
-  since.outgoing_calls("MAIL {name}@example.com")
-    .map(it => Text(last_as_reply([it]).body.lines()[0]))
-}
-
-// Returns each mail's paragraphs, apart from the link at its end.
-pub fn letters_to(name: Str, since: Checkpoint) -> List<Text> {
-  wait(20s)
-  since.outgoing_calls("MAIL {name}@example.com").map(mail => {
-    lines = last_as_reply([mail]).body.lines().map(it => Text(it))
-    lines.filter(it => not it.is_blank() and not it.starts_with("https:")).join(" | ")
-  })
-}
-
-pub const on_hold = "Your home is on hold, and won't be booked until the coordinator releases it. When it's ready, press \"We're ready\" on its page."
-
-pub const in_line =
-  "Your home isn't on hold. It's in line, so tick every date when someone can be home."
-
 test "a resident is told that they're approved, booked and missed" {
   play(() => {
-    Scene { admin, elm, .. } = booked_day()
+    Scene { admin, elm, .. } = booked_for_march_3()
     since = checkpoint()
     bo = approved(admin, "bo", elm, "7")
     expect mail_to("bo", since).last() == "Your home has been approved."
@@ -62,7 +41,7 @@ test "a resident is told that they're approved, booked and missed" {
 
 test "a resident is told that their home was declined" {
   play(() => {
-    Scene { admin, elm, .. } = booked_day()
+    Scene { admin, elm, .. } = booked_for_march_3()
     id = home_of(registered("bo", elm, "7")).id
     since = checkpoint()
     admin.send(Server.homes.remove(id, Seen.of(:pending)))
@@ -72,7 +51,7 @@ test "a resident is told that their home was declined" {
 
 test "withdrawing a booked date is told to both sides, and any other to neither" {
   play(() => {
-    ann = booked_day().ann
+    ann = booked_for_march_3().ann
     wait(20s)
     since = checkpoint()
     tick(ann, [9, 3], is_ticked: false)
@@ -83,7 +62,7 @@ test "withdrawing a booked date is told to both sides, and any other to neither"
 
 test "an approval that ends a booking is told to both sides" {
   play(() => {
-    Scene { admin, ann, elm } = listed_twice()
+    Scene { admin, ann, elm, .. } = listed_and_registered()
     confirm_day(admin, elm, 8)
     tick(ann, [8], is_ticked: false)
     since = checkpoint()
@@ -96,7 +75,7 @@ test "an approval that ends a booking is told to both sides" {
 
 test "a resident who is handed a booked home is told of the booking" {
   play(() => {
-    Scene { admin, elm, .. } = listed_twice()
+    Scene { admin, elm, .. } = listed_and_registered()
     confirm_day(admin, elm, 8)
     since = checkpoint()
     approve_latest(admin)
@@ -107,7 +86,7 @@ test "a resident who is handed a booked home is told of the booking" {
 
 test "each booked household is either emailed or to be phoned" with test_tabs {
   play(() => {
-    Scene { admin, elm, .. } = listed_twice()
+    Scene { admin, elm, .. } = listed_and_registered()
     if each(true, false) { approve_latest(admin) }
     for is_disabled in each(List<Bool>(), [true], [true, false]) {
       admin.send(Server.people.set_disabled(id_of(admin, "ann"), is_disabled))
@@ -124,7 +103,7 @@ test "each booked household is either emailed or to be phoned" with test_tabs {
 
 test "a resident is told when a correction puts their home back in line" {
   play(() => {
-    Scene { admin, ann, elm } = booked_day()
+    Scene { admin, ann, elm, .. } = booked_for_march_3()
     wait(48h)
     id = home_of(ann).id
     admin.send(Server.reports.set_connected(id, march(3), elm, true))
@@ -156,7 +135,7 @@ test "a coordinator who is now a resident isn't told of a withdrawal, and the ad
 
 test "a withdrawal is told to whoever confirmed the day if they can act on it, or else to all who can" {
   play(() => {
-    Scene { admin, ann, elm } = listed_twice()
+    Scene { admin, ann, elm, .. } = listed_and_registered()
     ((cy, cy_id), _) = (invited("cy", :coordinator), invited("di", :coordinator))
     confirm_day(cy, elm, 8)
     (role, is_disabled) = (each(Role.resident, :crew, :coordinator, :admin), each(false, true))
@@ -183,10 +162,10 @@ test "a withdrawal is told to whoever confirmed the day if they can act on it, o
 
 test "after a mail outage and a crash, only the latest news is sent" {
   play(() => {
-    Scene { admin, elm, .. } = booked_day()
+    Scene { admin, elm, .. } = booked_for_march_3()
     wait(20s)
     set_peer("smtp", :down)
-    canceling = Server.days.cancel(march(3), elm, Seen.of(listed_ids(admin, elm)))
+    canceling = cancellation(admin, elm, 3)
     admin.send(canceling)
     confirm_day(admin, elm, 3)
     admin.send(canceling)
@@ -202,10 +181,10 @@ test "after a mail outage and a crash, only the latest news is sent" {
 
 test "a day that's moved during a mail outage is told as canceled, as well as booked" {
   play(() => {
-    Scene { admin, elm, .. } = booked_day()
+    Scene { admin, elm, .. } = booked_for_march_3()
     wait(20s)
     set_peer("smtp", :down)
-    admin.send(Server.days.cancel(march(3), elm, Seen.of(listed_ids(admin, elm))))
+    cancel_day(admin, elm, 3)
     confirm_day(admin, elm, 9)
     wait(20s)
     since = checkpoint()
@@ -276,7 +255,7 @@ test "a coordinator who holds or releases a home is reminded to phone if it gets
 
 test "after an outage, no mail says that a released home is still on hold" {
   play(() => {
-    Scene { admin, ann, elm } = booked_day()
+    Scene { admin, ann, elm, .. } = booked_for_march_3()
     wait(48h)
     set_peer("smtp", :down)
     finish_day(admin, elm, 3, :not_ready, "No stove yet")

@@ -12,13 +12,13 @@ import ./dates
 import ./days
 import ./holds
 import ./homes
+import ./inbox { mail_to }
 import ./main { play }
 import ./model { Hold, Reason }
 import ./neighborhood {
   add_building, add_home, confirm_day, correction, finish_day, move_day, registered, set_crews,
   tick,
 }
-import ./notices { mail_to }
 import ./people { invited }
 import ./plain_model { BuildingNumber, March, Plain, PlainDay, PlainHome, Step }
 import ./ranking

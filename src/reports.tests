@@ -3,24 +3,25 @@ import test_tabs { css }
 import server/scenarios { TestClient, checkpoint, kill, start, wait, write_file }
 import ./account { signed_in }
 import ./calendar { march }
-import ./days { Scene, booked_day, listed_ids }
+import ./days
 import ./homes
+import ./inbox { in_line, letters_to, on_hold }
 import ./main { play }
 import ./neighborhood {
-  add_building, add_home, add_two_homes, approved, confirm_day, correction, finish_day, hold_home,
-  hold_on, home_of, page_of, release_home, tick,
+  add_building, add_home, add_two_homes, approved, cancel_day, confirm_day, correction, finish_day,
+  hold_home, hold_on, home_of, listed_ids, page_of, release_home, tick,
 }
-import ./notices { in_line, letters_to, on_hold }
 import ./people { invited }
 import ./ranking
 import ./roster
 import ./holds
+import ./scenes { Scene, booked_for_march_3 }
 
 with scenarios
 
 test "the crew connects one home, and the other goes back in line when they finish" with test_tabs {
   play(() => {
-    Scene { admin, ann, elm } = booked_day()
+    Scene { admin, ann, elm, .. } = booked_for_march_3()
     (crew, _) = invited("cy", :crew)
     wait(48h)
     tab = crew.open_tab("/days/{march(3)}/{elm}")
@@ -31,7 +32,7 @@ test "the crew connects one home, and the other goes back in line when they fini
     tab.type("Reason for apartment 10", "Out of time")
     tab.click("Finish")
     expect tab.is_visible("No days are confirmed at the moment.")
-    expect listed_ids(crew, elm) fails e and e.kind is :forbidden
+    expect listed_ids(crew, elm, 3) fails e and e.kind is :forbidden
 
     expect ann.open_tab("/home").texts(css(".standing dd")) == ["1 of 2", "2 days", "1"]
     office = admin.open_tab("/days")
@@ -45,7 +46,7 @@ test "the crew connects one home, and the other goes back in line when they fini
 
 test "a coordinator corrects a finished day, in either direction" with test_tabs {
   play(() => {
-    Scene { admin, ann, elm } = booked_day()
+    Scene { admin, ann, elm, .. } = booked_for_march_3()
     wait(48h)
     finish_day(admin, elm, 3)
     tab = admin.open_tab("/days/{march(3)}/{elm}")
@@ -69,7 +70,7 @@ test "a coordinator corrects a finished day, in either direction" with test_tabs
 
 test "correcting a finished day leaves alone a home that has been booked again" {
   play(() => {
-    Scene { admin, ann, elm } = booked_day()
+    Scene { admin, ann, elm, .. } = booked_for_march_3()
     wait(48h)
     finish_day(admin, elm, 3)
     confirm_day(admin, elm, 9)
@@ -83,7 +84,7 @@ test "correcting a finished day leaves alone a home that has been booked again" 
 
 test "a home isn't connected early, by its resident, or after it has withdrawn" {
   play(() => {
-    Scene { admin, ann, elm } = booked_day()
+    Scene { admin, ann, elm, .. } = booked_for_march_3()
     connecting = Server.reports.set_connected(home_of(ann).id, march(3), elm, true)
     finishing = neighborhood.finishing(admin, elm, 3)
     expect admin.send(connecting) fails e and e.message == "That day hasn't come yet."
@@ -99,24 +100,24 @@ test "a home isn't connected early, by its resident, or after it has withdrawn" 
 
 test "a day on which a home was connected can't be canceled" {
   play(() => {
-    Scene { admin, ann, elm } = booked_day()
+    Scene { admin, ann, elm, .. } = booked_for_march_3()
     wait(48h)
     admin.send(Server.reports.set_connected(home_of(ann).id, march(3), elm, true))
-    expect admin.send(Server.days.cancel(march(3), elm, Seen.of(listed_ids(admin, elm)))) fails e
+    expect cancel_day(admin, elm, 3) fails e
       and e.message == "The crew has already reported on that day."
   })
 }
 
 test "a connected home can't be removed until its day is finished" with test_tabs {
   play(() => {
-    Scene { admin, ann, elm } = booked_day()
+    Scene { admin, ann, elm, .. } = booked_for_march_3()
     wait(48h)
     id = home_of(ann).id
     admin.send(Server.reports.set_connected(id, march(3), elm, true))
     removing = Server.homes.remove(id, Seen.of(:connected(march(3))))
     reason = "This home can't be removed until its day is finished, or the record of the crew's trip could be lost."
     expect admin.send(removing) fails e and e.message == reason
-    expect admin.send(Server.days.cancel(march(3), elm, Seen.of(listed_ids(admin, elm)))) fails e
+    expect cancel_day(admin, elm, 3) fails e
       and e.message == "The crew has already reported on that day."
     tab = admin.open_tab("/homes/{id}")
     expect tab.is_visible(reason) and not tab.is_visible("Remove this home")
@@ -134,7 +135,7 @@ test "a connected home can't be removed until its day is finished" with test_tab
 
 test "a past day waits for its report, and its homes can't withdraw meanwhile" with test_tabs {
   play(() => {
-    Scene { admin, ann, .. } = booked_day()
+    Scene { admin, ann, .. } = booked_for_march_3()
     wait(72h)
     expect admin.open_tab("/plan").texts(css(".confirmed .badge")) == ["Not finished"]
     expect ann.open_tab("/home").is_visible("The crew hasn't yet reported how that day went.")
@@ -155,21 +156,17 @@ fn stages(admin: TestClient) -> Text {
 fn three_booked() -> Scene {
   admin = signed_in("admin")
   elm = add_building(admin)
-  for apartment in ["1", "2", "3"] {
-    _ = add_home(admin, elm, apartment, days_waited: 5, ticks: [8, 15])
-  }
-
+  ids = ["1", "2", "3"].map(it => add_home(admin, elm, it, days_waited: 5, ticks: [8, 15]))
   ann = approved(admin, "ann", elm, "1")
   _ = (approved(admin, "bo", elm, "2"), approved(admin, "di", elm, "3"))
   confirm_day(admin, elm, 8)
   wait(24h * 7)
-  Scene { admin, ann, elm }
+  Scene { admin, ann, elm, ids }
 }
 
 test "a day isn't finished until each miss is properly explained" {
   play(() => {
-    Scene { admin, elm, .. } = three_booked()
-    ids = admin.send(Server.roster.list()).map(it => it.id)
+    Scene { admin, elm, ids, .. } = three_booked()
     (last, refusal) = each<(Explanation?, Str)>(
       (none, "Say why apartment 3 wasn't connected."),
       (Explanation { remark: "No stove yet" }, "Say why apartment 3 wasn't connected."),
@@ -260,7 +257,7 @@ test "a home is held when nobody is home for the second time since its last rele
 
 test "a hold begins on the date that the crew finishes the day" {
   play(() => {
-    Scene { admin, ann, elm } = booked_day()
+    Scene { admin, ann, elm, .. } = booked_for_march_3()
     wait(24h * 4)
     finish_day(admin, elm, 3, :not_ready, "No stove yet")
     wait(24h)
@@ -271,7 +268,7 @@ test "a hold begins on the date that the crew finishes the day" {
 test "an absence counts once, even if the server crashes and the crew finishes again" {
   set_time_limit(5m)
   play(() => {
-    Scene { admin, ann, elm } = booked_day()
+    Scene { admin, ann, elm, .. } = booked_for_march_3()
     wait(48h)
     same_call = admin.with_header("idempotency-key", "k1")
     finishing = neighborhood.finishing(admin, elm, 3, :nobody_home)
@@ -330,7 +327,7 @@ test "a mark takes back a miss and its hold, and undoing it needs a reason" {
 
 test "a second undoing changes nothing, and is refused if it gives another reason" {
   play(() => {
-    Scene { admin, ann, elm } = booked_day()
+    Scene { admin, ann, elm, .. } = booked_for_march_3()
     wait(48h)
     finish_day(admin, elm, 3, :nobody_home)
     id = home_of(ann).id
@@ -448,7 +445,7 @@ test "agreeing to a mark is refused after any change to the miss or the hold" wi
 
 test "a tap on a list that has since been finished takes back no miss, and ends no hold" {
   play(() => {
-    Scene { admin, ann, elm } = booked_day()
+    Scene { admin, ann, elm, .. } = booked_for_march_3()
     wait(48h)
     tap = Server.reports.set_connected(home_of(ann).id, march(3), elm, true)
     finish_day(admin, elm, 3, each(Reason.out_of_time, :not_ready), "No stove yet")

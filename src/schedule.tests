@@ -2,10 +2,11 @@ import test_tabs { css }
 import server/scenarios { wait }
 import ./account { signed_in }
 import ./calendar { march }
-import ./days { booked_day }
 import ./main { play }
 import ./neighborhood { add_building, add_home, confirm_day }
 import ./reports
+import ./scenes { booked_for_march_3 }
+import ./days
 
 with scenarios
 
@@ -56,7 +57,7 @@ test "a day off is added and reopened, but not in the past" with test_tabs {
 
 test "a date with a confirmed day can't become a day off" {
   play(() => {
-    expect booked_day().admin.send(Server.schedule.add_day_off(march(3), "Holiday")) fails e
+    expect booked_for_march_3().admin.send(Server.schedule.add_day_off(march(3), "Holiday")) fails e
       and e.message == "A day is confirmed for that date. Cancel it first."
   })
 }

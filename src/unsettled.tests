@@ -3,11 +3,10 @@ import tasks
 import test_tabs { css }
 import server/scenarios { TestClient, wait }
 import ./account { joined, signed_in }
-import ./apartments { Twins, restart_on_twins }
 import ./approvals
 import ./calendar { march }
 import ./dates
-import ./days { Scene }
+import ./days
 import ./homes { HomePage }
 import ./main { play }
 import ./model { Household }
@@ -19,19 +18,9 @@ import ./people { invited }
 import ./ranking
 import ./reports
 import ./roster
+import ./scenes { Scene, Twins, listed_and_registered, restart_on_twins }
 
 with scenarios
-
-// Homes 1 and 2 have ticked March 8, and Ann has registered apartment 1.
-fn listed_and_registered() -> Scene {
-  admin = signed_in("admin")
-  elm = add_building(admin)
-  for apartment in ["1", "2"] {
-    _ = add_home(admin, elm, apartment, days_waited: 5, ticks: [8])
-  }
-
-  Scene { ann: registered("ann", elm, "Apt 1"), admin, elm }
-}
 
 fn tick_and_withdraw(resident: TestClient) {
   for is_ticked in [true, false] { tick(resident, [8], is_ticked) }
@@ -42,7 +31,7 @@ const held_up = "Apartment 1 has withdrawn this date. Approve or decline its reg
 test "a day isn't confirmed for a home that has withdrawn it while waiting for approval"
     with test_tabs {
   play(() => {
-    Scene { admin, ann, elm } = listed_and_registered()
+    Scene { admin, ann, elm, .. } = listed_and_registered("Apt 1")
     confirming = confirmation(admin, elm, 8)
     tick_and_withdraw(ann)
     expect admin.send(confirming) fails e and e.message == held_up
@@ -60,7 +49,7 @@ test "a day isn't confirmed for a home that has withdrawn it while waiting for a
 
 test "declining discards the withdrawal, and says so first" with test_tabs {
   play(() => {
-    Scene { admin, ann, elm } = listed_and_registered()
+    Scene { admin, ann, elm, .. } = listed_and_registered("Apt 1")
     tick_and_withdraw(ann)
     (screen, button, answer) = each(
       ("/homes", "Decline Elm Court Apt 1", "Decline"),
@@ -77,7 +66,7 @@ test "declining discards the withdrawal, and says so first" with test_tabs {
 
 test "a registration isn't declined from a screen that didn't know of its withdrawal" {
   play(() => {
-    Scene { admin, ann, .. } = listed_and_registered()
+    Scene { admin, ann, .. } = listed_and_registered("Apt 1")
     declining = Server.homes.remove(home_of(ann).id, Seen.of(:pending), [])
     tick_and_withdraw(ann)
     expect admin.send(declining) fails e
@@ -88,9 +77,9 @@ test "a registration isn't declined from a screen that didn't know of its withdr
 
 test "a later tick on the listed home settles the withdrawal" {
   play(() => {
-    Scene { admin, ann, elm } = listed_and_registered()
+    Scene { admin, ann, elm, ids } = listed_and_registered("Apt 1")
     tick_and_withdraw(ann)
-    admin.send(Server.dates.set(admin.send(Server.roster.list())[0].id, march(8), true))
+    admin.send(Server.dates.set(ids[0], march(8), true))
     confirm_day(admin, elm, 8)
     expect booked_apartments(admin) == ["1", "2"]
   })
@@ -146,12 +135,11 @@ test "a booking stands until the approval, and only coordinators are warned" wit
 
 test "a warning lasts through the day itself, even once the crew has begun, and no longer" {
   play(() => {
-    Scene { admin, ann, elm } = listed_and_registered()
+    Scene { admin, ann, elm, ids } = listed_and_registered("Apt 1")
     confirm_day(admin, elm, 8)
     tick_and_withdraw(ann)
     wait(24h * 7)
-    neighbor_id = admin.send(Server.roster.list())[1].id
-    admin.send(Server.reports.set_connected(neighbor_id, march(8), elm, true))
+    admin.send(Server.reports.set_connected(ids[1], march(8), elm, true))
     asking = Server.days.work_list(march(8), elm)
     expect admin.send(asking).withdrawals.map(it => it.apartment) == ["1"]
     wait(24h)
@@ -186,7 +174,7 @@ test "a withdrawal that matches several saved homes holds up each of them" {
 
 test "a withdrawal that races a confirmation either stops it or is warned of" {
   play(() => {
-    Scene { admin, ann, elm } = listed_and_registered()
+    Scene { admin, ann, elm, .. } = listed_and_registered("Apt 1")
     confirming = confirmation(admin, elm, 8)
     withdrawing = Server.dates.set(home_of(ann).id, march(8), false)
     statuses = simulate(only: [], () => tasks.map_index(2, i => {
