@@ -10,7 +10,8 @@ import ./homes
 import ./main { play }
 import ./model { Household }
 import ./neighborhood {
-  add_building, add_home, approve_latest, approved, confirm_day, family_in, home_of, registered,
+  add_building, add_home, approve_latest, approved, confirm_day, family_in, home_of, page_of,
+  registered, set_household,
 }
 import ./roster
 import ./scenes { Twins, restart_on_twins }
@@ -64,8 +65,7 @@ test "saved homes that now match can each be ticked, booked and edited" {
     for id in ids { admin.send(Server.dates.set(id, march(8), true)) }
     confirm_day(admin, elm, 8)
     for id in ids {
-      saved = admin.send(Server.homes.get(id)).household
-      _ = admin.send(Server.homes.update(id, Edit.of(saved, Household { ..saved, phone: "777" })))
+      set_household(admin, id, Household { ..page_of(admin, id).household, phone: "777" })
     }
 
     expect admin.send(Server.roster.list()).map(it => "{it.apartment} {it.phone} {it.stage.name}")

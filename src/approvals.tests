@@ -4,7 +4,9 @@ import server/scenarios
 import ./account { signed_in }
 import ./homes
 import ./main { play }
-import ./neighborhood { add_building, add_home, approved, family_in, home_of, registered, tick }
+import ./neighborhood {
+  add_building, add_home, approval, approved, family_in, home_of, registered, tick, ticks_on,
+}
 import ./roster
 
 with scenarios
@@ -30,10 +32,10 @@ test "a household that phoned first keeps its place and its dates when it joins"
     id = add_home(admin, elm, "4B", days_waited: 7, ticks: [8, 9])
     ann = registered("ann", elm, "4b")
     tick(ann, [9, 10])
-    admin.send(Server.approvals.approve(Seen.of(admin.send(Server.approvals.list())[0])))
+    admin.send(approval(admin, ann))
 
     home = home_of(ann)
-    expect home.dates.filter(it => it.is_ticked).map(it => Int(it.date.day)) == [8, 9, 10]
+    expect ticks_on(home) == [8, 9, 10]
     expect home.id == id and home.days_waited == 7
     expect admin.send(Server.roster.list()).map(row => row.dates_ticked) == [3]
   })
@@ -43,10 +45,9 @@ test "a second account for one apartment can't be approved" with test_tabs {
   play(() => {
     admin = signed_in("admin")
     elm = add_building(admin)
-    _ = (approved(admin, "ann", elm, "1"), registered("mal", elm, "1"))
+    (_, mal) = (approved(admin, "ann", elm, "1"), registered("mal", elm, "1"))
     expect not admin.open_tab("/homes").is_visible("Approve Elm Court 1")
-    seen = Seen.of(admin.send(Server.approvals.list())[0])
-    expect admin.send(Server.approvals.approve(seen)) fails e
+    expect admin.send(approval(admin, mal)) fails e
       and e.message == "Another account already has that apartment."
   })
 }
@@ -55,13 +56,13 @@ test "an approval is for the apartment that the coordinator saw, and only they c
   play(() => {
     admin = signed_in("admin")
     ann = registered("ann", add_building(admin), "1")
-    (id, seen) = (home_of(ann).id, Seen.of(admin.send(Server.approvals.list())[0]))
-    expect ann.send(Server.approvals.approve(seen)) fails e and e.kind is :forbidden
+    (id, approving) = (home_of(ann).id, approval(admin, ann))
+    expect ann.send(approving) fails e and e.kind is :forbidden
 
     _ = ann.send(Server.homes.update(id, Edit.of(family_in("1"), family_in("2"))))
-    expect admin.send(Server.approvals.approve(seen)) fails e and e.code == "changed_elsewhere"
+    expect admin.send(approving) fails e and e.code == "changed_elsewhere"
 
-    admin.send(Server.approvals.approve(Seen.of(admin.send(Server.approvals.list())[0])))
+    admin.send(approval(admin, ann))
     expect ann.send(Server.homes.update(id, Edit.of(family_in("2"), family_in("3")))) fails e
       and e.kind is :forbidden
   })

@@ -1,5 +1,4 @@
 import calls { Edit }
-import tasks
 import test_tabs { css }
 import server/scenarios { TestClient, becomes_true, checkpoint, kill, start, wait }
 import ./account { signed_in }
@@ -10,7 +9,7 @@ import ./inbox { mail_to }
 import ./main { play }
 import ./neighborhood {
   add_building, add_home, add_two_homes, approved, cancel_day, confirm_day, confirmation, family_in,
-  home_of, move_day, moving, registered, set_crews, tick, tile,
+  home_of, move_day, moving, race, registered, set_crews, tick, tile,
 }
 import ./homes
 import ./model { Household }
@@ -368,8 +367,7 @@ test "a day that was opened as a new one isn't added to once someone else has co
 test "of an addition and a move at once, just one succeeds, and there's still one day" {
   play(() => {
     Addition { admin, elm, .. } = ready_to_add()
-    both = [confirmation(admin, elm, 8), moving(admin, elm, 8, 10)]
-    statuses = simulate(only: [], () => tasks.map_index(2, i => admin.post_call(both[i]).status()))
+    statuses = race([(admin, confirmation(admin, elm, 8)), (admin, moving(admin, elm, 8, 10))])
     expect statuses.count(it => it == 200) == 1
     expect confirmed_days(admin) == if statuses[0] == 200 { [(8, 3)] } else { [(10, 2)] }
   })
@@ -401,12 +399,7 @@ test "of two confirmations at once that want the same homes or the same crew, on
       confirmation(admin, oak, 8)
     }
 
-    both = [confirmation(admin, elm, 8), rival]
-    simulate(only: [], () => {
-      replies = tasks.map_index(2, i => admin.post_call(both[i]))
-      expect replies.count(reply => reply.status() == 200) == 1
-    })
-
+    expect race([(admin, confirmation(admin, elm, 8)), (admin, rival)]).count(it => it == 200) == 1
     expect admin.send(Server.days.list()).size == 1
   })
 }
@@ -419,14 +412,7 @@ test "a withdrawal that races a confirmation always leaves the home unbooked" {
     tick(ann, [8])
     confirming = confirmation(admin, elm, 8)
     withdrawing = Server.dates.set(home_of(ann).id, march(8), false)
-    simulate(only: [], () => {
-      _ = tasks.map_index(2, i => if i == 0 {
-        admin.post_call(confirming)
-      } else {
-        ann.post_call(withdrawing)
-      })
-    })
-
+    _ = race([(admin, confirming), (ann, withdrawing)])
     expect home_of(ann).status is :waiting
   })
 }

@@ -1,8 +1,7 @@
-import calls { Edit, Seen }
-import tasks
+import calls { Seen }
 import test_tabs { css }
 import unicode
-import server/scenarios { TestClient, checkpoint, kill, start, wait }
+import server/scenarios { checkpoint, kill, start, wait }
 import ./account { signed_in }
 import ./approvals
 import ./calendar { march }
@@ -13,8 +12,8 @@ import ./inbox { letters_to, on_hold }
 import ./main { play }
 import ./model { Household, Note }
 import ./neighborhood {
-  add_building, add_home, approve_latest, confirm_day, family_in, finish_day, hold_home, hold_on,
-  home_of, registered, release_home, tick,
+  add_building, add_home, approval, approve_latest, confirm_day, family_in, finish_day, hold_home,
+  hold_on, home_of, race, registered, release_home, set_household, tick,
 }
 import ./reports
 import ./roster
@@ -75,13 +74,9 @@ test "a withdrawal that races the approval is either refused or kept" {
   play(() => {
     Scene { admin, ann, elm, .. } = listed_and_registered()
     confirm_day(admin, elm, 8)
-    approving = Server.approvals.approve(Seen.of(admin.send(Server.approvals.list())[0]))
+    approving = approval(admin, ann)
     withdrawing = Server.dates.set(home_of(ann).id, march(8), false)
-    statuses = simulate(only: [], () => tasks.map_index(2, i => {
-      reply = if i == 0 { admin.post_call(approving) } else { ann.post_call(withdrawing) }
-      reply.status()
-    }))
-
+    statuses = race([(admin, approving), (ann, withdrawing)])
     expect statuses == if home_of(ann).status is :waiting { [200, 200] } else { [200, 404] }
   })
 }
@@ -113,15 +108,12 @@ test "undoing a connection doesn't book a home for a date that it has withdrawn"
 
 // ## Notes for the crew
 
-fn set_note(writer: TestClient, home_id: Str, note: Str) {
-  saved = writer.send(Server.homes.get(home_id)).household
-  _ = writer.send(Server.homes.update(home_id, Edit.of(saved, Household { ..saved, note })))
-}
+fn home_1_with(note: Str) -> Household { Household { ..family_in("1"), note } }
 
 fn with_notes(listed_note: Str, anns_note: Str) -> Scene {
   scene = listed_and_registered()
-  set_note(scene.admin, scene.ids[0], listed_note)
-  set_note(scene.ann, home_of(scene.ann).id, anns_note)
+  set_household(scene.admin, scene.ids[0], home_1_with(listed_note))
+  set_household(scene.ann, home_of(scene.ann).id, home_1_with(anns_note))
   scene
 }
 
@@ -134,7 +126,7 @@ test "a handover keeps the listed note, and then the resident's" {
     )
     Scene { admin, ann, elm, .. } = with_notes("Deaf, text first", anns_note)
     approve_latest(admin)
-    expect home_of(ann).household == Household { ..family_in("1"), note: kept }
+    expect home_of(ann).household == home_1_with(kept)
     confirm_day(admin, elm, 8)
     expect admin.send(Server.days.work_list(march(8), elm)).visits[0].note == kept
   })
@@ -152,9 +144,9 @@ test "the coordinator is shown the listed note, and approves only the one that t
     expect tab.texts(css(".applicants q")) == ["Deaf, text first"]
     expect home_of(ann).household.note == ""
 
-    seen = Seen.of(admin.send(Server.approvals.list())[0])
-    set_note(admin, ids[0], "Key under the mat")
-    expect admin.send(Server.approvals.approve(seen)) fails e and e.code == "changed_elsewhere"
+    approving = approval(admin, ann)
+    set_household(admin, ids[0], home_1_with("Key under the mat"))
+    expect admin.send(approving) fails e and e.code == "changed_elsewhere"
   })
 }
 
@@ -167,7 +159,7 @@ test "notes that would pass 300 characters hold up the approval until one is sho
     expect approve_latest(admin) fails e and e.message == too_long
     expect (home_of(ann), admin.send(Server.homes.get(ids[0]))) == before
 
-    set_note(admin, home_of(ann).id, "é".repeat(147))
+    set_household(admin, home_of(ann).id, home_1_with("é".repeat(147)))
     approve_latest(admin)
     expect home_of(ann).household.note == "{"a".repeat(150)} / {"é".repeat(147)}"
   })
@@ -240,9 +232,9 @@ test "the coordinator is shown the hold and the history, and approves only what 
     Scene { admin, ann, elm, .. } = listed_and_registered()
     confirm_day(admin, elm, 8)
     wait(24h * 7)
-    seen = Seen.of(admin.send(Server.approvals.list())[0])
+    approving = approval(admin, ann)
     finish_day(admin, elm, 8, :not_ready, "No stove yet")
-    expect admin.send(Server.approvals.approve(seen)) fails e and e.code == "changed_elsewhere"
+    expect admin.send(approving) fails e and e.code == "changed_elsewhere"
     expect home_of(ann).misses.is_empty()
 
     tab = admin.open_tab("/homes")

@@ -1,5 +1,4 @@
 import calls { Edit }
-import tasks
 import test_tabs { css }
 import time { Date }
 import server/scenarios { checkpoint, wait }
@@ -13,7 +12,8 @@ import ./main { play }
 import ./model { Reason }
 import ./neighborhood {
   add_building, add_home, add_two_homes, approved, booked_apartments, confirm_day, confirmation,
-  finish_day, hold_home, hold_on, home_of, page_of, registered, release_home, set_time_zone, tile,
+  finish_day, hold_home, hold_on, home_of, page_of, race, registered, release_home, set_time_zone,
+  tile,
 }
 import ./people { id_of, invited }
 import ./ranking
@@ -183,8 +183,8 @@ test "of a hold and a confirmation at once, just one succeeds" {
     admin = signed_in("admin")
     elm = add_building(admin)
     id = add_home(admin, elm, "1", days_waited: 20, ticks: [8])
-    both = [confirmation(admin, elm, 8), Server.holds.hold(id, "Meter is missing")]
-    statuses = simulate(only: [], () => tasks.map_index(2, i => admin.post_call(both[i]).status()))
+    hold = Server.holds.hold(id, "Meter is missing")
+    statuses = race([(admin, confirmation(admin, elm, 8)), (admin, hold)])
     is_held = page_of(admin, id).status is :held(_)
     expect statuses == if is_held { [400, 200] } else { [200, 400] }
     expect admin.send(Server.days.list()).is_empty() == is_held
@@ -325,15 +325,11 @@ test "a release, a refusal and a second request at once leave the home released 
     hold_home(admin, id)
     ann.send(Server.holds.say_ready(id))
     seen = Seen.of(hold_on(home_of(ann)))
-    statuses = simulate(only: [], () => tasks.map_index(3, i => {
-      reply = match i {
-        0 => admin.post_call(Server.holds.release(id, seen))
-        1 => admin.post_call(Server.holds.turn_down(id, seen, "Not yet"))
-        else => ann.post_call(Server.holds.say_ready(id))
-      }
-
-      reply.status()
-    }))
+    statuses = race([
+      (admin, Server.holds.release(id, seen)),
+      (admin, Server.holds.turn_down(id, seen, "Not yet")),
+      (ann, Server.holds.say_ready(id)),
+    ])
 
     is_released = home_of(ann).status is :waiting
     expect (statuses[0] == 200, statuses[1] == 200) == (is_released, not is_released)

@@ -1,5 +1,4 @@
 import calls { Edit, ExportCall }
-import tasks
 import test_tabs { css }
 import server/scenarios { TestClient, becomes_true, checkpoint, kill, set_peer, start, wait }
 import ./buildings { Details }
@@ -9,8 +8,8 @@ import ./inbox { letters_to, mail_to }
 import ./main { play }
 import ./model { Limits }
 import ./neighborhood {
-  add_building, add_home, approved, confirm_day, confirmation, finish_day, move_day, moving,
-  page_of, registered, set_crews, tick,
+  add_building, add_home, approve_latest, approved, confirm_day, confirmation, finish_day,
+  hold_home, move_day, moving, page_of, race, registered, set_crews, tick, ticks_on,
 }
 import ./people { id_of, invited }
 import ./ranking
@@ -52,7 +51,7 @@ test "a day's homes go with it, and nothing else about them changes" {
     move_day(admin, elm, 8, 10)
     for page in ids.map(id => page_of(admin, id)) {
       expect page.status == :booked(march(10)) and page.days_waited == 5 and page.misses.is_empty()
-      expect page.dates.filter(it => it.is_ticked).map(it => Int(it.date.day)) == [8, 10, 15]
+      expect ticks_on(page) == [8, 10, 15]
     }
 
     (crew, _) = invited("cy", :crew)
@@ -218,7 +217,7 @@ test "a move passes over nobody who has waited longer, unless they're on hold" {
       "Moving would pass over apartment 3, ahead in line for that date. Choose another, or cancel this day and confirm that one.",
     )
 
-    neighborhood.hold_home(admin, id)
+    hold_home(admin, id)
     move_day(admin, elm, 8, 10)
   })
 }
@@ -273,7 +272,7 @@ test "an unsettled withdrawal of the new date stops a move, and one of the old d
     )
 
     move_day(scene.admin, scene.elm, 8, 15)
-    neighborhood.approve_latest(scene.admin)
+    approve_latest(scene.admin)
     expect work_lists(scene.admin, scene.elm) == ["15: 1 2"]
   })
 }
@@ -400,11 +399,6 @@ test "a move's email doesn't overtake an earlier one that the relay is slow to t
 
 // ## Races and crashes
 
-// Sends two calls at once, in every order, and returns whether each succeeded.
-fn race(clients: [TestClient], both: [ExportCall<()>]) -> List<Bool> {
-  simulate(only: [], () => tasks.map_index(2, i => clients[i].post_call(both[i]).status() == 200))
-}
-
 test "of a move and another coordinator's decision at once, just one happens" {
   set_time_limit(2m)
   play(() => {
@@ -418,7 +412,7 @@ test "of a move and another coordinator's decision at once, just one happens" {
       (confirmation(other, elm, 8), ["8: 1 2 3"]),
       (confirmation(other, oak, 10), ["8: 1 2"]),
     )
-    succeeded = race([copy admin, other], [moving(admin, elm, 8, 10), rival])
+    succeeded = race([(admin, moving(admin, elm, 8, 10)), (other, rival)]).map(it => it == 200)
     expect succeeded[0] != succeeded[1]
     expect work_lists(admin, elm) == if succeeded[0] { ["10: 1 2"] } else { lists_if_it_wins }
   })
@@ -428,7 +422,7 @@ test "a withdrawal of the new date that races a move always leaves the home off 
   play(() => {
     Scene { admin, ann, elm, ids } = booked_for_march_8()
     withdrawing = Server.dates.set(ids[0], march(10), false)
-    succeeded = race([copy admin, ann], [moving(admin, elm, 8, 10), withdrawing])
+    succeeded = race([(admin, moving(admin, elm, 8, 10)), (ann, withdrawing)]).map(it => it == 200)
     expect succeeded[1]
     expect work_lists(admin, elm) == if succeeded[0] { ["10: 2"] } else { ["8: 1 2"] }
   })

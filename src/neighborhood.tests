@@ -1,9 +1,10 @@
 // Helpers that fill a scene with buildings and homes, act on them and read them back.
 import calls { Edit, ExportCall, Seen }
+import tasks
 import test_tabs { BrowserTab, css }
 import server/scenarios { TestClient }
 import ./account { joined }
-import ./approvals
+import ./approvals { Applicant }
 import ./booking
 import ./buildings { Details }
 import ./calendar { march }
@@ -45,6 +46,22 @@ pub fn approve_latest(admin: TestClient) {
   admin.send(Server.approvals.approve(Seen.of(pending[pending.size - 1])))
 }
 
+pub fn applicant_of(admin: TestClient, resident: TestClient) -> Applicant {
+  id = home_of(resident).id
+  admin.send(Server.approvals.list()).first_where(it => it.id == id)
+    else panic("they aren't waiting for approval")
+}
+
+// Returns the call that the approvals would make for this resident if they were opened now.
+pub fn approval(admin: TestClient, resident: TestClient) -> ExportCall<()> {
+  Server.approvals.approve(Seen.of(applicant_of(admin, resident)))
+}
+
+pub fn set_household(writer: TestClient, home_id: Str, household: Household) {
+  saved = page_of(writer, home_id).household
+  _ = writer.send(Server.homes.update(home_id, Edit.of(saved, household)))
+}
+
 pub fn home_of(resident: TestClient) -> HomePage {
   resident.send(Server.homes.mine()) else panic("they have no home")
 }
@@ -71,6 +88,11 @@ pub fn add_two_homes(admin: TestClient, building_id: Str) -> List<Text> {
 pub fn tick(resident: TestClient, days: [Int], is_ticked: Bool = true) {
   id = home_of(resident).id
   for day in days { resident.send(Server.dates.set(id, march(day), is_ticked)) }
+}
+
+// Returns the days of March that a home has ticked.
+pub fn ticks_on(page: HomePage) -> List<Int> {
+  page.dates.filter(it => it.is_ticked).map(it => Int(it.date.day))
 }
 
 // Returns the call that the review screen would make if it were opened now.
@@ -138,8 +160,8 @@ pub fn correction(admin: TestClient, home_id: Str, building_id: Str, day: Int) -
   Server.reports.take_back_miss(home_id, march(day), building_id, Seen.of(shown))
 }
 
-pub fn page_of(admin: TestClient, home_id: Str) -> HomePage {
-  admin.send(Server.homes.get(home_id))
+pub fn page_of(reader: TestClient, home_id: Str) -> HomePage {
+  reader.send(Server.homes.get(home_id))
 }
 
 // Returns what the calendar says of a day in March.
@@ -173,4 +195,13 @@ pub fn set_crews(admin: TestClient, crews: Int) {
 pub fn set_time_zone(admin: TestClient, time_zone: Str) {
   saved = admin.send(Server.schedule.get())
   _ = admin.send(Server.schedule.update(Edit.of(saved, Schedule { ..saved, time_zone })))
+}
+
+// Has each client send its call at once, and returns the status of each reply. The simulation runs
+// the test again with the calls in other orders.
+pub fn race(entries: [(TestClient, ExportCall<()>)]) -> List<Int> {
+  simulate(only: [], () => tasks.map_index(entries.size, i => {
+    (client, call) = entries[i]
+    client.post_call(call).status()
+  }))
 }

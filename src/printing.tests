@@ -1,14 +1,15 @@
 // These lay out a page in Chromium, with its print styles, in a window as wide as a sheet.
-import calls { Edit }
 import test_tabs { BrowserTab, css }
-import server/scenarios { TestClient, wait }
+import server/scenarios { wait }
 import ./account { signed_in }
 import ./buildings { Details }
 import ./calendar { march }
 import ./homes
 import ./main { play }
 import ./model { Household, Limits }
-import ./neighborhood { add_building, add_two_homes, confirm_day, family_in, finish_day }
+import ./neighborhood {
+  add_building, add_two_homes, confirm_day, family_in, finish_day, set_household,
+}
 
 with scenarios
 
@@ -26,11 +27,6 @@ fn expect_all_on_paper(tab: BrowserTab, boxes: Int) {
 
     expect not tab.overflows_horizontally(css("html, h1, p, th, td, li"))
   }
-}
-
-fn set_household(admin: TestClient, home_id: Str, household: Household) {
-  saved = admin.send(Server.homes.get(home_id)).household
-  _ = admin.send(Server.homes.update(home_id, Edit.of(saved, household)))
 }
 
 const notes: List<Text> = [

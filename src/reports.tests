@@ -1,4 +1,3 @@
-import tasks
 import test_tabs { css }
 import server/scenarios { TestClient, checkpoint, kill, start, wait, write_file }
 import ./account { signed_in }
@@ -9,7 +8,7 @@ import ./inbox { in_line, letters_to, on_hold }
 import ./main { play }
 import ./neighborhood {
   add_building, add_home, add_two_homes, approved, cancel_day, confirm_day, correction, finish_day,
-  hold_home, hold_on, home_of, listed_ids, page_of, release_home, tick,
+  hold_home, hold_on, home_of, listed_ids, page_of, race, release_home, tick,
 }
 import ./people { invited }
 import ./ranking
@@ -465,8 +464,7 @@ test "a tap on a list that has since been finished takes back no miss, and ends 
 test "of a hold and a mark at once, just one succeeds" with test_tabs {
   play(() => {
     Finished { admin, elm, id } = finished_without_home_1()
-    both = [correction(admin, id, elm, 8), Server.holds.hold(id, leak)]
-    statuses = simulate(only: [], () => tasks.map_index(2, i => admin.post_call(both[i]).status()))
+    statuses = race([(admin, correction(admin, id, elm, 8)), (admin, Server.holds.hold(id, leak))])
     is_held = page_of(admin, id).status is :held(_)
     expect statuses.map(it => it == 200) == [not is_held, is_held]
   })

@@ -1,5 +1,4 @@
-import calls { ExportCall, Seen }
-import tasks
+import calls { Seen }
 import test_tabs { css }
 import server/scenarios { TestClient, wait }
 import ./account { joined, signed_in }
@@ -11,8 +10,9 @@ import ./homes { HomePage }
 import ./main { play }
 import ./model { Household }
 import ./neighborhood {
-  add_building, add_home, add_two_homes, approve_latest, approved, booked_apartments, confirm_day,
-  confirmation, family_in, hold_home, home_of, registered, tick,
+  add_building, add_home, add_two_homes, applicant_of, approval, approve_latest, approved,
+  booked_apartments, confirm_day, confirmation, family_in, hold_home, home_of, race, registered,
+  tick, ticks_on,
 }
 import ./people { invited }
 import ./ranking
@@ -126,7 +126,7 @@ test "a booking stands until the approval, and only coordinators are warned" wit
     HomePage { id, household, .. } = home_of(ann)
     expect home_of(ann) == HomePage { ..home_of(bo), id, household }
 
-    admin.send(Server.approvals.approve(Seen.of(admin.send(Server.approvals.list())[0])))
+    admin.send(approval(admin, ann))
     expect booked_apartments(admin) == ["2"]
     expect admin.send(Server.days.list()).map(it => it.is_short) == [true]
     expect not admin.open_tab(work_list).has_text(css("main"), warning)
@@ -177,12 +177,8 @@ test "a withdrawal that races a confirmation either stops it or is warned of" {
     Scene { admin, ann, elm, .. } = listed_and_registered("Apt 1")
     confirming = confirmation(admin, elm, 8)
     withdrawing = Server.dates.set(home_of(ann).id, march(8), false)
-    statuses = simulate(only: [], () => tasks.map_index(2, i => {
-      reply = if i == 0 { admin.post_call(confirming) } else { ann.post_call(withdrawing) }
-      reply.status()
-    }))
-
-    are_booked = admin.send(Server.approvals.list())[0].withdrawals.map(it => it.is_booked)
+    statuses = race([(admin, confirming), (ann, withdrawing)])
+    are_booked = applicant_of(admin, ann).withdrawals.map(it => it.is_booked)
     expect (statuses, are_booked)
       == if booked_apartments(admin).is_empty() {
         ([400, 200], [false])
@@ -206,17 +202,6 @@ fn registered_twice() -> Couple {
   Couple { bo: registered("bo", elm, "1"), admin, ann, elm }
 }
 
-// Returns the call that the approvals would make for this resident if they were opened now.
-fn approval(admin: TestClient, resident: TestClient) -> ExportCall<()> {
-  id = home_of(resident).id
-  applicant = admin.send(Server.approvals.list()).first_where(it => it.id == id)
-  Server.approvals.approve(Seen.of(applicant else panic("they aren't waiting for approval")))
-}
-
-fn ticks_of(resident: TestClient) -> List<Int> {
-  home_of(resident).dates.filter(it => it.is_ticked).map(it => Int(it.date.day))
-}
-
 const ann_first = "Another registration for this home, by Ann, has withdrawn Monday, March 8. Approve or decline that registration first."
 
 test "a second registration isn't approved until the first one's withdrawal is settled"
@@ -231,13 +216,13 @@ test "a second registration isn't approved until the first one's withdrawal is s
     expect tab.is_visible(ann_first) and not tab.is_visible("Approve Elm Court 1")
     if each(true, false) {
       tab.click("Approve Elm Court Apt 1")
-      expect home_of(ann).status is :waiting and ticks_of(ann) == [10, 15]
+      expect home_of(ann).status is :waiting and ticks_on(home_of(ann)) == [10, 15]
     } else {
       tab.click("Decline Elm Court Apt 1")
       expect tab.has_text(css("dialog"), "This discards its withdrawal of Monday, Mar 8.")
       tab.click("Decline")
       tab.click("Approve Elm Court 1")
-      expect home_of(bo).status is :waiting and ticks_of(bo) == [8, 10, 15]
+      expect home_of(bo).status is :waiting and ticks_on(home_of(bo)) == [8, 10, 15]
     }
   })
 }
@@ -279,7 +264,7 @@ test "if each has withdrawn a date, all the dates are named, and one has to be d
 
     admin.send(Server.homes.remove(home_of(bo).id, Seen.of(:pending), [march(10)]))
     admin.send(approval(admin, ann))
-    expect ticks_of(ann) == [10]
+    expect ticks_on(home_of(ann)) == [10]
   })
 }
 
@@ -312,12 +297,8 @@ test "a withdrawal that races another's approval stops it, unless it comes too l
     Couple { admin, ann, bo, .. } = registered_twice()
     approving = approval(admin, bo)
     withdrawing = Server.dates.set(home_of(ann).id, march(8), false)
-    statuses = simulate(only: [], () => tasks.map_index(2, i => {
-      reply = if i == 0 { admin.post_call(approving) } else { ann.post_call(withdrawing) }
-      reply.status()
-    }))
-
-    unsettled = admin.send(Server.approvals.list())[0].withdrawals.size
+    statuses = race([(admin, approving), (ann, withdrawing)])
+    unsettled = applicant_of(admin, ann).withdrawals.size
     expect (statuses, unsettled)
       == if home_of(bo).status is :pending { ([400, 200], 1) } else { ([200, 200], 0) }
   })
