@@ -68,6 +68,21 @@ test "an approval is for the apartment that the coordinator saw, and only they c
   })
 }
 
+test "an approval is refused as out of date if the apartment has been listed or taken since" {
+  play(() => {
+    admin = signed_in("admin")
+    elm = add_building(admin)
+    approving = approval(admin, registered("ann", elm, "1"))
+    if each(true, false) {
+      _ = add_home(admin, elm, "1")
+    } else {
+      _ = approved(admin, "bo", elm, "1")
+    }
+
+    expect admin.send(approving) fails e and e.code == "changed_elsewhere"
+  })
+}
+
 test "floor 11, door 2 isn't handed the home on floor 1, door 12" {
   play(() => {
     admin = signed_in("admin")

@@ -9,7 +9,7 @@ import ./inbox { mail_to }
 import ./main { play }
 import ./neighborhood {
   add_building, add_home, add_two_homes, approved, cancel_day, confirm_day, confirmation, family_in,
-  home_of, move_day, moving, race, registered, set_crews, tick, tile,
+  home_of, listed_ids, move_day, moving, race, registered, set_crews, tick, tile,
 }
 import ./homes
 import ./model { Household }
@@ -361,6 +361,21 @@ test "a day that was opened as a new one isn't added to once someone else has co
     admin.send(confirming)
     for is_ticked in [false, true] { admin.send(Server.dates.set(id, march(8), is_ticked)) }
     expect admin.send(confirming) fails e and e.message.starts_with(day_changed)
+  })
+}
+
+test "a day that was opened as a new one is confirmed if another has come and gone" with test_tabs {
+  play(() => {
+    (admin, (cy, _)) = (signed_in("admin"), invited("cy", :coordinator))
+    elm = add_building(admin)
+    ids = add_two_homes(admin, elm)
+    tab = admin.open_tab("/plan/{march(8)}/{elm}")
+    confirm_day(cy, elm, 8)
+    wait(each(0s, 1m))
+    cancel_day(cy, elm, 8)
+    wait(1m)
+    tab.click("Confirm")
+    expect confirmed_days(admin) == [(8, 2)] and listed_ids(admin, elm, 8) == ids
   })
 }
 

@@ -8,12 +8,12 @@ import ./calendar { march }
 import ./dates
 import ./days
 import ./homes { HomePage }
-import ./inbox { letters_to, on_hold }
+import ./inbox { letters_to, mail_to, on_hold }
 import ./main { play }
 import ./model { Household, Note }
 import ./neighborhood {
-  add_building, add_home, approval, approve_latest, confirm_day, family_in, finish_day, hold_home,
-  hold_on, home_of, race, registered, release_home, set_household, tick,
+  add_building, add_home, add_two_homes, approval, approve_latest, confirm_day, family_in,
+  finish_day, hold_home, hold_on, home_of, race, registered, release_home, set_household, tick,
 }
 import ./reports
 import ./roster
@@ -92,17 +92,45 @@ test "a booking whose date has passed is left for the crew to report on" {
   })
 }
 
-test "undoing a connection doesn't book a home for a date that it has withdrawn" {
+// Homes 1 and 2 are booked for March 8, and Ann has then registered apartment 1.
+fn booked_and_registered() -> Scene {
+  admin = signed_in("admin")
+  elm = add_building(admin)
+  ids = add_two_homes(admin, elm)
+  confirm_day(admin, elm, 8)
+  Scene { ann: registered("ann", elm, "1"), admin, elm, ids }
+}
+
+test "a booking whose date has passed isn't emailed when it's handed over" {
   play(() => {
-    Scene { admin, ann, elm, ids } = listed_and_registered()
-    confirm_day(admin, elm, 8)
+    Scene { admin, ann, .. } = booked_and_registered()
+    wait(24h * 8)
+    since = checkpoint()
+    approve_latest(admin)
+    expect home_of(ann).status == :booked(march(8))
+    expect mail_to("ann", since) == ["Your home has been approved."]
+  })
+}
+
+test "undoing a connection doesn't book a home for a date that it has withdrawn" with test_tabs {
+  play(() => {
+    Scene { admin, ann, elm, ids } = booked_and_registered()
     tick(ann, [8], is_ticked: false)
     wait(24h * 7)
     admin.send(Server.reports.set_connected(ids[0], march(8), elm, true))
     approve_latest(admin)
     expect home_of(ann).status == :connected(march(8))
+    expect admin.open_tab("/homes/{ids[0]}")
+      .has_text(css("main"), "This home can't be removed until its day is finished")
+    expect not ann.open_tab("/home").screen().lower_ascii().contains("remov")
+
+    wait(20s)
+    since = checkpoint()
     admin.send(Server.reports.set_connected(ids[0], march(8), elm, false))
-    expect home_of(ann).status is :waiting
+    expect home_of(ann).status is :waiting and home_of(ann).misses.is_empty()
+    expect letters_to("ann", since) == [
+      "Your home wasn't connected on Monday, March 8. | You keep your place in line. Tick every date when someone can be home.",
+    ]
   })
 }
 

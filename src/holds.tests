@@ -20,6 +20,7 @@ import ./ranking
 import ./reports
 import ./roster
 import ./booking
+import ./scenes { Scene, handed_over }
 
 with scenarios
 
@@ -374,5 +375,22 @@ test "the plan lists a held home to phone for as long as it has no active accoun
     release_home(admin, ids[1])
     wait(1m)
     expect tab.texts(css(".to-phone .door")) == ["Elm Court 1"]
+  })
+}
+
+test "a disabled account's request stays on the plan, and its home is phoned until it's enabled"
+    with test_tabs {
+  play(() => {
+    Scene { admin, ann, ids, .. } = handed_over()
+    hold_home(admin, ids[1])
+    wait(24h)
+    hold_home(admin, ids[0])
+    ann.send(Server.holds.say_ready(ids[0]))
+    for (is_disabled, to_phone) in [(true, "Elm Court 2, Elm Court 1"), (false, "Elm Court 2")] {
+      admin.send(Server.people.set_disabled(id_of(admin, "ann"), is_disabled))
+      tab = admin.open_tab("/plan")
+      expect tab.texts(css(".requests a")) == ["Elm Court 1"]
+      expect tab.texts(css(".to-phone .door")).join(", ") == to_phone
+    }
   })
 }

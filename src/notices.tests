@@ -10,12 +10,12 @@ import ./inbox { in_line, letters_to, mail_to, on_hold }
 import ./main { play }
 import ./neighborhood {
   add_building, add_home, approve_latest, approved, cancel_day, cancellation, confirm_day,
-  finish_day, hold_home, home_of, registered, release_home, tick,
+  finish_day, hold_home, home_of, move_day, registered, release_home, tick,
 }
 import ./people { id_of, invited }
 import ./reports { Explanation }
 import ./roles { Role }
-import ./scenes { Scene, booked_for_march_3, listed_and_registered }
+import ./scenes { Scene, booked_for_march_3, booked_for_march_8, listed_and_registered }
 
 with scenarios
 
@@ -268,6 +268,25 @@ test "after an outage, no mail says that a released home is still on hold" {
     expect letters_to("ann", since).sorted() == [
       "{released} | {in_line}",
       "Your home wasn't connected on Wednesday, March 3. | Reason: Not ready | Remark: No stove yet | {in_line}",
+    ]
+  })
+}
+
+test "a move, a withdrawal and a hold in one outage are each told once" {
+  play(() => {
+    Scene { admin, ann, elm, ids } = booked_for_march_8()
+    set_peer("smtp", :down)
+    move_day(admin, elm, 8, 10)
+    tick(ann, [10], is_ticked: false)
+    hold_home(admin, ids[0], "Meter is missing")
+    wait(20s)
+    since = checkpoint()
+    set_peer("smtp", :ok)
+    wait(15m)
+    expect letters_to("ann", since).sorted() == [
+      "You're no longer booked for Monday, March 8. | That day was moved. Your home's page shows where it stands now.",
+      "You're no longer booked for Wednesday, March 10. | You keep your place in line. Tick every date when someone can be home.",
+      "Your home was put on hold. | Remark: Meter is missing | {on_hold}",
     ]
   })
 }

@@ -14,7 +14,7 @@ import ./people { invited }
 import ./ranking
 import ./roster
 import ./holds
-import ./scenes { Scene, booked_for_march_3 }
+import ./scenes { Scene, booked_for_march_3, booked_for_march_8 }
 
 with scenarios
 
@@ -439,6 +439,44 @@ test "agreeing to a mark is refused after any change to the miss or the hold" wi
     before = page_of(admin, id)
     expect admin.send(agreeing) fails e and e.code == "changed_elsewhere"
     expect page_of(admin, id) == before
+  })
+}
+
+test "agreeing to a mark is refused if the resident has just said that they're ready"
+    with test_tabs {
+  play(() => {
+    Scene { admin, ann, elm, ids } = booked_for_march_8()
+    wait(24h * 7)
+    finish_day(admin, elm, 8, :not_ready, "Clear the kitchen")
+    tab = admin.open_tab("/days/{march(8)}/{elm}")
+    tab.click("Apartment 1 is connected")
+    ann.open_tab("/home").click("We're ready")
+    wait(each(0s, 1m))
+    before = home_of(ann)
+    tab.click("Mark as connected")
+    expect tab.has_text(css("body"), "That home's miss or hold has changed.")
+    expect home_of(ann) == before and before.misses.size == 1
+    expect admin.send(Server.holds.requests("")).map(it => it.id) == ids[..1]
+
+    tab.click("Apartment 1 is connected")
+    tab.click("Mark as connected")
+    expect home_of(ann).status == :connected(march(8))
+    expect admin.send(Server.holds.requests("")).is_empty()
+  })
+}
+
+test "a tap that undoes a mark is asked for its reason if the day has since been finished" {
+  play(() => {
+    Scene { admin, ann, elm, ids } = booked_for_march_8()
+    wait(24h * 7)
+    if each(true, false) {
+      admin.send(Server.reports.set_connected(ids[0], march(8), elm, true))
+    }
+
+    finish_day(admin, elm, 8)
+    (tap, before) = (Server.reports.set_connected(ids[0], march(8), elm, false), home_of(ann))
+    expect admin.send(tap) fails e and e.message == "Say why apartment 1 wasn't connected."
+    expect home_of(ann) == before
   })
 }
 

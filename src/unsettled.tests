@@ -12,7 +12,7 @@ import ./model { Household }
 import ./neighborhood {
   add_building, add_home, add_two_homes, applicant_of, approval, approve_latest, approved,
   booked_apartments, confirm_day, confirmation, family_in, hold_home, home_of, race, registered,
-  tick, ticks_on,
+  set_household, tick, ticks_on,
 }
 import ./people { invited }
 import ./ranking
@@ -190,16 +190,16 @@ test "a withdrawal that races a confirmation either stops it or is warned of" {
 
 // ## Several registrations for one home
 
-data Couple { admin: TestClient, ann: TestClient, bo: TestClient, elm: Text }
+data Couple { admin: TestClient, ann: TestClient, bo: TestClient, elm: Text, listed_id: Text }
 
 // Ann and then Bo have registered apartment 1, which is listed.
 fn registered_twice() -> Couple {
   admin = signed_in("admin")
   elm = add_building(admin)
-  _ = add_two_homes(admin, elm)
+  listed_id = add_two_homes(admin, elm)[0]
   ann = joined("ann")
   ann.send(Server.homes.register(Household { ..family_in("Apt 1"), contact_name: "Ann" }, elm))
-  Couple { bo: registered("bo", elm, "1"), admin, ann, elm }
+  Couple { bo: registered("bo", elm, "1"), admin, ann, elm, listed_id }
 }
 
 const ann_first = "Another registration for this home, by Ann, has withdrawn Monday, March 8. Approve or decline that registration first."
@@ -207,13 +207,14 @@ const ann_first = "Another registration for this home, by Ann, has withdrawn Mon
 test "a second registration isn't approved until the first one's withdrawal is settled"
     with test_tabs {
   play(() => {
-    Couple { admin, ann, bo, elm } = registered_twice()
+    Couple { admin, ann, bo, elm, .. } = registered_twice()
     tick_and_withdraw(ann)
     expect admin.send(approval(admin, bo)) fails e and e.message == ann_first
     expect confirm_day(admin, elm, 8) fails e and e.message == held_up
 
     tab = admin.open_tab("/homes")
     expect tab.is_visible(ann_first) and not tab.is_visible("Approve Elm Court 1")
+    expect tab.count(css(".applicants a", text: "a home that you listed")) == 2
     if each(true, false) {
       tab.click("Approve Elm Court Apt 1")
       expect home_of(ann).status is :waiting and ticks_on(home_of(ann)) == [10, 15]
@@ -229,7 +230,7 @@ test "a second registration isn't approved until the first one's withdrawal is s
 
 test "nor is it approved from a screen that was opened before the withdrawal" with test_tabs {
   play(() => {
-    Couple { admin, ann, bo, elm } = registered_twice()
+    Couple { admin, ann, bo, elm, .. } = registered_twice()
     confirm_day(admin, elm, 8)
     approving = approval(admin, bo)
     tick_and_withdraw(ann)
@@ -240,7 +241,7 @@ test "nor is it approved from a screen that was opened before the withdrawal" wi
 
 test "withdrawing a date that the listed home hasn't ticked holds up no approval" {
   play(() => {
-    Couple { admin, ann, bo, elm } = registered_twice()
+    Couple { admin, ann, bo, elm, .. } = registered_twice()
     confirm_day(admin, elm, 8)
     approving = approval(admin, bo)
     for is_ticked in [true, false] { tick(ann, [9], is_ticked) }
@@ -251,7 +252,7 @@ test "withdrawing a date that the listed home hasn't ticked holds up no approval
 
 test "if each has withdrawn a date, all the dates are named, and one has to be declined" {
   play(() => {
-    Couple { admin, ann, bo, elm } = registered_twice()
+    Couple { admin, ann, bo, elm, .. } = registered_twice()
     cy = registered("cy", elm, "01")
     tick(ann, [15, 8], is_ticked: false)
     tick(bo, [10], is_ticked: false)
@@ -268,10 +269,53 @@ test "if each has withdrawn a date, all the dates are named, and one has to be d
   })
 }
 
+test "if both have withdrawn the same date, one still has to be declined" {
+  play(() => {
+    Couple { admin, ann, bo, listed_id, .. } = registered_twice()
+    for resident in [copy ann, copy bo] { tick(resident, [8], is_ticked: false) }
+    expect admin.send(approval(admin, ann)) fails e
+      and e.message == ann_first.replace("Ann", "Family 1")
+    expect admin.send(approval(admin, bo)) fails e and e.message == ann_first
+
+    admin.send(Server.homes.remove(home_of(ann).id, Seen.of(:pending), [march(8)]))
+    admin.send(approval(admin, bo))
+    expect home_of(bo).id == listed_id and ticks_on(home_of(bo)) == [10, 15]
+  })
+}
+
+test "an approval is refused for another's withdrawal before it is for the notes' length"
+    with test_tabs {
+  play(() => {
+    Couple { admin, ann, bo, listed_id, .. } = registered_twice()
+    set_household(admin, listed_id, Household { ..family_in("1"), note: "a".repeat(200) })
+    set_household(bo, home_of(bo).id, Household { ..family_in("1"), note: "b".repeat(200) })
+    tick(ann, [8], is_ticked: false)
+    expect admin.send(approval(admin, bo)) fails e and e.message == ann_first
+
+    tick(ann, [8])
+    tab = admin.open_tab("/homes")
+    tab.click("Approve Elm Court 1")
+    expect tab.has_text(css("body"), "The two notes come to over 300 characters.")
+    expect home_of(bo).status is :pending
+  })
+}
+
+test "a withdrawal that appears beside a registration stops one press of Approve" with test_tabs {
+  play(() => {
+    Scene { admin, ann, .. } = listed_and_registered()
+    tab = admin.open_tab("/homes")
+    tick_and_withdraw(ann)
+    wait(1m)
+    tab.click("Approve Elm Court 1")
+    expect home_of(ann).status is :pending
+    tab.click("Approve Elm Court 1")
+    expect home_of(ann).status is :waiting
+  })
+}
+
 test "a withdrawal holds up the approval until it's ticked again or has passed, even in a hold" {
   play(() => {
-    Couple { admin, ann, bo, elm } = registered_twice()
-    listed_id = admin.send(Server.roster.list())[0].id
+    Couple { admin, ann, bo, elm, listed_id } = registered_twice()
     hold_home(admin, listed_id)
     tick_and_withdraw(ann)
     tick(bo, [8])
