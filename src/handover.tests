@@ -3,7 +3,6 @@ import test_tabs { css }
 import unicode
 import server/scenarios { checkpoint, kill, start, wait }
 import ./account { signed_in }
-import ./approvals
 import ./calendar { march }
 import ./dates
 import ./days

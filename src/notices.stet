@@ -12,7 +12,7 @@ import server/slots
 import ./access
 import ./calendar
 import ./mail_settings { Mailer }
-import ./model { DayKey, Hold, Home, Miss, Reason, Remark }
+import ./model { DayKey, Hold, Home, Miss, Reason, Remark, Status }
 import ./state { database, State }
 
 pub type News =
@@ -115,6 +115,26 @@ pub fn tell_of_move(db: State, edit tx: Tx, home_id: Str, date: Date, new_date: 
   account_id = db.homes.get(home_id)?.resident_id else return
   Letters {}.remove_for(edit tx, owner_of(account_id, :booked(new_date)))
   tell_resident(db, edit tx, home_id, :moved(date))
+}
+
+// The home had no account until now, so this is its first mail about a booking or a hold.
+pub fn tell_of_handover(
+  db: State,
+  edit tx: Tx,
+  home_id: Str,
+  old_status: Status,
+  home: Home,
+  today: Date,
+) {
+  match home.status {
+    :waiting if old_status is :booked(date) => {
+      tell_resident(db, edit tx, home_id, :withdrawn(date))
+      tell_of_withdrawal(db, edit tx, (date, home.building_id))
+    }
+    :booked(date) if date >= today => tell_resident(db, edit tx, home_id, :booked(date))
+    :held(hold) => tell_resident(db, edit tx, home_id, :held(hold))
+    else => {}
+  }
 }
 
 // Writes to whoever confirmed a day, since they may have printed its work list. If they're no

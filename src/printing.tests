@@ -4,7 +4,6 @@ import server/scenarios { wait }
 import ./account { signed_in }
 import ./buildings { Details }
 import ./calendar { march }
-import ./homes
 import ./main { play }
 import ./model { Household, Limits }
 import ./neighborhood {

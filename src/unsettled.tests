@@ -2,7 +2,6 @@ import calls { Seen }
 import test_tabs { css }
 import server/scenarios { TestClient, wait }
 import ./account { joined, signed_in }
-import ./approvals
 import ./calendar { march }
 import ./dates
 import ./days
@@ -17,7 +16,6 @@ import ./neighborhood {
 import ./people { invited }
 import ./ranking
 import ./reports
-import ./roster
 import ./scenes { Scene, Twins, listed_and_registered, restart_on_twins }
 
 with scenarios

@@ -17,8 +17,8 @@ pub view Applicants(applicants: List<Applicant>) {
 }
 
 view ApplicantRow(applicant: Applicant) {
-  live household = applicant.household
-  live name = "{applicant.building} {@household.apartment}"
+  live household = applicant.terms.household
+  live name = "{applicant.terms.building} {@household.apartment}"
   live decision = calls.deciding_on(applicant)
   live status = calls.deciding_on(Status.pending)
 
@@ -36,29 +36,11 @@ view ApplicantRow(applicant: Applicant) {
     <div>
       <a href="/homes/{applicant.id}">{@name}</a>
       <small>"{@household.contact_name} · {@household.phone}"</small>
-      if applicant.listing is :refused(reason) {
-        <p class="danger">{reason}</p>
-      } else if applicant.listing
-          is :without_account(Listed { home_id: listed_id, note, hold, misses }) {
-        <p class="warning">
-          "Approving hands over " <a href="/homes/{listed_id}">"a home that you listed"</a>
-          ", with its dates. Check that it's the same household."
-        </p>
-        if not note.is_blank() {
-          <p>"The resident will be able to read its note for the crew: " <q>{note}</q></p>
-        }
-        if hold is some(current) {
-          <p>"It stays on hold, and the resident will read why. " <WhyHeld hold={current}/></p>
-        }
-        if not misses.is_empty() {
-          <p>"The resident will read its missed visits:"</p>
-          <MissList misses={misses}/>
-        }
-      }
-      if applicant.held_up is some(reason) { <p class="danger">{reason}</p> }
+      if applicant.terms.listing is :without_account(listed) { <HandoverNotice listed={listed}/> }
+      if applicant.refusal is some(reason) { <p class="danger">{reason}</p> }
       <BookingWarnings withdrawals={applicant.withdrawals}/>
     </div>
-    if applicant.listing is not :refused(_) and applicant.held_up is none {
+    if applicant.refusal is none {
       <button
         aria-label="Approve {@name}"
         on.click={await Server.approvals.approve(@decision.seen)}
@@ -68,4 +50,21 @@ view ApplicantRow(applicant: Applicant) {
     }
     <button class="ghost" aria-label="Decline {@name}" on.click={decline()}>"Decline"</button>
   </li>
+}
+
+view HandoverNotice(listed: Listed) {
+  <p class="warning">
+    "Approving hands over " <a href="/homes/{listed.home_id}">"a home that you listed"</a>
+    ", with its dates. Check that it's the same household."
+  </p>
+  if not listed.note.is_blank() {
+    <p>"The resident will be able to read its note for the crew: " <q>{listed.note}</q></p>
+  }
+  if listed.hold is some(hold) {
+    <p>"It stays on hold, and the resident will read why. " <WhyHeld hold={hold}/></p>
+  }
+  if not listed.misses.is_empty() {
+    <p>"The resident will read its missed visits:"</p>
+    <MissList misses={listed.misses}/>
+  }
 }
