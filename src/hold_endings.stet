@@ -28,11 +28,12 @@ pub type Call =
   | release(id: Text, Seen<Hold>)
   | remove(id: Text, Seen<Status>, discarding: List<Date>)
   | say_ready(id: Text)
-  | set_connected(id: Text, DayKey, is_connected: Bool, Explanation)
+  | set_connected(id: Text, DayKey, is_connected: Bool)
   | set_date(id: Text, Date, is_ticked: Bool)
   | set_waiting_since(id: Text, Edit<Date>)
   | take_back_miss(id: Text, DayKey, Seen<Correction>)
   | turn_down(id: Text, Seen<Hold>, Remark)
+  | undo_mark(id: Text, DayKey, Explanation)
 
 spec fn agrees_to_end(call: Call, home_id: Text, hold: Hold) -> Bool {
   match call {
@@ -74,8 +75,8 @@ pub fn ends_only_holds_that_were_seen(
     :release(id, seen) => holds.release(staff, edit db, edit tx, id, seen)
     :remove(id, seen, discarding) => homes.remove(user, edit db, edit tx, id, seen, discarding)
     :say_ready(id) => holds.say_ready(user, edit db, edit tx, id)
-    :set_connected(id, day, is_connected, reason) =>
-      reports.set_connected(user, edit db, edit tx, id, day.0, day.1, is_connected, reason)
+    :set_connected(id, day, is_connected) =>
+      reports.set_connected(user, edit db, edit tx, id, day.0, day.1, is_connected)
     :set_date(id, date, is_ticked) => dates.set(user, edit db, edit tx, id, date, is_ticked)
     :set_waiting_since(id, change) => {
       _ = roster.set_waiting_since(staff, tx.now, edit db, id, change)
@@ -83,5 +84,7 @@ pub fn ends_only_holds_that_were_seen(
     :take_back_miss(id, day, seen) =>
       reports.take_back_miss(staff, tx.now, edit db, id, day.0, day.1, seen)
     :turn_down(id, seen, remark) => holds.turn_down(staff, edit db, edit tx, id, seen, remark)
+    :undo_mark(id, day, reason) =>
+      reports.undo_mark(user, edit db, edit tx, id, day.0, day.1, reason)
   }
 }

@@ -110,10 +110,7 @@ test "a resident is told when a correction puts their home back in line" {
     finish_day(admin, elm, 3)
     since = checkpoint()
     for _ in 0..2 {
-      admin.send(Server.reports.set_connected(id, march(3), elm, false, Explanation {
-        reason: :out_of_time,
-      }))
-
+      admin.send(Server.reports.undo_mark(id, march(3), elm, Explanation { reason: :out_of_time }))
       expect mail_to("ann", since) == ["Your home wasn't connected on Wednesday, March 3."]
     }
   })

@@ -39,7 +39,7 @@ fn miss_a_visit(admin: TestClient, home: Listed, day: Int, reason: Reason, is_un
   finish_day(admin, home.building_id, day, reason, "No stove yet")
   if is_undone {
     why = Explanation { reason, remark: "It leaks" }
-    admin.send(Server.reports.set_connected(home.id, march(day), home.building_id, false, why))
+    admin.send(Server.reports.undo_mark(home.id, march(day), home.building_id, why))
   }
 }
 

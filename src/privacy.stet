@@ -326,18 +326,8 @@ pub fn reports_agree(
     one,
     other,
     db => (
-      outcome(
-        () => reports.set_connected(
-          user,
-          edit db,
-          edit tx,
-          id,
-          day.0,
-          day.1,
-          is_connected,
-          explanation,
-        )
-      ),
+      outcome(() => reports.set_connected(user, edit db, edit tx, id, day.0, day.1, is_connected)),
+      outcome(() => reports.undo_mark(user, edit db, edit tx, id, day.0, day.1, explanation)),
       outcome(() => reports.finish(user, edit db, edit tx, day.0, day.1, seen, explanations)),
     ),
   )

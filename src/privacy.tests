@@ -40,6 +40,8 @@ fn ask_for_the_day(outsider: TestClient, building_id: Str, day: Int) {
 fn ask_for_the_homes(outsider: TestClient, building_id: Str, day: Int, home_ids: [Text]) {
   for id in home_ids {
     expect outsider.send(Server.reports.set_connected(id, march(day), building_id, true)) fails _
+    why = reports.Explanation { reason: :out_of_time }
+    expect outsider.send(Server.reports.undo_mark(id, march(day), building_id, why)) fails _
     expect outsider.send(Server.roster.set_waiting_since(id, Edit.of(march(1), march(1)))) fails _
     nothing = Seen.of(reports.Correction { misses: [], hold: none })
     expect outsider.send(

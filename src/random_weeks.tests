@@ -115,10 +115,14 @@ fn World.send(self, step: Step) {
     :move(date, building, new_date) => move_day(@admin, @building_ids[building], date, new_date)
     :report(number, date, is_connected, is_by_crew, reason) => {
       (id, building_id) = (@home_ids[number], @building_ids[@plain.homes[number].building])
-      explanation = reports.Explanation { reason, remark }
-      marking =
-        Server.reports.set_connected(id, march(date), building_id, is_connected, explanation)
       day: PlainDay = (date, @plain.homes[number].building)
+      marking = if not is_connected and @plain.final_lists.has(day) {
+        why = reports.Explanation { reason, remark }
+        Server.reports.undo_mark(id, march(date), building_id, why)
+      } else {
+        Server.reports.set_connected(id, march(date), building_id, is_connected)
+      }
+
       is_correction = is_connected
         and not is_by_crew
         and @plain.final_lists.has(day)

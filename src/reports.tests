@@ -77,6 +77,8 @@ test "correcting a finished day leaves alone a home that has been booked again" 
     expect admin.send(correcting) fails e and e.message == "That home is no longer on this list."
     expect admin.send(correction(admin, home_of(ann).id, elm, 3)) fails e
       and e.message == "That home is no longer on this list."
+    expect undo(admin, home_of(ann).id, elm, 3, :out_of_time) fails e
+      and e.message == "That home is no longer on this list."
     expect home_of(ann).status == :booked(march(9))
   })
 }
@@ -290,10 +292,8 @@ fn undo(
   reason: Reason?,
   remark: Str = "",
 ) {
-  admin.send(Server.reports.set_connected(home_id, march(day), building_id, false, Explanation {
-    reason,
-    remark,
-  }))
+  why = Explanation { reason, remark }
+  admin.send(Server.reports.undo_mark(home_id, march(day), building_id, why))
 }
 
 test "a mark takes back a miss and its hold, and undoing it needs a reason" {
@@ -321,6 +321,22 @@ test "a mark takes back a miss and its hold, and undoing it needs a reason" {
     undo(admin, ids[1], elm, 8, :not_ready, "It leaks")
     expect hold_on(page_of(admin, ids[1])).since == march(10)
       and page_of(admin, ids[1]).days_waited == 14
+  })
+}
+
+test "a mark is only undone with a reason once its day is finished, and by a coordinator" {
+  play(() => {
+    Scene { admin, ann, elm, ids } = booked_for_march_3()
+    (crew, _) = invited("cy", :crew)
+    wait(48h)
+    crew.send(Server.reports.set_connected(ids[0], march(3), elm, true))
+    expect undo(admin, ids[0], elm, 3, :out_of_time) fails e
+      and e.message == "That day isn't finished."
+    finish_day(crew, elm, 3)
+    expect undo(crew, ids[0], elm, 3, :out_of_time) fails e
+      and e.message == "That day is finished. Ask the coordinator to correct it."
+    expect undo(ann, ids[0], elm, 3, :out_of_time) fails e and e.kind is :forbidden
+    expect home_of(ann).status == :connected(march(3))
   })
 }
 

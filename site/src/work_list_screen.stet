@@ -118,8 +118,8 @@ view Visits(work: WorkList) {
       missed={[visit]}
       on.send={
         explanation = value.get(visit.home_id) else Explanation {}
-        await Server.reports.set_connected(
-          visit.home_id, work.summary.date, work.summary.building_id, false, explanation,
+        await Server.reports.undo_mark(
+          visit.home_id, work.summary.date, work.summary.building_id, explanation,
         )
         if @undoing_id == visit.home_id { @undoing_id = none }
       }
