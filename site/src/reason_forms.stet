@@ -1,12 +1,10 @@
-// Asks why homes weren't connected, and whether to take a miss back.
+// Asks why homes weren't connected.
 import extra/text_order
 import widgets/dialog
 import ../../src/days { Visit }
 import ../../src/model { Reason }
-import ../../src/reports { Correction, Explanation }
+import ../../src/reports { Explanation }
 import ./layout { Field, FormButtons }
-import ./reasons { MissList, WhyHeld }
-import ./words { day_name }
 
 // It sends what was entered for each home, by its id.
 pub view ReasonsDialog(
@@ -53,30 +51,5 @@ pub view ReasonsDialog(
       }
       <FormButtons label={accept} on.cancel={on.close()}/>
     </form>
-  </dialog.AlertDialog>
-}
-
-pub view CorrectionDialog(apartment: Str, correction: Correction, on.agree, on.close) {
-  live title = "Mark apartment {apartment} as connected?"
-
-  <dialog.AlertDialog aria-label={@title} on.close={on.close()}>
-    <h2>{@title}</h2>
-    <div class="stack">
-      if correction.misses.is_empty() {
-        <p>"It was missed on this day, and no reason was kept."</p>
-      } else {
-        <p>"This takes the miss out of its history:"</p>
-        <MissList misses={correction.misses}/>
-      }
-      if correction.hold is some(hold) {
-        <p class="alert warning">
-          <span>"It also ends the hold from {day_name(hold.since)}. " <WhyHeld hold={hold}/></span>
-        </p>
-      }
-    </div>
-    <footer>
-      <button class="primary" on.click={on.agree()}>"Mark as connected"</button>
-      <button autofocus on.click={on.close()}>"Cancel"</button>
-    </footer>
   </dialog.AlertDialog>
 }

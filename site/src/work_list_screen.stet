@@ -1,5 +1,5 @@
 // One day's work list, to print or to use on a phone.
-import calls { Seen }
+import calls
 import icons { Icon }
 import locale
 import router
@@ -7,15 +7,18 @@ import time { Date }
 import extra/data_table
 import widgets/dialog
 import ../../src/days { Summary, Visit, WorkList }
-import ../../src/reports { Explanation }
+import ../../src/reports
+import ./corrections { TakeBackMissDialog, UndoMarkDialog }
 import ./layout { Shell }
-import ./reason_forms { CorrectionDialog, ReasonsDialog }
+import ./reason_forms { ReasonsDialog }
 import ./reasons { MissList }
 import ./withdrawals { BookingWarnings }
 import ./words { homes_text, reminder_to_phone }
 
 view WorkListScreen(date: Date, building_id: Text) at "/days/{date}/{building_id}" in Shell {
   live work = await Server.days.work_list(date, building_id)
+  var undoing_id: Text? = none
+  var taking_back: Visit? = none
 
   <title>"Work list for {@work.summary.building}"</title>
   <header>
@@ -37,7 +40,9 @@ view WorkListScreen(date: Date, building_id: Text) at "/days/{date}/{building_id
   <Warnings day={@work.summary}/>
   <BookingWarnings withdrawals={@work.withdrawals}/>
   if @work.may_cancel { <CallsToMake date={date} building_id={building_id}/> }
-  <Visits work={@work}/>
+  <Visits work={@work} on.undo={@undoing_id = value.home_id} on.take_back={@taking_back = value}/>
+  <UndoMarkDialog work={@work} home_id={edit @undoing_id}/>
+  <TakeBackMissDialog day={@work.summary} tapped={edit @taking_back}/>
   if @work.summary.phase is not :upcoming { <Report work={@work}/> }
 }
 
@@ -62,10 +67,8 @@ view Warnings(day: Summary) {
   }
 }
 
-view Visits(work: WorkList) {
+view Visits(work: WorkList, on.undo: Visit, on.take_back: Visit) {
   var query = data_table.Query { page_size: 100 }  // A day holds at most 99 homes.
-  var undoing_id: Text? = none
-  var correcting: Visit? = none  // as it was when its box was tapped
   live columns = [
     data_table.column("apartment", "Apartment"),
     data_table.column("contact_name", "Ask for"),
@@ -104,49 +107,17 @@ view Visits(work: WorkList) {
         "is_connected" => <ConnectedBox
           visit={visit}
           day={work.summary}
-          on.undo={@undoing_id = visit.home_id}
-          on.correct={@correcting = visit}
+          on.undo={on.undo(visit)}
+          on.take_back={on.take_back(visit)}
         />
         else => "{@table.cell_text(visit, field)}"
       }
     }
   </data_table.Table>
-  if work.visits.first_where(it => @undoing_id == it.home_id) is some(visit) {
-    <ReasonsDialog
-      title="Undo this mark?"
-      accept="Undo the mark"
-      missed={[visit]}
-      on.send={
-        explanation = value.get(visit.home_id) else Explanation {}
-        await Server.reports.undo_mark(
-          visit.home_id, work.summary.date, work.summary.building_id, explanation,
-        )
-        if @undoing_id == visit.home_id { @undoing_id = none }
-      }
-      on.close={@undoing_id = none}
-    />
-  }
-  if @correcting is some(visit) and visit.correction is some(correction) {
-    <CorrectionDialog
-      apartment={visit.apartment}
-      correction={correction}
-      on.agree={
-        // allow(unchecked-edit): the question shows a copy, which no refresh changes.
-        Server.reports.take_back_miss(
-          visit.home_id,
-          work.summary.date,
-          work.summary.building_id,
-          Seen.of(correction),
-        )
-        @correcting = none
-      }
-      on.close={@correcting = none}
-    />
-  }
 }
 
-// On a finished day, a tap is left to `on.undo` or `on.correct`, since both have to ask first.
-view ConnectedBox(visit: Visit, day: Summary, on.undo, on.correct) {
+// On a finished day, a tap is left to `on.undo` or `on.take_back`, since both have to ask first.
+view ConnectedBox(visit: Visit, day: Summary, on.undo, on.take_back) {
   live saving = Server.reports.set_connected.pending_for(visit.home_id)
 
   <input
@@ -157,7 +128,7 @@ view ConnectedBox(visit: Visit, day: Summary, on.undo, on.correct) {
     disabled={day.phase is :upcoming}
     on.change={
       if day.phase is :finished {
-        if checked { on.correct() } else { on.undo() }
+        if checked { on.take_back() } else { on.undo() }
       } else {
         Server.reports.set_connected(visit.home_id, day.date, day.building_id, checked)
       }
