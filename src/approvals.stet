@@ -66,7 +66,7 @@ fn listing_of(db: State, user: User, matches: [Door]) -> Listing {
   :without_account(Listed {
     home_id: door.home_id,
     note: access.household(db, user, door.home_id).note,
-    hold: if door.home.status is :held(hold) { hold } else { none },
+    hold: door.home.hold(),
     misses: door.home.misses,
   })
 }

@@ -24,7 +24,7 @@ export mutation hold(staff: Staff, edit db: State, edit tx: Tx, id: Text, remark
 
 export mutation release(staff: Staff, edit db: State, edit tx: Tx, id: Text, seen: Seen<Hold>) {
   home = access.home(db, User.of_staff(staff), id)
-  seen.check_unchanged(hold_of(home))
+  seen.check_unchanged(required_hold(home))
   db.homes.put(id, holding.released(home, calendar.today(db, tx.now)))
   notices.tell_resident(db, edit tx, id, :released)
 }
@@ -36,28 +36,51 @@ export mutation say_ready(user: User, edit db: State, edit tx: Tx, id: Text) {
     fail calls.forbidden("Only its resident can say that a home is ready.")
   }
 
-  current = hold_of(home)
+  current = required_hold(home)
   if current.request is :asked(_) { return }
   db.set_status(id, :held(Hold { ..current, request: :asked(tx.new_id()) }))
 }
 
-pub data ReadyHome { key id: Text, building: Text, apartment: Text, hold: Hold }
+pub data HeldHome {
+  key id: Text,
+  building: Text,
+  apartment: Text,
+  contact_name: Text,
+  phone: Text,
+  hold: Hold,
+}
 
-// Gives the oldest request first. It's for one building, or for all of them if `building_id` is "".
-export query requests(staff: Staff, db: State, building_id: Text) -> List<ReadyHome> {
-  var found = List<(Text, ReadyHome)>()
+// Searches one building, or all of them if `building_id` is "".
+pub fn find_held(
+  db: State,
+  staff: Staff,
+  building_id: Str,
+  is_wanted: fn(Home) -> Bool,
+) -> List<HeldHome> {
+  var found = List<HeldHome>()
   for row in db.homes.all() {
     (id, home) = (row.key(), row.value())
-    :held(current) = home.status else continue
-    :asked(request_id) = current.request else continue
+    current = home.hold() else continue
     if not building_id.is_empty() and home.building_id != building_id { continue }
-    apartment = access.household(db, User.of_staff(staff), id).apartment
-    found.push(
-      (request_id, ReadyHome { id, building: db.building_of(home).name, apartment, hold: current })
-    )
+    if not is_wanted(home) { continue }
+    Household { apartment, contact_name, phone, .. } =
+      access.household(db, User.of_staff(staff), id)
+    building = db.building_of(home).name
+    found.push(HeldHome { id, building, apartment, contact_name, phone, hold: current })
   }
 
-  found.sorted_by(it => it.0[..]).map(it => it.1)
+  found
+}
+
+// Gives the held homes that say they're ready, oldest request first.
+export query requests(staff: Staff, db: State, building_id: Text) -> List<HeldHome> {
+  ready = find_held(db, staff, building_id, home => home.hold()?.request is some(:asked(_)))
+  ready.sorted_by(it => request_id(it.hold))
+}
+
+fn request_id(asking: Hold) -> Str {
+  :asked(id) = asking.request else panic("only a home that has asked is listed")
+  id
 }
 
 export mutation turn_down(
@@ -68,7 +91,7 @@ export mutation turn_down(
   seen: Seen<Hold>,
   remark: Remark,
 ) {
-  current = hold_of(access.home(db, User.of_staff(staff), id))
+  current = required_hold(access.home(db, User.of_staff(staff), id))
   seen.check_unchanged(current)
   if current.request is not :asked(_) {
     fail calls.invalid("This home hasn't said that it's ready.")
@@ -84,38 +107,16 @@ export query to_phone(staff: Staff, id: Text) -> List<Text> {
   notices.to_phone(database.state(), User.of_staff(staff), [id])
 }
 
-pub data UnreachedHome {
-  key id: Text,
-  building: Text,
-  apartment: Text,
-  contact_name: Text,
-  phone: Text,
-  hold: Hold,
-}
-
-// Gives the held homes that get no email, oldest hold first. `building_id` is as for `requests`.
-export query unreached(staff: Staff, building_id: Text) -> List<UnreachedHome> {
-  db = database.state()
-  var found = List<UnreachedHome>()
-  for row in db.homes.all() {
-    (id, home) = (row.key(), row.value())
-    :held(current) = home.status else continue
-    if not building_id.is_empty() and home.building_id != building_id { continue }
-    if not notices.gets_no_email(home) { continue }
-    Household { apartment, contact_name, phone, .. } =
-      access.household(db, User.of_staff(staff), id)
-    building = db.building_of(home).name
-    found.push(UnreachedHome { id, building, apartment, contact_name, phone, hold: current })
-  }
-
+// Gives the held homes that get no email, oldest hold first.
+export query unreached(staff: Staff, building_id: Text) -> List<HeldHome> {
+  found = find_held(database.state(), staff, building_id, notices.gets_no_email)
   found.sorted_by(
     it => (it.hold.since, spelling.key_of(it.building), text_order.sort_key(it.apartment))
   )
 }
 
-fn hold_of(home: Home) -> Hold {
-  :held(current) = home.status else fail calls.invalid("This home isn't on hold.")
-  current
+fn required_hold(home: Home) -> Hold {
+  home.hold() else fail calls.invalid("This home isn't on hold.")
 }
 
 fn check_is_given(remark: Remark) {

@@ -67,6 +67,10 @@ pub fn Home.visit(self) -> Date? {
   }
 }
 
+pub fn Home.hold(self) -> Hold? {
+  if @status is :held(hold) { hold } else { none }
+}
+
 // The date that this home's wait has reached. It stands still during a hold.
 pub fn Home.waited_until(self, today: Date) -> Date {
   if @status is :held(hold) { hold.since } else { today }

@@ -84,10 +84,7 @@ export mutation undo_mark(
 pub data Correction { misses: List<Miss>, hold: Hold? }
 
 pub fn correction_of(home: Home, date: Date) -> Correction {
-  Correction {
-    misses: home.misses.filter(it => it.date == date),
-    hold: if home.status is :held(hold) { hold } else { none },
-  }
+  Correction { misses: home.misses.filter(it => it.date == date), hold: home.hold() }
 }
 
 // Marks a home as connected on a finished day.

@@ -1,7 +1,7 @@
 // The coordinator's first screen, which ranks the days that they could confirm.
 import extra/data_table
 import ../../src/days
-import ../../src/holds { ReadyHome, UnreachedHome }
+import ../../src/holds { HeldHome }
 import ../../src/homes
 import ../../src/ranking { Prospect }
 import ../../src/roster { Stage, Totals }
@@ -101,7 +101,7 @@ fn only(stage: Stage) -> Text {
   data_table.Query {}.with_filter_value("stage", stage.name).filter
 }
 
-view Requests(ready: List<ReadyHome>) {
+view Requests(ready: List<HeldHome>) {
   <section>
     <h2>"Held homes that say they're ready"</h2>
     <ol class="list requests">
@@ -116,7 +116,7 @@ view Requests(ready: List<ReadyHome>) {
   </section>
 }
 
-view HomesToPhone(unreached: List<UnreachedHome>) {
+view HomesToPhone(unreached: List<HeldHome>) {
   <section>
     <hgroup>
       <h2>"Held homes to phone"</h2>
