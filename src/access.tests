@@ -14,6 +14,7 @@ import ./neighborhood {
   tick,
 }
 import ./people { invited }
+import ./phoning
 
 // This fails if a user can see or change what's another's, or use what's only for staff. It finds
 // each export by itself.
@@ -51,7 +52,7 @@ const only_for_admins = """
 
 const not_for_the_crew = """
   /_calls/people/* /_calls/buildings/* /_calls/schedule/* /_calls/roster/* /_calls/ranking/*
-  /_calls/booking/* /_calls/approvals/* /_calls/days/cancel /_calls/days/to_phone /_calls/moves/*
+  /_calls/booking/* /_calls/approvals/* /_calls/days/cancel /_calls/phoning/* /_calls/moves/*
   /_calls/reports/take_back_miss /_calls/holds/* except /_calls/holds/say_ready
   """
 
@@ -79,7 +80,7 @@ fn set_up_users(name: Str) -> Customer {
   _ = admin.send(Server.moves.review(march(10), building_id, march(8)))
   move_day(admin, building_id, 10, 8)
   _ = admin.send(Server.days.work_list(march(8), building_id))
-  _ = admin.send(Server.days.to_phone(march(8), building_id))
+  _ = admin.send(Server.phoning.about_day(march(8), building_id))
   Customer {
     people: [user, held],
     staff: [copy admin, copy clerk],  // They may see every user's data.
@@ -87,8 +88,8 @@ fn set_up_users(name: Str) -> Customer {
       "/_calls/people/*", "/_calls/buildings/*", "/_calls/schedule/*", "/_calls/roster/*",
       "/_calls/reports/*", "/_calls/days/*", "/_calls/ranking/*", "/_calls/booking/*",
       "/_calls/approvals/*", "/_calls/holds/hold", "/_calls/holds/release",
-      "/_calls/holds/requests", "/_calls/holds/turn_down", "/_calls/holds/to_phone",
-      "/_calls/holds/unreached", "/_calls/moves/*",
+      "/_calls/holds/requests", "/_calls/holds/turn_down", "/_calls/phoning/*",
+      "/_calls/moves/*",
     ],
     refused: [
       (signed_out, "/_calls/account/my_name"),

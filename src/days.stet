@@ -10,7 +10,7 @@ import ./model { Day, DayKey, Household, Limits, Miss }
 import ./notices
 import ./queue
 import ./reports { Correction }
-import ./state { database, State }
+import ./state { State }
 import ./turnout { Turnout }
 import ./unsettled { Withdrawal }
 
@@ -126,15 +126,6 @@ export query work_list(user: User, now: Now, db: State, date: Date, building_id:
     may_cancel: access.is_coordinator(user) and not has_report(db, key),
     withdrawals: withdrawals.filter(it => it.is_booked and it.date == date),
   }
-}
-
-// The apartments on a work list that get no email. This isn't part of `work_list`, since a query
-// that takes `db` can't read the accounts.
-export query to_phone(staff: Staff, date: Date, building_id: Text) -> List<Text> {
-  (db, user) = (database.state(), User.of_staff(staff))
-  key = (date, building_id)
-  _ = access.day(db, user, key)
-  notices.to_phone(db, user, db.homes_on(key))
 }
 
 // The homes go back in line, and keep their places and their ticks. `seen` has their ids.

@@ -1,14 +1,12 @@
 // Putting a home on hold, asking for its release, and releasing it.
 import calls { Seen }
-import extra/text_order
 import server/backend { Staff, Tx, User }
 import ./access
 import ./calendar
 import ./holding
 import ./model { Hold, Home, Household, Remark }
 import ./notices
-import ./spelling
-import ./state { database, State }
+import ./state { State }
 
 export mutation hold(staff: Staff, edit db: State, edit tx: Tx, id: Text, remark: Remark) {
   home = access.home(db, User.of_staff(staff), id)
@@ -100,19 +98,6 @@ export mutation turn_down(
   check_is_given(remark)
   db.set_status(id, :held(Hold { ..current, remark, request: :turned_down }))
   notices.tell_resident(db, edit tx, id, :turned_down(remark))
-}
-
-// Gives the home's apartment, if it would get no email about a decision.
-export query to_phone(staff: Staff, id: Text) -> List<Text> {
-  notices.to_phone(database.state(), User.of_staff(staff), [id])
-}
-
-// Gives the held homes that get no email, oldest hold first.
-export query unreached(staff: Staff, building_id: Text) -> List<HeldHome> {
-  found = find_held(database.state(), staff, building_id, notices.gets_no_email)
-  found.sorted_by(
-    it => (it.hold.since, spelling.key_of(it.building), text_order.sort_key(it.apartment))
-  )
 }
 
 fn required_hold(home: Home) -> Hold {

@@ -16,6 +16,7 @@ import ./neighborhood {
   tile,
 }
 import ./people { id_of, invited }
+import ./phoning
 import ./ranking
 import ./reports
 import ./roster
@@ -366,7 +367,7 @@ test "the plan lists a held home to phone for as long as it has no active accoun
     ]
 
     for caller in [ann, crew] {
-      expect caller.send(Server.holds.unreached("")) fails e and e.kind is :forbidden
+      expect caller.send(Server.phoning.held_homes("")) fails e and e.kind is :forbidden
     }
 
     admin.send(Server.people.set_disabled(id_of(admin, "ann"), true))

@@ -1,19 +1,13 @@
-// Email about approvals, bookings and holds. Each is queued in the change that causes it, so that a
-// crash can't lose it.
-import error
+// What the email about approvals, bookings and holds says, and to whom. Each letter is queued in
+// the change that causes it, so that a crash can't lose it, and src/delivery.stet sends it.
 import json { Json }
-import smtp
 import time { Date }
-import server/backend { Tx, User }
+import server/backend { Tx }
 import server/jobs
-import server/mail
-import server/members { Member }
-import server/slots
 import ./access
 import ./calendar
-import ./mail_settings { Mailer }
 import ./model { DayKey, Hold, Home, Miss, Reason, Remark, Status }
-import ./state { database, State }
+import ./state { State }
 
 pub type News =
   | approved
@@ -75,7 +69,7 @@ fn News.topic(self) -> Text {
   }
 }
 
-data Letter {
+pub data Letter {
   account_id: Text,
   subject: Text,
   text: Text,
@@ -83,11 +77,11 @@ data Letter {
   moved_from: Date? = none,
 }
 
-Letter is Json { is_saved = true }
+pub Letter is Json { is_saved = true }
 
-data Letters {}
+pub data Letters {}
 
-Letters is jobs.Queue {
+pub Letters is jobs.Queue {
   name = "letters"
   Value = Letter
 }
@@ -155,36 +149,6 @@ pub fn tell_of_withdrawal(db: State, edit tx: Tx, key: DayKey) {
   }
 }
 
-// Sends the letters until the server stops. Without settings for mail, they stay in the queue.
-pub fn send_letters() {
-  (mailer, site_url) = (mail_settings.mailer(), mail_settings.site_url()) catch _ { return }
-  Letters {}.run_calls(database, :one_peer, job => {
-    sent = slots.try_run(one_at_a_time, job.value.account_id, () => send(mailer, site_url, job))
-    if sent is none { fail jobs.again_in(1s) }
-  })
-}
-
-// A letter can't be replaced once it's on its way. So the account's next one waits for it, or a
-// slow "booked" could arrive after "moved".
-const one_at_a_time = slots.Limit { name: "letters", max_per_key: 1 }
-
-// Returns none if letters to this account aren't sent.
-fn reader(account_id: Str) -> Member? {
-  member = try database.members().get(account_id)
-  if member.disabled { none } else { member }
-}
-
-pub fn gets_no_email(home: Home) -> Bool {
-  account_id = home.resident_id else return true
-  reader(account_id) is none
-}
-
-// Returns the apartments of those homes that get no email.
-pub fn to_phone(db: State, user: User, home_ids: [Text]) -> List<Text> {
-  unreached = home_ids.filter(id => gets_no_email(access.home(db, user, id)))
-  unreached.map(id => access.household(db, user, id).apartment)
-}
-
 // This is worked out as a letter is sent, since an outage can deliver letters on different topics
 // out of order. A household that last read "on hold" would otherwise wait for a release in vain.
 fn hold_advice(db: State, account_id: Str) -> Str {
@@ -215,19 +179,10 @@ fn Letter.with_new_date(self, db: State) -> Letter {
   }
 }
 
-fn send(mailer: Mailer, site_url: Href, job: jobs.Job<Letter>) {
-  member = reader(job.value.account_id) else return
-  address = smtp.Address.parse_international(member.name)
-    else fail jobs.give_up(error.other("the account's address isn't valid"))
-  letter = job.value.with_new_date(database.state())
+// Returns the subject and the text to send now.
+pub fn Letter.worded(self, db: State) -> (Text, Text) {
+  letter = @with_new_date(db)
   var text = "{letter.subject}.\n\n{letter.text}\n\n"
-  if letter.says_if_held { text.add("{hold_advice(database.state(), member.id)}\n\n") }
-  message = smtp.Mail {
-    sender: smtp.Mailbox { name: "Gas Days", address: mailer.sender },
-    to: [smtp.Mailbox { name: "", address }],
-    subject: letter.subject,
-    text: "{text}{site_url}\n",
-  }
-
-  jobs.require_sent(mail.try_send_smtp(mailer.relay, job.idempotency_key, message))
+  if letter.says_if_held { text.add("{hold_advice(db, @account_id)}\n\n") }
+  (letter.subject, text)
 }

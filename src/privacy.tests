@@ -18,6 +18,7 @@ import ./neighborhood {
   home_of, tick,
 }
 import ./people { invited }
+import ./phoning
 import ./reports
 import ./roster
 
@@ -27,7 +28,7 @@ with scenarios
 fn ask_for_the_day(outsider: TestClient, building_id: Str, day: Int) {
   expect outsider.send(Server.booking.review(march(day), building_id)) fails _
   expect outsider.send(Server.days.work_list(march(day), building_id)) fails _
-  expect outsider.send(Server.days.to_phone(march(day), building_id)) fails _
+  expect outsider.send(Server.phoning.about_day(march(day), building_id)) fails _
   nobody = Seen.of(List<Text>())
   terms = Seen.of(booking.Terms { existing: none, chosen_ids: [] })
   expect outsider.send(Server.booking.confirm(march(day), building_id, terms)) fails _

@@ -8,11 +8,12 @@ import ./booking
 import ./buildings
 import ./dates
 import ./days
+import ./delivery
 import ./holds
 import ./homes
 import ./moves
-import ./notices
 import ./people
+import ./phoning
 import ./ranking
 import ./reports
 import ./reset
@@ -39,6 +40,7 @@ pub fn add(edit router: backend.Router) {
   homes.add_routes(edit router)
   moves.add_routes(edit router)
   people.add_routes(edit router)
+  phoning.add_routes(edit router)
   ranking.add_routes(edit router)
   reports.add_routes(edit router)
   reset.add_routes(edit router)
@@ -47,7 +49,7 @@ pub fn add(edit router: backend.Router) {
   backend.add_sign_out(edit router, database)
   router.background(() => account_mail.send_codes(database))
   router.background(() => account_mail.send_links(database))
-  router.background(() => notices.send_letters())
+  router.background(() => delivery.send_letters())
 }
 
 // Says who sent each request.

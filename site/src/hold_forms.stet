@@ -3,6 +3,7 @@ import calls
 import widgets/dialog
 import ../../src/holds
 import ../../src/model { Hold, Remark }
+import ../../src/phoning
 import ./layout { Field, FormButtons }
 import ./words { reminder_to_phone }
 
@@ -29,7 +30,7 @@ pub view HoldDecisions(home_id: Text, name: Text, hold: Hold) {
   action release() {
     skip if running
 
-    reminder = reminder_to_phone(await Server.holds.to_phone(home_id)) else ""
+    reminder = reminder_to_phone(await Server.phoning.about_home(home_id)) else ""
     detail = "It rejoins the line with its ticks, and with the wait that it had when it was held. {reminder}"
     if await dialog.confirm("Release {name}?", detail, accept: "Release") {
       await Server.holds.release(home_id, @decision.seen)
@@ -55,7 +56,7 @@ pub view HoldDecisions(home_id: Text, name: Text, hold: Hold) {
 }
 
 view RemarkDialog(home_id: Text, title: Str, detail: Str, accept: Str, on.send: Remark, on.close) {
-  live apartments = Server.holds.to_phone(home_id)
+  live apartments = Server.phoning.about_home(home_id)
 
   fn send(remark: Remark) { await on.send(remark) }
 

@@ -6,6 +6,7 @@ import time { Date }
 import extra/data_table
 import ../../src/days { Visit }
 import ../../src/moves
+import ../../src/phoning
 import ./layout { Field, Shell }
 import ./words { day_name, homes_text, reminder_to_phone }
 
@@ -15,7 +16,7 @@ view MoveScreen(
   edit to: Date? = none,
 ) at "/days/{date}/{building_id}/move" in Shell {
   live work = await Server.days.work_list(date, building_id)
-  live to_phone = await Server.days.to_phone(date, building_id)
+  live to_phone = await Server.phoning.about_day(date, building_id)
   live decision = calls.deciding_on(@work.visits.map(visit => visit.home_id))
 
   <title>"Move a day"</title>

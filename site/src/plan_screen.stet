@@ -3,6 +3,7 @@ import extra/data_table
 import ../../src/days
 import ../../src/holds { HeldHome }
 import ../../src/homes
+import ../../src/phoning
 import ../../src/ranking { Prospect }
 import ../../src/roster { Stage, Totals }
 import ./days_screen { DayRows }
@@ -17,7 +18,7 @@ view PlanScreen(edit building: Text = "", edit show: ranking.ListSize = 8) at "/
   live buildings = await Server.homes.building_choices()
   live confirmed = await Server.days.list()
   live ready = await Server.holds.requests(@building)
-  live unreached = await Server.holds.unreached(@building)
+  live to_phone = await Server.phoning.held_homes(@building)
   live troubled = @confirmed.filter(day => day.is_short or day.phase is :to_report)
 
   <title>"Plan"</title>
@@ -43,7 +44,7 @@ view PlanScreen(edit building: Text = "", edit show: ranking.ListSize = 8) at "/
     </section>
   }
   if not @ready.is_empty() { <Requests ready={@ready}/> }
-  if not @unreached.is_empty() { <HomesToPhone unreached={@unreached}/> }
+  if not @to_phone.is_empty() { <HomesToPhone to_phone={@to_phone}/> }
   <div class="columns">
     <section class="wide">
       <h2>"Possible days"</h2>
@@ -116,14 +117,14 @@ view Requests(ready: List<HeldHome>) {
   </section>
 }
 
-view HomesToPhone(unreached: List<HeldHome>) {
+view HomesToPhone(to_phone: List<HeldHome>) {
   <section>
     <hgroup>
       <h2>"Held homes to phone"</h2>
       <p>"They have no active account, so they get no email and can't say that they're ready."</p>
     </hgroup>
     <ol class="list to-phone">
-      for home in unreached {
+      for home in to_phone {
         <li>
           <div>
             <a class="door" href="/homes/{home.id}">"{home.building} {home.apartment}"</a>

@@ -7,6 +7,7 @@ import time { Date }
 import extra/data_table
 import widgets/dialog
 import ../../src/days { Summary, Visit, WorkList }
+import ../../src/phoning
 import ../../src/reports
 import ./corrections { TakeBackMissDialog, UndoMarkDialog }
 import ./layout { Shell }
@@ -47,7 +48,7 @@ view WorkListScreen(date: Date, building_id: Text) at "/days/{date}/{building_id
 }
 
 view CallsToMake(date: Date, building_id: Text) {
-  live apartments = Server.days.to_phone(date, building_id)
+  live apartments = Server.phoning.about_day(date, building_id)
 
   if reminder_to_phone(@apartments else []) is some(reminder) {
     <p class="muted no-print">{reminder}</p>
@@ -170,7 +171,7 @@ view CancelButton(work: WorkList) {
   action cancel() {
     skip if running
 
-    to_phone = await Server.days.to_phone(work.summary.date, work.summary.building_id)
+    to_phone = await Server.phoning.about_day(work.summary.date, work.summary.building_id)
     is_sure = await dialog.confirm(
       "Cancel this day?",
       "Its homes go back in line, and keep their places. {reminder_to_phone(to_phone) else ""}",
