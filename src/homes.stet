@@ -78,7 +78,7 @@ fn page_of(db: State, user: User, id: Str, today: Date) -> HomePage {
     standing: neighbors.standing(home),
     dates: dates.choices(db, home, neighbors, today),
     misses: home.misses,
-    withdrawals: unsettled.made_on(db, user, id, home, today),
+    withdrawals: unsettled.discarded_with(db, user, id, home, today),
     may_change_apartment: access.may_change_apartment(user, home),
     removal_refusal: access.removal_refusal(db, user, home).map(it => Text(it)),
     may_move_in_line: access.is_coordinator(user) and not is_held,
@@ -146,7 +146,7 @@ export mutation remove(
   home = access.home(db, user, id)
   seen.check_unchanged(home.status)
   if access.removal_refusal(db, user, home) is some(reason) { fail calls.forbidden(reason) }
-  withdrawals = unsettled.made_on(db, user, id, home, calendar.today(db, tx.now))
+  withdrawals = unsettled.discarded_with(db, user, id, home, calendar.today(db, tx.now))
   if withdrawals.any(it => not discarding.has(it.date)) {
     fail calls.invalid("That home has just withdrawn a date. Look again before you decline it.")
   }

@@ -21,6 +21,8 @@ pub data Withdrawal {
 }
 
 pub fn in_building(db: State, user: User, building_id: Str, today: Date) -> List<Withdrawal> {
+  // The next claim implies this one. It stays because it's in the words of the rule on bookings,
+  // and the proof that `booking.confirm` keeps that rule isn't found without it.
   claim if succeeds {
     every id: Text {
       every date: Date {
@@ -30,7 +32,7 @@ pub fn in_building(db: State, user: User, building_id: Str, today: Date) -> List
             and listed.status is :waiting
             and listed.dates.has(date)
             and is_withdrawn_by_registration(db, id, date) {
-          names(result, id, date)
+          is_included(result, id, date)
         }
       }
     }
@@ -52,7 +54,7 @@ pub fn in_building(db: State, user: User, building_id: Str, today: Date) -> List
               and listed.resident_id is none
               and listed.dates.has(date)
               and is_last_withdrawn(registered, listed, date) {
-            pairs(result, id, listed_id, date)
+            is_included_from(result, id, listed_id, date)
           }
         }
       }
@@ -65,20 +67,28 @@ pub fn in_building(db: State, user: User, building_id: Str, today: Date) -> List
 
   if registrations.is_empty() { return [] }
   listed = apartments.doors_in(db, user, building_id)
-  among(apartments.doors_of(db, user, registrations), listed, today)
+  in_any_handover(apartments.doors_of(db, user, registrations), listed, today)
 }
 
-spec fn names(withdrawals: [Withdrawal], listed_id: Str, date: Date) -> Bool {
+// Whether the list has a withdrawal of this date for the listed home, from any registration.
+spec fn is_included(withdrawals: [Withdrawal], listed_id: Str, date: Date) -> Bool {
   any it in withdrawals { it.listed_id == listed_id and it.date == date }
 }
 
-spec fn pairs(withdrawals: [Withdrawal], registration_id: Str, listed_id: Str, date: Date) -> Bool {
+// The same, for one registration.
+spec fn is_included_from(
+  withdrawals: [Withdrawal],
+  registration_id: Str,
+  listed_id: Str,
+  date: Date,
+) -> Bool {
   any it in withdrawals {
     it.registration_id == registration_id and it.listed_id == listed_id and it.date == date
   }
 }
 
-spec fn undoes(registered: Door, listed: Door, date: Date, today: Date) -> Bool {
+// Whether handing the listed home to this registration would take away its tick of a date.
+spec fn would_untick(registered: Door, listed: Door, date: Date, today: Date) -> Bool {
   registered.key == listed.key
     and listed.home.resident_id is none
     and listed.home.dates.has(date)
@@ -87,24 +97,27 @@ spec fn undoes(registered: Door, listed: Door, date: Date, today: Date) -> Bool 
 }
 
 // If several homes match a registration, any of them may be the one that's left to hand over.
-fn among(registrations: [Door], doors: [Door], today: Date) -> List<Withdrawal> {
+fn in_any_handover(registrations: [Door], doors: [Door], today: Date) -> List<Withdrawal> {
   claim every registered in registrations {
     every listed in doors {
       every date: Date {
-        if undoes(registered, listed, date, today) {
-          pairs(result, registered.home_id, listed.home_id, date)
+        if would_untick(registered, listed, date, today) {
+          is_included_from(result, registered.home_id, listed.home_id, date)
         }
       }
     }
   }
 
-  registrations.flat_map(registered => doors.flat_map(listed => between(registered, listed, today)))
+  registrations.flat_map(
+    registered => doors.flat_map(listed => in_handover(registered, listed, today))
+  )
 }
 
-fn between(registered: Door, listed: Door, today: Date) -> List<Withdrawal> {
+// One for each tick that handing the listed home to this registration would take away.
+fn in_handover(registered: Door, listed: Door, today: Date) -> List<Withdrawal> {
   claim every date: Date {
-    if undoes(registered, listed, date, today) {
-      pairs(result, registered.home_id, listed.home_id, date)
+    if would_untick(registered, listed, date, today) {
+      is_included_from(result, registered.home_id, listed.home_id, date)
     }
   }
 
@@ -112,7 +125,7 @@ fn between(registered: Door, listed: Door, today: Date) -> List<Withdrawal> {
   kept = handover.merged(listed.home, registered.home, today).dates
   unticked = listed.home.dates.filter(date => not kept.has(date))
   prove every date: Date {
-    if undoes(registered, listed, date, today) { unticked.has(date) }
+    if would_untick(registered, listed, date, today) { unticked.has(date) }
   }
 
   unticked.map(date => Withdrawal {
@@ -125,7 +138,7 @@ fn between(registered: Door, listed: Door, today: Date) -> List<Withdrawal> {
 }
 
 // Those that declining this home would discard. Anyone but a coordinator is told of none.
-pub fn made_on(db: State, user: User, id: Str, home: Home, today: Date) -> List<Withdrawal> {
+pub fn discarded_with(db: State, user: User, id: Str, home: Home, today: Date) -> List<Withdrawal> {
   if home.status is not :pending or not access.is_coordinator(user) { return [] }
   in_building(db, user, home.building_id, today).filter(it => it.registration_id == id)
 }
@@ -133,7 +146,7 @@ pub fn made_on(db: State, user: User, id: Str, home: Home, today: Date) -> List<
 // Returns why these homes can't be booked for a date, or none if they can.
 pub fn refusal(withdrawals: [Withdrawal], home_ids: [Text], date: Date) -> Text? {
   claim if result is none {
-    every id in home_ids { not names(withdrawals, id, date) }
+    every id in home_ids { not is_included(withdrawals, id, date) }
   }
 
   found = try withdrawals.first_where(it => it.date == date and home_ids.has(it.listed_id))

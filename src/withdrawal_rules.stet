@@ -76,6 +76,9 @@ pub fn outlast_other_approvals(before: State, after: State, today: Date) -> Bool
   })
 }
 
+// What stops an approval. Unlike `is_withdrawn_by_registration`, it leaves out the resident who is
+// being approved, since the handover keeps their withdrawals. And it's given no date, so it tries
+// each that the listed home has ticked and that hasn't passed.
 pub fn is_withdrawn_by_another(db: State, listed_id: Str, resident_id: Str, today: Date) -> Bool {
   listed = db.homes.get(listed_id) else return false
   if listed.status is :pending or listed.resident_id is not none { return false }
@@ -87,7 +90,8 @@ pub fn is_withdrawn_by_another(db: State, listed_id: Str, resident_id: Str, toda
   })
 }
 
-// Only a home that has no account can turn out to be the registered household's.
+// What stops a booking, which is a withdrawal of its one date by any registration at all. Only a
+// home that has no account can turn out to be the registered household's.
 pub fn is_withdrawn_by_registration(db: State, listed_id: Str, date: Date) -> Bool {
   listed = db.homes.get(listed_id) else return false
   listed.resident_id is none and db.homes_in(listed.building_id).any(((id, other)) => {
