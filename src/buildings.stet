@@ -27,7 +27,7 @@ export query list(_: Staff, now: Now, db: State) -> List<ListedBuilding> {
     totals: roster.totals_of(db, db.homes_in(id), today),
   })
 
-  listed.sorted_by(it => spelling.key_of(it.building.name))
+  listed.sorted_by(it => spelling.building_key(it.building.name))
 }
 
 export mutation add(_: Staff, edit db: State, edit tx: Tx, building: Details) -> Text {
@@ -60,7 +60,7 @@ export mutation remove(staff: Staff, edit db: State, id: Text, seen: Seen<Detail
 // Residents pick their building by its name, so two with one name would split their neighbors.
 fn check_name_is_free(db: State, id: Str, name: Str) {
   for row in db.buildings.all() {
-    if row.key() != id and spelling.key_of(row.value().name) == spelling.key_of(name) {
+    if row.key() != id and spelling.building_key(row.value().name) == spelling.building_key(name) {
       fail calls.invalid("Another building already has that name.", field: "name")
     }
   }

@@ -45,7 +45,8 @@ pub data WorkList {
   summary: Summary,
   address: Text,
   visits: List<Visit>,
-  may_cancel: Bool,
+  may_cancel_or_move: Bool,
+  reminds_to_phone: Bool,
   withdrawals: List<Withdrawal>,
 }
 
@@ -119,11 +120,13 @@ export query work_list(user: User, now: Now, db: State, date: Date, building_id:
     []
   }
 
+  may_replan = access.is_coordinator(user) and not has_report(db, key)
   WorkList {
     summary: summary_of(db, user, key, today),
     address: db.building_on(key).address,
     visits,
-    may_cancel: access.is_coordinator(user) and not has_report(db, key),
+    may_cancel_or_move: may_replan,
+    reminds_to_phone: may_replan,
     withdrawals: withdrawals.filter(it => it.is_booked and it.date == date),
   }
 }
@@ -148,6 +151,6 @@ export mutation cancel(
     notices.tell_resident(db, edit tx, id, :canceled(date))
   }
 
-  home_table.release(edit db.homes, key)
+  home_table.unbook(edit db.homes, key)
   db.days.remove(key)
 }

@@ -96,7 +96,7 @@ spec fn has_status_on(homes: Homes, earlier: Homes, day: DayKey, status: Status)
 }
 
 // Puts the homes that are booked for a day back in line.
-pub fn release(edit homes: Homes, day: DayKey) {
+pub fn unbook(edit homes: Homes, day: DayKey) {
   claim has_status_on(homes, old homes, day, :waiting)
 
   set_status_on(edit homes, day, :waiting)

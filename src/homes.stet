@@ -31,7 +31,8 @@ pub data HomePage {
   withdrawals: List<Withdrawal>,
   may_change_apartment: Bool,
   removal_refusal: Text?,
-  may_move_in_line: Bool,
+  removal_notice: Text?,  // why a connected home has no Remove button, for a coordinator
+  may_correct_wait: Bool,
   may_hold_or_release: Bool,
   may_say_ready: Bool,
 }
@@ -41,7 +42,7 @@ export query building_choices(_: User, db: State) -> List<BuildingChoice> {
     BuildingChoice { id: row.key(), name: row.value().name, address: row.value().address }
   })
 
-  choices.sorted_by(it => spelling.key_of(it.name))
+  choices.sorted_by(it => spelling.building_key(it.name))
 }
 
 export query mine(user: User, now: Now, db: State) -> HomePage? {
@@ -65,7 +66,8 @@ fn page_of(db: State, user: User, id: Str, today: Date) -> HomePage {
   home = access.home(db, user, id)
   building = db.building_of(home)
   neighbors = access.neighbors(db, user, id)
-  is_held = home.status is :held(_)
+  (is_held, is_coordinator) = (home.status is :held(_), access.is_coordinator(user))
+  removal_refusal = access.removal_refusal(db, user, home).map(it => Text(it))
   HomePage {
     id,
     building: building.name,
@@ -80,9 +82,14 @@ fn page_of(db: State, user: User, id: Str, today: Date) -> HomePage {
     misses: home.misses,
     withdrawals: unsettled.discarded_with(db, user, id, home, today),
     may_change_apartment: access.may_change_apartment(user, home),
-    removal_refusal: access.removal_refusal(db, user, home).map(it => Text(it)),
-    may_move_in_line: access.is_coordinator(user) and not is_held,
-    may_hold_or_release: access.is_coordinator(user),
+    removal_notice: if is_coordinator and home.status is :connected(_) {
+      removal_refusal
+    } else {
+      none
+    },
+    removal_refusal,
+    may_correct_wait: is_coordinator and not is_held,
+    may_hold_or_release: is_coordinator,
     may_say_ready: is_held and access.may_say_ready(user, home),
   }
 }

@@ -176,7 +176,7 @@ test "after a mail outage and a crash, only the latest news is sent" {
   })
 }
 
-test "a day that's moved during a mail outage is told as canceled, as well as booked" {
+test "a cancellation and a booking for another date are both told after an outage" {
   play(() => {
     Scene { admin, elm, .. } = booked_for_march_3()
     wait(20s)

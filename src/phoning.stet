@@ -27,7 +27,7 @@ export query about_home(staff: Staff, id: Text) -> List<Text> {
 export query held_homes(staff: Staff, building_id: Text) -> List<HeldHome> {
   found = holds.find_held(database.state(), staff, building_id, gets_no_email)
   found.sorted_by(
-    it => (it.hold.since, spelling.key_of(it.building), text_order.sort_key(it.apartment))
+    it => (it.hold.since, spelling.building_key(it.building), text_order.sort_key(it.apartment))
   )
 }
 

@@ -1,8 +1,9 @@
+// When two names are the same building, or the same apartment.
 import unicode
 
-// Two people may type one name differently, as in "4B" and "4 b". Both then have the same key. A
-// space between two numbers is kept, since "1 12" and "11 2" are different doors.
-pub fn key_of(name: Str) -> Text {
+// "Elm Court" and "elm  COURT" have one key. A space between two numbers is kept, since the names
+// "Block 1 12" and "Block 11 2" are different buildings.
+pub fn building_key(name: Str) -> Text {
   var key = ""
   for word in unicode.name_key(name).split(' ') {
     if key.bytes.last() is some('0'..='9') and word.bytes.first() is some('0'..='9') {
@@ -15,13 +16,15 @@ pub fn key_of(name: Str) -> Text {
   key
 }
 
-expect key_of(" 4 b") == key_of("4B") and key_of("1-12") != key_of("11-2")
+expect building_key(" Block 4 b") == building_key("block4B")
+  and building_key("Block 1-12") != building_key("Block 11-2")
 
 pub type ApartmentKey = letters_and_numbers(Text) | whole_name(Text)
 
 const opening_words: [Str] = ["apt", "apartment", "flat", "unit"]
 
-// "4B", "#4-b" and "Apt. 04B" have one key, but "1-12" and "11-2" don't.
+// "4B", "#4-b" and "Apt. 04B" have one key, but "1-12" and "11-2" don't. If that leaves nothing of
+// a name, such as "Flat", it's compared as a building's is.
 pub fn apartment_key(name: Str) -> ApartmentKey {
   var key = "", follows_number = false
   for i, part in parts_of(unicode.name_key(name)) {
@@ -31,7 +34,7 @@ pub fn apartment_key(name: Str) -> ApartmentKey {
     follows_number = part.is_number
   }
 
-  if key.is_empty() { :whole_name(key_of(name)) } else { :letters_and_numbers(key) }
+  if key.is_empty() { :whole_name(building_key(name)) } else { :letters_and_numbers(key) }
 }
 
 data Part { text: Text, is_number: Bool }

@@ -1,20 +1,24 @@
 type Number = Int where 1 <= it <= 999
 
-test "two numbers are the same apartment only if they're divided at the same place" (
-  floor: Number,
-  door: Number,
+test "two numbers are the same building only if they're divided at the same place" (
+  block: Number,
+  house: Number,
 ) {
-  (digits, gap) = ("{floor}{door}", each(" ", "  ", "-", "/", "."))
-  typed = key_of("{floor}{gap}{door}")
-  expect typed != key_of(digits)
+  (digits, gap) = ("{block}{house}", each(" ", "  ", "-", "/", "."))
+  typed = building_key("{block}{gap}{house}")
+  expect typed != building_key(digits)
   for at in 1..digits.size {
-    expect (key_of("{digits[..at]}{gap}{digits[at..]}") == typed) == (digits[..at] == "{floor}")
+    expect (building_key("{digits[..at]}{gap}{digits[at..]}") == typed)
+      == (digits[..at] == "{block}")
   }
 }
 
-test "capitals and spaces that divide no numbers make no difference" (floor: Number, door: Number) {
-  expect key_of(" Block a {floor}  {door} b ") == key_of("BlockA{floor} {door}B")
-  expect key_of("{floor} - {door}") == key_of("{floor}-{door}")
+test "capitals and spaces that divide no numbers make no difference to a building" (
+  block: Number,
+  house: Number,
+) {
+  expect building_key(" Block a {block}  {house} b ") == building_key("BlockA{block} {house}B")
+  expect building_key("{block} - {house}") == building_key("{block}-{house}")
 }
 
 test "only a whole word is dropped from the start of an apartment, and only one" {

@@ -39,7 +39,7 @@ pub fn State.homes_in(self, building_id: Str) -> List<(Text, Home)> {
 }
 
 pub fn State.building_on(self, key: DayKey) -> Building {
-  @buildings.get(key.1) else panic("a building's days are removed with it")
+  @buildings.get(key.1) else panic("a building that has a day isn't removed")
 }
 
 // Returns the ids of the homes on a day's work list.

@@ -364,7 +364,7 @@ test "a home is only connected on its own day, once that has come" {
 }
 
 fn cancel(edit db: State) {
-  home_table.release(edit db.homes, (march(17), "elm"))
+  home_table.unbook(edit db.homes, (march(17), "elm"))
   db.days.remove((march(17), "elm"))
 }
 

@@ -104,7 +104,7 @@ view HomeDetails(home: HomePage) {
     </dl>
     <div class="row">
       <button on.click={@is_editing = true}>"Edit details"</button>
-      if home.may_move_in_line {
+      if home.may_correct_wait {
         <button on.click={@is_correcting = true}>"Correct the wait"</button>
       }
       if home.may_hold_or_release and home.status is :waiting { <HoldButton home_id={home.id}/> }
@@ -112,11 +112,7 @@ view HomeDetails(home: HomePage) {
         <button class="ghost" on.click={remove()}>"Remove this home"</button>
       }
     </div>
-    if home.status is :connected(_)
-        and home.may_move_in_line
-        and home.removal_refusal is some(reason) {
-      <p class="muted">{reason}</p>
-    }
+    if home.removal_notice is some(notice) { <p class="muted">{notice}</p> }
     if @is_editing {
       <HouseholdEditor home={home} on.close={@is_editing = false}/>
     }

@@ -31,7 +31,7 @@ view WorkListScreen(date: Date, building_id: Text) at "/days/{date}/{building_id
       </p>
     </hgroup>
     <div class="row no-print">
-      if @work.may_cancel {
+      if @work.may_cancel_or_move {
         <a class="button ghost" href="/days/{date}/{building_id}/move">"Move this day"</a>
         <CancelButton work={@work}/>
       }
@@ -40,7 +40,7 @@ view WorkListScreen(date: Date, building_id: Text) at "/days/{date}/{building_id
   </header>
   <Warnings day={@work.summary}/>
   <BookingWarnings withdrawals={@work.withdrawals}/>
-  if @work.may_cancel { <CallsToMake date={date} building_id={building_id}/> }
+  if @work.reminds_to_phone { <CallsToMake date={date} building_id={building_id}/> }
   <Visits work={@work} on.undo={@undoing_id = value.home_id} on.take_back={@taking_back = value}/>
   <UndoMarkDialog work={@work} home_id={edit @undoing_id}/>
   <TakeBackMissDialog day={@work.summary} tapped={edit @taking_back}/>
