@@ -67,7 +67,7 @@ pub fn Home.visit(self) -> Date? {
   }
 }
 
-pub fn Home.hold(self) -> Hold? {
+pub fn Home.hold(self) -> read Hold? {
   if @status is :held(hold) { hold } else { none }
 }
 
