@@ -29,7 +29,7 @@ README.md explains the terms that these rules use, and lists the known limits.
 - A move happens whole or not at all. It takes all of the day's homes, and no others.
 - A move books its homes for the new date, so each rule of booking holds there.
 - A move isn't a miss, and changes no home's wait or history.
-- Once a household's emails have arrived, they don't leave it expecting the crew on the old date. That doesn't cover mail that the first release queued.
+- Once a household's emails have arrived, they don't leave it expecting the crew on the old date. That doesn't cover mail that the program's first release queued.
 
 ### Reports and holds
 - A home is only marked as connected on a day that it was booked for, once that day has come.
@@ -49,7 +49,7 @@ README.md explains the terms that these rules use, and lists the known limits.
 - An approved home sees its neighbors' counts, even while it's held. A home that isn't approved isn't counted and sees no counts. Nor does it see "Crew busy", so it can tick such a date too.
 
 ### Confirming and moving a day
-- A confirmation is refused if it wouldn't make just the day that the coordinator was shown, even if the page has refreshed by itself. A day that was shown as new can be confirmed whenever its date has no day. One that was shown as confirmed can't be added to if it has since been moved, canceled or added to, or has lost a home, even if it's now as it was. The coordinator is told that the day has changed, and can then confirm what's there.
+- A confirmation is refused if it wouldn't make just the day that the coordinator was shown, even if the page has refreshed by itself. A day that was shown as new is refused while its building has one on that date, but not because one has come and gone. One that was shown as confirmed can't be added to if it has since been moved, canceled or added to, or has lost a home, even if it's now as it was. The coordinator is told that the day has changed, and can then confirm what's there.
 - A confirmed day that withdrawals take below its minimum isn't canceled by itself, since the other households may have taken time off. It's marked as short for the coordinator and the crew, and the coordinator fills it, cancels it or lets it stand.
 - A free place isn't filled by itself, or by a move. The coordinator is offered the next homes in line, and confirms them.
 - A day can be canceled or moved until the crew reports on it, even once its date has passed.
@@ -92,7 +92,7 @@ README.md explains the terms that these rules use, and lists the known limits.
 ### Email and phoning
 - A resident is emailed when their home is approved, removed, booked, withdrawn from a booking, canceled, missed, held, released or turned down. That includes a booking or a hold that's handed over, and a mark that's undone and leaves the home unbooked.
 - The email about a miss gives its reason and remark. One about a miss or a hold ends by saying whether the home is on hold at the time that it's sent.
-- An email about a date, or about a hold, replaces one on the same subject that hasn't gone yet, unless the first release queued that.
+- An email about a date, or about a hold, replaces one on the same subject that hasn't gone yet, unless the program's first release queued that.
 - A household that moves gets one email, which names both dates. If its booking changes again before that's sent, the email names the date that it's booked for by then, or else says only that the old date is off.
 - When a withdrawal ends a booking, whoever confirmed the day or last moved it is emailed. If they're no longer a coordinator, all who are get the email.
 - A home with no active account gets no email. So the coordinator is reminded to phone it on a work list that the crew hasn't reported on, and as they cancel or move its day or decide on its hold. The apartments are in door order.

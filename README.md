@@ -26,7 +26,7 @@ You need Stet's toolchain, and Node 22.15 or later. Run this in the project's fo
 
     ADMIN_EMAIL=admin@example.com ADMIN_PASSWORD=change-this-password stet run
 
-That adds the first admin, whose password has to have at least 8 characters. The server saves in the folder data/, and prints its emails in the terminal until it's given a mail relay.
+That adds the first admin, whose password has to have at least 8 characters. The server saves in the folder data/, and prints its emails in the terminal until it's given a mail server to send them through, which is called a relay.
 
 1. Open http://127.0.0.1:8080, and sign in with that email address and password.
 2. Choose **Buildings**, and press **Add a building**. Enter the name `Elm Court`, set **Fewest homes worth a trip** to `2`, and press **Add building**.
