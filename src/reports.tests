@@ -326,16 +326,15 @@ test "a mark takes back a miss and its hold, and undoing it needs a reason" {
 
 test "a mark is only undone with a reason once its day is finished, and by a coordinator" {
   play(() => {
-    Scene { admin, ann, elm, ids } = booked_for_march_3()
-    (crew, _) = invited("cy", :crew)
+    Scene { admin, ann, elm, .. } = booked_for_march_3()
+    (id, (crew, _)) = (home_of(ann).id, invited("cy", :crew))
     wait(48h)
-    crew.send(Server.reports.set_connected(ids[0], march(3), elm, true))
-    expect undo(admin, ids[0], elm, 3, :out_of_time) fails e
-      and e.message == "That day isn't finished."
+    crew.send(Server.reports.set_connected(id, march(3), elm, true))
+    expect undo(admin, id, elm, 3, :out_of_time) fails e and e.message == "That day isn't finished."
     finish_day(crew, elm, 3)
-    expect undo(crew, ids[0], elm, 3, :out_of_time) fails e
+    expect undo(crew, id, elm, 3, :out_of_time) fails e
       and e.message == "That day is finished. Ask the coordinator to correct it."
-    expect undo(ann, ids[0], elm, 3, :out_of_time) fails e and e.kind is :forbidden
+    expect undo(ann, id, elm, 3, :out_of_time) fails e and e.kind is :forbidden
     expect home_of(ann).status == :connected(march(3))
   })
 }

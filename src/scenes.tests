@@ -3,11 +3,11 @@ import server/scenarios { TestClient, kill, start, wait, write_file }
 import ./account { signed_in }
 import ./homes
 import ./neighborhood {
-  add_building, add_home, add_two_homes, approved, confirm_day, home_of, registered, tick,
+  add_building, add_home, add_two_homes, approved, confirm_day, registered, tick,
 }
 import ./roster
 
-// `elm` is Elm Court's id. `ids` are those of its approved homes, beginning with Ann's apartment.
+// `elm` is Elm Court's id. `ids` are those of the homes that the coordinator listed, in that order.
 pub data Scene { admin: TestClient, ann: TestClient, elm: Text, ids: List<Text> }
 
 // Ann's apartment 10 and apartment 2 are booked for March 3. She and apartment 3 have ticked the
@@ -17,12 +17,9 @@ pub fn booked_for_march_3() -> Scene {
   elm = add_building(admin)
   ann = approved(admin, "ann", elm, "10")
   tick(ann, [3, 9])
-  ids: List<Text> = [
-    home_of(ann).id,
-    add_home(admin, elm, "2", ticks: [3]),
-    add_home(admin, elm, "3", ticks: [9]),
-  ]
-
+  ids = [("2", 3), ("3", 9)].map(((apartment, day)) => add_home(admin, elm, apartment, ticks: [
+    day,
+  ]))
   confirm_day(admin, elm, 3)
   Scene { admin, ann, elm, ids }
 }
